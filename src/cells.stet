@@ -1,0 +1,56 @@
+// Styled text, held as one cell for each character, so that a style moves with its character.
+
+pub type Scale = Int where 1 <= it <= 8
+pub type GlyphWidth = Int where 0 <= it <= 2
+
+pub data Style {
+  is_bold: Bool = false,
+  is_inverse: Bool = false,
+  underline: u8 = 0,  // its thickness in dots
+  height: Scale = 1,
+  code_page: u8? = none,      // none until the register chooses one
+  character_set: u8? = none,  // the same, for the national variants of ASCII
+}
+
+// ASCII and the characters of a code page are bytes. Other UTF-8 characters are Chars.
+pub type Glyph = byte(u8) | char(Char)
+
+pub data Cell {
+  glyph: Glyph,
+  style: Style = Style {},
+  width: GlyphWidth = 1,
+  stretch: Scale = 1,  // 2 for double-width text
+}
+
+pub fn Cell.is_space(self) -> Bool { @glyph == :byte(' ') }
+
+pub fn Cell.columns(self) -> Int { @width * @stretch }
+
+pub fn columns(cells: [Cell]) -> Int { cells.sum(cell => cell.columns()) }
+
+pub fn from_ascii(text: [u8], style: Style = Style {}) -> List<Cell> {
+  text.map(byte => Cell { glyph: :byte(byte), style })
+}
+
+// What a reader sees: each character but the spaces, in order, with its style.
+pub spec fn ink(cells: [Cell]) -> [(Glyph, Style)] {
+  cells.flat_map(cell => if cell.glyph == :byte(' ') { [] } else { [(cell.glyph, cell.style)] })
+}
+
+// Returns the same text at its normal width.
+pub fn condensed(cells: [Cell]) -> List<Cell> {
+  claim ink(result) == ink(cells)
+  claim every cell in result { cell.stretch == 1 }
+
+  cells.map(cell => Cell { ..cell, stretch: 1 })
+}
+
+pub fn trimmed(cells: [Cell]) -> [Cell] {
+  first = cells.find_where(cell => not cell.is_space()) else return cells[..0]
+  var end = cells.size
+  while end > first and cells[end - 1].is_space() { end -= 1 }
+  cells[first..end]
+}
+
+expect trimmed(from_ascii("  a b ")) == from_ascii("a b")
+expect trimmed(from_ascii("  ")).is_empty()
