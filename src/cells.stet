@@ -22,6 +22,8 @@ pub data Cell {
   stretch: Scale = 1,  // 2 for double-width text
 }
 
+pub const space = Cell { glyph: :byte(' ') }
+
 pub fn Cell.is_space(self) -> Bool { @glyph == :byte(' ') }
 
 pub fn Cell.columns(self) -> Int { @width * @stretch }

@@ -1,6 +1,17 @@
 // Helpers that the other tests share.
 import ./cells { Cell }
 import ./rows { Row }
+import ./stream { Reader, Slip }
+
+pub const bold_on = "\u{1b}E\u{1}"
+pub const bold_off = "\u{1b}E\u{0}"
+pub const cut = "\u{1d}V\u{1}"
+pub const open_drawer = "\u{1b}p022"
+
+pub fn slips_of(input: [u8]) -> List<Slip> {
+  var reader = Reader()
+  reader.read(input) + reader.finish()
+}
 
 pub fn text_of(cells: [Cell]) -> Text {
   var text = ""

@@ -1,0 +1,171 @@
+// Gathers the register's stream into slips of styled lines, as the old printer would have.
+import unicode
+import ./cells { Cell, Scale, Style }
+import ./escpos { Alignment, Setting, Token }
+
+const tab_columns = 8
+
+pub type Command = reset | device(bytes: List<u8>, alignment: Alignment)
+
+pub data SourceLine {
+  cells: List<Cell>,
+  alignment: Alignment = :left,
+  commands: List<Command> = [],  // sent before the line is printed
+}
+
+// Everything up to a cut, which is usually one receipt.
+pub data Slip {
+  lines: List<SourceLine> = [],
+  commands: List<Command> = [],  // sent after the last line
+  cut: List<u8>? = none,
+  has_unknown_command: Bool = false,
+}
+
+// The old printer's settings, which last from one slip to the next.
+data Settings {
+  style: Style = Style {},
+  is_double_strike: Bool = false,
+  stretch: Scale = 1,
+  alignment: Alignment = :left,
+}
+
+fn Settings.change(edit self, setting: Setting) {
+  match setting {
+    :bold(is_on) => @style.is_bold = is_on
+    :double_strike(is_on) => @is_double_strike = is_on
+    :inverse(is_on) => @style.is_inverse = is_on
+    :underline(dots) => @style.underline = dots
+    :size(width, height) => {
+      @stretch = width
+      @style.height = height
+    }
+    :print_mode(bits) => {
+      @style.is_bold = (bits & 0x08) != 0
+      @style.height = if (bits & 0x10) != 0 { 2 } else { 1 }
+      @stretch = if (bits & 0x20) != 0 { 2 } else { 1 }
+      @style.underline = bits >> 7
+    }
+    :align(alignment) => @alignment = alignment
+    :code_page(number) => @style.code_page = number
+    :character_set(number) => @style.character_set = number
+  }
+}
+
+fn Settings.cell(self, byte: u8) -> Cell {
+  style = Style { ..@style, is_bold: @style.is_bold or @is_double_strike }
+  Cell { glyph: :byte(byte), style, stretch: @stretch }
+}
+
+pub type Reader {
+  is_single_byte: Bool,
+  settings: Settings = Settings {},
+  unread: List<u8> = [],  // the start of a command whose end hasn't arrived
+  line: List<Cell> = [],
+  line_columns: Int = 0,
+  line_alignment: Alignment = :left,
+  unpaired_ending: Token? = none,  // a CR or an LF that the other may still follow
+  slip: Slip = Slip {},
+  finished: List<Slip> = [],
+}
+
+pub fn Reader.new(is_single_byte: Bool = false) -> Reader { Reader { is_single_byte } }
+
+// Takes the next piece of the stream, and returns the slips that it completes.
+pub fn Reader.read(edit self, piece: [u8]) -> List<Slip> {
+  var bytes = replace(edit @unread, []), at = 0
+  bytes.extend(piece)
+  while escpos.next_token(bytes[at..]) is some((token, size)) {
+    @obey(token, bytes[at..at + size])
+    at += size
+  }
+
+  bytes.remove_range(0, at)
+  @unread = bytes
+  replace(edit @finished, [])
+}
+
+// Returns what was left at the end of the stream, with no cut after it.
+pub fn Reader.finish(edit self) -> List<Slip> {
+  if not @unread.is_empty() { @slip.has_unknown_command = true }
+  if not @line.is_empty() or @slip != Slip {} { @end_slip() }
+  replace(edit @finished, [])
+}
+
+fn Reader.obey(edit self, token: Token, bytes: [u8]) {
+  match token {
+    :character(byte) => @add(@settings.cell(byte))
+    :tab => {
+      // Two spaces at least, so that the gap can still be told from a space between words.
+      for _ in 0..max(tab_columns - @line_columns % tab_columns, 2) { @add(cells.space) }
+    }
+    :carriage_return | :line_feed => {
+      is_second_of_pair = @unpaired_ending is some(first) and first != token
+      if not is_second_of_pair { @end_line() }
+      @unpaired_ending = if is_second_of_pair { none } else { token }
+    }
+    :feed(lines) => {
+      for _ in 0..max(lines, min(@line.size, 1)) { @end_line() }
+    }
+    :cut => {
+      @slip.cut = copy bytes
+      @end_slip()
+    }
+    :reset => {
+      @settings = Settings {}
+      @send(:reset)
+    }
+    :set(setting) => @settings.change(setting)
+    :device => @send(:device(bytes, @settings.alignment))
+    :ignored => {}
+    :unknown => @slip.has_unknown_command = true
+  }
+}
+
+fn Reader.add(edit self, cell: Cell) {
+  if @line.is_empty() { @line_alignment = @settings.alignment }
+  @line.push(cell)
+  @line_columns += cell.columns()
+  @unpaired_ending = none
+}
+
+fn Reader.send(edit self, take command: Command) {
+  @slip.commands.push(command)
+
+  // Between receipts, the cash drawer mustn't have to wait for the next cut.
+  if @slip.lines.is_empty() and @line.is_empty() { @end_slip() }
+}
+
+fn Reader.end_line(edit self) {
+  bytes = replace(edit @line, [])
+  @slip.lines.push(SourceLine {
+    cells: if @is_single_byte { bytes } else { from_utf8(bytes) else bytes },
+    alignment: @line_alignment,
+    commands: replace(edit @slip.commands, []),
+  })
+
+  @line_columns = 0
+}
+
+fn Reader.end_slip(edit self) {
+  if not @line.is_empty() { @end_line() }
+  @finished.push(replace(edit @slip, Slip {}))
+}
+
+// Joins a line's bytes into characters. Returns none if they're from a code page.
+fn from_utf8(line: [Cell]) -> List<Cell>? {
+  if line.any(cell => cell.style.code_page is not none) { return none }
+  bytes = line.filter_map(cell => if cell.glyph is :byte(byte) { byte } else { none })
+  var decoded = List<Cell>(), at = 0
+  for char in (try bytes.utf8()).chars {
+    decoded.push(
+      if char.utf8_size() == 1 {
+        line[at]
+      } else {
+        Cell { ..line[at], glyph: :char(char), width: unicode.char_width(char) }
+      }
+    )
+    at += char.utf8_size()
+  }
+
+  decoded
+}

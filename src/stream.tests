@@ -1,0 +1,54 @@
+import ./cells { columns, from_ascii }
+import ./helpers { bold_off, bold_on, cut, open_drawer, slips_of, text_of }
+
+fn lines_of(input: [u8]) -> List<Text> {
+  slips_of(input).flat_map(slip => slip.lines.map(line => text_of(line.cells)))
+}
+
+fn first_line(input: [u8]) -> List<Cell> { slips_of(input)[0].lines[0].cells }
+
+test "any usual line ending ends one line" {
+  end = each("\n", "\r", "\r\n", "\n\r")
+  expect lines_of("a{end}{end}b") == ["a", "", "b"]
+}
+
+expect lines_of("a\u{1b}d\u{3}b\u{1b}d\u{0}c") == ["a", "", "", "b", "c"]
+expect lines_of("Mug\t1.00\nPoster7\t2.00") == ["Mug     1.00", "Poster7  2.00"]
+
+test "each way of asking for bold gives bold" {
+  (on, off) = each((bold_on, bold_off), ("\u{1b}G1", "\u{1b}G0"), ("\u{1b}!\u{8}", "\u{1b}!\u{0}"))
+  expect first_line("a{on}b{off}c")
+    == from_ascii("a") + from_ascii("b", Style { is_bold: true }) + from_ascii("c")
+}
+
+test "a style outlasts a cut, but not a reset" {
+  lines = slips_of("{bold_on}a{cut}b\n\u{1b}@c").flat_map(slip => slip.lines)
+  expect lines.map(line => line.cells[0].style.is_bold) == [true, true, false]
+}
+
+test "a slip is ready as soon as it's cut, and the drawer opens without one" {
+  var reader = Reader()
+  expect reader.read("a\n").is_empty()
+  expect reader.read(cut).map(slip => slip.cut) == [some(copy cut.bytes)]
+  expect reader.read(open_drawer) == [Slip { commands: [:device(open_drawer.bytes, :left)] }]
+  expect reader.finish().is_empty()
+}
+
+test "UTF-8 is measured in columns, and a code page in bytes" {
+  expect columns(first_line("Café 北斎")) == 9
+  expect columns(first_line([0x9C, '5'])) == 2
+  expect columns(first_line("\u{1b}t\u{10}é")) == 2
+  var reader = Reader(is_single_byte: true)
+  expect columns(reader.read("é{cut}")[0].lines[0].cells) == 2
+}
+
+test "a command that's unknown or unfinished is noticed" {
+  expect slips_of(each("a\u{1b}~", "a\u{1b}E"))[0].has_unknown_command
+}
+
+test "it doesn't matter where the stream is divided" {
+  input = "\u{1b}@{bold_on}Café\r\n\u{1d}kI\u{2}12{bold_off}x\n{cut}{open_drawer}y".bytes
+  at = each(0..input.size)
+  var reader = Reader()
+  expect reader.read(input[..at]) + reader.read(input[at..]) + reader.finish() == slips_of(input)
+}
