@@ -1,1 +1,58 @@
-fn main() {}
+// The command line, and all input and output.
+import cli
+import io
+import ./printer { Printer }
+import ./refit { Job }
+import ./rows { PaperWidth }
+import ./stream { Slip }
+
+// Refits a register's receipts, in ESC/POS or plain text, to narrower paper.
+data Options {
+  file: cli.FileOrDash?,
+  width: PaperWidth = 32,  // columns on the new paper
+  plain: Bool,             // write text with no printer commands
+  single_byte: Bool,       // count each byte as a column, even in UTF-8
+}
+
+Options is cli.Cli { file as "FILE", width as "-w --width" }
+
+type Failure = read_failed(io.Error) | write_failed(io.Error)
+
+type Session { job: Job, printer: Printer, receipt_count: Int = 0, has_warned: Bool = false }
+
+fn Session.print(edit self, slips: [Slip]) {
+  for slip in slips {
+    if not slip.lines.is_empty() or slip.has_unknown_command { @receipt_count += 1 }
+    for warning in refit.print_slip(edit @printer, slip, @job) {
+      Log.line("refit: receipt {@receipt_count}: {warning.message}")
+      @has_warned = true
+    }
+  }
+
+  io.write_stdout(@printer.take_output()) catch e { fail Failure.write_failed(e) }
+}
+
+// Prints each receipt as soon as its cut arrives, since a customer is waiting for it.
+fn run(options: Options) -> u8 {
+  var session = Session { job: Job { width: options.width }, printer: Printer(options.plain) }
+  var reader = stream.Reader(options.single_byte)
+  var input = io.reader_or_stdin(options.file?.path()) catch e { fail Failure.read_failed(e) }
+  loop {
+    next = input.next() catch e { fail Failure.read_failed(e) }
+    piece = next else break
+    session.print(reader.read(piece))
+  }
+
+  session.print(reader.finish())
+  if session.has_warned { 1 } else { 0 }
+}
+
+fn main() -> u8 {
+  options = cli.read<Options>("refit") catch e { return cli.report(e) }
+  run(options) catch failure {
+    match failure {
+      :read_failed(e) => io.report(2, "refit: {e}")
+      :write_failed(e) => io.report(3, "refit: the output is incomplete: {e}")
+    }
+  }
+}

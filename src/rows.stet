@@ -1,6 +1,8 @@
 // The rows of the new paper, and how text is wrapped onto them.
 import ./cells { Cell, Glyph, Style, columns, ink }
 
+pub type PaperWidth = Int where 8 <= it <= 1000
+
 // From left to right, a row has `indent` spaces, its text, `gap` spaces and its amount.
 pub data Row { indent: Int = 0, text: List<Cell> = [], gap: Int = 0, amount: List<Cell> = [] }
 

@@ -1,0 +1,47 @@
+// These tests run the real main on a simulated machine.
+import server/scenarios { CommandResult, run_command, start_command }
+import ./helpers { bold_off, bold_on, cut, open_drawer }
+
+fn with_tool(scene: fn()) {
+  scenarios.run(main, autostart: false, files: [("in", "Thank you\n")], scene)
+}
+
+test "a file or standard input is refitted" with scenarios {
+  with_tool(() => {
+    expect run_command("-w 8 in") == CommandResult { stdout: "Thank\nyou\n" }
+    expect run_command("-w 8 -", input: "Thank you") == CommandResult { stdout: "Thank\nyou\n" }
+    expect run_command("") == CommandResult {}
+  })
+}
+
+test "commands reach the printer, unless the output is plain" with scenarios {
+  input = "\u{1b}@{bold_on}Thank you{bold_off}\n{cut}{open_drawer}"
+  with_tool(() => {
+    expect run_command("-w 8", input).stdout
+      == "\u{1b}@{bold_on}Thank{bold_off}\n{bold_on}you{bold_off}\n{cut}{open_drawer}"
+    expect run_command("-w 8 --plain", input).stdout == "Thank\nyou\n- - - -\n"
+  })
+}
+
+test "an unknown command is reported, and printing goes on" with scenarios {
+  with_tool(() => {
+    expect run_command("", input: "a\n{cut}\u{1b}~b\n{cut}c\n") == CommandResult {
+      exit_code: 1,
+      stdout: "a\n{cut}b\n{cut}c\n",
+      stderr: "refit: receipt 2: an unknown or unfinished printer command was left out\n",
+    }
+  })
+}
+
+test "a wrong width, a missing file and lost output each have their exit code" with scenarios {
+  with_tool(() => {
+    expect run_command("-w 7 in").exit_code == 2
+    expect run_command("-w 1001 in").exit_code == 2
+    expect run_command("x")
+      == CommandResult { exit_code: 2, stderr: "refit: \"x\": no such file or folder\n" }
+
+    process = start_command("in")
+    process.close_output()
+    expect process.wait_for_exit(1m) == 3
+  })
+}
