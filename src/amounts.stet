@@ -1,0 +1,141 @@
+// Finds the amount at the end of a line. It's only located, and never rewritten.
+import ./spelling { is_listed }
+
+// Positions in a line such as `Mug.....-$2.00 T`, whose label is `Mug`.
+pub data Amount {
+  label_end: Size,
+  start: Size,
+  digits_end: Size,  // what follows is a sign, a currency or a tax flag
+  is_negative: Bool = false,
+} where label_end <= start <= digits_end
+
+// More than this can't be a currency, a sign and a flag.
+const max_suffix_characters = 8
+
+const currency_codes = "AUD CAD CHF CNY CZK DKK EUR GBP HKD INR JPY KR MXN NOK NZD PLN SEK SGD USD"
+const units = "AM PM CM MM IN FT KG LB OZ ML EA"
+
+pub fn is_currency(word: [u8]) -> Bool { word == "$".bytes or is_listed(word, currency_codes) }
+
+// `line` is a spelling, with no spaces at either end.
+pub fn find(line: [u8]) -> Amount? {
+  if line.ends_with("  FREE") { return amount_at(line, line.size - 4, line.size) }
+  var suffix_characters = 0
+  for last in reverse 0..line.size {
+    if ends_number(line, last) and is_suffix(line[last + 1..]) {
+      number = number_start(line, last + 1)
+      start = prefix_start(line, number)
+      has_currency = has_currency_in(line[start..number]) or has_currency_in(line[last + 1..])
+      if has_currency or has_cents(line[number..last + 1]) {
+        return amount_at(line, start, last + 1)
+      }
+    }
+
+    if line[last] != ' ' { suffix_characters += 1 }
+    if suffix_characters > max_suffix_characters { break }
+  }
+
+  none
+}
+
+fn amount_at(line: [u8], start: Size, digits_end: Size) -> Amount {
+  before = line[..start].trim_end()
+  label = if before.ends_with("...") {
+    before[..run_start(before, before.size, ". ")]
+  } else {
+    before
+  }
+
+  amount = line[start..]
+  is_negative = amount.has('-') or amount.has('(') or spelling.words(amount).has("CR".bytes)
+  Amount { label_end: label.size, start, digits_end, is_negative }
+}
+
+// Returns where the run of these bytes that ends at `end` begins.
+fn run_start(line: [u8], end: Size, bytes: Str) -> Size {
+  var start = end
+  while start > 0 and bytes.bytes.has(line[start - 1]) { start -= 1 }
+  start
+}
+
+fn digits_start(line: [u8], end: Size) -> Size { run_start(line, end, "0123456789") }
+
+fn ends_number(line: [u8], at: Size) -> Bool {
+  line[at].is_digit() and not (line.get(at + 1) is some(next) and next.is_digit())
+}
+
+fn has_currency_in(part: [u8]) -> Bool {
+  part.has('$') or spelling.words(part).any(word => is_currency(word))
+}
+
+// A date such as 07.01.27 ends in the same way, but repeats its separator.
+fn has_cents(number: [u8]) -> Bool {
+  if number.size < 3 { return false }
+  point = number[number.size - 3]
+  point is '.' | ',' and number.count(byte => byte == point) == 1
+}
+
+fn is_suffix(suffix: [u8]) -> Bool {
+  marks = suffix.split_where(byte => " -)$*#".bytes.has(byte))
+  flags = marks.filter(mark => not (mark.is_empty() or is_currency(mark) or mark == "CR".bytes))
+  match flags {
+    [] => true
+    [flag] => is_tax_flag(flag)
+    else => false
+  }
+}
+
+fn is_tax_flag(flag: [u8]) -> Bool {
+  match flag {
+    [only] => only.is_letter() or only.is_digit()
+    [first, second] => {
+      first.is_letter() and (second.is_letter() or second.is_digit()) and not is_listed(flag, units)
+    }
+    else => false
+  }
+}
+
+// Returns where the number that ends at `end` begins, with all of its groups of digits.
+fn number_start(line: [u8], end: Size) -> Size {
+  var start = digits_start(line, end)
+  while start >= 2 and line[start - 1] is '.' | ',' | '\'' and line[start - 2].is_digit() {
+    start = digits_start(line, start - 1)
+  }
+
+  // As in .99
+  if start >= 2 and line[start - 1] == '.' and line[start - 2] is ' ' | '$' | '-' | '(' {
+    return start - 1
+  }
+
+  // As in 1 234,50. With a decimal point, the 1 is more likely to be the end of the label.
+  has_comma = line[start..end].has(',')
+  while has_comma
+      and start >= 2
+      and line[start - 1] == ' '
+      and line[start..end].find_where(byte => not byte.is_digit()) == 3 {
+    group = digits_start(line, start - 1)
+    if not (1 <= start - 1 - group <= 3) { break }
+    start = group
+  }
+
+  start
+}
+
+// Returns where the sign and the currency before a number begin.
+fn prefix_start(line: [u8], number: Size) -> Size {
+  var start = run_start(line, number, "$-(+")
+
+  // As in US$5.00
+  letters = run_start(line, start, "ACHKNRSUZ")
+  if line[start] == '$' and start - letters <= 2 and line[..letters].ends_with(" ") {
+    start = letters
+  }
+
+  // A sign may stand apart from its number, but a dash after a label isn't a minus.
+  before = line[..start].trim_end()
+  word_start = if before.find_last(' ') is some(space) { space + 1 } else { 0 }
+  word = before[word_start..]
+  follows_gap = word_start == 0 or before[..word_start].ends_with("  ")
+  is_sign = word == "-".bytes or word == "-$".bytes or is_currency(word)
+  if word == "$".bytes or (is_sign and follows_gap) { word_start } else { start }
+}

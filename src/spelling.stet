@@ -1,0 +1,60 @@
+// A simpler form of a line, in which to look for words and numbers.
+//
+// A spelling has one ASCII byte for each cell, so a position in one is a position in the other.
+// Letters are capitals, every currency sign is `$`, and any other character is `?`.
+import unicode
+import ./cells { Cell }
+
+const british_character_set = 3  // has £ in place of #
+
+pub fn of(text: [Cell]) -> List<u8> {
+  claim result.size == text.size
+
+  List.filled_by(text.size, at => match text[at].glyph {
+    :char(char) => of_char(char)
+    :byte('#') if text[at].style.character_set == british_character_set => '$'
+    :byte(byte) if byte < 0x80 => byte.upper_ascii()
+    :byte(byte) => if may_be_currency(byte) and not is_in_word(text, at) { '$' } else { '?' }
+  })
+}
+
+fn of_char(char: Char) -> u8 {
+  if unicode.digit_value(char) is some(digit) { return '0' + u8(digit) }
+  match unicode.category(char) {
+    :currency_symbol => '$'
+    :space_separator => ' '
+    :dash_punctuation => '-'
+    else => if char == '−' { '-' } else { '?' }
+  }
+}
+
+// These are ¢, £, ¥ and € in code pages 437, 850, 858 and 1252. Some are letters in the others.
+fn may_be_currency(byte: u8) -> Bool {
+  byte is 0x80 | 0x9B..=0x9D | 0xA2..=0xA5 | 0xBD | 0xBE | 0xD5
+}
+
+fn is_in_word(text: [Cell], at: Size) -> Bool {
+  before = byte_at(text, at - 1)
+  after = byte_at(text, at + 1)
+  (before.is_letter() or after.is_letter()) and not before.is_digit() and not after.is_digit()
+}
+
+// Returns a space where there's no byte.
+fn byte_at(text: [Cell], at: Int) -> u8 {
+  if text.get(at) is some(cell) and cell.glyph is :byte(byte) { byte } else { ' ' }
+}
+
+// Returns the runs of letters, without the numbers and punctuation between them.
+pub fn words(spelled: [u8]) -> List<[u8]> {
+  spelled
+    .split_where(byte => not byte.is_letter() and byte != '?')
+    .filter(run => not run.is_empty())
+}
+
+pub fn has_digit(spelled: [u8]) -> Bool { spelled.any(byte => byte.is_digit()) }
+
+// `list` is words with spaces between them.
+pub fn is_listed(word: [u8], list: Str) -> Bool { list.bytes.words().any(listed => listed == word) }
+
+expect of(cells.from_ascii([0x9C, '5', ' ', 'p', 'i', 0xA4, 'a'])) == "$5 PI?A".bytes
+expect words("SUB-TOTAL (3)".bytes) == ["SUB".bytes, "TOTAL".bytes]
