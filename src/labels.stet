@@ -1,0 +1,147 @@
+// What the words on a line say that it is. Every function here takes a spelling.
+//
+// A museum sells a Total Eclipse Poster and a book on Climate Change, so one word is seldom enough.
+import ./amounts
+import ./spelling { is_listed }
+
+const total_words = "TOTAL TTL DUE BALANCE PAY PAYABLE"
+const total_qualifiers = "GRAND AMOUNT TO YOUR SALE SALES PURCHASE ORDER REFUND ITEMS INC INCL"
+const subtotal_words = "SUBTOTAL SUBTTL SUBTOT SUB"
+const tax_words = "TAX TAXES TAXABLE VAT GST HST PST QST"
+const charge_words = "NET GROSS ROUNDING TIP GRATUITY SERVICE CHARGE SURCHARGE FEE"
+const card_words = "VISA MASTERCARD AMEX MAESTRO UNIONPAY JCB PAYPAL EFTPOS CONTACTLESS DEBIT"
+const payment_words = "CASH CARD CREDIT CHEQUE CHECK CHANGE TENDER TENDERED TEND PAID PAYMENT"
+const slip_words = "AUTH AUTHORIZATION AUTHORISATION APPROVED APPROVAL CARDHOLDER AID MID TID PAN"
+const discount_words = "DISCOUNT DISCOUNTS COUPON PROMO PROMOTION MARKDOWN REBATE MULTIBUY VOID"
+const saving_words = "DISC SAVE SAVED SAVING SAVINGS OFFER OFF WAS PRICE"
+const saving_qualifiers = "YOU MEMBER MEMBERS STAFF STUDENT REG REGULAR LIST UNIT SPECIAL"
+
+pub fn mentions(text: [u8], lists: [Str]) -> Bool {
+  spelling.words(text).any(word => lists.any(list => is_listed(word, list)))
+}
+
+fn has_only(text: [u8], lists: [Str]) -> Bool {
+  words = spelling.words(text).filter(word => word.size > 1 and not amounts.is_currency(word))
+  not words.is_empty() and words.all(word => lists.any(list => is_listed(word, list)))
+}
+
+fn ends_with_word(text: [u8], lists: [Str]) -> Bool {
+  spelling.words(text).last() is some(word) and lists.any(list => is_listed(word, list))
+}
+
+pub fn is_subtotal(label: [u8]) -> Bool { mentions(label, [subtotal_words]) and is_summary(label) }
+
+// The total to pay, after which there are no more items.
+pub fn is_final_total(label: [u8]) -> Bool {
+  mentions(label, [total_words]) and has_only(label, [total_words, total_qualifiers, tax_words])
+}
+
+pub fn may_be_final_total(label: [u8]) -> Bool {
+  is_final_total(label) or (mentions(label, ["TOTAL"]) and not mentions(label, [subtotal_words]))
+}
+
+// A total, a subtotal, a tax or a payment, wherever it stands.
+pub fn is_summary(label: [u8]) -> Bool {
+  // By itself, this is a greeting card.
+  if label == "CARD".bytes { return false }
+  is_tax = ends_with_word(label, [tax_words]) or (mentions(label, [tax_words]) and label.has('%'))
+  (is_tax and not mentions(label, ["INC INCL"]))
+    or ends_with_word(label, ["TOTAL SUBTOTAL"])
+    or label.starts_with("SUBTOTAL")
+    or has_card_number(label)
+    or has_only(label, [
+      total_words,
+      total_qualifiers,
+      subtotal_words,
+      tax_words,
+      charge_words,
+      card_words,
+      payment_words,
+    ])
+}
+
+// Whether any word suggests a total, a tax or a payment. This errs toward yes.
+pub fn hints_at_summary(text: [u8]) -> Bool {
+  hints_at_payment(text) or mentions(text, [total_words, subtotal_words, tax_words, charge_words])
+}
+
+pub fn hints_at_payment(text: [u8]) -> Bool {
+  has_card_number(text) or mentions(text, [card_words, payment_words, slip_words])
+}
+
+// A card's number, whole or masked, as in ****1234, XXXX XXXX 1234 or ENDING 1234.
+fn has_card_number(text: [u8]) -> Bool {
+  packed = text.filter(byte => byte != ' ' and byte != '-')
+  ["**", "XXX", "##", "ENDING", "ENDINGIN"].any(mask => precedes_four_digits(packed, mask))
+    or packed.split_where(byte => not byte.is_digit()).any(digits => is_card_number(digits))
+}
+
+fn precedes_four_digits(text: [u8], mask: Str) -> Bool {
+  for at in 0..text.size {
+    if text[at..].strip_prefix(mask) is some(rest)
+        and rest.slice(0, 4) is some(four)
+        and four.all(byte => byte.is_digit()) {
+      return true
+    }
+  }
+
+  false
+}
+
+// A product's code can run into a number in its name, so this looks at the Luhn check digit too.
+fn is_card_number(digits: [u8]) -> Bool {
+  if not (15 <= digits.size <= 19 and digits[0] is '2'..='6') { return false }
+  var sum = 0
+  for place, digit in digits.reversed() {
+    weighted = Int(digit - '0') * (1 + place % 2)
+    sum += weighted / 10 + weighted % 10
+  }
+
+  sum % 10 == 0
+}
+
+// A discount that's known by its words, whatever its sign.
+pub fn is_discount(label: [u8]) -> Bool {
+  mentions(label, [discount_words])
+    or ((label.has('%') or label.has('$')) and mentions(label, ["OFF DISC SAVE"]))
+    or (mentions(label, [saving_words]) and has_only(label, [saving_words, saving_qualifiers]))
+}
+
+test "totals, taxes and payments" {
+  expect is_summary(
+    each(
+      "SUB-TOTAL",
+      "SUBTOTAL (3 ITEMS)",
+      "NY STATE TAX",
+      "TAX NYC 8.875%",
+      "VAT A 20%",
+      "BOOKS TOTAL",
+      "CASH",
+      "CREDIT CARD",
+      "CHANGE DUE",
+      "CHASE ****1234",
+      "4111 1111 1111 1111",
+    )
+  )
+}
+
+test "items with misleading names" {
+  label = each(
+    "TOTAL ECLIPSE POSTER",
+    "CLIMATE CHANGE BOOK",
+    "GIFT CARD",
+    "CARD",
+    "THE TAX COLLECTOR",
+    "PHAISTOS DISC",
+    "SAVE THE WHALES",
+    "100% SILK",
+    "MUG INCL VAT",
+    "9780714150284 2027 DIARY",
+    "XXL 1234",
+  )
+  expect not is_summary(label) and not is_discount(label) and not is_final_total(label)
+}
+
+expect is_final_total(each("TOTAL", "** GRAND TOTAL **", "AMOUNT DUE:", "TOTAL (3 ITEMS) GBP"))
+expect not is_final_total(each("SUB TOTAL", "BOOKS TOTAL", "TOTAL SAVINGS", "SALES TAX"))
+expect is_discount(each("MEMBER DISCOUNT", "10% OFF", "YOU SAVED", "REG PRICE", "DISC."))
