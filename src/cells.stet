@@ -54,5 +54,19 @@ pub fn trimmed(cells: [Cell]) -> [Cell] {
   cells[first..end]
 }
 
+// Shortens each run of spaces to at most `longest`.
+pub fn tightened(cells: [Cell], longest: Int) -> List<Cell> {
+  claim ink(result) == ink(cells)
+
+  var kept = List<Cell>(), run = 0
+  for cell in cells {
+    run = if cell.is_space() { run + 1 } else { 0 }
+    if not cell.is_space() or run <= longest { kept.push(cell) }
+  }
+
+  kept
+}
+
+expect tightened(from_ascii("a b    c"), 2) == from_ascii("a b  c")
 expect trimmed(from_ascii("  a b ")) == from_ascii("a b")
 expect trimmed(from_ascii("  ")).is_empty()

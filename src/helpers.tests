@@ -1,5 +1,6 @@
 // Helpers that the other tests share.
 import ./cells { Cell }
+import ./receipt { Line }
 import ./rows { Row }
 import ./stream { Reader, Slip }
 
@@ -12,6 +13,8 @@ pub fn slips_of(input: [u8]) -> List<Slip> {
   var reader = Reader()
   reader.read(input) + reader.finish()
 }
+
+pub fn lines_of(input: [u8]) -> List<Line> { receipt.recognize(slips_of(input)[0].lines) }
 
 pub fn text_of(cells: [Cell]) -> Text {
   var text = ""

@@ -1,0 +1,226 @@
+// Works out what each line of a receipt is, from its words and where they stand.
+import ./amounts { Amount }
+import ./cells { Cell, columns }
+import ./escpos { Alignment }
+import ./labels
+import ./spelling
+import ./stream { Command, SourceLine }
+
+pub type Kind =
+  | blank
+  | rule     // a row of dashes or the like, perhaps around a title
+  | heading  // centered text
+  | text
+  | item
+  | discount
+  | total  // or a subtotal, a tax or a payment
+
+// The sale runs from the first item up to the final total.
+pub type Section = header | sale | footer
+
+pub data Line {
+  kind: Kind,
+  section: Section = :header,
+  text: List<Cell>,
+  amount: List<Cell> = [],
+  suffix_size: Size = 0,  // how many of the amount's cells come after its last digit
+  is_indented: Bool = false,
+  is_flush_right: Bool = false,
+  commands: List<Command> = [],
+} where suffix_size <= amount.size
+
+// Registers center and align their text to within a few columns.
+const slack = 3
+
+// A line that's indented no more than this, among the items, carries on the item above it.
+const deepest_indent = 6
+
+// A line as the old printer placed it.
+data Placed {
+  text: List<Cell>,
+  spelled: List<u8>,
+  left: Int,
+  alignment: Alignment,
+  amount: Amount?,
+  commands: List<Command>,
+}
+
+fn place(source: SourceLine) -> Placed {
+  text = cells.trimmed(source.cells)
+  spelled = spelling.of(text)
+  start = source.cells.find_where(cell => not cell.is_space()) else 0
+  Placed {
+    text,
+    spelled,
+    left: columns(source.cells[..start]),
+    alignment: source.alignment,
+    amount: amounts.find(spelled),
+    commands: source.commands,
+  }
+}
+
+fn Placed.right(self) -> Int { @left + columns(@text) }
+
+fn Placed.label(self) -> [u8] { @spelled[..@amount?.label_end else @spelled.size] }
+
+// Returns the column where the amount's digits end, if a gap sets it apart from its label.
+fn Placed.set_off_column(self) -> Int? {
+  amount = try @amount
+  if amount.start - amount.label_end < 2 { return none }
+  @left + columns(@text[..amount.digits_end])
+}
+
+fn Placed.is_rule(self) -> Bool {
+  marks = @text.filter(cell => not cell.is_space())
+  if marks.size < 3 or @spelled[0].is_letter() or @spelled[0].is_digit() { return false }
+  (marks.first_items(3) + marks.last_items(3)).all(mark => mark.glyph == marks[0].glyph)
+}
+
+// A number such as the one in "Open until 17.30" is only part of the text. It's an amount if it
+// stands where the others do, or its line is plainly about money.
+fn Placed.has_stray_number(self, amount_column: Int) -> Bool {
+  amount = @amount else return false
+  is_about_money = amount.is_negative and amount.start > amount.label_end
+    or labels.is_summary(@label())
+    or labels.is_discount(@label())
+  @set_off_column() is none
+    and amount.label_end > 0
+    and not is_about_money
+    and @right() < amount_column - slack
+}
+
+// An amount on a line of its own belongs to the label above it.
+fn Placed.is_continued_by(self, next: Placed) -> Bool {
+  not @text.is_empty()
+    and @amount is none
+    and not @is_rule()
+    and next.amount?.label_end == 0
+    and next.commands.is_empty()
+}
+
+fn Placed.join(edit self, next: Placed) {
+  @text += [cells.space, cells.space] + next.text
+  @spelled = spelling.of(@text)
+  @amount = amounts.find(@spelled)
+}
+
+// Where the register put the edges of its text.
+data Margins { left: Int, right: Int }
+
+fn margins_of(lines: [Placed]) -> Margins {
+  priced = lines.filter(line => line.amount is not none and line.alignment == :left)
+  ruled = lines.filter(line => line.is_rule()).map(line => line.right())
+  Margins {
+    left: priced.map(line => line.left).min() else 0,
+    right: (priced.map(line => line.right()) + ruled).max()
+      else lines.map(line => line.right()).max()
+      else 0,
+  }
+}
+
+fn Placed.is_centered(self, margins: Margins, section: Section) -> Bool {
+  if @alignment != :left { return @alignment == :center }
+  indent = @left - margins.left
+  rest = margins.right - @right()
+  is_even = indent > 0 and (indent - rest).abs() <= slack
+  if section == :sale { return is_even and indent > deepest_indent }
+  is_even or (indent > deepest_indent and rest > slack)
+}
+
+// Whether the line, or its last field, was set against the right margin.
+fn Placed.is_flush_right(self, margins: Margins) -> Bool {
+  is_spaced_out = @left - margins.left > deepest_indent or @spelled.contains("   ")
+  @alignment == :right or (is_spaced_out and margins.right - @right() <= slack)
+}
+
+// Returns the position of the total to pay. If no line plainly is one, it takes the first that
+// might be, since a gift copy had better lose an item than show a payment.
+fn find_final_total(lines: [Placed]) -> Int? {
+  first_item =
+    try lines.find_where(line => line.amount is not none and not labels.is_summary(line.label()))
+  rest = lines[first_item + 1..]
+  first_item
+    + 1
+    + try (rest.find_where(line => line.amount is not none and labels.is_final_total(line.label()))
+      else rest.find_where(
+        line => line.amount is not none and labels.may_be_final_total(line.label())
+      ))
+}
+
+// What the lines so far say about the next one.
+data Context {
+  section: Section = :header,
+  is_in_item: Bool = false,  // no total has come since the last item
+  has_subtotal: Bool = false,
+}
+
+fn Context.priced_kind(self, label: [u8], is_negative: Bool) -> Kind {
+  if @section == :footer or labels.is_summary(label) { return :total }
+  if is_negative or labels.is_discount(label) { return :discount }
+  if @has_subtotal and labels.hints_at_summary(label) { :total } else { :item }
+}
+
+fn Context.kind(self, line: Placed, margins: Margins) -> Kind {
+  if line.text.is_empty() { return :blank }
+  if line.amount is some(amount) { return @priced_kind(line.label(), amount.is_negative) }
+  if line.is_rule() { return :rule }
+  if line.is_centered(margins, @section) { return :heading }
+  if @is_in_item and labels.is_discount(line.spelled) { :discount } else { :text }
+}
+
+fn Context.classify(edit self, line: Placed, margins: Margins) -> Line {
+  kind = @kind(line, margins)
+  if kind == :item {
+    @section = :sale
+    @is_in_item = true
+  } else if kind == :total {
+    @is_in_item = false
+    if @section == :sale and labels.is_subtotal(line.label()) { @has_subtotal = true }
+  }
+
+  is_indented = match kind {
+    :discount => @is_in_item
+    :item | :text => @section == :sale and line.left - margins.left >= 2
+    :blank | :rule | :heading | :total => false
+  }
+
+  amount = line.amount
+    else Amount { label_end: line.text.size, start: line.text.size, digits_end: line.text.size }
+  Line {
+    kind,
+    section: @section,
+    text: cells.tightened(line.text[..amount.label_end], 2),
+    amount: cells.tightened(line.text[amount.start..], 1),
+    suffix_size: cells.tightened(line.text[amount.digits_end..], 1).size,
+    is_indented,
+    is_flush_right: line.amount is none and line.is_flush_right(margins),
+    commands: line.commands,
+  }
+}
+
+pub fn recognize(source: [SourceLine]) -> List<Line> {
+  var found = source.map(line => place(line))
+  amount_column = found.filter_map(line => line.set_off_column()).max() else 0
+  for edit line in found {
+    if line.has_stray_number(amount_column) { line.amount = none }
+  }
+
+  margins = margins_of(found)
+  var placed = List<Placed>()
+  for line in take found {
+    if edit placed.last() is some(above) and above.is_continued_by(line) {
+      above.join(line)
+    } else {
+      placed.push(line)
+    }
+  }
+
+  final_total = find_final_total(placed)
+  var context = Context {}, lines = List<Line>()
+  for at, line in placed {
+    if at == final_total { context.section = :footer }
+    lines.push(context.classify(line, margins))
+  }
+
+  lines
+}
