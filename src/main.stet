@@ -34,7 +34,8 @@ fn Session.print(edit self, slips: [Slip]) {
 
 // Prints each receipt as soon as its cut arrives, since a customer is waiting for it.
 fn run(options: Options) -> u8 {
-  var session = Session { job: Job { width: options.width }, printer: Printer(options.plain) }
+  job = Job { width: options.width, is_plain: options.plain }
+  var session = Session { job, printer: Printer(options.plain) }
   var reader = stream.Reader(options.single_byte)
   var input = io.reader_or_stdin(options.file?.path()) catch e { fail Failure.read_failed(e) }
   loop {

@@ -33,6 +33,23 @@ test "an unknown command is reported, and printing goes on" with scenarios {
   })
 }
 
+test "plain output lines a double-width amount up with the rest" with scenarios {
+  with_tool(() => {
+    expect run_command("-w 24 --plain", input: "Mug   5.00\n\u{1b}! TOTAL 5.00").stdout
+      == "Mug                 5.00\nTOTAL               5.00\n"
+  })
+}
+
+test "an amount that the paper can't hold is reported" with scenarios {
+  with_tool(() => {
+    expect run_command("-w 8", input: "Urn  12,345.50") == CommandResult {
+      exit_code: 1,
+      stdout: "Urn\n  12,345\n  .50\n",
+      stderr: "refit: receipt 1: an amount is wider than the paper, and was split\n",
+    }
+  })
+}
+
 test "a wrong width, a missing file and lost output each have their exit code" with scenarios {
   with_tool(() => {
     expect run_command("-w 7 in").exit_code == 2

@@ -1,0 +1,59 @@
+import ./helpers { drawn, lines_of }
+
+fn refitted(receipt: Str, width: PaperWidth) -> Text {
+  lines = lines_of(receipt)
+  drawn(lines.flat_map(line => lay_out(line, page_for(lines, width)))).join("\n")
+}
+
+test "descriptions wrap, and the amounts' digits line up" {
+  expect refitted(
+    """
+                    MUSEUM SHOP
+      Cashier: Ann                      Till 2
+      ================= SALE =================
+      Rosetta Stone bookends, resin   145.00 T
+      Friends of the Museum discount   14.50-
+      Pin............................... .99
+
+                             TOTAL    131.49
+      Please keep this receipt as your proof.
+      """,
+    24,
+  ) == """
+          MUSEUM SHOP
+    Cashier: Ann      Till 2
+    ========= SALE =========
+    Rosetta Stone   145.00 T
+      bookends,
+      resin
+      Friends of the 14.50-
+        Museum
+        discount
+    Pin                .99
+
+    TOTAL           131.49
+    Please keep this receipt
+    as your proof.
+    """
+}
+
+test "a long word takes the whole width before it's split" {
+  expect refitted("Tyrannosaurus model   12.00", 16) == "Tyrannosaurus\n  model    12.00"
+  expect refitted("Tyrannosaurus   12.00", 16) == "Tyrannosaurus\n           12.00"
+}
+
+test "an amount as wide as the paper stays whole, and a wider one loses nothing" {
+  expect refitted("Urn  1,234.50\nPin  1.00 T", 8) == "Urn\n1,234.50\nPin\n  1.00 T"
+  expect refitted("Urn  12,345.50", 8) == "Urn\n  12,345\n  .50"
+}
+
+test "a double-width total stays wide only while it fits" {
+  [line] = lines_of("\u{1b}! TOTAL    45.00") else panic("not one line")
+  for (width, stretch) in [(21, 2), (20, 1)] {
+    [row] = lay_out(line, page_for([line], width)) else panic("not one row")
+    expect row.width() == width and (row.text + row.amount).all(cell => cell.stretch == stretch)
+  }
+}
+
+expect refitted("- - - - - - - - - -", 8) == "- - - -"
+expect refitted("Mug         5.00\n            ----", 10) == "Mug   5.00\n      ----"
