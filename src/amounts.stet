@@ -13,9 +13,26 @@ pub data Amount {
 const max_suffix_characters = 8
 
 const currency_codes = "AUD CAD CHF CNY CZK DKK EUR GBP HKD INR JPY KR MXN NOK NZD PLN SEK SGD USD"
+const digits = ascii_set("0123456789")
 const units = "AM PM CM MM IN FT KG LB OZ ML EA"
 
 pub fn is_currency(word: [u8]) -> Bool { word == "$".bytes or is_listed(word, currency_codes) }
+
+// Whether there's a currency sign, or a decimal mark and two digits, anywhere in a spelling.
+// "Vol.12" and "1,000" aren't prices.
+pub fn has_price(text: [u8]) -> Bool {
+  for at, byte in text {
+    if byte == '$' { return true }
+    if byte is '.' | ',' and text.skip(at + 1, digits) == at + 3 {
+      if at == 0 or not text[at - 1].is_letter() { return true }
+    }
+  }
+
+  false
+}
+
+// Reads an amount's digits as one number, for comparing it with another. It's never printed.
+pub fn cents(amount: [u8]) -> Int? { amount.filter(byte => byte.is_digit()).to_int() }
 
 // `line` is a spelling, with no spaces at either end.
 pub fn find(line: [u8]) -> Amount? {

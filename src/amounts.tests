@@ -67,3 +67,6 @@ test "an amount never starts inside a number, and only filler is left out" (piec
     and text[amount.start].is_digit())
   expect text[amount.label_end..amount.start].all(byte => byte is ' ' | '.')
 }
+
+expect has_price(each("WAS 15.00", "(.99)", "1,50EUR", "$5 OFF"))
+expect not has_price(each("VOL.12", "1,000 PIECES", "8.5 X 11", "2027"))

@@ -3,6 +3,7 @@ import ./amounts { Amount }
 import ./cells { Cell, columns }
 import ./escpos { Alignment }
 import ./labels
+import ./quantities { Quantity }
 import ./spelling
 import ./stream { Command, SourceLine }
 
@@ -12,6 +13,7 @@ pub type Kind =
   | heading  // centered text
   | text
   | item
+  | quantity
   | discount
   | total  // or a subtotal, a tax or a payment
 
@@ -42,19 +44,32 @@ data Placed {
   left: Int,
   alignment: Alignment,
   amount: Amount?,
+  quantity: Quantity?,
   commands: List<Command>,
+}
+
+// In "2 @ 4.50   9.00" the amount is 9.00, and in "2 @ 4.50" there's none.
+fn amount_and_quantity(spelled: [u8]) -> (Amount?, Quantity?) {
+  amount = amounts.find(spelled)
+  if amount is some(found) and quantities.parse(spelled[..found.label_end]) is some(quantity) {
+    return (amount, quantity)
+  }
+
+  if quantities.parse(spelled) is some(quantity) { (none, quantity) } else { (amount, none) }
 }
 
 fn place(source: SourceLine) -> Placed {
   text = cells.trimmed(source.cells)
   spelled = spelling.of(text)
+  (amount, quantity) = amount_and_quantity(spelled)
   start = source.cells.find_where(cell => not cell.is_space()) else 0
   Placed {
     text,
     spelled,
     left: columns(source.cells[..start]),
     alignment: source.alignment,
-    amount: amounts.find(spelled),
+    amount,
+    quantity,
     commands: source.commands,
   }
 }
@@ -85,6 +100,7 @@ fn Placed.has_stray_number(self, amount_column: Int) -> Bool {
     or labels.is_discount(@label())
   @set_off_column() is none
     and amount.label_end > 0
+    and @quantity is none
     and not is_about_money
     and @right() < amount_column - slack
 }
@@ -107,16 +123,16 @@ fn Placed.join(edit self, next: Placed) {
 // Where the register put the edges of its text.
 data Margins { left: Int, right: Int }
 
-fn margins_of(lines: [Placed]) -> Margins {
-  priced = lines.filter(line => line.amount is not none and line.alignment == :left)
-  ruled = lines.filter(line => line.is_rule()).map(line => line.right())
-  Margins {
-    left: priced.map(line => line.left).min() else 0,
-    right: (priced.map(line => line.right()) + ruled).max()
-      else lines.map(line => line.right()).max()
-      else 0,
-  }
+// Amounts and rules reach the right margin. A slip with neither may have nothing but centered
+// lines, so its leftmost line says nothing about the left margin.
+fn margins_of(all: [Placed]) -> Margins {
+  lines = all.filter(line => line.alignment == :left and not line.text.is_empty())
+  full = lines.filter(line => line.amount is not none or line.is_rule())
+  if full.is_empty() { return Margins { left: 0, right: rightmost(lines) } }
+  Margins { left: lines.map(line => line.left).min() else 0, right: rightmost(full) }
 }
+
+fn rightmost(lines: [Placed]) -> Int { lines.map(line => line.right()).max() else 0 }
 
 fn Placed.is_centered(self, margins: Margins, section: Section) -> Bool {
   if @alignment != :left { return @alignment == :center }
@@ -136,15 +152,41 @@ fn Placed.is_flush_right(self, margins: Margins) -> Bool {
 // Returns the position of the total to pay. If no line plainly is one, it takes the first that
 // might be, since a gift copy had better lose an item than show a payment.
 fn find_final_total(lines: [Placed]) -> Int? {
-  first_item =
-    try lines.find_where(line => line.amount is not none and not labels.is_summary(line.label()))
-  rest = lines[first_item + 1..]
-  first_item
-    + 1
-    + try (rest.find_where(line => line.amount is not none and labels.is_final_total(line.label()))
-      else rest.find_where(
-        line => line.amount is not none and labels.may_be_final_total(line.label())
-      ))
+  start = 1 + try find_priced(lines, label => not labels.is_summary(label))
+  plain = find_priced(lines[start..], label => labels.is_final_total(label))
+  start + try (plain else find_priced(lines[start..], label => labels.may_be_final_total(label)))
+}
+
+fn find_priced(lines: [Placed], has_label: fn([u8]) -> Bool) -> Int? {
+  lines.find_where(line => line.amount is not none and has_label(line.label()))
+}
+
+// Whether the line at `at` is a quantity that multiplies out to the amount at `item`.
+fn multiplies_out(lines: [Placed], at: Size, item: Int) -> Bool {
+  cost = lines[at].quantity?.cost else return false
+  other = lines.get(item) else return false
+  amount = other.amount else return false
+  lines[at].amount is none
+    and not amount.is_negative
+    and amounts.cents(other.spelled[amount.start..amount.digits_end]) == cost
+}
+
+// Some registers print a quantity above its item. Once it's indented, it would seem to belong to
+// the item before, so it's moved down. The arithmetic tells which kind of register this is.
+fn put_quantities_below_items(edit lines: [Placed]) {
+  var votes = 0
+  for at in 0..lines.size {
+    if multiplies_out(lines, at, at + 1) { votes += 1 }
+    if multiplies_out(lines, at, at - 1) { votes -= 1 }
+  }
+
+  if votes <= 0 { return }
+  for at in reverse 1..lines.size {
+    is_weight = lines[at - 1].quantity is some(Quantity { cost: none, .. })
+      and lines[at - 1].amount is none
+      and lines[at].amount is not none
+    if is_weight or multiplies_out(lines, at - 1, at) { lines.swap(at - 1, at) }
+  }
 }
 
 // What the lines so far say about the next one.
@@ -154,15 +196,18 @@ data Context {
   has_subtotal: Bool = false,
 }
 
-fn Context.priced_kind(self, label: [u8], is_negative: Bool) -> Kind {
+fn Context.priced_kind(self, line: Placed, is_negative: Bool) -> Kind {
+  label = line.label()
   if @section == :footer or labels.is_summary(label) { return :total }
   if is_negative or labels.is_discount(label) { return :discount }
+  if line.quantity is not none { return :quantity }
   if @has_subtotal and labels.hints_at_summary(label) { :total } else { :item }
 }
 
 fn Context.kind(self, line: Placed, margins: Margins) -> Kind {
   if line.text.is_empty() { return :blank }
-  if line.amount is some(amount) { return @priced_kind(line.label(), amount.is_negative) }
+  if line.amount is some(amount) { return @priced_kind(line, amount.is_negative) }
+  if line.quantity is not none and @section != :footer { return :quantity }
   if line.is_rule() { return :rule }
   if line.is_centered(margins, @section) { return :heading }
   if @is_in_item and labels.is_discount(line.spelled) { :discount } else { :text }
@@ -170,7 +215,7 @@ fn Context.kind(self, line: Placed, margins: Margins) -> Kind {
 
 fn Context.classify(edit self, line: Placed, margins: Margins) -> Line {
   kind = @kind(line, margins)
-  if kind == :item {
+  if kind == :item or (kind == :quantity and line.amount is not none) {
     @section = :sale
     @is_in_item = true
   } else if kind == :total {
@@ -180,7 +225,8 @@ fn Context.classify(edit self, line: Placed, margins: Margins) -> Line {
 
   is_indented = match kind {
     :discount => @is_in_item
-    :item | :text => @section == :sale and line.left - margins.left >= 2
+    :quantity => true
+    :item | :text => @section != :footer and line.left - margins.left >= 2
     :blank | :rule | :heading | :total => false
   }
 
@@ -196,6 +242,27 @@ fn Context.classify(edit self, line: Placed, margins: Margins) -> Line {
     is_flush_right: line.amount is none and line.is_flush_right(margins),
     commands: line.commands,
   }
+}
+
+// An item's description may come on the lines before its amount. If the amount at `at` is such an
+// item's, this returns where the description starts.
+fn description_start(lines: [Line], at: Size) -> Int? {
+  priced = lines[at]
+  if priced.amount.is_empty() or priced.kind is not :item | :quantity { return none }
+  if at == 0 or lines[at - 1].kind != :text { return none }
+
+  if not priced.is_indented {
+    // Only the first item needs to be told from the header, and it takes a break to do that.
+    is_first = lines[at - 1].section == :header and not lines[at - 1].is_flush_right
+    return if is_first and at >= 2 and lines[at - 2].kind is :blank | :rule { at - 1 } else { none }
+  }
+
+  for start in reverse 0..at {
+    if lines[start].kind != :text { break }
+    if not lines[start].is_indented { return start }
+  }
+
+  if priced.kind == :quantity and lines[at - 1].section == :header { at - 1 } else { none }
 }
 
 pub fn recognize(source: [SourceLine]) -> List<Line> {
@@ -215,11 +282,18 @@ pub fn recognize(source: [SourceLine]) -> List<Line> {
     }
   }
 
+  put_quantities_below_items(edit placed)
   final_total = find_final_total(placed)
   var context = Context {}, lines = List<Line>()
   for at, line in placed {
     if at == final_total { context.section = :footer }
     lines.push(context.classify(line, margins))
+  }
+
+  for at in 0..lines.size {
+    start = description_start(lines, at) else continue
+    lines[start].kind = :item
+    for edit line in lines[start..at] { line.section = :sale }
   }
 
   lines

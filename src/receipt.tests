@@ -45,3 +45,27 @@ test "a description may run right up to its amount" {
 expect kinds("Mug 5.00\nTOTAL 5.00") == "item total"
 expect kinds("\u{1b}a1Shop\n\u{1b}a0Mug  5.00") == "heading item"
 expect kinds("Mug  5.00\nTOTAL A PAYER  5.00\nESPECES  5.00") == "item total total"
+
+fn texts(receipt: Str) -> List<Text> { lines_of(receipt).map(line => text_of(line.text)) }
+
+test "a quantity's unit price isn't its amount" {
+  lines = lines_of("Pen        9.00\n2 @   4.50\nPin\n3 × 1.00   3.00")
+  expect lines.map(line => (line.kind, text_of(line.amount)))
+    == [(:item, "9.00"), (:quantity, ""), (:item, ""), (:quantity, "3.00")]
+}
+
+test "a quantity that's printed above its item moves below it" {
+  expect texts("Mug  9.00\n2 @ 4.50\nPen  9.00\n3 @ 1.00\nPin  3.00\n0.2 kg @ 5.00\nTea  1.00")
+    == ["Mug", "Pen", "2 @ 4.50", "Pin", "3 @ 1.00", "Tea", "0.2 kg @ 5.00"]
+}
+
+test "a quantity that would suit either item stays where it is" {
+  expect texts("Mug  9.00\n2 @ 4.50\nPen  9.00") == ["Mug", "2 @ 4.50", "Pen"]
+}
+
+test "the first description is told from the header" {
+  expect kinds("Shop\nMug\n  Blue\n  2 @ 4.50  9.00") == "text item text quantity"
+  expect kinds("Shop\nMug with\n  a lid  9.00") == "text item item"
+  expect kinds("Shop\n\nMug with\na lid  9.00") == "text blank item item"
+  expect kinds("Shop\nTill 2\nMug  9.00") == "text text item"
+}

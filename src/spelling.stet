@@ -24,7 +24,7 @@ fn of_char(char: Char) -> u8 {
     :currency_symbol => '$'
     :space_separator => ' '
     :dash_punctuation => '-'
-    else => if char == '−' { '-' } else { '?' }
+    else => if char == '−' { '-' } else if char == '×' { 'X' } else { '?' }
   }
 }
 

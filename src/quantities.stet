@@ -1,0 +1,53 @@
+// Reads a quantity detail, such as "2 @ 4.50" or "0.35 kg x 12.00/kg", from its spelling.
+import ./amounts
+import ./spelling { is_listed }
+
+const units = "KG G LB LBS OZ M PC PCS EA"
+const price_words = "EA EACH PER FOR AT"
+
+// The count and its unit run from `start` to `end`. The cost is count times price, in cents, and is
+// only worked out for a whole count.
+pub data Quantity { start: Size, end: Size, cost: Int? = none } where start <= end
+
+// Returns none if the line says anything else, since it's then a description.
+pub fn parse(line: [u8]) -> Quantity? {
+  named = line.strip_prefix("QUANTITY") else line.strip_prefix("QTY")
+  start = line.skip(line.size - (named else line).size, ascii_set(" :"))
+  count = line[start..line.skip(start, ascii_set("0123456789.,"))]
+  if not spelling.has_digit(count) { return none }
+
+  unit_start = line.skip(start + count.size, " ")
+  unit_end = line.skip(unit_start, ascii_set_where(byte => byte is 'A'..='Z'))
+  end = if is_listed(line[unit_start..unit_end], units) { unit_end } else { start + count.size }
+  rest = line[end..].trim()
+  if rest.is_empty() and named is not none { return Quantity { start, end } }
+
+  price = try after_times_sign(rest)
+  if not is_unit_price(price) { return none }
+  Quantity { start, end, cost: cost(count, price) }
+}
+
+fn after_times_sign(text: [u8]) -> [u8]? {
+  for sign in ["@", "X", "*", "AT ", "FOR "] {
+    if text.strip_prefix(sign) is some(rest) { return rest }
+  }
+
+  none
+}
+
+fn is_unit_price(text: [u8]) -> Bool {
+  amounts.has_price(text) and spelling.words(text).all(word => {
+    is_listed(word, price_words) or is_listed(word, units) or amounts.is_currency(word)
+  })
+}
+
+fn cost(count: [u8], price: [u8]) -> Int? {
+  (try count.to_int()).checked_mul(try amounts.cents(price))
+}
+
+expect parse("2 @ 4.50") == Quantity { start: 0, end: 1, cost: 900 }
+expect parse("QTY: 12 X $1.00 EACH") == Quantity { start: 5, end: 7, cost: 1200 }
+expect parse("0.35 KG @ 12.00/KG") == Quantity { start: 0, end: 7 }
+expect parse("QTY 3") == Quantity { start: 4, end: 5 }
+expect parse("99999999999999999999@9.99") == Quantity { start: 0, end: 20 }
+expect parse(each("2 X POSTCARD 1.50", "8.5 X 11", "2", "2 @", "QTY", "QTY :", "")) is none
