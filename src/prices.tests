@@ -1,0 +1,33 @@
+import ./helpers { slips_of, text_of }
+
+fn cells_of(line: Str) -> List<Cell> { slips_of(line)[0].lines[0].cells }
+
+test "a price is taken out of a description, with the words that go with it" {
+  text = cells_of(
+    each(
+      "Blue mug 4.50",
+      "Blue mug (was 9.00)",
+      "Blue mug was 9 now 5",
+      "Blue mug - only £4",
+      "$4 Blue mug",
+      "Blue 4,50 € mug",
+      "Blue mug EUR 4",
+      "Blue mug 4EUR",
+      "Blue mug 4 dollars",
+      "Blue mug 50p",
+      "Blue mug @4",
+      "Blue mug 4.50 each",
+      "Blue mug 3 for 5",
+      "Blue mug 10% off",
+      "Blue mug ４.５０",
+    )
+  )
+  expect are_in(text) and text_of(removed_from(text)) == "Blue mug"
+}
+
+test "other numbers stay" {
+  text = cells_of(
+    each("Puzzle, 1,000 pieces", "Works Vol.12", "100% silk", "Maps for 2027", "Print 8.5 x 11")
+  )
+  expect not are_in(text) and removed_from(text) == text
+}
