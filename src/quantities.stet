@@ -27,6 +27,18 @@ pub fn parse(line: [u8]) -> Quantity? {
   Quantity { start, end, cost: cost(count, price) }
 }
 
+// Finds a quantity at the end of a line, as in "PEN 2 @ 4.50". Returns where the description ends,
+// and the quantity's positions count from there.
+pub fn find(line: [u8]) -> (Size, Quantity?) {
+  for at in 0..line.size {
+    if (at == 0 or line[at - 1] == ' ') and parse(line[at..]) is some(quantity) {
+      return (at, quantity)
+    }
+  }
+
+  (line.size, none)
+}
+
 fn after_times_sign(text: [u8]) -> [u8]? {
   for sign in ["@", "X", "*", "AT ", "FOR "] {
     if text.strip_prefix(sign) is some(rest) { return rest }

@@ -1,0 +1,158 @@
+// Makes a receipt's gift copy. It's built up from the parts that are known to be safe, so a line
+// that wasn't understood is left off.
+import ./amounts
+import ./cells { Cell, Style }
+import ./labels
+import ./prices
+import ./quantities
+import ./receipt { Kind, Line, Section }
+import ./spelling
+
+// Why a receipt has no gift copy.
+pub type Refusal =
+  | no_items  // a refund, say, or a card slip
+  | no_total  // so there's no telling where the items end and the payments begin
+
+pub type GiftCopy { pub readonly lines: List<Line> = [] }
+  // It has no amount, and no barcode that could hold one.
+  claim every line in @lines { line.amount.is_empty() and line.commands.is_empty() }
+  claim every line in @lines { not shows_price(line.text) }
+
+// Whether there's a dollar sign, or a number that ends in two decimals.
+spec fn shows_price(text: [Cell]) -> Bool {
+  any at in 0..text.size {
+    text[at].glyph == :byte('$')
+      or (text[at].glyph is :byte('.') | :byte(',')
+        and has_digit_at(text, at - 1)
+        and has_digit_at(text, at + 1)
+        and has_digit_at(text, at + 2)
+        and (at + 3 == text.size or text[at + 3].glyph is :byte(next) and not next.is_digit()))
+  }
+}
+
+spec fn has_digit_at(text: [Cell], at: Int) -> Bool {
+  0 <= at < text.size and text[at].glyph is :byte('0'..='9')
+}
+
+// Every line passes through here. Even a weight such as "0.35 kg" is left off, in case it's a
+// price.
+fn GiftCopy.add(edit self, kind: Kind, text: [Cell] = [], is_indented: Bool = false) {
+  if amounts.has_price(spelling.of(text)) { return }
+  section: Section = if kind is :item | :quantity { :sale } else { :header }
+  @lines.push(Line { kind, section, text, is_indented })
+}
+
+pub fn GiftCopy.of(receipt: [Line]) -> GiftCopy {
+  items = items_of(receipt)
+  if items.is_empty() { fail Refusal.no_items }
+  if not receipt.any(line => line.section == :footer) { fail Refusal.no_total }
+
+  var gift = GiftCopy {}
+  for line in letterhead(receipt) { gift.add(line.kind, line.text) }
+  if not gift.lines.is_empty() { gift.add(:blank) }
+  gift.add(:heading, cells.from_ascii("GIFT RECEIPT", Style { is_bold: true }))
+  gift.add(:blank)
+  for item in items {
+    for at, text in item.description { gift.add(:item, text, is_indented: at > 0) }
+    if item.count is some(count) {
+      gift.add(:quantity, cells.from_ascii("Qty ") + count, is_indented: true)
+    }
+  }
+
+  gift
+}
+
+fn is_about_money(text: [Cell]) -> Bool {
+  spelled = spelling.of(text)
+  prices.are_in(text) or labels.hints_at_summary(spelled) or labels.is_discount(spelled)
+}
+
+// The shop's name and address: the first line and the centered ones, down to the first payment.
+fn letterhead(receipt: [Line]) -> List<Line> {
+  var kept = List<Line>(), is_first = true
+  for line in receipt {
+    spelled = spelling.of(line.text)
+    if line.section != :header or not line.amount.is_empty() or labels.hints_at_payment(spelled) {
+      break
+    }
+
+    if spelling.words(spelled).is_empty() and not spelling.has_digit(spelled) { continue }
+    is_title = labels.mentions(spelled, ["RECEIPT INVOICE"])
+    if (is_first or line.kind == :heading) and not is_title and not is_about_money(line.text) {
+      kept.push(line)
+    }
+
+    is_first = false
+  }
+
+  kept
+}
+
+// What the gift copy says about one item. Its amount's digits are only kept to match a void.
+data Item { description: List<List<Cell>> = [], count: List<Cell>? = none, digits: List<u8> = [] }
+
+fn items_of(receipt: [Line]) -> List<Item> {
+  var items = List<Item>(), is_in_item = false
+  for at, line in receipt {
+    if line.section != :sale { continue }
+    match line.kind {
+      :item | :quantity => {
+        if line.kind == :item and not (is_in_item and is_awaiting_amount(items)) {
+          items.push(Item {})
+        }
+
+        is_in_item = is_in_item or line.kind == :item
+        if is_in_item and edit items.last() is some(item) { item.add(line) }
+      }
+      :text => {
+        starts_next_item = not line.is_indented and receipt.get(at + 1)?.kind == :item
+        if starts_next_item and not is_awaiting_amount(items) {
+          items.push(Item {})
+          is_in_item = true
+        }
+
+        if is_in_item and not is_about_money(line.text) and edit items.last() is some(item) {
+          item.add(line)
+        }
+      }
+      :discount => {
+        if labels.mentions(spelling.of(line.text), ["VOID"]) { void(edit items, line) }
+        is_in_item = false
+      }
+      :total => is_in_item = false
+      :blank | :rule | :heading => {}
+    }
+  }
+
+  items.filter(item => not item.description.is_empty())
+}
+
+fn is_awaiting_amount(items: [Item]) -> Bool {
+  items.last() is some(item) and item.digits.is_empty()
+}
+
+fn digits_of(line: Line) -> List<u8> {
+  spelling.of(line.amount[..line.amount.size - line.suffix_size])
+    .filter(byte => byte.is_letter() or byte.is_digit())
+}
+
+fn Item.add(edit self, line: Line) {
+  if not line.amount.is_empty() { @digits = digits_of(line) }
+  (end, quantity) = quantities.find(spelling.of(line.text))
+  if quantity is some(found) { @count = copy line.text[end + found.start..end + found.end] }
+  description = prices.removed_from(line.text[..end])
+  if not description.is_empty() { @description.push(description) }
+}
+
+// Takes out the latest item with the same amount, and with the same name if there's a choice.
+fn void(edit items: List<Item>, line: Line) {
+  digits = digits_of(line)
+  label = spelling.of(line.text)
+  named = items.find_last_where(item => {
+    item.digits == digits and item.description.any(text => label.contains(spelling.of(text)))
+  })
+
+  if (named else items.find_last_where(item => item.digits == digits)) is some(at) {
+    items.remove(at)
+  }
+}

@@ -1,0 +1,70 @@
+import ./helpers { drawn, lines_of }
+import ./layout
+
+fn gift_of(receipt: Str) -> Text {
+  lines = GiftCopy.of(lines_of(receipt)).lines
+  drawn(lines.flat_map(line => layout.lay_out(line, layout.page_for(lines, 24)))).join("\n")
+}
+
+fn items_on(sale: Str) -> Text {
+  copy gift_of("{sale}\nTOTAL  1.00").trim_prefix("      GIFT RECEIPT\n\n")
+}
+
+test "a gift copy has the shop and the items, and nothing about money" {
+  expect gift_of("""
+                  MUSEUM SHOP
+                1 Museum Street
+             All mugs 5.00 this week
+                 SALES RECEIPT
+    Customer: J Smith
+    ----------------------------------------
+    Rosetta Stone bookends, resin   145.00 T
+      Gift wrapped
+      Reg. price 160.00 each
+    Member discount                  14.50-
+      Bronze tier
+    Postcard                          3.00
+      2 @ 1.50
+    SUBTOTAL                        133.50
+    TOTAL                           133.50
+    VISA ****1234                   133.50
+    Auth code 0042
+    J SMITH
+                   Thank you
+    """)
+    == """
+            MUSEUM SHOP
+          1 Museum Street
+
+            GIFT RECEIPT
+
+      Rosetta Stone bookends,
+        resin
+        Gift wrapped
+      Postcard
+        Qty 2
+      """
+}
+
+test "a unit price leaves only its quantity" {
+  expect items_on("Pen 2 @ 1.50   3.00") == "Pen\n  Qty 2"
+  expect items_on("Fudge\n  0.350 kg @ 12.00/kg   4.20") == "Fudge\n  Qty 0.350 kg"
+  expect items_on("Pen    2    1.50   3.00") == "Pen 2"
+  expect items_on("Pen   3.00\n1.50 x 2.00") == "Pen"
+}
+
+test "a description may come on the line before its amount" {
+  expect items_on("Mug  5.00\nOffer  -1.00\nRosetta Stone\nbookends  45.00")
+    == "Mug\nRosetta Stone\n  bookends"
+}
+
+test "a voided item is left off" {
+  expect items_on("Mug  5.00\nPen  5.00\nPin  1.00\nVOID  -5.00") == "Mug\nPin"
+  expect items_on("Mug  5.00\nPen  5.00\nPin  1.00\nVOID Mug  -5.00") == "Pen\nPin"
+}
+
+test "a receipt with no items, or no total, has no gift copy" {
+  expect gift_of("Mug  -5.00\nTOTAL  -5.00") fails Refusal.no_items
+  expect gift_of("VISA ****1234\nAMOUNT  5.00") fails Refusal.no_items
+  expect gift_of("Mug  5.00\nSUMME  5.00\nBAR  10.00") fails Refusal.no_total
+}
