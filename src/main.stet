@@ -10,6 +10,7 @@ import ./stream { Slip }
 data Options {
   file: cli.FileOrDash?,
   width: PaperWidth = 32,  // columns on the new paper
+  gift: Bool,              // follow each receipt with a gift copy
   plain: Bool,             // write text with no printer commands
   single_byte: Bool,       // count each byte as a column, even in UTF-8
 }
@@ -34,7 +35,7 @@ fn Session.print(edit self, slips: [Slip]) {
 
 // Prints each receipt as soon as its cut arrives, since a customer is waiting for it.
 fn run(options: Options) -> u8 {
-  job = Job { width: options.width, is_plain: options.plain }
+  job = Job { width: options.width, is_plain: options.plain, wants_gift_copy: options.gift }
   var session = Session { job, printer: Printer(options.plain) }
   var reader = stream.Reader(options.single_byte)
   var input = io.reader_or_stdin(options.file?.path()) catch e { fail Failure.read_failed(e) }

@@ -62,3 +62,30 @@ test "a wrong width, a missing file and lost output each have their exit code" w
     expect process.wait_for_exit(1m) == 3
   })
 }
+
+test "a gift copy follows its receipt, and is cut off in the same way" with scenarios {
+  barcode = "\u{1d}kE\u{4}5.00"
+  receipt = "Mug     5.00\nTOTAL   5.00\n{barcode}\n\n{open_drawer}{cut}"
+  gift = "{bold_on}GIFT RECEIPT{bold_off}\n\nMug\n\n\n{cut}"
+  with_tool(() => {
+    expect run_command("-w 12 --gift", input: receipt.repeat(2))
+      == CommandResult { stdout: (receipt + gift).repeat(2) }
+  })
+}
+
+test "without a cutter, a gift copy has lines to tear along" with scenarios {
+  with_tool(() => {
+    expect run_command("-w 12 --gift --plain", input: "Mug  5.00\nTOTAL  5.00").stdout
+      == "Mug     5.00\nTOTAL   5.00\n- - - - - -\nGIFT RECEIPT\n\nMug\n- - - - - -\n"
+  })
+}
+
+test "a missing gift copy is reported, unless nothing was bought" with scenarios {
+  with_tool(() => {
+    expect run_command("-w 12 --gift", input: "VISA  5.00\n{cut}Mug  5.00\n") == CommandResult {
+      exit_code: 1,
+      stdout: "VISA    5.00\n{cut}Mug     5.00\n",
+      stderr: "refit: receipt 2: no total was recognized, so there is no gift copy\n",
+    }
+  })
+}

@@ -45,7 +45,7 @@ pub fn Printer.cut(edit self, command: [u8], width: Size) {
   if @is_plain { @tear_line(width) } else { @command(command) }
 }
 
-fn Printer.tear_line(edit self, width: Size) {
+pub fn Printer.tear_line(edit self, width: Size) {
   @output.extend("- ".repeat(width.ceil_div(2)).trim_end())
   @output.push('\n')
 }

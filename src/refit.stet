@@ -1,18 +1,20 @@
 // Prints one slip on the new paper.
 import ./cells
+import ./gift { GiftCopy }
 import ./layout
 import ./printer { Printer }
 import ./receipt { Line }
-import ./rows { PaperWidth }
+import ./rows { PaperWidth, Row }
 import ./stream { Slip }
 
 // Something that the user should know about a slip, although it was printed.
 pub table Warning | message: LogLine {
   unknown_command | "an unknown or unfinished printer command was left out"
   split_amount    | "an amount is wider than the paper, and was split"
+  no_gift_copy    | "no total was recognized, so there is no gift copy"
 }
 
-pub data Job { width: PaperWidth, is_plain: Bool = false }
+pub data Job { width: PaperWidth, is_plain: Bool = false, wants_gift_copy: Bool = false }
 
 pub fn print_slip(edit printer: Printer, slip: Slip, job: Job) -> List<Warning> {
   var warnings = List<Warning>()
@@ -27,7 +29,26 @@ pub fn print_slip(edit printer: Printer, slip: Slip, job: Job) -> List<Warning> 
   print_lines(edit printer, lines, job.width)
   for command in slip.commands { printer.send(command) }
   if slip.cut is some(command) { printer.cut(command, job.width) }
+  if job.wants_gift_copy {
+    print_gift_copy(edit printer, lines, slip.cut, job.width) catch refusal {
+      if refusal == :no_total { warnings.push(:no_gift_copy) }
+    }
+  }
+
   warnings
+}
+
+// The gift copy ends as its receipt did, with the same blank lines to carry it past the cutter.
+fn print_gift_copy(edit printer: Printer, receipt: [Line], cut: List<u8>?, width: PaperWidth) {
+  gift = GiftCopy.of(receipt)
+  if cut is none { printer.tear_line(width) }
+  print_lines(edit printer, gift.lines, width)
+  for line in receipt.reversed() {
+    if line.kind != :blank { break }
+    printer.print(Row {})
+  }
+
+  if cut is some(command) { printer.cut(command, width) } else { printer.tear_line(width) }
 }
 
 // Plain text has no double-width characters.
