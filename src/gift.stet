@@ -6,6 +6,7 @@ import ./labels
 import ./prices
 import ./quantities
 import ./receipt { Kind, Line, Section }
+import ./references
 import ./spelling
 
 // Why a receipt has no gift copy.
@@ -51,6 +52,7 @@ pub fn GiftCopy.of(receipt: [Line]) -> GiftCopy {
   for line in letterhead(receipt) { gift.add(line.kind, line.text) }
   if not gift.lines.is_empty() { gift.add(:blank) }
   gift.add(:heading, cells.from_ascii("GIFT RECEIPT", Style { is_bold: true }))
+  for text in date_and_number(receipt) { gift.add(:heading, text) }
   gift.add(:blank)
   for item in items {
     for at, text in item.description { gift.add(:item, text, is_indented: at > 0) }
@@ -77,8 +79,10 @@ fn letterhead(receipt: [Line]) -> List<Line> {
     }
 
     if spelling.words(spelled).is_empty() and not spelling.has_digit(spelled) { continue }
-    is_title = labels.mentions(spelled, ["RECEIPT INVOICE"])
-    if (is_first or line.kind == :heading) and not is_title and not is_about_money(line.text) {
+    is_said_below = labels.mentions(spelled, ["RECEIPT INVOICE"])
+      or references.date_in(line.text) is not none
+      or references.number_in(line.text) is not none
+    if (is_first or line.kind == :heading) and not is_said_below and not is_about_money(line.text) {
       kept.push(line)
     }
 
@@ -86,6 +90,18 @@ fn letterhead(receipt: [Line]) -> List<Line> {
   }
 
   kept
+}
+
+fn date_and_number(receipt: [Line]) -> List<List<Cell>> {
+  var date: List<Cell>? = none, number: List<Cell>? = none
+  for line in receipt {
+    if line.section == :sale or not line.amount.is_empty() { continue }
+    if labels.hints_at_summary(spelling.of(line.text)) { continue }
+    if date is none { date = references.date_in(line.text) }
+    if number is none { number = references.number_in(line.text) }
+  }
+
+  [date, number].filter_map(found => found).filter(text => not prices.are_in(text))
 }
 
 // What the gift copy says about one item. Its amount's digits are only kept to match a void.

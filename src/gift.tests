@@ -68,3 +68,21 @@ test "a receipt with no items, or no total, has no gift copy" {
   expect gift_of("VISA ****1234\nAMOUNT  5.00") fails Refusal.no_items
   expect gift_of("Mug  5.00\nSUMME  5.00\nBAR  10.00") fails Refusal.no_total
 }
+
+test "a gift copy has the receipt's date and number, from above or below the items" {
+  expect gift_of("""
+    07.01.2027 14.32   Ann
+    Mug               5.00
+    TOTAL             5.00
+    Card receipt 4242
+    Receipt no. 1042
+    08.02.2027
+    """)
+    == """
+            GIFT RECEIPT
+             07/01/2027
+          Receipt no. 1042
+
+      Mug
+      """
+}

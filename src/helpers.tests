@@ -14,6 +14,8 @@ pub fn slips_of(input: [u8]) -> List<Slip> {
   reader.read(input) + reader.finish()
 }
 
+pub fn cells_of(line: Str) -> List<Cell> { slips_of(line)[0].lines[0].cells }
+
 pub fn lines_of(input: [u8]) -> List<Line> { receipt.recognize(slips_of(input)[0].lines) }
 
 pub fn text_of(cells: [Cell]) -> Text {

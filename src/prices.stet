@@ -2,21 +2,11 @@
 import ./amounts
 import ./cells { Cell }
 import ./labels { mentions }
-import ./spelling { has_digit, is_listed }
+import ./spelling { Word, has_digit, is_listed }
 
 const money_words = "DOLLAR DOLLARS EURO EUROS POUNDS PENCE CENTS YEN"
-const lead_ins = "WAS NOW ONLY FOR AT X SAVE REG RRP PRICE"
+const lead_ins = "WAS NOW ONLY FOR AT X SAVE REG RRP PRICE -"
 const follow_ons = "EA EACH OFF"
-
-// A run of characters between spaces.
-data Word { cells: List<Cell>, spelled: List<u8>, is_hidden: Bool = false }
-
-fn words_of(text: [Cell]) -> List<Word> {
-  text
-    .split_where(cell => cell.is_space())
-    .filter(run => not run.is_empty())
-    .map(run => Word { cells: run, spelled: spelling.of(run) })
-}
 
 fn names_money(word: [u8]) -> Bool {
   word.has('$')
@@ -40,44 +30,37 @@ fn is_price_pair(first: [u8], second: [u8]) -> Bool {
   is_led_in or is_followed
 }
 
-fn hide_prices(edit words: [Word]) {
-  for at in 0..words.size {
-    if is_price(words[at].spelled) { words[at].is_hidden = true }
-    if at >= 1 and is_price_pair(words[at - 1].spelled, words[at].spelled) {
-      for edit word in words[at - 1..at + 1] { word.is_hidden = true }
-    }
+// Returns for each word whether it's part of a price.
+fn marked(words: [Word]) -> List<Bool> {
+  var marks = words.map(word => is_price(word.spelled))
+  for at in 1..words.size {
+    if is_price_pair(words[at - 1].spelled, words[at].spelled) { marks[at - 1..at + 1].fill(true) }
 
     // As in "3 for 5"
     if at >= 2
         and words[at - 2].spelled.to_u64() is not none
         and words[at - 1].spelled == "FOR".bytes
         and has_digit(words[at].spelled) {
-      for edit word in words[at - 2..at + 1] { word.is_hidden = true }
+      marks[at - 2..at + 1].fill(true)
     }
   }
-}
 
-// A word such as "only" would be left dangling without its price.
-fn hide_lead_ins(edit words: [Word]) {
-  for at in reverse 1..words.size {
-    before = words[at - 1].spelled
-    if words[at].is_hidden and (is_listed(before, lead_ins) or before == "-".bytes) {
-      words[at - 1].is_hidden = true
-    }
-  }
+  marks
 }
 
 // Whether any of the text looks like a price. This errs toward yes.
-pub fn are_in(text: [Cell]) -> Bool {
-  var words = words_of(text)
-  hide_prices(edit words)
-  words.any(word => word.is_hidden)
-}
+pub fn are_in(text: [Cell]) -> Bool { marked(spelling.split(text)).has(true) }
 
 // Returns the other words, with one space between them.
 pub fn removed_from(text: [Cell]) -> List<Cell> {
-  var words = words_of(text)
-  hide_prices(edit words)
-  hide_lead_ins(edit words)
-  words.filter(word => not word.is_hidden).map(word => word.cells).join([cells.space])
+  words = spelling.split(text)
+  marks = marked(words)
+  var kept = List<Word>(), precedes_price = false
+  for at, word in reverse words {
+    // A word such as "only" would be left dangling without its price.
+    precedes_price = marks[at] or (precedes_price and is_listed(word.spelled, lead_ins))
+    if not precedes_price { kept.push(word) }
+  }
+
+  spelling.joined(kept.reversed())
 }

@@ -1,6 +1,4 @@
-import ./helpers { slips_of, text_of }
-
-fn cells_of(line: Str) -> List<Cell> { slips_of(line)[0].lines[0].cells }
+import ./helpers { cells_of, text_of }
 
 test "a price is taken out of a description, with the words that go with it" {
   text = cells_of(

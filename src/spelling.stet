@@ -51,6 +51,24 @@ pub fn words(spelled: [u8]) -> List<[u8]> {
     .filter(run => not run.is_empty())
 }
 
+// A run of characters between spaces. A gap is two spaces or more.
+pub data Word { cells: List<Cell>, spelled: List<u8>, follows_gap: Bool }
+
+pub fn split(text: [Cell]) -> List<Word> {
+  var found = List<Word>(), follows_gap = false
+  for run in text.split_where(cell => cell.is_space()) {
+    if not run.is_empty() {
+      found.push(Word { cells: run, spelled: of(run), follows_gap })
+    }
+
+    follows_gap = run.is_empty()
+  }
+
+  found
+}
+
+pub fn joined(parts: [Word]) -> List<Cell> { parts.map(word => word.cells).join([cells.space]) }
+
 pub fn has_digit(spelled: [u8]) -> Bool { spelled.any(byte => byte.is_digit()) }
 
 // `list` is words with spaces between them.
