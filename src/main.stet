@@ -1,6 +1,7 @@
 // The command line, and all input and output.
 import cli
 import io
+import ./boundaries
 import ./printer { Printer }
 import ./refit { Job }
 import ./rows { PaperWidth }
@@ -12,22 +13,32 @@ data Options {
   width: PaperWidth = 32,  // columns on the new paper
   gift: Bool,              // follow each receipt with a gift copy
   plain: Bool,             // write text with no printer commands
+  ends_with: Text?,        // end a receipt at each line that has this text
   single_byte: Bool,       // count each byte as a column, even in UTF-8
 }
 
-Options is cli.Cli { file as "FILE", width as "-w --width" }
+Options is cli.Cli {
+  file as "FILE", width as "-w --width", ends_with as "--ends-with TEXT"
+}
 
 type Failure = read_failed(io.Error) | write_failed(io.Error)
 
 type Session { job: Job, printer: Printer, receipt_count: Int = 0, has_warned: Bool = false }
 
-fn Session.print(edit self, slips: [Slip]) {
-  for slip in slips {
-    if not slip.lines.is_empty() or slip.has_unknown_command { @receipt_count += 1 }
-    for warning in refit.print_slip(edit @printer, slip, @job) {
-      Log.line("refit: receipt {@receipt_count}: {warning.message}")
-      @has_warned = true
-    }
+fn Session.print(edit self, take slips: List<Slip>) {
+  for slip in take slips {
+    for receipt in boundaries.receipts_in(slip) { @print_receipt(receipt) }
+  }
+}
+
+fn Session.print_receipt(edit self, slip: Slip) {
+  if slip.lines.any(line => not line.cells.is_empty()) or slip.has_unknown_command {
+    @receipt_count += 1
+  }
+
+  for warning in refit.print_slip(edit @printer, slip, @job) {
+    Log.line("refit: receipt {@receipt_count}: {warning.message}")
+    @has_warned = true
   }
 
   io.write_stdout(@printer.take_output()) catch e { fail Failure.write_failed(e) }
@@ -37,7 +48,7 @@ fn Session.print(edit self, slips: [Slip]) {
 fn run(options: Options) -> u8 {
   job = Job { width: options.width, is_plain: options.plain, wants_gift_copy: options.gift }
   var session = Session { job, printer: Printer(options.plain) }
-  var reader = stream.Reader(options.single_byte)
+  var reader = stream.Reader(options.single_byte, options.ends_with?.bytes)
   var input = io.reader_or_stdin(options.file?.path()) catch e { fail Failure.read_failed(e) }
   loop {
     next = input.next() catch e { fail Failure.read_failed(e) }

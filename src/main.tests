@@ -89,3 +89,17 @@ test "a missing gift copy is reported, unless nothing was bought" with scenarios
     }
   })
 }
+
+test "receipts with no cut between them each get a gift copy" with scenarios {
+  sale = "Mug     5.00\nTOTAL   5.00\nThank you\n"
+  gift = "- - - - - -\nGIFT RECEIPT\n\nMug\n- - - - - -\n"
+  with_tool(() => {
+    expect run_command("-w 12 --gift --plain", sale.repeat(2)).stdout == (sale + gift).repeat(2)
+    expect run_command(
+      "-w 12 --gift --plain --ends-with Thank",
+      "No. 1\n{sale}No. 2\n{sale}",
+    ).stdout
+      == "No. 1\n{sale}- - - - - -\nNo. 1\n\nGIFT RECEIPT\n\nMug\n- - - - - -\n"
+        + "No. 2\n{sale}- - - - - -\nNo. 2\n\nGIFT RECEIPT\n\nMug\n- - - - - -\n"
+  })
+}

@@ -58,6 +58,7 @@ fn Settings.cell(self, byte: u8) -> Cell {
 
 pub type Reader {
   is_single_byte: Bool,
+  last_words: List<u8>?,  // a line that has these ends its slip
   settings: Settings = Settings {},
   unread: List<u8> = [],  // the start of a command whose end hasn't arrived
   line: List<Cell> = [],
@@ -68,7 +69,9 @@ pub type Reader {
   finished: List<Slip> = [],
 }
 
-pub fn Reader.new(is_single_byte: Bool = false) -> Reader { Reader { is_single_byte } }
+pub fn Reader.new(is_single_byte: Bool = false, last_words: [u8]? = none) -> Reader {
+  Reader { is_single_byte, last_words }
+}
 
 // Takes the next piece of the stream, and returns the slips that it completes.
 pub fn Reader.read(edit self, piece: [u8]) -> List<Slip> {
@@ -137,6 +140,7 @@ fn Reader.send(edit self, take command: Command) {
 
 fn Reader.end_line(edit self) {
   bytes = replace(edit @line, [])
+  is_last = @last_words is some(words) and bytes_of(bytes).contains(words)
   @slip.lines.push(SourceLine {
     cells: if @is_single_byte { bytes } else { from_utf8(bytes) else bytes },
     alignment: @line_alignment,
@@ -144,6 +148,7 @@ fn Reader.end_line(edit self) {
   })
 
   @line_columns = 0
+  if is_last { @end_slip() }
 }
 
 fn Reader.end_slip(edit self) {
@@ -151,10 +156,14 @@ fn Reader.end_slip(edit self) {
   @finished.push(replace(edit @slip, Slip {}))
 }
 
+fn bytes_of(line: [Cell]) -> List<u8> {
+  line.filter_map(cell => if cell.glyph is :byte(byte) { byte } else { none })
+}
+
 // Joins a line's bytes into characters. Returns none if they're from a code page.
 fn from_utf8(line: [Cell]) -> List<Cell>? {
   if line.any(cell => cell.style.code_page is not none) { return none }
-  bytes = line.filter_map(cell => if cell.glyph is :byte(byte) { byte } else { none })
+  bytes = bytes_of(line)
   var decoded = List<Cell>(), at = 0
   for char in (try bytes.utf8()).chars {
     decoded.push(

@@ -1,0 +1,16 @@
+import ./helpers { cut, open_drawer, slips_of }
+
+fn sizes(input: Str) -> List<Int> { receipts_in(slips_of(input)[0]).map(slip => slip.lines.size) }
+
+const sale = "=====\nShop\nMug  5.00\nTOTAL  5.00\n=====\nThank you\n"
+
+expect sizes("{sale}\n{sale}\n\n{sale}") == [7, 8, 6]
+expect sizes("{sale}=====\nShop\n") == [8]
+expect sizes("{sale}=====\nShop\n{sale}") == [8, 6]
+expect sizes("{sale}{sale}{cut}") == [12]
+expect sizes("\n\n") == [2]
+
+test "the drawer still opens after the last receipt" {
+  receipts = receipts_in(slips_of("{sale}{sale}{open_drawer}")[0])
+  expect receipts.map(slip => slip.commands.size) == [0, 1]
+}
