@@ -1,0 +1,217 @@
+// These tests make up sales, print them as a register would, and read what comes off the new
+// printer. The reading is done here, with none of the program's code.
+import unicode
+import ./helpers { bold_off, bold_on, cut, slips_of }
+
+const vocabulary: List<Text> = [
+  "Mug", "Tyrannosaurus", "of", "Rosetta", "poster,", "Café", "A4", "Total Eclipse",
+  "Climate Change", "1,000 pcs", "Gift card", "2027 diary",
+]
+
+type Pick = Int where 0 <= it < 12
+type Cents = Int where 1 <= it <= 99999
+type Count = Int where 1 <= it <= 12
+type OldWidth = Int where 40 <= it <= 64
+type NewWidth = Int where 14 <= it <= 48
+
+type Notation = plain | dollars | trailing_minus | euros | tax_flag
+
+data Purchase {
+  first: Pick,
+  second: Pick?,
+  price: Cents,
+  count: Count,
+  discount: Cents?,
+  is_bold: Bool,
+}
+
+data Sale { first: Purchase, others: List<Purchase>, notation: Notation, old_width: OldWidth }
+
+// One line of the register's.
+data Entry { label: Text, amount: Text = "", is_bold: Bool = false }
+
+fn Notation.write(self, cents: Int) -> Text {
+  digits = "{cents.abs() / 100}.{(cents.abs() % 100).zero_pad(2)}"
+  minus = if cents < 0 { "-" } else { "" }
+  match self {
+    :plain => "{minus}{digits}"
+    :dollars => "{minus}${digits}"
+    :trailing_minus => "{digits}{minus}"
+    :euros => "{minus}{digits.replace(".", ",")} €"
+    :tax_flag => "{minus}{digits} T"
+  }
+}
+
+fn Purchase.name(self) -> Text {
+  vocabulary[@first] + if @second is some(pick) { " {vocabulary[pick]}" } else { "" }
+}
+
+fn Sale.purchases(self) -> List<Purchase> { [@first] + @others }
+
+fn Sale.entries(self) -> List<Entry> {
+  var entries = List<Entry>(), total = 0
+  for bought in @purchases() {
+    cost = bought.price * bought.count
+    entries.push(Entry {
+      label: bought.name(),
+      amount: @notation.write(cost),
+      is_bold: bought.is_bold,
+    })
+
+    if bought.count > 1 {
+      entries.push(Entry { label: "  {bought.count} @ {Notation.plain.write(bought.price)}" })
+    }
+
+    if bought.discount is some(off) {
+      entries.push(Entry { label: "Friends of the Museum", amount: @notation.write(-off) })
+    }
+
+    total += cost - (bought.discount else 0)
+  }
+
+  entries.push(Entry { label: "TOTAL", amount: @notation.write(total), is_bold: true })
+  entries.push(Entry { label: "VISA ****4242", amount: @notation.write(total) })
+  entries
+}
+
+fn Sale.printed(self) -> Text {
+  lines = @entries().map(entry => {
+    gap = max(@old_width - entry.label.char_count() - entry.amount.char_count(), 2)
+    line = entry.label + " ".repeat(gap) + entry.amount
+    if entry.is_bold { "{bold_on}{line}{bold_off}\n" } else { "{line}\n" }
+  })
+
+  lines.join("") + cut
+}
+
+fn output_of(input: [u8], job: Job) -> List<u8> {
+  var printer = Printer(job.is_plain)
+  for slip in slips_of(input) { _ = print_slip(edit printer, slip, job) }
+  printer.take_output()
+}
+
+// A character on the paper, and whether it's bold.
+type Mark = (Char, Bool)
+
+// Returns the rows of each piece of paper.
+fn papers_of(sale: Sale, width: PaperWidth) -> List<List<List<Mark>>> {
+  output = output_of(sale.printed(), Job { width, wants_gift_copy: true }).into_text()
+    else panic("not UTF-8")
+  var papers = List<List<List<Mark>>>(), is_bold = false
+  for paper in output.trim_suffix(cut).split_text(cut) {
+    var rows = List<List<Mark>>(), row = List<Mark>()
+    for char in paper.replace(bold_on, "<").replace(bold_off, ">").chars {
+      match char {
+        '<' | '>' => is_bold = char == '<'
+        '\n' => rows.push(replace(edit row, []))
+        else => row.push((char, is_bold))
+      }
+    }
+
+    papers.push(rows)
+  }
+
+  papers
+}
+
+fn marks_of(text: Str, is_bold: Bool) -> List<Mark> { text.chars.map(char => (char, is_bold)) }
+
+fn unspaced(marks: [Mark]) -> List<Mark> { marks.filter(mark => mark.0 != ' ') }
+
+test "each line keeps its words, its amount and its place" (sale: Sale, width: NewWidth) {
+  rows = papers_of(sale, width)[0]
+  var at = 0, digit_columns = Set<Int>()
+  for entry in sale.entries() {
+    label = unspaced(marks_of(entry.label, entry.is_bold))
+    var amount = marks_of(entry.amount, entry.is_bold), seen = List<Mark>()
+    while seen.size < label.size or not amount.is_empty() {
+      var row = copy rows[at]
+      if not amount.is_empty() and row.last_items(amount.size) == amount {
+        digit_columns.add(try row.find_last_where(mark => mark.0.is_digit()))
+        row.truncate(row.size - amount.size)
+        amount.clear()
+      }
+
+      seen.append(unspaced(row))
+      at += 1
+    }
+
+    expect seen == label
+  }
+
+  expect at == rows.size
+  expect digit_columns.size == 1
+}
+
+test "no row is wider than the paper" (sale: Sale, width: PaperWidth) {
+  narrow = 8 + width % 24
+  expect papers_of(sale, narrow).all(rows => rows.all(row => row.size <= narrow))
+}
+
+test "a gift copy lists what was bought, and nothing else" (sale: Sale, width: NewWidth) {
+  var expected = marks_of("GIFT RECEIPT", true)
+  for bought in sale.purchases() {
+    expected.append(marks_of(bought.name(), bought.is_bold))
+    if bought.count > 1 { expected.append(marks_of("Qty {bought.count}", false)) }
+  }
+
+  [_, gift] = papers_of(sale, width) else panic("not two pieces of paper")
+  expect gift.flat_map(row => unspaced(row)) == unspaced(expected)
+}
+
+test "a gift copy looks the same whatever was paid" (sale: Sale, price: Cents, notation: Notation) {
+  other = Sale {
+    ..sale,
+    notation,
+    first: Purchase { ..sale.first, price },
+    others: sale.others.map(bought => Purchase { ..bought, price, discount: none }),
+  }
+
+  expect papers_of(sale, 32)[1] == papers_of(other, 32)[1]
+}
+
+test "a damaged receipt still fits the paper" (
+  sale: Sale,
+  damage: List<(Size, u8)>,
+  width: NewWidth,
+) {
+  var input = sale.printed().into_bytes()
+  for (at, byte) in damage { input[at % input.size] = byte }
+  expect_to_fit(input, width)
+}
+
+test "any bytes at all fit the paper" (input: List<u8>, width: NewWidth) {
+  expect_to_fit(input, width)
+}
+
+const scraps: List<Text> = [
+  "\n",
+  " ",
+  "   ",
+  "-",
+  "$",
+  "(",
+  ".",
+  "5.00",
+  "2 @ ",
+  "...",
+  "TOTAL",
+  "VOID",
+  "Mug",
+  "FREE",
+  "T",
+  "\u{1b}! ",
+]
+
+type Scrap = Int where 0 <= it < 16
+
+test "scraps of a receipt in any order fit the paper" (picks: List<Scrap>, width: NewWidth) {
+  expect_to_fit(picks.map(pick => scraps[pick]).join(""), width - 6)
+}
+
+fn expect_to_fit(input: [u8], width: PaperWidth) {
+  for row in output_of(input, Job { width, is_plain: true, wants_gift_copy: true }).split('\n') {
+    columns = row.utf8().map(text => text.char_list().sum(char => unicode.char_width(char)))
+    expect (columns else row.size) <= width
+  }
+}
