@@ -1,7 +1,7 @@
 // Lays a receipt's lines out on the new paper.
-import ./cells { Cell, columns }
+import ./cells { Cell, columns, ink }
 import ./receipt { Line }
-import ./rows { PaperWidth, Row, wrap }
+import ./rows { PaperWidth, Row, fits, text_ink, wrap }
 
 const indent_step = 2
 
@@ -17,7 +17,33 @@ pub fn has_room_for_amount(line: Line, width: PaperWidth) -> Bool {
   columns(cells.condensed(line.amount)) <= width
 }
 
+// Whether one row has the whole amount, and no other row has any of it.
+spec fn shows_once(rows: [Row], amount: [Cell]) -> Bool {
+  any at in 0..rows.size {
+    ink(rows[at].amount) == ink(amount)
+      and every other in 0..rows.size { other == at or rows[other].amount.is_empty() }
+  }
+}
+
+// Only an amount that's wider than the paper is wrapped, as if it were text.
+spec fn keeps_text_and_amount(rows: [Row], line: Line, width: Int) -> Bool {
+  if line.amount.sum(cell => cell.width) <= width {
+    text_ink(rows) == ink(line.text) and shows_once(rows, line.amount)
+  } else {
+    text_ink(rows) == ink(line.text) + ink(line.amount)
+      and every row in rows { row.amount.is_empty() }
+  }
+}
+
 pub fn lay_out(line: Line, page: Page) -> List<Row> {
+  claim every row in result { fits(row, page.width) }
+  claim if line.amount.is_empty() {
+    (line.kind == :rule or text_ink(result) == ink(line.text))
+      and every row in result { row.amount.is_empty() }
+  }
+
+  claim if not line.amount.is_empty() { keeps_text_and_amount(result, line, page.width) }
+
   indent = if line.is_indented { indent_step } else { 0 }
   if not line.amount.is_empty() { return priced(line, indent, page) }
   text = if line.kind == :rule { shortened_rule(line.text, page.width) } else { line.text }
@@ -27,6 +53,10 @@ pub fn lay_out(line: Line, page: Page) -> List<Row> {
 }
 
 fn priced(line: Line, indent: Int, page: Page) -> List<Row> {
+  require 0 <= indent <= indent_step
+  claim every row in result { fits(row, page.width) }
+  claim keeps_text_and_amount(result, line, page.width)
+
   hanging = indent + indent_step
   if not has_room_for_amount(line, page.width) {
     return wrap(line.text + [cells.space] + line.amount, indent, hanging, page.width)
@@ -70,12 +100,19 @@ fn with_amount(take rows: List<Row>, amount: [Cell], end: Int) -> List<Row> {
 }
 
 fn centered(text: [Cell], width: PaperWidth) -> List<Row> {
+  claim every row in result { fits(row, width) and row.amount.is_empty() }
+  claim text_ink(result) == ink(text)
+
   wrap(text, 0, 0, width).map(row => Row { ..row, indent: (width - row.width()) / 2 })
 }
 
 // Sets the last field of a line, as in "Cashier: Ann     Till 2", against the right margin.
 // Returns none if the line doesn't fit on one row.
 fn flush_right(text: [Cell], width: PaperWidth) -> Row? {
+  claim if result is some(row) {
+    fits(row, width) and row.amount.is_empty() and ink(row.text) == ink(text)
+  }
+
   gap = width - columns(text)
   if gap < 0 { return none }
   var at = text.size
