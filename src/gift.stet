@@ -78,6 +78,7 @@ fn letterhead(receipt: [Line]) -> List<Line> {
       break
     }
 
+    if line.kind == :titles { break }
     if spelling.words(spelled).is_empty() and not spelling.has_digit(spelled) { continue }
     is_said_below = labels.mentions(spelled, ["RECEIPT INVOICE"])
       or references.date_in(line.text) is not none
@@ -136,7 +137,7 @@ fn items_of(receipt: [Line]) -> List<Item> {
         is_in_item = false
       }
       :total => is_in_item = false
-      :blank | :rule | :heading => {}
+      :blank | :rule | :heading | :titles => {}
     }
   }
 

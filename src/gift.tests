@@ -86,3 +86,5 @@ test "a gift copy has the receipt's date and number, from above or below the ite
       Mug
       """
 }
+
+expect items_on("Qty Item   Price   Total\n  2 Mug     4.50    9.00") == "2 Mug"

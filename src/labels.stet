@@ -15,6 +15,7 @@ const slip_words = "AUTH AUTHORIZATION AUTHORISATION APPROVED APPROVAL CARDHOLDE
 const discount_words = "DISCOUNT DISCOUNTS COUPON PROMO PROMOTION MARKDOWN REBATE MULTIBUY VOID"
 const saving_words = "DISC SAVE SAVED SAVING SAVINGS OFFER OFF WAS PRICE"
 const saving_qualifiers = "YOU MEMBER MEMBERS STAFF STUDENT REG REGULAR LIST UNIT SPECIAL"
+const column_words = "QTY QUANTITY ITEM ITEMS DESCRIPTION UNIT PRICE EACH AMOUNT AMT TOTAL"
 
 pub fn mentions(text: [u8], lists: [Str]) -> Bool {
   spelling.words(text).any(word => lists.any(list => is_listed(word, list)))
@@ -27,6 +28,11 @@ fn has_only(text: [u8], lists: [Str]) -> Bool {
 
 fn ends_with_word(text: [u8], lists: [Str]) -> Bool {
   spelling.words(text).last() is some(word) and lists.any(list => is_listed(word, list))
+}
+
+// The titles over the columns, as in "Qty  Item  Price".
+pub fn is_column_titles(text: [u8]) -> Bool {
+  has_only(text, [column_words]) and not spelling.has_digit(text)
 }
 
 pub fn is_subtotal(label: [u8]) -> Bool { mentions(label, [subtotal_words]) and is_summary(label) }

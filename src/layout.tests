@@ -57,3 +57,4 @@ test "a double-width total stays wide only while it fits" {
 
 expect refitted("- - - - - - - - - -", 8) == "- - - -"
 expect refitted("Mug         5.00\n            ----", 10) == "Mug   5.00\n      ----"
+expect refitted("*      SHOP      *\nMug           5.00", 14) == "  *  SHOP  *\nMug       5.00"

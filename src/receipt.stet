@@ -11,6 +11,7 @@ pub type Kind =
   | blank
   | rule     // a row of dashes or the like, perhaps around a title
   | heading  // centered text
+  | titles   // of the columns
   | text
   | item
   | quantity
@@ -89,6 +90,18 @@ fn Placed.is_rule(self) -> Bool {
   marks = @text.filter(cell => not cell.is_space())
   if marks.size < 3 or @spelled[0].is_letter() or @spelled[0].is_digit() { return false }
   (marks.first_items(3) + marks.last_items(3)).all(mark => mark.glyph == marks[0].glyph)
+}
+
+// As in "*    MUSEUM SHOP    *".
+fn Placed.is_framed(self) -> Bool {
+  [edge, ' ', ..] = @spelled else return false
+  edge is '*' | '|' | '#' | '?' and @spelled.ends_with([' ', edge])
+}
+
+// A column of counts is aligned to the right, so the spaces before one aren't an indent.
+fn Placed.starts_with_count(self) -> Bool {
+  (first, _) = @spelled.cut(' ')
+  first.size <= 2 and first.to_u64() is not none
 }
 
 // A number such as the one in "Open until 17.30" is only part of the text. It's an amount if it
@@ -209,7 +222,8 @@ fn Context.kind(self, line: Placed, margins: Margins) -> Kind {
   if line.amount is some(amount) { return @priced_kind(line, amount.is_negative) }
   if line.quantity is not none and @section != :footer { return :quantity }
   if line.is_rule() { return :rule }
-  if line.is_centered(margins, @section) { return :heading }
+  if line.is_framed() or line.is_centered(margins, @section) { return :heading }
+  if @section == :header and labels.is_column_titles(line.spelled) { return :titles }
   if @is_in_item and labels.is_discount(line.spelled) { :discount } else { :text }
 }
 
@@ -226,8 +240,9 @@ fn Context.classify(edit self, line: Placed, margins: Margins) -> Line {
   is_indented = match kind {
     :discount => @is_in_item
     :quantity => true
+    :item if line.starts_with_count() => false
     :item | :text => @section != :footer and line.left - margins.left >= 2
-    :blank | :rule | :heading | :total => false
+    :blank | :rule | :heading | :titles | :total => false
   }
 
   amount = line.amount
@@ -239,7 +254,7 @@ fn Context.classify(edit self, line: Placed, margins: Margins) -> Line {
     amount: cells.tightened(line.text[amount.start..], 1),
     suffix_size: cells.tightened(line.text[amount.digits_end..], 1).size,
     is_indented,
-    is_flush_right: line.amount is none and line.is_flush_right(margins),
+    is_flush_right: line.amount is none and not line.is_framed() and line.is_flush_right(margins),
     commands: line.commands,
   }
 }
@@ -254,7 +269,11 @@ fn description_start(lines: [Line], at: Size) -> Int? {
   if not priced.is_indented {
     // Only the first item needs to be told from the header, and it takes a break to do that.
     is_first = lines[at - 1].section == :header and not lines[at - 1].is_flush_right
-    return if is_first and at >= 2 and lines[at - 2].kind is :blank | :rule { at - 1 } else { none }
+    return if is_first and at >= 2 and lines[at - 2].kind is :blank | :rule | :titles {
+      at - 1
+    } else {
+      none
+    }
   }
 
   for start in reverse 0..at {

@@ -69,3 +69,9 @@ test "the first description is told from the header" {
   expect kinds("Shop\n\nMug with\na lid  9.00") == "text blank item item"
   expect kinds("Shop\nTill 2\nMug  9.00") == "text text item"
 }
+
+test "a table has titles, and its counts aren't indents" {
+  lines = lines_of("Shop\n\nQty Item   Price\n  2 Mug     9.00\n 12 Pen     6.00")
+  expect lines[2..].map(line => (line.kind, line.is_indented))
+    == [(:titles, false), (:item, false), (:item, false)]
+}
