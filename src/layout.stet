@@ -13,6 +13,35 @@ pub fn page_for(lines: [Line], width: PaperWidth) -> Page {
   Page { width, suffix_columns: suffixes.max() else 0 }
 }
 
+// Rejoins a sentence that the register broke to suit its own paper. Wrapping each piece by itself
+// would leave stray words on rows of their own.
+pub fn reflowed(lines: [Line], width: PaperWidth) -> List<Line> {
+  var joined = List<Line>()
+  for at, line in lines {
+    if at > 0 and runs_on(lines[at - 1], line, width) and edit joined.last() is some(sentence) {
+      sentence.text += [cells.space] + line.text
+    } else {
+      joined.push(line)
+    }
+  }
+
+  joined
+}
+
+fn runs_on(above: Line, line: Line, width: PaperWidth) -> Bool {
+  is_prose(above)
+    and is_prose(line)
+    and above.kind == line.kind
+    and line.commands.is_empty()
+    and columns(above.text) > width
+    and above.text.last()?.glyph is some(:byte('a'..='z' | ','))
+    and line.text.first()?.glyph is some(:byte('a'..='z'))
+}
+
+fn is_prose(line: Line) -> Bool {
+  line.kind is :text | :heading and line.section != :sale and not line.is_flush_right
+}
+
 pub fn has_room_for_amount(line: Line, width: PaperWidth) -> Bool {
   columns(cells.condensed(line.amount)) <= width
 }

@@ -1,7 +1,7 @@
 import ./helpers { drawn, lines_of }
 
 fn refitted(receipt: Str, width: PaperWidth) -> Text {
-  lines = lines_of(receipt)
+  lines = reflowed(lines_of(receipt), width)
   drawn(lines.flat_map(line => lay_out(line, page_for(lines, width)))).join("\n")
 }
 
@@ -58,3 +58,11 @@ test "a double-width total stays wide only while it fits" {
 expect refitted("- - - - - - - - - -", 8) == "- - - -"
 expect refitted("Mug         5.00\n            ----", 10) == "Mug   5.00\n      ----"
 expect refitted("*      SHOP      *\nMug           5.00", 14) == "  *  SHOP  *\nMug       5.00"
+
+test "a sentence is wrapped as a whole, but separate lines stay apart" {
+  expect refitted("Returns within 30 days with\nthis receipt.", 24)
+    == "Returns within 30 days\nwith this receipt."
+  expect refitted("Returns within thirty days\nThank you", 24)
+    == "Returns within thirty\ndays\nThank you"
+  expect refitted("Visit us at\nmuseum.example", 32) == "Visit us at\nmuseum.example"
+}

@@ -60,7 +60,7 @@ fn condense(edit lines: [Line]) {
 
 fn print_lines(edit printer: Printer, lines: [Line], width: PaperWidth) {
   page = layout.page_for(lines, width)
-  for line in lines {
+  for line in layout.reflowed(lines, width) {
     for command in line.commands { printer.send(command) }
     for row in layout.lay_out(line, page) { printer.print(row) }
   }
