@@ -51,7 +51,7 @@ pub fn GiftCopy.of(receipt: [Line]) -> GiftCopy {
   var gift = GiftCopy {}
   for line in letterhead(receipt) { gift.add(line.kind, line.text) }
   if not gift.lines.is_empty() { gift.add(:blank) }
-  gift.add(:heading, cells.from_ascii("GIFT RECEIPT", Style { is_bold: true }))
+  gift.add(:heading, title(receipt))
   for text in date_and_number(receipt) { gift.add(:heading, text) }
   gift.add(:blank)
   for item in items {
@@ -62,6 +62,12 @@ pub fn GiftCopy.of(receipt: [Line]) -> GiftCopy {
   }
 
   gift
+}
+
+// A register that sends no bold text may not have a printer that understands it.
+fn title(receipt: [Line]) -> List<Cell> {
+  is_bold = receipt.any(line => line.text.any(cell => cell.style.is_bold))
+  cells.from_ascii("GIFT RECEIPT", Style { is_bold })
 }
 
 fn is_about_money(text: [Cell]) -> Bool {

@@ -65,7 +65,7 @@ test "a wrong width, a missing file and lost output each have their exit code" w
 
 test "a gift copy follows its receipt, and is cut off in the same way" with scenarios {
   barcode = "\u{1d}kE\u{4}5.00"
-  receipt = "Mug     5.00\nTOTAL   5.00\n{barcode}\n\n{open_drawer}{cut}"
+  receipt = "Mug     5.00\n{bold_on}TOTAL{bold_off}   5.00\n{barcode}\n\n{open_drawer}{cut}"
   gift = "{bold_on}GIFT RECEIPT{bold_off}\n\nMug\n\n\n{cut}"
   with_tool(() => {
     expect run_command("-w 12 --gift", input: receipt.repeat(2))
@@ -75,7 +75,7 @@ test "a gift copy follows its receipt, and is cut off in the same way" with scen
 
 test "without a cutter, a gift copy has lines to tear along" with scenarios {
   with_tool(() => {
-    expect run_command("-w 12 --gift --plain", input: "Mug  5.00\nTOTAL  5.00").stdout
+    expect run_command("-w 12 --gift", input: "Mug  5.00\nTOTAL  5.00").stdout
       == "Mug     5.00\nTOTAL   5.00\n- - - - - -\nGIFT RECEIPT\n\nMug\n- - - - - -\n"
   })
 }
