@@ -62,6 +62,10 @@ fn run(options: Options) -> u8 {
 
 fn main() -> u8 {
   options = cli.read<Options>("refit") catch e { return cli.report(e) }
+  if options.ends_with == "" {
+    return cli.report(cli.invalid("refit", "--ends-with needs some text"))
+  }
+
   run(options) catch failure {
     match failure {
       :read_failed(e) => io.report(2, "refit: {e}")

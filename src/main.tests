@@ -54,6 +54,7 @@ test "a wrong width, a missing file and lost output each have their exit code" w
   with_tool(() => {
     expect run_command("-w 7 in").exit_code == 2
     expect run_command("-w 1001 in").exit_code == 2
+    expect run_command("--ends-with= in").exit_code == 2
     expect run_command("x")
       == CommandResult { exit_code: 2, stderr: "refit: \"x\": no such file or folder\n" }
 
