@@ -1,0 +1,35 @@
+#!/bin/sh
+# Large inputs lose no amount, fit the paper and keep their prices off the gift copies.
+set -e
+
+refit() {
+  "$PROGRAM" --gift --plain > printed
+  test "$(awk 'length > 32' printed | wc -l)" -eq 0
+}
+
+count() { grep -c -- "$1" printed; }
+
+# A year's journal, with a cut after each receipt.
+awk 'BEGIN {
+  for (n = 0; n < 20000; n++) {
+    printf "Rosetta Stone bookends, resin, pair  %9d.25\n", n
+    printf "TOTAL                                %9d.25\n\035V\001", n
+  }
+}' | refit
+test "$(count 'GIFT RECEIPT')" -eq 20000
+test "$(count '\.25$')" -eq 40000
+awk '/^Rosetta.*\.25$/ && $NF != n++ ".25" { exit 1 }' printed
+
+# One receipt with very many items.
+awk 'BEGIN {
+  for (n = 0; n < 10000; n++) print "Mug      5.00\n  2 @ 2.50\nOffer   -1.00"
+  print "TOTAL    40000.00"
+}' | refit
+test "$(count '^Mug  *5\.00$')" -eq 10000
+test "$(count '^  Offer  *-1\.00$')" -eq 10000
+test "$(count '^  Qty 2$')" -eq 10000
+
+# One item with a very long description, which is printed twice.
+awk 'BEGIN { for (n = 0; n < 50000; n++) printf "word "; print " 5.00\nTOTAL  5.00" }' | refit
+test "$(tr ' ' '\n' < printed | grep -c '^word$')" -eq 100000
+test "$(count '5\.00$')" -eq 2
