@@ -15,6 +15,7 @@ const slip_words = "AUTH AUTHORIZATION AUTHORISATION APPROVED APPROVAL CARDHOLDE
 const discount_words = "DISCOUNT DISCOUNTS COUPON PROMO PROMOTION MARKDOWN REBATE MULTIBUY VOID"
 const saving_words = "DISC SAVE SAVED SAVING SAVINGS OFFER OFF WAS PRICE"
 const saving_qualifiers = "YOU MEMBER MEMBERS STAFF STUDENT REG REGULAR LIST UNIT SPECIAL"
+const summary_fillers = "GOODS MERCHANDISE SAVINGS DEPOSIT VOUCHER GIFT BY WITH IN"
 const column_words = "QTY QUANTITY ITEM ITEMS DESCRIPTION UNIT PRICE EACH AMOUNT AMT TOTAL"
 
 pub fn mentions(text: [u8], lists: [Str]) -> Bool {
@@ -55,6 +56,8 @@ pub fn is_summary(label: [u8]) -> Bool {
     or ends_with_word(label, ["TOTAL SUBTOTAL"])
     or label.starts_with("SUBTOTAL")
     or has_card_number(label)
+    or (mentions(label, ["TOTAL PAID PAYMENT"])
+      and has_only(label, [summary_fillers, "TOTAL", card_words, payment_words]))
     or has_only(label, [
       total_words,
       total_qualifiers,
@@ -122,6 +125,9 @@ test "totals, taxes and payments" {
       "TAX NYC 8.875%",
       "VAT A 20%",
       "BOOKS TOTAL",
+      "TOTAL SAVINGS",
+      "PAID BY VISA",
+      "DEPOSIT PAID",
       "CASH",
       "CREDIT CARD",
       "CHANGE DUE",
@@ -136,6 +142,7 @@ test "items with misleading names" {
     "TOTAL ECLIPSE POSTER",
     "CLIMATE CHANGE BOOK",
     "GIFT CARD",
+    "MERCHANDISE",
     "CARD",
     "THE TAX COLLECTOR",
     "PHAISTOS DISC",
