@@ -12,3 +12,31 @@
 3. A discount stays under the item that it follows.
 4. Wrapping loses no text, and what was bold is still bold.
 5. A gift copy shows no price, total or payment detail.
+
+## Other rules
+Reading
+- An amount ends its line, and has two decimals or a currency sign. It may have a sign, brackets or a
+  tax flag. "FREE" counts as one.
+- Without a cut or `--ends-with`, a receipt ends where its opening lines come again between two
+  totals. Nothing is then printed until the input ends.
+- A line is read as UTF-8 if it's valid and no code page was chosen. Otherwise a byte is a column.
+- Barcodes, QR codes, cuts and the cash drawer are passed on. Pictures, fonts and margins are left
+  out, since they were meant for the old printer. So is an unknown command, with a warning.
+
+Layout
+- An amount goes on the first row of its item that has room, or else on its own row just below.
+- An amount that's wider than the paper is split, with a warning.
+- Double-width text goes back to its normal width if it doesn't fit on one row.
+- The dots that lead up to an amount become spaces.
+- A quantity that the register prints above its item is moved below it, if the arithmetic shows that.
+- Outside the items, a long line and a next one that starts in lower case wrap as one sentence.
+
+Gift copies
+- One has the shop's name and centered address, the date, the receipt's number, and the items with
+  their quantities. It has no barcode, since a barcode can hold the total.
+- Anything in a description that looks like a price is left off, even a size such as 8.50 or a weight
+  such as 0.35 kg. A date's dots become slashes.
+- A voided item is left off.
+- A slip with no items, such as a refund or a card slip, gets none. Nor does a receipt whose total
+  wasn't recognized, and that's a warning.
+- With no cut, it's printed between two lines to tear along.
