@@ -1,5 +1,6 @@
 // Makes a receipt's gift copy. It's built up from the parts that are known to be safe, so a line
 // that wasn't understood is left off.
+import unicode
 import ./amounts
 import ./cells { Cell, Style }
 import ./labels
@@ -27,12 +28,15 @@ spec fn shows_price(text: [Cell]) -> Bool {
         and has_digit_at(text, at - 1)
         and has_digit_at(text, at + 1)
         and has_digit_at(text, at + 2)
-        and (at + 3 == text.size or text[at + 3].glyph is :byte(next) and not next.is_digit()))
+        and not has_digit_at(text, at + 3))
   }
 }
 
 spec fn has_digit_at(text: [Cell], at: Int) -> Bool {
-  0 <= at < text.size and text[at].glyph is :byte('0'..='9')
+  0 <= at < text.size and match text[at].glyph {
+    :byte(byte) => byte is '0'..='9'
+    :char(char) => unicode.digit_value(char) is not none
+  }
 }
 
 // Every line passes through here. Even a weight such as "0.35 kg" is left off, in case it's a
