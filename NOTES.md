@@ -19,7 +19,8 @@ Reading
   tax flag. "FREE" counts as one.
 - Without a cut or `--ends-with`, a receipt ends where its opening lines come again between two
   totals. Nothing is then printed until the input ends.
-- A line is read as UTF-8 if it's valid and no code page was chosen. Otherwise a byte is a column.
+- A receipt is read as UTF-8 if all of it is valid and no code page was chosen. Otherwise each byte
+  is a column.
 - Barcodes, QR codes, cuts and the cash drawer are passed on. Pictures, fonts and margins are left
   out, since they were meant for the old printer. So is an unknown command, with a warning.
 

@@ -215,3 +215,8 @@ fn expect_to_fit(input: [u8], width: PaperWidth) {
     expect (columns else row.size) <= width
   }
 }
+
+test "a receipt that's partly in a code page is measured in bytes throughout" {
+  output = output_of(concat([[0x80], "u\r      0,01 €\nTOTAL      0,01 €\n"]), Job { width: 14 })
+  expect output.split('\n').all(row => row.size <= 14)
+}

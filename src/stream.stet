@@ -139,10 +139,9 @@ fn Reader.send(edit self, take command: Command) {
 }
 
 fn Reader.end_line(edit self) {
-  bytes = replace(edit @line, [])
-  is_last = @last_words is some(words) and bytes_of(bytes).contains(words)
+  is_last = @last_words is some(words) and bytes_of(@line).contains(words)
   @slip.lines.push(SourceLine {
-    cells: if @is_single_byte { bytes } else { from_utf8(bytes) else bytes },
+    cells: replace(edit @line, []),
     alignment: @line_alignment,
     commands: replace(edit @slip.commands, []),
   })
@@ -153,6 +152,7 @@ fn Reader.end_line(edit self) {
 
 fn Reader.end_slip(edit self) {
   if not @line.is_empty() { @end_line() }
+  if not @is_single_byte and decoded(@slip.lines) is some(lines) { @slip.lines = lines }
   @finished.push(replace(edit @slip, Slip {}))
 }
 
@@ -160,13 +160,24 @@ fn bytes_of(line: [Cell]) -> List<u8> {
   line.filter_map(cell => if cell.glyph is :byte(byte) { byte } else { none })
 }
 
-// Joins a line's bytes into characters. Returns none if they're from a code page.
+// Returns none if any line is from a code page. The others are then from it too, even one that
+// happens to be valid UTF-8, and each of their bytes will take a column.
+fn decoded(lines: [SourceLine]) -> List<SourceLine>? {
+  var all = List<SourceLine>()
+  for line in lines {
+    all.push(SourceLine { ..line, cells: try from_utf8(line.cells) })
+  }
+
+  all
+}
+
+// Joins a line's bytes into characters.
 fn from_utf8(line: [Cell]) -> List<Cell>? {
   if line.any(cell => cell.style.code_page is not none) { return none }
   bytes = bytes_of(line)
-  var decoded = List<Cell>(), at = 0
+  var joined = List<Cell>(), at = 0
   for char in (try bytes.utf8()).chars {
-    decoded.push(
+    joined.push(
       if char.utf8_size() == 1 {
         line[at]
       } else {
@@ -176,5 +187,5 @@ fn from_utf8(line: [Cell]) -> List<Cell>? {
     at += char.utf8_size()
   }
 
-  decoded
+  joined
 }
