@@ -104,3 +104,101 @@ test "receipts with no cut between them each get a gift copy" with scenarios {
         + "No. 2\n{sale}- - - - - -\nNo. 2\n\nGIFT RECEIPT\n\nMug\n- - - - - -\n"
   })
 }
+
+// Checks all that's printed for a sale under the shop's usual header.
+fn expect_gift_copy(sale: Str, refitted: Str, goods: Str, warning: Str = "") {
+  input = """
+                 CITY MUSEUM SHOP
+    07/01/2027 14:32              Receipt 1042
+    ------------------------------------------
+    {sale}
+
+    """
+  stdout = """
+            CITY MUSEUM SHOP
+    07/01/2027 14:32    Receipt 1042
+    --------------------------------
+    {refitted}
+    - - - - - - - - - - - - - - - -
+            CITY MUSEUM SHOP
+
+              GIFT RECEIPT
+               07/01/2027
+              Receipt 1042
+
+    {goods}
+    - - - - - - - - - - - - - - - -
+
+    """
+  with_tool(() => {
+    expect run_command("--gift", input) == CommandResult {
+      exit_code: if warning.is_empty() { 0 } else { 1 },
+      stdout,
+      stderr: warning,
+    }
+  })
+}
+
+test "payments before the total stay off the gift copy" with scenarios {
+  expect_gift_copy(
+    sale: """
+      Mug                                  12.00
+      Scarf                                30.00
+      Gift card 6035 7101                  10.00
+        Remaining balance                  15.00
+      Apple Pay                             5.00
+      BALANCE DUE                          27.00
+      """,
+    refitted: """
+      Mug                        12.00
+      Scarf                      30.00
+      Gift card 6035 7101        10.00
+        Remaining balance        15.00
+      Apple Pay                   5.00
+      BALANCE DUE                27.00
+      """,
+    goods: "Mug\nScarf",
+  )
+}
+
+test "a voucher after a subtotal stays off the gift copy" with scenarios {
+  expect_gift_copy(
+    sale: """
+      Mug                                  12.00
+      Scarf                                30.00
+      SUBTOTAL                             42.00
+      Gift voucher                         10.00
+      BALANCE DUE                          32.00
+      CASH                                 32.00
+      """,
+    refitted: """
+      Mug                        12.00
+      Scarf                      30.00
+      SUBTOTAL                   42.00
+      Gift voucher               10.00
+      BALANCE DUE                32.00
+      CASH                       32.00
+      """,
+    goods: "Mug\nScarf",
+  )
+}
+
+test "a gift card that was sold stays off too, with its quantity" with scenarios {
+  expect_gift_copy(
+    sale: """
+      Mug                                  12.00
+      GIFT CARD                            50.00
+        2 @ 25.00
+      Greeting card                         3.00
+      TOTAL                                65.00
+      """,
+    refitted: """
+      Mug                        12.00
+      GIFT CARD                  50.00
+        2 @ 25.00
+      Greeting card               3.00
+      TOTAL                      65.00
+      """,
+    goods: "Mug\nGreeting card",
+  )
+}
