@@ -1,6 +1,8 @@
 // Helpers that the other tests share.
 import ./cells { Cell }
+import ./printer { Printer }
 import ./receipt { Line }
+import ./refit { Job }
 import ./rows { Row }
 import ./stream { Reader, Slip }
 
@@ -34,4 +36,26 @@ pub fn drawn(rows: [Row]) -> List<Text> {
   rows.map(row => {
     " ".repeat(row.indent) + text_of(row.text) + " ".repeat(row.gap) + text_of(row.amount)
   })
+}
+
+// One line of a 42-column register's.
+pub fn priced(label: Str, cents: Int) -> Text {
+  amount = (if cents < 0 { "-" } else { "" }) + money(cents.abs())
+  label + amount.pad_start(42 - label.char_count()) + "\n"
+}
+
+pub fn money(cents: Int) -> Text { "{cents / 100}.{(cents % 100).zero_pad(2)}" }
+
+// What --gift adds to a receipt. There are no rows if there's no gift copy.
+pub data GiftRun { rows: List<Text>, warnings: List<Text> = [] }
+
+pub fn run_gift(receipt: Str) -> GiftRun {
+  var printer = Printer(false)
+  job = Job { width: 32, wants_gift_copy: true }
+  warnings = refit.print_slip(edit printer, slips_of(receipt + cut)[0], job)
+  output = printer.take_output().into_text() else panic("not UTF-8")
+  GiftRun {
+    rows: output.split_text(cut)[1].lines().map(row => copy row),
+    warnings: warnings.map(warning => "{warning.message}"),
+  }
 }

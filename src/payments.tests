@@ -1,0 +1,97 @@
+// These tests pay for one sale in many ways, and expect the same gift copy each time.
+import ./helpers { GiftRun, bold_off, bold_on, priced, run_gift }
+
+table Means   | label: Str {
+  gift_card   | "Gift card 6035 7101"
+  certificate | "GIFT CERTIFICATE"
+  voucher     | "Birthday voucher #88"
+  credit      | "store credit used"
+  phone       | "Apple Pay"
+  masked      | "Google PAY •••• 1234"
+  cash        | "CASH"
+  visa        | "VISA ****4242"
+  card        | "Credit card"
+}
+
+// What a register may print under a payment.
+table Detail | line: Str {
+  remaining  | "  Remaining balance                  15.00\n"
+  balance    | "  Balance                            15.00\n"
+  number     | "  No. 6035 7101\n"
+  order      | "  Order 5512\n"
+  expiry     | "  31/12/2028\n"
+  quantity   | "Qty 2\n"
+}
+
+type Undoing = by_name | name_first | by_amount | under_banner
+type Place = Int where 0 <= it <= 5
+
+data Payment {
+  means: Means,
+  place: Place,  // how many parts of the sale come before it
+  is_negative: Bool,
+  is_bold: Bool,
+  details: List<Detail>,
+  undoing: Undoing?,
+}
+
+// Every payment is for as much as the mug, so a void that goes astray shows.
+fn Payment.printed(self) -> Text {
+  label = @means.label
+  cents = if @is_negative { -1200 } else { 1200 }
+  line = priced(label, cents)
+  void = match @undoing {
+    some(:by_name) => priced("VOID {label}", -cents)
+    some(:name_first) => priced("{label} VOID", -cents)
+    some(:by_amount) => priced("VOID", -cents)
+    some(:under_banner) => "*** VOID ***\n" + priced(label, -cents)
+    none => ""
+  }
+
+  (if @is_bold { bold_on + line + bold_off } else { line })
+    + @details.map(detail => detail.line).join("")
+    + void
+}
+
+fn paid(parts: [Text], payments: [Payment]) -> Text {
+  var receipt = "             CITY MUSEUM SHOP\n"
+  for place in 0..=parts.size {
+    for payment in payments {
+      if min(payment.place, parts.size) == place { receipt.add(payment.printed()) }
+    }
+
+    if parts.get(place) is some(part) { receipt.add(part) }
+  }
+
+  receipt + "07/01/2027 14:32              Receipt 1042\n"
+}
+
+test "a gift copy is the same however the sale was paid for" (payments: List<Payment>) {
+  sale = [
+    priced("Card", 450) + "  3 @ 1.50\n",
+    priced("Mug", 1200) + "  Blue\n",
+    priced("Apple", 100),
+    priced("SUBTOTAL", 1750),
+    priced("BALANCE DUE", 1750),
+  ]
+
+  expect run_gift(paid(sale, payments)) == GiftRun {
+    rows: [
+      "        CITY MUSEUM SHOP",
+      "",
+      "          GIFT RECEIPT",
+      "           07/01/2027",
+      "          Receipt 1042",
+      "",
+      "Card",
+      "  Qty 3",
+      "Mug",
+      "  Blue",
+      "Apple",
+    ],
+  }
+}
+
+test "a sale of nothing else has no gift copy and no warning" (payments: List<Payment>) {
+  expect run_gift(paid([priced("TOTAL", 1200)], payments)) == GiftRun { rows: [] }
+}
