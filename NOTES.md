@@ -1,10 +1,8 @@
 # Notes
 
 ## Open questions
-- **What does the register send?** SPEC.md doesn't say. We take it to be ESC/POS, which most
-  receipt printers speak, or plain text, and we send the same to the new printer.
-- **How wide is the new paper?** We assume 32 columns, the usual for 58 mm paper. `--width` sets it.
-- **Which language are the receipts in?** Totals, discounts and payments are known by English words.
+- **Is a payment left off when its amount is on an indented line below its name?** The rule in
+  README.md is for one line with an amount. We leave this off too, since rule 5 comes first.
 
 ## Rules that must always hold
 1. No line is wider than the paper.
@@ -12,9 +10,12 @@
 3. A discount stays under the item that it follows.
 4. Wrapping loses no text, and what was bold is still bold.
 5. A gift copy shows no price, total or payment detail.
+6. A gift copy is the same however the sale was paid for, by any known means, before or after the
+   total.
 
 ## Other rules
 Reading
+- Receipts are in English.
 - An amount ends its line, and has two decimals or a currency sign. It may have a sign, brackets or a
   tax flag. "FREE" counts as one.
 - Without a cut or `--ends-with`, a receipt ends where its opening lines come again between two
@@ -37,6 +38,8 @@ Gift copies
   their quantities. It has no barcode, since a barcode can hold the total.
 - Anything in a description that looks like a price is left off, even a size such as 8.50 or a weight
   such as 0.35 kg. A date's dots become slashes.
+- What's indented under cash or a card is left off, as it is under a gift card. An indent is two
+  columns or more. A void, a subtotal, the sale's total or a centered line there is still read.
 - A voided item is left off.
 - A slip with no items, such as a refund or a card slip, gets none. Nor does a receipt whose total
   wasn't recognized, and that's a warning.

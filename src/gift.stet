@@ -47,6 +47,7 @@ fn GiftCopy.add(edit self, kind: Kind, text: [Cell] = [], is_indented: Bool = fa
   @lines.push(Line { kind, section, text, is_indented })
 }
 
+// The lines come from recognize_for_gift.
 pub fn GiftCopy.of(receipt: [Line]) -> GiftCopy {
   items = items_of(receipt)
   if items.is_empty() { fail Refusal.no_items }
@@ -70,7 +71,7 @@ pub fn GiftCopy.of(receipt: [Line]) -> GiftCopy {
 
 // A register that sends no bold text may not have a printer that understands it.
 fn title(receipt: [Line]) -> List<Cell> {
-  is_bold = receipt.any(line => line.text.any(cell => cell.style.is_bold))
+  is_bold = receipt.any(line => line.kind != :payment and line.text.any(cell => cell.style.is_bold))
   cells.from_ascii("GIFT RECEIPT", Style { is_bold })
 }
 
@@ -107,7 +108,8 @@ fn date_and_number(receipt: [Line]) -> List<List<Cell>> {
   var date: List<Cell>? = none, number: List<Cell>? = none
   for line in receipt {
     if line.section == :sale or not line.amount.is_empty() { continue }
-    if labels.hints_at_summary(spelling.of(line.text)) { continue }
+    spelled = spelling.of(line.text)
+    if labels.hints_at_summary(spelled) or labels.is_payment(spelled) { continue }
     if date is none { date = references.date_in(line.text) }
     if number is none { number = references.number_in(line.text) }
   }
@@ -116,12 +118,21 @@ fn date_and_number(receipt: [Line]) -> List<List<Cell>> {
 }
 
 // What the gift copy says about one item. Its amount's digits are only kept to match a void.
-data Item { description: List<List<Cell>> = [], count: List<Cell>? = none, digits: List<u8> = [] }
+data Item {
+  description: List<List<Cell>> = [],
+  count: List<Cell>? = none,
+  digits: List<u8> = [],
+  is_payment: Bool = false,
+  is_negative: Bool = false,
+}
 
 fn items_of(receipt: [Line]) -> List<Item> {
   var items = List<Item>(), is_in_item = false
   for at, line in receipt {
-    if line.section != :sale { continue }
+    if line.section != :sale and not (line.section == :header and line.kind is :payment | :void) {
+      continue
+    }
+
     match line.kind {
       :item | :quantity => {
         if line.kind == :item and not (is_in_item and is_awaiting_amount(items)) {
@@ -142,11 +153,20 @@ fn items_of(receipt: [Line]) -> List<Item> {
           item.add(line)
         }
       }
-      :discount => {
-        if labels.mentions(spelling.of(line.text), ["VOID"]) { void(edit items, line) }
+      :payment => {
+        items.push(Item {
+          digits: digits_of(line),
+          is_payment: true,
+          is_negative: line.is_negative,
+        })
+
         is_in_item = false
       }
-      :total => is_in_item = false
+      :void => {
+        void(edit items, line)
+        is_in_item = false
+      }
+      :discount | :total => is_in_item = false
       :blank | :rule | :heading | :titles => {}
     }
   }
@@ -175,11 +195,22 @@ fn Item.add(edit self, line: Line) {
 fn void(edit items: List<Item>, line: Line) {
   digits = digits_of(line)
   label = spelling.of(line.text)
+  if labels.is_payment(label) {
+    if items.find_last_where(item => item.is_payment and item.digits == digits) is some(at) {
+      items.remove(at)
+    }
+
+    return
+  }
+
   named = items.find_last_where(item => {
     item.digits == digits and item.description.any(text => label.contains(spelling.of(text)))
   })
 
-  if (named else items.find_last_where(item => item.digits == digits)) is some(at) {
-    items.remove(at)
-  }
+  // One negative amount doesn't undo another.
+  latest = items.find_last_where(item => {
+    item.digits == digits and not (item.is_negative and line.is_negative)
+  })
+
+  if (named else latest) is some(at) { items.remove(at) }
 }

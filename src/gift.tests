@@ -1,8 +1,8 @@
-import ./helpers { drawn, lines_of }
+import ./helpers { drawn, slips_of }
 import ./layout
 
-fn gift_of(receipt: Str) -> Text {
-  lines = GiftCopy.of(lines_of(receipt)).lines
+fn gift_of(input: Str) -> Text {
+  lines = GiftCopy.of(receipt.recognize_for_gift(slips_of(input)[0].lines)).lines
   drawn(lines.flat_map(line => layout.lay_out(line, layout.page_for(lines, 24)))).join("\n")
 }
 
@@ -88,3 +88,39 @@ test "a gift copy has the receipt's date and number, from above or below the ite
 }
 
 expect items_on("Qty Item   Price   Total\n  2 Mug     4.50    9.00") == "2 Mug"
+
+test "a payment is left off however its amount is set out" {
+  payment = each(
+    "Gift voucher\n  No. 6035      10.00",
+    "Gift card\n  6035 7101\n  Redeemed      10.00",
+    "Gift card\n  2 @ 5.00      10.00",
+    "2 @ 5.00\nGift card       10.00",
+    "Gift card\n                10.00",
+    "Voucher 10.00\n  No. 6035",
+    "  Gift card     10.00\n  Remaining     15.00",
+  )
+
+  expect items_on("Mug              5.00\n{payment}\nPen              1.00") == "Mug\nPen"
+}
+
+test "the lines around a payment are read as before" {
+  expect items_on("  Mug  5.00\n  Voucher  2.00\n  Pen  1.00") == "Mug\nPen"
+  expect items_on("Voucher  2.00\n  2 Pen  1.00") == "2 Pen"
+  expect items_on("Voucher  2.00\nMug with\na lid  5.00") == "Mug with\n  a lid"
+  expect items_on("Mug  5.00\nHand wash\nVoucher  2.00") == "Mug\n  Hand wash"
+  expect items_on("Mug  5.00\n  Voucher inside\nPen  1.00") == "Mug\n  Voucher inside\nPen"
+}
+
+test "the total is found even if it's indented under a payment, or ends in PAY" {
+  total = each("  BALANCE DUE", "          TOTAL", "  TOTAL A PAYER", "TO PAY")
+  expect gift_of("Mug  5.00\nVoucher  2.00\n{total}  3.00\nChase Sapphire  3.00")
+    == "      GIFT RECEIPT\n\nMug"
+}
+
+test "a number that's centered under a payment is still the receipt's" {
+  expect gift_of(
+    "Mug             5.00\nTOTAL           5.00\nCASH            5.00\n    Receipt 1042"
+  ) == "      GIFT RECEIPT\n      Receipt 1042\n\nMug"
+}
+
+expect items_on("Pen  1.00\nMug  5.00\nVoucher  -5.00\nVOID  -5.00") == "Pen"

@@ -18,6 +18,10 @@ const saving_qualifiers = "YOU MEMBER MEMBERS STAFF STUDENT REG REGULAR LIST UNI
 const summary_fillers = "GOODS MERCHANDISE SAVINGS DEPOSIT VOUCHER GIFT BY WITH IN"
 const column_words = "QTY QUANTITY ITEM ITEMS DESCRIPTION UNIT PRICE EACH AMOUNT AMT TOTAL"
 
+const voucher_phrases: List<Text> = [
+  " GIFT CARD ", " GIFT CERTIFICATE ", " VOUCHER ", " STORE CREDIT ",
+]
+
 pub fn mentions(text: [u8], lists: [Str]) -> Bool {
   spelling.words(text).any(word => lists.any(list => is_listed(word, list)))
 }
@@ -78,6 +82,18 @@ pub fn hints_at_payment(text: [u8]) -> Bool {
   has_card_number(text) or mentions(text, [card_words, payment_words, slip_words])
 }
 
+// A means of payment, wherever it stands, or the void of one. Words can't say whether a gift card
+// was sold or spent, so it always counts.
+pub fn is_payment(label: [u8]) -> Bool {
+  words = spelling.ascii_words(label).filter(word => word != "VOID".bytes)
+  padded = concat([" ", words.join(" ".bytes), " "])
+  voucher_phrases.any(phrase => padded.contains(phrase))
+    or padded.ends_with(" PAY ")
+    or has_card_number(label)
+    or (mentions(label, [card_words, payment_words])
+      and is_summary(words.filter(word => word.size > 1).join(" ".bytes)))
+}
+
 // A card's number, whole or masked, as in ****1234, XXXX XXXX 1234 or ENDING 1234.
 fn has_card_number(text: [u8]) -> Bool {
   packed = text.filter(byte => byte != ' ' and byte != '-')
@@ -114,6 +130,11 @@ pub fn is_discount(label: [u8]) -> Bool {
   mentions(label, [discount_words])
     or ((label.has('%') or label.has('$')) and mentions(label, ["OFF DISC SAVE"]))
     or (mentions(label, [saving_words]) and has_only(label, [saving_words, saving_qualifiers]))
+}
+
+// A line such as "VOID TOTAL" only sums the voids up.
+pub fn is_void(label: [u8]) -> Bool {
+  mentions(label, ["VOID"]) and (is_payment(label) or not is_summary(label))
 }
 
 test "totals, taxes and payments" {
@@ -158,3 +179,5 @@ test "items with misleading names" {
 expect is_final_total(each("TOTAL", "** GRAND TOTAL **", "AMOUNT DUE:", "TOTAL (3 ITEMS) GBP"))
 expect not is_final_total(each("SUB TOTAL", "BOOKS TOTAL", "TOTAL SAVINGS", "SALES TAX"))
 expect is_discount(each("MEMBER DISCOUNT", "10% OFF", "YOU SAVED", "REG PRICE", "DISC."))
+expect is_payment(each("GIFT-CARD #12", "E-VOUCHER", "PAY", "APPLE PAY 1234", "** VOID ** CASH"))
+expect not is_payment(each("GIFT CARDIGAN", "VOUCHERS", "PAY DAY GAME", "REPAY", "VOID A5 CARD"))

@@ -7,6 +7,8 @@ import ./quantities { Quantity }
 import ./spelling
 import ./stream { Command, SourceLine }
 
+part payments
+
 pub type Kind =
   | blank
   | rule     // a row of dashes or the like, perhaps around a title
@@ -17,6 +19,9 @@ pub type Kind =
   | quantity
   | discount
   | total  // or a subtotal, a tax or a payment
+  // Only recognize_for_gift tells these from the kinds above.
+  | payment
+  | void
 
 // The sale runs from the first item up to the final total.
 pub type Section = header | sale | footer
@@ -27,6 +32,7 @@ pub data Line {
   text: List<Cell>,
   amount: List<Cell> = [],
   suffix_size: Size = 0,  // how many of the amount's cells come after its last digit
+  is_negative: Bool = false,
   is_indented: Bool = false,
   is_flush_right: Bool = false,
   commands: List<Command> = [],
@@ -47,6 +53,7 @@ data Placed {
   amount: Amount?,
   quantity: Quantity?,
   commands: List<Command>,
+  known_kind: Kind? = none,  // overrides what its words and position suggest
 }
 
 // In "2 @ 4.50   9.00" the amount is 9.00, and in "2 @ 4.50" there's none.
@@ -171,7 +178,7 @@ fn find_final_total(lines: [Placed]) -> Int? {
 }
 
 fn find_priced(lines: [Placed], has_label: fn([u8]) -> Bool) -> Int? {
-  lines.find_where(line => line.amount is not none and has_label(line.label()))
+  lines.find_where(line => line.is_priced(has_label))
 }
 
 // Whether the line at `at` is a quantity that multiplies out to the amount at `item`.
@@ -242,17 +249,18 @@ fn Context.classify(edit self, line: Placed, margins: Margins) -> Line {
     :quantity => true
     :item if line.starts_with_count() => false
     :item | :text => @section != :footer and line.left - margins.left >= 2
-    :blank | :rule | :heading | :titles | :total => false
+    :blank | :rule | :heading | :titles | :total | :payment | :void => false
   }
 
   amount = line.amount
     else Amount { label_end: line.text.size, start: line.text.size, digits_end: line.text.size }
   Line {
-    kind,
+    kind: line.known_kind else kind,
     section: @section,
     text: cells.tightened(line.text[..amount.label_end], 2),
     amount: cells.tightened(line.text[amount.start..], 1),
     suffix_size: cells.tightened(line.text[amount.digits_end..], 1).size,
+    is_negative: amount.is_negative,
     is_indented,
     is_flush_right: line.amount is none and not line.is_framed() and line.is_flush_right(margins),
     commands: line.commands,
@@ -285,6 +293,12 @@ fn description_start(lines: [Line], at: Size) -> Int? {
 }
 
 pub fn recognize(source: [SourceLine]) -> List<Line> {
+  (placed, margins) = arranged(source)
+  classified(placed, margins)
+}
+
+// Returns the lines with each amount beside its label, and each quantity below its item.
+fn arranged(source: [SourceLine]) -> (List<Placed>, Margins) {
   var found = source.map(line => place(line))
   amount_column = found.filter_map(line => line.set_off_column()).max() else 0
   for edit line in found {
@@ -302,6 +316,10 @@ pub fn recognize(source: [SourceLine]) -> List<Line> {
   }
 
   put_quantities_below_items(edit placed)
+  (placed, margins)
+}
+
+fn classified(placed: [Placed], margins: Margins) -> List<Line> {
   final_total = find_final_total(placed)
   var context = Context {}, lines = List<Line>()
   for at, line in placed {

@@ -20,8 +20,7 @@ pub fn print_slip(edit printer: Printer, slip: Slip, job: Job) -> List<Warning> 
   var warnings = List<Warning>()
   if slip.has_unknown_command { warnings.push(:unknown_command) }
 
-  var lines = receipt.recognize(slip.lines)
-  if job.is_plain { condense(edit lines) }
+  lines = job.printable(receipt.recognize(slip.lines))
   if not lines.all(line => layout.has_room_for_amount(line, job.width)) {
     warnings.push(:split_amount)
   }
@@ -30,7 +29,8 @@ pub fn print_slip(edit printer: Printer, slip: Slip, job: Job) -> List<Warning> 
   for command in slip.commands { printer.send(command) }
   if slip.cut is some(command) { printer.cut(command, job.width) }
   if job.wants_gift_copy {
-    print_gift_copy(edit printer, lines, slip.cut, job.width) catch refusal {
+    gift_lines = job.printable(receipt.recognize_for_gift(slip.lines))
+    print_gift_copy(edit printer, gift_lines, slip.cut, job.width) catch refusal {
       if refusal == :no_total { warnings.push(:no_gift_copy) }
     }
   }
@@ -52,10 +52,13 @@ fn print_gift_copy(edit printer: Printer, receipt: [Line], cut: List<u8>?, width
 }
 
 // Plain text has no double-width characters.
-fn condense(edit lines: [Line]) {
+fn Job.printable(self, take lines: List<Line>) -> List<Line> {
+  if not @is_plain { return lines }
   for edit line in lines {
     line = Line { ..line, text: cells.condensed(line.text), amount: cells.condensed(line.amount) }
   }
+
+  lines
 }
 
 fn print_lines(edit printer: Printer, lines: [Line], width: PaperWidth) {

@@ -149,8 +149,14 @@ test "no row is wider than the paper" (sale: Sale, width: PaperWidth) {
 }
 
 test "a gift copy lists what was bought, and nothing else" (sale: Sale, width: NewWidth) {
+  goods = sale.purchases().filter(bought => not bought.name().contains("Gift card"))
+  if goods.is_empty() {
+    expect papers_of(sale, width).size == 1
+    return
+  }
+
   var expected = marks_of("GIFT RECEIPT", true)
-  for bought in sale.purchases() {
+  for bought in goods {
     expected.append(marks_of(bought.name(), bought.is_bold))
     if bought.count > 1 { expected.append(marks_of("Qty {bought.count}", false)) }
   }
@@ -167,7 +173,7 @@ test "a gift copy looks the same whatever was paid" (sale: Sale, price: Cents, n
     others: sale.others.map(bought => Purchase { ..bought, price, discount: none }),
   }
 
-  expect papers_of(sale, 32)[1] == papers_of(other, 32)[1]
+  expect papers_of(sale, 32)[1..] == papers_of(other, 32)[1..]
 }
 
 test "a damaged receipt still fits the paper" (

@@ -51,6 +51,11 @@ pub fn words(spelled: [u8]) -> List<[u8]> {
     .filter(run => not run.is_empty())
 }
 
+// The same, but a character outside ASCII ends a word too, since it may be a mark such as • or ™.
+pub fn ascii_words(spelled: [u8]) -> List<[u8]> {
+  spelled.split_where(byte => not byte.is_letter()).filter(run => not run.is_empty())
+}
+
 // A run of characters between spaces. A gap is two spaces or more.
 pub data Word { cells: List<Cell>, spelled: List<u8>, follows_gap: Bool }
 

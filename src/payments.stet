@@ -1,0 +1,95 @@
+// Reads a receipt for its gift copy, which has to come out the same however the sale was paid for.
+part of receipt
+
+// This is `recognize`, but it tells payments and voids apart, and drops what's under a payment.
+// That comes first, since a gift card's "Balance" would pass for the total and end the items.
+pub fn recognize_for_gift(source: [SourceLine]) -> List<Line> {
+  var (placed, margins) = arranged(source)
+  mark_voids(edit placed)
+  classified(with_bare_payments(placed, margins), margins)
+}
+
+fn mark_voids(edit lines: [Placed]) {
+  for edit line in lines {
+    if line.amount is not none and labels.is_void(line.label()) { line.known_kind = :void }
+  }
+}
+
+// Marks each payment, and leaves out the quantity and the indented lines under it.
+fn with_bare_payments(lines: [Placed], margins: Margins) -> List<Placed> {
+  first = lines.first_where(line => line.amount is not none and line.quantity is none)
+  items_left = first?.left else margins.left
+  last_total = lines.find_last_where(line => line.is_final_total())
+    else lines.find_last_where(line => line.is_priced(label => labels.may_be_final_total(label)))
+
+  var kept = List<Placed>(), payment_left: Int? = none, has_subtotal = false, has_total = false
+  for at, line in lines {
+    payment = payment_at(lines, at, items_left, follows_total: has_subtotal or has_total)
+    is_subtotal = line.is_priced(label => labels.is_subtotal(label))
+    is_total = not has_total and (at == last_total or line.is_final_total())
+    if payment_left is some(left)
+        and (line.hangs_from(left) or (payment is none and line.is_inset(items_left))) {
+      // Totals are often set to the right, and so are lines such as the receipt's number.
+      is_far_right = line.left - min(left, items_left) > deepest_indent
+      if not is_subtotal and not (is_total and (at == last_total or is_far_right)) {
+        stands_apart = line.amount is none and (is_far_right or line.is_centered(margins, :footer))
+        if stands_apart or line.known_kind == :void { kept.push(line) }
+        continue
+      }
+    }
+
+    payment_left = payment?.left
+    kept.push(payment else line)
+    has_subtotal = has_subtotal or is_subtotal
+    has_total = has_total or is_total
+  }
+
+  kept
+}
+
+// Returns the line at `at`, marked, if it's a payment or the void of one.
+fn payment_at(lines: [Placed], at: Size, items_left: Int, follows_total: Bool) -> Placed? {
+  label = lines[at].label()
+  is_known = lines[at].is_priced(_ => labels.hints_at_payment(label))
+    and (follows_total or labels.is_summary(label))
+  if not (is_known or labels.is_payment(label)) or lines[at].is_final_total() { return none }
+
+  var payment = Placed { ..lines[at], known_kind: lines[at].known_kind else :payment }
+  if payment.amount is none and not (payment.left <= items_left and has_amount(lines, at)) {
+    payment.join(try wrapped_amount(lines, at, items_left))
+  }
+
+  payment
+}
+
+// Among the items, a payment's amount needn't stand in the column of the others.
+fn has_amount(lines: [Placed], at: Size) -> Bool {
+  amounts.find(lines[at].spelled) is not none and lines[..at].any(line => line.amount is not none)
+}
+
+// Like an item, a payment may have its amount on an indented line below its name.
+fn wrapped_amount(lines: [Placed], at: Size, items_left: Int) -> read Placed? {
+  left = lines[at].left
+  below = try lines[at + 1..].first_where(line => {
+    line.amount is not none or not line.hangs_from(left)
+  })
+
+  is_other = below.known_kind == :void or labels.may_be_final_total(below.label())
+  if below.hangs_from(left) and below.is_inset(items_left) and not is_other { below } else { none }
+}
+
+fn Placed.is_priced(self, has_label: fn([u8]) -> Bool) -> Bool {
+  @amount is not none and has_label(@label())
+}
+
+fn Placed.is_final_total(self) -> Bool { @is_priced(label => labels.is_final_total(label)) }
+
+// Whether this would belong to a line above it that starts at the column `left`.
+fn Placed.hangs_from(self, left: Int) -> Bool {
+  @quantity is not none or (@left - left >= 2 and not @is_priced(_ => @starts_with_count()))
+}
+
+// Whether this has an amount, but doesn't stand where an item would.
+fn Placed.is_inset(self, items_left: Int) -> Bool {
+  @amount is not none and @hangs_from(items_left)
+}
