@@ -202,3 +202,86 @@ test "a gift card that was sold stays off too, with its quantity" with scenarios
     goods: "Mug\nGreeting card",
   )
 }
+
+test "voiding one of several lowers the count" with scenarios {
+  expect_gift_copy(
+    sale: """
+      Postcard                              4.50
+        3 @ 1.50
+      Pencil                                1.50
+      VOID Postcard                        -1.50
+      TOTAL                                 4.50
+      """,
+    refitted: """
+      Postcard                    4.50
+        3 @ 1.50
+      Pencil                      1.50
+        VOID Postcard            -1.50
+      TOTAL                       4.50
+      """,
+    goods: "Postcard\n  Qty 2\nPencil",
+  )
+}
+
+test "a second void takes off what remains" with scenarios {
+  expect_gift_copy(
+    sale: """
+      Postcard                              4.50
+        3 @ 1.50
+      Mug                                  12.00
+      VOID Postcard                        -1.50
+      VOID Postcard                        -3.00
+      TOTAL                                12.00
+      """,
+    refitted: """
+      Postcard                    4.50
+        3 @ 1.50
+      Mug                        12.00
+        VOID Postcard            -1.50
+        VOID Postcard            -3.00
+      TOTAL                      12.00
+      """,
+    goods: "Mug",
+  )
+}
+
+test "a void goes by the longest name that fits" with scenarios {
+  expect_gift_copy(
+    sale: """
+      Postcard set                          9.00
+        2 @ 4.50
+      Postcard                              4.50
+        3 @ 1.50
+      VOID Postcard set                    -4.50
+      TOTAL                                 9.00
+      """,
+    refitted: """
+      Postcard set                9.00
+        2 @ 4.50
+      Postcard                    4.50
+        3 @ 1.50
+        VOID Postcard set        -4.50
+      TOTAL                       9.00
+      """,
+    goods: "Postcard set\n  Qty 1\nPostcard\n  Qty 3",
+  )
+}
+
+test "a void that fits nothing is reported, and not applied" with scenarios {
+  expect_gift_copy(
+    sale: """
+      Mug                                  12.00
+      Pencil                                1.50
+      VOID Mug                             -1.50
+      TOTAL                                12.00
+      """,
+    refitted: """
+      Mug                        12.00
+      Pencil                      1.50
+        VOID Mug                 -1.50
+      TOTAL                      12.00
+      """,
+    goods: "Mug\nPencil",
+    warning: "refit: receipt 1: a void fits no item, so the gift copy doesn't apply it\n",
+  )
+}
