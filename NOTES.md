@@ -3,6 +3,10 @@
 ## Open questions
 - **Is a payment left off when its amount is on an indented line below its name?** The rule in
   README.md is for one line with an amount. We leave this off too, since rule 5 comes first.
+- **Does a void count after the total?** We apply it if it names an item. Otherwise we take it to be
+  about a payment, and give no warning.
+- **Does a discount lower an item's remaining amount?** We assume that only voids do, so a void for
+  the discounted price fits nothing and is reported.
 
 ## Rules that must always hold
 1. No line is wider than the paper.
@@ -12,6 +16,8 @@
 5. A gift copy shows no price, total or payment detail.
 6. A gift copy is the same however the sale was paid for, by any known means, before or after the
    total.
+7. Where every void fits, a gift copy lists the goods and counts that the buyer took home. A void of
+   one named item never changes another.
 
 ## Other rules
 Reading
@@ -40,7 +46,12 @@ Gift copies
   such as 0.35 kg. A date's dots become slashes.
 - What's indented under cash or a card is left off, as it is under a gift card. An indent is two
   columns or more. A void, a subtotal, the sale's total or a centered line there is still read.
-- A voided item is left off.
+- A void may name an item together with the notes under it, such as a color. It may also give one
+  line of a wrapped name, or leave out a count or a code, unless that's another item's full name.
+- A unit costs the price that's printed, or else an equal share of the amount, as in "3 for 4.50".
+  A weight such as 2.5 kg is never lowered.
+- A receipt gets one warning however many of its voids fit nothing, and none for them if it has no
+  gift copy.
 - A slip with no items, such as a refund or a card slip, gets none. Nor does a receipt whose total
   wasn't recognized, and that's a warning.
 - With no cut, it's printed between two lines to tear along.

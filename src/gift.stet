@@ -3,19 +3,20 @@
 import unicode
 import ./amounts
 import ./cells { Cell, Style }
+import ./goods { is_about_money }
 import ./labels
 import ./prices
-import ./quantities
 import ./receipt { Kind, Line, Section }
 import ./references
 import ./spelling
+import ./voids
 
 // Why a receipt has no gift copy.
 pub type Refusal =
   | no_items  // a refund, say, or a card slip
   | no_total  // so there's no telling where the items end and the payments begin
 
-pub type GiftCopy { pub readonly lines: List<Line> = [] }
+pub type GiftCopy { pub readonly lines: List<Line> = [], pub readonly has_unfit_void: Bool }
   // It has no amount, and no barcode that could hold one.
   claim every line in @lines { line.amount.is_empty() and line.commands.is_empty() }
   claim every line in @lines { not shows_price(line.text) }
@@ -49,17 +50,17 @@ fn GiftCopy.add(edit self, kind: Kind, text: [Cell] = [], is_indented: Bool = fa
 
 // The lines come from recognize_for_gift.
 pub fn GiftCopy.of(receipt: [Line]) -> GiftCopy {
-  items = items_of(receipt)
-  if items.is_empty() { fail Refusal.no_items }
+  kept = voids.apply(goods.entries_of(receipt))
+  if kept.items.is_empty() { fail Refusal.no_items }
   if not receipt.any(line => line.section == :footer) { fail Refusal.no_total }
 
-  var gift = GiftCopy {}
+  var gift = GiftCopy { has_unfit_void: kept.has_unfit_void }
   for line in letterhead(receipt) { gift.add(line.kind, line.text) }
   if not gift.lines.is_empty() { gift.add(:blank) }
   gift.add(:heading, title(receipt))
   for text in date_and_number(receipt) { gift.add(:heading, text) }
   gift.add(:blank)
-  for item in items {
+  for item in kept.items {
     for at, text in item.description { gift.add(:item, text, is_indented: at > 0) }
     if item.count is some(count) {
       gift.add(:quantity, cells.from_ascii("Qty ") + count, is_indented: true)
@@ -73,11 +74,6 @@ pub fn GiftCopy.of(receipt: [Line]) -> GiftCopy {
 fn title(receipt: [Line]) -> List<Cell> {
   is_bold = receipt.any(line => line.kind != :payment and line.text.any(cell => cell.style.is_bold))
   cells.from_ascii("GIFT RECEIPT", Style { is_bold })
-}
-
-fn is_about_money(text: [Cell]) -> Bool {
-  spelled = spelling.of(text)
-  prices.are_in(text) or labels.hints_at_summary(spelled) or labels.is_discount(spelled)
 }
 
 // The shop's name and address: the first line and the centered ones, down to the first payment.
@@ -115,102 +111,4 @@ fn date_and_number(receipt: [Line]) -> List<List<Cell>> {
   }
 
   [date, number].filter_map(found => found).filter(text => not prices.are_in(text))
-}
-
-// What the gift copy says about one item. Its amount's digits are only kept to match a void.
-data Item {
-  description: List<List<Cell>> = [],
-  count: List<Cell>? = none,
-  digits: List<u8> = [],
-  is_payment: Bool = false,
-  is_negative: Bool = false,
-}
-
-fn items_of(receipt: [Line]) -> List<Item> {
-  var items = List<Item>(), is_in_item = false
-  for at, line in receipt {
-    if line.section != :sale and not (line.section == :header and line.kind is :payment | :void) {
-      continue
-    }
-
-    match line.kind {
-      :item | :quantity => {
-        if line.kind == :item and not (is_in_item and is_awaiting_amount(items)) {
-          items.push(Item {})
-        }
-
-        is_in_item = is_in_item or line.kind == :item
-        if is_in_item and edit items.last() is some(item) { item.add(line) }
-      }
-      :text => {
-        starts_next_item = not line.is_indented and receipt.get(at + 1)?.kind == :item
-        if starts_next_item and not is_awaiting_amount(items) {
-          items.push(Item {})
-          is_in_item = true
-        }
-
-        if is_in_item and not is_about_money(line.text) and edit items.last() is some(item) {
-          item.add(line)
-        }
-      }
-      :payment => {
-        items.push(Item {
-          digits: digits_of(line),
-          is_payment: true,
-          is_negative: line.is_negative,
-        })
-
-        is_in_item = false
-      }
-      :void => {
-        void(edit items, line)
-        is_in_item = false
-      }
-      :discount | :total => is_in_item = false
-      :blank | :rule | :heading | :titles => {}
-    }
-  }
-
-  items.filter(item => not item.description.is_empty())
-}
-
-fn is_awaiting_amount(items: [Item]) -> Bool {
-  items.last() is some(item) and item.digits.is_empty()
-}
-
-fn digits_of(line: Line) -> List<u8> {
-  spelling.of(line.amount[..line.amount.size - line.suffix_size])
-    .filter(byte => byte.is_letter() or byte.is_digit())
-}
-
-fn Item.add(edit self, line: Line) {
-  if not line.amount.is_empty() { @digits = digits_of(line) }
-  (end, quantity) = quantities.find(spelling.of(line.text))
-  if quantity is some(found) { @count = copy line.text[end + found.start..end + found.end] }
-  description = prices.removed_from(line.text[..end])
-  if not description.is_empty() { @description.push(description) }
-}
-
-// Takes out the latest item with the same amount, and with the same name if there's a choice.
-fn void(edit items: List<Item>, line: Line) {
-  digits = digits_of(line)
-  label = spelling.of(line.text)
-  if labels.is_payment(label) {
-    if items.find_last_where(item => item.is_payment and item.digits == digits) is some(at) {
-      items.remove(at)
-    }
-
-    return
-  }
-
-  named = items.find_last_where(item => {
-    item.digits == digits and item.description.any(text => label.contains(spelling.of(text)))
-  })
-
-  // One negative amount doesn't undo another.
-  latest = items.find_last_where(item => {
-    item.digits == digits and not (item.is_negative and line.is_negative)
-  })
-
-  if (named else latest) is some(at) { items.remove(at) }
 }

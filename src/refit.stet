@@ -12,6 +12,7 @@ pub table Warning | message: LogLine {
   unknown_command | "an unknown or unfinished printer command was left out"
   split_amount    | "an amount is wider than the paper, and was split"
   no_gift_copy    | "no total was recognized, so there is no gift copy"
+  unfit_void      | "a void fits no item, so the gift copy doesn't apply it"
 }
 
 pub data Job { width: PaperWidth, is_plain: Bool = false, wants_gift_copy: Bool = false }
@@ -29,18 +30,26 @@ pub fn print_slip(edit printer: Printer, slip: Slip, job: Job) -> List<Warning> 
   for command in slip.commands { printer.send(command) }
   if slip.cut is some(command) { printer.cut(command, job.width) }
   if job.wants_gift_copy {
-    gift_lines = job.printable(receipt.recognize_for_gift(slip.lines))
-    print_gift_copy(edit printer, gift_lines, slip.cut, job.width) catch refusal {
+    gift = GiftCopy.of(job.printable(receipt.recognize_for_gift(slip.lines))) catch refusal {
       if refusal == :no_total { warnings.push(:no_gift_copy) }
+      return warnings
     }
+
+    if gift.has_unfit_void { warnings.push(:unfit_void) }
+    print_gift_copy(edit printer, gift, lines, slip.cut, job.width)
   }
 
   warnings
 }
 
 // The gift copy ends as its receipt did, with the same blank lines to carry it past the cutter.
-fn print_gift_copy(edit printer: Printer, receipt: [Line], cut: List<u8>?, width: PaperWidth) {
-  gift = GiftCopy.of(receipt)
+fn print_gift_copy(
+  edit printer: Printer,
+  gift: GiftCopy,
+  receipt: [Line],
+  cut: List<u8>?,
+  width: PaperWidth,
+) {
   if cut is none { printer.tear_line(width) }
   print_lines(edit printer, gift.lines, width)
   for line in receipt.reversed() {

@@ -24,11 +24,11 @@ type Step =
   | void_by_amount(pick: u8)
   | void_wrongly(pick: u8, Wording)  // for more than any line came to
 
-data Rung { product: Product, count: Int, shows_count: Bool }
+data Bought { product: Product, count: Int, shows_count: Bool }
 
-data Till { printed: Text = "", bag: List<Rung> = [], has_wrong_void: Bool = false }
+data Till { printed: Text = "", bag: List<Bought> = [], has_wrong_void: Bool = false }
 
-fn Rung.cost(self) -> Int { @count * @product.price }
+fn Bought.cost(self) -> Int { @count * @product.price }
 
 fn Wording.void(self, product: Product, count: Int) -> Text {
   cents = -count * product.price
@@ -44,7 +44,7 @@ fn Till.perform(edit self, step: Step) {
     :ring_up(product, count) => {
       @printed.add(priced(product.label, count * product.price))
       if count > 1 { @printed.add("  {count} @ {money(product.price)}\n") }
-      @bag.push(Rung { product, count, shows_count: count > 1 })
+      @bag.push(Bought { product, count, shows_count: count > 1 })
     }
     :void_some(pick, most, wording) => {
       picked = @picked(pick)
@@ -55,7 +55,7 @@ fn Till.perform(edit self, step: Step) {
     :void_by_amount(pick) => {
       cost = max(@picked(pick).cost(), 150)
       @printed.add(priced("VOID", -cost))
-      match @bag.find_last_where(rung => rung.cost() == cost) {
+      match @bag.find_last_where(bought => bought.cost() == cost) {
         some(at) => @bag[at].count = 0
         none => @has_wrong_void = true
       }
@@ -63,12 +63,12 @@ fn Till.perform(edit self, step: Step) {
   }
 }
 
-fn Till.picked(self, pick: u8) -> Rung { @bag[Int(pick) % @bag.size] }
+fn Till.picked(self, pick: u8) -> Bought { @bag[Int(pick) % @bag.size] }
 
 fn Till.void(edit self, product: Product, count: Int, wording: Wording) {
   @printed.add(wording.void(product, count))
-  all_of = @bag.find_last_where(rung => rung.product == product and rung.count == count)
-  some_of = @bag.find_last_where(rung => rung.product == product and rung.count > count)
+  all_of = @bag.find_last_where(bought => bought.product == product and bought.count == count)
+  some_of = @bag.find_last_where(bought => bought.product == product and bought.count > count)
   match all_of else some_of {
     some(at) => @bag[at].count -= count
     none => @has_wrong_void = true
@@ -85,14 +85,57 @@ test "a gift copy lists what the buyer took home" (
   for step in steps { till.perform(step) }
 
   var expected: List<Text> = ["          GIFT RECEIPT", "", "Scarf"]
-  for rung in till.bag.filter(rung => rung.count > 0) {
-    expected.push(rung.product.label)
-    if rung.shows_count { expected.push("  Qty {rung.count}") }
+  for bought in till.bag.filter(bought => bought.count > 0) {
+    expected.push(bought.product.label)
+    if bought.shows_count { expected.push("  Qty {bought.count}") }
   }
 
-  total = 2999 + till.bag.sum(rung => rung.cost())
+  total = 2999 + till.bag.sum(bought => bought.cost())
   run = run_gift(priced("Scarf", 2999) + till.printed + priced("TOTAL", total))
   expect run.rows == expected
   expect run.warnings.size == if till.has_wrong_void { 1 } else { 0 }
   expect run.warnings.all(warning => warning.contains("void"))
 }
+
+// The gift copy's items on one line, with a "!" for each warning.
+fn after_voids(sale: Str) -> Text {
+  run = run_gift(sale.replace("/", "\n") + "\nTOTAL  1.00\n")
+  (run.rows[2..].map(row => copy row.trim()) + run.warnings.map(_ => copy "!")).join("/")
+}
+
+test "a name counts in whole words, and in part only if nothing has it in full" {
+  expect after_voids("Pen  1.00/Pin  1.00/VOID Pendant  -1.00") == "Pen"
+  expect after_voids("Mug  5.00/Pen  5.00/VOID Mug  -5.00/VOID Mug  -5.00") == "Pen/!"
+  expect after_voids("Mug  5.00/  Blue/Mug  5.00/  Red/VOID Mug, blue  -5.00") == "Mug/Red"
+  expect after_voids("Pen  5.00/Mug  5.00/  Blue/VOID Blue pen  -5.00") == "Mug/Blue"
+  expect after_voids("Pin  1.00/Mug with/a lid  5.00/Pen  5.00/VOID Mug with  -5.00") == "Pin/Pen"
+  expect after_voids("2 x Mug  5.00/Pen  5.00/VOID Mug  -5.00") == "Pen"
+  expect after_voids("Diary  5.00/Diary 2027  5.00/VOID Diary  -5.00") == "Diary 2027"
+}
+
+test "a count is lowered by whole units, however its quantity is written" {
+  expect after_voids("Pen  4.50/Qty 3/VOID Pen  -1.50") == "Pen/Qty 2"
+  expect after_voids("Pen  4.50/3 for 4.50/VOID Pen  -3.00") == "Pen/Qty 1"
+  expect after_voids("Pen  4.00/3 @ 1.50/VOID Pen  -1.50") == "Pen/Qty 2"
+  expect after_voids("Pen/  3 pcs @ 1.50  4.50/VOID Pen  1.50-") == "Pen/Qty 2 pcs"
+  expect after_voids("Pen 3 @ 1.50  4.50/VOID Pen 2 @ 1.50  3.00") == "Pen/Qty 1"
+  expect after_voids("Pen  4.50/3 @ 1.50/VOID Pen  -{each("0.00", "2.00", "6.00")}")
+    == "Pen/Qty 3/!"
+  expect after_voids("Pen  4.50/3 @ 1.50/VOID  -1.50") == "Pen/Qty 3/!"
+  expect after_voids("Tea  5.00/2.5 kg @ 2.00/VOID Tea  -2.00") == "Tea/Qty 2.5 kg/!"
+  expect after_voids("Map  0.00/3 @ 0.00/VOID Map  -1.00") == "Map/Qty 3/!"
+}
+
+test "a void's own quantity isn't given to another item" {
+  expect after_voids("3 @ 1.50/Pen  4.50/Mug  5.00/2 @ 1.50/VOID Pen  -3.00") == "Pen/Qty 1/Mug"
+  expect after_voids("Pen  4.50/3 @ 1.50/Mug  5.00/VOID Pen  -3.00/2 @ 1.50") == "Pen/Qty 1/Mug"
+}
+
+test "a void applies under a payment, and after the total if it names an item" {
+  expect after_voids("Mug  5.00/Pen  1.00/Voucher  2.00/  VOID Mug  -5.00") == "Pen"
+  expect after_voids("Mug  5.00/Pen  1.00/TOTAL  6.00/VOID Mug  -5.00") == "Pen"
+  expect after_voids("Mug  5.00/TOTAL  5.00/Chase  5.00/VOID Chase  -5.00") == "Mug"
+}
+
+expect after_voids("Mug  5.00/Apple Pay  9.00/VOID Apple Pay failed  -5.00") == "Mug"
+expect after_voids("Map  FREE/Pen  1.00/VOID Map  FREE") == "Pen"

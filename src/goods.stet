@@ -1,0 +1,112 @@
+// Gathers a receipt's lines into the items, payments and voids that they describe.
+import ./amounts
+import ./cells { Cell }
+import ./labels
+import ./prices
+import ./quantities
+import ./receipt { Line }
+import ./spelling
+
+// An amount without its sign. It's `other` if it's FREE, or too long for an Int.
+pub type Value = cents(Int) | other(List<u8>)
+
+pub type Role = item | payment | void | payment_void
+
+pub data Entry {
+  role: Role = :item,
+  description: List<List<Cell>> = [],  // with no prices
+  name_size: Size = 0,                 // the lines after these are notes, such as "Gift wrapped"
+  count: List<Cell>? = none,           // with any unit, as in "3 pcs"
+  value: Value? = none,
+  cost: Int? = none,  // the count times the unit price that's printed
+  is_negative: Bool = false,
+  follows_total: Bool = false,
+}
+
+// The lines come from recognize_for_gift.
+pub fn entries_of(receipt: [Line]) -> List<Entry> {
+  var entries = List<Entry>(), is_in_item = false
+  for at, line in receipt {
+    if line.section != :sale and line.kind is not :payment | :void { continue }
+    match line.kind {
+      :item => {
+        if not (is_in_item and is_awaiting_amount(entries)) { entries.push(Entry {}) }
+        is_in_item = true
+        if edit entries.last() is some(item) { item.add(line) }
+      }
+      :quantity => if is_in_item and edit entries.last() is some(item) {
+        counts_void = receipt.get(at + 1) is some(next) and item.leaves_count_to(line, next)
+        if not counts_void { item.add(line) }
+      }
+      :text => {
+        starts_next_item = not line.is_indented and receipt.get(at + 1)?.kind == :item
+        if starts_next_item and not is_awaiting_amount(entries) {
+          entries.push(Entry {})
+          is_in_item = true
+        }
+
+        if is_in_item and not is_about_money(line.text) and edit entries.last() is some(item) {
+          item.add(line)
+        }
+      }
+      :payment | :void => {
+        entries.push(payment_or_void(line))
+        is_in_item = false
+      }
+      :discount | :total => is_in_item = false
+      :blank | :rule | :heading | :titles => {}
+    }
+  }
+
+  entries
+}
+
+pub fn is_about_money(text: [Cell]) -> Bool {
+  spelled = spelling.of(text)
+  prices.are_in(text) or labels.hints_at_summary(spelled) or labels.is_discount(spelled)
+}
+
+fn is_awaiting_amount(entries: [Entry]) -> Bool {
+  entries.last() is some(entry) and entry.role == :item and entry.value is none
+}
+
+fn payment_or_void(line: Line) -> Entry {
+  role: Role = if line.kind == :payment {
+    :payment
+  } else if labels.is_payment(spelling.of(line.text)) {
+    :payment_void
+  } else {
+    :void
+  }
+
+  var entry = Entry { role, is_negative: line.is_negative, follows_total: line.section == :footer }
+  entry.add(line)
+  entry
+}
+
+fn value_of(line: Line) -> Value? {
+  if line.amount.is_empty() { return none }
+  digits = spelling.of(line.amount[..line.amount.size - line.suffix_size])
+    .filter(byte => byte.is_letter() or byte.is_digit())
+  if amounts.cents(digits) is some(cents) { Value.cents(cents) } else { Value.other(digits) }
+}
+
+// A register that prints a quantity above its item prints one above a void too.
+fn Entry.leaves_count_to(self, quantity: Line, next: Line) -> Bool {
+  if next.kind != :void or not quantity.amount.is_empty() { return false }
+  cost = Value.cents(quantities.parse(spelling.of(quantity.text))?.cost else return false)
+  value_of(next) == cost and (@count is not none or @value != cost)
+}
+
+fn Entry.add(edit self, line: Line) {
+  if value_of(line) is some(value) { @value = value }
+  (end, quantity) = quantities.find(spelling.of(line.text))
+  if quantity is some(found) {
+    @count = copy line.text[end + found.start..end + found.end]
+    @cost = found.cost
+  }
+
+  description = prices.removed_from(line.text[..end])
+  if not description.is_empty() { @description.push(description) }
+  if line.kind == :item { @name_size = @description.size }
+}

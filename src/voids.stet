@@ -1,0 +1,133 @@
+// Applies a sale's voids, to leave what the buyer took home.
+import ./cells { Cell }
+import ./goods { Entry }
+import ./names { Name }
+import ./spelling
+
+pub data Kept { items: List<Entry>, has_unfit_void: Bool = false }
+
+pub fn apply(take entries: List<Entry>) -> Kept {
+  // Most sales have no voids, and so no need of names.
+  if not entries.any(entry => entry.role == :void) { return Kept { items: listed(entries) } }
+
+  var sale = Sale {}, has_unfit_void = false
+  for entry in take entries {
+    match entry.role {
+      :item | :payment => sale.ring_up(entry)
+      :void => if not sale.void(entry) { has_unfit_void = true }
+      :payment_void => _ = take_off(edit sale.rung, entry, rung => rung.entry.role == :payment)
+    }
+  }
+
+  left = sale.rung.filter(rung => not rung.is_voided).map(rung => rung.entry)
+  Kept { items: listed(left), has_unfit_void }
+}
+
+fn listed(take entries: List<Entry>) -> List<Entry> {
+  entries.retain(entry => entry.role == :item and not entry.description.is_empty())
+  entries
+}
+
+// An item or a payment. It stays once it's voided, so that a second void of it still names it.
+data Rung {
+  entry: Entry,
+  full_names: List<Name>,
+  short_names: List<Name>,  // each line of a wrapped name, and the name without a count or a code
+  unit_price: Int?,
+  is_voided: Bool = false,
+}
+
+data Sale {
+  rung: List<Rung> = [],
+  index: names.Index = names.Index(),
+  full_names: Set<Name> = Set(),
+}
+
+fn Sale.ring_up(edit self, take entry: Entry) {
+  lines = entry.description[..entry.name_size]
+  full_names: List<Name> = [name_of(lines), name_of(entry.description)]
+  short_names = lines.map(line => names.of(line)) + [names.without_numbers(full_names[0])]
+  for name in full_names + short_names { @index.add(name) }
+  @full_names.extend(full_names)
+  @rung.push(Rung { full_names, short_names, unit_price: unit_price(entry), entry })
+}
+
+fn name_of(lines: [List<Cell>]) -> Name { names.of(lines.join([cells.space])) }
+
+// Returns false if the void may be of an item, but fits none.
+fn Sale.void(edit self, void: Entry) -> Bool {
+  said = @index.longest_in(name_of(void.description))
+
+  // After the total, a void that names nothing is taken to be about a payment.
+  if said.size == 0 {
+    return void.follows_total or take_off(edit @rung, void, _ => true)
+  }
+
+  is_full = @full_names.has_any(said)
+  take_off(edit @rung, void, rung => rung.is_called(said, is_full))
+    or lower_count(edit @rung, void, rung => rung.is_called(said, is_full))
+    or @rung.any(rung => rung.entry.role == :payment and rung.is_called(said, is_full))
+}
+
+// A short name only counts if nothing has it as its full name.
+fn Rung.is_called(self, said: Set<Name>, is_full: Bool) -> Bool {
+  (if is_full { @full_names } else { @short_names }).any(name => said.has(name))
+}
+
+// Takes off the latest one whose remaining amount is the void's, and returns whether there was one.
+fn take_off(edit all: [Rung], void: Entry, is_meant: fn(Rung) -> Bool) -> Bool {
+  at = all.find_last_where(rung => {
+    not rung.is_voided
+      and rung.entry.value == void.value
+      and not (rung.entry.is_negative and void.is_negative)
+      and is_meant(rung)
+  }) else return false
+
+  all[at].is_voided = true
+  true
+}
+
+// Lowers the count of the latest one that can spare the void's amount, if there is one.
+fn lower_count(edit all: [Rung], void: Entry, is_meant: fn(Rung) -> Bool) -> Bool {
+  some(:cents(cents)) = void.value else return false
+  for at in reverse 0..all.size {
+    if not all[at].is_voided
+        and all[at].unit_price is not none
+        and is_meant(all[at])
+        and all[at].lose_units(cents) {
+      return true
+    }
+  }
+
+  false
+}
+
+// Returns false, and changes nothing, unless that's a whole number of units and fewer than remain.
+fn Rung.lose_units(edit self, cents: Int) -> Bool {
+  price = @unit_price else return false
+  count = @entry.count else return false
+  (number, end) = whole_number(count) else return false
+  some(:cents(amount)) = @entry.value else return false
+  units = cents / price
+  if cents % price != 0 or not (0 < units < number) { return false }
+
+  @entry.count = cells.from_ascii("{number - units}", count[0].style) + count[end..]
+  @entry.value = goods.Value.cents(amount - cents)
+  true
+}
+
+// Reads a count such as "3 pcs", and returns its number and where that ends.
+fn whole_number(count: [Cell]) -> (Int, Size)? {
+  spelled = spelling.of(count)
+  end = spelled.skip(0, ascii_set("0123456789.,"))
+  (try spelled[..end].to_int(), end)
+}
+
+// The price that's printed, or else an equal share of the amount, as for "Qty 3" or "3 for 4.50".
+fn unit_price(item: Entry) -> Int? {
+  (number, _) = try whole_number(try item.count)
+  some(:cents(amount)) = item.value else return none
+  if number < 2 or amount == 0 { return none }
+  if item.cost is some(cost) and 0 < cost / number < amount { return cost / number }
+  if amount % number == 0 { amount / number } else { none }
+}
