@@ -285,3 +285,23 @@ test "a void that fits nothing is reported, and not applied" with scenarios {
     warning: "refit: receipt 1: a void fits no item, so the gift copy doesn't apply it\n",
   )
 }
+
+test "an item that's voided under a banner is left off" with scenarios {
+  expect_gift_copy(
+    sale: """
+      Mug                                  12.00
+      Scarf                                30.00
+                     *** VOID ***
+      Scarf                               -30.00
+      TOTAL                                12.00
+      """,
+    refitted: """
+      Mug                        12.00
+      Scarf                      30.00
+                *** VOID ***
+        Scarf                   -30.00
+      TOTAL                      12.00
+      """,
+    goods: "Mug",
+  )
+}
