@@ -15,13 +15,22 @@ table Product | label: Str     | price: Int {
   fan         | "扇子"         | 450
 }
 
+table Banner | line: Str {
+  bare       | "VOID"
+  indented   | "  Void:"
+  centered   | "                   VOID"
+  starred    | "               *** VOID ***"
+  framed     | "*                  void                  *"
+  ornate     | "★VOID☆"
+}
+
 type Count = Int where 1 <= it <= 4
-type Wording = void_first | void_last | capitals
+type Wording = void_first | void_last | capitals | under(Banner)
 
 type Step =
   | ring_up(Product, Count)
   | void_some(pick: u8, Count, Wording)  // of an earlier line, or all that's left of it
-  | void_by_amount(pick: u8)
+  | void_by_amount(pick: u8, Banner?)
   | void_wrongly(pick: u8, Wording)  // for more than any line came to
 
 data Bought { product: Product, count: Int, shows_count: Bool }
@@ -36,6 +45,7 @@ fn Wording.void(self, product: Product, count: Int) -> Text {
     :void_first => priced("VOID {product.label}", cents)
     :void_last => priced("  {product.label} (void)", cents)
     :capitals => priced("VOID: {unicode.upper(product.label)}", cents)
+    :under(banner) => "{banner.line}\n" + priced(product.label, cents)
   }
 }
 
@@ -52,9 +62,13 @@ fn Till.perform(edit self, step: Step) {
       @void(picked.product, count, wording)
     }
     :void_wrongly(pick, wording) => @void(@picked(pick).product, 6, wording)
-    :void_by_amount(pick) => {
+    :void_by_amount(pick, banner) => {
       cost = max(@picked(pick).cost(), 150)
-      @printed.add(priced("VOID", -cost))
+      @printed.add(match banner {
+        some(above) => "{above.line}\n" + priced("", -cost)
+        none => priced("VOID", -cost)
+      })
+
       match @bag.find_last_where(bought => bought.cost() == cost) {
         some(at) => @bag[at].count = 0
         none => @has_wrong_void = true
