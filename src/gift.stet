@@ -86,6 +86,7 @@ fn letterhead(receipt: [Line]) -> List<Line> {
     }
 
     if line.kind == :titles { break }
+    if line.kind == :void { continue }
     if spelling.words(spelled).is_empty() and not spelling.has_digit(spelled) { continue }
     is_said_below = labels.mentions(spelled, ["RECEIPT INVOICE"])
       or references.date_in(line.text) is not none

@@ -50,7 +50,8 @@ pub fn entries_of(receipt: [Line]) -> List<Entry> {
         }
       }
       :payment | :void => {
-        entries.push(payment_or_void(line))
+        is_banner = line.kind == :void and line.amount.is_empty()
+        if not is_banner { entries.push(payment_or_void(line)) }
         is_in_item = false
       }
       :discount | :total => is_in_item = false

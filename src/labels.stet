@@ -134,8 +134,10 @@ pub fn is_discount(label: [u8]) -> Bool {
 
 // A line such as "VOID TOTAL" only sums the voids up.
 pub fn is_void(label: [u8]) -> Bool {
-  mentions(label, ["VOID"]) and (is_payment(label) or not is_summary(label))
+  spelling.ascii_words(label).has("VOID".bytes) and (is_payment(label) or not is_summary(label))
 }
+
+pub fn is_void_banner(text: [u8]) -> Bool { spelling.ascii_words(text) == ["VOID".bytes] }
 
 test "totals, taxes and payments" {
   expect is_summary(

@@ -9,9 +9,17 @@ pub fn recognize_for_gift(source: [SourceLine]) -> List<Line> {
   classified(with_bare_payments(placed, margins), margins)
 }
 
+// A banner is marked too, as a void with no amount, so that it can't pass for a description.
 fn mark_voids(edit lines: [Placed]) {
+  var follows_banner = false
   for edit line in lines {
-    if line.amount is not none and labels.is_void(line.label()) { line.known_kind = :void }
+    is_void = match line.amount {
+      some(amount) => (follows_banner and amount.is_negative) or labels.is_void(line.label())
+      none => labels.is_void_banner(line.spelled)
+    }
+
+    if is_void { line.known_kind = :void }
+    follows_banner = is_void and line.amount is none
   }
 }
 
