@@ -124,3 +124,5 @@ test "a number that's centered under a payment is still the receipt's" {
 }
 
 expect items_on("Pen  1.00\nMug  5.00\nVoucher  -5.00\nVOID  -5.00") == "Pen"
+expect items_on("Balance  0.00\nGreeting card  3.00") == "Greeting card"
+expect gift_of("TOTAL  5.00\nVISA  5.00\n  Balance  1.00\n  Left  1.00") fails Refusal.no_items

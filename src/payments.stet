@@ -25,14 +25,18 @@ fn mark_voids(edit lines: [Placed]) {
 
 // Marks each payment, and leaves out the quantity and the indented lines under it.
 fn with_bare_payments(lines: [Placed], margins: Margins) -> List<Placed> {
-  first = lines.first_where(line => line.amount is not none and line.quantity is none)
-  items_left = first?.left else margins.left
+  first_item = find_priced(lines, label => not labels.is_summary(label)) else lines.size
+  items_left = match lines.get(first_item) {
+    some(item) if item.quantity is none => item.left
+    else => margins.left
+  }
+
   last_total = lines.find_last_where(line => line.is_final_total())
     else lines.find_last_where(line => line.is_priced(label => labels.may_be_final_total(label)))
 
-  var kept = List<Placed>(), payment_left: Int? = none, has_subtotal = false, has_total = false
+  var kept = List<Placed>(), payment_left: Int? = none, is_past_items = false, has_total = false
   for at, line in lines {
-    payment = payment_at(lines, at, items_left, follows_total: has_subtotal or has_total)
+    payment = payment_at(lines, at, items_left, is_past_items)
     is_subtotal = line.is_priced(label => labels.is_subtotal(label))
     is_total = not has_total and (at == last_total or line.is_final_total())
     if payment_left is some(left)
@@ -48,18 +52,18 @@ fn with_bare_payments(lines: [Placed], margins: Margins) -> List<Placed> {
 
     payment_left = payment?.left
     kept.push(payment else line)
-    has_subtotal = has_subtotal or is_subtotal
-    has_total = has_total or is_total
+    if at > first_item and (is_subtotal or is_total) { is_past_items = true }
+    if is_total { has_total = true }
   }
 
   kept
 }
 
 // Returns the line at `at`, marked, if it's a payment or the void of one.
-fn payment_at(lines: [Placed], at: Size, items_left: Int, follows_total: Bool) -> Placed? {
+fn payment_at(lines: [Placed], at: Size, items_left: Int, is_past_items: Bool) -> Placed? {
   label = lines[at].label()
   is_known = lines[at].is_priced(_ => labels.hints_at_payment(label))
-    and (follows_total or labels.is_summary(label))
+    and (is_past_items or labels.is_summary(label))
   if not (is_known or labels.is_payment(label)) or lines[at].is_final_total() { return none }
 
   var payment = Placed { ..lines[at], known_kind: lines[at].known_kind else :payment }
