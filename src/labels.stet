@@ -23,7 +23,7 @@ const voucher_phrases: List<Text> = [
 ]
 
 pub fn mentions(text: [u8], lists: [Str]) -> Bool {
-  spelling.words(text).any(word => lists.any(list => is_listed(word, list)))
+  spelling.has_word(text, word => lists.any(list => is_listed(word, list)))
 }
 
 fn has_only(text: [u8], lists: [Str]) -> Bool {
@@ -96,6 +96,7 @@ pub fn is_payment(label: [u8]) -> Bool {
 
 // A card's number, whole or masked, as in ****1234, XXXX XXXX 1234 or ENDING 1234.
 fn has_card_number(text: [u8]) -> Bool {
+  if text.count(byte => byte.is_digit()) < 4 { return false }
   packed = text.filter(byte => byte != ' ' and byte != '-')
   ["**", "XXX", "##", "ENDING", "ENDINGIN"].any(mask => precedes_four_digits(packed, mask))
     or packed.split_where(byte => not byte.is_digit()).any(digits => is_card_number(digits))

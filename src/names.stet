@@ -45,16 +45,16 @@ pub fn Index.add(edit self, name: Name) {
 }
 
 // Returns the longest name among these words, or several if they tie.
-pub fn Index.longest_in(self, words: Name) -> Set<Name> {
+pub fn Index.longest_in(self, words: Name) -> List<Name> {
   var found = List<Name>()
   for size in @sizes {
     for start in 0..=words.size - size {
-      if @names.has(words[start..start + size]) { found.push(words[start..start + size]) }
+      if @names.has(words[start..start + size]) { found.push_unique(words[start..start + size]) }
     }
   }
 
   longest = found.map(name => length(name)).max()
-  Set.of(found.filter(name => length(name) == longest))
+  found.filter(name => length(name) == longest)
 }
 
 fn length(name: Name) -> Int { name.join(" ").char_count() }

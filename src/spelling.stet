@@ -6,6 +6,7 @@ import unicode
 import ./cells { Cell }
 
 const british_character_set = 3  // has £ in place of #
+const word_bytes = ascii_set_where(byte => byte is 'A'..='Z' | 'a'..='z' | '?')
 
 pub fn of(text: [Cell]) -> List<u8> {
   claim result.size == text.size
@@ -46,12 +47,23 @@ fn byte_at(text: [Cell], at: Int) -> u8 {
 
 // Returns the runs of letters, without the numbers and punctuation between them.
 pub fn words(spelled: [u8]) -> List<[u8]> {
-  spelled
-    .split_where(byte => not byte.is_letter() and byte != '?')
-    .filter(run => not run.is_empty())
+  spelled.split_where(byte => not word_bytes.has(byte)).filter(run => not run.is_empty())
 }
 
-// The same, but a character outside ASCII ends a word too, since it may be a mark such as • or ™.
+// This is `words(spelled).any(is_wanted)` without the list, since it runs many times for each line.
+pub fn has_word(spelled: [u8], is_wanted: fn([u8]) -> Bool) -> Bool {
+  var start = 0
+  while start < spelled.size {
+    end = spelled.skip(start, word_bytes)
+    if end > start and is_wanted(spelled[start..end]) { return true }
+    start = end + 1
+  }
+
+  false
+}
+
+// Like `words`, but a character outside ASCII ends a word too, since it may be a mark such as • or
+// ™.
 pub fn ascii_words(spelled: [u8]) -> List<[u8]> {
   spelled.split_where(byte => not byte.is_letter()).filter(run => not run.is_empty())
 }
@@ -76,8 +88,23 @@ pub fn joined(parts: [Word]) -> List<Cell> { parts.map(word => word.cells).join(
 
 pub fn has_digit(spelled: [u8]) -> Bool { spelled.any(byte => byte.is_digit()) }
 
-// `list` is words with spaces between them.
-pub fn is_listed(word: [u8], list: Str) -> Bool { list.bytes.words().any(listed => listed == word) }
+// `list` is words with spaces between them. Searching it is much faster than splitting it.
+pub fn is_listed(word: [u8], list: Str) -> Bool {
+  var rest = list.bytes
+  while rest.find_bytes(word) is some(start) {
+    end = start + rest[start..].find_or_end(' ')
+    if (start == 0 or rest[start - 1] == ' ') and 0 < end - start == word.size { return true }
+    rest = rest.slice(end + 1, rest.size) else break
+  }
+
+  false
+}
+
+test "a word is only listed if it's there whole" {
+  list = "SUBTOTAL TOTALS TOTAL SUB"
+  word = each("SUBTOTAL", "TOTALS", "TOTAL", "SUB", "TOT", "UB", "TOTAL SUB", " ", "")
+  expect is_listed(word, list) == list.words().has(word)
+}
 
 expect of(cells.from_ascii([0x9C, '5', ' ', 'p', 'i', 0xA4, 'a'])) == "$5 PI?A".bytes
 expect words("SUB-TOTAL (3)".bytes) == ["SUB".bytes, "TOTAL".bytes]

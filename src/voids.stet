@@ -59,18 +59,18 @@ fn Sale.void(edit self, void: Entry) -> Bool {
   said = @index.longest_in(name_of(void.description))
 
   // After the total, a void that names nothing is taken to be about a payment.
-  if said.size == 0 {
+  if said.is_empty() {
     return void.follows_total or take_off(edit @rung, void, _ => true)
   }
 
-  is_full = @full_names.has_any(said)
+  is_full = said.any(name => @full_names.has(name))
   take_off(edit @rung, void, rung => rung.is_called(said, is_full))
     or lower_count(edit @rung, void, rung => rung.is_called(said, is_full))
     or @rung.any(rung => rung.entry.role == :payment and rung.is_called(said, is_full))
 }
 
 // A short name only counts if nothing has it as its full name.
-fn Rung.is_called(self, said: Set<Name>, is_full: Bool) -> Bool {
+fn Rung.is_called(self, said: [Name], is_full: Bool) -> Bool {
   (if is_full { @full_names } else { @short_names }).any(name => said.has(name))
 }
 
