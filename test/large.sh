@@ -33,3 +33,12 @@ test "$(count '^  Qty 2$')" -eq 10000
 awk 'BEGIN { for (n = 0; n < 50000; n++) printf "word "; print " 5.00\nTOTAL  5.00" }' | refit
 test "$(tr ' ' '\n' < printed | grep -c '^word$')" -eq 100000
 test "$(count '5\.00$')" -eq 2
+
+# One receipt with very many voids and payments.
+awk 'BEGIN {
+  for (n = 0; n < 5000; n++) printf "Print %d   4.50\n  3 @ 1.50\nVoucher   1.50\n  Balance  9.00\n", n
+  for (n = 0; n < 5000; n++) printf "VOID Print %d   -1.50\n", n
+  print "TOTAL    15000.00"
+}' | refit
+test "$(count '^  Qty 2$')" -eq 5000
+test "$(count 'Voucher')" -eq 5000
