@@ -7,6 +7,8 @@
   about a payment, and give no warning.
 - **Does a discount lower an item's remaining amount?** We assume that only voids do, so a void for
   the discounted price fits nothing and is reported.
+- **Does the register ever wrap a void?** If its amount is on a later line of text than its VOID, and
+  not directly under a banner, we read it as a discount. The item stays listed, with no warning.
 
 ## Rules that must always hold
 1. No line is wider than the paper.
