@@ -54,6 +54,6 @@ Gift copies
   A weight such as 2.5 kg is never lowered.
 - A receipt gets one warning however many of its voids fit nothing, and none for them if it has no
   gift copy.
-- A slip with no items, such as a refund or a card slip, gets none. Nor does a receipt whose total
-  wasn't recognized, and that's a warning.
+- A slip with no items, such as a refund or a card slip, gets no gift copy. Nor does a receipt whose
+  total wasn't recognized, and that's a warning.
 - With no cut, it's printed between two lines to tear along.
