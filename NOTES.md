@@ -7,6 +7,8 @@
   about a payment, and give no warning.
 - **Does a discount lower an item's remaining amount?** We assume that only voids do, so a void for
   the discounted price fits nothing and is reported.
+- **What does a void with no name and no minus sign undo?** We take the latest item or discount with
+  its amount. With a minus sign, it's never a discount.
 - **Does the register ever wrap a void?** If its amount is on a later line of text than its VOID, and
   not directly under a banner, we read it as a discount. The item stays listed, with no warning.
 
@@ -50,6 +52,8 @@ Gift copies
   columns or more. A void, a subtotal, the sale's total or a centered line there is still read.
 - A void may name an item together with the notes under it, such as a color. It may also give one
   line of a wrapped name, or leave out a count or a code, unless that's another item's full name.
+- A void with a word such as "discount" or "10% off" undoes a discount of its amount, unless it's
+  negative and names something else.
 - A unit costs the price that's printed, or else an equal share of the amount, as in "3 for 4.50".
   A weight such as 2.5 kg is never lowered.
 - A receipt gets one warning however many of its voids fit nothing, and none for them if it has no

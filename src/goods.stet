@@ -1,4 +1,4 @@
-// Gathers a receipt's lines into the items, payments and voids that they describe.
+// Gathers a receipt's lines into the items, discounts, payments and voids that they describe.
 import ./amounts
 import ./cells { Cell }
 import ./labels
@@ -10,7 +10,13 @@ import ./spelling
 // An amount without its sign. It's `other` if it's FREE, or too long for an Int.
 pub type Value = cents(Int) | other(List<u8>)
 
-pub type Role = item | payment | void | payment_void
+pub type Role =
+  | item
+  | discount
+  | charge  // a tax, a fee or a subtotal
+  | payment
+  | void
+  | payment_void
 
 pub data Entry {
   role: Role = :item,
@@ -20,6 +26,7 @@ pub data Entry {
   value: Value? = none,
   cost: Int? = none,  // the count times the unit price that's printed
   is_negative: Bool = false,
+  speaks_of_discount: Bool = false,  // as in "VOID 10% off"
   follows_total: Bool = false,
 }
 
@@ -27,7 +34,7 @@ pub data Entry {
 pub fn entries_of(receipt: [Line]) -> List<Entry> {
   var entries = List<Entry>(), is_in_item = false
   for at, line in receipt {
-    if line.section != :sale and line.kind is not :payment | :void { continue }
+    if line.section != :sale and line.kind is not :discount | :payment | :void { continue }
     match line.kind {
       :item => {
         if not (is_in_item and is_awaiting_amount(entries)) { entries.push(Entry {}) }
@@ -49,12 +56,10 @@ pub fn entries_of(receipt: [Line]) -> List<Entry> {
           item.add(line)
         }
       }
-      :payment | :void => {
-        is_banner = line.kind == :void and line.amount.is_empty()
-        if not is_banner { entries.push(payment_or_void(line)) }
+      :discount | :total | :payment | :void => {
+        if not line.amount.is_empty() { entries.push(other_than_item(line)) }
         is_in_item = false
       }
-      :discount | :total => is_in_item = false
       :blank | :rule | :heading | :titles => {}
     }
   }
@@ -71,16 +76,21 @@ fn is_awaiting_amount(entries: [Entry]) -> Bool {
   entries.last() is some(entry) and entry.role == :item and entry.value is none
 }
 
-fn payment_or_void(line: Line) -> Entry {
-  role: Role = if line.kind == :payment {
-    :payment
-  } else if labels.is_payment(spelling.of(line.text)) {
-    :payment_void
-  } else {
-    :void
+fn other_than_item(line: Line) -> Entry {
+  role: Role = match line.kind {
+    :discount => :discount
+    :payment => :payment
+    :void => if labels.is_payment(spelling.of(line.text)) { :payment_void } else { :void }
+    else => :charge
   }
 
-  var entry = Entry { role, is_negative: line.is_negative, follows_total: line.section == :footer }
+  var entry = Entry {
+    role,
+    is_negative: line.is_negative,
+    speaks_of_discount: role == :void and labels.is_discount_void(spelling.of(line.text)),
+    follows_total: line.section == :footer,
+  }
+
   entry.add(line)
   entry
 }
@@ -109,5 +119,5 @@ fn Entry.add(edit self, line: Line) {
 
   description = prices.removed_from(line.text[..end])
   if not description.is_empty() { @description.push(description) }
-  if line.kind == :item { @name_size = @description.size }
+  if line.kind is :item | :discount | :total { @name_size = @description.size }
 }

@@ -138,6 +138,9 @@ pub fn is_void(label: [u8]) -> Bool {
   spelling.ascii_words(label).has("VOID".bytes) and (is_payment(label) or not is_summary(label))
 }
 
+// Whether a void's other words are a discount's.
+pub fn is_discount_void(label: [u8]) -> Bool { is_discount(label.replace("VOID", "")) }
+
 pub fn is_void_banner(text: [u8]) -> Bool { spelling.ascii_words(text) == ["VOID".bytes] }
 
 test "totals, taxes and payments" {

@@ -13,7 +13,7 @@ pub fn apply(take entries: List<Entry>) -> Kept {
   var sale = Sale {}, has_unfit_void = false
   for entry in take entries {
     match entry.role {
-      :item | :payment => sale.ring_up(entry)
+      :item | :discount | :charge | :payment => sale.ring_up(entry)
       :void => if not sale.void(entry) { has_unfit_void = true }
       :payment_void => _ = take_off(edit sale.rung, entry, rung => rung.entry.role == :payment)
     }
@@ -28,7 +28,7 @@ fn listed(take entries: List<Entry>) -> List<Entry> {
   entries
 }
 
-// An item or a payment. It stays once it's voided, so that a second void of it still names it.
+// Anything that a void may undo. It stays once it's voided, so that a second void still names it.
 data Rung {
   entry: Entry,
   full_names: List<Name>,
@@ -45,11 +45,15 @@ data Sale {
 
 fn Sale.ring_up(edit self, take entry: Entry) {
   lines = entry.description[..entry.name_size]
+  is_adjustment = entry.role is :discount | :charge
   full_names: List<Name> = [name_of(lines), name_of(entry.description)]
   short_names = lines.map(line => names.of(line)) + [names.without_numbers(full_names[0])]
   for name in full_names + short_names { @index.add(name) }
-  @full_names.extend(full_names)
-  @rung.push(Rung { full_names, short_names, unit_price: unit_price(entry), entry })
+
+  // "Mug 10% off" is called "Mug", which mustn't hide the item "2 x Mug".
+  if not is_adjustment { @full_names.extend(full_names) }
+  price = if is_adjustment { none } else { unit_price(entry) }
+  @rung.push(Rung { full_names, short_names, unit_price: price, entry })
 }
 
 fn name_of(lines: [List<Cell>]) -> Name { names.of(lines.join([cells.space])) }
@@ -59,14 +63,38 @@ fn Sale.void(edit self, void: Entry) -> Bool {
   said = @index.longest_in(name_of(void.description))
 
   // After the total, a void that names nothing is taken to be about a payment.
+  if said.is_empty() and void.follows_total { return true }
+
+  // "VOID Pen promo -3.00" can only be of the pen, since undoing a discount adds to the total.
+  if void.speaks_of_discount and (said.is_empty() or not void.is_negative) {
+    return void_discount(edit @rung, void, said) or void.follows_total
+  }
+
   if said.is_empty() {
-    return void.follows_total or take_off(edit @rung, void, _ => true)
+    return take_off(edit @rung, void, rung => match rung.entry.role {
+      :discount => not void.is_negative
+      :charge => false
+      else => true
+    })
   }
 
   is_full = said.any(name => @full_names.has(name))
   take_off(edit @rung, void, rung => rung.is_called(said, is_full))
     or lower_count(edit @rung, void, rung => rung.is_called(said, is_full))
     or @rung.any(rung => rung.entry.role == :payment and rung.is_called(said, is_full))
+}
+
+// Any discount of the right amount will do, but the one that it names is tried first. A discount
+// such as "10% off" has no name, once its price is gone.
+fn void_discount(edit all: [Rung], void: Entry, said: [Name]) -> Bool {
+  take_off(edit all, void, rung => {
+    rung.entry.role == :discount
+      and if said.is_empty() {
+        rung.entry.description.is_empty()
+      } else {
+        rung.is_called(said, false)
+      }
+  }) or take_off(edit all, void, rung => rung.entry.role == :discount)
 }
 
 // A short name only counts if nothing has it as its full name.

@@ -24,6 +24,16 @@ table Banner | line: Str {
   ornate     | "★VOID☆"
 }
 
+// Some of these have a product's name in them, and some have no word that says what they are.
+table Adjustment | label: Str              | is_discount: Bool {
+  member         | "Member discount"       | true
+  friends        | "Friends of the Museum" | true
+  percent        | "10% off"               | true
+  postcards      | "Postcard promo"        | true
+  pens           | "Pen 50% off"           | true
+  service        | "Service charge"        | false
+}
+
 type Count = Int where 1 <= it <= 4
 type Wording = void_first | void_last | capitals | under(Banner)
 
@@ -32,20 +42,26 @@ type Step =
   | void_some(pick: u8, Count, Wording)  // of an earlier line, or all that's left of it
   | void_by_amount(pick: u8, Banner?)
   | void_wrongly(pick: u8, Wording)  // for more than any line came to
+  | adjust(Adjustment, Count)        // by as much as some of the goods cost
+  | void_adjustment(pick: u8, Wording)
 
 data Bought { product: Product, count: Int, shows_count: Bool }
 
-data Till { printed: Text = "", bag: List<Bought> = [], has_wrong_void: Bool = false }
+data Till {
+  printed: Text = "",
+  bag: List<Bought> = [],
+  adjustments: List<(Adjustment, Int)> = [],
+  has_wrong_void: Bool = false,
+}
 
 fn Bought.cost(self) -> Int { @count * @product.price }
 
-fn Wording.void(self, product: Product, count: Int) -> Text {
-  cents = -count * product.price
+fn Wording.void(self, label: Str, cents: Int) -> Text {
   match self {
-    :void_first => priced("VOID {product.label}", cents)
-    :void_last => priced("  {product.label} (void)", cents)
-    :capitals => priced("VOID: {unicode.upper(product.label)}", cents)
-    :under(banner) => "{banner.line}\n" + priced(product.label, cents)
+    :void_first => priced("VOID {label}", cents)
+    :void_last => priced("  {label} (void)", cents)
+    :capitals => priced("VOID: {unicode.upper(label)}", cents)
+    :under(banner) => "{banner.line}\n" + priced(label, cents)
   }
 }
 
@@ -74,13 +90,24 @@ fn Till.perform(edit self, step: Step) {
         none => @has_wrong_void = true
       }
     }
+    :adjust(adjustment, count) => {
+      cents = count * if adjustment.is_discount { -150 } else { 150 }
+      @printed.add(priced(adjustment.label, cents))
+      @adjustments.push((adjustment, cents))
+    }
+    :void_adjustment(pick, wording) => if not @adjustments.is_empty() {
+      (adjustment, cents) = @adjustments.remove(Int(pick) % @adjustments.size)
+
+      // Under a banner, only a discount's amount would be positive, and that isn't a void.
+      if wording is not :under(_) { @printed.add(wording.void(adjustment.label, -cents)) }
+    }
   }
 }
 
 fn Till.picked(self, pick: u8) -> Bought { @bag[Int(pick) % @bag.size] }
 
 fn Till.void(edit self, product: Product, count: Int, wording: Wording) {
-  @printed.add(wording.void(product, count))
+  @printed.add(wording.void(product.label, -count * product.price))
   all_of = @bag.find_last_where(bought => bought.product == product and bought.count == count)
   some_of = @bag.find_last_where(bought => bought.product == product and bought.count > count)
   match all_of else some_of {
@@ -104,7 +131,7 @@ test "a gift copy lists what the buyer took home" (
     if bought.shows_count { expected.push("  Qty {bought.count}") }
   }
 
-  total = 2999 + till.bag.sum(bought => bought.cost())
+  total = 2999 + till.bag.sum(bought => bought.cost()) + till.adjustments.sum(each => each.1)
   run = run_gift(priced("Scarf", 2999) + till.printed + priced("TOTAL", total))
   expect run.rows == expected
   expect run.warnings.size == if till.has_wrong_void { 1 } else { 0 }
@@ -162,3 +189,36 @@ test "a banner only makes a void of a negative amount directly under it" {
 }
 
 expect after_voids("{each("", "Receipt/---/")}{each(Banner.all).line}/Mug  5.00") == "Mug"
+
+test "voiding a discount or a charge takes off no item" {
+  expect after_voids("Pen  3.00/Scarf  30.00/Member discount  -3.00/VOID Member discount  3.00")
+    == "Pen/Scarf"
+  expect after_voids("Scarf  30.00/Friends  -3.00/Pen  3.00/VOID Friends  3.00") == "Scarf/Pen"
+  expect after_voids("Coupon  -3.00/Pen  3.00/VOID Coupon  3.00") == "Pen"
+  expect after_voids("Pen  3.00/SUBTOTAL  3.00/Staff  -3.00/VOID Staff  3.00") == "Pen"
+  expect after_voids("Mug  5.00/10% off  3.00/Pen  3.00/VOID 10% off  -3.00") == "Mug/Pen"
+  expect after_voids("Pen  3.00/Service charge  3.00/VOID Service charge  -3.00") == "Pen"
+}
+
+test "a void that speaks of a discount needn't give its name" {
+  expect after_voids("Mug  5.00/Friends  -3.00/Pen  3.00/VOID discount  3.00") == "Mug/Pen"
+  expect after_voids("Pen  4.50/3 @ 1.50/Friends  -1.50/VOID Pen discount  1.50") == "Pen/Qty 3"
+  expect after_voids("Pen  3.00/VOID Member discount  {each("", "-")}3.00") == "Pen/!"
+  expect after_voids("Mug  5.00/Pen  3.00/VOID Pen promo  -3.00") == "Mug"
+}
+
+test "a void with no name only undoes a discount if it isn't negative" {
+  expect after_voids("Pen  3.00/Mug  5.00/Offer  -3.00/VOID  3.00") == "Pen/Mug"
+  expect after_voids("Pen  3.00/Mug  5.00/Offer  {each("", "-")}3.00/VOID  -3.00") == "Mug"
+  expect after_voids("Mug  5.00/Offer  -3.00/Pen  3.00/VOID  3.00") == "Mug"
+  expect after_voids("Mug  5.00/SUBTOTAL  5.00/VOID  {each("", "-")}5.00/Pen  1.00") == "Pen"
+}
+
+expect after_voids("2 x Mug  5.00/Mug 10% off  -0.50/Pen  5.00/VOID Mug  -5.00") == "Pen"
+
+test "each of two discounts for the same amount can be voided" {
+  discount = each("Pen promo", "10% off")
+  expect after_voids(
+    "Pen  3.00/{discount}  -1.50/Friends  -1.50/VOID {discount}  1.50/VOID Friends  1.50"
+  ) == "Pen"
+}
