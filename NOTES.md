@@ -9,8 +9,9 @@
   the discounted price fits nothing and is reported.
 - **What does a void with no name and no minus sign undo?** We take the latest item or discount with
   its amount. With a minus sign, it's never a discount.
-- **Does the register ever wrap a void?** If its amount is on a later line of text than its VOID, and
-  not directly under a banner, we read it as a discount. The item stays listed, with no warning.
+- **Does the register ever reword a void that it wraps?** To be told from a note such as "Void if
+  opened", a wrapped void has to repeat an earlier name or end in a quantity with a negative amount.
+  Any other is read as a discount, and the item stays listed, with no warning.
 
 ## Rules that must always hold
 1. No line is wider than the paper.

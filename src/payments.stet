@@ -4,23 +4,8 @@ part of receipt
 // This is `recognize`, but it tells payments and voids apart, and drops what's under a payment.
 // That comes first, since a gift card's "Balance" would pass for the total and end the items.
 pub fn recognize_for_gift(source: [SourceLine]) -> List<Line> {
-  var (placed, margins) = arranged(source)
-  mark_voids(edit placed)
-  classified(with_bare_payments(placed, margins), margins)
-}
-
-// A banner is marked too, as a void with no amount, so that it can't pass for a description.
-fn mark_voids(edit lines: [Placed]) {
-  var follows_banner = false
-  for edit line in lines {
-    is_void = match line.amount {
-      some(amount) => (follows_banner and amount.is_negative) or labels.is_void(line.label())
-      none => labels.is_void_banner(line.spelled)
-    }
-
-    if is_void { line.known_kind = :void }
-    follows_banner = is_void and line.amount is none
-  }
+  (placed, margins) = arranged(source)
+  classified(with_bare_payments(with_voids_marked(placed, margins), margins), margins)
 }
 
 // Marks each payment, and leaves out the quantity and the indented lines under it.

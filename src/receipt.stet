@@ -1,13 +1,15 @@
 // Works out what each line of a receipt is, from its words and where they stand.
+import unicode
 import ./amounts { Amount }
 import ./cells { Cell, columns }
 import ./escpos { Alignment }
 import ./labels
+import ./names { Name }
 import ./quantities { Quantity }
 import ./spelling
 import ./stream { Command, SourceLine }
 
-part payments
+part payments, void_lines
 
 pub type Kind =
   | blank
@@ -85,6 +87,13 @@ fn place(source: SourceLine) -> Placed {
 fn Placed.right(self) -> Int { @left + columns(@text) }
 
 fn Placed.label(self) -> [u8] { @spelled[..@amount?.label_end else @spelled.size] }
+
+fn Placed.is_negative(self) -> Bool { @amount?.is_negative else false }
+
+fn Placed.cents(self) -> Int? {
+  amount = try @amount
+  amounts.cents(@spelled[amount.start..amount.digits_end])
+}
 
 // Returns the column where the amount's digits end, if a gap sets it apart from its label.
 fn Placed.set_off_column(self) -> Int? {
@@ -185,10 +194,7 @@ fn find_priced(lines: [Placed], has_label: fn([u8]) -> Bool) -> Int? {
 fn multiplies_out(lines: [Placed], at: Size, item: Int) -> Bool {
   cost = lines[at].quantity?.cost else return false
   other = lines.get(item) else return false
-  amount = other.amount else return false
-  lines[at].amount is none
-    and not amount.is_negative
-    and amounts.cents(other.spelled[amount.start..amount.digits_end]) == cost
+  lines[at].amount is none and not other.is_negative() and other.cents() == cost
 }
 
 // Some registers print a quantity above its item. Once it's indented, it would seem to belong to

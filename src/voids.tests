@@ -4,15 +4,16 @@ import unicode
 import ./helpers { money, priced, run_gift }
 
 // The names overlap, and the prices are multiples of each other, so a void can easily go astray.
-table Product | label: Str     | price: Int {
-  postcard    | "Postcard"     | 150
-  set         | "Postcard set" | 450
-  card        | "Card"         | 150
-  pen         | "Pen"          | 300
-  pencil      | "Pencil"       | 150
-  cafe        | "Café mug"     | 300
-  bowl        | "茶碗"         | 450
-  fan         | "扇子"         | 450
+table Product | label: Str               | price: Int {
+  postcard    | "Postcard"               | 150
+  set         | "Postcard set"           | 450
+  card        | "Card"                   | 150
+  pen         | "Pen"                    | 300
+  pencil      | "Pencil"                 | 150
+  cafe        | "Café mug"               | 300
+  bowl        | "茶碗"                   | 450
+  fan         | "扇子"                   | 450
+  bookends    | "Rosetta Stone bookends" | 300
 }
 
 table Banner | line: Str {
@@ -37,15 +38,18 @@ table Adjustment | label: Str              | is_discount: Bool {
 type Count = Int where 1 <= it <= 4
 type Wording = void_first | void_last | capitals | under(Banner)
 
-type Step =
-  | ring_up(Product, Count)
-  | void_some(pick: u8, Count, Wording)  // of an earlier line, or all that's left of it
-  | void_by_amount(pick: u8, Banner?)
-  | void_wrongly(pick: u8, Wording)  // for more than any line came to
-  | adjust(Adjustment, Count)        // by as much as some of the goods cost
-  | void_adjustment(pick: u8, Wording)
+// How a line is set out. A wrapped name has its last word on the line with the amount.
+type Form = one_line | amount_below | amount_by_quantity | wrapped(is_indented: Bool)
 
-data Bought { product: Product, count: Int, shows_count: Bool }
+type Step =
+  | ring_up(Product, Count, Form)
+  | void_some(pick: u8, Count, Wording, Form)  // of an earlier line, or all that's left of it
+  | void_by_amount(pick: u8, Banner?)
+  | void_wrongly(pick: u8, Wording, Form)  // for more than any line came to
+  | adjust(Adjustment, Count)              // by as much as some of the goods cost
+  | void_adjustment(pick: u8, Wording, Form)
+
+data Bought { product: Product, count: Int, shows_count: Bool, is_wrapped: Bool }
 
 data Till {
   printed: Text = "",
@@ -56,28 +60,49 @@ data Till {
 
 fn Bought.cost(self) -> Int { @count * @product.price }
 
-fn Wording.void(self, label: Str, cents: Int) -> Text {
+// `count` units come to `cents`.
+fn Form.write(self, label: Str, count: Int, cents: Int) -> Text {
   match self {
-    :void_first => priced("VOID {label}", cents)
-    :void_last => priced("  {label} (void)", cents)
-    :capitals => priced("VOID: {unicode.upper(label)}", cents)
-    :under(banner) => "{banner.line}\n" + priced(label, cents)
+    :one_line => priced(label, cents)
+    :amount_below => "{label}\n" + priced("", cents)
+    :amount_by_quantity => "{label}\n" + priced("  {count} @ {money(cents.abs() / count)}", cents)
+    :wrapped(is_indented) => {
+      // By itself on a line, the word VOID would be a banner.
+      (start, some(end)) = label.cut_last(' ') else return priced(label, cents)
+      if start.trim_suffix(":") == "VOID" { return priced(label, cents) }
+      "{start}\n" + priced(if is_indented { "  {end}" } else { end }, cents)
+    }
+  }
+}
+
+fn Wording.void(self, label: Str, count: Int, cents: Int, form: Form) -> Text {
+  match self {
+    :void_first => form.write("VOID {label}", count, cents)
+    :void_last => form.write("  {label} (void)", count, cents)
+    :capitals => form.write("VOID: {unicode.upper(label)}", count, cents)
+    :under(banner) => "{banner.line}\n" + form.write(label, count, cents)
   }
 }
 
 fn Till.perform(edit self, step: Step) {
   match step {
-    :ring_up(product, count) => {
-      @printed.add(priced(product.label, count * product.price))
-      if count > 1 { @printed.add("  {count} @ {money(product.price)}\n") }
-      @bag.push(Bought { product, count, shows_count: count > 1 })
+    :ring_up(product, count, form) => {
+      @printed.add(form.write(product.label, count, count * product.price))
+      has_quantity = form == :amount_by_quantity
+      if count > 1 and not has_quantity { @printed.add("  {count} @ {money(product.price)}\n") }
+      @bag.push(Bought {
+        product,
+        count,
+        shows_count: count > 1 or has_quantity,
+        is_wrapped: form is :wrapped(_),
+      })
     }
-    :void_some(pick, most, wording) => {
+    :void_some(pick, most, wording, form) => {
       picked = @picked(pick)
       count = if picked.count == 0 { most } else { min(most, picked.count) }
-      @void(picked.product, count, wording)
+      @void(picked.product, count, wording, form)
     }
-    :void_wrongly(pick, wording) => @void(@picked(pick).product, 6, wording)
+    :void_wrongly(pick, wording, form) => @void(@picked(pick).product, 6, wording, form)
     :void_by_amount(pick, banner) => {
       cost = max(@picked(pick).cost(), 150)
       @printed.add(match banner {
@@ -95,19 +120,17 @@ fn Till.perform(edit self, step: Step) {
       @printed.add(priced(adjustment.label, cents))
       @adjustments.push((adjustment, cents))
     }
-    :void_adjustment(pick, wording) => if not @adjustments.is_empty() {
+    :void_adjustment(pick, wording, form) => if not @adjustments.is_empty() {
       (adjustment, cents) = @adjustments.remove(Int(pick) % @adjustments.size)
-
-      // Under a banner, only a discount's amount would be positive, and that isn't a void.
-      if wording is not :under(_) { @printed.add(wording.void(adjustment.label, -cents)) }
+      @printed.add(wording.void(adjustment.label, 1, -cents, form))
     }
   }
 }
 
 fn Till.picked(self, pick: u8) -> Bought { @bag[Int(pick) % @bag.size] }
 
-fn Till.void(edit self, product: Product, count: Int, wording: Wording) {
-  @printed.add(wording.void(product.label, -count * product.price))
+fn Till.void(edit self, product: Product, count: Int, wording: Wording, form: Form) {
+  @printed.add(wording.void(product.label, count, -count * product.price, form))
   all_of = @bag.find_last_where(bought => bought.product == product and bought.count == count)
   some_of = @bag.find_last_where(bought => bought.product == product and bought.count > count)
   match all_of else some_of {
@@ -119,15 +142,20 @@ fn Till.void(edit self, product: Product, count: Int, wording: Wording) {
 test "a gift copy lists what the buyer took home" (
   first: Product,
   count: Count,
+  form: Form,
   steps: List<Step>,
 ) {
   var till = Till {}
-  till.perform(:ring_up(first, count))
+  till.perform(:ring_up(first, count, form))
   for step in steps { till.perform(step) }
 
   var expected: List<Text> = ["          GIFT RECEIPT", "", "Scarf"]
   for bought in till.bag.filter(bought => bought.count > 0) {
-    expected.push(bought.product.label)
+    match bought.product.label.cut_last(' ') {
+      (start, some(end)) if bought.is_wrapped => expected.append([start, "  {end}"])
+      else => expected.push(bought.product.label)
+    }
+
     if bought.shows_count { expected.push("  Qty {bought.count}") }
   }
 
@@ -222,3 +250,36 @@ test "each of two discounts for the same amount can be voided" {
     "Pen  3.00/{discount}  -1.50/Friends  -1.50/VOID {discount}  1.50/VOID Friends  1.50"
   ) == "Pen"
 }
+
+test "a void may take several lines, as an item does" {
+  sale = "Mug  12.00/Postcard/  3 @ 1.50  4.50"
+  void = each(
+    "VOID Postcard/  1 @ 1.50  -1.50",
+    "VOID Postcard/  1 @ 1.50  1.50",
+    "VOID Postcard/  -1 @ 1.50  -1.50",
+    "VOID ITEM Postcard/1 x 1.50  1.50-",
+    "Postcard/  VOID  -1.50",
+    "*** VOID ***/Postcard/  1 @ 1.50  -1.50",
+    "*** VOID ***/1 @ 1.50/Postcard  -1.50",
+  )
+
+  expect after_voids("{sale}/{void}") == "Mug/Postcard/Qty 2"
+}
+
+test "a line that only has the word VOID in it doesn't start a void" {
+  expect after_voids("Pen  1.00/Mug  5.00/Void if opened/Pen  1.00") == "Pen/Mug/Pen"
+  expect after_voids("Pen  1.00/Mug  5.00/Void if opened/  Friends  -1.00") == "Pen/Mug"
+  expect after_voids("Poster  5.00/SUBTOTAL  5.00/The Void poster/  1 @ 5.00  5.00")
+    == "Poster/The Void poster/Qty 1"
+}
+
+test "a void leaves the notes above it to their item" {
+  expect after_voids("Pen  1.00/  Blue/Mug  5.00/Cup  2.00/  Blue/VOID Mug  -5.00")
+    == "Pen/Blue/Cup/Blue"
+}
+
+expect after_voids("Pen  4.50/Friends/  3 @ 0.50  -1.50/Pin  1.50/VOID Friends  1.50") == "Pen/Pin"
+expect after_voids("扇子  4.50/茶碗  4.50/VOID 扇子/  1 @ 4.50  -4.50") == "茶碗"
+
+expect after_voids("Pen  3.00/10% off  -3.00/10% off  -1.50/VOID/10%/off  3.00/VOID 10%/off  1.50")
+  == "Pen"

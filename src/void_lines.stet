@@ -1,0 +1,109 @@
+// Finds a receipt's voids for its gift copy, and puts each on one line.
+part of receipt
+
+// Marks each void. A banner is marked too, as a void with no amount, so that it can't pass for a
+// description.
+fn with_voids_marked(take lines: List<Placed>, margins: Margins) -> List<Placed> {
+  // Most sales have no voids, and so no need of names.
+  has_voids = lines.any(line => line.spelled.contains("VOID"))
+  var marked = List<Placed>(), earlier = Earlier {}
+  for line in take lines {
+    marked.push(line)
+    last = marked.size - 1
+    if marked[last].amount is none {
+      if has_voids and marked[last].is_void_banner() { marked[last].known_kind = :void }
+    } else if has_voids and void_start(marked, earlier) is some(start) {
+      join_from(edit marked, start)
+      marked[start].known_kind = :void
+    } else {
+      if has_voids { earlier.add(marked) }
+      if ends_with_counted_discount(marked, margins) { join_from(edit marked, last - 1) }
+    }
+  }
+
+  marked
+}
+
+// What has been rung up so far. A wrapped void is told from a note such as "Void if opened" by
+// repeating one of these names.
+data Earlier { names: Set<Name> = Set(), discounts: Set<(Name, Int?)> = Set() }
+
+// Adds the last line, with each run of lines above it that may be part of its name.
+fn Earlier.add(edit self, lines: [Placed]) {
+  priced = lines[lines.size - 1]
+  for start in first_name_line(lines)..lines.size {
+    if lines[start].left - priced.left >= 2 { continue }  // It's a note on the item above.
+    name = name_in(lines[start..])
+    if priced.is_negative() { @discounts.add((name, priced.cents())) }
+    if not name.is_empty() { @names.add(name) }
+  }
+}
+
+// If the last line has a void's amount, this returns where the void starts.
+fn void_start(lines: [Placed], earlier: Earlier) -> Size? {
+  last = lines.size - 1
+  priced = lines[last]
+  for start in first_name_line(lines)..lines.size {
+    name = name_in(lines[start..])
+    is_under_banner = start > 0 and lines[start - 1].is_void_banner()
+    is_plain = priced.is_negative() and (start == last or priced.quantity is not none)
+    if is_under_banner {
+      if is_plain or (priced.is_negative() and earlier.names.has(name)) { return start }
+      if earlier.discounts.has((name, priced.cents())) { return start }
+    }
+
+    if labels.is_void(lines[start].label()) and (is_plain or start == last) { return start }
+    if earlier.names.has(name) and lines[start..].any(line => labels.is_void(line.label())) {
+      return start
+    }
+  }
+
+  none
+}
+
+// A name is taken to wrap onto no more lines than this. It keeps a long text quick to read.
+const max_name_lines = 4
+
+// Returns the first line that may be part of the last one's name.
+fn first_name_line(lines: [Placed]) -> Size {
+  var start = lines.size - 1
+  while start > 0 and lines.size - start < max_name_lines {
+    above = lines[start - 1]
+    if above.text.is_empty() or above.amount is not none { break }
+    if above.is_rule() or above.is_void_banner() { break }
+
+    // A quantity or a number may be the item's above, unless a banner has come between them.
+    has_words = above.quantity is none and not spelling.words(above.spelled).is_empty()
+    is_under_banner = start > 1 and lines[start - 2].is_void_banner()
+    if not has_words and not is_under_banner { break }
+    start -= 1
+  }
+
+  start
+}
+
+// The words on these lines, without their numbers, their quantity or the word VOID.
+fn name_in(lines: [Placed]) -> Name {
+  words = lines.flat_map(line => names.of(line.text[..quantities.find(line.label()).0]))
+  names.without_numbers(words).filter(word => word != "void")
+}
+
+// As in "Friends of the Museum" above "3 @ 0.15   -0.45", which isn't a note on the item before.
+fn ends_with_counted_discount(lines: [Placed], margins: Margins) -> Bool {
+  [.., above, priced] = lines else return false
+  priced.quantity is not none
+    and priced.is_negative()
+    and first_name_line(lines) < lines.size - 1
+    and above.left - margins.left < 2
+}
+
+fn join_from(edit lines: List<Placed>, start: Size) {
+  for line in lines.split_off(start + 1) { lines[start].join(line) }
+}
+
+// A spelling can't tell "★VOID☆" from "VOID 茶碗", which names an item.
+fn Placed.is_void_banner(self) -> Bool {
+  @amount is none
+    and labels.is_void_banner(@spelled)
+    and not @text.any(cell => cell.glyph is :char(char) and unicode.is_letter(char))
+}
