@@ -8,6 +8,8 @@ import ./stream { Reader, Slip }
 
 pub const bold_on = "\u{1b}E\u{1}"
 pub const bold_off = "\u{1b}E\u{0}"
+pub const wide_on = "\u{1d}!\u{10}"
+pub const wide_off = "\u{1d}!\u{0}"
 pub const cut = "\u{1d}V\u{1}"
 pub const open_drawer = "\u{1b}p022"
 

@@ -1,7 +1,7 @@
 // These tests make up sales, print them as a register would, and read what comes off the new
 // printer. The reading is done here, with none of the program's code.
-import unicode
-import ./helpers { bold_off, bold_on, cut, slips_of }
+import ./helpers { bold_off, bold_on, cut, slips_of, wide_off, wide_on }
+import ./paper { Mark, Paper, columns_of, papers_from }
 
 const vocabulary: List<Text> = [
   "Mug", "Tyrannosaurus", "of", "Rosetta", "poster,", "Café", "A4", "Total Eclipse",
@@ -23,12 +23,13 @@ data Purchase {
   count: Count,
   discount: Cents?,
   is_bold: Bool,
+  is_wide: Bool,
 }
 
 data Sale { first: Purchase, others: List<Purchase>, notation: Notation, old_width: OldWidth }
 
 // One line of the register's.
-data Entry { label: Text, amount: Text = "", is_bold: Bool = false }
+data Entry { label: Text, amount: Text = "", is_bold: Bool = false, is_wide: Bool = false }
 
 fn Notation.write(self, cents: Int) -> Text {
   digits = "{cents.abs() / 100}.{(cents.abs() % 100).zero_pad(2)}"
@@ -56,6 +57,7 @@ fn Sale.entries(self) -> List<Entry> {
       label: bought.name(),
       amount: @notation.write(cost),
       is_bold: bought.is_bold,
+      is_wide: bought.is_wide,
     })
 
     if bought.count > 1 {
@@ -76,8 +78,10 @@ fn Sale.entries(self) -> List<Entry> {
 
 fn Sale.printed(self) -> Text {
   lines = @entries().map(entry => {
-    gap = max(@old_width - entry.label.char_count() - entry.amount.char_count(), 2)
-    line = entry.label + " ".repeat(gap) + entry.amount
+    room = if entry.is_wide { @old_width / 2 } else { @old_width }
+    gap = max(room - entry.label.char_count() - entry.amount.char_count(), 2)
+    var line = entry.label + " ".repeat(gap) + entry.amount
+    if entry.is_wide { line = "{wide_on}{line}{wide_off}" }
     if entry.is_bold { "{bold_on}{line}{bold_off}\n" } else { "{line}\n" }
   })
 
@@ -90,44 +94,30 @@ fn output_of(input: [u8], job: Job) -> List<u8> {
   printer.take_output()
 }
 
-// A character on the paper, and whether it's bold.
-type Mark = (Char, Bool)
-
-// Returns the rows of each piece of paper.
-fn papers_of(sale: Sale, width: PaperWidth) -> List<List<List<Mark>>> {
-  output = output_of(sale.printed(), Job { width, wants_gift_copy: true }).into_text()
-    else panic("not UTF-8")
-  var papers = List<List<List<Mark>>>(), is_bold = false
-  for paper in output.trim_suffix(cut).split_text(cut) {
-    var rows = List<List<Mark>>(), row = List<Mark>()
-    for char in paper.replace(bold_on, "<").replace(bold_off, ">").chars {
-      match char {
-        '<' | '>' => is_bold = char == '<'
-        '\n' => rows.push(replace(edit row, []))
-        else => row.push((char, is_bold))
-      }
-    }
-
-    papers.push(rows)
-  }
-
-  papers
+fn papers_of(sale: Sale, width: PaperWidth) -> List<Paper> {
+  papers_from(output_of(sale.printed(), Job { width, wants_gift_copy: true }))
 }
 
-fn marks_of(text: Str, is_bold: Bool) -> List<Mark> { text.chars.map(char => (char, is_bold)) }
+// A character, and whether it's bold.
+type Letter = (Char, Bool)
 
-fn unspaced(marks: [Mark]) -> List<Mark> { marks.filter(mark => mark.0 != ' ') }
+fn letters_of(text: Str, is_bold: Bool) -> List<Letter> { text.chars.map(char => (char, is_bold)) }
+
+fn letters_on(row: [Mark]) -> List<Letter> { row.map(mark => (mark.char, mark.is_bold)) }
+
+fn unspaced(letters: [Letter]) -> List<Letter> { letters.filter(letter => letter.0 != ' ') }
 
 test "each line keeps its words, its amount and its place" (sale: Sale, width: NewWidth) {
   rows = papers_of(sale, width)[0]
   var at = 0, digit_columns = Set<Int>()
   for entry in sale.entries() {
-    label = unspaced(marks_of(entry.label, entry.is_bold))
-    var amount = marks_of(entry.amount, entry.is_bold), seen = List<Mark>()
+    label = unspaced(letters_of(entry.label, entry.is_bold))
+    var amount = letters_of(entry.amount, entry.is_bold), seen = List<Letter>()
     while seen.size < label.size or not amount.is_empty() {
-      var row = copy rows[at]
+      var row = letters_on(rows[at])
       if not amount.is_empty() and row.last_items(amount.size) == amount {
-        digit_columns.add(try row.find_last_where(mark => mark.0.is_digit()))
+        last_digit = try row.find_last_where(letter => letter.0.is_digit())
+        digit_columns.add(columns_of(rows[at][..last_digit + 1]))
         row.truncate(row.size - amount.size)
         amount.clear()
       }
@@ -144,8 +134,7 @@ test "each line keeps its words, its amount and its place" (sale: Sale, width: N
 }
 
 test "no row is wider than the paper" (sale: Sale, width: PaperWidth) {
-  narrow = 8 + width % 24
-  expect papers_of(sale, narrow).all(rows => rows.all(row => row.size <= narrow))
+  expect_to_fit(sale.printed(), 8 + width % 24)
 }
 
 test "a gift copy lists what was bought, and nothing else" (sale: Sale, width: NewWidth) {
@@ -155,14 +144,14 @@ test "a gift copy lists what was bought, and nothing else" (sale: Sale, width: N
     return
   }
 
-  var expected = marks_of("GIFT RECEIPT", true)
+  var expected = letters_of("GIFT RECEIPT", true)
   for bought in goods {
-    expected.append(marks_of(bought.name(), bought.is_bold))
-    if bought.count > 1 { expected.append(marks_of("Qty {bought.count}", false)) }
+    expected.append(letters_of(bought.name(), bought.is_bold))
+    if bought.count > 1 { expected.append(letters_of("Qty {bought.count}", false)) }
   }
 
   [_, gift] = papers_of(sale, width) else panic("not two pieces of paper")
-  expect gift.flat_map(row => unspaced(row)) == unspaced(expected)
+  expect gift.flat_map(row => unspaced(letters_on(row))) == unspaced(expected)
 }
 
 test "a gift copy looks the same whatever was paid" (sale: Sale, price: Cents, notation: Notation) {
@@ -207,18 +196,25 @@ const scraps: List<Text> = [
   "FREE",
   "T",
   "\u{1b}! ",
+  "\u{1d}!p",  // eight times as wide
+  "\u{1b}@",
+  "\u{1b}a1",
+  "茶",
+  "\t",
+  wide_off,
+  cut,
 ]
 
-type Scrap = Int where 0 <= it < 16
+type Scrap = Int where 0 <= it < 23
 
 test "scraps of a receipt in any order fit the paper" (picks: List<Scrap>, width: NewWidth) {
   expect_to_fit(picks.map(pick => scraps[pick]).join(""), width - 6)
 }
 
 fn expect_to_fit(input: [u8], width: PaperWidth) {
-  for row in output_of(input, Job { width, is_plain: true, wants_gift_copy: true }).split('\n') {
-    columns = row.utf8().map(text => text.char_list().sum(char => unicode.char_width(char)))
-    expect (columns else row.size) <= width
+  for is_plain in [true, false] {
+    papers = papers_from(output_of(input, Job { width, is_plain, wants_gift_copy: true }))
+    expect papers.all(rows => rows.all(row => columns_of(row) <= width))
   }
 }
 
