@@ -3,6 +3,7 @@
 ## Open questions
 - **Is a payment left off when its amount is on an indented line below its name?** The rule in
   README.md is for one line with an amount. We leave this off too, since rule 5 comes first.
+  If the line below isn't indented, the two are read as a wrapped item, and listed.
 - **Does a void count after the total?** We apply it if it names an item. Otherwise we take it to be
   about a payment, and give no warning.
 - **Does a discount lower an item's remaining amount?** We assume that only voids do, so a void for
@@ -51,6 +52,11 @@ Gift copies
   such as 0.35 kg. A date's dots become slashes.
 - What's indented under cash or a card is left off, as it is under a gift card. An indent is two
   columns or more. A void, a subtotal, the sale's total or a centered line there is still read.
+- A line with no amount and a discount's word, such as "promo" or "void", is left off if it follows an
+  item, even when it starts the next one's name. So is one such as "Greeting card" that hints at a
+  payment, unless the line with its amount is indented or a quantity.
+- The first item's wrapped name is taken for the header, unless its second line is indented or a
+  rule, a blank line or the columns' titles come before it.
 - A void may name an item together with the notes under it, such as a color. It may also give one
   line of a wrapped name, or leave out a count or a code, unless that's another item's full name.
 - A void with a word such as "discount" or "10% off" undoes a discount of its amount, unless it's

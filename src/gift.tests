@@ -126,3 +126,12 @@ test "a number that's centered under a payment is still the receipt's" {
 expect items_on("Pen  1.00\nMug  5.00\nVoucher  -5.00\nVOID  -5.00") == "Pen"
 expect items_on("Balance  0.00\nGreeting card  3.00") == "Greeting card"
 expect gift_of("TOTAL  5.00\nVISA  5.00\n  Balance  1.00\n  Left  1.00") fails Refusal.no_items
+
+test "a wrapped name may start with a word such as Total, but not with a payment's" {
+  name = each("Total Eclipse", "Climate Change")
+  expect items_on("Mug  5.00\n{name}\nposter  9.00") == "Mug\n{name}\n  poster"
+  other = each("Running total", "Change due", "Card declined", "Total so far 5.00 only")
+  expect items_on("Mug  5.00\n{other}\nPoster  9.00") == "Mug\nPoster"
+}
+
+expect items_on("3 @ 3.00\nPen  9.00\n1 @ 0.50\nCoupon  -0.50") == "Pen\n  Qty 3"

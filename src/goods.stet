@@ -42,8 +42,8 @@ pub fn entries_of(receipt: [Line]) -> List<Entry> {
         if edit entries.last() is some(item) { item.add(line) }
       }
       :quantity => if is_in_item and edit entries.last() is some(item) {
-        counts_void = receipt.get(at + 1) is some(next) and item.leaves_count_to(line, next)
-        if not counts_void { item.add(line) }
+        counts_next = receipt.get(at + 1) is some(next) and item.leaves_count_to(line, next)
+        if not counts_next { item.add(line) }
       }
       :text => {
         starts_next_item = not line.is_indented and receipt.get(at + 1)?.kind == :item
@@ -52,9 +52,8 @@ pub fn entries_of(receipt: [Line]) -> List<Entry> {
           is_in_item = true
         }
 
-        if is_in_item and not is_about_money(line.text) and edit entries.last() is some(item) {
-          item.add(line)
-        }
+        is_safe = not is_about_money(line.text) or (starts_next_item and is_only_a_name(line.text))
+        if is_in_item and is_safe and edit entries.last() is some(item) { item.add(line) }
       }
       :discount | :total | :payment | :void => {
         if not line.amount.is_empty() { entries.push(other_than_item(line)) }
@@ -70,6 +69,16 @@ pub fn entries_of(receipt: [Line]) -> List<Entry> {
 pub fn is_about_money(text: [Cell]) -> Bool {
   spelled = spelling.of(text)
   prices.are_in(text) or labels.hints_at_summary(spelled) or labels.is_discount(spelled)
+}
+
+// The first line of a wrapped name may be "Total Eclipse" or "Climate Change". One that hints at
+// any other payment is still left off, in case it's "Card declined".
+fn is_only_a_name(text: [Cell]) -> Bool {
+  spelled = spelling.of(text)
+  not prices.are_in(text)
+    and not labels.is_summary(spelled)
+    and not labels.is_discount(spelled)
+    and not labels.hints_at_payment(spelled.replace("CHANGE", ""))
 }
 
 fn is_awaiting_amount(entries: [Entry]) -> Bool {
@@ -102,9 +111,9 @@ fn value_of(line: Line) -> Value? {
   if amounts.cents(digits) is some(cents) { Value.cents(cents) } else { Value.other(digits) }
 }
 
-// A register that prints a quantity above its item prints one above a void too.
+// A register that prints a quantity above its item prints one above a void or a discount too.
 fn Entry.leaves_count_to(self, quantity: Line, next: Line) -> Bool {
-  if next.kind != :void or not quantity.amount.is_empty() { return false }
+  if next.kind is not :void | :discount or not quantity.amount.is_empty() { return false }
   cost = Value.cents(quantities.parse(spelling.of(quantity.text))?.cost else return false)
   value_of(next) == cost and (@count is not none or @value != cost)
 }

@@ -46,6 +46,9 @@ const slack = 3
 // A line that's indented no more than this, among the items, carries on the item above it.
 const deepest_indent = 6
 
+// A name is taken to wrap onto no more lines than this. It keeps a long text quick to read.
+const max_name_lines = 4
+
 // A line as the old printer placed it.
 data Placed {
   text: List<Cell>,
@@ -93,6 +96,12 @@ fn Placed.is_negative(self) -> Bool { @amount?.is_negative else false }
 fn Placed.cents(self) -> Int? {
   amount = try @amount
   amounts.cents(@spelled[amount.start..amount.digits_end])
+}
+
+fn Placed.is_bare_quantity(self) -> Bool { @quantity is not none and @amount is none }
+
+fn Placed.may_start_name(self) -> Bool {
+  @quantity is none and not @is_rule() and not spelling.words(@spelled).is_empty()
 }
 
 // Returns the column where the amount's digits end, if a gap sets it apart from its label.
@@ -202,17 +211,30 @@ fn multiplies_out(lines: [Placed], at: Size, item: Int) -> Bool {
 fn put_quantities_below_items(edit lines: [Placed]) {
   var votes = 0
   for at in 0..lines.size {
-    if multiplies_out(lines, at, at + 1) { votes += 1 }
+    if item_below(lines, at) is some(item) and multiplies_out(lines, at, item) { votes += 1 }
     if multiplies_out(lines, at, at - 1) { votes -= 1 }
   }
 
   if votes <= 0 { return }
-  for at in reverse 1..lines.size {
-    is_weight = lines[at - 1].quantity is some(Quantity { cost: none, .. })
-      and lines[at - 1].amount is none
-      and lines[at].amount is not none
-    if is_weight or multiplies_out(lines, at - 1, at) { lines.swap(at - 1, at) }
+  for at in reverse 0..lines.size {
+    item = item_below(lines, at) else continue
+    is_weight = lines[at].quantity is some(Quantity { cost: none, .. })
+    if is_weight or multiplies_out(lines, at, item) {
+      for above in at..item { lines.swap(above, above + 1) }
+    }
   }
+}
+
+// If the line at `at` is a bare quantity, this returns the next line with an amount. Only the start
+// of that item's name may come between them.
+fn item_below(lines: [Placed], at: Size) -> Size? {
+  if not lines[at].is_bare_quantity() { return none }
+  for below in at + 1..min(at + 1 + max_name_lines, lines.size) {
+    if lines[below].amount is not none { return below }
+    if not lines[below].may_start_name() { break }
+  }
+
+  none
 }
 
 // What the lines so far say about the next one.

@@ -75,3 +75,8 @@ test "a table has titles, and its counts aren't indents" {
   expect lines[2..].map(line => (line.kind, line.is_indented))
     == [(:titles, false), (:item, false), (:item, false)]
 }
+
+test "a quantity moves below the whole of a wrapped name" {
+  expect texts("Mug  1.00\n2 @ 4.50\nRosetta Stone\nbookends  9.00")
+    == ["Mug", "Rosetta Stone", "bookends", "2 @ 4.50"]
+}

@@ -16,20 +16,52 @@ type NewWidth = Int where 14 <= it <= 48
 
 type Notation = plain | dollars | trailing_minus | euros | tax_flag
 
+// How the register sets an item out. A wrapped one has its amount beside the second word.
+type Form = one_line | amount_below | amount_by_quantity | wrapped(is_indented: Bool)
+
 data Purchase {
   first: Pick,
   second: Pick?,
   price: Cents,
   count: Count,
   discount: Cents?,
+  form: Form,
   is_bold: Bool,
   is_wide: Bool,
 }
 
-data Sale { first: Purchase, others: List<Purchase>, notation: Notation, old_width: OldWidth }
+type Header = ruled | titled | spaced | unparted
+type Tender = card | cash
 
-// One line of the register's.
-data Entry { label: Text, amount: Text = "", is_bold: Bool = false, is_wide: Bool = false }
+data Sale {
+  header: Header?,
+  first: Purchase,
+  others: List<Purchase>,
+  wants_quantities_above: Bool,
+  has_subtotal: Bool,
+  tender: Tender,
+  has_footer: Bool,
+  notation: Notation,
+  old_width: OldWidth,
+}
+
+// What the register says in one go, usually on one line.
+data Entry {
+  label: Text,
+  amount: Text = "",
+  setting: Setting = :left,
+  is_bold: Bool = false,
+  is_wide: Bool = false,
+}
+
+type Setting =
+  | left
+  | centered
+  | rule
+  | spread(last_field: Text)
+  | sentence(second_line: Text)
+  | amount_below
+  | raised(lines: Int)  // a quantity that's printed above its item
 
 fn Notation.write(self, cents: Int) -> Text {
   digits = "{cents.abs() / 100}.{(cents.abs() % 100).zero_pad(2)}"
@@ -47,43 +79,145 @@ fn Purchase.name(self) -> Text {
   vocabulary[@first] + if @second is some(pick) { " {vocabulary[pick]}" } else { "" }
 }
 
-fn Sale.purchases(self) -> List<Purchase> { [@first] + @others }
+fn Purchase.cost(self) -> Int { @price * @count }
 
-fn Sale.entries(self) -> List<Entry> {
-  var entries = List<Entry>(), total = 0
-  for bought in @purchases() {
-    cost = bought.price * bought.count
-    entries.push(Entry {
-      label: bought.name(),
-      amount: @notation.write(cost),
-      is_bold: bought.is_bold,
-      is_wide: bought.is_wide,
-    })
+fn Purchase.is_gift_card(self) -> Bool { @name().contains("Gift card") }
 
-    if bought.count > 1 {
-      entries.push(Entry { label: "  {bought.count} @ {Notation.plain.write(bought.price)}" })
-    }
+fn Purchase.has_bare_quantity(self) -> Bool { @count > 1 and @form != :amount_by_quantity }
 
-    if bought.discount is some(off) {
-      entries.push(Entry { label: "Friends of the Museum", amount: @notation.write(-off) })
-    }
-
-    total += cost - (bought.discount else 0)
+// Only a line with an amount is a payment, so a gift card's name is never parted from it.
+fn Purchase.name_lines(self) -> List<Text> {
+  if @form is :wrapped(is_indented) and @second is some(pick) and not @is_gift_card() {
+    return [vocabulary[@first], (if is_indented { "  " } else { "" }) + vocabulary[pick]]
   }
 
-  entries.push(Entry { label: "TOTAL", amount: @notation.write(total), is_bold: true })
-  entries.push(Entry { label: "VISA ****4242", amount: @notation.write(total) })
+  [@name()]
+}
+
+fn Purchase.entries(self, notation: Notation, is_quantity_above: Bool) -> List<Entry> {
+  var entries = @name_lines().map(label => Entry { label, is_bold: @is_bold, is_wide: @is_wide })
+
+  // The price of just one is marked, so that a test can tell it from the amount.
+  quantity = "  {@count} @ {Notation.plain.write(@price)}" + if @count == 1 { "/ea" } else { "" }
+  if @form == :amount_by_quantity { entries.push(Entry { label: quantity }) }
+
+  edit priced = entries[entries.size - 1]
+  priced.amount = notation.write(@cost())
+  if @form == :amount_below { priced.setting = :amount_below }
+
+  if @has_bare_quantity() {
+    setting: Setting = if is_quantity_above { :raised(entries.size) } else { :left }
+    entries.push(Entry { label: quantity, setting })
+  }
+
+  if @discount is some(off) {
+    entries.push(Entry { label: "Friends of the Museum", amount: notation.write(-off) })
+  }
+
   entries
 }
 
+// With nothing to part it from the header, a first line that's flush would pass for the shop's
+// name.
+fn Sale.purchases(self) -> List<Purchase> {
+  is_unparted = @header is none | some(:unparted)
+  form: Form = if is_unparted and @first.form is :wrapped(_) { :wrapped(true) } else { @first.form }
+  [Purchase { ..@first, form }] + @others
+}
+
+// Only a quantity that doesn't suit the item before it can show that they're printed above.
+fn Sale.has_quantities_above(self) -> Bool {
+  all = @purchases()
+  @wants_quantities_above and any at in 0..all.size {
+    all[at].has_bare_quantity() and (at == 0 or all[at - 1].cost() != all[at].cost())
+  }
+}
+
+fn Header.entries(self) -> List<Entry> {
+  var entries: List<Entry> = [
+    Entry { label: "MUSEUM SHOP", setting: :centered, is_bold: true, is_wide: true },
+    Entry { label: "12 Gallery Row", setting: :centered },
+    Entry { label: "07/01/2027 14:32", setting: :spread("Receipt 1042") },
+  ]
+
+  match self {
+    :ruled => entries.push(Entry { label: "", setting: :rule })
+    :titled => entries.push(Entry { label: "Item", setting: :spread("Price") })
+    :spaced => entries.push(Entry { label: "" })
+    :unparted => {}
+  }
+
+  entries
+}
+
+// These are in the order that the new paper should have them.
+fn Sale.entries(self) -> List<Entry> {
+  var entries = @header?.entries() else []
+  is_quantity_above = @has_quantities_above()
+  for bought in @purchases() { entries.append(bought.entries(@notation, is_quantity_above)) }
+
+  var total = @purchases().sum(bought => bought.cost() - (bought.discount else 0))
+  if @has_subtotal {
+    entries.push(Entry { label: "", setting: :rule })
+    entries.push(Entry { label: "SUBTOTAL", amount: @notation.write(total) })
+    entries.push(Entry { label: "Sales tax 8%", amount: @notation.write(total * 8 / 100) })
+    total += total * 8 / 100
+  }
+
+  entries.push(Entry { label: "TOTAL", amount: @notation.write(total), is_bold: true })
+  match @tender {
+    :card => {
+      entries.push(Entry { label: "VISA ****4242", amount: @notation.write(total) })
+      entries.push(Entry { label: "  Auth code 0042" })
+    }
+    :cash => {
+      entries.push(Entry { label: "CASH", amount: @notation.write(total + 500) })
+      entries.push(Entry { label: "CHANGE", amount: @notation.write(500) })
+    }
+  }
+
+  if @has_footer {
+    entries.push(Entry { label: "" })
+    entries.push(Entry {
+      label: "Members save 10% on orders over",
+      setting: :sentence("just 25.00 a year"),
+    })
+
+    entries.push(Entry { label: "Thank you", setting: :centered, is_bold: true })
+  }
+
+  entries
+}
+
+fn Entry.words(self) -> Text {
+  if @setting is :spread(rest) | :sentence(rest) { "{@label} {rest}" } else { @label }
+}
+
+fn spread(left: Str, right: Str, room: Int) -> Text {
+  left + " ".repeat(max(room - left.char_count() - right.char_count(), 2)) + right
+}
+
+fn Entry.printed(self, old_width: Int) -> Text {
+  room = if @is_wide { old_width / 2 } else { old_width }
+  var text = match @setting {
+    :left | :raised(_) => spread(@label, @amount, room)
+    :centered => " ".repeat((room - @label.size) / 2) + @label
+    :rule => "-".repeat(room)
+    :spread(last_field) => spread(@label, last_field, room)
+    :sentence(second_line) => "{@label}\n{second_line}"
+    :amount_below => "{@label}\n" + spread("", @amount, room)
+  }
+
+  if @is_wide { text = "{wide_on}{text}{wide_off}" }
+  if @is_bold { "{bold_on}{text}{bold_off}\n" } else { "{text}\n" }
+}
+
 fn Sale.printed(self) -> Text {
-  lines = @entries().map(entry => {
-    room = if entry.is_wide { @old_width / 2 } else { @old_width }
-    gap = max(room - entry.label.char_count() - entry.amount.char_count(), 2)
-    var line = entry.label + " ".repeat(gap) + entry.amount
-    if entry.is_wide { line = "{wide_on}{line}{wide_off}" }
-    if entry.is_bold { "{bold_on}{line}{bold_off}\n" } else { "{line}\n" }
-  })
+  var lines = List<Text>()
+  for entry in @entries() {
+    rise = if entry.setting is :raised(count) { count } else { 0 }
+    lines.insert(lines.size - rise, entry.printed(@old_width))
+  }
 
   lines.join("") + cut
 }
@@ -111,7 +245,14 @@ test "each line keeps its words, its amount and its place" (sale: Sale, width: N
   rows = papers_of(sale, width)[0]
   var at = 0, digit_columns = Set<Int>()
   for entry in sale.entries() {
-    label = unspaced(letters_of(entry.label, entry.is_bold))
+    label = unspaced(letters_of(entry.words(), entry.is_bold))
+    if label.is_empty() {
+      dashes = if entry.setting == :rule { min(width, sale.old_width) } else { 0 }
+      margin = if entry.setting == :rule { (width - dashes) / 2 } else { 0 }
+      expect letters_on(rows[at]) == letters_of(" ".repeat(margin) + "-".repeat(dashes), false)
+      at += 1
+    }
+
     var amount = letters_of(entry.amount, entry.is_bold), seen = List<Letter>()
     while seen.size < label.size or not amount.is_empty() {
       var row = letters_on(rows[at])
@@ -138,26 +279,42 @@ test "no row is wider than the paper" (sale: Sale, width: PaperWidth) {
 }
 
 test "a gift copy lists what was bought, and nothing else" (sale: Sale, width: NewWidth) {
-  goods = sale.purchases().filter(bought => not bought.name().contains("Gift card"))
+  goods = sale.purchases().filter(bought => not bought.is_gift_card())
   if goods.is_empty() {
     expect papers_of(sale, width).size == 1
     return
   }
 
   var expected = letters_of("GIFT RECEIPT", true)
+  if sale.header is not none {
+    expected = letters_of("MUSEUM SHOP", true)
+      + letters_of("12 Gallery Row", false)
+      + expected
+      + letters_of("07/01/2027 Receipt 1042", false)
+  }
+
   for bought in goods {
     expected.append(letters_of(bought.name(), bought.is_bold))
-    if bought.count > 1 { expected.append(letters_of("Qty {bought.count}", false)) }
+    if bought.count > 1 or bought.form == :amount_by_quantity {
+      expected.append(letters_of("Qty {bought.count}", false))
+    }
   }
 
   [_, gift] = papers_of(sale, width) else panic("not two pieces of paper")
   expect gift.flat_map(row => unspaced(letters_on(row))) == unspaced(expected)
 }
 
-test "a gift copy looks the same whatever was paid" (sale: Sale, price: Cents, notation: Notation) {
+test "a gift copy looks the same whatever was paid" (
+  sale: Sale,
+  price: Cents,
+  notation: Notation,
+  tender: Tender,
+) {
   other = Sale {
     ..sale,
     notation,
+    tender,
+    has_subtotal: not sale.has_subtotal,
     first: Purchase { ..sale.first, price },
     others: sale.others.map(bought => Purchase { ..bought, price, discount: none }),
   }

@@ -61,9 +61,6 @@ fn void_start(lines: [Placed], earlier: Earlier) -> Size? {
   none
 }
 
-// A name is taken to wrap onto no more lines than this. It keeps a long text quick to read.
-const max_name_lines = 4
-
 // Returns the first line that may be part of the last one's name.
 fn first_name_line(lines: [Placed]) -> Size {
   var start = lines.size - 1
@@ -73,9 +70,8 @@ fn first_name_line(lines: [Placed]) -> Size {
     if above.is_rule() or above.is_void_banner() { break }
 
     // A quantity or a number may be the item's above, unless a banner has come between them.
-    has_words = above.quantity is none and not spelling.words(above.spelled).is_empty()
     is_under_banner = start > 1 and lines[start - 2].is_void_banner()
-    if not has_words and not is_under_banner { break }
+    if not above.may_start_name() and not is_under_banner { break }
     start -= 1
   }
 
