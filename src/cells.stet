@@ -1,4 +1,5 @@
 // Styled text, held as one cell for each character, so that a style moves with its character.
+import unicode
 
 pub type Scale = Int where 1 <= it <= 8
 pub type GlyphWidth = Int where 0 <= it <= 2
@@ -20,6 +21,14 @@ pub data Cell {
   style: Style = Style {},
   width: GlyphWidth = 1,
   stretch: Scale = 1,  // 2 for double-width text
+} where is_measured(glyph, width)
+
+// Whether the printer would show this as a character of that width, and not take it for a command.
+fn is_measured(glyph: Glyph, width: GlyphWidth) -> Bool {
+  match glyph {
+    :byte(byte) => byte >= ' ' and width == 1
+    :char(char) => char >= ' ' and width == unicode.char_width(char)
+  }
 }
 
 pub const space = Cell { glyph: :byte(' ') }

@@ -52,8 +52,8 @@ pub fn money(cents: Int) -> Text { "{cents / 100}.{(cents % 100).zero_pad(2)}" }
 pub data GiftRun { rows: List<Text>, warnings: List<Text> = [] }
 
 pub fn run_gift(receipt: Str) -> GiftRun {
-  var printer = Printer(false)
-  job = Job { width: 32, wants_gift_copy: true }
+  var printer = Printer(32)
+  job = Job { wants_gift_copy: true }
   warnings = refit.print_slip(edit printer, slips_of(receipt + cut)[0], job)
   output = printer.take_output().into_text() else panic("not UTF-8")
   GiftRun {

@@ -7,6 +7,10 @@ import ./refit { Job }
 import ./rows { PaperWidth }
 import ./stream { Slip }
 
+// Receipts only reach the paper through a Printer, whose claims say that they fit.
+claim before io.write_stdout(bytes) { last Printer.take_output returned bytes }
+claim never uses Stdout except [io.write_stdout, cli.read, cli.report]
+
 // Refits a register's receipts, in ESC/POS or plain text, to narrower paper.
 data Options {
   file: cli.FileOrDash?,
@@ -46,8 +50,8 @@ fn Session.print_receipt(edit self, slip: Slip) {
 
 // Prints each receipt as soon as its cut arrives, since a customer is waiting for it.
 fn run(options: Options) -> u8 {
-  job = Job { width: options.width, is_plain: options.plain, wants_gift_copy: options.gift }
-  var session = Session { job, printer: Printer(options.plain) }
+  job = Job { is_plain: options.plain, wants_gift_copy: options.gift }
+  var session = Session { job, printer: Printer(options.width, options.plain) }
   var reader = stream.Reader(options.single_byte, options.ends_with?.bytes)
   var input = io.reader_or_stdin(options.file?.path()) catch e { fail Failure.read_failed(e) }
   loop {

@@ -4,7 +4,7 @@ import ./gift { GiftCopy }
 import ./layout
 import ./printer { Printer }
 import ./receipt { Line }
-import ./rows { PaperWidth, Row }
+import ./rows { Row }
 import ./stream { Slip }
 
 // Something that the user should know about a slip, although it was printed.
@@ -15,20 +15,20 @@ pub table Warning | message: LogLine {
   unfit_void      | "a void fits no item, so the gift copy doesn't apply it"
 }
 
-pub data Job { width: PaperWidth, is_plain: Bool = false, wants_gift_copy: Bool = false }
+pub data Job { is_plain: Bool = false, wants_gift_copy: Bool = false }
 
 pub fn print_slip(edit printer: Printer, slip: Slip, job: Job) -> List<Warning> {
   var warnings = List<Warning>()
   if slip.has_unknown_command { warnings.push(:unknown_command) }
 
   lines = job.printable(receipt.recognize(slip.lines))
-  if not lines.all(line => layout.has_room_for_amount(line, job.width)) {
+  if not lines.all(line => layout.has_room_for_amount(line, printer.width)) {
     warnings.push(:split_amount)
   }
 
-  print_lines(edit printer, lines, job.width)
+  print_lines(edit printer, lines)
   for command in slip.commands { printer.send(command) }
-  if slip.cut is some(command) { printer.cut(command, job.width) }
+  if slip.cut is some(command) { printer.cut(command) }
   if job.wants_gift_copy {
     gift = GiftCopy.of(job.printable(receipt.recognize_for_gift(slip.lines))) catch refusal {
       if refusal == :no_total { warnings.push(:no_gift_copy) }
@@ -36,28 +36,22 @@ pub fn print_slip(edit printer: Printer, slip: Slip, job: Job) -> List<Warning> 
     }
 
     if gift.has_unfit_void { warnings.push(:unfit_void) }
-    print_gift_copy(edit printer, gift, lines, slip.cut, job.width)
+    print_gift_copy(edit printer, gift, lines, slip.cut)
   }
 
   warnings
 }
 
 // The gift copy ends as its receipt did, with the same blank lines to carry it past the cutter.
-fn print_gift_copy(
-  edit printer: Printer,
-  gift: GiftCopy,
-  receipt: [Line],
-  cut: List<u8>?,
-  width: PaperWidth,
-) {
-  if cut is none { printer.tear_line(width) }
-  print_lines(edit printer, gift.lines, width)
+fn print_gift_copy(edit printer: Printer, gift: GiftCopy, receipt: [Line], cut: List<u8>?) {
+  if cut is none { printer.tear_line() }
+  print_lines(edit printer, gift.lines)
   for line in receipt.reversed() {
     if line.kind != :blank { break }
     printer.print(Row {})
   }
 
-  if cut is some(command) { printer.cut(command, width) } else { printer.tear_line(width) }
+  if cut is some(command) { printer.cut(command) } else { printer.tear_line() }
 }
 
 // Plain text has no double-width characters.
@@ -70,9 +64,9 @@ fn Job.printable(self, take lines: List<Line>) -> List<Line> {
   lines
 }
 
-fn print_lines(edit printer: Printer, lines: [Line], width: PaperWidth) {
-  page = layout.page_for(lines, width)
-  for line in layout.reflowed(lines, width) {
+fn print_lines(edit printer: Printer, lines: [Line]) {
+  page = layout.page_for(lines, printer.width)
+  for line in layout.reflowed(lines, printer.width) {
     for command in line.commands { printer.send(command) }
     for row in layout.lay_out(line, page) { printer.print(row) }
   }

@@ -2,6 +2,7 @@
 // printer. The reading is done here, with none of the program's code.
 import ./helpers { bold_off, bold_on, cut, slips_of, wide_off, wide_on }
 import ./paper { Mark, Paper, columns_of, papers_from }
+import ./rows { PaperWidth }
 
 const vocabulary: List<Text> = [
   "Mug", "Tyrannosaurus", "of", "Rosetta", "poster,", "Café", "A4", "Total Eclipse",
@@ -222,14 +223,14 @@ fn Sale.printed(self) -> Text {
   lines.join("") + cut
 }
 
-fn output_of(input: [u8], job: Job) -> List<u8> {
-  var printer = Printer(job.is_plain)
+fn output_of(input: [u8], width: PaperWidth, job: Job) -> List<u8> {
+  var printer = Printer(width, job.is_plain)
   for slip in slips_of(input) { _ = print_slip(edit printer, slip, job) }
   printer.take_output()
 }
 
 fn papers_of(sale: Sale, width: PaperWidth) -> List<Paper> {
-  papers_from(output_of(sale.printed(), Job { width, wants_gift_copy: true }))
+  papers_from(output_of(sale.printed(), width, Job { wants_gift_copy: true }))
 }
 
 // A character, and whether it's bold.
@@ -370,12 +371,12 @@ test "scraps of a receipt in any order fit the paper" (picks: List<Scrap>, width
 
 fn expect_to_fit(input: [u8], width: PaperWidth) {
   for is_plain in [true, false] {
-    papers = papers_from(output_of(input, Job { width, is_plain, wants_gift_copy: true }))
+    papers = papers_from(output_of(input, width, Job { is_plain, wants_gift_copy: true }))
     expect papers.all(rows => rows.all(row => columns_of(row) <= width))
   }
 }
 
 test "a receipt that's partly in a code page is measured in bytes throughout" {
-  output = output_of(concat([[0x80], "u\r      0,01 €\nTOTAL      0,01 €\n"]), Job { width: 14 })
+  output = output_of(concat([[0x80], "u\r      0,01 €\nTOTAL      0,01 €\n"]), 14, Job {})
   expect output.split('\n').all(row => row.size <= 14)
 }
