@@ -1,6 +1,6 @@
 // Lays a receipt's lines out on the new paper.
 import ./cells { Cell, columns, ink }
-import ./receipt { Line }
+import ./receipt { Line, line_ink }
 import ./rows { PaperWidth, Row, fits, text_ink, wrap }
 
 const indent_step = 2
@@ -13,11 +13,27 @@ pub fn page_for(lines: [Line], width: PaperWidth) -> Page {
   Page { width, suffix_columns: suffixes.max() else 0 }
 }
 
+spec fn is_of_sale(line: Line) -> Bool {
+  line.section == :sale or line.kind is not :text | :heading or not line.amount.is_empty()
+}
+
 // Rejoins a sentence that the register broke to suit its own paper. Wrapping each piece by itself
 // would leave stray words on rows of their own.
 pub fn reflowed(lines: [Line], width: PaperWidth) -> List<Line> {
+  // No text is lost or moved, and no item, discount or amount is joined to another line.
+  claim result.flat_map(line => line_ink(line)) == lines.flat_map(line => line_ink(line))
+  claim result.filter(line => is_of_sale(line)) == lines.filter(line => is_of_sale(line))
+
   var joined = List<Line>()
   for at, line in lines {
+    invariant joined.flat_map(each => line_ink(each))
+      == lines[..at].flat_map(each => line_ink(each))
+    invariant joined.filter(each => is_of_sale(each))
+      == lines[..at].filter(each => is_of_sale(each))
+    invariant if at > 0 and not is_of_sale(lines[at - 1]) {
+      joined.size > 0 and not is_of_sale(joined[joined.size - 1])
+    }
+
     if at > 0 and runs_on(lines[at - 1], line, width) and edit joined.last() is some(sentence) {
       sentence.text += [cells.space] + line.text
     } else {
@@ -39,7 +55,10 @@ fn runs_on(above: Line, line: Line, width: PaperWidth) -> Bool {
 }
 
 fn is_prose(line: Line) -> Bool {
-  line.kind is :text | :heading and line.section != :sale and not line.is_flush_right
+  line.kind is :text | :heading
+    and line.section != :sale
+    and not line.is_flush_right
+    and line.amount.is_empty()
 }
 
 pub fn has_room_for_amount(line: Line, width: PaperWidth) -> Bool {
@@ -64,14 +83,19 @@ spec fn keeps_text_and_amount(rows: [Row], line: Line, width: Int) -> Bool {
   }
 }
 
+// Whether these rows have the line, and nothing else.
+pub spec fn shows(rows: [Row], line: Line, width: Int) -> Bool {
+  if line.amount.is_empty() {
+    (line.kind == :rule or text_ink(rows) == ink(line.text))
+      and every row in rows { row.amount.is_empty() }
+  } else {
+    keeps_text_and_amount(rows, line, width)
+  }
+}
+
 pub fn lay_out(line: Line, page: Page) -> List<Row> {
   claim every row in result { fits(row, page.width) }
-  claim if line.amount.is_empty() {
-    (line.kind == :rule or text_ink(result) == ink(line.text))
-      and every row in result { row.amount.is_empty() }
-  }
-
-  claim if not line.amount.is_empty() { keeps_text_and_amount(result, line, page.width) }
+  claim shows(result, line, page.width)
 
   indent = if line.is_indented { indent_step } else { 0 }
   if not line.amount.is_empty() { return priced(line, indent, page) }

@@ -1,16 +1,28 @@
 // Turns rows into bytes for the new printer.
-import ./cells { Cell, Scale, Style }
+import ./cells { Cell, Scale, Style, ink }
 import ./escpos { Alignment, esc, gs }
 import ./rows { PaperWidth, Row, fits }
 import ./stream { Command }
-import ./wire { Paper, Wire }
+import ./wire { Mark, Paper, Wire }
 
-pub type Printer { pub readonly width: PaperWidth, head: Head }
+pub type Printer {
+  pub readonly width: PaperWidth,
+  pub readonly printed: ProofOnly<List<Row>> = proof_only([]),
+  head: Head,
+}
   // Nothing that has been sent prints past the edge of the paper.
   claim @head.wire.paper.widest <= @width and not @head.wire.paper.is_garbled
 
+  // The paper has each row's characters in order, and what was bold is bold.
+  claim @head.wire.paper.rows
+    == @printed.map(row => marks(row.text, @head.is_plain) + marks(row.amount, @head.is_plain))
+
   // Each call ends its row.
-  claim @head.wire.paper.column == 0 and @head.stretch == 1
+  claim @head.wire.paper.column == 0 and @head.wire.paper.row.is_empty() and @head.stretch == 1
+
+spec fn marks(text: [Cell], is_plain: Bool) -> [Mark] {
+  ink(text).map(((glyph, style)) => (glyph, style.is_bold and not is_plain))
+}
 
 // A plain printer leaves out every command.
 pub fn Printer.new(width: PaperWidth, is_plain: Bool = false) -> Printer {
@@ -24,11 +36,13 @@ pub fn Printer.take_output(edit self) -> List<u8> { @head.wire.take_output() }
 
 pub fn Printer.print(edit self, row: Row) {
   proved require fits(row, @width)
+  claim @printed == old @printed + [row]
 
   @head.print_after_spaces(row.indent, row.text)
   @head.print_after_spaces(row.gap, row.amount)
   @head.clear_style()
   @head.wire.line_feed()
+  @printed = proof_only(@printed + [row])
 }
 
 pub fn Printer.send(edit self, command: Command) {
@@ -78,15 +92,18 @@ spec fn advances(paper: Paper, before: Paper, columns: Int) -> Bool {
   paper.column <= before.column + columns
     and paper.widest <= max(before.widest, before.column + columns)
     and paper.is_garbled == before.is_garbled
+    and paper.rows == before.rows
 }
 
 fn Head.print_after_spaces(edit self, spaces: Int, text: [Cell]) {
   proved require spaces >= 0
   claim advances(@wire.paper, old @wire.paper, spaces + text.sum(cell => cell.width * cell.stretch))
+  claim @wire.paper.row == old @wire.paper.row + marks(text, @is_plain)
 
   if spaces > 0 { @clear_style() }
   for done in 0..spaces {
     invariant advances(@wire.paper, old @wire.paper, done) and (spaces == 0 or @stretch == 1)
+    invariant @wire.paper.row == old @wire.paper.row
 
     @wire.character(:byte(' '))
   }
@@ -97,6 +114,8 @@ fn Head.print_after_spaces(edit self, spaces: Int, text: [Cell]) {
       old @wire.paper,
       spaces + text[..at].sum(each => each.width * each.stretch),
     )
+
+    invariant @wire.paper.row == old @wire.paper.row + marks(text[..at], @is_plain)
 
     @set_style(cell.style, cell.stretch)
     @wire.character(cell.glyph)

@@ -1,7 +1,7 @@
 // Works out what each line of a receipt is, from its words and where they stand.
 import unicode
 import ./amounts { Amount }
-import ./cells { Cell, columns }
+import ./cells { Cell, Glyph, Style, columns, ink }
 import ./escpos { Alignment }
 import ./labels
 import ./names { Name }
@@ -39,6 +39,8 @@ pub data Line {
   is_flush_right: Bool = false,
   commands: List<Command> = [],
 } where suffix_size <= amount.size
+
+pub spec fn line_ink(line: Line) -> [(Glyph, Style)] { ink(line.text) + ink(line.amount) }
 
 // Registers center and align their text to within a few columns.
 const slack = 3

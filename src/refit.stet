@@ -1,7 +1,7 @@
 // Prints one slip on the new paper.
 import ./cells
 import ./gift { GiftCopy }
-import ./layout
+import ./layout { Page }
 import ./printer { Printer }
 import ./receipt { Line }
 import ./rows { Row }
@@ -64,10 +64,44 @@ fn Job.printable(self, take lines: List<Line>) -> List<Line> {
   lines
 }
 
+// Whether `rows` is `before` and then each line in turn, on rows of its own.
+spec fn shows_in_order(rows: [Row], before: [Row], lines: [Line], width: Int) -> Bool {
+  last = lines.last() else return rows == before
+  any start in 0..=rows.size {
+    shows_in_order(rows[..start], before, lines[..lines.size - 1], width)
+      and layout.shows(rows[start..], last, width)
+  }
+}
+
 fn print_lines(edit printer: Printer, lines: [Line]) {
+  claim shows_in_order(
+    printer.printed,
+    old printer.printed,
+    layout.reflowed(lines, printer.width),
+    printer.width,
+  )
+
   page = layout.page_for(lines, printer.width)
-  for line in layout.reflowed(lines, printer.width) {
-    for command in line.commands { printer.send(command) }
-    for row in layout.lay_out(line, page) { printer.print(row) }
+  reflowed = layout.reflowed(lines, printer.width)
+  for at, line in reflowed {
+    invariant shows_in_order(printer.printed, old printer.printed, reflowed[..at], printer.width)
+
+    spec above = printer.printed
+    print_line(edit printer, line, page)
+    prove printer.printed[..above.size] == above
+  }
+}
+
+fn print_line(edit printer: Printer, line: Line, page: Page) {
+  proved require page.width == printer.width
+  claim (old printer.printed).is_prefix_of(printer.printed)
+  claim layout.shows(printer.printed[(old printer.printed).size..], line, printer.width)
+
+  for command in line.commands { printer.send(command) }
+  rows = layout.lay_out(line, page)
+  for at, row in rows {
+    invariant printer.printed == old printer.printed + rows[..at]
+
+    printer.print(row)
   }
 }
