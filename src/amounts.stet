@@ -36,6 +36,12 @@ pub fn cents(amount: [u8]) -> Int? { amount.filter(byte => byte.is_digit()).to_i
 
 // `line` is a spelling, with no spaces at either end.
 pub fn find(line: [u8]) -> Amount? {
+  // Only spaces and dots come between a label and its amount.
+  claim if result is some(amount) {
+    amount.digits_end <= line.size
+      and every at in amount.label_end..amount.start { line[at] == '.' or line[at].is_space() }
+  }
+
   if line.ends_with("  FREE") { return amount_at(line, line.size - 4, line.size) }
   var suffix_characters = 0
   for last in reverse 0..line.size {

@@ -57,6 +57,8 @@ pub fn condensed(cells: [Cell]) -> List<Cell> {
 }
 
 pub fn trimmed(cells: [Cell]) -> [Cell] {
+  claim ink(result) == ink(cells)
+
   first = cells.find_where(cell => not cell.is_space()) else return cells[..0]
   var end = cells.size
   while end > first and cells[end - 1].is_space() { end -= 1 }

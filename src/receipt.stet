@@ -52,7 +52,7 @@ const deepest_indent = 6
 const max_name_lines = 4
 
 // A line as the old printer placed it.
-data Placed {
+type Placed {
   text: List<Cell>,
   spelled: List<u8>,
   left: Int,
@@ -61,6 +61,18 @@ data Placed {
   quantity: Quantity?,
   commands: List<Command>,
   known_kind: Kind? = none,  // overrides what its words and position suggest
+}
+  claim if @amount is some(amount) {
+    amount.digits_end <= @text.size
+      and every at in amount.label_end..amount.start { is_leader(@text[at].glyph) }
+  }
+
+// A space, or one of the dots that lead up to an amount.
+spec fn is_leader(glyph: Glyph) -> Bool {
+  match glyph {
+    :byte(byte) => byte is ' ' | '.'
+    :char(char) => unicode.category(char) == :space_separator
+  }
 }
 
 // In "2 @ 4.50   9.00" the amount is 9.00, and in "2 @ 4.50" there's none.
@@ -74,6 +86,8 @@ fn amount_and_quantity(spelled: [u8]) -> (Amount?, Quantity?) {
 }
 
 fn place(source: SourceLine) -> Placed {
+  claim ink(result.text) == ink(source.cells)
+
   text = cells.trimmed(source.cells)
   spelled = spelling.of(text)
   (amount, quantity) = amount_and_quantity(spelled)
@@ -155,6 +169,8 @@ fn Placed.is_continued_by(self, next: Placed) -> Bool {
 }
 
 fn Placed.join(edit self, next: Placed) {
+  claim ink(@text) == ink(old @text) + ink(next.text)
+
   @text += [cells.space, cells.space] + next.text
   @spelled = spelling.of(@text)
   @amount = amounts.find(@spelled)
@@ -208,9 +224,18 @@ fn multiplies_out(lines: [Placed], at: Size, item: Int) -> Bool {
   lines[at].amount is none and not other.is_negative() and other.cents() == cost
 }
 
+// Whether these are the same lines, and all but the bare quantities are in the same order.
+spec fn moves_only_quantities(before: [Placed], after: [Placed]) -> Bool {
+  is_permutation(before, after)
+    and before.filter(line => line.quantity is none or line.amount is not none)
+      == after.filter(line => line.quantity is none or line.amount is not none)
+}
+
 // Some registers print a quantity above its item. Once it's indented, it would seem to belong to
 // the item before, so it's moved down. The arithmetic tells which kind of register this is.
 fn put_quantities_below_items(edit lines: [Placed]) {
+  claim moves_only_quantities(old lines, lines)
+
   var votes = 0
   for at in 0..lines.size {
     if item_below(lines, at) is some(item) and multiplies_out(lines, at, item) { votes += 1 }
@@ -219,11 +244,26 @@ fn put_quantities_below_items(edit lines: [Placed]) {
 
   if votes <= 0 { return }
   for at in reverse 0..lines.size {
+    invariant moves_only_quantities(old lines, lines)
+
     item = item_below(lines, at) else continue
     is_weight = lines[at].quantity is some(Quantity { cost: none, .. })
-    if is_weight or multiplies_out(lines, at, item) {
-      for above in at..item { lines.swap(above, above + 1) }
-    }
+    if is_weight or multiplies_out(lines, at, item) { move_down(edit lines, at, item) }
+  }
+}
+
+fn move_down(edit lines: [Placed], from: Size, to: Size) {
+  proved require from <= to < lines.size and lines[from].is_bare_quantity()
+  claim moves_only_quantities(old lines, lines)
+
+  for at in from..to {
+    invariant moves_only_quantities(old lines, lines) and lines[at] == (old lines)[from]
+
+    spec before = lines
+    lines.swap(at, at + 1)
+    prove before == before[..at] + [before[at], before[at + 1]] + before[at + 2..]
+    prove lines == before[..at] + [before[at + 1], before[at]] + before[at + 2..]
+    prove moves_only_quantities(before, lines)
   }
 }
 
@@ -264,7 +304,22 @@ fn Context.kind(self, line: Placed, margins: Margins) -> Kind {
   if @is_in_item and labels.is_discount(line.spelled) { :discount } else { :text }
 }
 
+// Whether a line has all that the register printed, but for what leads up to its amount.
+spec fn reads_as(line: Line, placed: Placed) -> Bool {
+  match placed.amount {
+    some(amount) => ink(line.text) == ink(placed.text[..amount.label_end])
+      and ink(line.amount) == ink(placed.text[amount.start..])
+    none => ink(line.text) == ink(placed.text) and line.amount.is_empty()
+  }
+}
+
+spec fn all_read_as(lines: [Line], placed: [Placed]) -> Bool {
+  lines.size == placed.size and every at, line in lines { reads_as(line, placed[at]) }
+}
+
 fn Context.classify(edit self, line: Placed, margins: Margins) -> Line {
+  claim reads_as(result, line)
+
   kind = @kind(line, margins)
   if kind == :item or (kind == :quantity and line.amount is not none) {
     @section = :sale
@@ -323,33 +378,62 @@ fn description_start(lines: [Line], at: Size) -> Int? {
 }
 
 pub fn recognize(source: [SourceLine]) -> List<Line> {
+  claim all_read_as(result, arranged(source).0)
+
   (placed, margins) = arranged(source)
   classified(placed, margins)
 }
 
 // Returns the lines with each amount beside its label, and each quantity below its item.
 fn arranged(source: [SourceLine]) -> (List<Placed>, Margins) {
+  claim moves_only_quantities(with_amounts_joined(all_placed(source)), result.0)
+
+  found = all_placed(source)
+  margins = margins_of(found)
+  var placed = with_amounts_joined(found)
+  put_quantities_below_items(edit placed)
+  (placed, margins)
+}
+
+fn all_placed(source: [SourceLine]) -> List<Placed> {
+  claim result.size == source.size
+    and every at, line in result { ink(line.text) == ink(source[at].cells) }
+
   var found = source.map(line => place(line))
   amount_column = found.filter_map(line => line.set_off_column()).max() else 0
   for edit line in found {
     if line.has_stray_number(amount_column) { line.amount = none }
   }
 
-  margins = margins_of(found)
-  var placed = List<Placed>()
-  for line in take found {
-    if edit placed.last() is some(above) and above.is_continued_by(line) {
+  found
+}
+
+fn with_amounts_joined(take lines: List<Placed>) -> List<Placed> {
+  claim result.flat_map(line => ink(line.text)) == (old lines).flat_map(line => ink(line.text))
+
+  // An item or a discount that has its own amount keeps its line to itself.
+  claim every line in old lines {
+    if line.amount is some(amount) and amount.label_end > 0 { result.has(line) }
+  }
+
+  var joined = List<Placed>()
+  for at, line in take lines {
+    invariant joined.flat_map(each => ink(each.text))
+      == (old lines)[..at].flat_map(each => ink(each.text))
+
+    if edit joined.last() is some(above) and above.is_continued_by(line) {
       above.join(line)
     } else {
-      placed.push(line)
+      joined.push(line)
     }
   }
 
-  put_quantities_below_items(edit placed)
-  (placed, margins)
+  joined
 }
 
 fn classified(placed: [Placed], margins: Margins) -> List<Line> {
+  claim all_read_as(result, placed)
+
   final_total = find_final_total(placed)
   var context = Context {}, lines = List<Line>()
   for at, line in placed {

@@ -1,5 +1,5 @@
 // Prints one slip on the new paper.
-import ./cells
+import ./cells { ink }
 import ./gift { GiftCopy }
 import ./layout { Page }
 import ./printer { Printer }
@@ -18,6 +18,16 @@ pub table Warning | message: LogLine {
 pub data Job { is_plain: Bool = false, wants_gift_copy: Bool = false }
 
 pub fn print_slip(edit printer: Printer, slip: Slip, job: Job) -> List<Warning> {
+  // The receipt's own lines come first, and a gift copy only adds to them.
+  claim any end in 0..=printer.printed.size {
+    shows_in_order(
+      printer.printed[..end],
+      old printer.printed,
+      layout.reflowed(job.printable(receipt.recognize(slip.lines)), printer.width),
+      printer.width,
+    )
+  }
+
   var warnings = List<Warning>()
   if slip.has_unknown_command { warnings.push(:unknown_command) }
 
@@ -27,8 +37,10 @@ pub fn print_slip(edit printer: Printer, slip: Slip, job: Job) -> List<Warning> 
   }
 
   print_lines(edit printer, lines)
+  spec receipt_rows = printer.printed
   for command in slip.commands { printer.send(command) }
   if slip.cut is some(command) { printer.cut(command) }
+  prove printer.printed[..receipt_rows.size] == receipt_rows
   if job.wants_gift_copy {
     gift = GiftCopy.of(job.printable(receipt.recognize_for_gift(slip.lines))) catch refusal {
       if refusal == :no_total { warnings.push(:no_gift_copy) }
@@ -37,6 +49,7 @@ pub fn print_slip(edit printer: Printer, slip: Slip, job: Job) -> List<Warning> 
 
     if gift.has_unfit_void { warnings.push(:unfit_void) }
     print_gift_copy(edit printer, gift, lines, slip.cut)
+    prove printer.printed[..receipt_rows.size] == receipt_rows
   }
 
   warnings
@@ -44,6 +57,8 @@ pub fn print_slip(edit printer: Printer, slip: Slip, job: Job) -> List<Warning> 
 
 // The gift copy ends as its receipt did, with the same blank lines to carry it past the cutter.
 fn print_gift_copy(edit printer: Printer, gift: GiftCopy, receipt: [Line], cut: List<u8>?) {
+  claim (old printer.printed).is_prefix_of(printer.printed)
+
   if cut is none { printer.tear_line() }
   print_lines(edit printer, gift.lines)
   for line in receipt.reversed() {
@@ -56,6 +71,12 @@ fn print_gift_copy(edit printer: Printer, gift: GiftCopy, receipt: [Line], cut: 
 
 // Plain text has no double-width characters.
 fn Job.printable(self, take lines: List<Line>) -> List<Line> {
+  claim result.size == (old lines).size and every at, line in result {
+    ink(line.text) == ink((old lines)[at].text)
+      and ink(line.amount) == ink((old lines)[at].amount)
+      and line.kind == (old lines)[at].kind
+  }
+
   if not @is_plain { return lines }
   for edit line in lines {
     line = Line { ..line, text: cells.condensed(line.text), amount: cells.condensed(line.amount) }
@@ -74,6 +95,7 @@ spec fn shows_in_order(rows: [Row], before: [Row], lines: [Line], width: Int) ->
 }
 
 fn print_lines(edit printer: Printer, lines: [Line]) {
+  claim (old printer.printed).is_prefix_of(printer.printed)
   claim shows_in_order(
     printer.printed,
     old printer.printed,
