@@ -14,8 +14,11 @@ pub fn apply(take entries: List<Entry>) -> Kept {
   for entry in take entries {
     match entry.role {
       :item | :discount | :charge | :payment => sale.ring_up(entry)
-      :void => if not sale.void(entry) { has_unfit_void = true }
-      :payment_void => _ = take_off(edit sale.rung, entry, rung => rung.entry.role == :payment)
+      :void => {
+        said = sale.index.longest_in(name_of(entry.description))
+        if not sale.void(entry, said) { has_unfit_void = true }
+      }
+      :payment_void => sale.void_payment(entry)
     }
   }
 
@@ -58,9 +61,27 @@ fn Sale.ring_up(edit self, take entry: Entry) {
 
 fn name_of(lines: [List<Cell>]) -> Name { names.of(lines.join([cells.space])) }
 
-// Returns false if the void may be of an item, but fits none.
-fn Sale.void(edit self, void: Entry) -> Bool {
-  said = @index.longest_in(name_of(void.description))
+spec fn changes_at_most_one(before: [Rung], after: [Rung]) -> Bool {
+  after.size == before.size and every first in 0..after.size {
+    every second in 0..first {
+      after[first] == before[first] or after[second] == before[second]
+    }
+  }
+}
+
+// `said` is the names that the void has. Returns false if it may be of an item, but fits none.
+fn Sale.void(edit self, void: Entry, said: [Name]) -> Bool {
+  claim changes_at_most_one(old @rung, @rung)
+  claim result or @rung == old @rung
+  claim every at, rung in old @rung {
+    if rung.entry.role == :item and @rung[at] != rung {
+      // A void that names something only changes an item of that name.
+      (said.is_empty()
+          or any name in said { rung.full_names.has(name) or rung.short_names.has(name) })
+        // One that speaks of a discount changes no item, unless it names it and is negative.
+        and (not void.speaks_of_discount or (void.is_negative and not said.is_empty()))
+    }
+  }
 
   // After the total, a void that names nothing is taken to be about a payment.
   if said.is_empty() and void.follows_total { return true }
@@ -82,6 +103,13 @@ fn Sale.void(edit self, void: Entry) -> Bool {
   take_off(edit @rung, void, rung => rung.is_called(said, is_full))
     or lower_count(edit @rung, void, rung => rung.is_called(said, is_full))
     or @rung.any(rung => rung.entry.role == :payment and rung.is_called(said, is_full))
+}
+
+fn Sale.void_payment(edit self, void: Entry) {
+  claim @rung.size == (old @rung).size
+    and every at, rung in old @rung { rung.entry.role == :payment or @rung[at] == rung }
+
+  _ = take_off(edit @rung, void, rung => rung.entry.role == :payment)
 }
 
 // Any discount of the right amount will do, but the one that it names is tried first. A discount
