@@ -70,9 +70,12 @@ pub fn GiftCopy.of(receipt: [Line]) -> GiftCopy {
   gift
 }
 
-// A register that sends no bold text may not have a printer that understands it.
+// A register that sends no bold text may not have a printer that understands it. Payments and
+// their voids don't count, since the gift copy mustn't depend on them.
 fn title(receipt: [Line]) -> List<Cell> {
-  is_bold = receipt.any(line => line.kind != :payment and line.text.any(cell => cell.style.is_bold))
+  is_bold = receipt.any(
+    line => line.kind is not :payment | :void and line.text.any(cell => cell.style.is_bold)
+  )
   cells.from_ascii("GIFT RECEIPT", Style { is_bold })
 }
 

@@ -23,8 +23,8 @@ table Detail | line: Str {
   quantity   | "Qty 2\n"
 }
 
-type Undoing = by_name | name_first | by_amount | under_banner
-type Place = Int where 0 <= it <= 5
+type Undoing = by_name | name_first | by_amount | under_banner | two_lines
+type Place = Int where 0 <= it <= 6
 
 data Payment {
   means: Means,
@@ -45,12 +45,16 @@ fn Payment.printed(self) -> Text {
     some(:name_first) => priced("{label} VOID", -cents)
     some(:by_amount) => priced("VOID", -cents)
     some(:under_banner) => "*** VOID ***\n" + priced(label, -cents)
+    some(:two_lines) => "VOID {label}\n" + priced("  1 @ 12.00", -cents)
     none => ""
   }
 
-  (if @is_bold { bold_on + line + bold_off } else { line })
-    + @details.map(detail => detail.line).join("")
-    + void
+  details = @details.map(detail => detail.line).join("")
+  if @is_bold {
+    bold_on + line + bold_off + details + bold_on + void + bold_off
+  } else {
+    line + details + void
+  }
 }
 
 fn paid(parts: [Text], payments: [Payment]) -> Text {
@@ -71,8 +75,14 @@ test "a gift copy is the same however the sale was paid for" (payments: List<Pay
     priced("Card", 450) + "  3 @ 1.50\n",
     priced("Mug", 1200) + "  Blue\n",
     priced("Apple", 100),
-    priced("SUBTOTAL", 1750),
-    priced("BALANCE DUE", 1750),
+    "Pear\n"
+      + priced("  2 @ 1.00", 200)
+      + priced("Member discount", -1200)
+      + priced("VOID Member discount", 1200)
+      + "VOID Pear\n"
+      + priced("  1 @ 1.00", -100),
+    priced("SUBTOTAL", 1850),
+    priced("BALANCE DUE", 1850),
   ]
 
   expect run_gift(paid(sale, payments)) == GiftRun {
@@ -88,10 +98,17 @@ test "a gift copy is the same however the sale was paid for" (payments: List<Pay
       "Mug",
       "  Blue",
       "Apple",
+      "Pear",
+      "  Qty 1",
     ],
   }
 }
 
 test "a sale of nothing else has no gift copy and no warning" (payments: List<Payment>) {
   expect run_gift(paid([priced("TOTAL", 1200)], payments)) == GiftRun { rows: [] }
+}
+
+test "a payment's void in bold doesn't make the title bold" {
+  sale = priced("Mug", 1200) + priced("Voucher", 500) + bold_on + priced("VOID Voucher", -500)
+  expect run_gift(sale + bold_off + priced("TOTAL", 1200)).rows[0].trim() == "GIFT RECEIPT"
 }

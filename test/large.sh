@@ -42,3 +42,11 @@ awk 'BEGIN {
 }' | refit
 test "$(count '^  Qty 2$')" -eq 5000
 test "$(count 'Voucher')" -eq 5000
+
+# One receipt with very many voids that take two lines, and voided discounts.
+awk 'BEGIN {
+  for (n = 0; n < 3000; n++) printf "Print %d\n  3 @ 1.50   4.50\nFriends   -4.50\n", n
+  for (n = 0; n < 3000; n++) printf "VOID Print %d\n  1 @ 1.50   -1.50\nVOID Friends   4.50\n", n
+  print "TOTAL    9000.00"
+}' | refit
+test "$(count '^  Qty 2$')" -eq 3000
