@@ -42,7 +42,9 @@ pub fn entries_of(receipt: [Line]) -> List<Entry> {
         if edit entries.last() is some(item) { item.add(line) }
       }
       :quantity => if is_in_item and edit entries.last() is some(item) {
-        counts_next = receipt.get(at + 1) is some(next) and item.leaves_count_to(line, next)
+        below =
+          receipt[at + 1..].first_where(next => next.kind != :void or not next.amount.is_empty())
+        counts_next = below is some(next) and item.leaves_count_to(line, next)
         if not counts_next { item.add(line) }
       }
       :text => {

@@ -286,6 +286,48 @@ test "a void that fits nothing is reported, and not applied" with scenarios {
   )
 }
 
+test "voiding a discount leaves an item of the same price" with scenarios {
+  expect_gift_copy(
+    sale: """
+      Pen                                   3.00
+      Scarf                                30.00
+      Member discount                      -3.00
+      VOID Member discount                  3.00
+      TOTAL                                33.00
+      """,
+    refitted: """
+      Pen                         3.00
+      Scarf                      30.00
+        Member discount          -3.00
+        VOID Member discount      3.00
+      TOTAL                      33.00
+      """,
+    goods: "Pen\nScarf",
+  )
+}
+
+test "a void on two lines lowers the count" with scenarios {
+  expect_gift_copy(
+    sale: """
+      Mug                                  12.00
+      Postcard
+        3 @ 1.50                            4.50
+      VOID Postcard
+        1 @ 1.50                           -1.50
+      TOTAL                                15.00
+      """,
+    refitted: """
+      Mug                        12.00
+      Postcard
+        3 @ 1.50                  4.50
+        VOID Postcard
+        1 @ 1.50                 -1.50
+      TOTAL                      15.00
+      """,
+    goods: "Mug\nPostcard\n  Qty 2",
+  )
+}
+
 test "an item that's voided under a banner is left off" with scenarios {
   expect_gift_copy(
     sale: """

@@ -197,6 +197,8 @@ test "a count is lowered by whole units, however its quantity is written" {
 
 test "a void's own quantity isn't given to another item" {
   expect after_voids("3 @ 1.50/Pen  4.50/Mug  5.00/2 @ 1.50/VOID Pen  -3.00") == "Pen/Qty 1/Mug"
+  expect after_voids("3 @ 1.50/Pen  4.50/Mug  5.00/2 @ 1.50/*** VOID ***/Pen  -3.00")
+    == "Pen/Qty 1/Mug"
   expect after_voids("Pen  4.50/3 @ 1.50/Mug  5.00/VOID Pen  -3.00/2 @ 1.50") == "Pen/Qty 1/Mug"
 }
 
