@@ -10,9 +10,9 @@
   the discounted price fits nothing and is reported.
 - **What does a void with no name and no minus sign undo?** We take the latest item or discount with
   its amount. With a minus sign, it's never a discount.
-- **Does the register ever reword a void that it wraps?** To be told from a note such as "Void if
-  opened", a wrapped void has to repeat an earlier name or end in a quantity with a negative amount.
-  Any other is read as a discount, and the item stays listed, with no warning.
+- **Does the register ever shorten a name in a void that it wraps?** To be told from a note such as
+  "Void if opened", a wrapped void has to have an earlier name or end in a quantity with a negative
+  amount. Any other is read as a discount, and the item stays listed, with no warning.
 
 ## Rules that must always hold
 1. No line is wider than the paper.
@@ -61,6 +61,8 @@ Gift copies
   line of a wrapped name, or leave out a count or a code, unless that's another item's full name.
 - A void with a word such as "discount" or "10% off" undoes a discount of its amount, unless it's
   negative and names something else.
+- A void of only part of a discount fits nothing, and so does one that has the discount's minus sign.
+- A wrapped void with no minus sign has to give an earlier name and no other word.
 - A unit costs the price that's printed, or else an equal share of the amount, as in "3 for 4.50".
   A weight such as 2.5 kg is never lowered.
 - A receipt gets one warning however many of its voids fit nothing, and none for them if it has no

@@ -26,7 +26,11 @@ fn with_voids_marked(take lines: List<Placed>, margins: Margins) -> List<Placed>
 
 // What has been rung up so far. A wrapped void is told from a note such as "Void if opened" by
 // repeating one of these names.
-data Earlier { names: Set<Name> = Set(), discounts: Set<(Name, Int?)> = Set() }
+data Earlier {
+  names: Set<Name> = Set(),
+  goods: names.Index = names.Index(),
+  discounts: Set<(Name, Int?)> = Set(),
+}
 
 // Adds the last line, with each run of lines above it that may be part of its name.
 fn Earlier.add(edit self, lines: [Placed]) {
@@ -34,7 +38,7 @@ fn Earlier.add(edit self, lines: [Placed]) {
   for start in first_name_line(lines)..lines.size {
     if lines[start].left - priced.left >= 2 { continue }  // It's a note on the item above.
     name = name_in(lines[start..])
-    if priced.is_negative() { @discounts.add((name, priced.cents())) }
+    if priced.is_negative() { @discounts.add((name, priced.cents())) } else { @goods.add(name) }
     if not name.is_empty() { @names.add(name) }
   }
 }
@@ -52,7 +56,14 @@ fn void_start(lines: [Placed], earlier: Earlier) -> Size? {
       if earlier.discounts.has((name, priced.cents())) { return start }
     }
 
-    if labels.is_void(lines[start].label()) and (is_plain or start == last) { return start }
+    if labels.is_void(lines[start].label()) {
+      if is_plain or start == last { return start }
+
+      // As in "VOID ITEM Rosetta Stone" above "bookends   -45.00".
+      may_end_name = priced.is_negative() and not labels.is_discount(priced.label())
+      if may_end_name and not earlier.goods.longest_in(name).is_empty() { return start }
+    }
+
     if earlier.names.has(name) and lines[start..].any(line => labels.is_void(line.label())) {
       return start
     }

@@ -285,3 +285,9 @@ expect after_voids("扇子  4.50/茶碗  4.50/VOID 扇子/  1 @ 4.50  -4.50") ==
 
 expect after_voids("Pen  3.00/10% off  -3.00/10% off  -1.50/VOID/10%/off  3.00/VOID 10%/off  1.50")
   == "Pen"
+
+test "a wrapped void may say more than its item's name" {
+  expect after_voids("Pen  3.00/Stone bookends  45.00/VOID ITEM Stone/  bookends  -45.00") == "Pen"
+  expect after_voids("Mug  5.00/  Blue/Mug  5.00/  Red/VOID Mug/  Blue  -5.00") == "Mug/Red"
+  expect after_voids("Ticket  1.00/Void if ticket is torn/Member discount  -1.00") == "Ticket"
+}
