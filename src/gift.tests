@@ -135,3 +135,8 @@ test "a wrapped name may start with a word such as Total, but not with a payment
 }
 
 expect items_on("3 @ 3.00\nPen  9.00\n1 @ 0.50\nCoupon  -0.50") == "Pen\n  Qty 3"
+
+test "a quantity under a discount is the item's, if it comes to the item's amount" {
+  expect items_on("Pen  4.50\nOffer  -0.45\n  3 @ 1.50") == "Pen\n  Qty 3"
+  expect items_on("Pen  4.50\nOffer  -0.45\n  3 @ 0.15") == "Pen"
+}

@@ -46,6 +46,8 @@ pub fn entries_of(receipt: [Line]) -> List<Entry> {
           receipt[at + 1..].first_where(next => next.kind != :void or not next.amount.is_empty())
         counts_next = below is some(next) and item.leaves_count_to(line, next)
         if not counts_next { item.add(line) }
+      } else if is_count_past_discount(entries, line) {
+        entries[entries.size - 2].add(line)
       }
       :text => {
         starts_next_item = not line.is_indented and receipt.get(at + 1)?.kind == :item
@@ -85,6 +87,17 @@ fn is_only_a_name(text: [Cell]) -> Bool {
 
 fn is_awaiting_amount(entries: [Entry]) -> Bool {
   entries.last() is some(entry) and entry.role == :item and entry.value is none
+}
+
+// A discount may come between an item and its quantity. The arithmetic says whose that is.
+fn is_count_past_discount(entries: [Entry], quantity: Line) -> Bool {
+  [.., item, discount] = entries else return false
+  cost = Value.cents(quantities.parse(spelling.of(quantity.text))?.cost else return false)
+  quantity.amount.is_empty()
+    and discount.role == :discount
+    and item.role == :item
+    and item.count is none
+    and item.value == cost
 }
 
 fn other_than_item(line: Line) -> Entry {
