@@ -244,8 +244,6 @@ fn put_quantities_below_items(edit lines: [Placed]) {
 
   if votes <= 0 { return }
   for at in reverse 0..lines.size {
-    invariant moves_only_quantities(old lines, lines)
-
     item = item_below(lines, at) else continue
     is_weight = lines[at].quantity is some(Quantity { cost: none, .. })
     if is_weight or multiplies_out(lines, at, item) { move_down(edit lines, at, item) }

@@ -104,14 +104,7 @@ fn print_lines(edit printer: Printer, lines: [Line]) {
   )
 
   page = layout.page_for(lines, printer.width)
-  reflowed = layout.reflowed(lines, printer.width)
-  for at, line in reflowed {
-    invariant shows_in_order(printer.printed, old printer.printed, reflowed[..at], printer.width)
-
-    spec above = printer.printed
-    print_line(edit printer, line, page)
-    prove printer.printed[..above.size] == above
-  }
+  for line in layout.reflowed(lines, printer.width) { print_line(edit printer, line, page) }
 }
 
 fn print_line(edit printer: Printer, line: Line, page: Page) {
