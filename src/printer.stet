@@ -32,7 +32,11 @@ pub fn Printer.new(width: PaperWidth, is_plain: Bool = false) -> Printer {
 }
 
 // Returns the bytes that were made since the last call.
-pub fn Printer.take_output(edit self) -> List<u8> { @head.wire.take_output() }
+pub fn Printer.take_output(edit self) -> List<u8> {
+  claim @head.wire.taken == old @head.wire.taken + result
+
+  @head.wire.take_output()
+}
 
 pub fn Printer.print(edit self, row: Row) {
   proved require fits(row, @width)

@@ -71,7 +71,7 @@ spec fn paper_for(pieces: [Piece]) -> Paper {
 
 pub type Wire {
   output: List<u8> = [],
-  taken: ProofOnly<List<u8>> = proof_only([]),
+  pub readonly taken: ProofOnly<List<u8>> = proof_only([]),
   pieces: ProofOnly<List<Piece>> = proof_only([]),
   pub readonly paper: ProofOnly<Paper> = proof_only(Paper {}),
 }
