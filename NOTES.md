@@ -63,6 +63,7 @@ Gift copies
   negative and names something else.
 - A void of only part of a discount fits nothing, and so does one that has the discount's minus sign.
 - A wrapped void with no minus sign has to give an earlier name and no other word.
+- A quantity under a discount counts the item above, if it comes to that item's amount.
 - A unit costs the price that's printed, or else an equal share of the amount, as in "3 for 4.50".
   A weight such as 2.5 kg is never lowered.
 - A receipt gets one warning however many of its voids fit nothing, and none for them if it has no
