@@ -40,6 +40,8 @@ pub fn Cell.columns(self) -> Int { @width * @stretch }
 pub fn columns(cells: [Cell]) -> Int { cells.sum(cell => cell.columns()) }
 
 pub fn from_ascii(text: [u8], style: Style = Style {}) -> List<Cell> {
+  require text.all(byte => byte >= ' ')
+
   text.map(byte => Cell { glyph: :byte(byte), style })
 }
 
