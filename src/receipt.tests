@@ -80,3 +80,14 @@ test "a quantity moves below the whole of a wrapped name" {
   expect texts("Mug  1.00\n2 @ 4.50\nRosetta Stone\nbookends  9.00")
     == ["Mug", "Rosetta Stone", "bookends", "2 @ 4.50"]
 }
+
+test "a quantity stays with its item, past a note or a discount" {
+  between = each("  Blue", "Offer  -0.45")
+  after = each("Mug", "SUBTOTAL", "TOTAL")
+  expect texts("Pen  4.50\n{between}\n  3 @ 1.50\n{after}  4.50")[2..] == ["3 @ 1.50", after]
+}
+
+test "a quantity with a price for the lot moves below its item too" {
+  expect texts("2 @ 1.00\nPin  2.00\n3 for 4.50\nCap  4.50")
+    == ["Pin", "2 @ 1.00", "Cap", "3 for 4.50"]
+}
