@@ -1,4 +1,4 @@
-import ./helpers { lines_of, text_of }
+import ./helpers { lines_of, money, priced, text_of }
 
 fn kinds(receipt: Str) -> Text { lines_of(receipt).map(line => "{line.kind.name}").join(" ") }
 
@@ -90,4 +90,52 @@ test "a quantity stays with its item, past a note or a discount" {
 test "a quantity with a price for the lot moves below its item too" {
   expect texts("2 @ 1.00\nPin  2.00\n3 for 4.50\nCap  4.50")
     == ["Pin", "2 @ 1.00", "Cap", "3 for 4.50"]
+}
+
+type Few = Int where 1 <= it <= 3
+type Detail = unit_price | lot_price | count_only
+
+// There are few prices, so a quantity often suits its neighbor's amount too.
+data Bought { count: Few, price: Few, detail: Detail?, has_note: Bool, has_discount: Bool }
+
+fn Bought.cost(self) -> Int { @count * @price * 100 }
+
+fn Bought.quantity(self) -> Text? {
+  match try @detail {
+    :unit_price => "{@count} @ {@price}.00"
+    :lot_price => "{@count} for {money(@cost())}"
+    :count_only => "Qty {@count}"
+  }
+}
+
+// For each item or total, the quantities between it and the next one.
+fn quantities_by_item(receipt: Str) -> List<List<Text>> {
+  var found = List<List<Text>>()
+  for line in lines_of(receipt) {
+    if line.kind is :item | :total { found.push([]) }
+    if line.kind == :quantity and edit found.last() is some(under) {
+      under.push(text_of(line.text))
+    }
+  }
+
+  found
+}
+
+test "each quantity ends up under its own item" (sale: List<Bought>, is_above: Bool) {
+  // Nothing comes before the first item, so its quantity shows where this register prints them.
+  first = Bought { count: 2, price: 2, detail: :unit_price, has_note: true, has_discount: false }
+  all = [first] + sale
+  var receipt = ""
+  for bought in all {
+    quantity = if bought.quantity() is some(text) { "  {text}\n" } else { "" }
+    if is_above { receipt.add(quantity) }
+    receipt.add(priced("Mug", bought.cost()))
+    if bought.has_note { receipt.add("  Blue\n") }
+    if bought.has_discount { receipt.add(priced("Offer", -50)) }
+    if not is_above { receipt.add(quantity) }
+  }
+
+  receipt.add(priced("SUBTOTAL", all.sum(bought => bought.cost())))
+  expected = all.map(bought => [bought.quantity()].filter_map(text => text))
+  expect quantities_by_item(receipt) == expected + [[]]
 }
