@@ -43,6 +43,7 @@ Layout
 - Double-width text goes back to its normal width if it doesn't fit on one row.
 - The dots that lead up to an amount become spaces.
 - A quantity that the register prints above its item is moved below it, if the arithmetic shows that.
+  One that suits the item above as well, even past its notes and discounts, shows nothing.
 - Outside the items, a long line and a next one that starts in lower case wrap as one sentence.
 
 Gift copies

@@ -6,7 +6,7 @@ const units = "KG G LB LBS OZ M PC PCS EA"
 const price_words = "EA EACH PER FOR AT"
 
 // The count and its unit run from `start` to `end`. The cost is count times price, in cents, and is
-// only worked out for a whole count.
+// only worked out for a whole count and the price of one unit.
 pub data Quantity { start: Size, end: Size, cost: Int? = none } where start <= end
 
 // Returns none if the line says anything else, since it's then a description.
@@ -24,7 +24,7 @@ pub fn parse(line: [u8]) -> Quantity? {
 
   price = try after_times_sign(rest)
   if not is_unit_price(price) { return none }
-  Quantity { start, end, cost: cost(count, price) }
+  Quantity { start, end, cost: if rest.starts_with("FOR") { none } else { cost(count, price) } }
 }
 
 // Finds a quantity at the end of a line, as in "PEN 2 @ 4.50". Returns where the description ends,

@@ -224,6 +224,19 @@ fn multiplies_out(lines: [Placed], at: Size, item: Int) -> Bool {
   lines[at].amount is none and not other.is_negative() and other.cents() == cost
 }
 
+// The same for the item above it, whose notes and discounts may come between them.
+fn suits_item_above(lines: [Placed], at: Size) -> Bool {
+  for above in reverse 0..at {
+    if multiplies_out(lines, at, above) { return true }
+    line = lines[above]
+    is_item =
+      line.amount is not none and not line.is_negative() and not labels.is_discount(line.label())
+    if is_item or line.quantity is not none { break }
+  }
+
+  false
+}
+
 // Whether these are the same lines, and all but the bare quantities are in the same order.
 spec fn moves_only_quantities(before: [Placed], after: [Placed]) -> Bool {
   is_permutation(before, after)
@@ -238,15 +251,21 @@ fn put_quantities_below_items(edit lines: [Placed]) {
 
   var votes = 0
   for at in 0..lines.size {
-    if item_below(lines, at) is some(item) and multiplies_out(lines, at, item) { votes += 1 }
-    if multiplies_out(lines, at, at - 1) { votes -= 1 }
+    if not lines[at].is_bare_quantity() { continue }
+    if item_below(lines, at) is some(item)
+        and multiplies_out(lines, at, item)
+        and not labels.is_summary(lines[item].label()) {
+      votes += 1
+    }
+
+    if suits_item_above(lines, at) { votes -= 1 }
   }
 
   if votes <= 0 { return }
   for at in reverse 0..lines.size {
     item = item_below(lines, at) else continue
-    is_weight = lines[at].quantity is some(Quantity { cost: none, .. })
-    if is_weight or multiplies_out(lines, at, item) { move_down(edit lines, at, item) }
+    has_no_cost = lines[at].quantity is some(Quantity { cost: none, .. })
+    if has_no_cost or multiplies_out(lines, at, item) { move_down(edit lines, at, item) }
   }
 }
 
