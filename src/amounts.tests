@@ -70,3 +70,16 @@ test "an amount never starts inside a number, and only filler is left out" (piec
 
 expect has_price(each("WAS 15.00", "(.99)", "1,50EUR", "$5 OFF"))
 expect not has_price(each("VOL.12", "1,000 PIECES", "8.5 X 11", "2027"))
+
+test "an amount keeps its thousands, its point and its sign" {
+  expect parts("Urn   1 234.50") == "Urn|1 234.50|"
+  expect parts("Urn   1’234.50") == "Urn|1’234.50|"
+  expect parts(".99 €") == "|.99| €"
+  expect parts("Friends   (£ 2.00)") == "Friends|(£ 2.00|)"
+  expect parts("Friends   - £ 2.00") == "Friends|- £ 2.00|"
+}
+
+test "an amount doesn't take the end of the word before it" {
+  label = each("Vase  2  75,00", "Print A4", "Shirt 8-10")
+  expect parts("{label} 150,00") == "{label}|150,00|"
+}
