@@ -1,4 +1,4 @@
-import ./helpers { slips_of, text_of }
+import ./helpers { cells_of, slips_of, text_of }
 
 // Returns the label, the amount through its last digit, and the suffix.
 fn parts(line: Str) -> Text? {
@@ -82,4 +82,63 @@ test "an amount keeps its thousands, its point and its sign" {
 test "an amount doesn't take the end of the word before it" {
   label = each("Vase  2  75,00", "Print A4", "Shirt 8-10")
   expect parts("{label} 150,00") == "{label}|150,00|"
+}
+
+table Grouping | mark: Str | point: Str {
+  ungrouped    | ""        | "."
+  english      | ","       | "."
+  german       | "."       | ","
+  french       | " "       | ","
+  spaced       | " "       | "."
+  unbroken     | "\u{a0}"  | "."
+  swiss        | "'"       | "."
+  typeset      | "’"       | "."
+}
+
+table Currency | before: Str | after: Str {
+  unnamed      | ""          | ""
+  dollar       | "$"         | ""
+  pound        | "£ "        | ""
+  franc        | "CHF "      | ""
+  euro         | ""          | " €"
+}
+
+table Sign | before: Str | after: Str {
+  unsigned | ""          | ""
+  minus    | "-"         | ""
+  spaced   | "- "        | ""
+  trailing | ""          | "-"
+  brackets | "("         | ")"
+  padded   | "( "        | ")"
+}
+
+type Cents = Int where 1 <= it <= 999_999_999
+type Gap = Int where 2 <= it <= 4
+
+fn Grouping.write(self, cents: Cents) -> Text {
+  whole = (cents / 100).with_commas().replace(",", @mark)
+  (if cents < 100 and @point == "." { "" } else { whole }) + @point + (cents % 100).zero_pad(2)
+}
+
+test "an amount that's set apart is found whole, however it's written" (
+  cents: Cents,
+  grouping: Grouping,
+  currency: Currency,
+  sign: Sign,
+  gap: Gap,
+) {
+  label = each("", "Urn", "Set of 2", "Shirt 8-10", "Vase  2  75,00")
+  start = sign.before + currency.before + grouping.write(cents)
+  end = currency.after + sign.after
+  line = (label + " ".repeat(gap) + start + end).trim()
+  expect parts(line) == "{label}|{start}|{end}"
+  expect find(spelling.of(cells_of(line)))?.is_negative == (sign != :unsigned)
+}
+
+type Price = Int where 1 <= it <= 99_999
+
+test "an amount takes nothing from a word that runs up to it" (cents: Price, grouping: Grouping) {
+  label = each("Print A4", "Shirt 8-10", "Diary 2027", "Vase 75,00", "Vase 75.00")
+  amount = grouping.write(cents)
+  expect parts("{label} {amount}") == "{label}|{amount}|"
 }
