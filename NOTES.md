@@ -30,6 +30,8 @@ Reading
 - Receipts are in English.
 - An amount ends its line, and has two decimals or a currency sign. It may have a sign, brackets or a
   tax flag. "FREE" counts as one.
+- A space may part an amount's thousands if it has a decimal comma, or a gap, a sign or a currency
+  before it. So "Set of 2 150.00" costs 150.00, but with two spaces before the 2 it costs 2 150.00.
 - Without a cut or `--ends-with`, a receipt ends where its opening lines come again between two
   totals. Nothing is then printed until the input ends.
 - A receipt is read as UTF-8 if all of it is valid and no code page was chosen. Otherwise each byte

@@ -121,27 +121,44 @@ fn is_tax_flag(flag: [u8]) -> Bool {
 // Returns where the number that ends at `end` begins, with all of its groups of digits.
 fn number_start(line: [u8], end: Size) -> Size {
   var start = digits_start(line, end)
-  while start >= 2 and line[start - 1] is '.' | ',' | '\'' and line[start - 2].is_digit() {
+  while start >= 2 and line[start - 2].is_digit() and joins_digits(line, start - 1) {
     start = digits_start(line, start - 1)
   }
 
   // As in .99
-  if start >= 2 and line[start - 1] == '.' and line[start - 2] is ' ' | '$' | '-' | '(' {
+  if line[..start].ends_with(".") and (start == 1 or line[start - 2] is ' ' | '$' | '-' | '(') {
     return start - 1
   }
 
-  // As in 1 234,50. With a decimal point, the 1 is more likely to be the end of the label.
+  // As in 1 234,50
   has_comma = line[start..end].has(',')
-  while has_comma
-      and start >= 2
-      and line[start - 1] == ' '
-      and line[start..end].find_where(byte => not byte.is_digit()) == 3 {
-    group = digits_start(line, start - 1)
-    if not (1 <= start - 1 - group <= 3) { break }
-    start = group
+  var group = start
+  while line[..group].ends_with(" ") and starts_thousands(line, group) {
+    above = digits_start(line, group - 1)
+    if not (1 <= group - 1 - above <= 3) { break }
+    group = above
+    if may_start_number(line, group, has_comma) { start = group }
   }
 
   start
+}
+
+// A mark that isn't ASCII may part the thousands, as in 1’234.50.
+fn joins_digits(line: [u8], at: Size) -> Bool {
+  line[at] is '.' | ',' | '\'' or (line[at] == '?' and starts_thousands(line, at + 1))
+}
+
+fn starts_thousands(line: [u8], at: Size) -> Bool { line.skip(at, digits) == at + 3 }
+
+// In "Set of 2 150.00" the 2 is the end of the label. It takes a gap, a sign or a decimal comma to
+// make it the amount's thousands.
+fn may_start_number(line: [u8], group: Size, has_comma: Bool) -> Bool {
+  before = line[..prefix_start(line, group)]
+  is_own_word = before.ends_with(" ") or before.ends_with(":")
+  before.is_empty()
+    or before.ends_with("  ")
+    or before.ends_with("...")
+    or (is_own_word and (has_comma or before.size < group))
 }
 
 // Returns where the sign and the currency before a number begin.
@@ -154,11 +171,26 @@ fn prefix_start(line: [u8], number: Size) -> Size {
     start = letters
   }
 
-  // A sign may stand apart from its number, but a dash after a label isn't a minus.
-  before = line[..start].trim_end()
-  word_start = if before.find_last(' ') is some(space) { space + 1 } else { 0 }
-  word = before[word_start..]
-  follows_gap = word_start == 0 or before[..word_start].ends_with("  ")
-  is_sign = word == "-".bytes or word == "-$".bytes or is_currency(word)
-  if word == "$".bytes or (is_sign and follows_gap) { word_start } else { start }
+  // Each may stand apart, as in "- £ 2.00", but a dash after a label isn't a minus.
+  nearer = last_word_start(line[..start])
+  for word in [last_word_start(line[..nearer]), nearer] {
+    prefix = line[word..start].filter(byte => byte != ' ')
+    follows_gap = word == 0 or line[..word].ends_with("  ")
+    if prefix == "$".bytes or (follows_gap and is_sign_or_currency(prefix)) { return word }
+  }
+
+  start
+}
+
+fn last_word_start(text: [u8]) -> Size {
+  if text.trim_end().find_last(' ') is some(space) { space + 1 } else { 0 }
+}
+
+// As in "-", "EUR" or "($".
+fn is_sign_or_currency(prefix: [u8]) -> Bool {
+  match prefix {
+    ['-' | '('] => true
+    ['-' | '(', ..] => is_currency(prefix[1..])
+    else => is_currency(prefix)
+  }
 }
