@@ -140,3 +140,9 @@ test "a quantity under a discount is the item's, if it comes to the item's amoun
   expect items_on("Pen  4.50\nOffer  -0.45\n  3 @ 1.50") == "Pen\n  Qty 3"
   expect items_on("Pen  4.50\nOffer  -0.45\n  3 @ 0.15") == "Pen"
 }
+
+test "an item isn't taken for a card because of its code or its count" {
+  expect items_on("Pen  1.00\nMug  5012345678904  12.00  12.00") == "Pen\nMug 5012345678904"
+  expect items_on("Pen  1.00\nA5 card  3.00") == "Pen\nA5 card"
+  expect items_on("Pen  1.00\nCard 2 @ 1.50  3.00") == "Pen\nCard\n  Qty 2"
+}
