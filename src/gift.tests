@@ -146,3 +146,31 @@ test "an item isn't taken for a card because of its code or its count" {
   expect items_on("Pen  1.00\nA5 card  3.00") == "Pen\nA5 card"
   expect items_on("Pen  1.00\nCard 2 @ 1.50  3.00") == "Pen\nCard\n  Qty 2"
 }
+
+type ProductCode = Int where 1_000_000_000_000 <= it <= 9_999_999_999_999
+type Count = Int where 1 <= it <= 24
+type Counting = uncounted | count_first | times_first | times_last | at_price | in_columns
+
+fn Counting.label(self, name: Str, count: Count) -> Text {
+  match self {
+    :uncounted => copy name
+    :count_first => "{count} {name}"
+    :times_first => "{count} x {name}"
+    :times_last => "{name} x{count}"
+    :at_price => "{name} {count} @ 12.00"
+    :in_columns => "{name}  {count}  12.00"
+  }
+}
+
+test "an item is listed whatever numbers are beside its name" (
+  code: ProductCode,
+  count: Count,
+  counting: Counting,
+) {
+  name = each("Mug {code}", "{code} 2027 diary", "Card", "A5 card")
+  expect items_on("Pen  1.00\n{counting.label(name, count)}  {count * 12}.00")
+    .words()
+    .list()
+    .join(" ")
+    .contains(name)
+}
