@@ -53,6 +53,8 @@ Gift copies
   their quantities. It has no barcode, since a barcode can hold the total.
 - Anything in a description that looks like a price is left off, even a size such as 8.50 or a weight
   such as 0.35 kg. A date's dots become slashes.
+- "Card" is a greeting card if it has at most a size, a count or a unit price. With a longer number
+  it's a payment, and so is any line with a card's whole or masked number.
 - What's indented under cash or a card is left off, as it is under a gift card. An indent is two
   columns or more. A void, a subtotal, the sale's total or a centered line there is still read.
 - A line with no amount and a discount's word, such as "promo" or "void", is left off if it follows an

@@ -53,8 +53,7 @@ pub fn may_be_final_total(label: [u8]) -> Bool {
 
 // A total, a subtotal, a tax or a payment, wherever it stands.
 pub fn is_summary(label: [u8]) -> Bool {
-  // By itself, this is a greeting card.
-  if label == "CARD".bytes { return false }
+  if is_greeting_card(label) { return false }
   is_tax = ends_with_word(label, [tax_words]) or (mentions(label, [tax_words]) and label.has('%'))
   (is_tax and not mentions(label, ["INC INCL"]))
     or ends_with_word(label, ["TOTAL SUBTOTAL"])
@@ -71,6 +70,17 @@ pub fn is_summary(label: [u8]) -> Bool {
       card_words,
       payment_words,
     ])
+}
+
+// CARD by itself, or with only a size, a count or a unit price, as in "2 x A5 card".
+fn is_greeting_card(label: [u8]) -> Bool {
+  (before, some(after)) = label.cut_bytes("CARD") else return false
+  is_counted = amounts.has_price(after) or (after.starts_with(" X") and after.size <= 4)
+  (after.is_empty() or is_counted)
+    and before.words()
+      .all(word => word.size <= 3 and (word == "X".bytes or spelling.has_digit(word)))
+    and has_only(label, ["CARD"])
+    and not has_card_number(label)
 }
 
 // Whether any word suggests a total, a tax or a payment. This errs toward yes.
@@ -99,7 +109,28 @@ fn has_card_number(text: [u8]) -> Bool {
   if text.count(byte => byte.is_digit()) < 4 { return false }
   packed = text.filter(byte => byte != ' ' and byte != '-')
   ["**", "XXX", "##", "ENDING", "ENDINGIN"].any(mask => precedes_four_digits(packed, mask))
-    or packed.split_where(byte => not byte.is_digit()).any(digits => is_card_number(digits))
+    or digit_runs(text).any(digits => is_card_number(digits))
+}
+
+// A card's number is unbroken, or in groups that start with four digits. A product's code isn't
+// joined to the count or the price beside it.
+fn digit_runs(text: [u8]) -> List<List<u8>> {
+  var runs = List<List<u8>>()
+  for part in text.split_where(byte => not byte.is_digit() and byte is not ' ' | '-') {
+    groups = part.split_where(byte => not byte.is_digit()).filter(group => not group.is_empty())
+    for at, group in groups {
+      runs.push(group)
+      if group.size != 4 { continue }
+      var run = copy group
+      for next in groups[at + 1..].first_items(4) {
+        if not (3 <= next.size <= 6) { break }
+        run.extend(next)
+        runs.push(run)
+      }
+    }
+  }
+
+  runs
 }
 
 fn precedes_four_digits(text: [u8], mask: Str) -> Bool {
@@ -114,7 +145,7 @@ fn precedes_four_digits(text: [u8], mask: Str) -> Bool {
   false
 }
 
-// A product's code can run into a number in its name, so this looks at the Luhn check digit too.
+// A product's code can be as long, so this looks at the Luhn check digit too.
 fn is_card_number(digits: [u8]) -> Bool {
   if not (15 <= digits.size <= 19 and digits[0] is '2'..='6') { return false }
   var sum = 0
@@ -160,6 +191,10 @@ test "totals, taxes and payments" {
       "CHANGE DUE",
       "CHASE ****1234",
       "4111 1111 1111 1111",
+      "CHASE 3782-822463-10005",
+      "CHASE 4111111111111111 12/29",
+      "CARD 4242",
+      "CARD X4242",
     )
   )
 }
