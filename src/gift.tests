@@ -174,3 +174,19 @@ test "an item is listed whatever numbers are beside its name" (
     .join(" ")
     .contains(name)
 }
+
+test "a payment is left off if its name wraps" {
+  payment = each(
+    "Gift certificate 6035 7101\nRedeemed  10.00",
+    "Apple Pay\nDevice 4242  10.00",
+    "Museum gift\n  certificate 6035 7101  10.00",
+  )
+
+  expect items_on("Mug  5.00\n{payment}\nPen  1.00") == "Mug\nPen"
+}
+
+test "a payment's lines with no amount aren't an item's notes or name" {
+  slip = each("VISA ****4242\n  J SMITH\n  Exp 12/29", "CARDHOLDER COPY\nJ SMITH", "  Voucher 6035")
+  expect items_on("Mug  5.00\n{slip}") == "Mug"
+  expect items_on("------\nVISA ****4242\nMug  5.00") == "Mug"
+}
