@@ -104,6 +104,43 @@ test "a gift copy is the same however the sale was paid for" (payments: List<Pay
   }
 }
 
+// How a payment that isn't on one line is set out.
+type Spread = amount_indented | amount_flush | number_between | name_split | no_amount | card_slip
+
+fn Spread.write(self, means: Means) -> Text {
+  label = means.label
+  match self {
+    :amount_indented => "{label}\n" + priced("  Redeemed", 1200)
+    :amount_flush => "{label}\n" + priced("Applied", 1200)
+    :number_between => "{label}\n6035 7101\n" + priced("Amount used", 1200)
+    :name_split => match means {
+      :gift_card | :certificate | :credit => {
+        (start, rest) = label.cut(' ')
+        "Ann's {start}\n" + priced(rest else panic("one word"), 1200)
+      }
+      else => priced(label, 1200)
+    }
+    :no_amount => "{label}\n  J SMITH\n  Order 5512\n  31/12/2028\n"
+    :card_slip => "Auth code 0042\n  J SMITH\n{label}\n"
+  }
+}
+
+test "a payment on several lines changes nothing either" (payments: List<(Means, Spread, Place)>) {
+  var parts = [
+    "-".repeat(42) + "\n",
+    priced("Mug", 1200) + "  Blue\n",
+    "Pear\n" + priced("  2 @ 1.00", 200),
+    priced("Apple", 100),
+    priced("SUBTOTAL", 1500),
+    priced("BALANCE DUE", 1500),
+  ]
+
+  unpaid = run_gift(paid(parts, []))
+  for (means, spread, place) in payments { parts[place % parts.size].add(spread.write(means)) }
+  expect run_gift(paid(parts, [])) == unpaid
+  expect unpaid.rows.last_items(5) == ["Mug", "  Blue", "Pear", "  Qty 2", "Apple"]
+}
+
 test "a sale of nothing else has no gift copy and no warning" (payments: List<Payment>) {
   expect run_gift(paid([priced("TOTAL", 1200)], payments)) == GiftRun { rows: [] }
 }
