@@ -1,9 +1,11 @@
 # Notes
 
 ## Open questions
-- **Is a payment left off when its amount is on an indented line below its name?** The rule in
-  README.md is for one line with an amount. We leave this off too, since rule 5 comes first.
-  If the line below isn't indented, the two are read as a wrapped item, and listed.
+- **Is a payment left off when its amount is on a line below its name?** The rule in README.md is
+  for one line with an amount. We leave this off too, since rule 5 comes first, if the line below is
+  indented, ends the name, or says only such words as "Redeemed" or "Device 4242". Any other is
+  listed as an item, without the payment's line. Leaving it off would lose a pen that's rung up
+  after "Gift card declined".
 - **Does a void count after the total?** We apply it if it names an item. Otherwise we take it to be
   about a payment, and give no warning.
 - **Does a discount lower an item's remaining amount?** We assume that only voids do, so a void for
@@ -57,6 +59,8 @@ Gift copies
   it's a payment, and so is any line with a card's whole or masked number.
 - What's indented under cash or a card is left off, as it is under a gift card. An indent is two
   columns or more. A void, a subtotal, the sale's total or a centered line there is still read.
+- A line with no amount that names a payment, or starts like "Auth code", is left off with what's
+  indented under it, and ends the notes of the item above. An indented "Voucher inside" stays.
 - A line with no amount and a discount's word, such as "promo" or "void", is left off if it follows an
   item, even when it starts the next one's name. So is one such as "Greeting card" that hints at a
   payment, unless the line with its amount is indented or a quantity.

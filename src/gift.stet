@@ -88,7 +88,7 @@ fn letterhead(receipt: [Line]) -> List<Line> {
       break
     }
 
-    if line.kind == :titles { break }
+    if line.kind is :titles | :payment { break }
     if line.kind == :void { continue }
     if spelling.words(spelled).is_empty() and not spelling.has_digit(spelled) { continue }
     is_said_below = labels.mentions(spelled, ["RECEIPT INVOICE"])

@@ -190,3 +190,5 @@ test "a payment's lines with no amount aren't an item's notes or name" {
   expect items_on("Mug  5.00\n{slip}") == "Mug"
   expect items_on("------\nVISA ****4242\nMug  5.00") == "Mug"
 }
+
+expect gift_of("Voucher 6035 7101\n------\nMug  5.00\nTOTAL  5.00") == "      GIFT RECEIPT\n\nMug"

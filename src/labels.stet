@@ -12,6 +12,7 @@ const charge_words = "NET GROSS ROUNDING TIP GRATUITY SERVICE CHARGE SURCHARGE F
 const card_words = "VISA MASTERCARD AMEX MAESTRO UNIONPAY JCB PAYPAL EFTPOS CONTACTLESS DEBIT"
 const payment_words = "CASH CARD CREDIT CHEQUE CHECK CHANGE TENDER TENDERED TEND PAID PAYMENT"
 const slip_words = "AUTH AUTHORIZATION AUTHORISATION APPROVED APPROVAL CARDHOLDER AID MID TID PAN"
+const detail_words = "REDEEMED APPLIED USED SPENT AMOUNT VALUE NO NUMBER DEVICE ACCOUNT REF"
 const discount_words = "DISCOUNT DISCOUNTS COUPON PROMO PROMOTION MARKDOWN REBATE MULTIBUY VOID"
 const saving_words = "DISC SAVE SAVED SAVING SAVINGS OFFER OFF WAS PRICE"
 const saving_qualifiers = "YOU MEMBER MEMBERS STAFF STUDENT REG REGULAR LIST UNIT SPECIAL"
@@ -102,6 +103,24 @@ pub fn is_payment(label: [u8]) -> Bool {
     or has_card_number(label)
     or (mentions(label, [card_words, payment_words])
       and is_summary(words.filter(word => word.size > 1).join(" ".bytes)))
+}
+
+// Whether a name such as "gift card" starts on one line and ends on the next.
+pub fn splits_voucher(above: [u8], below: [u8]) -> Bool {
+  first = spelling.ascii_words(above).last() else return false
+  second = spelling.ascii_words(below).first() else return false
+  voucher_phrases.any(phrase => phrase.bytes == concat([" ", first, " ", second, " "]))
+}
+
+// What may follow a payment's name, such as "Redeemed" or a number, and names no goods.
+pub fn is_payment_detail(label: [u8]) -> Bool {
+  spelling.words(label).all(word => is_listed(word, detail_words))
+}
+
+// As in "Auth code 0042" or "MID 5512", but not "Mid century vase".
+pub fn is_card_slip(text: [u8]) -> Bool {
+  first = spelling.words(text).first() else return false
+  is_listed(first, slip_words) and (first.size > 3 or has_only(text, [slip_words]))
 }
 
 // A card's number, whole or masked, as in ****1234, XXXX XXXX 1234 or ENDING 1234.

@@ -5,7 +5,37 @@ part of receipt
 // That comes first, since a gift card's "Balance" would pass for the total and end the items.
 pub fn recognize_for_gift(source: [SourceLine]) -> List<Line> {
   (placed, margins) = arranged(source)
-  classified(with_bare_payments(with_voids_marked(placed, margins), margins), margins)
+  joined = with_payments_joined(with_voids_marked(placed, margins))
+  classified(with_bare_slips(with_bare_payments(joined, margins), margins), margins)
+}
+
+// Puts each payment whose name wraps on one line, and marks it.
+fn with_payments_joined(take lines: List<Placed>) -> List<Placed> {
+  var joined = List<Placed>()
+  for line in take lines {
+    joined.push(line)
+    start = payment_start(joined) else continue
+    join_from(edit joined, start)
+    joined[start].known_kind = :payment
+  }
+
+  joined
+}
+
+// If the last line has the amount of a payment that's named above it, this returns where.
+fn payment_start(lines: [Placed]) -> Size? {
+  last = lines.size - 1
+  if lines[last].amount is none or lines[last].known_kind is not none { return none }
+  for start in reverse max(lines.size - max_name_lines, 0)..last {
+    above = lines[start]
+    below = lines[start + 1]
+    if above.amount is not none or above.text.is_empty() or below.quantity is not none { break }
+    if labels.splits_voucher(above.spelled, below.label()) { return start }
+    if not labels.is_payment_detail(below.label()) { break }
+    if labels.is_payment(above.spelled) { return start }
+  }
+
+  none
 }
 
 // Marks each payment, and leaves out the quantity and the indented lines under it.
@@ -26,11 +56,10 @@ fn with_bare_payments(lines: [Placed], margins: Margins) -> List<Placed> {
     is_total = not has_total and (at == last_total or line.is_final_total())
     if payment_left is some(left)
         and (line.hangs_from(left) or (payment is none and line.is_inset(items_left))) {
-      // Totals are often set to the right, and so are lines such as the receipt's number.
-      is_far_right = line.left - min(left, items_left) > deepest_indent
-      if not is_subtotal and not (is_total and (at == last_total or is_far_right)) {
-        stands_apart = line.amount is none and (is_far_right or line.is_centered(margins, :footer))
-        if stands_apart or line.known_kind == :void { kept.push(line) }
+      // Totals are often set to the right.
+      edge = min(left, items_left)
+      if not is_subtotal and not (is_total and (at == last_total or line.is_far_from(edge))) {
+        if line.stands_apart(edge, margins) or line.known_kind == :void { kept.push(line) }
         continue
       }
     }
@@ -44,11 +73,40 @@ fn with_bare_payments(lines: [Placed], margins: Margins) -> List<Placed> {
   kept
 }
 
+// Does the same for a payment's line that has no amount, such as a card's number. A line with an
+// amount is never left out for being under one.
+fn with_bare_slips(take lines: List<Placed>, margins: Margins) -> List<Placed> {
+  var kept = List<Placed>(), slip_left: Int? = none
+  for line in take lines {
+    is_plain_text = line.amount is none and line.known_kind is none
+    if is_plain_text and slip_left is some(left) and line.hangs_from(left) {
+      if line.stands_apart(left, margins) { kept.push(line) }
+    } else if is_plain_text and line.opens_slip(margins) {
+      slip_left = line.left
+      kept.push(Placed { ..line, known_kind: :payment })
+    } else {
+      slip_left = none
+      kept.push(line)
+    }
+  }
+
+  kept
+}
+
+// An indented line with no number, such as "Voucher inside", may only be a note on an item.
+fn Placed.opens_slip(self, margins: Margins) -> Bool {
+  may_be_note = @hangs_from(margins.left)
+    and not spelling.has_digit(@spelled)
+    and not labels.hints_at_summary(@spelled)
+  labels.is_card_slip(@spelled) or (labels.is_payment(@spelled) and not may_be_note)
+}
+
 // Returns the line at `at`, marked, if it's a payment or the void of one.
 fn payment_at(lines: [Placed], at: Size, items_left: Int, is_past_items: Bool) -> Placed? {
   label = lines[at].label()
-  is_known = lines[at].is_priced(_ => labels.hints_at_payment(label))
-    and (is_past_items or labels.is_summary(label))
+  is_known = lines[at].known_kind == :payment
+    or (lines[at].is_priced(_ => labels.hints_at_payment(label))
+      and (is_past_items or labels.is_summary(label)))
   if not (is_known or labels.is_payment(label)) or lines[at].is_final_total() { return none }
 
   var payment = Placed { ..lines[at], known_kind: lines[at].known_kind else :payment }
@@ -84,6 +142,13 @@ fn Placed.is_final_total(self) -> Bool { @is_priced(label => labels.is_final_tot
 // Whether this would belong to a line above it that starts at the column `left`.
 fn Placed.hangs_from(self, left: Int) -> Bool {
   @quantity is not none or (@left - left >= 2 and not @is_priced(_ => @starts_with_count()))
+}
+
+fn Placed.is_far_from(self, left: Int) -> Bool { @left - left > deepest_indent }
+
+// A line such as the receipt's number isn't a payment's, though it's further right than one.
+fn Placed.stands_apart(self, left: Int, margins: Margins) -> Bool {
+  @amount is none and (@is_far_from(left) or @is_centered(margins, :footer))
 }
 
 // Whether this has an amount, but doesn't stand where an item would.
