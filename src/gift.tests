@@ -192,3 +192,20 @@ test "a payment's lines with no amount aren't an item's notes or name" {
 }
 
 expect gift_of("Voucher 6035 7101\n------\nMug  5.00\nTOTAL  5.00") == "      GIFT RECEIPT\n\nMug"
+
+test "a wrapped name is listed whole, and under no other item" {
+  name = "Rosetta Stone\nbookends, resin,\npair  45.00"
+  listed = "Rosetta Stone\n  bookends, resin,\n  pair"
+  expect items_on("------\n{name}") == listed
+  expect items_on("Mug  5.00\n{each("", "Offer  -1.00\n")}{name}") == "Mug\n{listed}"
+  expect items_on("Mug  5.00\nGreeting card\nwith envelope  3.00")
+    == "Mug\nGreeting card\n  with envelope"
+  expect items_on("Rosetta Stone  45.00\nbookends\nMug  5.00") == "Rosetta Stone\n  bookends\nMug"
+}
+
+test "the header's last line isn't the start of the first item's name" {
+  expect gift_of("------\n07/01/2027 14:32\nMug  5.00\nTOTAL  5.00")
+    == "      GIFT RECEIPT\n       07/01/2027\n\nMug"
+  expect gift_of("Shop\n\nCustomer: J Smith\nMug  5.00\nTOTAL  5.00")
+    == "Shop\n\n      GIFT RECEIPT\n\nMug"
+}
