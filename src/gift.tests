@@ -1,4 +1,4 @@
-import ./helpers { drawn, slips_of }
+import ./helpers { drawn, slips_of, text_of }
 import ./layout
 
 fn gift_of(input: Str) -> Text {
@@ -208,4 +208,63 @@ test "the header's last line isn't the start of the first item's name" {
     == "      GIFT RECEIPT\n       07/01/2027\n\nMug"
   expect gift_of("Shop\n\nCustomer: J Smith\nMug  5.00\nTOTAL  5.00")
     == "Shop\n\n      GIFT RECEIPT\n\nMug"
+}
+
+table Title | text: Str {
+  rosetta   | "Rosetta Stone"
+  greeting  | "Greeting card"
+  peter     | "Peter Pan"
+  eclipse   | "Total Eclipse"
+  egypt     | "Egypt: gods"
+}
+
+table Field | text: Str {
+  date      | "07/01/2027 14:32"
+  number    | "Receipt 1042"
+  customer  | "Customer: J Smith"
+}
+
+type MoreLines = Int where 0 <= it <= 3
+type AmountPlace = first_line | last_line | by_quantity
+data Wrapped { title: Title, more: MoreLines, place: AmountPlace, has_discount: Bool }
+
+fn Wrapped.name(self) -> List<Text> {
+  ending: List<Text> = ["with envelope,", "in resin,", "pair"]
+  [copy @title.text] + ending[..@more]
+}
+
+fn Wrapped.printed(self) -> Text {
+  var lines = @name()
+  match @place {
+    :first_line => lines[0].add("  9.00")
+    :last_line => lines[@more].add("  9.00")
+    :by_quantity => lines.push("  2 @ 4.50  9.00")
+  }
+
+  if @has_discount { lines.push("Offer  -1.00") }
+  lines.join("\n") + "\n"
+}
+
+// Each item's lines, apart from its quantity.
+fn names_on(input: Str) -> List<List<Text>> {
+  var found = List<List<Text>>()
+  for line in GiftCopy.of(receipt.recognize_for_gift(slips_of(input)[0].lines)).lines {
+    if line.kind != :item { continue }
+    if not line.is_indented { found.push([]) }
+    found[found.size - 1].push(text_of(line.text))
+  }
+
+  found
+}
+
+test "each item has its own name, however that wraps" (
+  field: Field?,
+  first: Wrapped,
+  others: List<Wrapped>,
+) {
+  // A line that follows a field may be another, so there the first name doesn't wrap.
+  sale = [if field is none { first } else { Wrapped { ..first, more: 0 } }] + others
+  header = "Shop\n{each("", "------")}\n" + if field is some(last) { "{last.text}\n" } else { "" }
+  printed = header + sale.map(item => item.printed()).join("") + "TOTAL  9.00\n"
+  expect names_on(printed) == sale.map(item => item.name())
 }
