@@ -6,6 +6,9 @@
   indented, ends the name, or says only such words as "Redeemed" or "Device 4242". Any other is
   listed as an item, without the payment's line. Leaving it off would lose a pen that's rung up
   after "Gift card declined".
+- **Does the register print unindented lines under an item or a payment?** We take one that's just
+  above an item to start that item's name. So the end of a name that runs on below its amount goes to
+  the next item, and so does a cardholder's name if more goods are rung up after the card.
 - **Does a void count after the total?** We apply it if it names an item. Otherwise we take it to be
   about a payment, and give no warning.
 - **Does a discount lower an item's remaining amount?** We assume that only voids do, so a void for
@@ -63,9 +66,13 @@ Gift copies
   indented under it, and ends the notes of the item above. An indented "Voucher inside" stays.
 - A line with no amount and a discount's word, such as "promo" or "void", is left off if it follows an
   item, even when it starts the next one's name. So is one such as "Greeting card" that hints at a
-  payment, unless the line with its amount is indented or a quantity.
+  payment, unless the next line starts in lower case, or the line with its amount is indented or a
+  quantity.
+- An unindented line just above an item starts its name. Lines further up only do if those below them
+  start in lower case. Any other is a note on the item before.
 - The first item's wrapped name is taken for the header, unless its second line is indented or a
-  rule, a blank line or the columns' titles come before it.
+  rule, a blank line or the columns' titles come before it. So is a date, a receipt's number or a
+  line such as "Cashier: Ann", unless the next line starts in lower case or is a quantity.
 - A void may name an item together with the notes under it, such as a color. It may also give one
   line of a wrapped name, or leave out a count or a code, unless that's another item's full name.
 - A void with a word such as "discount" or "10% off" undoes a discount of its amount, unless it's

@@ -200,7 +200,7 @@ test "a wrapped name is listed whole, and under no other item" {
   expect items_on("Mug  5.00\n{each("", "Offer  -1.00\n")}{name}") == "Mug\n{listed}"
   expect items_on("Mug  5.00\nGreeting card\nwith envelope  3.00")
     == "Mug\nGreeting card\n  with envelope"
-  expect items_on("Rosetta Stone  45.00\nbookends\nMug  5.00") == "Rosetta Stone\n  bookends\nMug"
+  expect items_on("Rosetta Stone  45.00\n  bookends\nMug  5.00") == "Rosetta Stone\n  bookends\nMug"
 }
 
 test "the header's last line isn't the start of the first item's name" {
@@ -236,7 +236,8 @@ fn Wrapped.name(self) -> List<Text> {
 fn Wrapped.printed(self) -> Text {
   var lines = @name()
   match @place {
-    :first_line => lines[0].add("  9.00")
+    // Unless the rest is indented, it can't be told from the start of the next name.
+    :first_line => lines = [lines[0] + "  9.00"] + lines[1..].map(line => "  {line}")
     :last_line => lines[@more].add("  9.00")
     :by_quantity => lines.push("  2 @ 4.50  9.00")
   }

@@ -4,7 +4,7 @@ import ./cells { Cell }
 import ./labels
 import ./prices
 import ./quantities
-import ./receipt { Line }
+import ./receipt { Line, max_name_lines }
 import ./spelling
 
 // An amount without its sign. It's `other` if it's FREE, or too long for an Int.
@@ -50,13 +50,14 @@ pub fn entries_of(receipt: [Line]) -> List<Entry> {
         entries[entries.size - 2].add(line)
       }
       :text => {
-        starts_next_item = not line.is_indented and receipt.get(at + 1)?.kind == :item
+        starts_next_item = starts_name(receipt[at..])
         if starts_next_item and not is_awaiting_amount(entries) {
           entries.push(Entry {})
           is_in_item = true
         }
 
-        is_safe = not is_about_money(line.text) or (starts_next_item and is_only_a_name(line.text))
+        is_safe = not is_about_money(line.text)
+          or (starts_next_item and is_only_a_name(line.text, receipt[at + 1]))
         if is_in_item and is_safe and edit entries.last() is some(item) { item.add(line) }
       }
       :discount | :total | :payment | :void => {
@@ -75,14 +76,26 @@ pub fn is_about_money(text: [Cell]) -> Bool {
   prices.are_in(text) or labels.hints_at_summary(spelled) or labels.is_discount(spelled)
 }
 
+// Whether the first of these lines starts the next item's name.
+fn starts_name(lines: [Line]) -> Bool {
+  if lines[0].is_indented { return false }
+  for next in lines[1..].first_items(max_name_lines - 1) {
+    if next.kind == :item { return true }
+    if next.kind != :text or next.is_indented or not next.starts_in_lower_case() { break }
+  }
+
+  false
+}
+
 // The first line of a wrapped name may be "Total Eclipse" or "Climate Change". One that hints at
-// any other payment is still left off, in case it's "Card declined".
-fn is_only_a_name(text: [Cell]) -> Bool {
+// any other payment is left off, in case it's "Card declined", unless it plainly runs on.
+fn is_only_a_name(text: [Cell], next: Line) -> Bool {
   spelled = spelling.of(text)
+  runs_on = next.starts_in_lower_case() and not spelling.has_digit(spelled)
   not prices.are_in(text)
     and not labels.is_summary(spelled)
     and not labels.is_discount(spelled)
-    and not labels.hints_at_payment(spelled.replace("CHANGE", ""))
+    and (runs_on or not labels.hints_at_payment(spelled.replace("CHANGE", "")))
 }
 
 fn is_awaiting_amount(entries: [Entry]) -> Bool {

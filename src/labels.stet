@@ -17,6 +17,7 @@ const discount_words = "DISCOUNT DISCOUNTS COUPON PROMO PROMOTION MARKDOWN REBAT
 const saving_words = "DISC SAVE SAVED SAVING SAVINGS OFFER OFF WAS PRICE"
 const saving_qualifiers = "YOU MEMBER MEMBERS STAFF STUDENT REG REGULAR LIST UNIT SPECIAL"
 const summary_fillers = "GOODS MERCHANDISE SAVINGS DEPOSIT VOUCHER GIFT BY WITH IN"
+const field_words = "CASHIER CLERK OPERATOR SERVED TILL REGISTER CUSTOMER"
 const column_words = "QTY QUANTITY ITEM ITEMS DESCRIPTION UNIT PRICE EACH AMOUNT AMT TOTAL"
 
 const voucher_phrases: List<Text> = [
@@ -32,6 +33,10 @@ fn has_only(text: [u8], lists: [Str]) -> Bool {
   not words.is_empty() and words.all(word => lists.any(list => is_listed(word, list)))
 }
 
+fn starts_with_word(text: [u8], lists: [Str]) -> Bool {
+  spelling.words(text).first() is some(word) and lists.any(list => is_listed(word, list))
+}
+
 fn ends_with_word(text: [u8], lists: [Str]) -> Bool {
   spelling.words(text).last() is some(word) and lists.any(list => is_listed(word, list))
 }
@@ -40,6 +45,9 @@ fn ends_with_word(text: [u8], lists: [Str]) -> Bool {
 pub fn is_column_titles(text: [u8]) -> Bool {
   has_only(text, [column_words]) and not spelling.has_digit(text)
 }
+
+// As in "Served by Ann" or "Customer: J Smith".
+pub fn is_header_field(text: [u8]) -> Bool { starts_with_word(text, [field_words]) }
 
 pub fn is_subtotal(label: [u8]) -> Bool { mentions(label, [subtotal_words]) and is_summary(label) }
 

@@ -51,7 +51,7 @@ fn runs_on(above: Line, line: Line, width: PaperWidth) -> Bool {
     and line.commands.is_empty()
     and columns(above.text) > width
     and above.text.last()?.glyph is some(:byte('a'..='z' | ','))
-    and line.text.first()?.glyph is some(:byte('a'..='z'))
+    and line.starts_in_lower_case()
 }
 
 fn is_prose(line: Line) -> Bool {

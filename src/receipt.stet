@@ -6,6 +6,7 @@ import ./escpos { Alignment }
 import ./labels
 import ./names { Name }
 import ./quantities { Quantity }
+import ./references
 import ./spelling
 import ./stream { Command, SourceLine }
 
@@ -42,6 +43,9 @@ pub data Line {
 
 pub spec fn line_ink(line: Line) -> [(Glyph, Style)] { ink(line.text) + ink(line.amount) }
 
+// A line that starts in lower case is likely to carry on the one above.
+pub fn Line.starts_in_lower_case(self) -> Bool { @text.first()?.glyph is some(:byte('a'..='z')) }
+
 // Registers center and align their text to within a few columns.
 const slack = 3
 
@@ -49,7 +53,7 @@ const slack = 3
 const deepest_indent = 6
 
 // A name is taken to wrap onto no more lines than this. It keeps a long text quick to read.
-const max_name_lines = 4
+pub const max_name_lines = 4
 
 // A line as the old printer placed it.
 type Placed {
@@ -376,22 +380,41 @@ fn description_start(lines: [Line], at: Size) -> Int? {
   if priced.amount.is_empty() or priced.kind is not :item | :quantity { return none }
   if at == 0 or lines[at - 1].kind != :text { return none }
 
+  is_first = lines[at - 1].section == :header
+  may_follow_header = is_first and priced.kind == :item and not priced.starts_in_lower_case()
+  if may_follow_header and is_of_header(lines[at - 1]) { return none }
+
+  // Only the first item needs to be told from the header, and it takes a break to do that.
   if not priced.is_indented {
-    // Only the first item needs to be told from the header, and it takes a break to do that.
-    is_first = lines[at - 1].section == :header and not lines[at - 1].is_flush_right
-    return if is_first and at >= 2 and lines[at - 2].kind is :blank | :rule | :titles {
-      at - 1
-    } else {
-      none
-    }
+    if not is_first or lines[at - 1].is_flush_right { return none }
+    return start_after_break(lines, at - 1)
   }
 
   for start in reverse 0..at {
     if lines[start].kind != :text { break }
-    if not lines[start].is_indented { return start }
+    if not lines[start].is_indented { return start_after_break(lines, start) else start }
   }
 
-  if priced.kind == :quantity and lines[at - 1].section == :header { at - 1 } else { none }
+  if priced.kind == :quantity and is_first { at - 1 } else { none }
+}
+
+fn is_of_header(line: Line) -> Bool {
+  references.date_in(line.text) is not none
+    or references.number_in(line.text) is not none
+    or labels.is_header_field(spelling.of(line.text))
+}
+
+// Follows a name up from its line at `last`, and returns where it starts if that's below a break.
+fn start_after_break(lines: [Line], last: Size) -> Int? {
+  for start in reverse max(last + 1 - max_name_lines, 1)..last + 1 {
+    above = lines[start - 1]
+    if above.kind is :blank | :rule | :titles { return start }
+    if above.kind != :text or above.is_flush_right or not lines[start].starts_in_lower_case() {
+      break
+    }
+  }
+
+  none
 }
 
 pub fn recognize(source: [SourceLine]) -> List<Line> {
