@@ -269,3 +269,18 @@ test "each item has its own name, however that wraps" (
   printed = header + sale.map(item => item.printed()).join("") + "TOTAL  9.00\n"
   expect names_on(printed) == sale.map(item => item.name())
 }
+
+test "a card or a total isn't listed for having another word beside it" {
+  line = each(
+    "VISA CHIP",
+    "Mastercard 4242 J SMITH",
+    "Chase •••• 4242",
+    "Bank card",
+    "Cash received",
+    "Cheque no. 1234",
+    "VAT included",
+    "Total goods value",
+  )
+
+  expect items_on("Mug  5.00\n{line}  5.00") == "Mug"
+}
