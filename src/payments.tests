@@ -104,6 +104,28 @@ test "a gift copy is the same however the sale was paid for" (payments: List<Pay
   }
 }
 
+table Brand  | label: Str {
+  visa       | "Visa"
+  mastercard | "MASTERCARD"
+  amex       | "AMEX"
+  paypal     | "PayPal"
+  debit      | "Debit"
+}
+
+test "a card is left off whatever follows its brand" (brand: Brand, letters: List<u8>) {
+  rest = letters.first_items(16).map(byte => "{Char("ABEINRST 0123.#".bytes[Int(byte) % 15])}")
+  sale = [priced("Mug", 1200), priced("TOTAL", 1200)]
+  card = priced("{brand.label} {rest.join("")}", 1200)
+  expect run_gift(paid([sale[0], card, sale[1]], [])) == run_gift(paid(sale, []))
+}
+
+test "a card is left off however its number is masked" {
+  mask = each("*", "X", "x", "#", "•", "●").repeat(each(4, 12)) + each("", " ", "-")
+  sale = [priced("Mug", 1200), priced("TOTAL", 1200)]
+  card = priced("Chase {mask}4242", 1200)
+  expect run_gift(paid([sale[0], card, sale[1]], [])) == run_gift(paid(sale, []))
+}
+
 // How a payment that isn't on one line is set out.
 type Spread = amount_indented | amount_flush | number_between | name_split | no_amount | card_slip
 
