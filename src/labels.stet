@@ -9,14 +9,17 @@ const total_qualifiers = "GRAND AMOUNT TO YOUR SALE SALES PURCHASE ORDER REFUND 
 const subtotal_words = "SUBTOTAL SUBTTL SUBTOT SUB"
 const tax_words = "TAX TAXES TAXABLE VAT GST HST PST QST"
 const charge_words = "NET GROSS ROUNDING TIP GRATUITY SERVICE CHARGE SURCHARGE FEE"
-const card_words = "VISA MASTERCARD AMEX MAESTRO UNIONPAY JCB PAYPAL EFTPOS CONTACTLESS DEBIT"
+const brand_words = "VISA MASTERCARD AMEX UNIONPAY PAYPAL EFTPOS CONTACTLESS DEBIT"
+const card_words = "{brand_words} MAESTRO JCB"  // these two may also start an item's name
 const payment_words = "CASH CARD CREDIT CHEQUE CHECK CHANGE TENDER TENDERED TEND PAID PAYMENT"
 const slip_words = "AUTH AUTHORIZATION AUTHORISATION APPROVED APPROVAL CARDHOLDER AID MID TID PAN"
 const detail_words = "REDEEMED APPLIED USED SPENT AMOUNT VALUE NO NUMBER DEVICE ACCOUNT REF"
 const discount_words = "DISCOUNT DISCOUNTS COUPON PROMO PROMOTION MARKDOWN REBATE MULTIBUY VOID"
 const saving_words = "DISC SAVE SAVED SAVING SAVINGS OFFER OFF WAS PRICE"
 const saving_qualifiers = "YOU MEMBER MEMBERS STAFF STUDENT REG REGULAR LIST UNIT SPECIAL"
-const summary_fillers = "GOODS MERCHANDISE SAVINGS DEPOSIT VOUCHER GIFT BY WITH IN"
+const summary_fillers = "GOODS MERCHANDISE SAVINGS DEPOSIT VOUCHER GIFT BY WITH IN VALUE RUNNING"
+const tax_fillers = "INCLUDED INCLUDES OF AT"
+const payment_fillers = "BANK RECEIVED NO"
 const field_words = "CASHIER CLERK OPERATOR SERVED TILL REGISTER CUSTOMER"
 const column_words = "QTY QUANTITY ITEM ITEMS DESCRIPTION UNIT PRICE EACH AMOUNT AMT TOTAL"
 
@@ -63,7 +66,9 @@ pub fn may_be_final_total(label: [u8]) -> Bool {
 // A total, a subtotal, a tax or a payment, wherever it stands.
 pub fn is_summary(label: [u8]) -> Bool {
   if is_greeting_card(label) { return false }
-  is_tax = ends_with_word(label, [tax_words]) or (mentions(label, [tax_words]) and label.has('%'))
+  is_tax = ends_with_word(label, [tax_words])
+    or (mentions(label, [tax_words])
+      and (label.has('%') or has_only(label, [tax_words, tax_fillers])))
   (is_tax and not mentions(label, ["INC INCL"]))
     or ends_with_word(label, ["TOTAL SUBTOTAL"])
     or label.starts_with("SUBTOTAL")
@@ -109,8 +114,11 @@ pub fn is_payment(label: [u8]) -> Bool {
   voucher_phrases.any(phrase => padded.contains(phrase))
     or padded.ends_with(" PAY ")
     or has_card_number(label)
+    or starts_with_word(padded, [brand_words])
     or (mentions(label, [card_words, payment_words])
-      and is_summary(words.filter(word => word.size > 1).join(" ".bytes)))
+      and (is_summary(words.filter(word => word.size > 1).join(" ".bytes))
+        or (mentions(label, [payment_fillers])
+          and has_only(padded, [payment_words, payment_fillers]))))
 }
 
 // Whether a name such as "gift card" starts on one line and ends on the next.

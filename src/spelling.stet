@@ -25,8 +25,15 @@ fn of_char(char: Char) -> u8 {
     :currency_symbol => '$'
     :space_separator => ' '
     :dash_punctuation => '-'
-    else => if char == '−' { '-' } else if char == '×' { 'X' } else { '?' }
+    else => of_mark(char)
   }
+}
+
+table of_mark(char: Char) -> u8 {
+  '−'        => '-'
+  '×'        => 'X'
+  '•' or '●' => '*'
+  else       => '?'
 }
 
 // These are ¢, £, ¥ and € in code pages 437, 850, 858 and 1252. Some are letters in the others.
