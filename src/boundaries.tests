@@ -14,3 +14,9 @@ test "the drawer still opens after the last receipt" {
   receipts = receipts_in(slips_of("{sale}{sale}{open_drawer}")[0])
   expect receipts.map(slip => slip.commands.size) == [0, 1]
 }
+
+test "a byte that isn't UTF-8 doesn't change how the other receipts are read" {
+  euros = "Shop\nMug  5,00 €\nTOTAL  5,00 €\n"
+  receipts = receipts_in(slips_of(concat([euros, "Merci", [0xFF], "\n", euros]))[0])
+  expect receipts.size == 2 and receipts[1] == slips_of(euros)[0]
+}

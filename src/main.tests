@@ -347,3 +347,11 @@ test "an item that's voided under a banner is left off" with scenarios {
     goods: "Mug",
   )
 }
+
+test "an odd byte in a journal only touches its own receipt" with scenarios {
+  sale = "Shop\nCafé  5,00 €\nTOTAL  5,00 €\n"
+  with_tool(() => {
+    expect run_command("--gift", "\u{feff}{sale}{sale}").stdout.count("GIFT RECEIPT") == 2
+    expect run_command("", "{sale}{sale}\u{1b}~{sale}").stderr.starts_with("refit: receipt 3:")
+  })
+}
