@@ -20,3 +20,22 @@ test "a byte that isn't UTF-8 doesn't change how the other receipts are read" {
   receipts = receipts_in(slips_of(concat([euros, "Merci", [0xFF], "\n", euros]))[0])
   expect receipts.size == 2 and receipts[1] == slips_of(euros)[0]
 }
+
+type Flaw = byte_order_mark | bad_byte | unknown_command_first | unknown_command_last
+
+fn flawed(flaw: Flaw?) -> List<u8> {
+  euros = "Café\nMug  5,00 €\nTOTAL  5,00 €\nMerci"
+  match flaw {
+    some(:byte_order_mark) => concat(["\u{feff}", euros, "\n"])
+    some(:bad_byte) => concat([euros, [0xFF], "\n"])
+    some(:unknown_command_first) => concat(["\u{1b}~", euros, "\n"])
+    some(:unknown_command_last) => concat([euros, "\u{1b}~\n"])
+    none => concat([euros, "\n"])
+  }
+}
+
+test "each receipt in a journal is read as it would be alone" (flaws: List<Flaw?>) {
+  alone = flaws.map(flaw => flawed(flaw))
+  journal = slips_of(alone.flat_map(bytes => bytes))
+  expect journal.flat_map(slip => receipts_in(slip)) == alone.flat_map(bytes => slips_of(bytes))
+}
