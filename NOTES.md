@@ -40,7 +40,7 @@ Reading
 - Without a cut or `--ends-with`, a receipt ends where its opening lines come again between two
   totals. Nothing is then printed until the input ends.
 - A receipt is read as UTF-8 if all of it is valid and no code page was chosen. Otherwise each byte
-  is a column.
+  is a column. A byte-order mark in UTF-8 is left out.
 - Barcodes, QR codes, cuts and the cash drawer are passed on. Pictures, fonts and margins are left
   out, since they were meant for the old printer. So is an unknown command, with a warning.
 

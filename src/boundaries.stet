@@ -2,27 +2,36 @@
 import ./amounts
 import ./labels
 import ./spelling
-import ./stream { Slip, SourceLine }
+import ./stream { Slip }
 
 // A receipt starts wherever the slip's opening lines come again between two final totals. One
 // total wouldn't do, since a footer may repeat the shop's name.
 pub fn receipts_in(take slip: Slip) -> List<Slip> {
   if slip.cut is not none { return [slip] }
   var later = List<Slip>()
-  for start in starts(slip.lines).reversed() {
-    later.push(Slip { lines: slip.lines.split_off(start) })
+  for start in starts(slip).reversed() {
+    later.push(Slip { lines: slip.lines.split_off(start), is_undecoded: slip.is_undecoded })
   }
 
   // The commands that ended the slip now end its last receipt.
-  if edit later.first() is some(last) { last.commands = replace(edit slip.commands, []) }
+  if edit later.first() is some(last) {
+    last.commands = replace(edit slip.commands, [])
+    last.ends_in_unknown_command = replace(edit slip.ends_in_unknown_command, false)
+  }
+
   later.push(slip)
   later.reverse()
+  for edit receipt in later { receipt.decode() }
   later
 }
 
 // Returns where each receipt but the first starts.
-fn starts(lines: [SourceLine]) -> List<Size> {
-  spelled = lines.map(line => copy spelling.of(line.cells).trim())
+fn starts(slip: Slip) -> List<Size> {
+  spelled = slip.lines.map(line => {
+    decoded = if slip.is_undecoded { stream.from_utf8(line.cells) } else { none }
+    copy spelling.of(decoded else line.cells).trim()
+  })
+
   first = spelled.find_where(line => not line.is_empty()) else return []
   name = spelled[first..].find_where(line => not spelling.words(line).is_empty()) else return []
   opening = spelled[first..first + name + 1]

@@ -36,7 +36,7 @@ fn Session.print(edit self, take slips: List<Slip>) {
 }
 
 fn Session.print_receipt(edit self, slip: Slip) {
-  if slip.lines.any(line => not line.cells.is_empty()) or slip.has_unknown_command {
+  if slip.lines.any(line => not line.cells.is_empty()) or slip.has_unknown_command() {
     @receipt_count += 1
   }
 

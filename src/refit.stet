@@ -29,7 +29,7 @@ pub fn print_slip(edit printer: Printer, slip: Slip, job: Job) -> List<Warning> 
   }
 
   var warnings = List<Warning>()
-  if slip.has_unknown_command { warnings.push(:unknown_command) }
+  if slip.has_unknown_command() { warnings.push(:unknown_command) }
 
   lines = job.printable(receipt.recognize(slip.lines))
   if not lines.all(line => layout.has_room_for_amount(line, printer.width)) {

@@ -4,6 +4,7 @@ import ./cells { Cell, Scale, Style }
 import ./escpos { Alignment, Setting, Token }
 
 const tab_columns = 8
+const byte_order_mark = '\u{feff}'
 
 pub type Command = reset | device(bytes: List<u8>, alignment: Alignment)
 
@@ -11,6 +12,7 @@ pub data SourceLine {
   cells: List<Cell>,
   alignment: Alignment = :left,
   commands: List<Command> = [],  // sent before the line is printed
+  has_unknown_command: Bool = false,
 }
 
 // Everything up to a cut, which is usually one receipt.
@@ -18,7 +20,20 @@ pub data Slip {
   lines: List<SourceLine> = [],
   commands: List<Command> = [],  // sent after the last line
   cut: List<u8>? = none,
-  has_unknown_command: Bool = false,
+  ends_in_unknown_command: Bool = false,  // after the last line
+  is_undecoded: Bool = false,             // it isn't all UTF-8, though a receipt in it may be
+}
+
+pub fn Slip.has_unknown_command(self) -> Bool {
+  @ends_in_unknown_command or @lines.any(line => line.has_unknown_command)
+}
+
+// Joins the slip's bytes into characters, if they're all UTF-8.
+pub fn Slip.decode(edit self) {
+  if @is_undecoded and decoded(@lines) is some(lines) {
+    @lines = lines
+    @is_undecoded = false
+  }
 }
 
 // The old printer's settings, which last from one slip to the next.
@@ -89,7 +104,7 @@ pub fn Reader.read(edit self, piece: [u8]) -> List<Slip> {
 
 // Returns what was left at the end of the stream, with no cut after it.
 pub fn Reader.finish(edit self) -> List<Slip> {
-  if not @unread.is_empty() { @slip.has_unknown_command = true }
+  if not @unread.is_empty() { @slip.ends_in_unknown_command = true }
   if not @line.is_empty() or @slip != Slip {} { @end_slip() }
   replace(edit @finished, [])
 }
@@ -120,7 +135,7 @@ fn Reader.obey(edit self, token: Token, bytes: [u8]) {
     :set(setting) => @settings.change(setting)
     :device => @send(:device(bytes, @settings.alignment))
     :ignored => {}
-    :unknown => @slip.has_unknown_command = true
+    :unknown => @slip.ends_in_unknown_command = true
   }
 }
 
@@ -144,6 +159,7 @@ fn Reader.end_line(edit self) {
     cells: replace(edit @line, []),
     alignment: @line_alignment,
     commands: replace(edit @slip.commands, []),
+    has_unknown_command: replace(edit @slip.ends_in_unknown_command, false),
   })
 
   @line_columns = 0
@@ -152,7 +168,8 @@ fn Reader.end_line(edit self) {
 
 fn Reader.end_slip(edit self) {
   if not @line.is_empty() { @end_line() }
-  if not @is_single_byte and decoded(@slip.lines) is some(lines) { @slip.lines = lines }
+  @slip.is_undecoded = not @is_single_byte
+  @slip.decode()
   @finished.push(replace(edit @slip, Slip {}))
 }
 
@@ -171,19 +188,18 @@ fn decoded(lines: [SourceLine]) -> List<SourceLine>? {
   all
 }
 
-// Joins a line's bytes into characters.
-fn from_utf8(line: [Cell]) -> List<Cell>? {
+// Joins a line's bytes into characters. A byte-order mark isn't text, and is left out.
+pub fn from_utf8(line: [Cell]) -> List<Cell>? {
   if line.any(cell => cell.style.code_page is not none) { return none }
   bytes = bytes_of(line)
   var joined = List<Cell>(), at = 0
   for char in (try bytes.utf8()).chars {
-    joined.push(
-      if char.utf8_size() == 1 {
-        line[at]
-      } else {
-        Cell { ..line[at], glyph: :char(char), width: unicode.char_width(char) }
-      }
-    )
+    if char.utf8_size() == 1 {
+      joined.push(line[at])
+    } else if char != byte_order_mark {
+      joined.push(Cell { ..line[at], glyph: :char(char), width: unicode.char_width(char) })
+    }
+
     at += char.utf8_size()
   }
 

@@ -43,7 +43,7 @@ test "UTF-8 is measured in columns, and a code page in bytes" {
 }
 
 test "a command that's unknown or unfinished is noticed" {
-  expect slips_of(each("a\u{1b}~", "a\u{1b}E"))[0].has_unknown_command
+  expect slips_of(each("a\u{1b}~", "a\u{1b}E"))[0].has_unknown_command()
 }
 
 test "it doesn't matter where the stream is divided" {
