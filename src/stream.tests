@@ -52,3 +52,9 @@ test "it doesn't matter where the stream is divided" {
   var reader = Reader()
   expect reader.read(input[..at]) + reader.read(input[at..]) + reader.finish() == slips_of(input)
 }
+
+test "the drawer opens at once if only a line feed has followed the cut" {
+  var reader = Reader()
+  slips = reader.read("a\n{cut}\n{open_drawer}")
+  expect slips.flat_map(slip => slip.commands) == [:device(open_drawer.bytes, :left)]
+}
