@@ -58,3 +58,20 @@ test "the drawer opens at once if only a line feed has followed the cut" {
   slips = reader.read("a\n{cut}\n{open_drawer}")
   expect slips.flat_map(slip => slip.commands) == [:device(open_drawer.bytes, :left)]
 }
+
+table Filler | bytes: Str {
+  line_feed  | "\n"
+  both       | "\r\n"
+  feed       | "\u{1b}d\u{4}"
+  spaces     | "  "
+  tab        | "\t"
+  reset      | "\u{1b}@"
+  bold       | "\u{1b}E\u{1}"
+}
+
+test "between receipts, the drawer waits for nothing" (fillers: List<Filler>) {
+  var reader = Reader(last_words: "Thanks")
+  ending = each(cut, "Thanks\n")
+  slips = reader.read("a\n{ending}" + fillers.map(filler => filler.bytes).join("") + open_drawer)
+  expect slips.last()?.commands.last() == Command.device(open_drawer.bytes, :left)
+}
