@@ -150,8 +150,14 @@ fn Reader.send(edit self, take command: Command) {
   @slip.commands.push(command)
 
   // Between receipts, the cash drawer mustn't have to wait for the next cut.
-  if @slip.lines.is_empty() and @line.is_empty() { @end_slip() }
+  if is_blank(@line) and @slip.lines.all(line => is_blank(line.cells)) {
+    indent = replace(edit @line, [])
+    @end_slip()
+    @line = indent
+  }
 }
+
+fn is_blank(line: [Cell]) -> Bool { line.all(cell => cell.is_space()) }
 
 fn Reader.end_line(edit self) {
   is_last = @last_words is some(words) and bytes_of(@line).contains(words)
