@@ -154,11 +154,20 @@ fn starts_thousands(line: [u8], at: Size) -> Bool { line.skip(at, digits) == at 
 // make it the amount's thousands.
 fn may_start_number(line: [u8], group: Size, has_comma: Bool) -> Bool {
   before = line[..prefix_start(line, group)]
-  is_own_word = before.ends_with(" ") or before.ends_with(":")
   before.is_empty()
     or before.ends_with("  ")
     or before.ends_with("...")
-    or (is_own_word and (has_comma or before.size < group))
+    or (before.size < group and before.ends_with(" "))
+    or (has_comma and not ends_inside_word(before))
+}
+
+// Whether a digit would carry this on, as it does "A" in "A4", or "75," in "75,00".
+fn ends_inside_word(text: [u8]) -> Bool {
+  match text {
+    [.., '0'..='9', '.' | ','] | [.., '0'..='9'] => true
+    [.., 'A'..='Z'] => not is_currency(text[last_word_start(text)..])
+    else => false
+  }
 }
 
 // Returns where the sign and the currency before a number begin.

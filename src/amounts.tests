@@ -142,3 +142,8 @@ test "an amount takes nothing from a word that runs up to it" (cents: Price, gro
   amount = grouping.write(cents)
   expect parts("{label} {amount}") == "{label}|{amount}|"
 }
+
+test "an amount with a decimal comma keeps its thousands after a mark or a currency" {
+  label = each("TOTAL=", "TOTAL..", "TOTAL *", "TOTAL EUR")
+  expect parts("{label}1 234,50") == "{label}|1 234,50|"
+}
