@@ -59,6 +59,9 @@ pub fn print_slip(edit printer: Printer, slip: Slip, job: Job) -> List<Warning> 
 fn print_gift_copy(edit printer: Printer, gift: GiftCopy, receipt: [Line], cut: List<u8>?) {
   claim (old printer.printed).is_prefix_of(printer.printed)
 
+  // The only lines that it prints are the GiftCopy's, which have no prices.
+  claim before print_lines(_, printed) { printed == gift.lines }
+
   if cut is none { printer.tear_line() }
   print_lines(edit printer, gift.lines)
   for line in receipt.reversed() {
