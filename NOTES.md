@@ -6,6 +6,16 @@
   indented, ends the name, or says only such words as "Redeemed" or "Device 4242". Any other is
   listed as an item, without the payment's line. Leaving it off would lose a pen that's rung up
   after "Gift card declined".
+- **Does the shop sell goods whose names have a till's words?** Words alone decide, so these are
+  missing from a gift copy with no warning: "Promo mug", "Death and Taxes", a wrapped name whose last
+  line is just "net" or "Change", and after a subtotal, "Greeting card" or "Total Eclipse poster".
+  "Enter the Void DVD" is a void, and takes off an item of its price. If the register always gives
+  discounts and voids a minus sign, that could decide instead.
+- **Which marks does the register print after an amount?** We know one tax flag, of one or two
+  characters. A line that ends in "12.00 T F" or "12.00 20%" is wrapped as text, and its item is
+  missing from the gift copy with no warning. A time such as 14.32 at the right margin is an amount.
+- **Can goods be rung up after a TOTAL, or taken off by another word than VOID?** We assume not. Such
+  goods aren't listed, and "VOIDED Mug" or "RETURN Mug" is a discount that leaves the mug listed.
 - **Does the register print unindented lines under an item or a payment?** We take one that's just
   above an item to start that item's name. So the end of a name that runs on below its amount goes to
   the next item, and so does a cardholder's name if more goods are rung up after the card.
@@ -56,6 +66,7 @@ Layout
 Gift copies
 - One has the shop's name and centered address, the date, the receipt's number, and the items with
   their quantities. It has no barcode, since a barcode can hold the total.
+- The name and address stop at a line with a payment's word, even "The Card Shop".
 - Anything in a description that looks like a price is left off, even a size such as 8.50 or a weight
   such as 0.35 kg. A date's dots become slashes.
 - "Card" is a greeting card if it has at most a size, a count or a unit price. With a longer number
