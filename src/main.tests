@@ -355,3 +355,31 @@ test "an odd byte in a journal only touches its own receipt" with scenarios {
     expect run_command("", "{sale}{sale}\u{1b}~{sale}").stderr.starts_with("refit: receipt 3:")
   })
 }
+
+test "a cardholder's details stay off the gift copy" with scenarios {
+  expect_gift_copy(
+    sale: """
+      Mug                                  12.00
+      VISA ****4242                         5.00
+      J SMITH
+      Exp 12/29
+      Pen                                   3.00
+      CASH                                  2.00
+      Silk scarf
+        1 @ 30.00                          30.00
+      BALANCE DUE                          38.00
+      """,
+    refitted: """
+      Mug                        12.00
+      VISA ****4242               5.00
+      J SMITH
+      Exp 12/29
+      Pen                         3.00
+      CASH                        2.00
+      Silk scarf
+        1 @ 30.00                30.00
+      BALANCE DUE                38.00
+      """,
+    goods: "Mug\nPen\nSilk scarf\n  Qty 1",
+  )
+}
