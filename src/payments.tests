@@ -171,3 +171,54 @@ test "a payment's void in bold doesn't make the title bold" {
   sale = priced("Mug", 1200) + priced("Voucher", 500) + bold_on + priced("VOID Voucher", -500)
   expect run_gift(sale + bold_off + priced("TOTAL", 1200)).rows[0].trim() == "GIFT RECEIPT"
 }
+
+// What a register may print under a payment, with no amount.
+table Stub   | line: Str {
+  holder     | "J SMITH"
+  lower_case | "signature verified"
+  expiry     | "Exp 12/29"
+  number     | "6035 7101"
+  indented   | "  Chip read"
+  centered   | "                 THANK YOU"
+  blank      | ""
+}
+
+type Opening = with_amount | without_amount | voided
+
+fn Opening.write(self, means: Means) -> Text {
+  match self {
+    :with_amount => priced(means.label, 500)
+    :without_amount => "{means.label}\n"
+    :voided => priced(means.label, 500) + priced("VOID {means.label}", -500)
+  }
+}
+
+test "nothing under a payment is listed, whatever is rung up next" (
+  payments: List<(Means, Opening, List<Stub>, Place)>,
+) {
+  var parts = [
+    priced("Mug", 1200) + "  Blue\n",
+    priced("Pen 2 @ 1.50", 300),
+    priced("  2 Pins", 200),
+    "Pear\n" + priced("", 200),
+    priced("SUBTOTAL", 1900),
+    priced("Apple", 100),
+    priced("BALANCE DUE", 2000),
+  ]
+
+  unpaid = run_gift(paid(parts, []))
+  for (means, opening, stubs, place) in payments {
+    parts[place].add(opening.write(means) + stubs.map(stub => "{stub.line}\n").join(""))
+  }
+
+  expect run_gift(paid(parts, [])) == unpaid
+  expect unpaid.rows.last_items(7) == ["Mug", "  Blue", "Pen", "  Qty 2", "2 Pins", "Pear", "Apple"]
+}
+
+test "a name that plainly wraps is whole under a payment" (means: Means, opening: Opening) {
+  name = "Silk scarf\n" + priced(each("  Blue", "  1 @ 30.00", "1 @ 30.00", "with tassels"), 3000)
+  (mug, total) = (priced("Mug", 1200), priced("TOTAL", 4200))
+  unpaid = run_gift(paid([mug, name, total], []))
+  expect run_gift(paid([mug, opening.write(means), name, total], [])) == unpaid
+  expect unpaid.rows.has("Silk scarf")
+}
