@@ -16,9 +16,10 @@
   missing from the gift copy with no warning. A time such as 14.32 at the right margin is an amount.
 - **Can goods be rung up after a TOTAL, or taken off by another word than VOID?** We assume not. Such
   goods aren't listed, and "VOIDED Mug" or "RETURN Mug" is a discount that leaves the mug listed.
-- **Does the register print unindented lines under an item or a payment?** We take one that's just
-  above an item to start that item's name. So the end of a name that runs on below its amount goes to
-  the next item, and so does a cardholder's name if more goods are rung up after the card.
+- **Does a blank line or a rule end what's printed under a payment?** We assume not, since rule 5
+  comes first. Only the next line with an amount does.
+- **May the receipt's date and number stand under a payment?** Above or below the items, we still
+  take them from there, for rule 6. An unindented "Order 5512" there may be the card's, though.
 - **Does a void count after the total?** We apply it if it names an item. Otherwise we take it to be
   about a payment, and give no warning.
 - **Does a discount lower an item's remaining amount?** We assume that only voids do, so a void for
@@ -36,7 +37,7 @@
 4. Wrapping loses no text, and what was bold is still bold.
 5. A gift copy shows no price, total or payment detail.
 6. A gift copy is the same however the sale was paid for, by any known means, before or after the
-   total.
+   total. Rule 5 outranks this, where a payment costs the wrapped name under it its first line.
 7. Where every void fits, a gift copy lists the goods and counts that the buyer took home. A void of
    one named item never changes another.
 
@@ -80,7 +81,10 @@ Gift copies
   payment, unless the next line starts in lower case, or the line with its amount is indented or a
   quantity.
 - An unindented line just above an item starts its name. Lines further up only do if those below them
-  start in lower case. Any other is a note on the item before.
+  start in lower case. Any other is a note on the item before. So the end of a name that runs on
+  below its amount, unindented, goes to the next item.
+- The lines under a payment's void are left off as a payment's are. Those under a header's line with
+  no amount, such as "VISA accepted", aren't.
 - The first item's wrapped name is taken for the header, unless its second line is indented or a
   rule, a blank line or the columns' titles come before it. So is a date, a receipt's number or a
   line such as "Cashier: Ann", unless the next line starts in lower case or is a quantity.

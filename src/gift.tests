@@ -284,3 +284,10 @@ test "a card or a total isn't listed for having another word beside it" {
 
   expect items_on("Mug  5.00\n{line}  5.00") == "Mug"
 }
+
+test "a payment costs a name its first line, but a notice in the header doesn't" {
+  name = "Rosetta Stone\nBookends  45.00"
+  expect items_on("Mug  5.00\nCASH  2.00\n{name}") == "Mug\nBookends"
+  expect items_on("CASH  2.00\n------\n{name}") == "Bookends"
+  expect items_on("VISA accepted\n------\n{name}") == "Rosetta Stone\n  Bookends"
+}

@@ -6,7 +6,8 @@ part of receipt
 pub fn recognize_for_gift(source: [SourceLine]) -> List<Line> {
   (placed, margins) = arranged(source)
   joined = with_payments_joined(with_voids_marked(placed, margins))
-  classified(with_bare_slips(with_bare_payments(joined, margins), margins), margins)
+  bare = with_bare_slips(with_bare_payments(joined, margins), margins)
+  with_details_marked(classified(bare, margins))
 }
 
 // Puts each payment whose name wraps on one line, and marks it.
@@ -91,6 +92,35 @@ fn with_bare_slips(take lines: List<Placed>, margins: Margins) -> List<Placed> {
   }
 
   kept
+}
+
+// The lines with no amount under a payment may be a cardholder's name, so they're marked as the
+// payment's. They only start the next item's name if its own line plainly carries one on.
+fn with_details_marked(take lines: List<Line>) -> List<Line> {
+  var run_start: Size? = none
+  for at in 0..lines.size {
+    if not lines[at].amount.is_empty()
+        and run_start.take() is some(start)
+        and lines[at].may_be_whole_item() {
+      for edit line in lines[start..at] {
+        if line.section == :sale { line.kind = :payment }
+      }
+    }
+
+    if run_start is none and lines[at].may_have_details() { run_start = at + 1 }
+  }
+
+  lines
+}
+
+fn Line.may_be_whole_item(self) -> Bool {
+  @kind == :item and not @is_indented and not @starts_in_lower_case()
+}
+
+// A header's line such as "VISA accepted" pays for nothing.
+fn Line.may_have_details(self) -> Bool {
+  (@kind == :payment or (@kind == :void and labels.is_payment(spelling.of(@text))))
+    and not (@section == :header and @amount.is_empty())
 }
 
 // An indented line with no number, such as "Voucher inside", may only be a note on an item.

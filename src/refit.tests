@@ -95,6 +95,14 @@ fn Purchase.name_lines(self) -> List<Text> {
   [@name()]
 }
 
+// A first line could be a cardholder's name, unless the second is indented or in lower case.
+fn Purchase.name_under_payment(self) -> Text {
+  match @name_lines() {
+    [_, last] if last[0] is not ' ' | 'a'..='z' => copy last
+    else => @name()
+  }
+}
+
 fn Purchase.entries(self, notation: Notation, is_quantity_above: Bool) -> List<Entry> {
   var entries = @name_lines().map(label => Entry { label, is_bold: @is_bold, is_wide: @is_wide })
 
@@ -280,8 +288,7 @@ test "no row is wider than the paper" (sale: Sale, width: PaperWidth) {
 }
 
 test "a gift copy lists what was bought, and nothing else" (sale: Sale, width: NewWidth) {
-  goods = sale.purchases().filter(bought => not bought.is_gift_card())
-  if goods.is_empty() {
+  if sale.purchases().all(bought => bought.is_gift_card()) {
     expect papers_of(sale, width).size == 1
     return
   }
@@ -294,8 +301,12 @@ test "a gift copy lists what was bought, and nothing else" (sale: Sale, width: N
       + letters_of("07/01/2027 Receipt 1042", false)
   }
 
-  for bought in goods {
-    expected.append(letters_of(bought.name(), bought.is_bold))
+  all = sale.purchases()
+  for at, bought in all {
+    if bought.is_gift_card() { continue }
+    is_under_payment = at > 0 and all[at - 1].is_gift_card() and all[at - 1].discount is none
+    name = if is_under_payment { bought.name_under_payment() } else { bought.name() }
+    expected.append(letters_of(name, bought.is_bold))
     if bought.count > 1 or bought.form == :amount_by_quantity {
       expected.append(letters_of("Qty {bought.count}", false))
     }
@@ -317,7 +328,11 @@ test "a gift copy looks the same whatever was paid" (
     tender,
     has_subtotal: not sale.has_subtotal,
     first: Purchase { ..sale.first, price },
-    others: sale.others.map(bought => Purchase { ..bought, price, discount: none }),
+    others: sale.others.map(bought => {
+      // A gift card's discount keeps the next name from standing directly under a payment.
+      discount = if bought.is_gift_card() { bought.discount.map(_ => price) } else { none }
+      Purchase { ..bought, price, discount }
+    }),
   }
 
   expect papers_of(sale, 32)[1..] == papers_of(other, 32)[1..]
