@@ -383,3 +383,27 @@ test "a cardholder's details stay off the gift copy" with scenarios {
     goods: "Mug\nPen\nSilk scarf\n  Qty 1",
   )
 }
+
+test "goods with a discount's or a void's word are goods" with scenarios {
+  expect_gift_copy(
+    sale: """
+      Mug                                  12.00
+      Promo mug                             8.00
+      Enter the Void DVD                   12.00
+      Member discount                       1.20
+      Pen                                   3.00
+      Pen VOID                              3.00
+      TOTAL                                30.80
+      """,
+    refitted: """
+      Mug                        12.00
+      Promo mug                   8.00
+      Enter the Void DVD         12.00
+        Member discount           1.20
+      Pen                         3.00
+        Pen VOID                  3.00
+      TOTAL                      30.80
+      """,
+    goods: "Mug\nPromo mug\nEnter the Void DVD",
+  )
+}
