@@ -291,3 +291,46 @@ test "a wrapped void may say more than its item's name" {
   expect after_voids("Mug  5.00/  Blue/Mug  5.00/  Red/VOID Mug/  Blue  -5.00") == "Mug/Red"
   expect after_voids("Ticket  1.00/Void if ticket is torn/Member discount  -1.00") == "Ticket"
 }
+
+table TillWord | text: Str {
+  discount     | "Discount"
+  coupon       | "COUPON"
+  promo        | "promo"
+  markdown     | "Markdown"
+  rebate       | "Rebate"
+  void         | "Void"
+}
+
+table Noun | text: Str {
+  film     | "DVD"
+  map      | "map, folded"
+  bowl     | "茶碗"
+}
+
+// The line under test comes after a mug of its price, so one that's taken for a void shows.
+fn after_mug(line: Str) -> Text { after_voids("Mug  8.00/{line}/Pen  1.00") }
+
+fn is_indented_for_buyer(line: Str) -> Bool { helpers.lines_of("Mug  8.00\n{line}")[1].is_indented }
+
+test "a till's word inside a name is only a word" (word: TillWord, before: Noun?, after: Noun) {
+  start = before?.text else if word == :void { "The" } else { "" }
+  name = "{start} {word.text} {after.text}{each("", " 2027")}".trim()
+  expect after_mug("{name}  8.00") == "Mug/{name}/Pen"
+  expect not is_indented_for_buyer("{name}  8.00")
+  expect after_mug("{name}  8.00/{name}  8.00/VOID {name}  {each("", "-")}8.00") == "Mug/{name}/Pen"
+}
+
+test "a till's word counts if it's last, indented or beside a minus" (word: TillWord, noun: Noun) {
+  line = each(
+    "{noun.text} {word.text}{each("", " #12", " 10%", " 2 x 4.00", " ★")}  8.00",
+    "  {noun.text} {word.text} {noun.text}  8.00",
+    "{noun.text} {word.text} {noun.text}  -8.00",
+  )
+
+  expect after_mug(line) == if word == :void { "Pen" } else { "Mug/Pen" }
+  expect is_indented_for_buyer(line)
+}
+
+expect after_mug("{each("VOID", "** VOID **", "★VOID☆", "• Void", "2 x VOID")} Mug  8.00") == "Pen"
+expect after_mug("Friends  -8.00/Discount VOID  8.00") == "Mug/Pen"
+expect after_voids("Mug                   8.00/Promo ends 17.30/Pen  1.00") == "Mug/Pen"
