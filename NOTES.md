@@ -6,16 +6,11 @@
   indented, ends the name, or says only such words as "Redeemed" or "Device 4242". Any other is
   listed as an item, without the payment's line. Leaving it off would lose a pen that's rung up
   after "Gift card declined".
-- **Does the shop sell goods whose names have a till's words?** Words alone decide, so these are
-  missing from a gift copy with no warning: "Promo mug", "Death and Taxes", a wrapped name whose last
-  line is just "net" or "Change", and after a subtotal, "Greeting card" or "Total Eclipse poster".
-  "Enter the Void DVD" is a void, and takes off an item of its price. If the register always gives
-  discounts and voids a minus sign, that could decide instead.
 - **Which marks does the register print after an amount?** We know one tax flag, of one or two
   characters. A line that ends in "12.00 T F" or "12.00 20%" is wrapped as text, and its item is
   missing from the gift copy with no warning. A time such as 14.32 at the right margin is an amount.
-- **Can goods be rung up after a TOTAL, or taken off by another word than VOID?** We assume not. Such
-  goods aren't listed, and "VOIDED Mug" or "RETURN Mug" is a discount that leaves the mug listed.
+- **Can goods be taken off by another word than VOID?** We assume not, so "VOIDED Mug" is a discount
+  that leaves the mug listed.
 - **Does a blank line or a rule end what's printed under a payment?** We assume not, since rule 5
   comes first. Only the next line with an amount does.
 - **May the receipt's date and number stand under a payment?** Above or below the items, we still
@@ -48,6 +43,8 @@ Reading
   tax flag. "FREE" counts as one.
 - A space may part an amount's thousands if it has a decimal comma, or a gap, a sign or a currency
   before it. So "Set of 2 150.00" costs 150.00, but with two spaces before the 2 it costs 2 150.00.
+- Where a word has to be first or last, marks such as ★, a currency and the x of "2 x" are set aside
+  with the numbers. The spaces before a count of one or two digits aren't an indent.
 - Without a cut or `--ends-with`, a receipt ends where its opening lines come again between two
   totals. Nothing is then printed until the input ends.
 - A receipt is read as UTF-8 if all of it is valid and no code page was chosen. Otherwise each byte
@@ -91,7 +88,8 @@ Gift copies
 - A void may name an item together with the notes under it, such as a color. It may also give one
   line of a wrapped name, or leave out a count or a code, unless that's another item's full name.
 - A void with a word such as "discount" or "10% off" undoes a discount of its amount, unless it's
-  negative and names something else.
+  negative and names something else. If it's unindented and not negative, a word such as "promo" has
+  to be last but for VOID, so "VOID Promo mug" is the mug's.
 - A void of only part of a discount fits nothing, and so does one that has the discount's minus sign.
 - A wrapped void with no minus sign has to give an earlier name and no other word.
 - A quantity under a discount counts the item above, if it comes to that item's amount.

@@ -124,7 +124,8 @@ fn other_than_item(line: Line) -> Entry {
   var entry = Entry {
     role,
     is_negative: line.is_negative,
-    speaks_of_discount: role == :void and labels.is_discount_void(spelling.of(line.text)),
+    speaks_of_discount: role == :void
+      and labels.is_discount_void(spelling.without_marks(line.text), line.may_be_goods),
     follows_total: line.section == :footer,
   }
 

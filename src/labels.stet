@@ -193,10 +193,32 @@ fn is_card_number(digits: [u8]) -> Bool {
 }
 
 // A discount that's known by its words, whatever its sign.
-pub fn is_discount(label: [u8]) -> Bool {
-  mentions(label, [discount_words])
-    or ((label.has('%') or label.has('$')) and mentions(label, ["OFF DISC SAVE"]))
+pub fn is_discount(label: [u8]) -> Bool { mentions(label, [discount_words]) or is_saving(label) }
+
+fn is_saving(label: [u8]) -> Bool {
+  ((label.has('%') or label.has('$')) and mentions(label, ["OFF DISC SAVE"]))
     or (mentions(label, [saving_words]) and has_only(label, [saving_words, saving_qualifiers]))
+}
+
+// On a line that may be goods, such as "Promo mug", a word only counts in its usual place. This and
+// the next take a spelling without marks.
+pub fn is_plainly_discount(label: [u8]) -> Bool {
+  (_, last) = outer_words(label)
+  is_listed(last, discount_words) or is_plainly_void(label) or is_saving(label)
+}
+
+pub fn is_plainly_void(label: [u8]) -> Bool {
+  (first, last) = outer_words(label)
+  first == "VOID".bytes or last == "VOID".bytes
+}
+
+// The first and last words, apart from numbers such as "2 x 4.00 EUR". One that isn't ASCII is
+// empty, or just its ASCII end.
+fn outer_words(label: [u8]) -> ([u8], [u8]) {
+  words = spelling.words(label).filter(word => word != "X".bytes and not amounts.is_currency(word))
+  first = words.first() else return ([], [])
+  last = words[words.size - 1]
+  (first.cut('?').0, last.cut_last('?').1 else last)
 }
 
 // A line such as "VOID TOTAL" only sums the voids up.
@@ -205,7 +227,10 @@ pub fn is_void(label: [u8]) -> Bool {
 }
 
 // Whether a void's other words are a discount's.
-pub fn is_discount_void(label: [u8]) -> Bool { is_discount(label.replace("VOID", "")) }
+pub fn is_discount_void(label: [u8], may_be_goods: Bool) -> Bool {
+  others = label.replace("VOID", "")
+  if may_be_goods { is_plainly_discount(others) } else { is_discount(others) }
+}
 
 pub fn is_void_banner(text: [u8]) -> Bool { spelling.ascii_words(text) == ["VOID".bytes] }
 

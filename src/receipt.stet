@@ -36,6 +36,7 @@ pub data Line {
   amount: List<Cell> = [],
   suffix_size: Size = 0,  // how many of the amount's cells come after its last digit
   is_negative: Bool = false,
+  may_be_goods: Bool = false,  // the register didn't indent it, and its amount isn't negative
   is_indented: Bool = false,
   is_flush_right: Bool = false,
   commands: List<Command> = [],
@@ -60,6 +61,7 @@ type Placed {
   text: List<Cell>,
   spelled: List<u8>,
   left: Int,
+  is_unindented: Bool = true,
   alignment: Alignment,
   amount: Amount?,
   quantity: Quantity?,
@@ -113,6 +115,17 @@ fn Placed.label(self) -> [u8] { @spelled[..@amount?.label_end else @spelled.size
 
 fn Placed.is_negative(self) -> Bool { @amount?.is_negative else false }
 
+fn Placed.may_be_goods(self) -> Bool {
+  @is_unindented and @amount is not none and not @is_negative()
+}
+
+fn Placed.unmarked_label(self) -> List<u8> { spelling.without_marks(@text[..@label().size]) }
+
+fn Placed.has_discount_words(self) -> Bool {
+  labels.is_discount(@label())
+    and (not @may_be_goods() or labels.is_plainly_discount(@unmarked_label()))
+}
+
 fn Placed.cents(self) -> Int? {
   amount = try @amount
   amounts.cents(@spelled[amount.start..amount.digits_end])
@@ -155,7 +168,7 @@ fn Placed.has_stray_number(self, amount_column: Int) -> Bool {
   amount = @amount else return false
   is_about_money = amount.is_negative and amount.start > amount.label_end
     or labels.is_summary(@label())
-    or labels.is_discount(@label())
+    or @has_discount_words()
   @set_off_column() is none
     and amount.label_end > 0
     and @quantity is none
@@ -189,7 +202,18 @@ fn margins_of(all: [Placed]) -> Margins {
   lines = all.filter(line => line.alignment == :left and not line.text.is_empty())
   full = lines.filter(line => line.amount is not none or line.is_rule())
   if full.is_empty() { return Margins { left: 0, right: rightmost(lines) } }
-  Margins { left: lines.map(line => line.left).min() else 0, right: rightmost(full) }
+  Margins { left: left_margin(all), right: rightmost(full) }
+}
+
+fn left_margin(lines: [Placed]) -> Int {
+  lines
+      .filter_map(line => if line.alignment == :left and not line.text.is_empty() {
+        line.left
+      } else {
+        none
+      })
+      .min()
+    else 0
 }
 
 fn rightmost(lines: [Placed]) -> Int { lines.map(line => line.right()).max() else 0 }
@@ -233,8 +257,7 @@ fn suits_item_above(lines: [Placed], at: Size) -> Bool {
   for above in reverse 0..at {
     if multiplies_out(lines, at, above) { return true }
     line = lines[above]
-    is_item =
-      line.amount is not none and not line.is_negative() and not labels.is_discount(line.label())
+    is_item = line.amount is not none and not line.is_negative() and not line.has_discount_words()
     if is_item or line.quantity is not none { break }
   }
 
@@ -310,7 +333,7 @@ data Context {
 fn Context.priced_kind(self, line: Placed, is_negative: Bool) -> Kind {
   label = line.label()
   if @section == :footer or labels.is_summary(label) { return :total }
-  if is_negative or labels.is_discount(label) { return :discount }
+  if is_negative or line.has_discount_words() { return :discount }
   if line.quantity is not none { return :quantity }
   if @has_subtotal and labels.hints_at_summary(label) { :total } else { :item }
 }
@@ -367,6 +390,7 @@ fn Context.classify(edit self, line: Placed, margins: Margins) -> Line {
     amount: cells.tightened(line.text[amount.start..], 1),
     suffix_size: cells.tightened(line.text[amount.digits_end..], 1).size,
     is_negative: amount.is_negative,
+    may_be_goods: line.may_be_goods(),
     is_indented,
     is_flush_right: line.amount is none and not line.is_framed() and line.is_flush_right(margins),
     commands: line.commands,
@@ -441,7 +465,9 @@ fn all_placed(source: [SourceLine]) -> List<Placed> {
 
   var found = source.map(line => place(line))
   amount_column = found.filter_map(line => line.set_off_column()).max() else 0
+  margin = left_margin(found)
   for edit line in found {
+    line.is_unindented = line.left - margin < 2 or line.starts_with_count()
     if line.has_stray_number(amount_column) { line.amount = none }
   }
 

@@ -19,6 +19,18 @@ pub fn of(text: [Cell]) -> List<u8> {
   })
 }
 
+// Like `of`, but a mark such as ★ is a space, so that it can't pass for a word such as 茶碗.
+pub fn without_marks(text: [Cell]) -> List<u8> {
+  var spelled = of(text)
+  for at, cell in text {
+    if spelled[at] == '?' and cell.glyph is :char(char) and not unicode.is_letter(char) {
+      spelled[at] = ' '
+    }
+  }
+
+  spelled
+}
+
 fn of_char(char: Char) -> u8 {
   if unicode.digit_value(char) is some(digit) { return '0' + u8(digit) }
   match unicode.category(char) {

@@ -56,7 +56,7 @@ fn void_start(lines: [Placed], earlier: Earlier) -> Size? {
       if earlier.discounts.has((name, priced.cents())) { return start }
     }
 
-    if labels.is_void(lines[start].label()) {
+    if lines[start].says_void() {
       if is_plain or start == last { return start }
 
       // As in "VOID ITEM Rosetta Stone" above "bookends   -45.00".
@@ -64,9 +64,7 @@ fn void_start(lines: [Placed], earlier: Earlier) -> Size? {
       if may_end_name and not earlier.goods.longest_in(name).is_empty() { return start }
     }
 
-    if earlier.names.has(name) and lines[start..].any(line => labels.is_void(line.label())) {
-      return start
-    }
+    if earlier.names.has(name) and lines[start..].any(line => line.says_void()) { return start }
   }
 
   none
@@ -106,6 +104,10 @@ fn ends_with_counted_discount(lines: [Placed], margins: Margins) -> Bool {
 
 fn join_from(edit lines: List<Placed>, start: Size) {
   for line in lines.split_off(start + 1) { lines[start].join(line) }
+}
+
+fn Placed.says_void(self) -> Bool {
+  labels.is_void(@label()) and (not @may_be_goods() or labels.is_plainly_void(@unmarked_label()))
 }
 
 // A spelling can't tell "★VOID☆" from "VOID 茶碗", which names an item.

@@ -303,7 +303,7 @@ table TillWord | text: Str {
 
 table Noun | text: Str {
   film     | "DVD"
-  map      | "map, folded"
+  map      | "A4 map"
   bowl     | "茶碗"
 }
 
