@@ -407,3 +407,24 @@ test "goods with a discount's or a void's word are goods" with scenarios {
     goods: "Mug\nPromo mug\nEnter the Void DVD",
   )
 }
+
+test "an amount may have a rate or a second flag" with scenarios {
+  expect_gift_copy(
+    sale: """
+      Mug                              12.00 20%
+      Exhibition catalogue hardback    35.00 0%
+        Member discount                -3.50 0%
+      Pen                               3.00 T F
+      TOTAL                            46.50
+      """,
+    refitted: """
+      Mug                    12.00 20%
+      Exhibition catalogue   35.00 0%
+        hardback
+        Member discount      -3.50 0%
+      Pen                     3.00 T F
+      TOTAL                  46.50
+      """,
+    goods: "Mug\nExhibition catalogue hardback\nPen",
+  )
+}
