@@ -147,3 +147,42 @@ test "an amount with a decimal comma keeps its thousands after a mark or a curre
   label = each("TOTAL=", "TOTAL..", "TOTAL *", "TOTAL EUR")
   expect parts("{label}1 234,50") == "{label}|1 234,50|"
 }
+
+table Flag  | text: Str {
+  unflagged | ""
+  letter    | " T"
+  joined    | "T"
+  two       | " T1"
+  star      | " *"
+}
+
+type Percent = Int where 0 <= it <= 100
+type Decimals = Int where 0 <= it <= 999
+type Extra = letter(u8) | whole_rate(Percent) | rate(Percent, Decimals)
+
+fn Extra.write(self, point: Str) -> Text {
+  match self {
+    :letter(pick) => "{Char('A' + pick % 26)}"
+    :whole_rate(percent) => "{percent}%"
+    :rate(percent, decimals) => "{percent}{point}{decimals}%"
+  }
+}
+
+test "a letter or a rate after the flag is part of the suffix, and changes nothing else" (
+  cents: Cents,
+  grouping: Grouping,
+  currency: Currency,
+  sign: Sign,
+  flag: Flag,
+  extra: Extra,
+) {
+  start = sign.before + currency.before + grouping.write(cents)
+  end = currency.after + sign.after + flag.text + " " + extra.write(grouping.point)
+  expect parts("Urn  {start}{end}") == "Urn|{start}|{end}"
+  expect find(spelling.of(cells_of("Urn  {start}{end}")))?.is_negative == (sign != :unsigned)
+}
+
+expect parts("Mug  12.00 2 20%") == "Mug|12.00| 2 20%"
+expect parts("Map  FREE 0%") == "Map|FREE| 0%"
+expect parts("Mug  12,00 5,5 %") == "Mug|12,00| 5,5 %"
+expect parts("Mug  12.00 {each("T F G", "20% 5%", "T %", "T 11", "cm 5%", "-20%")}") is none

@@ -15,7 +15,7 @@ type Count = Int where 1 <= it <= 12
 type OldWidth = Int where 40 <= it <= 64
 type NewWidth = Int where 14 <= it <= 48
 
-type Notation = plain | dollars | trailing_minus | euros | tax_flag
+type Notation = plain | dollars | trailing_minus | euros | tax_flag | two_flags | rate
 
 // How the register sets an item out. A wrapped one has its amount beside the second word.
 type Form = one_line | amount_below | amount_by_quantity | wrapped(is_indented: Bool)
@@ -73,6 +73,8 @@ fn Notation.write(self, cents: Int) -> Text {
     :trailing_minus => "{digits}{minus}"
     :euros => "{minus}{digits.replace(".", ",")} €"
     :tax_flag => "{minus}{digits} T"
+    :two_flags => "{minus}{digits} T F"
+    :rate => "{minus}{digits} 5%"
   }
 }
 
