@@ -6,9 +6,6 @@
   indented, ends the name, or says only such words as "Redeemed" or "Device 4242". Any other is
   listed as an item, without the payment's line. Leaving it off would lose a pen that's rung up
   after "Gift card declined".
-- **Which marks does the register print after an amount?** We know one tax flag, of one or two
-  characters. A line that ends in "12.00 T F" or "12.00 20%" is wrapped as text, and its item is
-  missing from the gift copy with no warning. A time such as 14.32 at the right margin is an amount.
 - **Can goods be taken off by another word than VOID?** We assume not, so "VOIDED Mug" is a discount
   that leaves the mug listed.
 - **Does a blank line or a rule end what's printed under a payment?** We assume not, since rule 5
@@ -40,7 +37,10 @@
 Reading
 - Receipts are in English.
 - An amount ends its line, and has two decimals or a currency sign. It may have a sign, brackets or a
-  tax flag. "FREE" counts as one.
+  tax flag of one or two characters. "FREE" counts as one, and so does a time such as 14.32 at the
+  right margin.
+- After its tax flag, or in place of one, an amount may have a space and then one more letter or a
+  rate such as 5.5%. Those are laid out as a flag is, and are never on the gift copy.
 - A space may part an amount's thousands if it has a decimal comma, or a gap, a sign or a currency
   before it. So "Set of 2 150.00" costs 150.00, but with two spaces before the 2 it costs 2 150.00.
 - Where a word has to be first or last, marks such as ★, a currency and the x of "2 x" are set aside
@@ -55,7 +55,8 @@ Reading
 Layout
 - An amount goes on the first row of its item that has room, or else on its own row just below.
 - An amount that's wider than the paper is split, with a warning.
-- Double-width text goes back to its normal width if it doesn't fit on one row.
+- Double-width text goes back to its normal width if it doesn't fit on one row, or if its tax flag or
+  rate would leave no room to line the amounts up.
 - The dots that lead up to an amount become spaces.
 - A quantity that the register prints above its item is moved below it, if the arithmetic shows that.
   One that suits the item above as well, even past its notes and discounts, shows nothing.

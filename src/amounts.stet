@@ -5,7 +5,7 @@ import ./spelling { is_listed }
 pub data Amount {
   label_end: Size,
   start: Size,
-  digits_end: Size,  // what follows is a sign, a currency or a tax flag
+  digits_end: Size,  // what follows is a sign, a currency, tax flags or a rate
   is_negative: Bool = false,
 } where label_end <= start <= digits_end
 
@@ -42,13 +42,14 @@ pub fn find(line: [u8]) -> Amount? {
       and every at in amount.label_end..amount.start { line[at] == '.' or line[at].is_space() }
   }
 
-  if line.ends_with("  FREE") { return amount_at(line, line.size - 4, line.size) }
+  end = flag_end(line)
+  if line[..end].ends_with("  FREE") { return amount_at(line, end - 4, end) }
   var suffix_characters = 0
-  for last in reverse 0..line.size {
-    if ends_number(line, last) and is_suffix(line[last + 1..]) {
+  for last in reverse 0..end {
+    if ends_number(line, last) and is_suffix(line[last + 1..end]) {
       number = number_start(line, last + 1)
       start = prefix_start(line, number)
-      has_currency = has_currency_in(line[start..number]) or has_currency_in(line[last + 1..])
+      has_currency = has_currency_in(line[start..number]) or has_currency_in(line[last + 1..end])
       if has_currency or has_cents(line[number..last + 1]) {
         return amount_at(line, start, last + 1)
       }
@@ -59,6 +60,21 @@ pub fn find(line: [u8]) -> Amount? {
   }
 
   none
+}
+
+// One more letter, or a rate such as 5.5%, may follow a tax flag or stand in its place. This
+// returns where the line ends without it.
+fn flag_end(line: [u8]) -> Size {
+  claim result <= line.size
+
+  start = match line {
+    [.., 'A'..='Z'] => line.size - 1
+    [.., '0'..='9', '%'] => run_start(line, line.size - 1, "0123456789.,")
+    [.., '0'..='9', ' ', '%'] => run_start(line, line.size - 2, "0123456789.,")
+    else => return line.size
+  }
+
+  if line[..start].ends_with(" ") { run_start(line, start, " ") } else { line.size }
 }
 
 fn amount_at(line: [u8], start: Size, digits_end: Size) -> Amount {

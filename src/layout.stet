@@ -9,9 +9,19 @@ const indent_step = 2
 pub data Page { width: PaperWidth, suffix_columns: Size }
 
 pub fn page_for(lines: [Line], width: PaperWidth) -> Page {
-  suffixes = lines.map(line => columns(line.amount.last_items(line.suffix_size)))
-  Page { width, suffix_columns: suffixes.max() else 0 }
+  longest = lines.map(line => columns(suffix(line))).max() else 0
+  is_crowded = lines.any(line => {
+    narrow_columns(line.amount) - narrow_columns(suffix(line)) + longest > width
+  })
+
+  // A double-width suffix gives way if it would push another amount's digits out of line.
+  if not is_crowded { return Page { width, suffix_columns: longest } }
+  Page { width, suffix_columns: lines.map(line => narrow_columns(suffix(line))).max() else 0 }
 }
+
+fn suffix(line: Line) -> [Cell] { line.amount.last_items(line.suffix_size) }
+
+fn narrow_columns(text: [Cell]) -> Int { text.sum(cell => cell.width) }
 
 spec fn is_of_sale(line: Line) -> Bool {
   line.section == :sale or line.kind is not :text | :heading or not line.amount.is_empty()
@@ -117,6 +127,7 @@ fn priced(line: Line, indent: Int, page: Page) -> List<Row> {
 
   needed = indent + columns(line.text) + 1 + columns(line.amount)
   stays_wide = needed <= amount_end(line.amount, line.suffix_size, page)
+    and columns(suffix(line)) <= page.suffix_columns
   text = if stays_wide { line.text } else { cells.condensed(line.text) }
   amount = if stays_wide { line.amount } else { cells.condensed(line.amount) }
 

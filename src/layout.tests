@@ -66,3 +66,8 @@ test "a sentence is wrapped as a whole, but separate lines stay apart" {
     == "Returns within thirty\ndays\nThank you"
   expect refitted("Visit us at\nmuseum.example", 32) == "Visit us at\nmuseum.example"
 }
+
+test "a double-width rate doesn't push a long amount out of line" {
+  expect refitted("\u{1b}! Mug  0.01 5%\n\u{1b}!\u{0}CASH  100000.02 5%", 14)
+    == "Mug    0.01 5%\nCASH\n  100000.02 5%"
+}

@@ -268,7 +268,7 @@ test "each line keeps its words, its amount and its place" (sale: Sale, width: N
     while seen.size < label.size or not amount.is_empty() {
       var row = letters_on(rows[at])
       if not amount.is_empty() and row.last_items(amount.size) == amount {
-        last_digit = try row.find_last_where(letter => letter.0.is_digit())
+        last_digit = 2 + try row.find_last_where(letter => letter.0 is '.' | ',')
         digit_columns.add(columns_of(rows[at][..last_digit + 1]))
         row.truncate(row.size - amount.size)
         amount.clear()
