@@ -211,6 +211,10 @@ test "a void applies under a payment, and after the total if it names an item" {
 expect after_voids("Mug  5.00/Apple Pay  9.00/VOID Apple Pay failed  -5.00") == "Mug"
 expect after_voids("Map  FREE/Pen  1.00/VOID Map  FREE") == "Pen"
 
+test "VOIDED is a void too" {
+  expect after_voids("Mug  12.00/Pen  3.00/VOIDED Mug  -12.00") == "Pen"
+}
+
 test "a banner only makes a void of a negative amount directly under it" {
   banner = each(Banner.all).line
   expect after_voids("Mug  5.00/{banner}/Pen  1.00/Offer  -1.00") == "Mug/Pen"
