@@ -139,6 +139,21 @@ fn Till.void(edit self, product: Product, count: Int, wording: Wording, form: Fo
   }
 }
 
+fn in_past_tense(printed: Str) -> Text {
+  printed.replace("VOID", "VOIDED").replace("Void", "Voided").replace("void", "voided")
+}
+
+test "VOIDED counts wherever VOID does" (first: Product, steps: List<Step>) {
+  var till = Till {}
+  till.perform(:ring_up(first, 2, :one_line))
+  for step in steps { till.perform(step) }
+  other = each("Apple Pay  3.00\nApple Pay VOID  -3.00", "Offer  -3.00\nVOID Offer  3.00")
+  receipt = "{till.printed}Pin  3.00\n{other}\nThe Void DVD  3.00\nTOTAL  1.00\n"
+  run = run_gift(receipt)
+  expect run_gift(in_past_tense(receipt))
+    == helpers.GiftRun { ..run, rows: run.rows.map(row => in_past_tense(row)) }
+}
+
 test "a gift copy lists what the buyer took home" (
   first: Product,
   count: Count,
@@ -303,6 +318,7 @@ table TillWord | text: Str {
   markdown     | "Markdown"
   rebate       | "Rebate"
   void         | "Void"
+  voided       | "VOIDED"
 }
 
 table Noun | text: Str {
@@ -317,7 +333,7 @@ fn after_mug(line: Str) -> Text { after_voids("Mug  8.00/{line}/Pen  1.00") }
 fn is_indented_for_buyer(line: Str) -> Bool { helpers.lines_of("Mug  8.00\n{line}")[1].is_indented }
 
 test "a till's word inside a name is only a word" (word: TillWord, before: Noun?, after: Noun) {
-  start = before?.text else if word == :void { "The" } else { "" }
+  start = before?.text else if word is :void | :voided { "The" } else { "" }
   name = "{start} {word.text} {after.text}{each("", " 2027")}".trim()
   expect after_mug("{name}  8.00") == "Mug/{name}/Pen"
   expect not is_indented_for_buyer("{name}  8.00")
@@ -331,7 +347,7 @@ test "a till's word counts if it's last, indented or beside a minus" (word: Till
     "{noun.text} {word.text} {noun.text}  -8.00",
   )
 
-  expect after_mug(line) == if word == :void { "Pen" } else { "Mug/Pen" }
+  expect after_mug(line) == if word is :void | :voided { "Pen" } else { "Mug/Pen" }
   expect is_indented_for_buyer(line)
 }
 
