@@ -6,8 +6,6 @@
   indented, ends the name, or says only such words as "Redeemed" or "Device 4242". Any other is
   listed as an item, without the payment's line. Leaving it off would lose a pen that's rung up
   after "Gift card declined".
-- **Can goods be taken off by another word than VOID?** We assume not, so "VOIDED Mug" is a discount
-  that leaves the mug listed.
 - **Does a blank line or a rule end what's printed under a payment?** We assume not, since rule 5
   comes first. Only the next line with an amount does.
 - **May the receipt's date and number stand under a payment?** Above or below the items, we still

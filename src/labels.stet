@@ -14,7 +14,11 @@ const card_words = "{brand_words} MAESTRO JCB"  // these two may also start an i
 const payment_words = "CASH CARD CREDIT CHEQUE CHECK CHANGE TENDER TENDERED TEND PAID PAYMENT"
 const slip_words = "AUTH AUTHORIZATION AUTHORISATION APPROVED APPROVAL CARDHOLDER AID MID TID PAN"
 const detail_words = "REDEEMED APPLIED USED SPENT AMOUNT VALUE NO NUMBER DEVICE ACCOUNT REF"
-const discount_words = "DISCOUNT DISCOUNTS COUPON PROMO PROMOTION MARKDOWN REBATE MULTIBUY VOID"
+const void_words = "VOID VOIDED"
+
+const discount_words =
+  "DISCOUNT DISCOUNTS COUPON PROMO PROMOTION MARKDOWN REBATE MULTIBUY {void_words}"
+
 const saving_words = "DISC SAVE SAVED SAVING SAVINGS OFFER OFF WAS PRICE"
 const saving_qualifiers = "YOU MEMBER MEMBERS STAFF STUDENT REG REGULAR LIST UNIT SPECIAL"
 const summary_fillers = "GOODS MERCHANDISE SAVINGS DEPOSIT VOUCHER GIFT BY WITH IN VALUE RUNNING"
@@ -109,7 +113,7 @@ pub fn hints_at_payment(text: [u8]) -> Bool {
 // A means of payment, wherever it stands, or the void of one. Words can't say whether a gift card
 // was sold or spent, so it always counts.
 pub fn is_payment(label: [u8]) -> Bool {
-  words = spelling.ascii_words(label).filter(word => word != "VOID".bytes)
+  words = spelling.ascii_words(label).filter(word => not is_void_word(word))
   padded = concat([" ", words.join(" ".bytes), " "])
   voucher_phrases.any(phrase => padded.contains(phrase))
     or padded.ends_with(" PAY ")
@@ -209,7 +213,7 @@ pub fn is_plainly_discount(label: [u8]) -> Bool {
 
 pub fn is_plainly_void(label: [u8]) -> Bool {
   (first, last) = outer_words(label)
-  first == "VOID".bytes or last == "VOID".bytes
+  is_void_word(first) or is_void_word(last)
 }
 
 // The first and last words, apart from numbers such as "2 x 4.00 EUR". One that isn't ASCII is
@@ -221,18 +225,23 @@ fn outer_words(label: [u8]) -> ([u8], [u8]) {
   (first.cut('?').0, last.cut_last('?').1 else last)
 }
 
+pub fn is_void_word(word: [u8]) -> Bool { is_listed(word, void_words) }
+
 // A line such as "VOID TOTAL" only sums the voids up.
 pub fn is_void(label: [u8]) -> Bool {
-  spelling.ascii_words(label).has("VOID".bytes) and (is_payment(label) or not is_summary(label))
+  spelling.ascii_words(label).any(word => is_void_word(word))
+    and (is_payment(label) or not is_summary(label))
 }
 
 // Whether a void's other words are a discount's.
 pub fn is_discount_void(label: [u8], may_be_goods: Bool) -> Bool {
-  others = label.replace("VOID", "")
+  others = label.replace("VOIDED", "").replace("VOID", "")
   if may_be_goods { is_plainly_discount(others) } else { is_discount(others) }
 }
 
-pub fn is_void_banner(text: [u8]) -> Bool { spelling.ascii_words(text) == ["VOID".bytes] }
+pub fn is_void_banner(text: [u8]) -> Bool {
+  spelling.ascii_words(text) is [word] and is_void_word(word)
+}
 
 test "totals, taxes and payments" {
   expect is_summary(

@@ -90,7 +90,7 @@ fn first_name_line(lines: [Placed]) -> Size {
 // The words on these lines, without their numbers, their quantity or the word VOID.
 fn name_in(lines: [Placed]) -> Name {
   words = lines.flat_map(line => names.of(line.text[..quantities.find(line.label()).0]))
-  names.without_numbers(words).filter(word => word != "void")
+  names.without_numbers(words).filter(word => not labels.is_void_word(word.upper_ascii()))
 }
 
 // As in "Friends of the Museum" above "3 @ 0.15   -0.45", which isn't a note on the item before.
