@@ -428,3 +428,29 @@ test "an amount may have a rate or a second flag" with scenarios {
     goods: "Mug\nExhibition catalogue hardback\nPen",
   )
 }
+
+test "a void may be for an item's discounted price" with scenarios {
+  expect_gift_copy(
+    sale: """
+      Mug                                  12.00
+      Scarf                                30.00
+        Member discount                    -3.00
+      Pen                                   3.00
+      Tote bag                             27.00
+      VOIDED Mug                          -12.00
+      VOID Scarf                          -27.00
+      TOTAL                                30.00
+      """,
+    refitted: """
+      Mug                        12.00
+      Scarf                      30.00
+        Member discount          -3.00
+      Pen                         3.00
+      Tote bag                   27.00
+        VOIDED Mug              -12.00
+        VOID Scarf              -27.00
+      TOTAL                      30.00
+      """,
+    goods: "Pen\nTote bag",
+  )
+}
