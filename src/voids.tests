@@ -44,6 +44,7 @@ type Form = one_line | amount_below | amount_by_quantity | wrapped(is_indented: 
 type Step =
   | ring_up(Product, Count, Form)
   | void_some(pick: u8, Count, Wording, Form)  // of an earlier line, or all that's left of it
+  | void_as_charged(pick: u8, Wording, Form)   // for what a line costs after its discounts
   | void_by_amount(pick: u8, Banner?)
   | void_wrongly(pick: u8, Wording, Form)  // for more than any line came to
   | adjust(Adjustment, Count)              // by as much as some of the goods cost
@@ -51,10 +52,14 @@ type Step =
 
 data Bought { product: Product, count: Int, shows_count: Bool, is_wrapped: Bool }
 
+// `item` is the place in the bag of what a discount is under.
+data Adjusted { adjustment: Adjustment, cents: Int, item: Size? }
+
 data Till {
   printed: Text = "",
   bag: List<Bought> = [],
-  adjustments: List<(Adjustment, Int)> = [],
+  adjustments: List<Adjusted> = [],
+  last_item: Size? = none,  // none once a charge has come after it
   has_wrong_void: Bool = false,
 }
 
@@ -90,6 +95,7 @@ fn Till.perform(edit self, step: Step) {
       @printed.add(form.write(product.label, count, count * product.price))
       has_quantity = form == :amount_by_quantity
       if count > 1 and not has_quantity { @printed.add("  {count} @ {money(product.price)}\n") }
+      @last_item = @bag.size
       @bag.push(Bought {
         product,
         count,
@@ -101,6 +107,14 @@ fn Till.perform(edit self, step: Step) {
       picked = @picked(pick)
       count = if picked.count == 0 { most } else { min(most, picked.count) }
       @void(picked.product, count, wording, form)
+    }
+    :void_as_charged(pick, wording, form) => {
+      product = @picked(pick).product
+      cents = @charged(Int(pick) % @bag.size)
+      if cents > 0 {
+        @printed.add(wording.void(product.label, 1, -cents, form))
+        @take_back(product, cents)
+      }
     }
     :void_wrongly(pick, wording, form) => @void(@picked(pick).product, 6, wording, form)
     :void_by_amount(pick, banner) => {
@@ -118,10 +132,16 @@ fn Till.perform(edit self, step: Step) {
     :adjust(adjustment, count) => {
       cents = count * if adjustment.is_discount { -150 } else { 150 }
       @printed.add(priced(adjustment.label, cents))
-      @adjustments.push((adjustment, cents))
+      if not adjustment.is_discount { @last_item = none }
+      @adjustments.push(Adjusted { adjustment, cents, item: @last_item })
     }
     :void_adjustment(pick, wording, form) => if not @adjustments.is_empty() {
-      (adjustment, cents) = @adjustments.remove(Int(pick) % @adjustments.size)
+      // Of two that are printed alike, a void undoes the later.
+      Adjusted { adjustment, cents, .. } = @adjustments[Int(pick) % @adjustments.size]
+      at = @adjustments.find_last_where(
+        each => each.adjustment == adjustment and each.cents == cents
+      )
+      _ = @adjustments.remove(at else panic("it was just picked"))
       @printed.add(wording.void(adjustment.label, 1, -cents, form))
     }
   }
@@ -131,12 +151,29 @@ fn Till.picked(self, pick: u8) -> Bought { @bag[Int(pick) % @bag.size] }
 
 fn Till.void(edit self, product: Product, count: Int, wording: Wording, form: Form) {
   @printed.add(wording.void(product.label, count, -count * product.price, form))
-  all_of = @bag.find_last_where(bought => bought.product == product and bought.count == count)
-  some_of = @bag.find_last_where(bought => bought.product == product and bought.count > count)
-  match all_of else some_of {
-    some(at) => @bag[at].count -= count
-    none => @has_wrong_void = true
+  @take_back(product, count * product.price)
+}
+
+fn Till.charged(self, at: Size) -> Int {
+  @bag[at].cost() + @adjustments.filter(each => each.item == at).sum(each => each.cents)
+}
+
+fn Till.take_back(edit self, product: Product, cents: Int) {
+  all_of = @bag.find_last_where(bought => bought.product == product and bought.cost() == cents)
+  some_of = @bag.find_last_where(bought => bought.product == product and bought.cost() > cents)
+  if cents % product.price == 0 and (all_of else some_of) is some(at) {
+    @bag[at].count -= cents / product.price
+    return
   }
+
+  for at in reverse 0..@bag.size {
+    if @bag[at].product == product and @charged(at) == cents {
+      @bag[at].count = 0
+      return
+    }
+  }
+
+  @has_wrong_void = true
 }
 
 fn in_past_tense(printed: Str) -> Text {
@@ -174,7 +211,7 @@ test "a gift copy lists what the buyer took home" (
     if bought.shows_count { expected.push("  Qty {bought.count}") }
   }
 
-  total = 2999 + till.bag.sum(bought => bought.cost()) + till.adjustments.sum(each => each.1)
+  total = 2999 + till.bag.sum(bought => bought.cost()) + till.adjustments.sum(each => each.cents)
   run = run_gift(priced("Scarf", 2999) + till.printed + priced("TOTAL", total))
   expect run.rows == expected
   expect run.warnings.size == if till.has_wrong_void { 1 } else { 0 }
@@ -247,6 +284,32 @@ test "voiding a discount or a charge takes off no item" {
   expect after_voids("Pen  3.00/SUBTOTAL  3.00/Staff  -3.00/VOID Staff  3.00") == "Pen"
   expect after_voids("Mug  5.00/10% off  3.00/Pen  3.00/VOID 10% off  -3.00") == "Mug/Pen"
   expect after_voids("Pen  3.00/Service charge  3.00/VOID Service charge  -3.00") == "Pen"
+}
+
+table Cut  | line: Str                       | cents: Int {
+  signed   | "  Member discount  -3.00"      | 300
+  bare     | "Coupon  1.00"                  | 100
+  nameless | "Friends  -0.50"                | 50
+  undone   | "Offer  -2.00/VOID Offer  2.00" | 0
+  payment  | "CASH  5.00"                    | 0
+}
+
+test "only the discounts that still stand under an item lower its void" (cuts: List<Cut>) {
+  under = cuts.first_items(6)
+  lines = under.map(cut => "/{cut.line}").join("")
+  next = each("Pen  3.00", "SUBTOTAL  30.00")
+  sale = "Pin  9.00/Offer  -0.25/Scarf  30.00{lines}/{next}/Offer  -0.25/Pen  3.00"
+  charged = 3000 - under.sum(cut => cut.cents)
+  all = after_voids(sale)
+  expect after_voids("{sale}/VOID Scarf  -{money(charged)}") == all.replace("/Scarf", "")
+  expect after_voids("{sale}/VOID Scarf  -{money(charged - 25)}") == "{all}/!"
+  expect after_voids("{sale}/VOID Pin  -{money(charged)}") == "{all}/!"
+}
+
+test "a discounted price is tried last, and only for a void with a name" {
+  expect after_voids("Pen  2.00/  Red/Pen  3.00/Offer  -1.00/VOID Pen  -2.00") == "Pen"
+  expect after_voids("Pen  3.00/3 @ 1.00/Offer  -1.00/VOID Pen  -2.00") == "Pen/Qty 1"
+  expect after_voids("Pen  3.00/Offer  -1.00/VOID  -2.00") == "Pen/!"
 }
 
 test "a void that speaks of a discount needn't give its name" {
