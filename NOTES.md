@@ -12,8 +12,6 @@
   take them from there, for rule 6. An unindented "Order 5512" there may be the card's, though.
 - **Does a void count after the total?** We apply it if it names an item. Otherwise we take it to be
   about a payment, and give no warning.
-- **Does a discount lower an item's remaining amount?** We assume that only voids do, so a void for
-  the discounted price fits nothing and is reported.
 - **What does a void with no name and no minus sign undo?** We take the latest item or discount with
   its amount. With a minus sign, it's never a discount.
 - **Does the register ever shorten a name in a void that it wraps?** To be told from a note such as
@@ -89,6 +87,9 @@ Gift copies
 - A void with a word such as "discount" or "10% off" undoes a discount of its amount, unless it's
   negative and names something else. If it's unindented and not negative, a word such as "promo" has
   to be last but for VOID, so "VOID Promo mug" is the mug's.
+- The discounts under an item run to the next item, subtotal, tax or fee, past any payments and voids.
+  A line such as "You saved 3.00" or "Was 35.00" is one of them. One that's indented under a payment
+  isn't.
 - A void of only part of a discount fits nothing, and so does one that has the discount's minus sign.
 - A wrapped void with no minus sign has to give an earlier name and no other word.
 - A quantity under a discount counts the item above, if it comes to that item's amount.

@@ -102,6 +102,7 @@ fn Sale.void(edit self, void: Entry, said: [Name]) -> Bool {
   is_full = said.any(name => @full_names.has(name))
   take_off(edit @rung, void, rung => rung.is_called(said, is_full))
     or lower_count(edit @rung, void, rung => rung.is_called(said, is_full))
+    or take_off_discounted(edit @rung, void, rung => rung.is_called(said, is_full))
     or @rung.any(rung => rung.entry.role == :payment and rung.is_called(said, is_full))
 }
 
@@ -158,12 +159,36 @@ fn lower_count(edit all: [Rung], void: Entry, is_meant: fn(Rung) -> Bool) -> Boo
   false
 }
 
+// Takes off the latest item whose remaining amount, less the discounts under it, is the void's.
+fn take_off_discounted(edit all: [Rung], void: Entry, is_meant: fn(Rung) -> Bool) -> Bool {
+  some(:cents(cents)) = void.value else return false
+  var full_amount = i128(cents)  // what the next item up would have to cost
+  for at in reverse 0..all.size {
+    amount = if all[at].is_voided { none } else { all[at].cents() }
+    match all[at].entry.role {
+      :discount => if amount is some(off) { full_amount += off }
+      :item if amount is some(left) and left == full_amount and is_meant(all[at]) => {
+        all[at].is_voided = true
+        return true
+      }
+      :item | :charge => full_amount = cents
+      :payment | :void | :payment_void => {}
+    }
+  }
+
+  false
+}
+
+fn Rung.cents(self) -> Int? {
+  if @entry.value is some(:cents(cents)) { cents } else { none }
+}
+
 // Returns false, and changes nothing, unless that's a whole number of units and fewer than remain.
 fn Rung.lose_units(edit self, cents: Int) -> Bool {
   price = @unit_price else return false
   count = @entry.count else return false
   (number, end) = whole_number(count) else return false
-  some(:cents(amount)) = @entry.value else return false
+  amount = @cents() else return false
   units = cents / price
   if cents % price != 0 or not (0 < units < number) { return false }
 

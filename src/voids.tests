@@ -296,7 +296,12 @@ table Cut  | line: Str                       | cents: Int {
 
 test "only the discounts that still stand under an item lower its void" (cuts: List<Cut>) {
   under = cuts.first_items(6)
-  lines = under.map(cut => "/{cut.line}").join("")
+  var lines = ""
+  for at, cut in under {
+    // What's indented under a payment is the payment's.
+    lines.add("/" + if at > 0 and under[at - 1] == :payment { cut.line.trim() } else { cut.line })
+  }
+
   next = each("Pen  3.00", "SUBTOTAL  30.00")
   sale = "Pin  9.00/Offer  -0.25/Scarf  30.00{lines}/{next}/Offer  -0.25/Pen  3.00"
   charged = 3000 - under.sum(cut => cut.cents)
