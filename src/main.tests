@@ -454,3 +454,24 @@ test "a void may be for an item's discounted price" with scenarios {
     goods: "Pen\nTote bag",
   )
 }
+
+test "a wrapped void that can't be read is reported" with scenarios {
+  expect_gift_copy(
+    sale: """
+      Mug                                  12.00
+      Rosetta Stone bookends               45.00
+      VOID Rosetta
+        bookends                          -45.00
+      TOTAL                                12.00
+      """,
+    refitted: """
+      Mug                        12.00
+      Rosetta Stone bookends     45.00
+        VOID Rosetta
+        bookends                -45.00
+      TOTAL                      12.00
+      """,
+    goods: "Mug\nRosetta Stone bookends",
+    warning: "refit: receipt 1: a void fits no item, so the gift copy doesn't apply it\n",
+  )
+}
