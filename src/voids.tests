@@ -357,7 +357,7 @@ test "a void may take several lines, as an item does" {
 
 test "a line that only has the word VOID in it doesn't start a void" {
   expect after_voids("Pen  1.00/Mug  5.00/Void if opened/Pen  1.00") == "Pen/Mug/Pen"
-  expect after_voids("Pen  1.00/Mug  5.00/Void if opened/  Friends  -1.00") == "Pen/Mug"
+  expect after_voids("Pen  1.00/Mug  5.00/Void if opened/  Friends  -1.00") == "Pen/Mug/!"
   expect after_voids("Poster  5.00/SUBTOTAL  5.00/The Void poster/  1 @ 5.00  5.00")
     == "Poster/The Void poster/Qty 1"
 }
@@ -372,6 +372,39 @@ expect after_voids("扇子  4.50/茶碗  4.50/VOID 扇子/  1 @ 4.50  -4.50") ==
 
 expect after_voids("Pen  3.00/10% off  -3.00/10% off  -1.50/VOID/10%/off  3.00/VOID 10%/off  1.50")
   == "Pen"
+
+// Which words of a name a register keeps, before and after it breaks the line.
+data Shortened { first_line: List<Bool>, second_line: List<Bool> }
+
+fn kept_words(words: Str, kept: [Bool]) -> Text {
+  var line = ""
+  for at, word in words.words().list() {
+    if kept.get(at) == true { line.add(" {word}") }
+  }
+
+  line
+}
+
+test "a wrapped void takes its item off or is reported, however it's shortened" (name: Shortened) {
+  start = each("VOID", "Voided:", "** VOID **") + kept_words("ITEM Rosetta Stone", name.first_line)
+  end = each("", "  ") + kept_words("bookends resin", name.second_line).trim()
+  between = each("", "/CASH  5.00", "/SUBTOTAL  57.00")
+  after = after_voids("Mug  12.00/Rosetta Stone bookends  45.00{between}/{start}/{end}  -45.00")
+  expect after is "Mug" | "Mug/Rosetta Stone bookends/!"
+}
+
+test "a line with VOID isn't reported if it's a note, a payment's or above a discount" {
+  lines = each(
+    "  Void if opened/Friends  -1.00",
+    "Void if opened/Member discount  -1.00",
+    "Void if opened//Friends  -1.00",
+    "Avoid heat/Friends  -1.00",
+    "VOID Gift card/  No. 6035  -1.00",
+    "VOID Gift/card  -1.00",
+  )
+
+  expect not after_voids("Pen  1.00/Mug  5.00/{lines}").contains("!")
+}
 
 test "a wrapped void may say more than its item's name" {
   expect after_voids("Pen  3.00/Stone bookends  45.00/VOID ITEM Stone/  bookends  -45.00") == "Pen"
