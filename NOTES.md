@@ -14,9 +14,6 @@
   about a payment, and give no warning.
 - **What does a void with no name and no minus sign undo?** We take the latest item or discount with
   its amount. With a minus sign, it's never a discount.
-- **Does the register ever shorten a name in a void that it wraps?** To be told from a note such as
-  "Void if opened", a wrapped void has to have an earlier name or end in a quantity with a negative
-  amount. Any other is read as a discount, and the item stays listed, with no warning.
 
 ## Rules that must always hold
 1. No line is wider than the paper.
@@ -91,6 +88,8 @@ Gift copies
   A line such as "You saved 3.00" or "Was 35.00" is one of them. One that's indented under a payment
   isn't.
 - A void of only part of a discount fits nothing, and so does one that has the discount's minus sign.
+- A wrapped void that isn't read as one is a discount. It gets no warning if it names a payment, is
+  indented, or has more than two lines.
 - A wrapped void with no minus sign has to give an earlier name and no other word.
 - A quantity under a discount counts the item above, if it comes to that item's amount.
 - A unit costs the price that's printed, or else an equal share of the amount, as in "3 for 4.50".

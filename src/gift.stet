@@ -54,7 +54,8 @@ pub fn GiftCopy.of(receipt: [Line]) -> GiftCopy {
   if kept.items.is_empty() { fail Refusal.no_items }
   if not receipt.any(line => line.section == :footer) { fail Refusal.no_total }
 
-  var gift = GiftCopy { has_unfit_void: kept.has_unfit_void }
+  has_unfit_void = kept.has_unfit_void or receipt.any(line => line.kind == :doubtful_void)
+  var gift = GiftCopy { has_unfit_void }
   for line in letterhead(receipt) { gift.add(line.kind, line.text) }
   if not gift.lines.is_empty() { gift.add(:blank) }
   gift.add(:heading, title(receipt))

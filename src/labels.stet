@@ -227,10 +227,13 @@ fn outer_words(label: [u8]) -> ([u8], [u8]) {
 
 pub fn is_void_word(word: [u8]) -> Bool { is_listed(word, void_words) }
 
+pub fn has_void_word(text: [u8]) -> Bool {
+  spelling.ascii_words(text).any(word => is_void_word(word))
+}
+
 // A line such as "VOID TOTAL" only sums the voids up.
 pub fn is_void(label: [u8]) -> Bool {
-  spelling.ascii_words(label).any(word => is_void_word(word))
-    and (is_payment(label) or not is_summary(label))
+  has_void_word(label) and (is_payment(label) or not is_summary(label))
 }
 
 // Whether a void's other words are a discount's.

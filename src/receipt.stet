@@ -25,6 +25,7 @@ pub type Kind =
   // Only recognize_for_gift tells these from the kinds above.
   | payment
   | void
+  | doubtful_void  // it may start a void, but wasn't read as one
 
 // The sale runs from the first item up to the final total.
 pub type Section = header | sale | footer
@@ -378,7 +379,7 @@ fn Context.classify(edit self, line: Placed, margins: Margins) -> Line {
     :quantity => true
     :item if line.starts_with_count() => false
     :item | :text => @section != :footer and line.left - margins.left >= 2
-    :blank | :rule | :heading | :titles | :total | :payment | :void => false
+    :blank | :rule | :heading | :titles | :total | :payment | :void | :doubtful_void => false
   }
 
   amount = line.amount

@@ -17,6 +17,7 @@ fn with_voids_marked(take lines: List<Placed>, margins: Margins) -> List<Placed>
       marked[start].known_kind = :void
     } else {
       if has_voids { earlier.add(marked) }
+      if has_voids and ends_like_void(marked) { marked[last - 1].known_kind = :doubtful_void }
       if ends_with_counted_discount(marked, margins) { join_from(edit marked, last - 1) }
     }
   }
@@ -68,6 +69,18 @@ fn void_start(lines: [Placed], earlier: Earlier) -> Size? {
   }
 
   none
+}
+
+// "VOID Rosetta" above "bookends   -45.00" can't be told from "Void if opened" above a discount. If
+// it's a payment's void, it changes no item either way.
+fn ends_like_void(lines: [Placed]) -> Bool {
+  [.., above, priced] = lines else return false
+  priced.is_negative()
+    and above.is_unindented
+    and above.amount is none
+    and labels.has_void_word(above.spelled)
+    and not labels.is_payment(above.spelled)
+    and not priced.has_discount_words()
 }
 
 // Returns the first line that may be part of the last one's name.
