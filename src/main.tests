@@ -475,3 +475,29 @@ test "a wrapped void that can't be read is reported" with scenarios {
     warning: "refit: receipt 1: a void fits no item, so the gift copy doesn't apply it\n",
   )
 }
+
+test "a quantity may have its price first, or be in brackets" with scenarios {
+  expect_gift_copy(
+    sale: """
+      Postcard                              9.00
+        4.50 x 2
+      Pen                                   9.00
+        (3 @ 3.00)
+      Print                                12.00
+        8.50 x 11
+      VOID Postcard                        -4.50
+      TOTAL                                25.50
+      """,
+    refitted: """
+      Postcard                    9.00
+        4.50 x 2
+      Pen                         9.00
+        (3 @ 3.00)
+      Print                      12.00
+        8.50 x 11
+        VOID Postcard            -4.50
+      TOTAL                      25.50
+      """,
+    goods: "Postcard\n  Qty 1\nPen\n  Qty 3\nPrint",
+  )
+}
