@@ -247,6 +247,55 @@ test "a count is lowered by whole units, however its quantity is written" {
   expect after_voids("Map  0.00/3 @ 0.00/VOID Map  -1.00") == "Map/Qty 3/!"
 }
 
+type Units = Int where 2 <= it <= 99
+type Price = Int where 1 <= it <= 99_999
+type Writing = price_first | times_sign | unspaced | dollars | brackets | padded_brackets
+
+fn Writing.quantity(self, count: Int, price: Price) -> Text {
+  match self {
+    :price_first => "{money(price)} x {count}"
+    :times_sign => "{money(price)} × {count}"
+    :unspaced => "{money(price)}x{count}"
+    :dollars => "${money(price)} X {count}"
+    :brackets => "({count} @ {money(price)})"
+    :padded_brackets => "( {count} @ ${money(price)} )"
+  }
+}
+
+test "a quantity in another form counts just if it comes to its item's amount" (
+  writing: Writing,
+  count: Units,
+  price: Price,
+  wrong_count: Units,
+) {
+  cost = money(count * price)
+  item = "Pen{each("  ", " ".repeat(30), "/  ")}{cost}"
+  between = each("", "/Offer  -0.01", "/Offer  -0.01/Coupon  0.02")
+  indent = each("", "  ")
+  sale = "{item}{between}/{indent}{writing.quantity(count, price)}/Mug  {cost}"
+  expect after_voids(sale) == "Pen/Qty {count}/Mug"
+  expect after_voids("{sale}/VOID Pen  -{money(price)}") == "Pen/Qty {count - 1}/Mug"
+
+  wrong = "{indent}{writing.quantity(wrong_count, price)}"
+  if wrong_count != count {
+    expect not after_voids("{item}{between}/{wrong}/Mug  {money(wrong_count * price)}")
+      .contains("Qty")
+  }
+}
+
+test "such a quantity may have the item's amount beside it, or a note above it" {
+  quantity = each(Writing.all).quantity(2, 450)
+  expect after_voids("Pen/  {quantity}  9.00/Mug  1.00") == "Pen/Qty 2/Mug"
+  expect after_voids("Pen  9.00/  Blue/  {each("4.50 x 2", "(2 @ 4.50)")}") == "Pen/Blue/Qty 2"
+}
+
+test "a size isn't a count, and such a quantity never moves or replaces one" {
+  expect after_voids("Print  93.50/  2 @ 46.75/  8.50 x 11") == "Print/Qty 2"
+  expect after_voids("Print 2 @ 46.75  93.50/  8.50 x 11") == "Print/Qty 2"
+  expect after_voids("2 @ 1.00/Pin  2.00/Pen  9.00/4.50 x 2/Mug  9.00") == "Pin/Qty 2/Pen/Qty 2/Mug"
+  expect after_voids("Pen  9.00/Gift card  9.00/4.50 x 2") == "Pen"
+}
+
 test "a void's own quantity isn't given to another item" {
   expect after_voids("3 @ 1.50/Pen  4.50/Mug  5.00/2 @ 1.50/VOID Pen  -3.00") == "Pen/Qty 1/Mug"
   expect after_voids("3 @ 1.50/Pen  4.50/Mug  5.00/2 @ 1.50/*** VOID ***/Pen  -3.00")
