@@ -38,6 +38,9 @@ Reading
   before it. So "Set of 2 150.00" costs 150.00, but with two spaces before the 2 it costs 2 150.00.
 - Where a word has to be first or last, marks such as ★, a currency and the x of "2 x" are set aside
   with the numbers. The spaces before a count of one or two digits aren't an indent.
+- A line such as "4.50 x 2" or "(3 @ 3.00)" is the quantity of the item above, if that has none yet
+  and a whole count comes to its amount. So "8.50 x 11" under "Print 12.00" is none. The amount may
+  stand beside it, under the item's name. It's never the next item's, and isn't read inside a name.
 - Without a cut or `--ends-with`, a receipt ends where its opening lines come again between two
   totals. Nothing is then printed until the input ends.
 - A receipt is read as UTF-8 if all of it is valid and no code page was chosen. Otherwise each byte
@@ -91,7 +94,7 @@ Gift copies
 - A wrapped void that isn't read as one is a discount. It gets no warning if it names a payment, is
   indented, or has more than two lines.
 - A wrapped void with no minus sign has to give an earlier name and no other word.
-- A quantity under a discount counts the item above, if it comes to that item's amount.
+- A quantity under an item's discounts counts that item, if it comes to its amount.
 - A unit costs the price that's printed, or else an equal share of the amount, as in "3 for 4.50".
   A weight such as 2.5 kg is never lowered.
 - A receipt gets one warning however many of its voids fit nothing, and none for them if it has no

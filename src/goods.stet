@@ -46,8 +46,8 @@ pub fn entries_of(receipt: [Line]) -> List<Entry> {
           receipt[at + 1..].first_where(next => next.kind != :void or not next.amount.is_empty())
         counts_next = below is some(next) and item.leaves_count_to(line, next)
         if not counts_next { item.add(line) }
-      } else if is_count_past_discount(entries, line) {
-        entries[entries.size - 2].add(line)
+      } else if item_past_discounts(entries, line) is some(item) {
+        entries[item].add(line)
       }
       :text => {
         starts_next_item = starts_name(receipt[at..])
@@ -103,15 +103,13 @@ fn is_awaiting_amount(entries: [Entry]) -> Bool {
   entries.last() is some(entry) and entry.role == :item and entry.value is none
 }
 
-// A discount may come between an item and its quantity. The arithmetic says whose that is.
-fn is_count_past_discount(entries: [Entry], quantity: Line) -> Bool {
-  [.., item, discount] = entries else return false
-  cost = Value.cents(quantities.parse(spelling.of(quantity.text))?.cost else return false)
-  quantity.amount.is_empty()
-    and discount.role == :discount
-    and item.role == :item
-    and item.count is none
-    and item.value == cost
+// Discounts may come between an item and its quantity. The arithmetic says whose that is.
+fn item_past_discounts(entries: [Entry], quantity: Line) -> Size? {
+  cost = Value.cents(try quantities.parse_known(spelling.of(quantity.text))?.cost)
+  at = try entries.find_last_where(entry => entry.role != :discount)
+  item = entries[at]
+  may_count = quantity.amount.is_empty() and item.role == :item and item.count is none
+  if may_count and item.value == cost { at } else { none }
 }
 
 fn other_than_item(line: Line) -> Entry {
@@ -150,7 +148,13 @@ fn Entry.leaves_count_to(self, quantity: Line, next: Line) -> Bool {
 
 fn Entry.add(edit self, line: Line) {
   if value_of(line) is some(value) { @value = value }
-  (end, quantity) = quantities.find(spelling.of(line.text))
+  spelled = spelling.of(line.text)
+  (end, quantity) = if line.kind == :quantity {
+    (0, quantities.parse_known(spelled))
+  } else {
+    quantities.find(spelled)
+  }
+
   if quantity is some(found) {
     @count = copy line.text[end + found.start..end + found.end]
     @cost = found.cost

@@ -5,7 +5,7 @@ part of receipt
 // That comes first, since a gift card's "Balance" would pass for the total and end the items.
 pub fn recognize_for_gift(source: [SourceLine]) -> List<Line> {
   (placed, margins) = arranged(source)
-  joined = with_payments_joined(with_voids_marked(placed, margins))
+  joined = with_payments_joined(with_voids_marked(with_doubtful_quantities(placed), margins))
   bare = with_bare_slips(with_bare_payments(joined, margins), margins)
   with_details_marked(classified(bare, margins))
 }

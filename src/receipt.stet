@@ -89,6 +89,12 @@ fn amount_and_quantity(spelled: [u8]) -> (Amount?, Quantity?) {
     return (amount, quantity)
   }
 
+  if amount is some(found)
+      and quantities.parse_doubtful(spelled[..found.label_end]) is some(quantity)
+      and quantity.comes_to(amounts.cents(spelled[found.start..found.digits_end])) {
+    return (amount, quantity)
+  }
+
   if quantities.parse(spelled) is some(quantity) { (none, quantity) } else { (amount, none) }
 }
 
@@ -125,6 +131,10 @@ fn Placed.unmarked_label(self) -> List<u8> { spelling.without_marks(@text[..@lab
 fn Placed.has_discount_words(self) -> Bool {
   labels.is_discount(@label())
     and (not @may_be_goods() or labels.is_plainly_discount(@unmarked_label()))
+}
+
+fn Placed.is_item_or_total(self) -> Bool {
+  @amount is not none and not @is_negative() and not @has_discount_words()
 }
 
 fn Placed.cents(self) -> Int? {
@@ -258,8 +268,7 @@ fn suits_item_above(lines: [Placed], at: Size) -> Bool {
   for above in reverse 0..at {
     if multiplies_out(lines, at, above) { return true }
     line = lines[above]
-    is_item = line.amount is not none and not line.is_negative() and not line.has_discount_words()
-    if is_item or line.quantity is not none { break }
+    if line.is_item_or_total() or line.quantity is not none { break }
   }
 
   false
@@ -322,6 +331,36 @@ fn item_below(lines: [Placed], at: Size) -> Size? {
   }
 
   none
+}
+
+// Marks each line such as "4.50 x 2" that comes to the amount of the item above it. This follows
+// put_quantities_below_items, since such a line is never the next item's.
+fn with_doubtful_quantities(take lines: List<Placed>) -> List<Placed> {
+  claim result.size == (old lines).size
+    and every at, line in result { line.text == (old lines)[at].text }
+
+  var uncounted: Size? = none  // the item above, until a quantity follows it
+  for at in 0..lines.size {
+    if uncounted is some(item) and lines[at].doubtful_quantity_of(lines[item]) is some(quantity) {
+      lines[at].quantity = quantity
+      lines[at].amount = none
+    }
+
+    if lines[at].quantity is not none {
+      uncounted = none
+    } else if lines[at].is_item_or_total() {
+      uncounted = at
+    }
+  }
+
+  lines
+}
+
+fn Placed.doubtful_quantity_of(self, item: Placed) -> Quantity? {
+  quantity = try quantities.parse_doubtful(@spelled)
+  is_counted = quantities.find(item.label()).1 is not none
+  if is_counted or labels.is_summary(item.label()) { return none }
+  if quantity.comes_to(item.cents()) { quantity } else { none }
 }
 
 // What the lines so far say about the next one.
@@ -443,10 +482,10 @@ fn start_after_break(lines: [Line], last: Size) -> Int? {
 }
 
 pub fn recognize(source: [SourceLine]) -> List<Line> {
-  claim all_read_as(result, arranged(source).0)
+  claim all_read_as(result, with_doubtful_quantities(arranged(source).0))
 
   (placed, margins) = arranged(source)
-  classified(placed, margins)
+  classified(with_doubtful_quantities(placed), margins)
 }
 
 // Returns the lines with each amount beside its label, and each quantity below its item.
