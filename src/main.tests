@@ -501,3 +501,25 @@ test "a quantity may have its price first, or be in brackets" with scenarios {
     goods: "Postcard\n  Qty 1\nPen\n  Qty 3\nPrint",
   )
 }
+
+test "a running balance and a sum of savings aren't gifts" with scenarios {
+  expect_gift_copy(
+    sale: """
+      Mug                                  12.00
+      Running balance                      12.00
+      Pen                                   3.00
+      You saved today                       2.00
+      Scarf                                30.00
+      TOTAL                                45.00
+      """,
+    refitted: """
+      Mug                        12.00
+      Running balance            12.00
+      Pen                         3.00
+      You saved today             2.00
+      Scarf                      30.00
+      TOTAL                      45.00
+      """,
+    goods: "Mug\nPen\nScarf",
+  )
+}
