@@ -504,3 +504,41 @@ test "a till's word counts if it's last, indented or beside a minus" (word: Till
 expect after_mug("{each("VOID", "** VOID **", "★VOID☆", "• Void", "2 x VOID")} Mug  8.00") == "Pen"
 expect after_mug("Friends  -8.00/Discount VOID  8.00") == "Mug/Pen"
 expect after_voids("Mug                   8.00/Promo ends 17.30/Pen  1.00") == "Mug/Pen"
+
+table Tally | label: Str {
+  running   | "Running balance"
+  current   | "CURRENT BALANCE:"
+  so_far    | "Balance so far"
+  saved     | "You saved today"
+  indented  | "  You have saved today"
+  today     | "** TODAY YOU SAVED **"
+  savings   | "Your savings this visit"
+}
+
+test "a running tally changes nothing on a gift copy" (
+  first: Product,
+  steps: List<(Step, Tally?, Count)>,
+) {
+  var till = Till {}, tallied = Till {}
+  till.perform(:ring_up(first, 2, :one_line))
+  tallied.perform(:ring_up(first, 2, :one_line))
+  for (step, tally, count) in steps {
+    if tally is some(line) { tallied.printed.add(priced(line.label, count * 150)) }
+    till.perform(step)
+    tallied.perform(step)
+  }
+
+  total = priced("TOTAL", 100)
+  expect run_gift(tallied.printed + total) == run_gift(till.printed + total)
+}
+
+test "a tally doesn't part an item from its quantity or its note" {
+  tally = "{each(Tally.all).label}  9.00"
+  expect after_voids("Pen  9.00/{tally}/  {each("3 @ 3.00", "(3 @ 3.00)")}") == "Pen/Qty 3"
+  expect after_voids("Pen  9.00/Blue/{tally}/Mug  5.00") == "Pen/Blue/Mug"
+}
+
+test "goods with a tally's word are still listed" {
+  name = each("Balance bike", "Running shoes", "Saved by the Bell", "Today", "So far")
+  expect after_mug("{name}  8.00") == "Mug/{name}/Pen"
+}
