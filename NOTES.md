@@ -94,6 +94,8 @@ Gift copies
 - A wrapped void that isn't read as one is a discount. It gets no warning if it names a payment, is
   indented, or has more than two lines.
 - A wrapped void with no minus sign has to give an earlier name and no other word.
+- A running balance, or a sum such as "You saved today", isn't a subtotal, and is a discount only if
+  it's negative. The notes under it are left off with it.
 - A quantity under an item's discounts counts that item, if it comes to its amount.
 - A unit costs the price that's printed, or else an equal share of the amount, as in "3 for 4.50".
   A weight such as 2.5 kg is never lowered.

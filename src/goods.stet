@@ -64,7 +64,7 @@ pub fn entries_of(receipt: [Line]) -> List<Entry> {
         if not line.amount.is_empty() { entries.push(other_than_item(line)) }
         is_in_item = false
       }
-      :doubtful_void => is_in_item = false
+      :tally | :doubtful_void => is_in_item = false
       :blank | :rule | :heading | :titles => {}
     }
   }

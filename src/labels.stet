@@ -22,6 +22,8 @@ const discount_words =
 const saving_words = "DISC SAVE SAVED SAVING SAVINGS OFFER OFF WAS PRICE"
 const saving_qualifiers = "YOU MEMBER MEMBERS STAFF STUDENT REG REGULAR LIST UNIT SPECIAL"
 const summary_fillers = "GOODS MERCHANDISE SAVINGS DEPOSIT VOUCHER GIFT BY WITH IN VALUE RUNNING"
+const tally_words = "BALANCE TOTAL SAVED SAVING SAVINGS"
+const tally_fillers = "RUNNING CURRENT SO FAR YOU YOUR HAVE VE TODAY THIS VISIT"
 const tax_fillers = "INCLUDED INCLUDES OF AT"
 const payment_fillers = "BANK RECEIVED NO"
 const field_words = "CASHIER CLERK OPERATOR SERVED TILL REGISTER CUSTOMER"
@@ -88,6 +90,14 @@ pub fn is_summary(label: [u8]) -> Bool {
       card_words,
       payment_words,
     ])
+}
+
+// A sum so far, such as "Running balance" or "You saved today", which doesn't end the items.
+pub fn is_tally(label: [u8]) -> Bool {
+  mentions(label, [tally_words])
+    and has_only(label, [tally_words, tally_fillers])
+    and not is_summary(label)
+    and not is_discount(label)
 }
 
 // CARD by itself, or with only a size, a count or a unit price, as in "2 x A5 card".

@@ -6,7 +6,11 @@ part of receipt
 pub fn recognize_for_gift(source: [SourceLine]) -> List<Line> {
   (placed, margins) = arranged(source)
   joined = with_payments_joined(with_voids_marked(with_doubtful_quantities(placed), margins))
-  bare = with_bare_slips(with_bare_payments(joined, margins), margins)
+  var bare = with_bare_slips(with_bare_payments(joined, margins), margins)
+  for edit line in bare {
+    if line.known_kind is none and line.is_tally() { line.known_kind = :tally }
+  }
+
   with_details_marked(classified(bare, margins))
 }
 

@@ -23,6 +23,7 @@ pub type Kind =
   | discount
   | total  // or a subtotal, a tax or a payment
   // Only recognize_for_gift tells these from the kinds above.
+  | tally  // a running balance or the like, among the items
   | payment
   | void
   | doubtful_void  // it may start a void, but wasn't read as one
@@ -134,7 +135,12 @@ fn Placed.has_discount_words(self) -> Bool {
 }
 
 fn Placed.is_item_or_total(self) -> Bool {
-  @amount is not none and not @is_negative() and not @has_discount_words()
+  @amount is not none and not @is_negative() and not @has_discount_words() and not @is_tally()
+}
+
+// A negative amount makes it a discount.
+fn Placed.is_tally(self) -> Bool {
+  @is_priced(label => labels.is_tally(label)) and not @is_negative()
 }
 
 fn Placed.cents(self) -> Int? {
@@ -418,7 +424,8 @@ fn Context.classify(edit self, line: Placed, margins: Margins) -> Line {
     :quantity => true
     :item if line.starts_with_count() => false
     :item | :text => @section != :footer and line.left - margins.left >= 2
-    :blank | :rule | :heading | :titles | :total | :payment | :void | :doubtful_void => false
+    :blank | :rule | :heading | :titles | :total | :tally | :payment | :void | :doubtful_void =>
+      false
   }
 
   amount = line.amount
