@@ -11,6 +11,7 @@ pub const bold_off = "\u{1b}E\u{0}"
 pub const wide_on = "\u{1d}!\u{10}"
 pub const wide_off = "\u{1d}!\u{0}"
 pub const cut = "\u{1d}V\u{1}"
+pub const to_left_edge = "\u{1b}$\u{0}\u{0}"
 pub const open_drawer = "\u{1b}p022"
 
 pub fn slips_of(input: [u8]) -> List<Slip> {

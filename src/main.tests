@@ -1,6 +1,6 @@
 // These tests run the real main on a simulated machine.
 import server/scenarios { CommandResult, run_command, start_command }
-import ./helpers { bold_off, bold_on, cut, open_drawer }
+import ./helpers { bold_off, bold_on, cut, open_drawer, to_left_edge }
 
 fn with_tool(scene: fn()) {
   scenarios.run(main, autostart: false, files: [("in", "Thank you\n")], scene)
@@ -521,5 +521,25 @@ test "a running balance and a sum of savings aren't gifts" with scenarios {
       TOTAL                      45.00
       """,
     goods: "Mug\nPen\nScarf",
+  )
+}
+
+test "a move to the left edge isn't an indent" with scenarios {
+  expect_gift_copy(
+    sale: """
+      Mug                                  12.00
+      {to_left_edge}Pen                                   3.00
+      {to_left_edge}Silk scarf
+        1 @ 30.00                          30.00
+      TOTAL                                45.00
+      """,
+    refitted: """
+      Mug                        12.00
+      Pen                         3.00
+      Silk scarf
+        1 @ 30.00                30.00
+      TOTAL                      45.00
+      """,
+    goods: "Mug\nPen\nSilk scarf\n  Qty 1",
   )
 }
