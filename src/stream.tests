@@ -1,5 +1,5 @@
 import ./cells { columns, from_ascii }
-import ./helpers { bold_off, bold_on, cut, open_drawer, slips_of, text_of }
+import ./helpers { bold_off, bold_on, cut, open_drawer, slips_of, text_of, to_left_edge }
 
 fn lines_of(input: [u8]) -> List<Text> {
   slips_of(input).flat_map(slip => slip.lines.map(line => text_of(line.cells)))
@@ -74,4 +74,44 @@ test "between receipts, the drawer waits for nothing" (fillers: List<Filler>) {
   ending = each(cut, "Thanks\n")
   slips = reader.read("a\n{ending}" + fillers.map(filler => filler.bytes).join("") + open_drawer)
   expect slips.last()?.commands.last() == Command.device(open_drawer.bytes, :left)
+}
+
+type Move = absolute | relative
+type Content = empty | flush | indented | tabbed | bold
+
+table Ending | bytes: Str {
+  line_feed  | "\n"
+  returned   | "\r"
+  both       | "\r\n"
+  feed       | "\u{1b}d\u{2}"
+  cut        | "\u{1d}V\u{1}"
+}
+
+test "a move that leaves a line at the left edge changes nothing" (
+  lines: List<(List<Move>, Content, Ending)>,
+) {
+  var plain = "", moved = ""
+  for (moves, content, ending) in lines {
+    for move in moves {
+      moved.add(if move == :absolute { to_left_edge } else { "\u{1b}\\\u{0}\u{0}" })
+    }
+
+    line = match content {
+      :empty => ""
+      :flush => "Mug  5.00"
+      :indented => "  Blue"
+      :tabbed => "Mug\t5.00"
+      :bold => "{bold_on}Mug{bold_off}"
+    }
+
+    plain.add(line + ending.bytes)
+    moved.add(line + ending.bytes)
+  }
+
+  expect slips_of(moved + to_left_edge) == slips_of(plain)
+}
+
+test "any other move is a gap" {
+  expect lines_of("\u{1b}${each("\u{18}\u{0}", "\u{0}\u{1}")}Blue") == ["        Blue"]
+  expect lines_of("Mug{to_left_edge}5.00") == ["Mug     5.00"]
 }
