@@ -45,6 +45,8 @@ Reading
   totals. Nothing is then printed until the input ends.
 - A receipt is read as UTF-8 if all of it is valid and no code page was chosen. Otherwise each byte
   is a column. A byte-order mark in UTF-8 is left out.
+- A move of the print position is read as a tab. At a line's start, one to the left edge or by no
+  distance changes nothing.
 - Barcodes, QR codes, cuts and the cash drawer are passed on. Pictures, fonts and margins are left
   out, since they were meant for the old printer. So is an unknown command, with a warning.
 

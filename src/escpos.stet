@@ -29,6 +29,7 @@ pub type Setting =
 pub type Token =
   | character(u8)
   | tab
+  | zero_move  // to the left edge, or by no distance
   | carriage_return
   | line_feed
   | feed(lines: Int)
@@ -90,7 +91,7 @@ fn measure_esc(bytes: [u8]) -> (Token, Int)? {
     'J' => (:feed(Int(try bytes.get(2)).ceil_div(dots_per_line)), 3)
     'i' | 'm' => (:cut, 2)
     'p' => (:device, 5)
-    '$' | '\\' => (:tab, 4)
+    '$' | '\\' => (if (try bytes.le16(2)) == 0 { :zero_move } else { :tab }, 4)
     '2' | '<' | 'S' | 'v' => (:ignored, 2)
     ' ' | '%' | '3' | '=' | '?' | 'M' | 'U' | 'V' | 'r' | 'u' | '{' => (:ignored, 3)
     'c' => (:ignored, 4)

@@ -112,7 +112,8 @@ pub fn Reader.finish(edit self) -> List<Slip> {
 fn Reader.obey(edit self, token: Token, bytes: [u8]) {
   match token {
     :character(byte) => @add(@settings.cell(byte))
-    :tab => {
+    :zero_move if @line.is_empty() => {}
+    :tab | :zero_move => {
       // Two spaces at least, so that the gap can still be told from a space between words.
       for _ in 0..max(tab_columns - @line_columns % tab_columns, 2) { @add(cells.space) }
     }
