@@ -364,9 +364,9 @@ fn with_doubtful_quantities(take lines: List<Placed>) -> List<Placed> {
 
 fn Placed.doubtful_quantity_of(self, item: Placed) -> Quantity? {
   quantity = try quantities.parse_doubtful(@spelled)
+  if not quantity.comes_to(item.cents()) { return none }
   is_counted = quantities.find(item.label()).1 is not none
-  if is_counted or labels.is_summary(item.label()) { return none }
-  if quantity.comes_to(item.cents()) { quantity } else { none }
+  if is_counted or labels.is_summary(item.label()) { none } else { quantity }
 }
 
 // What the lines so far say about the next one.

@@ -50,3 +50,17 @@ awk 'BEGIN {
   print "TOTAL    9000.00"
 }' | refit
 test "$(count '^  Qty 2$')" -eq 3000
+
+# One receipt with very many cardholders, tallies and sizes, and voids at a discounted price.
+awk 'BEGIN {
+  for (n = 0; n < 3000; n++) {
+    printf "Promo print %d   9.00 T 20%%\n  8.50 x 11\n  4.50 x 2\nOffer   -1.00\n", n
+    print "Running balance   8.00\nVISA ****4242   8.00\nJ SMITH"
+  }
+  print "Mug   5.00"
+  for (n = 0; n < 2000; n++) printf "VOIDED Promo print %d   -8.00\n", n
+  print "TOTAL    5.00"
+}' | refit
+test "$(count '^  Qty 2$')" -eq 1000
+test "$(count 'SMITH')" -eq 3000
+test "$(count 'Running')" -eq 3000
