@@ -216,22 +216,17 @@ data Margins { left: Int, right: Int }
 // Amounts and rules reach the right margin. A slip with neither may have nothing but centered
 // lines, so its leftmost line says nothing about the left margin.
 fn margins_of(all: [Placed]) -> Margins {
-  lines = all.filter(line => line.alignment == :left and not line.text.is_empty())
+  lines = all.filter(line => line.shows_margins())
   full = lines.filter(line => line.amount is not none or line.is_rule())
   if full.is_empty() { return Margins { left: 0, right: rightmost(lines) } }
   Margins { left: left_margin(all), right: rightmost(full) }
 }
 
 fn left_margin(lines: [Placed]) -> Int {
-  lines
-      .filter_map(line => if line.alignment == :left and not line.text.is_empty() {
-        line.left
-      } else {
-        none
-      })
-      .min()
-    else 0
+  lines.filter_map(line => if line.shows_margins() { line.left } else { none }).min() else 0
 }
+
+fn Placed.shows_margins(self) -> Bool { @alignment == :left and not @text.is_empty() }
 
 fn rightmost(lines: [Placed]) -> Int { lines.map(line => line.right()).max() else 0 }
 
@@ -344,6 +339,11 @@ fn item_below(lines: [Placed], at: Size) -> Size? {
 fn with_doubtful_quantities(take lines: List<Placed>) -> List<Placed> {
   claim result.size == (old lines).size
     and every at, line in result { line.text == (old lines)[at].text }
+
+  // Every other line keeps its amount.
+  claim every at, line in old lines {
+    result[at] == line or quantities.parse_doubtful(line.spelled) is not none
+  }
 
   var uncounted: Size? = none  // the item above, until a quantity follows it
   for at in 0..lines.size {
