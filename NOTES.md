@@ -1,19 +1,12 @@
 # Notes
 
 ## Open questions
-- **Is a payment left off when its amount is on a line below its name?** The rule in README.md is
-  for one line with an amount. We leave this off too, since rule 5 comes first, if the line below is
-  indented, ends the name, or says only such words as "Redeemed" or "Device 4242". Any other is
-  listed as an item, without the payment's line. Leaving it off would lose a pen that's rung up
-  after "Gift card declined".
 - **Does a blank line or a rule end what's printed under a payment?** We assume not, since rule 5
   comes first. Only the next line with an amount does.
 - **May the receipt's date and number stand under a payment?** Above or below the items, we still
   take them from there, for rule 6. An unindented "Order 5512" there may be the card's, though.
-- **Does a void count after the total?** We apply it if it names an item. Otherwise we take it to be
-  about a payment, and give no warning.
-- **What does a void with no name and no minus sign undo?** We take the latest item or discount with
-  its amount. With a minus sign, it's never a discount.
+- **Is "You saved 3.00" or "Was 35.00" a discount under its item?** We read it as one. If it
+  only repeats a real discount, a void at the discounted price fits nothing and is reported.
 
 ## Rules that must always hold
 1. No line is wider than the paper.
@@ -68,6 +61,9 @@ Gift copies
   such as 0.35 kg. A date's dots become slashes.
 - "Card" is a greeting card if it has at most a size, a count or a unit price. With a longer number
   it's a payment, and so is any line with a card's whole or masked number.
+- A payment whose amount is on a line below its name is left off if that line is indented, ends the
+  name, or says only such words as "Redeemed" or "Device 4242". Any other is listed as an item, without
+  the payment's line, as a pen is that's rung up after "Gift card declined".
 - What's indented under cash or a card is left off, as it is under a gift card. An indent is two
   columns or more. A void, a subtotal, the sale's total or a centered line there is still read.
 - A line with no amount that names a payment, or starts like "Auth code", is left off with what's
@@ -86,12 +82,15 @@ Gift copies
   line such as "Cashier: Ann", unless the next line starts in lower case or is a quantity.
 - A void may name an item together with the notes under it, such as a color. It may also give one
   line of a wrapped name, or leave out a count or a code, unless that's another item's full name.
+- A void after the total applies if it names an item. Otherwise it's about a payment, and gets no
+  warning.
+- A void with no name and no minus sign may also undo a discount, if that's the latest line with its
+  amount. With a minus sign, it never does.
 - A void with a word such as "discount" or "10% off" undoes a discount of its amount, unless it's
   negative and names something else. If it's unindented and not negative, a word such as "promo" has
   to be last but for VOID, so "VOID Promo mug" is the mug's.
 - The discounts under an item run to the next item, subtotal, tax or fee, past any payments and voids.
-  A line such as "You saved 3.00" or "Was 35.00" is one of them. One that's indented under a payment
-  isn't.
+  One that's indented under a payment isn't among them.
 - A void of only part of a discount fits nothing, and so does one that has the discount's minus sign.
 - A wrapped void that isn't read as one is a discount. It gets no warning if it names a payment, is
   indented, or has more than two lines.
