@@ -1,12 +1,15 @@
 # Notes
 
 ## Open questions
-- **Does a blank line or a rule end what's printed under a payment?** We assume not, since rule 5
-  comes first. Only the next line with an amount does.
-- **May the receipt's date and number stand under a payment?** Above or below the items, we still
-  take them from there, for rule 6. An unindented "Order 5512" there may be the card's, though.
-- **Is "You saved 3.00" or "Was 35.00" a discount under its item?** We read it as one. If it
-  only repeats a real discount, a void at the discounted price fits nothing and is reported.
+- **Whose is an unindented line just above a name that fits alone,** as "Roof appeal" is above
+  "Donation 5.00"? We assume that it starts that item's name, as it does without a shop file, so it's
+  omitted too. Above a key, a payment or a total, it's a note on the item before.
+- **May a `payment` name fit a line with no amount?** We assume so, as "Gift card" does, for rule 5.
+  It doesn't if the line plainly starts a longer name, or is an indented note with no number last.
+- **May a `payment` or `total` name fit alone if it's set far to the right,** under a line with no
+  amount? We assume so, for rule 5, if it's indented by more than six columns.
+- **Does a sale of only omitted goods and a `gift item` key get a warning?** We assume so, since the
+  key has no item above it.
 
 ## Rules that must always hold
 1. No line is wider than the paper.
@@ -16,8 +19,10 @@
 5. A gift copy shows no price, total or payment detail.
 6. A gift copy is the same however the sale was paid for, by any known means, before or after the
    total. Rule 5 outranks this, where a payment costs the wrapped name under it its first line.
-7. Where every void fits, a gift copy lists the goods and counts that the buyer took home. A void of
-   one named item never changes another.
+7. Where every void fits, a sale's copy lists the goods and counts that the buyer took home. A void
+   of one named item never changes another. Goods that the shop omits are never listed.
+8. A copy for one item lists that item and no other, just as the whole sale's copy would list it.
+9. A shop file never adds, drops or alters a word or an amount on the buyer's receipt.
 
 ## Other rules
 Reading
@@ -56,6 +61,8 @@ Layout
 Gift copies
 - One has the shop's name and centered address, the date, the receipt's number, and the items with
   their quantities. It has no barcode, since a barcode can hold the total.
+- The date and number may be taken from under a payment, above or below the items. So an unindented
+  "Order 5512" there counts, though it may be the card's.
 - The name and address stop at a line with a payment's word, even "The Card Shop".
 - Anything in a description that looks like a price is left off, even a size such as 8.50 or a weight
   such as 0.35 kg. A date's dots become slashes.
@@ -75,6 +82,8 @@ Gift copies
 - An unindented line just above an item starts its name. Lines further up only do if those below them
   start in lower case. Any other is a note on the item before. So the end of a name that runs on
   below its amount, unindented, goes to the next item.
+- A blank line or a rule doesn't end what's printed under a payment. The next line with an amount
+  does, and so does the start of goods that the shop names.
 - The lines under a payment's void are left off as a payment's are. Those under a header's line with
   no amount, such as "VISA accepted", aren't.
 - The first item's wrapped name is taken for the header, unless its second line is indented or a
@@ -91,6 +100,8 @@ Gift copies
   to be last but for VOID, so "VOID Promo mug" is the mug's.
 - The discounts under an item run to the next item, subtotal, tax or fee, past any payments and voids.
   One that's indented under a payment isn't among them.
+- "You saved 3.00" or "Was 35.00" is a discount under its item. If it only repeats a real discount, a
+  void at the discounted price fits nothing and is reported.
 - A void of only part of a discount fits nothing, and so does one that has the discount's minus sign.
 - A wrapped void that isn't read as one is a discount. It gets no warning if it names a payment, is
   indented, or has more than two lines.
@@ -104,4 +115,22 @@ Gift copies
   gift copy.
 - A slip with no items, such as a refund or a card slip, gets no gift copy. Nor does a receipt whose
   total wasn't recognized, and that's a warning.
-- With no cut, it's printed between two lines to tear along.
+- With no cut, a line to tear along comes before the first copy and after each one.
+
+The shop file
+- A kind may be in any case. Spaces around a line or a kind, and a byte-order mark, are ignored.
+- Punctuation parts words, but an apostrophe doesn't, so `Artist's print` fits "ARTISTS PRINT". "A4"
+  is a word and not a number, and an x is only a count's if it's beside a number.
+- On a receipt in a code page, any letter outside ASCII stands for any other. If two names then look
+  alike, the earlier counts.
+- A name may take up to four lines, and one more for its quantity and amount.
+- `goods: Card` is refused, as a payment's word. A fee such as `Service charge` isn't, nor is `Gift`.
+- The exceptions for `goods` hold for `omit` and the keys too, so a key after the total asks nothing.
+- A void of the shop's goods may have other words, as in "VOID ITEM Death and Taxes", unless they're
+  a till's. A key at 0.00 is also voided by repeating it under a VOID banner.
+- Omitted goods that are named like a payment, as with `omit: Gift card`, may be one. So what's under
+  them is left off as a payment's is.
+- A key is an item, so the notes, quantity and discounts under it are its own.
+- A `gift item` key passes over a gift card, which is a payment. If its item has no name to list,
+  there's no copy.
+- A missing total or an unfit void is only reported if a copy would have been printed, or was.
