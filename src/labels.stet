@@ -12,6 +12,7 @@ const charge_words = "NET GROSS ROUNDING TIP GRATUITY SERVICE CHARGE SURCHARGE F
 const brand_words = "VISA MASTERCARD AMEX UNIONPAY PAYPAL EFTPOS CONTACTLESS DEBIT"
 const card_words = "{brand_words} MAESTRO JCB"  // these two may also start an item's name
 const payment_words = "CASH CARD CREDIT CHEQUE CHECK CHANGE TENDER TENDERED TEND PAID PAYMENT"
+const voucher_words = "GIFT CERTIFICATE VOUCHER STORE"
 const slip_words = "AUTH AUTHORIZATION AUTHORISATION APPROVED APPROVAL CARDHOLDER AID MID TID PAN"
 const detail_words = "REDEEMED APPLIED USED SPENT AMOUNT VALUE NO NUMBER DEVICE ACCOUNT REF"
 const void_words = "VOID VOIDED"
@@ -90,6 +91,25 @@ pub fn is_summary(label: [u8]) -> Bool {
       card_words,
       payment_words,
     ])
+}
+
+// Whether a name has a word for a total, a tax or a payment, and only such others as go with one.
+pub fn is_only_summary_words(name: [u8]) -> Bool {
+  lists = [total_words, subtotal_words, tax_words, card_words, payment_words, "NET GROSS AMOUNT"]
+  fillers = [
+    total_qualifiers,
+    charge_words,
+    summary_fillers,
+    tax_fillers,
+    payment_fillers,
+    voucher_words,
+  ]
+
+  (mentions(name, lists) or is_payment(name)) and name.words().all(word => {
+    lists.any(list => is_listed(word, list))
+      or fillers.any(list => is_listed(word, list))
+      or amounts.is_currency(word)
+  })
 }
 
 // A sum so far, such as "Running balance" or "You saved today", which doesn't end the items.

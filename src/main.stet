@@ -5,6 +5,7 @@ import ./boundaries
 import ./printer { Printer }
 import ./refit { Job }
 import ./rows { PaperWidth }
+import ./shop { Shop, WrongLine }
 import ./stream { Slip }
 
 // Receipts only reach the paper through a Printer, whose claims say that they fit.
@@ -16,16 +17,17 @@ data Options {
   file: cli.FileOrDash?,
   width: PaperWidth = 32,  // columns on the new paper
   gift: Bool,              // follow each receipt with a gift copy
+  shop: cli.File?,         // read the shop's own names for its lines from this file
   plain: Bool,             // write text with no printer commands
   ends_with: Text?,        // end a receipt at each line that has this text
   single_byte: Bool,       // count each byte as a column, even in UTF-8
 }
 
 Options is cli.Cli {
-  file as "FILE", width as "-w --width", ends_with as "--ends-with TEXT"
+  file as "FILE", width as "-w --width", shop as "--shop FILE", ends_with as "--ends-with TEXT"
 }
 
-type Failure = read_failed(io.Error) | write_failed(io.Error)
+type Failure = read_failed(io.Error) | wrong_shop_file(WrongLine) | write_failed(io.Error)
 
 type Session { job: Job, printer: Printer, receipt_count: Int = 0, has_warned: Bool = false }
 
@@ -48,9 +50,20 @@ fn Session.print_receipt(edit self, slip: Slip) {
   io.write_stdout(@printer.take_output()) catch e { fail Failure.write_failed(e) }
 }
 
+fn read_shop(file: cli.File?) -> Shop {
+  path = file?.path() else return Shop()
+  text = io.read_text(path) catch e { fail Failure.read_failed(e) }
+  Shop.parse(text) catch line { fail Failure.wrong_shop_file(line) }
+}
+
 // Prints each receipt as soon as its cut arrives, since a customer is waiting for it.
 fn run(options: Options) -> u8 {
-  job = Job { is_plain: options.plain, wants_gift_copy: options.gift }
+  job = Job {
+    is_plain: options.plain,
+    wants_gift_copy: options.gift,
+    shop: read_shop(options.shop),
+  }
+
   var session = Session { job, printer: Printer(options.width, options.plain) }
   var reader = stream.Reader(options.single_byte, options.ends_with?.bytes)
   var input = io.reader_or_stdin(options.file?.path()) catch e { fail Failure.read_failed(e) }
@@ -73,6 +86,8 @@ fn main() -> u8 {
   run(options) catch failure {
     match failure {
       :read_failed(e) => io.report(2, "refit: {e}")
+      :wrong_shop_file(line) =>
+        io.report(2, "refit: shop file, line {line.number}: {line.mistake.message}")
       :write_failed(e) => io.report(3, "refit: the output is incomplete: {e}")
     }
   }

@@ -543,3 +543,46 @@ test "a move to the left edge isn't an indent" with scenarios {
     goods: "Mug\nPen\nSilk scarf\n  Qty 1",
   )
 }
+
+fn expect_refusal(shop_file: [u8], message: Str) {
+  input = """
+                 CITY MUSEUM SHOP
+    07/01/2027 14:32              Receipt 1042
+    ------------------------------------------
+    Mug                                  12.00
+    TOTAL                                12.00
+
+    """
+  with_tool(() => {
+    scenarios.write_file("shop.txt", shop_file)
+    for command in ["--gift --shop shop.txt", "--shop shop.txt"] {
+      expect run_command(command, input)
+        == CommandResult { exit_code: 2, stderr: "refit: {message}\n" }
+    }
+  })
+}
+
+test "a shop file is refused at its first wrong line" with scenarios {
+  expect_refusal(
+    "# Our words\ngoods: Tote bag\n\nomit: TOTE-BAG\nhide: Donation\n",
+    "shop file, line 4: the name already has another kind",
+  )
+}
+
+test "a shop file can't call a gift card goods" with scenarios {
+  expect_refusal(
+    "goods: Visa poster\ngoods: Gift card holder\ngoods: Gift card\n",
+    "shop file, line 3: goods can't be named by only a till's words for totals, taxes and payments",
+  )
+}
+
+test "a shop file has to be UTF-8" with scenarios {
+  expect_refusal(concat(["goods: Caf", [0xE9]]), "\"shop.txt\": it isn't UTF-8 text")
+}
+
+test "a shop file has to exist" with scenarios {
+  with_tool(() => {
+    expect run_command("--shop x in")
+      == CommandResult { exit_code: 2, stderr: "refit: \"x\": no such file or folder\n" }
+  })
+}

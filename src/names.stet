@@ -17,7 +17,11 @@ pub fn of(text: [Cell]) -> Name {
     })
   }
 
-  folded = unicode.fold_full(decoded)
+  in_text(decoded)
+}
+
+pub fn in_text(text: Str) -> Name {
+  folded = unicode.fold_full(text)
   unicode
     .split_where(folded, char => not is_in_word(char))
     .filter(word => not word.is_empty())

@@ -5,6 +5,7 @@ import ./layout { Page }
 import ./printer { Printer }
 import ./receipt { Line }
 import ./rows { Row }
+import ./shop { Shop }
 import ./stream { Slip }
 
 // Something that the user should know about a slip, although it was printed.
@@ -15,7 +16,7 @@ pub table Warning | message: LogLine {
   unfit_void      | "a void fits no item, so the gift copy doesn't apply it"
 }
 
-pub data Job { is_plain: Bool = false, wants_gift_copy: Bool = false }
+pub data Job { is_plain: Bool = false, wants_gift_copy: Bool = false, shop: Shop = Shop() }
 
 pub fn print_slip(edit printer: Printer, slip: Slip, job: Job) -> List<Warning> {
   // The receipt's own lines come first, and a gift copy only adds to them.

@@ -1,0 +1,72 @@
+// The shop's own names for the lines that its register prints, as given in a shop file.
+import unicode
+import ./labels
+import ./names { Name }
+
+pub table Kind | keyword: Str {
+  goods        | "goods"
+  payment      | "payment"
+  total        | "total"
+  omit         | "omit"
+  gift_sale    | "gift sale"
+  gift_item    | "gift item"
+}
+
+pub table Mistake | message: LogLine {
+  unknown_kind    | "expected goods, payment, total, omit, gift sale or gift item, and a colon"
+  no_word         | "the name has no word"
+  other_kind      | "the name already has another kind"
+  tills_words     | "goods can't be named by only a till's words for totals, taxes and payments"
+}
+
+pub data WrongLine { number: Int, mistake: Mistake }
+
+pub type Shop { kinds: Map<Name, Kind> = Map() }
+
+// A shop with no file, which names nothing.
+pub fn Shop.new() -> Shop { Shop {} }
+
+pub fn Shop.parse(file: Str) -> Shop {
+  var shop = Shop()
+  for at, untrimmed in file.trim_prefix("\u{feff}").lines() {
+    line = unicode.trim(untrimmed)
+    if line.is_empty() or line.starts_with("#") { continue }
+    shop.add(line) catch mistake { fail WrongLine { number: at + 1, mistake } }
+  }
+
+  shop
+}
+
+fn Shop.add(edit self, line: Str) {
+  (before, some(after)) = line.cut(':') else fail Mistake.unknown_kind
+  kind = Kind.all.first_where(known => before.trim().equals_no_case_ascii(known.keyword))
+    else fail Mistake.unknown_kind
+  name = without_counts(words_in(after))
+  if name.is_empty() { fail Mistake.no_word }
+  if kind == :goods and labels.is_only_summary_words(spelled(name)) { fail Mistake.tills_words }
+  if @kinds.get_or_insert(name, kind) != kind { fail Mistake.other_kind }
+}
+
+// Registers often leave out an apostrophe, so it doesn't part words as other punctuation does.
+fn words_in(text: Str) -> Name {
+  names.in_text(unicode.nfc(text).replace("'", "").replace("’", ""))
+}
+
+// Leaves out each number, and an x that's beside one.
+fn without_counts(words: Name) -> Name {
+  var kept = Name()
+  for at, word in words {
+    is_times = word == "x" and words[max(at - 1, 0)..min(at + 2, words.size)].any(is_number)
+    if not is_number(word) and not is_times { kept.push(word) }
+  }
+
+  kept
+}
+
+// As in "8812", "2x" or "x2".
+fn is_number(word: Text) -> Bool {
+  word.chars.any(char => unicode.is_digit(char))
+    and word.chars.all(char => char == 'x' or unicode.is_digit(char))
+}
+
+fn spelled(words: [Text]) -> Text { words.join(" ").upper_ascii() }
