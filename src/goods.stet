@@ -50,13 +50,14 @@ pub fn entries_of(receipt: [Line]) -> List<Entry> {
         entries[item].add(line)
       }
       :text => {
-        starts_next_item = starts_name(receipt[at..])
+        starts_next_item = line.is_named_goods() or starts_name(receipt[at..])
         if starts_next_item and not is_awaiting_amount(entries) {
           entries.push(Entry {})
           is_in_item = true
         }
 
-        is_safe = not is_about_money(line.text)
+        is_safe = line.is_named_goods()
+          or not is_about_money(line.text)
           or (starts_next_item and is_only_a_name(line.text, receipt[at + 1]))
         if is_in_item and is_safe and edit entries.last() is some(item) { item.add(line) }
       }

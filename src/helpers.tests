@@ -4,6 +4,7 @@ import ./printer { Printer }
 import ./receipt { Line }
 import ./refit { Job }
 import ./rows { Row }
+import ./shop { Shop }
 import ./stream { Reader, Slip }
 
 pub const bold_on = "\u{1b}E\u{1}"
@@ -21,7 +22,13 @@ pub fn slips_of(input: [u8]) -> List<Slip> {
 
 pub fn cells_of(line: Str) -> List<Cell> { slips_of(line)[0].lines[0].cells }
 
-pub fn lines_of(input: [u8]) -> List<Line> { receipt.recognize(slips_of(input)[0].lines) }
+pub fn shop_of(file: Str) -> Shop {
+  Shop.parse(file) catch _ { panic("a wrong shop file") }
+}
+
+pub fn lines_of(input: [u8], shop_file: Str = "") -> List<Line> {
+  receipt.recognize(slips_of(input)[0].lines, shop_of(shop_file))
+}
 
 pub fn text_of(cells: [Cell]) -> Text {
   var text = ""
@@ -52,9 +59,9 @@ pub fn money(cents: Int) -> Text { "{cents / 100}.{(cents % 100).zero_pad(2)}" }
 // What --gift adds to a receipt. There are no rows if there's no gift copy.
 pub data GiftRun { rows: List<Text>, warnings: List<Text> = [] }
 
-pub fn run_gift(receipt: Str) -> GiftRun {
+pub fn run_gift(receipt: Str, shop_file: Str = "") -> GiftRun {
   var printer = Printer(32)
-  job = Job { wants_gift_copy: true }
+  job = Job { wants_gift_copy: true, shop: shop_of(shop_file) }
   warnings = refit.print_slip(edit printer, slips_of(receipt + cut)[0], job)
   output = printer.take_output().into_text() else panic("not UTF-8")
   GiftRun {

@@ -174,7 +174,7 @@ pub fn is_card_slip(text: [u8]) -> Bool {
 }
 
 // A card's number, whole or masked, as in ****1234, XXXX XXXX 1234 or ENDING 1234.
-fn has_card_number(text: [u8]) -> Bool {
+pub fn has_card_number(text: [u8]) -> Bool {
   if text.count(byte => byte.is_digit()) < 4 { return false }
   packed = text.filter(byte => byte != ' ' and byte != '-')
   ["**", "XXX", "##", "ENDING", "ENDINGIN"].any(mask => precedes_four_digits(packed, mask))

@@ -8,7 +8,9 @@ pub type Name = List<Text>
 // A code page's letters can't be matched with their capitals, so they all count as this one.
 const unknown_letter = '\u{fffd}'
 
-pub fn of(text: [Cell]) -> Name {
+pub fn of(text: [Cell]) -> Name { in_text(text_of(text)) }
+
+pub fn text_of(text: [Cell]) -> Text {
   var decoded = ""
   for cell in text {
     decoded.push_char(match cell.glyph {
@@ -17,7 +19,19 @@ pub fn of(text: [Cell]) -> Name {
     })
   }
 
-  in_text(decoded)
+  decoded
+}
+
+// What text_of would return for this text, had it been printed in a code page.
+pub fn as_in_code_page(text: Str) -> Text {
+  var masked = ""
+  for char in unicode.nfc(text).chars {
+    masked.push_char(
+      if char > '\u{7f}' and unicode.is_letter(char) { unknown_letter } else { char }
+    )
+  }
+
+  masked
 }
 
 pub fn in_text(text: Str) -> Name {

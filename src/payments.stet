@@ -3,8 +3,8 @@ part of receipt
 
 // This is `recognize`, but it tells payments and voids apart, and drops what's under a payment.
 // That comes first, since a gift card's "Balance" would pass for the total and end the items.
-pub fn recognize_for_gift(source: [SourceLine]) -> List<Line> {
-  (placed, margins) = arranged(source)
+pub fn recognize_for_gift(source: [SourceLine], shop: Shop = Shop()) -> List<Line> {
+  (placed, margins) = arranged(source, shop)
   joined = with_payments_joined(with_voids_marked(with_doubtful_quantities(placed), margins))
   var bare = with_bare_slips(with_bare_payments(joined, margins), margins)
   for edit line in bare {
@@ -103,9 +103,9 @@ fn with_bare_slips(take lines: List<Placed>, margins: Margins) -> List<Placed> {
 fn with_details_marked(take lines: List<Line>) -> List<Line> {
   var run_start: Size? = none
   for at in 0..lines.size {
-    if not lines[at].amount.is_empty()
+    if (not lines[at].amount.is_empty() or lines[at].is_named_goods())
         and run_start.take() is some(start)
-        and lines[at].may_be_whole_item() {
+        and lines[at].may_start_item() {
       for edit line in lines[start..at] {
         if line.section == :sale { line.kind = :payment }
       }
@@ -117,7 +117,8 @@ fn with_details_marked(take lines: List<Line>) -> List<Line> {
   lines
 }
 
-fn Line.may_be_whole_item(self) -> Bool {
+fn Line.may_start_item(self) -> Bool {
+  if @is_named_goods() { return true }
   @kind == :item and not @is_indented and not @starts_in_lower_case()
 }
 
@@ -131,8 +132,8 @@ fn Line.may_have_details(self) -> Bool {
 fn Placed.opens_slip(self, margins: Margins) -> Bool {
   may_be_note = @hangs_from(margins.left)
     and not spelling.has_digit(@spelled)
-    and not labels.hints_at_summary(@spelled)
-  labels.is_card_slip(@spelled) or (labels.is_payment(@spelled) and not may_be_note)
+    and not labels.hints_at_summary(@label())
+  labels.is_card_slip(@label()) or (labels.is_payment(@label()) and not may_be_note)
 }
 
 // Returns the line at `at`, marked, if it's a payment or the void of one.

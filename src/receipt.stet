@@ -7,10 +7,11 @@ import ./labels
 import ./names { Name }
 import ./quantities { Quantity }
 import ./references
+import ./shop { Shop }
 import ./spelling
 import ./stream { Command, SourceLine }
 
-part payments, void_lines
+part payments, shop_lines, void_lines
 
 pub type Kind =
   | blank
@@ -42,12 +43,17 @@ pub data Line {
   is_indented: Bool = false,
   is_flush_right: Bool = false,
   commands: List<Command> = [],
+  named: Named? = none,
 } where suffix_size <= amount.size
 
 pub spec fn line_ink(line: Line) -> [(Glyph, Style)] { ink(line.text) + ink(line.amount) }
 
 // A line that starts in lower case is likely to carry on the one above.
-pub fn Line.starts_in_lower_case(self) -> Bool { @text.first()?.glyph is some(:byte('a'..='z')) }
+fn starts_in_lower_case(text: [Cell]) -> Bool { text.first()?.glyph is some(:byte('a'..='z')) }
+
+pub fn Line.starts_in_lower_case(self) -> Bool { starts_in_lower_case(@text) }
+
+pub fn Line.is_named_goods(self) -> Bool { @named is some(named) and named.kind.is_goods }
 
 // Registers center and align their text to within a few columns.
 const slack = 3
@@ -69,6 +75,7 @@ type Placed {
   quantity: Quantity?,
   commands: List<Command>,
   known_kind: Kind? = none,  // overrides what its words and position suggest
+  named: Named? = none,
 }
   claim if @amount is some(amount) {
     amount.digits_end <= @text.size
@@ -119,7 +126,14 @@ fn place(source: SourceLine) -> Placed {
 
 fn Placed.right(self) -> Int { @left + columns(@text) }
 
-fn Placed.label(self) -> [u8] { @spelled[..@amount?.label_end else @spelled.size] }
+fn Placed.printed_label(self) -> [u8] { @spelled[..@amount?.label_end else @spelled.size] }
+
+// The words that say what the line is. For a line that the shop has named, those aren't its own.
+fn Placed.label(self) -> [u8] {
+  if @named is some(named) { named.kind.label.bytes } else { @printed_label() }
+}
+
+fn Placed.is_named_goods(self) -> Bool { @named is some(named) and named.kind.is_goods }
 
 fn Placed.is_negative(self) -> Bool { @amount?.is_negative else false }
 
@@ -127,7 +141,9 @@ fn Placed.may_be_goods(self) -> Bool {
   @is_unindented and @amount is not none and not @is_negative()
 }
 
-fn Placed.unmarked_label(self) -> List<u8> { spelling.without_marks(@text[..@label().size]) }
+fn Placed.unmarked_label(self) -> List<u8> {
+  if @named is none { spelling.without_marks(@text[..@label().size]) } else { copy @label() }
+}
 
 fn Placed.has_discount_words(self) -> Bool {
   labels.is_discount(@label())
@@ -365,7 +381,7 @@ fn with_doubtful_quantities(take lines: List<Placed>) -> List<Placed> {
 fn Placed.doubtful_quantity_of(self, item: Placed) -> Quantity? {
   quantity = try quantities.parse_doubtful(@spelled)
   if not quantity.comes_to(item.cents()) { return none }
-  is_counted = quantities.find(item.label()).1 is not none
+  is_counted = quantities.find(item.printed_label()).1 is not none
   if is_counted or labels.is_summary(item.label()) { none } else { quantity }
 }
 
@@ -388,6 +404,7 @@ fn Context.kind(self, line: Placed, margins: Margins) -> Kind {
   if line.text.is_empty() { return :blank }
   if line.amount is some(amount) { return @priced_kind(line, amount.is_negative) }
   if line.quantity is not none and @section != :footer { return :quantity }
+  if line.is_named_goods() { return :text }
   if line.is_rule() { return :rule }
   if line.is_framed() or line.is_centered(margins, @section) { return :heading }
   if @section == :header and labels.is_column_titles(line.spelled) { return :titles }
@@ -411,7 +428,8 @@ fn Context.classify(edit self, line: Placed, margins: Margins) -> Line {
   claim reads_as(result, line)
 
   kind = @kind(line, margins)
-  if kind == :item or (kind == :quantity and line.amount is not none) {
+  starts_goods = kind == :text and @section != :footer and line.is_named_goods()
+  if kind == :item or starts_goods or (kind == :quantity and line.amount is not none) {
     @section = :sale
     @is_in_item = true
   } else if kind == :total {
@@ -441,6 +459,7 @@ fn Context.classify(edit self, line: Placed, margins: Margins) -> Line {
     is_indented,
     is_flush_right: line.amount is none and not line.is_framed() and line.is_flush_right(margins),
     commands: line.commands,
+    named: line.named,
   }
 }
 
@@ -453,7 +472,7 @@ fn description_start(lines: [Line], at: Size) -> Int? {
 
   is_first = lines[at - 1].section == :header
   may_follow_header = is_first and priced.kind == :item and not priced.starts_in_lower_case()
-  if may_follow_header and is_of_header(lines[at - 1]) { return none }
+  if may_follow_header and is_of_header(lines[at - 1].text) { return none }
 
   // Only the first item needs to be told from the header, and it takes a break to do that.
   if not priced.is_indented {
@@ -469,10 +488,10 @@ fn description_start(lines: [Line], at: Size) -> Int? {
   if priced.kind == :quantity and is_first { at - 1 } else { none }
 }
 
-fn is_of_header(line: Line) -> Bool {
-  references.date_in(line.text) is not none
-    or references.number_in(line.text) is not none
-    or labels.is_header_field(spelling.of(line.text))
+fn is_of_header(text: [Cell]) -> Bool {
+  references.date_in(text) is not none
+    or references.number_in(text) is not none
+    or labels.is_header_field(spelling.of(text))
 }
 
 // Follows a name up from its line at `last`, and returns where it starts if that's below a break.
@@ -488,20 +507,23 @@ fn start_after_break(lines: [Line], last: Size) -> Int? {
   none
 }
 
-pub fn recognize(source: [SourceLine]) -> List<Line> {
-  claim all_read_as(result, with_doubtful_quantities(arranged(source).0))
+pub fn recognize(source: [SourceLine], shop: Shop = Shop()) -> List<Line> {
+  claim all_read_as(result, with_doubtful_quantities(arranged(source, shop).0))
 
-  (placed, margins) = arranged(source)
+  (placed, margins) = arranged(source, shop)
   classified(with_doubtful_quantities(placed), margins)
 }
 
 // Returns the lines with each amount beside its label, and each quantity below its item.
-fn arranged(source: [SourceLine]) -> (List<Placed>, Margins) {
-  claim moves_only_quantities(with_amounts_joined(all_placed(source)), result.0)
+fn arranged(source: [SourceLine], shop: Shop) -> (List<Placed>, Margins) {
+  claim moves_only_quantities(
+    with_names_marked(with_amounts_joined(all_placed(source)), shop, result.1),
+    result.0,
+  )
 
   found = all_placed(source)
   margins = margins_of(found)
-  var placed = with_amounts_joined(found)
+  var placed = with_names_marked(with_amounts_joined(found), shop, margins)
   put_quantities_below_items(edit placed)
   (placed, margins)
 }

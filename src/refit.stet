@@ -24,7 +24,7 @@ pub fn print_slip(edit printer: Printer, slip: Slip, job: Job) -> List<Warning> 
     shows_in_order(
       printer.printed[..end],
       old printer.printed,
-      layout.reflowed(job.printable(receipt.recognize(slip.lines)), printer.width),
+      layout.reflowed(job.printable(receipt.recognize(slip.lines, job.shop)), printer.width),
       printer.width,
     )
   }
@@ -32,7 +32,7 @@ pub fn print_slip(edit printer: Printer, slip: Slip, job: Job) -> List<Warning> 
   var warnings = List<Warning>()
   if slip.has_unknown_command() { warnings.push(:unknown_command) }
 
-  lines = job.printable(receipt.recognize(slip.lines))
+  lines = job.printable(receipt.recognize(slip.lines, job.shop))
   if not lines.all(line => layout.has_room_for_amount(line, printer.width)) {
     warnings.push(:split_amount)
   }
@@ -43,7 +43,9 @@ pub fn print_slip(edit printer: Printer, slip: Slip, job: Job) -> List<Warning> 
   if slip.cut is some(command) { printer.cut(command) }
   prove printer.printed[..receipt_rows.size] == receipt_rows
   if job.wants_gift_copy {
-    gift = GiftCopy.of(job.printable(receipt.recognize_for_gift(slip.lines))) catch refusal {
+    gift = GiftCopy.of(
+      job.printable(receipt.recognize_for_gift(slip.lines, job.shop))
+    ) catch refusal {
       if refusal == :no_total { warnings.push(:no_gift_copy) }
       return warnings
     }

@@ -1,15 +1,19 @@
 // The shop's own names for the lines that its register prints, as given in a shop file.
 import unicode
+import ./cells { Cell }
 import ./labels
 import ./names { Name }
+import ./spelling
+import ./stream
 
-pub table Kind | keyword: Str {
-  goods        | "goods"
-  payment      | "payment"
-  total        | "total"
-  omit         | "omit"
-  gift_sale    | "gift sale"
-  gift_item    | "gift item"
+// A line of each kind is read as one with that label would be.
+pub table Kind | keyword: Str | is_goods: Bool | label: Str {
+  goods        | "goods"      | true           | "GOODS"
+  payment      | "payment"    | false          | "GIFT CARD"
+  total        | "total"      | false          | "TOTAL"
+  omit         | "omit"       | true           | "GOODS"
+  gift_sale    | "gift sale"  | true           | "GOODS"
+  gift_item    | "gift item"  | true           | "GOODS"
 }
 
 pub table Mistake | message: LogLine {
@@ -21,7 +25,10 @@ pub table Mistake | message: LogLine {
 
 pub data WrongLine { number: Int, mistake: Mistake }
 
-pub type Shop { kinds: Map<Name, Kind> = Map() }
+pub type Shop {
+  kinds: Map<Name, Kind> = Map(),
+  code_page_kinds: Map<Name, Kind> = Map(),  // the same names, as they're read from a code page
+}
 
 // A shop with no file, which names nothing.
 pub fn Shop.new() -> Shop { Shop {} }
@@ -45,6 +52,28 @@ fn Shop.add(edit self, line: Str) {
   if name.is_empty() { fail Mistake.no_word }
   if kind == :goods and labels.is_only_summary_words(spelled(name)) { fail Mistake.tills_words }
   if @kinds.get_or_insert(name, kind) != kind { fail Mistake.other_kind }
+  _ = @code_page_kinds.get_or_insert(without_counts(words_in(names.as_in_code_page(after))), kind)
+}
+
+pub fn Shop.is_empty(self) -> Bool { @kinds.is_empty() }
+
+// The x of "1 X-ray print" isn't a count's, so the longer name is tried first.
+pub fn Shop.kind_of(self, words: Name) -> Kind? {
+  @look_up(words.filter(word => not is_number(word))) else @look_up(without_counts(words))
+}
+
+fn Shop.look_up(self, name: Name) -> Kind? { @kinds.get(name) else @code_page_kinds.get(name) }
+
+// Returns a line's words and numbers. The line may be UTF-8 that's being counted in bytes, or have
+// a code page's currency sign, which isn't a letter.
+pub fn words_on(line: [Cell]) -> Name {
+  decoded = if line.all(cell => cell.glyph is :byte(_)) { stream.from_utf8(line) } else { none }
+  var text = decoded else copy line
+  for at, byte in spelling.of(text) {
+    if byte == '$' { text[at] = cells.space }
+  }
+
+  words_in(names.text_of(text))
 }
 
 // Registers often leave out an apostrophe, so it doesn't part words as other punctuation does.

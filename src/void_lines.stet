@@ -102,7 +102,7 @@ fn first_name_line(lines: [Placed]) -> Size {
 
 // The words on these lines, without their numbers, their quantity or the word VOID.
 fn name_in(lines: [Placed]) -> Name {
-  words = lines.flat_map(line => names.of(line.text[..quantities.find(line.label()).0]))
+  words = lines.flat_map(line => names.of(line.text[..quantities.find(line.printed_label()).0]))
   names.without_numbers(words).filter(word => not labels.is_void_word(word.upper_ascii()))
 }
 

@@ -1,0 +1,122 @@
+// Finds the lines of a receipt that the shop has named. Each is then read as if it had the usual
+// words for its kind, so the other rules needn't know about the shop.
+part of receipt
+
+// What the shop calls a line, which may be one of several that a name takes.
+pub data Named { kind: shop.Kind }
+
+// The lines from `start` up to `end` have one of the shop's names.
+data Fit { start: Size, end: Size, named: Named }
+
+fn with_names_marked(take lines: List<Placed>, shop: Shop, margins: Margins) -> List<Placed> {
+  // The shop's names change no text and no amount.
+  claim result.size == (old lines).size
+    and every at, line in result { line == Placed { ..(old lines)[at], named: line.named } }
+
+  if shop.is_empty() { return lines }
+  var position = Position {}, done = 0
+  for fit in fits_in(lines, shop) {
+    for at in done..fit.start { position.pass(lines, at, margins) }
+    done = fit.start
+    if fit.named.kind.is_goods and not position.allows_goods(lines[fit.start]) { continue }
+    for at in fit.start..fit.end { lines[at].named = fit.named }
+  }
+
+  lines
+}
+
+// What the lines so far say about where goods may stand.
+data Position {
+  has_item: Bool = false,
+  has_subtotal: Bool = false,
+  has_total: Bool = false,
+  payment_left: Int? = none,  // the column of the payment that the next line may be under
+}
+
+fn Position.is_under_payment(self, line: Placed) -> Bool {
+  @payment_left is some(left) and line.hangs_from(left)
+}
+
+fn Position.allows_goods(self, line: Placed) -> Bool {
+  not @has_total and not @is_under_payment(line)
+}
+
+fn Position.pass(edit self, lines: [Placed], at: Size, margins: Margins) {
+  line = lines[at]
+  if @is_under_payment(line) { return }
+  @payment_left = payment_at(lines, at, margins.left, @has_subtotal)?.left
+  if line.is_priced(label => labels.is_subtotal(label)) { @has_subtotal = true }
+  if @has_item and line.is_final_total() { @has_total = true }
+  @has_item = @has_item or line.is_priced(label => not labels.is_summary(label))
+}
+
+// A name's first line is tried before its later ones, so the longest fit counts.
+fn fits_in(lines: [Placed], shop: Shop) -> List<Fit> {
+  var fits = List<Fit>(), start = 0
+  while start < lines.size {
+    fit = fit_from(lines, start, shop)
+    if fit is some(found) { fits.push(found) }
+    start = fit?.end else start + 1
+  }
+
+  fits
+}
+
+fn fit_from(lines: [Placed], start: Size, shop: Shop) -> Fit? {
+  run = try run_to_amount(lines[start..])
+  if run[0].words().is_empty() { return none }
+  kind = try kind_named(run, shop)
+
+  // Payments and totals are often set to the right, and no name wraps that far in.
+  is_set_apart = not kind.is_goods and start > 0 and run[0].is_far_from(lines[start - 1].left)
+  if not is_set_apart and carries_on_name(lines, start) { return none }
+  Fit { start, end: start + run.size, named: Named { kind } }
+}
+
+// Returns the lines down to the first with an amount, if they may all be one name and its quantity.
+fn run_to_amount(lines: [Placed]) -> [Placed]? {
+  last = try lines.first_items(max_name_lines + 1).find_where(line => not line.may_be_in_name())
+  starts_with_note = not lines[0].is_unindented and lines[0].left - lines[last].left >= 2
+  if lines[last].amount is none or starts_with_note { none } else { lines[..last + 1] }
+}
+
+fn kind_named(run: [Placed], shop: Shop) -> shop.Kind? {
+  kind = try shop.kind_of(run.flat_map(line => line.words()))
+  is_money = run.any(line => line.is_negative() or labels.has_card_number(line.printed_label()))
+  if kind.is_goods and is_money { none } else { kind }
+}
+
+// Whether the line at `at` is plainly the rest of a name that starts above it.
+fn carries_on_name(lines: [Placed], at: Size) -> Bool {
+  line = lines[at]
+  if line.is_unindented and not starts_in_lower_case(line.text) { return false }
+  start = lines[..at].find_last_where(above => {
+    line.is_unindented or above.is_unindented or not above.may_be_in_name()
+  }) else return false
+
+  first = lines[start]
+  may_start = first.is_unindented and first.may_be_in_name() and first.may_start_name()
+  if not may_start or labels.is_card_slip(first.spelled) { return false }
+
+  // The first item's name has to be told from the header, as in description_start.
+  if lines[..start].any(above => above.amount is not none) { return true }
+  follows_break = lines.get(start - 1) is some(above)
+    and (above.text.is_empty() or above.is_rule() or labels.is_column_titles(above.spelled))
+  not is_of_header(first.text)
+    and not labels.is_column_titles(first.spelled)
+    and (follows_break or not line.is_unindented or starts_in_lower_case(first.text))
+}
+
+// Whether this may be one of the lines above an item's amount.
+fn Placed.may_be_in_name(self) -> Bool {
+  @amount is none
+    and @quantity is none
+    and @alignment == :left
+    and not (@text.is_empty() or @is_rule() or @is_framed() or @is_void_banner())
+}
+
+// The line's words and numbers, without its quantity or its amount.
+fn Placed.words(self) -> Name {
+  if @quantity is not none { return [] }
+  shop.words_on(@text[..quantities.find(@printed_label()).0])
+}

@@ -1,0 +1,155 @@
+// These tests read sales with a shop file. A slash parts their lines.
+import ./helpers { lines_of, run_gift }
+
+// The gift copy's items on one line, with a "!" for each warning.
+fn listed(shop_file: Str, sale: Str) -> Text {
+  run = run_gift(sale.replace("/", "\n") + "\nTOTAL  1.00\n", shop_file)
+  start = (run.rows.find_last_where(row => row.is_empty()) else -1) + 1
+  (run.rows[start..].map(row => copy row.trim()) + run.warnings.map(_ => copy "!")).join("/")
+}
+
+// How the buyer's receipt has each line.
+fn outline(shop_file: Str, sale: Str) -> List<(Kind, Bool)> {
+  lines_of(sale.replace("/", "\n"), shop_file).map(line => (line.kind, line.is_indented))
+}
+
+// Without a shop file, each of these would pass for something other than goods.
+table Title      | start: Str        | end: Str {
+  tax            | "Death and"       | "Taxes"
+  card           | "Greeting"        | "card"
+  total          | "Total Eclipse"   | "poster"
+  voucher        | "Gift card"       | "holder"
+  split_voucher  | "Gift"            | "card holder"
+  brand          | "Visa"            | "poster"
+  discount       | "Summer"          | "promo"
+  discount_first | "Promo"           | "mug"
+  void           | "Enter the"       | "Void"
+  tally          | "Running balance" | "bike"
+  final_total    | "Hanging in the"  | "Balance"
+  slip           | "Approved"        | "stamp"
+}
+
+fn Title.name(self) -> Text { "{@start} {@end}" }
+
+type Form = one_line | counted | amount_below | by_quantity | quantity_below | wrapped | indented
+
+fn Form.write(self, start: Str, end: Str, amount: Str = "9.00") -> Text {
+  match self {
+    :one_line => "{start} {end}  {amount}"
+    :counted => "{start} {end} 3 @ 3.00  {amount}"
+    :amount_below => "{start} {end}/      {amount}"
+    :by_quantity => "{start} {end}/  3 @ 3.00  {amount}"
+    :quantity_below => "{start} {end}  {amount}/  3 @ 3.00"
+    :wrapped => "{start}/{end}  {amount}"
+    :indented => "{start}/  {end}  {amount}"
+  }
+}
+
+table Neighbor | lines: Str {
+  item         | "Pen  1.00/"
+  noted        | "Scarf  30.00/  Blue/"
+  wrapped      | "Rosetta Stone/bookends  45.00/"
+  discount     | "Member discount  -0.90/"
+  subtotal     | "SUBTOTAL  5.00/"
+  payment      | "VISA ****4242  5.00/"
+  balance      | "Voucher  5.00/  Remaining balance  2.00/"
+  rule         | "----------/"
+}
+
+fn around(before: [Neighbor], middle: Str, after: [Neighbor]) -> Text {
+  before.map(each => each.lines).join("") + "{middle}/" + after.map(each => each.lines).join("")
+}
+
+test "named goods are read as any item is" (
+  title: Title,
+  form: Form,
+  before: List<Neighbor>,
+  after: List<Neighbor>,
+) {
+  file = "goods: {title.name()}"
+  sale = "Shop//" + around(before, form.write(title.start, title.end), after)
+  usual = "Shop//" + around(before, form.write("Plain", "thing"), after)
+  expect listed(file, sale)
+    == listed("", usual).replace("Plain", title.start).replace("thing", title.end)
+  expect outline(file, sale).map(line => line.1) == outline("", usual).map(line => line.1)
+}
+
+test "a name fits by its words, in order" {
+  fits = each(
+    "GREETING CARD",
+    "2 x Greeting card",
+    "2x Greeting-card",
+    "Greeting card x2",
+    "★ Greeting card #12",
+    "2 × Greeting card",
+  )
+
+  differs = each("Greeting card set", "Card, greeting", "A5 Greeting card", "Greeting X card")
+  expect listed("goods: Greeting card", "Mug  1.00/SUBTOTAL  1.00/{fits}  6.00/{differs}  3.00")
+    == "Mug/{fits}"
+}
+
+expect listed("goods: X-ray tax", "1 X-ray tax  1.00") == "1 X-ray tax"
+
+test "a name fits in a code page, and in UTF-8 that's counted in bytes" {
+  line = each(concat(["CAF", [0x90], " tax ", [0x9C], "5"]), concat(["CAFÉ tax £5"]))
+  receipt = concat([line, "  5.00\n", [0xFF]])
+  expect lines_of(receipt, "goods: {each("Café", "Cafe\u{301}")} tax")[0].is_named_goods()
+  expect not lines_of(receipt, "goods: Cafe tax")[0].is_named_goods()
+}
+
+test "a name is matched whole, over up to four lines and a quantity" {
+  file = "goods: Life, Death and Taxes"
+  expect listed(file, "Mug  1.00/Life/Death/And/Taxes/  2 @ 1.00  2.00/VOID Mug  -1.00")
+    == "Life/Death/And/Taxes/Qty 2"
+  expect listed(file, "Shop/Life, Death/and Taxes  2.00") == "Life, Death/and Taxes"
+}
+
+test "the end of a name only fits alone if it could start one" {
+  file = "goods: Window tax"
+  expect listed(file, "Mug  1.00/The/Window tax  2.00") == "Mug/The/Window tax"
+
+  end = each("  Window", "window", "  old/  Window", "old/window")
+  sale = "{each("Mug  1.00", "Shop/---")}/The/{end} tax  2.00/Pen  1.00"
+  expect listed(file, sale) == listed("", sale)
+}
+
+test "a line that's indented or in lower case fits, if no name starts above it" {
+  above = each("Mug  1.00", "Mug  1.00/  Blue", "Shop/07.01.2027", "Shop/Item   Price", "Shop/---")
+  name = each("death and taxes", "  Death and Taxes")
+  expect listed("goods: Death and Taxes", "{above}/{name}  9.00").ends_with(name.trim())
+}
+
+test "a name isn't goods with a minus, a card's number, or under a payment or the total" {
+  name = each(Title.all).name()
+  sale = "Mug  1.00/SUBTOTAL  1.00/" + each(
+    "{name}  -9.00",
+    "{name} ****4242  9.00",
+    "{name}/4111 1111 1111 1111  9.00",
+    "CASH  5.00/  {name}  9.00",
+    "Gift card/  {name}  9.00",
+    "Chase card  5.00/  Chip read/  {name}  9.00",
+    "TOTAL  1.00/{name}  9.00",
+  )
+
+  expect listed("goods: {name}", sale) == listed("", sale)
+  expect outline("goods: {name}", sale) == outline("", sale)
+}
+
+test "a gift card's balance isn't the total that ends the goods" {
+  expect listed("goods: Visa poster", "Mug  1.00/Gift card  5.00/  Balance  2.00/Visa poster  9.00")
+    == "Mug/Visa poster"
+}
+
+test "named goods under a payment keep their whole name, and not the cardholder's" (
+  title: Title,
+  form: Form,
+) {
+  (file, item) = ("goods: {title.name()}", form.write(title.start, title.end))
+  expect listed(file, "Mug  1.00/VISA  1.00/J SMITH/{item}") == listed(file, "Mug  1.00/{item}")
+}
+
+test "a quantity above named goods moves below them" {
+  expect listed("goods: Death and Taxes", "Mug  1.00/2 @ 4.50/Death and Taxes  9.00")
+    == "Mug/Death and Taxes/Qty 2"
+}
