@@ -117,7 +117,7 @@ fn other_than_item(line: Line) -> Entry {
   role: Role = match line.kind {
     :discount => :discount
     :payment => :payment
-    :void => if labels.is_payment(spelling.of(line.text)) { :payment_void } else { :void }
+    :void => if line.names_payment() { :payment_void } else { :void }
     else => :charge
   }
 
@@ -125,6 +125,7 @@ fn other_than_item(line: Line) -> Entry {
     role,
     is_negative: line.is_negative,
     speaks_of_discount: role == :void
+      and line.named is none
       and labels.is_discount_void(spelling.without_marks(line.text), line.may_be_goods),
     follows_total: line.section == :footer,
   }

@@ -136,6 +136,12 @@ pub fn hints_at_summary(text: [u8]) -> Bool {
   hints_at_payment(text) or mentions(text, [total_words, subtotal_words, tax_words, charge_words])
 }
 
+// Whether any word but VOID suggests something other than goods.
+pub fn has_tills_word(text: [u8]) -> Bool {
+  others = without_void_words(text)
+  hints_at_summary(others) or is_payment(others) or mentions(others, [discount_words, saving_words])
+}
+
 pub fn hints_at_payment(text: [u8]) -> Bool {
   has_card_number(text) or mentions(text, [card_words, payment_words, slip_words])
 }
@@ -266,9 +272,11 @@ pub fn is_void(label: [u8]) -> Bool {
   has_void_word(label) and (is_payment(label) or not is_summary(label))
 }
 
+fn without_void_words(text: [u8]) -> List<u8> { text.replace("VOIDED", "").replace("VOID", "") }
+
 // Whether a void's other words are a discount's.
 pub fn is_discount_void(label: [u8], may_be_goods: Bool) -> Bool {
-  others = label.replace("VOIDED", "").replace("VOID", "")
+  others = without_void_words(label)
   if may_be_goods { is_plainly_discount(others) } else { is_discount(others) }
 }
 

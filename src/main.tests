@@ -586,3 +586,76 @@ test "a shop file has to exist" with scenarios {
       == CommandResult { exit_code: 2, stderr: "refit: \"x\": no such file or folder\n" }
   })
 }
+
+fn expect_with_shop(shop_file: Str, input: Str, stdout: Str, warning: Str = "") {
+  with_tool(() => {
+    scenarios.write_file("shop.txt", shop_file)
+    expect run_command("--gift --shop shop.txt", input) == CommandResult {
+      exit_code: if warning.is_empty() { 0 } else { 1 },
+      stdout,
+      stderr: warning,
+    }
+  })
+}
+
+test "the shop's goods are items on both copies" with scenarios {
+  expect_with_shop(
+    shop_file: """
+      # Our stock
+      goods: Death and Taxes
+      goods: greeting card
+
+      goods: Total Eclipse poster
+      goods: Gift card holder
+
+      """,
+    input: """
+                   CITY MUSEUM SHOP
+      07/01/2027 14:32              Receipt 1042
+      ------------------------------------------
+      Mug                                  12.00
+      Death and Taxes                       9.00
+      Member discount                      -0.90
+      SUBTOTAL                             20.10
+      Greeting card                         9.00
+        3 @ 3.00
+      TOTAL ECLIPSE POSTER                 12.00
+      VOID Greeting card                   -3.00
+      Gift card holder                      4.00
+      Gift card                             5.00
+      BALANCE DUE                          37.10
+
+      """,
+    stdout: """
+              CITY MUSEUM SHOP
+      07/01/2027 14:32    Receipt 1042
+      --------------------------------
+      Mug                        12.00
+      Death and Taxes             9.00
+        Member discount          -0.90
+      SUBTOTAL                   20.10
+      Greeting card               9.00
+        3 @ 3.00
+      TOTAL ECLIPSE POSTER       12.00
+        VOID Greeting card       -3.00
+      Gift card holder            4.00
+      Gift card                   5.00
+      BALANCE DUE                37.10
+      - - - - - - - - - - - - - - - -
+              CITY MUSEUM SHOP
+
+                GIFT RECEIPT
+                 07/01/2027
+                Receipt 1042
+
+      Mug
+      Death and Taxes
+      Greeting card
+        Qty 2
+      TOTAL ECLIPSE POSTER
+      Gift card holder
+      - - - - - - - - - - - - - - - -
+
+      """,
+  )
+}

@@ -124,7 +124,7 @@ fn Line.may_start_item(self) -> Bool {
 
 // A header's line such as "VISA accepted" pays for nothing.
 fn Line.may_have_details(self) -> Bool {
-  (@kind == :payment or (@kind == :void and labels.is_payment(spelling.of(@text))))
+  (@kind == :payment or (@kind == :void and @names_payment()))
     and not (@section == :header and @amount.is_empty())
 }
 

@@ -53,7 +53,11 @@ fn starts_in_lower_case(text: [Cell]) -> Bool { text.first()?.glyph is some(:byt
 
 pub fn Line.starts_in_lower_case(self) -> Bool { starts_in_lower_case(@text) }
 
-pub fn Line.is_named_goods(self) -> Bool { @named is some(named) and named.kind.is_goods }
+pub fn Line.is_named_goods(self) -> Bool { @named is some(named) and named.is_goods() }
+
+pub fn Line.names_payment(self) -> Bool {
+  if @named is some(named) { named.kind == :payment } else { labels.is_payment(spelling.of(@text)) }
+}
 
 // Registers center and align their text to within a few columns.
 const slack = 3
@@ -130,10 +134,12 @@ fn Placed.printed_label(self) -> [u8] { @spelled[..@amount?.label_end else @spel
 
 // The words that say what the line is. For a line that the shop has named, those aren't its own.
 fn Placed.label(self) -> [u8] {
-  if @named is some(named) { named.kind.label.bytes } else { @printed_label() }
+  named = @named else return @printed_label()
+  says_void = named.void == :word and labels.has_void_word(@spelled)
+  if says_void { named.kind.void_label.bytes } else { named.kind.label.bytes }
 }
 
-fn Placed.is_named_goods(self) -> Bool { @named is some(named) and named.kind.is_goods }
+fn Placed.is_named_goods(self) -> Bool { @named is some(named) and named.is_goods() }
 
 fn Placed.is_negative(self) -> Bool { @amount?.is_negative else false }
 
@@ -408,7 +414,7 @@ fn Context.kind(self, line: Placed, margins: Margins) -> Kind {
   if line.is_rule() { return :rule }
   if line.is_framed() or line.is_centered(margins, @section) { return :heading }
   if @section == :header and labels.is_column_titles(line.spelled) { return :titles }
-  if @is_in_item and labels.is_discount(line.spelled) { :discount } else { :text }
+  if @is_in_item and labels.is_discount(line.label()) { :discount } else { :text }
 }
 
 // Whether a line has all that the register printed, but for what leads up to its amount.

@@ -6,15 +6,17 @@ import ./names { Name }
 import ./spelling
 import ./stream
 
-// A line of each kind is read as one with that label would be.
-pub table Kind | keyword: Str | is_goods: Bool | label: Str {
-  goods        | "goods"      | true           | "GOODS"
-  payment      | "payment"    | false          | "GIFT CARD"
-  total        | "total"      | false          | "TOTAL"
-  omit         | "omit"       | true           | "GOODS"
-  gift_sale    | "gift sale"  | true           | "GOODS"
-  gift_item    | "gift item"  | true           | "GOODS"
+// A line of each kind, or its void, is read as one with that label would be.
+pub table Kind | keyword: Str | is_goods: Bool | label: Str  | void_label: Str {
+  goods        | "goods"      | true           | "GOODS"     | "VOID GOODS"
+  payment      | "payment"    | false          | "GIFT CARD" | "VOID GIFT CARD"
+  total        | "total"      | false          | "TOTAL"     | "VOID TOTAL"
+  omit         | "omit"       | true           | "GOODS"     | "VOID GOODS"
+  gift_sale    | "gift sale"  | true           | "GOODS"     | "VOID GOODS"
+  gift_item    | "gift item"  | true           | "GOODS"     | "VOID GOODS"
 }
+
+pub fn Kind.is_key(self) -> Bool { self is :gift_sale | :gift_item }
 
 pub table Mistake | message: LogLine {
   unknown_kind    | "expected goods, payment, total, omit, gift sale or gift item, and a colon"
@@ -28,6 +30,7 @@ pub data WrongLine { number: Int, mistake: Mistake }
 pub type Shop {
   kinds: Map<Name, Kind> = Map(),
   code_page_kinds: Map<Name, Kind> = Map(),  // the same names, as they're read from a code page
+  index: names.Index = names.Index(),
 }
 
 // A shop with no file, which names nothing.
@@ -52,7 +55,11 @@ fn Shop.add(edit self, line: Str) {
   if name.is_empty() { fail Mistake.no_word }
   if kind == :goods and labels.is_only_summary_words(spelled(name)) { fail Mistake.tills_words }
   if @kinds.get_or_insert(name, kind) != kind { fail Mistake.other_kind }
-  _ = @code_page_kinds.get_or_insert(without_counts(words_in(names.as_in_code_page(after))), kind)
+
+  code_page_name = without_counts(words_in(names.as_in_code_page(after)))
+  _ = @code_page_kinds.get_or_insert(code_page_name, kind)
+  @index.add(name)
+  @index.add(code_page_name)
 }
 
 pub fn Shop.is_empty(self) -> Bool { @kinds.is_empty() }
@@ -60,6 +67,20 @@ pub fn Shop.is_empty(self) -> Bool { @kinds.is_empty() }
 // The x of "1 X-ray print" isn't a count's, so the longer name is tried first.
 pub fn Shop.kind_of(self, words: Name) -> Kind? {
   @look_up(words.filter(word => not is_number(word))) else @look_up(without_counts(words))
+}
+
+// Finds the longest name among these words. Returns its kind, and the other words in capitals.
+pub fn Shop.find_in(self, words: Name) -> (Kind, Text)? {
+  bare = without_counts(words)
+  name = try @index.longest_in(bare).first()
+  for start in 0..=bare.size - name.size {
+    end = start + name.size
+    if bare[start..end] == name {
+      return (try @look_up(name), spelled(bare[..start] + bare[end..]))
+    }
+  }
+
+  none
 }
 
 fn Shop.look_up(self, name: Name) -> Kind? { @kinds.get(name) else @code_page_kinds.get(name) }

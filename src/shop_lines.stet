@@ -3,7 +3,12 @@
 part of receipt
 
 // What the shop calls a line, which may be one of several that a name takes.
-pub data Named { kind: shop.Kind }
+pub data Named { kind: shop.Kind, void: VoidSign? = none }
+
+// What says that the name is being voided.
+pub type VoidSign = word | banner
+
+fn Named.is_goods(self) -> Bool { @kind.is_goods and @void is none }
 
 // The lines from `start` up to `end` have one of the shop's names.
 data Fit { start: Size, end: Size, named: Named }
@@ -18,7 +23,7 @@ fn with_names_marked(take lines: List<Placed>, shop: Shop, margins: Margins) -> 
   for fit in fits_in(lines, shop) {
     for at in done..fit.start { position.pass(lines, at, margins) }
     done = fit.start
-    if fit.named.kind.is_goods and not position.allows_goods(lines[fit.start]) { continue }
+    if fit.named.is_goods() and not position.allows_goods(lines[fit.start]) { continue }
     for at in fit.start..fit.end { lines[at].named = fit.named }
   }
 
@@ -65,12 +70,13 @@ fn fits_in(lines: [Placed], shop: Shop) -> List<Fit> {
 fn fit_from(lines: [Placed], start: Size, shop: Shop) -> Fit? {
   run = try run_to_amount(lines[start..])
   if run[0].words().is_empty() { return none }
-  kind = try kind_named(run, shop)
+  is_under_banner = start > 0 and lines[start - 1].is_void_banner()
+  named = try (exact_name(run, shop, is_under_banner) else voided_name(run, shop, is_under_banner))
 
   // Payments and totals are often set to the right, and no name wraps that far in.
-  is_set_apart = not kind.is_goods and start > 0 and run[0].is_far_from(lines[start - 1].left)
+  is_set_apart = not named.kind.is_goods and start > 0 and run[0].is_far_from(lines[start - 1].left)
   if not is_set_apart and carries_on_name(lines, start) { return none }
-  Fit { start, end: start + run.size, named: Named { kind } }
+  Fit { start, end: start + run.size, named }
 }
 
 // Returns the lines down to the first with an amount, if they may all be one name and its quantity.
@@ -80,10 +86,38 @@ fn run_to_amount(lines: [Placed]) -> [Placed]? {
   if lines[last].amount is none or starts_with_note { none } else { lines[..last + 1] }
 }
 
-fn kind_named(run: [Placed], shop: Shop) -> shop.Kind? {
+fn exact_name(run: [Placed], shop: Shop, is_under_banner: Bool) -> Named? {
   kind = try shop.kind_of(run.flat_map(line => line.words()))
   is_money = run.any(line => line.is_negative() or labels.has_card_number(line.printed_label()))
-  if kind.is_goods and is_money { none } else { kind }
+  if kind.is_goods and is_money { return none }
+
+  // The void of a key at 0.00 has no minus sign.
+  is_void = is_under_banner and kind.is_key() and run[run.size - 1].cents() == 0
+  if is_void { Named { kind, void: :banner } } else { Named { kind } }
+}
+
+// Finds the name in what may be a void, so that "VOID Death and Taxes" isn't taken for a tax. It's
+// still for with_voids_marked to say that it is one.
+fn voided_name(run: [Placed], shop: Shop, is_under_banner: Bool) -> Named? {
+  priced = run[run.size - 1]
+  is_announced = is_under_banner and priced.is_negative()
+  if not is_announced and not run.any(line => line.spelled.contains("VOID")) { return none }
+  if run.any(line => labels.has_card_number(line.printed_label())) { return none }
+  (kind, others) = try shop.find_in(run.flat_map(line => line.words()))
+  void: VoidSign = if labels.has_void_word(others) { :word } else { :banner }
+  if void == :banner and not is_announced { return none }
+
+  // "VOID ITEM Mug" is the mug's, but "VOID Loyalty points guide" isn't a payment's.
+  may_say_more = kind.is_goods
+    and not labels.has_tills_word(others)
+    and (is_announced or starts_void(run[0], priced))
+  says_more = others.words().any(word => not labels.is_void_word(word))
+  if says_more and not may_say_more { none } else { Named { kind, void } }
+}
+
+fn starts_void(first: Placed, priced: Placed) -> Bool {
+  if first.may_be_goods() { return labels.is_plainly_void(first.unmarked_label()) }
+  labels.has_void_word(first.spelled) and (first.amount is not none or priced.is_negative())
 }
 
 // Whether the line at `at` is plainly the rest of a name that starts above it.

@@ -69,9 +69,11 @@ test "named goods are read as any item is" (
   file = "goods: {title.name()}"
   sale = "Shop//" + around(before, form.write(title.start, title.end), after)
   usual = "Shop//" + around(before, form.write("Plain", "thing"), after)
-  expect listed(file, sale)
-    == listed("", usual).replace("Plain", title.start).replace("thing", title.end)
   expect outline(file, sale).map(line => line.1) == outline("", usual).map(line => line.1)
+
+  // A name of the shop's is always whole, where another may need an indent to show that it wraps.
+  whole = listed("", usual.replace("/thing", "/  thing"))
+  expect listed(file, sale) == whole.replace("Plain", title.start).replace("thing", title.end)
 }
 
 test "a name fits by its words, in order" {
@@ -152,4 +154,54 @@ test "named goods under a payment keep their whole name, and not the cardholder'
 test "a quantity above named goods moves below them" {
   expect listed("goods: Death and Taxes", "Mug  1.00/2 @ 4.50/Death and Taxes  9.00")
     == "Mug/Death and Taxes/Qty 2"
+}
+
+table Voiding | before: Str     | after: Str {
+  first       | "VOID "         | ""
+  last        | ""              | " (voided)"
+  wordy       | "VOID ITEM "    | ""
+  banner      | "*** VOID ***/" | ""
+}
+
+fn Voiding.write(self, form: Form, start: Str, end: Str, amount: Str) -> Text {
+  form.write(@before + start, end + @after, amount)
+}
+
+test "named goods are voided as any item is" (
+  title: Title,
+  form: Form,
+  between: List<Neighbor>,
+  voiding: Voiding,
+  void_form: Form,
+) {
+  // All of it, a unit, what it cost after a discount, and an amount that fits nothing.
+  amount = each("-9.00", "-3.00", "-8.10", "-7.00")
+  file = "goods: {title.name()}"
+  [sale, usual] = [(title.start, title.end), ("Plain", "thing")].map(((start, end)) => {
+    void = voiding.write(void_form, start, end, amount)
+    "Mug  9.00/{form.write(start, end)}/" + around(between, void, [:discount, :item])
+  }) else panic("not two sales")
+
+  expect listed(file, sale)
+    == listed("", usual).replace("Plain", title.start).replace("thing", title.end)
+  expect outline(file, sale).map(line => line.1) == outline("", usual).map(line => line.1)
+}
+
+test "the void of named goods needs no minus sign, and may follow the total" {
+  name = each(Title.all).name()
+  void = each("", "TOTAL  18.00/", "CASH  5.00/  ") + each("VOID", "VOID ITEM")
+  expect listed("goods: {name}", "{name}  9.00/Mug  9.00/{void} {name}  9.00") == "Mug"
+}
+
+test "a name among other words doesn't make a void of goods" {
+  sale = "Apple  3.00/Pen  3.00/" + each(
+    "Apple discount  -3.00/VOID Apple discount  3.00",
+    "Apple 10% off  -3.00/VOID Apple 10% off  3.00",
+    "Apple Pay  3.00/VOID Apple Pay  -3.00",
+    "The Void apple  3.00",
+    "Void if opened/Apple  3.00",
+    "Avoid apple  3.00",
+  )
+
+  expect listed("goods: Apple", sale) == listed("", sale)
 }

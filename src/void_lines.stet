@@ -53,7 +53,8 @@ fn void_start(lines: [Placed], earlier: Earlier) -> Size? {
     is_under_banner = start > 0 and lines[start - 1].is_void_banner()
     is_plain = priced.is_negative() and (start == last or priced.quantity is not none)
     if is_under_banner {
-      if is_plain or (priced.is_negative() and earlier.names.has(name)) { return start }
+      may_undo = priced.is_negative() or priced.named?.void == :banner
+      if is_plain or (may_undo and earlier.names.has(name)) { return start }
       if earlier.discounts.has((name, priced.cents())) { return start }
     }
 
