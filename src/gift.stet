@@ -109,6 +109,7 @@ fn date_and_number(receipt: [Line]) -> List<List<Cell>> {
   var date: List<Cell>? = none, number: List<Cell>? = none
   for line in receipt {
     if line.section == :sale or not line.amount.is_empty() { continue }
+    if line.named is not none { continue }
     spelled = spelling.of(line.text)
     if labels.hints_at_summary(spelled) or labels.is_payment(spelled) { continue }
     if date is none { date = references.date_in(line.text) }

@@ -16,6 +16,7 @@ const voucher_words = "GIFT CERTIFICATE VOUCHER STORE"
 const slip_words = "AUTH AUTHORIZATION AUTHORISATION APPROVED APPROVAL CARDHOLDER AID MID TID PAN"
 const detail_words = "REDEEMED APPLIED USED SPENT AMOUNT VALUE NO NUMBER DEVICE ACCOUNT REF"
 const void_words = "VOID VOIDED"
+const void_fillers = "ITEM LINE"
 
 const discount_words =
   "DISCOUNT DISCOUNTS COUPON PROMO PROMOTION MARKDOWN REBATE MULTIBUY {void_words}"
@@ -173,6 +174,9 @@ pub fn is_payment_detail(label: [u8]) -> Bool {
   spelling.words(label).all(word => is_listed(word, detail_words))
 }
 
+// As in "500 points redeemed" or "Remaining balance". This errs toward yes.
+pub fn hints_at_payment_detail(label: [u8]) -> Bool { mentions(label, [detail_words, "BALANCE"]) }
+
 // As in "Auth code 0042" or "MID 5512", but not "Mid century vase".
 pub fn is_card_slip(text: [u8]) -> Bool {
   first = spelling.words(text).first() else return false
@@ -262,6 +266,8 @@ fn outer_words(label: [u8]) -> ([u8], [u8]) {
 }
 
 pub fn is_void_word(word: [u8]) -> Bool { is_listed(word, void_words) }
+
+pub fn is_usual_in_void(word: [u8]) -> Bool { is_void_word(word) or is_listed(word, void_fillers) }
 
 pub fn has_void_word(text: [u8]) -> Bool {
   spelling.ascii_words(text).any(word => is_void_word(word))

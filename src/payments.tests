@@ -1,5 +1,17 @@
 // These tests pay for one sale in many ways, and expect the same gift copy each time.
-import ./helpers { GiftRun, bold_off, bold_on, priced, run_gift }
+import ./helpers { GiftRun, bold_off, bold_on, priced }
+
+const shop_file = "payment: Loyalty points\npayment: Purchase order"
+
+// The shop file only matters to a sale that has one of its names.
+fn run_gift(receipt: Str) -> GiftRun {
+  run = helpers.run_gift(receipt, shop_file)
+  if not receipt.contains("Loyalty") and not receipt.contains("PURCHASE") {
+    expect helpers.run_gift(receipt) == run
+  }
+
+  run
+}
 
 table Means   | label: Str {
   gift_card   | "Gift card 6035 7101"
@@ -11,6 +23,8 @@ table Means   | label: Str {
   cash        | "CASH"
   visa        | "VISA ****4242"
   card        | "Credit card"
+  points      | "Loyalty points"
+  order       | "PURCHASE ORDER 8812"
 }
 
 // What a register may print under a payment.
@@ -140,6 +154,7 @@ fn Spread.write(self, means: Means) -> Text {
         (start, rest) = label.cut(' ')
         "Ann's {start}\n" + priced(rest else panic("one word"), 1200)
       }
+      :points => "Loyalty\n" + priced("points", 1200)
       else => priced(label, 1200)
     }
     :no_amount => "{label}\n  J SMITH\n  Order 5512\n  31/12/2028\n"

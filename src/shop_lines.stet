@@ -59,7 +59,7 @@ fn Position.pass(edit self, lines: [Placed], at: Size, margins: Margins) {
 fn fits_in(lines: [Placed], shop: Shop) -> List<Fit> {
   var fits = List<Fit>(), start = 0
   while start < lines.size {
-    fit = fit_from(lines, start, shop)
+    fit = fit_from(lines, start, shop) else unpriced_payment_at(lines, start, shop)
     if fit is some(found) { fits.push(found) }
     start = fit?.end else start + 1
   }
@@ -70,7 +70,7 @@ fn fits_in(lines: [Placed], shop: Shop) -> List<Fit> {
 fn fit_from(lines: [Placed], start: Size, shop: Shop) -> Fit? {
   run = try run_to_amount(lines[start..])
   if run[0].words().is_empty() { return none }
-  is_under_banner = start > 0 and lines[start - 1].is_void_banner()
+  is_under_banner = follows_banner(lines, start)
   named = try (exact_name(run, shop, is_under_banner) else voided_name(run, shop, is_under_banner))
 
   // Payments and totals are often set to the right, and no name wraps that far in.
@@ -107,11 +107,11 @@ fn voided_name(run: [Placed], shop: Shop, is_under_banner: Bool) -> Named? {
   void: VoidSign = if labels.has_void_word(others) { :word } else { :banner }
   if void == :banner and not is_announced { return none }
 
-  // "VOID ITEM Mug" is the mug's, but "VOID Loyalty points guide" isn't a payment's.
+  // "VOID Mug, chipped" is the mug's, but "VOID Loyalty points guide" isn't a payment's.
   may_say_more = kind.is_goods
     and not labels.has_tills_word(others)
     and (is_announced or starts_void(run[0], priced))
-  says_more = others.words().any(word => not labels.is_void_word(word))
+  says_more = others.words().any(word => not labels.is_usual_in_void(word))
   if says_more and not may_say_more { none } else { Named { kind, void } }
 }
 
@@ -119,6 +119,35 @@ fn starts_void(first: Placed, priced: Placed) -> Bool {
   if first.may_be_goods() { return labels.is_plainly_void(first.unmarked_label()) }
   labels.has_void_word(first.spelled) and (first.amount is not none or priced.is_negative())
 }
+
+// Like a gift card, the shop's payment may have no amount, or have it on a line such as "Redeemed".
+fn unpriced_payment_at(lines: [Placed], at: Size, shop: Shop) -> Fit? {
+  if lines[at].amount is not none { return none }
+
+  // Its amount may also stand outside the column of the others.
+  line = Placed { ..lines[at], amount: amounts.find(lines[at].spelled) }
+  named = try (exact_name([line], shop, false) else voided_name([line], shop, false))
+  if named.kind != :payment or carries_on_name(lines, at) { return none }
+
+  is_payment = line.amount is not none
+    or line.spelled is [.., '0'..='9']
+    or (lines.get(at + 1) is some(next) and labels.hints_at_payment_detail(next.label()))
+    or (line.is_unindented and not starts_longer_name(lines, at))
+  if is_payment { Fit { start: at, end: at + 1, named } } else { none }
+}
+
+// As "Points" does above "of View   9.00", or above that item's void.
+fn starts_longer_name(lines: [Placed], at: Size) -> Bool {
+  run = run_to_amount(lines[at..]) else return false
+  priced = run[run.size - 1]
+  is_void = follows_banner(lines, at) or run.any(line => labels.has_void_word(line.spelled))
+  (is_void or priced.is_item_or_total())
+    and not labels.is_summary(priced.label())
+    and not labels.is_payment(priced.label())
+    and every below in at + 1..at + run.size { carries_on_name(lines, below) }
+}
+
+fn follows_banner(lines: [Placed], at: Size) -> Bool { at > 0 and lines[at - 1].is_void_banner() }
 
 // Whether the line at `at` is plainly the rest of a name that starts above it.
 fn carries_on_name(lines: [Placed], at: Size) -> Bool {

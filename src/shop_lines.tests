@@ -205,3 +205,60 @@ test "a name among other words doesn't make a void of goods" {
 
   expect listed("goods: Apple", sale) == listed("", sale)
 }
+
+test "the shop's payment is read as a gift card is" (
+  form: Form,
+  before: List<Neighbor>,
+  after: List<Neighbor>,
+  voiding: Voiding?,
+) {
+  under = each("", "/J SMITH", "/  Balance  2.00", "/  Member discount  -1.00")
+  [sale, usual] = [("Loyalty", "points"), ("Gift", "card")].map(((start, end)) => {
+    void = if voiding is some(way) { "/" + way.write(:one_line, start, end, "-9.00") } else { "" }
+    "Mug  9.00/" + around(before, form.write(start, end) + void + under, after)
+  }) else panic("not two sales")
+
+  expect listed("payment: Loyalty points", sale) == listed("", usual)
+  expect outline("payment: Loyalty points", sale) == outline("", usual)
+}
+
+test "a payment's amount needn't stand in the column of the others" {
+  sale = "Mug                          12.00/Points 5.00{each("", " T")}/J SMITH/Pen  1.00"
+  expect listed("payment: Points", sale) == "Mug/Pen"
+}
+
+expect listed("payment: Points", "Mug  1.00/Blue/            Points  1.00") == "Mug/Blue"
+
+test "a payment with no amount, or its void, is left off with the lines under it" {
+  lines = each(
+    "Points/  Chip read/store credit used  5.00",
+    "Points/  500 pts  -5.00",
+    "Points/  500 redeemed  5.00",
+    "Points 8812/  J SMITH  5.00",
+    "Points  5.00/VOID ITEM Points  -5.00/J SMITH",
+  )
+
+  expect listed("payment: Points", "Mug  1.00/{lines}/Pen  1.00") == "Mug/Pen"
+}
+
+test "a payment's name doesn't hide a longer one, or a note" {
+  lines = each(
+    "Points of View  9.00",
+    "Points/of View  9.00",
+    "Points/  Of View  9.00",
+    "Turning/points  9.00",
+    "Turning/  Points  9.00",
+    "Turning/points/  2 @ 4.50  9.00",
+    "Points of View  9.00/VOID Points of View  -9.00",
+    "Points of View  9.00/VOID Points/of View  -9.00",
+    "Points of View  9.00/VOID/Points/of View  -9.00",
+    "  Points/Pen  1.00",
+  )
+
+  expect listed("payment: Points", "Mug  1.00/{lines}") == listed("", "Mug  1.00/{lines}")
+}
+
+test "the longest fit counts" {
+  file = "payment: Points\ngoods: Turning Points"
+  expect listed(file, "Mug  1.00/Turning/Points  9.00/Points  9.00") == "Mug/Turning/Points"
+}

@@ -80,7 +80,7 @@ fn ends_like_void(lines: [Placed]) -> Bool {
     and above.is_unindented
     and above.amount is none
     and labels.has_void_word(above.spelled)
-    and not labels.is_payment(above.spelled)
+    and not labels.is_payment(above.label())
     and not priced.has_discount_words()
 }
 
