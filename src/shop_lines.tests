@@ -193,6 +193,11 @@ test "the void of named goods needs no minus sign, and may follow the total" {
   expect listed("goods: {name}", "{name}  9.00/Mug  9.00/{void} {name}  9.00") == "Mug"
 }
 
+test "a wrapped void may end in its item's own word VOID" {
+  sale = "Enter the Void  9.00/Mug  9.00/VOID ITEM Enter the/  Void  -9.00"
+  expect listed("goods: Enter the Void", sale) == "Mug"
+}
+
 test "a name among other words doesn't make a void of goods" {
   sale = "Apple  3.00/Pen  3.00/" + each(
     "Apple discount  -3.00/VOID Apple discount  3.00",

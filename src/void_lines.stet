@@ -62,7 +62,9 @@ fn void_start(lines: [Placed], earlier: Earlier) -> Size? {
       if is_plain or start == last { return start }
 
       // As in "VOID ITEM Rosetta Stone" above "bookends   -45.00".
-      may_end_name = priced.is_negative() and not labels.is_discount(priced.label())
+      is_one_name = priced.named is not none and priced.named == lines[start].named
+      may_end_name =
+        priced.is_negative() and (is_one_name or not labels.is_discount(priced.label()))
       if may_end_name and not earlier.goods.longest_in(name).is_empty() { return start }
     }
 
