@@ -1,6 +1,8 @@
-import ./helpers { cut, open_drawer, slips_of }
+import ./helpers { cut, open_drawer, shop_of, slips_of }
 
-fn sizes(input: Str) -> List<Int> { receipts_in(slips_of(input)[0]).map(slip => slip.lines.size) }
+fn sizes(input: Str, shop_file: Str = "") -> List<Int> {
+  receipts_in(slips_of(input)[0], shop_of(shop_file)).map(slip => slip.lines.size)
+}
 
 const sale = "=====\nShop\nMug  5.00\nTOTAL  5.00\n=====\nThank you\n"
 
@@ -38,4 +40,19 @@ test "each receipt in a journal is read as it would be alone" (flaws: List<Flaw?
   alone = flaws.map(flaw => flawed(flaw))
   journal = slips_of(alone.flat_map(bytes => bytes))
   expect journal.flat_map(slip => receipts_in(slip)) == alone.flat_map(bytes => slips_of(bytes))
+}
+
+test "the shop's total tells receipts apart" {
+  other = sale.replace("TOTAL", each("À payer", "À\n  payer", "** À PAYER (1) **"))
+  size = other.lines().size
+  expect sizes(other.repeat(2)) == [2 * size]
+  expect sizes(other.repeat(2) + sale, "total: à payer") == [size, size, 6]
+
+  damaged = slips_of(concat([other, [0xFF], "\n", other]))[0]
+  expect receipts_in(damaged, shop_of("total: à payer")).size == 2
+}
+
+test "the shop's goods are no total" {
+  long = "Shop\nHanging in the\nBalance  5.00\nShop\nTOTAL  5.00\n"
+  expect sizes(long) == [3, 2] and sizes(long, "goods: Hanging in the Balance") == [5]
 }

@@ -33,7 +33,7 @@ type Session { job: Job, printer: Printer, receipt_count: Int = 0, has_warned: B
 
 fn Session.print(edit self, take slips: List<Slip>) {
   for slip in take slips {
-    for receipt in boundaries.receipts_in(slip) { @print_receipt(receipt) }
+    for receipt in boundaries.receipts_in(slip, @job.shop) { @print_receipt(receipt) }
   }
 }
 

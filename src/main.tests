@@ -659,3 +659,68 @@ test "the shop's goods are items on both copies" with scenarios {
       """,
   )
 }
+
+test "the shop's payment and total are read as the usual ones" with scenarios {
+  expect_with_shop(
+    shop_file: """
+      payment: Loyalty points
+      total: T O T A L
+
+      """,
+    input: """
+                   CITY MUSEUM SHOP
+      07/01/2027 14:32              Receipt 1042
+      ------------------------------------------
+      Mug                                  12.00
+      Loyalty points 8812                   5.00
+      J SMITH
+      Pen                                   3.00
+      T O T A L                            10.00
+      CASH                                 10.00
+                   CITY MUSEUM SHOP
+      07/01/2027 14:32              Receipt 1043
+      ------------------------------------------
+      Scarf                                30.00
+      T O T A L                            30.00
+      LOYALTY POINTS                       30.00
+
+      """,
+    stdout: """
+              CITY MUSEUM SHOP
+      07/01/2027 14:32    Receipt 1042
+      --------------------------------
+      Mug                        12.00
+      Loyalty points 8812         5.00
+      J SMITH
+      Pen                         3.00
+      T O T A L                  10.00
+      CASH                       10.00
+      - - - - - - - - - - - - - - - -
+              CITY MUSEUM SHOP
+
+                GIFT RECEIPT
+                 07/01/2027
+                Receipt 1042
+
+      Mug
+      Pen
+      - - - - - - - - - - - - - - - -
+              CITY MUSEUM SHOP
+      07/01/2027 14:32    Receipt 1043
+      --------------------------------
+      Scarf                      30.00
+      T O T A L                  30.00
+      LOYALTY POINTS             30.00
+      - - - - - - - - - - - - - - - -
+              CITY MUSEUM SHOP
+
+                GIFT RECEIPT
+                 07/01/2027
+                Receipt 1043
+
+      Scarf
+      - - - - - - - - - - - - - - - -
+
+      """,
+  )
+}

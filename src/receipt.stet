@@ -411,6 +411,7 @@ fn Context.kind(self, line: Placed, margins: Margins) -> Kind {
   if line.amount is some(amount) { return @priced_kind(line, amount.is_negative) }
   if line.quantity is not none and @section != :footer { return :quantity }
   if line.is_named_goods() { return :text }
+  if line.named?.kind == :total and @section != :footer { return :total }
   if line.is_rule() { return :rule }
   if line.is_framed() or line.is_centered(margins, @section) { return :heading }
   if @section == :header and labels.is_column_titles(line.spelled) { return :titles }
@@ -523,18 +524,18 @@ pub fn recognize(source: [SourceLine], shop: Shop = Shop()) -> List<Line> {
 // Returns the lines with each amount beside its label, and each quantity below its item.
 fn arranged(source: [SourceLine], shop: Shop) -> (List<Placed>, Margins) {
   claim moves_only_quantities(
-    with_names_marked(with_amounts_joined(all_placed(source)), shop, result.1),
+    with_names_marked(with_amounts_joined(all_placed(source, shop)), shop, result.1),
     result.0,
   )
 
-  found = all_placed(source)
+  found = all_placed(source, shop)
   margins = margins_of(found)
   var placed = with_names_marked(with_amounts_joined(found), shop, margins)
   put_quantities_below_items(edit placed)
   (placed, margins)
 }
 
-fn all_placed(source: [SourceLine]) -> List<Placed> {
+fn all_placed(source: [SourceLine], shop: Shop) -> List<Placed> {
   claim result.size == source.size
     and every at, line in result { ink(line.text) == ink(source[at].cells) }
 
@@ -543,7 +544,9 @@ fn all_placed(source: [SourceLine]) -> List<Placed> {
   margin = left_margin(found)
   for edit line in found {
     line.is_unindented = line.left - margin < 2 or line.starts_with_count()
-    if line.has_stray_number(amount_column) { line.amount = none }
+    if line.has_stray_number(amount_column) and shop.kind_of(line.words()) != :total {
+      line.amount = none
+    }
   }
 
   found

@@ -30,6 +30,13 @@ fn with_names_marked(take lines: List<Placed>, shop: Shop, margins: Margins) -> 
   lines
 }
 
+// Returns the name that fits each line, wherever the line stands.
+pub fn names_on(source: [SourceLine], shop: Shop) -> List<Named?> {
+  var found: List<Named?> = List.filled(source.size, none)
+  for fit in fits_in(all_placed(source, shop), shop) { found[fit.start..fit.end].fill(fit.named) }
+  found
+}
+
 // What the lines so far say about where goods may stand.
 data Position {
   has_item: Bool = false,

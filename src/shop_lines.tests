@@ -267,3 +267,16 @@ test "the longest fit counts" {
   file = "payment: Points\ngoods: Turning Points"
   expect listed(file, "Mug  1.00/Turning/Points  9.00/Points  9.00") == "Mug/Turning/Points"
 }
+
+test "the shop's total is read as TOTAL is" (before: List<Neighbor>, after: List<Neighbor>) {
+  total =
+    each("TOTAL  9.00", "TOTAL 9.00", "  TOTAL  9.00", "          TOTAL  9.00", "TOTAL/  9.00")
+  void = each("", "VOID TOTAL  9.00/")
+  usual = "Mug                    9.00/{void}" + around(before, total, after)
+  sale = usual.replace("/TOTAL", "/T O T A L").replace(" TOTAL", " T O T A L")
+  expect run_gift(sale.replace("/", "\n"), "total: T.O.T.A.L") == run_gift(usual.replace("/", "\n"))
+  expect outline("total: T.O.T.A.L", sale) == outline("", usual)
+}
+
+expect listed("total: Sum to settle", "Mug  1.00/Sum to/settle  1.00/Points  1.00") == "Mug"
+expect listed("total: Sum\ngoods: Visa poster", "Mug  1.00/Sum  1.00/Visa poster  1.00") == "Mug"
