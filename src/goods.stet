@@ -5,6 +5,7 @@ import ./labels
 import ./prices
 import ./quantities
 import ./receipt { Line, max_name_lines }
+import ./shop
 import ./spelling
 
 // An amount without its sign. It's `other` if it's FREE, or too long for an Int.
@@ -28,7 +29,10 @@ pub data Entry {
   is_negative: Bool = false,
   speaks_of_discount: Bool = false,  // as in "VOID 10% off"
   follows_total: Bool = false,
+  shop_kind: shop.Kind? = none,
 }
+
+pub fn Entry.is_omitted(self) -> Bool { @shop_kind is some(:omit | :gift_sale | :gift_item) }
 
 // The lines come from recognize_for_gift.
 pub fn entries_of(receipt: [Line]) -> List<Entry> {
@@ -150,6 +154,7 @@ fn Entry.leaves_count_to(self, quantity: Line, next: Line) -> Bool {
 
 fn Entry.add(edit self, line: Line) {
   if value_of(line) is some(value) { @value = value }
+  if line.named is some(named) { @shop_kind = named.kind }
   spelled = spelling.of(line.text)
   (end, quantity) = if line.kind == :quantity {
     (0, quantities.parse_known(spelled))
@@ -164,5 +169,7 @@ fn Entry.add(edit self, line: Line) {
 
   description = prices.removed_from(line.text[..end])
   if not description.is_empty() { @description.push(description) }
-  if line.kind is :item | :discount | :total { @name_size = @description.size }
+  if line.kind is :item | :discount | :total or (line.kind == :text and line.is_named_goods()) {
+    @name_size = @description.size
+  }
 }

@@ -587,6 +587,8 @@ test "a shop file has to exist" with scenarios {
   })
 }
 
+const full_cut = "\u{1d}V\u{0}"
+
 fn expect_with_shop(shop_file: Str, input: Str, stdout: Str, warning: Str = "") {
   with_tool(() => {
     scenarios.write_file("shop.txt", shop_file)
@@ -721,6 +723,66 @@ test "the shop's payment and total are read as the usual ones" with scenarios {
       Scarf
       - - - - - - - - - - - - - - - -
 
+      """,
+  )
+}
+
+test "omitted goods are on no gift copy" with scenarios {
+  expect_with_shop(
+    shop_file: """
+      omit: Donation
+      omit: Carrier bag
+
+      """,
+    input: """
+                   CITY MUSEUM SHOP
+      07/01/2027 14:32              Receipt 1042
+      ------------------------------------------
+      Pen                                   3.00
+      Donation                              3.00
+      VOID                                 -3.00
+      Carrier bag
+        2 @ 0.10                            0.20
+      Carrier bag charm                     6.00
+      DONATION                              5.00
+        Roof appeal
+      TOTAL                                14.20
+      {full_cut}             CITY MUSEUM SHOP
+      07/01/2027 14:32              Receipt 1043
+      ------------------------------------------
+      Donation                              5.00
+      2 x Carrier bag                       0.20
+      TOTAL                                 5.20
+      {full_cut}
+      """,
+    stdout: """
+              CITY MUSEUM SHOP
+      07/01/2027 14:32    Receipt 1042
+      --------------------------------
+      Pen                         3.00
+      Donation                    3.00
+        VOID                     -3.00
+      Carrier bag
+        2 @ 0.10                  0.20
+      Carrier bag charm           6.00
+      DONATION                    5.00
+        Roof appeal
+      TOTAL                      14.20
+      {full_cut}        CITY MUSEUM SHOP
+
+                GIFT RECEIPT
+                 07/01/2027
+                Receipt 1042
+
+      Pen
+      Carrier bag charm
+      {full_cut}        CITY MUSEUM SHOP
+      07/01/2027 14:32    Receipt 1043
+      --------------------------------
+      Donation                    5.00
+      2 x Carrier bag             0.20
+      TOTAL                       5.20
+      {full_cut}
       """,
   )
 }

@@ -55,6 +55,7 @@ fn with_bare_payments(lines: [Placed], margins: Margins) -> List<Placed> {
     else lines.find_last_where(line => line.is_priced(label => labels.may_be_final_total(label)))
 
   var kept = List<Placed>(), payment_left: Int? = none, is_past_items = false, has_total = false
+  var is_under_goods = false  // that may be a payment
   for at, line in lines {
     payment = payment_at(lines, at, items_left, is_past_items)
     is_subtotal = line.is_priced(label => labels.is_subtotal(label))
@@ -64,18 +65,28 @@ fn with_bare_payments(lines: [Placed], margins: Margins) -> List<Placed> {
       // Totals are often set to the right.
       edge = min(left, items_left)
       if not is_subtotal and not (is_total and (at == last_total or line.is_far_from(edge))) {
-        if line.stands_apart(edge, margins) or line.known_kind == :void { kept.push(line) }
+        is_of_goods = is_under_goods and line.may_follow_goods()
+        if line.stands_apart(edge, margins) or line.known_kind == :void or is_of_goods {
+          kept.push(line)
+        }
+
         continue
       }
     }
 
-    payment_left = payment?.left
+    is_under_goods = line.named?.may_be_payment == true
+    payment_left = if is_under_goods { line.left } else { payment?.left }
     kept.push(payment else line)
     if at > first_item and (is_subtotal or is_total) { is_past_items = true }
     if is_total { has_total = true }
   }
 
   kept
+}
+
+// A quantity, a discount or more of the shop's goods, none of which shows a payment's details.
+fn Placed.may_follow_goods(self) -> Bool {
+  @quantity is not none or @is_negative() or @has_discount_words() or @is_named_goods()
 }
 
 // Does the same for a payment's line that has no amount, such as a card's number. A line with an
@@ -124,7 +135,7 @@ fn Line.may_start_item(self) -> Bool {
 
 // A header's line such as "VISA accepted" pays for nothing.
 fn Line.may_have_details(self) -> Bool {
-  (@kind == :payment or (@kind == :void and @names_payment()))
+  (@kind == :payment or @named?.may_be_payment == true or (@kind == :void and @names_payment()))
     and not (@section == :header and @amount.is_empty())
 }
 

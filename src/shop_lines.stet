@@ -3,7 +3,12 @@
 part of receipt
 
 // What the shop calls a line, which may be one of several that a name takes.
-pub data Named { kind: shop.Kind, void: VoidSign? = none }
+pub data Named {
+  kind: shop.Kind,
+  void: VoidSign? = none,
+  // it's omitted goods such as a gift card, which may have been spent
+  may_be_payment: Bool = false,
+}
 
 // What says that the name is being voided.
 pub type VoidSign = word | banner
@@ -100,7 +105,9 @@ fn exact_name(run: [Placed], shop: Shop, is_under_banner: Bool) -> Named? {
 
   // The void of a key at 0.00 has no minus sign.
   is_void = is_under_banner and kind.is_key() and run[run.size - 1].cents() == 0
-  if is_void { Named { kind, void: :banner } } else { Named { kind } }
+  if is_void { return Named { kind, void: :banner } }
+  label = run.map(line => line.printed_label()).join(" ".bytes)
+  Named { kind, may_be_payment: kind == :omit and labels.is_payment(label) }
 }
 
 // Finds the name in what may be a void, so that "VOID Death and Taxes" isn't taken for a tax. It's

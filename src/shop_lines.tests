@@ -280,3 +280,32 @@ test "the shop's total is read as TOTAL is" (before: List<Neighbor>, after: List
 
 expect listed("total: Sum to settle", "Mug  1.00/Sum to/settle  1.00/Points  1.00") == "Mug"
 expect listed("total: Sum\ngoods: Visa poster", "Mug  1.00/Sum  1.00/Visa poster  1.00") == "Mug"
+
+test "omitted goods are left off with their notes and quantity" (
+  title: Title,
+  form: Form,
+  before: List<Neighbor>,
+  after: List<Neighbor>,
+) {
+  file = "omit: {title.name()}"
+  item = form.write(title.start, title.end) + "/  Roof appeal"
+  expect listed(file, "Mug  1.00/" + around(before, "{item}/Pin  1.00", after))
+    == listed("", "Mug  1.00/" + around(before, "Pin  1.00", after))
+  expect listed(file, "{item}/VOID Mug  -1.00") == ""
+  expect run_gift(item.replace("/", "\n"), file).warnings.is_empty()
+}
+
+test "omitted goods are still items to a void" (title: Title) {
+  (file, name) = ("omit: {title.name()}", title.name())
+  item = each(Form.by_quantity, Form.quantity_below).write(title.start, title.end)
+  sale = "Mug  9.00/{item}/  Member discount  -0.90"
+  void = each("VOID  -9.00", "VOID {name}  -9.00", "VOID {name}  -3.00", "VOID {name}  -8.10")
+  expect listed(file, "{sale}/{void}") == "Mug"
+  expect listed(file, "{sale}/VOID {name}  -7.00") == "Mug/!"
+}
+
+test "omitting a gift card doesn't show the details of one that was spent" {
+  under = each("  Balance  2.00", "  Left on it  2.00", "J SMITH", "  Exp 1229/J SMITH")
+  card = each(Form.all).write("Gift", "card")
+  expect listed("omit: Gift card", "Mug  1.00/{card}/{under}/Pen  1.00") == "Mug/Pen"
+}

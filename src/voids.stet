@@ -27,7 +27,9 @@ pub fn apply(take entries: List<Entry>) -> Kept {
 }
 
 fn listed(take entries: List<Entry>) -> List<Entry> {
-  entries.retain(entry => entry.role == :item and not entry.description.is_empty())
+  entries.retain(
+    entry => entry.role == :item and not entry.is_omitted() and not entry.description.is_empty()
+  )
   entries
 }
 
