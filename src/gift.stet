@@ -1,5 +1,5 @@
-// Makes a receipt's gift copy. It's built up from the parts that are known to be safe, so a line
-// that wasn't understood is left off.
+// Makes a receipt's gift copies. Each is built up from the parts that are known to be safe, so a
+// line that wasn't understood is left off.
 import unicode
 import ./amounts
 import ./cells { Cell, Style }
@@ -8,15 +8,18 @@ import ./labels
 import ./prices
 import ./receipt { Kind, Line, Section }
 import ./references
+import ./requests { Request }
 import ./spelling
-import ./voids
+import ./voids { Item }
 
-// Why a receipt has no gift copy.
-pub type Refusal =
-  | no_items  // a refund, say, or a card slip
-  | no_total  // so there's no telling where the items end and the payments begin
+// A receipt's gift copies, and what went wrong with them. A refund or a card slip has none.
+pub data Gifts {
+  copies: List<GiftCopy> = [],
+  lacks_total: Bool = false,  // so there's no telling where the items end and the payments begin
+  has_unfit_void: Bool = false,
+}
 
-pub type GiftCopy { pub readonly lines: List<Line> = [], pub readonly has_unfit_void: Bool }
+pub type GiftCopy { pub readonly lines: List<Line> = [] }
   // It has no amount, and no barcode that could hold one.
   claim every line in @lines { line.amount.is_empty() and line.commands.is_empty() }
   claim every line in @lines { not shows_price(line.text) }
@@ -48,27 +51,37 @@ fn GiftCopy.add(edit self, kind: Kind, text: [Cell] = [], is_indented: Bool = fa
   @lines.push(Line { kind, section, text, is_indented })
 }
 
-// The lines come from recognize_for_gift.
-pub fn GiftCopy.of(receipt: [Line]) -> GiftCopy {
-  kept = voids.apply(goods.entries_of(receipt))
-  if kept.items.is_empty() { fail Refusal.no_items }
-  if not receipt.any(line => line.section == :footer) { fail Refusal.no_total }
+// The lines come from recognize_for_gift. If the shop has keys, a copy has to be asked for.
+pub fn Gifts.of(receipt: [Line], has_keys: Bool = false) -> Gifts {
+  sale = voids.apply(goods.entries_of(receipt))
+  request = if has_keys { Request.of(sale.items) } else { Request { is_for_sale: true } }
+  if not (request.is_for_sale and sale.items.any(item => item.is_listed())) { return Gifts {} }
+  if not receipt.any(line => line.section == :footer) { return Gifts { lacks_total: true } }
 
-  has_unfit_void = kept.has_unfit_void or receipt.any(line => line.kind == :doubtful_void)
-  var gift = GiftCopy { has_unfit_void }
+  var gift = heading(receipt)
+  for item in sale.items {
+    if item.is_listed() { gift.list(item) }
+  }
+
+  has_unfit_void = sale.has_unfit_void or receipt.any(line => line.kind == :doubtful_void)
+  Gifts { copies: [gift], has_unfit_void }
+}
+
+fn heading(receipt: [Line]) -> GiftCopy {
+  var gift = GiftCopy {}
   for line in letterhead(receipt) { gift.add(line.kind, line.text) }
   if not gift.lines.is_empty() { gift.add(:blank) }
   gift.add(:heading, title(receipt))
   for text in date_and_number(receipt) { gift.add(:heading, text) }
   gift.add(:blank)
-  for item in kept.items {
-    for at, text in item.description { gift.add(:item, text, is_indented: at > 0) }
-    if item.count is some(count) {
-      gift.add(:quantity, cells.from_ascii("Qty ") + count, is_indented: true)
-    }
-  }
-
   gift
+}
+
+fn GiftCopy.list(edit self, item: Item) {
+  for at, text in item.entry.description { @add(:item, text, is_indented: at > 0) }
+  if item.entry.count is some(count) {
+    @add(:quantity, cells.from_ascii("Qty ") + count, is_indented: true)
+  }
 }
 
 // A register that sends no bold text may not have a printer that understands it. Payments and

@@ -1,8 +1,19 @@
 import ./helpers { drawn, slips_of, text_of }
 import ./layout
 
+fn gifts_of(input: Str) -> Gifts {
+  Gifts.of(receipt.recognize_for_gift(slips_of(input)[0].lines))
+}
+
+type NoCopy {}
+
+fn copied_lines(input: Str) -> List<Line> {
+  [gift] = gifts_of(input).copies else fail NoCopy {}
+  gift.lines
+}
+
 fn gift_of(input: Str) -> Text {
-  lines = GiftCopy.of(receipt.recognize_for_gift(slips_of(input)[0].lines)).lines
+  lines = copied_lines(input)
   drawn(lines.flat_map(line => layout.lay_out(line, layout.page_for(lines, 24)))).join("\n")
 }
 
@@ -64,9 +75,9 @@ test "a voided item is left off" {
 }
 
 test "a receipt with no items, or no total, has no gift copy" {
-  expect gift_of("Mug  -5.00\nTOTAL  -5.00") fails Refusal.no_items
-  expect gift_of("VISA ****1234\nAMOUNT  5.00") fails Refusal.no_items
-  expect gift_of("Mug  5.00\nSUMME  5.00\nBAR  10.00") fails Refusal.no_total
+  expect gifts_of("Mug  -5.00\nTOTAL  -5.00") == Gifts {}
+  expect gifts_of("VISA ****1234\nAMOUNT  5.00") == Gifts {}
+  expect gifts_of("Mug  5.00\nSUMME  5.00\nBAR  10.00") == Gifts { lacks_total: true }
 }
 
 test "a gift copy has the receipt's date and number, from above or below the items" {
@@ -125,7 +136,7 @@ test "a number that's centered under a payment is still the receipt's" {
 
 expect items_on("Pen  1.00\nMug  5.00\nVoucher  -5.00\nVOID  -5.00") == "Pen"
 expect items_on("Balance  0.00\nGreeting card  3.00") == "Greeting card"
-expect gift_of("TOTAL  5.00\nVISA  5.00\n  Balance  1.00\n  Left  1.00") fails Refusal.no_items
+expect gifts_of("TOTAL  5.00\nVISA  5.00\n  Balance  1.00\n  Left  1.00") == Gifts {}
 
 test "a wrapped name may start with a word such as Total, but not with a payment's" {
   name = each("Total Eclipse", "Climate Change")
@@ -249,7 +260,7 @@ fn Wrapped.printed(self) -> Text {
 // Each item's lines, apart from its quantity.
 fn names_on(input: Str) -> List<List<Text>> {
   var found = List<List<Text>>()
-  for line in GiftCopy.of(receipt.recognize_for_gift(slips_of(input)[0].lines)).lines {
+  for line in copied_lines(input) {
     if line.kind != :item { continue }
     if not line.is_indented { found.push([]) }
     found[found.size - 1].push(text_of(line.text))

@@ -86,6 +86,7 @@ pub fn is_about_money(text: [Cell]) -> Bool {
 fn starts_name(lines: [Line]) -> Bool {
   if lines[0].is_indented { return false }
   for next in lines[1..].first_items(max_name_lines - 1) {
+    if next.named is some(named) and named.kind.is_key() { break }  // Its name is always whole.
     if next.kind == :item { return true }
     if next.kind != :text or next.is_indented or not next.starts_in_lower_case() { break }
   }

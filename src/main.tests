@@ -786,3 +786,68 @@ test "omitted goods are on no gift copy" with scenarios {
       """,
   )
 }
+
+test "with a key for it, only a sale that asks is copied" with scenarios {
+  expect_with_shop(
+    shop_file: """
+      gift sale: Gift slip all
+
+      """,
+    input: """
+                   CITY MUSEUM SHOP
+      07/01/2027 14:32              Receipt 1042
+      ------------------------------------------
+      Mug                                  12.00
+      VOID Scarf                           -2.00
+      TOTAL                                10.00
+      {full_cut}             CITY MUSEUM SHOP
+      07/01/2027 14:32              Receipt 1043
+      ------------------------------------------
+      Gift slip all                         0.00
+      Scarf                                30.00
+      Gift slip all                         0.00
+      Pen                                   3.00
+      TOTAL                                33.00
+      {full_cut}             CITY MUSEUM SHOP
+      07/01/2027 14:32              Receipt 1044
+      ------------------------------------------
+      Pen                                   3.00
+      Gift slip all                         0.00
+      VOID Gift slip all                    0.00
+      TOTAL                                 3.00
+      {full_cut}
+      """,
+    stdout: """
+              CITY MUSEUM SHOP
+      07/01/2027 14:32    Receipt 1042
+      --------------------------------
+      Mug                        12.00
+        VOID Scarf               -2.00
+      TOTAL                      10.00
+      {full_cut}        CITY MUSEUM SHOP
+      07/01/2027 14:32    Receipt 1043
+      --------------------------------
+      Gift slip all               0.00
+      Scarf                      30.00
+      Gift slip all               0.00
+      Pen                         3.00
+      TOTAL                      33.00
+      {full_cut}        CITY MUSEUM SHOP
+
+                GIFT RECEIPT
+                 07/01/2027
+                Receipt 1043
+
+      Scarf
+      Pen
+      {full_cut}        CITY MUSEUM SHOP
+      07/01/2027 14:32    Receipt 1044
+      --------------------------------
+      Pen                         3.00
+      Gift slip all               0.00
+        VOID Gift slip all        0.00
+      TOTAL                       3.00
+      {full_cut}
+      """,
+  )
+}

@@ -1,6 +1,6 @@
 // Prints one slip on the new paper.
 import ./cells { ink }
-import ./gift { GiftCopy }
+import ./gift { GiftCopy, Gifts }
 import ./layout { Page }
 import ./printer { Printer }
 import ./receipt { Line }
@@ -43,15 +43,11 @@ pub fn print_slip(edit printer: Printer, slip: Slip, job: Job) -> List<Warning> 
   if slip.cut is some(command) { printer.cut(command) }
   prove printer.printed[..receipt_rows.size] == receipt_rows
   if job.wants_gift_copy {
-    gift = GiftCopy.of(
-      job.printable(receipt.recognize_for_gift(slip.lines, job.shop))
-    ) catch refusal {
-      if refusal == :no_total { warnings.push(:no_gift_copy) }
-      return warnings
-    }
-
-    if gift.has_unfit_void { warnings.push(:unfit_void) }
-    print_gift_copy(edit printer, gift, lines, slip.cut)
+    gifts =
+      Gifts.of(job.printable(receipt.recognize_for_gift(slip.lines, job.shop)), job.shop.has_keys)
+    if gifts.lacks_total { warnings.push(:no_gift_copy) }
+    if gifts.has_unfit_void { warnings.push(:unfit_void) }
+    for gift in gifts.copies { print_gift_copy(edit printer, gift, lines, slip.cut) }
     prove printer.printed[..receipt_rows.size] == receipt_rows
   }
 

@@ -31,6 +31,7 @@ pub type Shop {
   kinds: Map<Name, Kind> = Map(),
   code_page_kinds: Map<Name, Kind> = Map(),  // the same names, as they're read from a code page
   index: names.Index = names.Index(),
+  pub readonly has_keys: Bool = false,
 }
 
 // A shop with no file, which names nothing.
@@ -55,6 +56,7 @@ fn Shop.add(edit self, line: Str) {
   if name.is_empty() { fail Mistake.no_word }
   if kind == :goods and labels.is_only_summary_words(spelled(name)) { fail Mistake.tills_words }
   if @kinds.get_or_insert(name, kind) != kind { fail Mistake.other_kind }
+  if kind.is_key() { @has_keys = true }
 
   code_page_name = without_counts(words_in(names.as_in_code_page(after)))
   _ = @code_page_kinds.get_or_insert(code_page_name, kind)

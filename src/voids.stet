@@ -4,11 +4,25 @@ import ./goods { Entry }
 import ./names { Name }
 import ./spelling
 
-pub data Kept { items: List<Entry>, has_unfit_void: Bool = false }
+pub data Item { entry: Entry, is_voided: Bool = false }
 
-pub fn apply(take entries: List<Entry>) -> Kept {
+pub fn Item.is_listed(self) -> Bool {
+  not @is_voided and not @entry.is_omitted() and not @entry.description.is_empty()
+}
+
+// Every item that was rung up, as the voids left it.
+pub data Outcome { items: List<Item>, has_unfit_void: Bool = false }
+
+pub fn apply(take entries: List<Entry>) -> Outcome {
   // Most sales have no voids, and so no need of names.
-  if not entries.any(entry => entry.role == :void) { return Kept { items: listed(entries) } }
+  if not entries.any(entry => entry.role == :void) {
+    var items = List<Item>()
+    for entry in take entries {
+      if entry.role == :item { items.push(Item { entry }) }
+    }
+
+    return Outcome { items }
+  }
 
   var sale = Sale {}, has_unfit_void = false
   for entry in take entries {
@@ -22,15 +36,15 @@ pub fn apply(take entries: List<Entry>) -> Kept {
     }
   }
 
-  left = sale.rung.filter(rung => not rung.is_voided).map(rung => rung.entry)
-  Kept { items: listed(left), has_unfit_void }
-}
+  items = sale.rung.filter_map(rung => {
+    if rung.entry.role == :item {
+      Item { entry: rung.entry, is_voided: rung.is_voided }
+    } else {
+      none
+    }
+  })
 
-fn listed(take entries: List<Entry>) -> List<Entry> {
-  entries.retain(
-    entry => entry.role == :item and not entry.is_omitted() and not entry.description.is_empty()
-  )
-  entries
+  Outcome { items, has_unfit_void }
 }
 
 // Anything that a void may undo. It stays once it's voided, so that a second void still names it.
