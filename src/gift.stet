@@ -17,6 +17,7 @@ pub data Gifts {
   copies: List<GiftCopy> = [],
   lacks_total: Bool = false,  // so there's no telling where the items end and the payments begin
   has_unfit_void: Bool = false,
+  has_stray_key: Bool = false,
 }
 
 pub type GiftCopy { pub readonly lines: List<Line> = [] }
@@ -55,16 +56,29 @@ fn GiftCopy.add(edit self, kind: Kind, text: [Cell] = [], is_indented: Bool = fa
 pub fn Gifts.of(receipt: [Line], has_keys: Bool = false) -> Gifts {
   sale = voids.apply(goods.entries_of(receipt))
   request = if has_keys { Request.of(sale.items) } else { Request { is_for_sale: true } }
-  if not (request.is_for_sale and sale.items.any(item => item.is_listed())) { return Gifts {} }
-  if not receipt.any(line => line.section == :footer) { return Gifts { lacks_total: true } }
-
-  var gift = heading(receipt)
-  for item in sale.items {
-    if item.is_listed() { gift.list(item) }
+  has_stray_key = request.has_stray_key
+  copies = copies_of(sale.items, request, heading(receipt))
+  if copies.is_empty() { return Gifts { has_stray_key } }
+  if not receipt.any(line => line.section == :footer) {
+    return Gifts { lacks_total: true, has_stray_key }
   }
 
   has_unfit_void = sale.has_unfit_void or receipt.any(line => line.kind == :doubtful_void)
-  Gifts { copies: [gift], has_unfit_void }
+  Gifts { copies, has_unfit_void, has_stray_key }
+}
+
+fn copies_of(items: [Item], request: Request, top: GiftCopy) -> List<GiftCopy> {
+  listings = items.map(item => listing(item))
+  var copies = request.items.map(at => top.followed_by(listings[at..at + 1]))
+  if request.is_for_sale and items.any(item => item.is_listed()) {
+    copies.push(top.followed_by(listings))
+  }
+
+  copies
+}
+
+fn GiftCopy.followed_by(self, parts: [GiftCopy]) -> GiftCopy {
+  GiftCopy { lines: @lines + parts.flat_map(part => part.lines) }
 }
 
 fn heading(receipt: [Line]) -> GiftCopy {
@@ -77,11 +91,16 @@ fn heading(receipt: [Line]) -> GiftCopy {
   gift
 }
 
-fn GiftCopy.list(edit self, item: Item) {
-  for at, text in item.entry.description { @add(:item, text, is_indented: at > 0) }
+// An item's part of any copy.
+fn listing(item: Item) -> GiftCopy {
+  var gift = GiftCopy {}
+  if not item.is_listed() { return gift }
+  for at, text in item.entry.description { gift.add(:item, text, is_indented: at > 0) }
   if item.entry.count is some(count) {
-    @add(:quantity, cells.from_ascii("Qty ") + count, is_indented: true)
+    gift.add(:quantity, cells.from_ascii("Qty ") + count, is_indented: true)
   }
+
+  gift
 }
 
 // A register that sends no bold text may not have a printer that understands it. Payments and

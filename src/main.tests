@@ -851,3 +851,170 @@ test "with a key for it, only a sale that asks is copied" with scenarios {
       """,
   )
 }
+
+test "each item that asks has its own copy, and the sale's comes last" with scenarios {
+  expect_with_shop(
+    shop_file: """
+      gift item: Gift slip
+      gift sale: Gift slip all
+      omit: Wrapping
+
+      """,
+    input: """
+                   CITY MUSEUM SHOP
+      07/01/2027 14:32              Receipt 1042
+      ------------------------------------------
+      Mug                                  12.00
+      Gift slip all                         0.00
+      Scarf                                30.00
+        Blue silk
+        Member discount                    -3.00
+      Wrapping                              2.00
+      Gift slip                             0.00
+      Postcard                              4.50
+        3 @ 1.50
+      Gift slip                             0.00
+      Gift slip                             0.00
+      VOID Postcard                        -1.50
+      TOTAL                                44.00
+      VISA ****4242                        44.00
+
+      """,
+    stdout: """
+              CITY MUSEUM SHOP
+      07/01/2027 14:32    Receipt 1042
+      --------------------------------
+      Mug                        12.00
+      Gift slip all               0.00
+      Scarf                      30.00
+        Blue silk
+        Member discount          -3.00
+      Wrapping                    2.00
+      Gift slip                   0.00
+      Postcard                    4.50
+        3 @ 1.50
+      Gift slip                   0.00
+      Gift slip                   0.00
+        VOID Postcard            -1.50
+      TOTAL                      44.00
+      VISA ****4242              44.00
+      - - - - - - - - - - - - - - - -
+              CITY MUSEUM SHOP
+
+                GIFT RECEIPT
+                 07/01/2027
+                Receipt 1042
+
+      Scarf
+        Blue silk
+      - - - - - - - - - - - - - - - -
+              CITY MUSEUM SHOP
+
+                GIFT RECEIPT
+                 07/01/2027
+                Receipt 1042
+
+      Postcard
+        Qty 2
+      - - - - - - - - - - - - - - - -
+              CITY MUSEUM SHOP
+
+                GIFT RECEIPT
+                 07/01/2027
+                Receipt 1042
+
+      Mug
+      Scarf
+        Blue silk
+      Postcard
+        Qty 2
+      - - - - - - - - - - - - - - - -
+
+      """,
+  )
+}
+
+test "a key passes to no other item, and one with none above it is reported" with scenarios {
+  expect_with_shop(
+    shop_file: """
+      gift item: Gift slip
+      gift sale: Gift slip all
+      omit: Wrapping
+
+      """,
+    input: """
+                   CITY MUSEUM SHOP
+      07/01/2027 14:32              Receipt 1042
+      ------------------------------------------
+      Mug                                  12.00
+      Scarf                                30.00
+      Gift slip                             0.00
+      VOID Scarf                          -30.00
+      Pen                                   3.00
+      Gift slip                             0.00
+      Tote bag                              8.00
+      Gift slip                             0.00
+      Pencil                                1.00
+      Gift slip                             0.00
+      VOID Gift slip                        0.00
+      TOTAL                                24.00
+      {full_cut}             CITY MUSEUM SHOP
+      07/01/2027 14:32              Receipt 1043
+      ------------------------------------------
+      Gift slip                             0.00
+      Mug                                  12.00
+      TOTAL                                12.00
+      {full_cut}
+      """,
+    stdout: """
+              CITY MUSEUM SHOP
+      07/01/2027 14:32    Receipt 1042
+      --------------------------------
+      Mug                        12.00
+      Scarf                      30.00
+      Gift slip                   0.00
+        VOID Scarf              -30.00
+      Pen                         3.00
+      Gift slip                   0.00
+      Tote bag                    8.00
+      Gift slip                   0.00
+      Pencil                      1.00
+      Gift slip                   0.00
+        VOID Gift slip            0.00
+      TOTAL                      24.00
+      {full_cut}        CITY MUSEUM SHOP
+
+                GIFT RECEIPT
+                 07/01/2027
+                Receipt 1042
+
+      Pen
+      {full_cut}        CITY MUSEUM SHOP
+
+                GIFT RECEIPT
+                 07/01/2027
+                Receipt 1042
+
+      Tote bag
+      {full_cut}        CITY MUSEUM SHOP
+      07/01/2027 14:32    Receipt 1043
+      --------------------------------
+      Gift slip                   0.00
+      Mug                        12.00
+      TOTAL                      12.00
+      {full_cut}
+      """,
+    warning: "refit: receipt 2: a gift item key has no item above it\n",
+  )
+}
+
+test "each copy ends with its receipt's blank lines and cut" with scenarios {
+  sale = "Mug     5.00\nSlip    0.00\nPen     1.00\nSlip    0.00\nTOTAL   6.00\n\n{cut}"
+  printed = "{sale}GIFT RECEIPT\n\nMug\n\n{cut}GIFT RECEIPT\n\nPen\n\n{cut}"
+  with_tool(() => {
+    scenarios.write_file("shop.txt", "gift item: Slip")
+    expect run_command("-w 12 --gift --shop shop.txt", sale) == CommandResult { stdout: printed }
+    expect run_command("-w 12 --gift --shop shop.txt --plain", sale)
+      == CommandResult { stdout: printed.replace(cut, "- - - - - -\n") }
+  })
+}

@@ -14,6 +14,7 @@ pub table Warning | message: LogLine {
   split_amount    | "an amount is wider than the paper, and was split"
   no_gift_copy    | "no total was recognized, so there is no gift copy"
   unfit_void      | "a void fits no item, so the gift copy doesn't apply it"
+  stray_key       | "a gift item key has no item above it"
 }
 
 pub data Job { is_plain: Bool = false, wants_gift_copy: Bool = false, shop: Shop = Shop() }
@@ -47,11 +48,19 @@ pub fn print_slip(edit printer: Printer, slip: Slip, job: Job) -> List<Warning> 
       Gifts.of(job.printable(receipt.recognize_for_gift(slip.lines, job.shop)), job.shop.has_keys)
     if gifts.lacks_total { warnings.push(:no_gift_copy) }
     if gifts.has_unfit_void { warnings.push(:unfit_void) }
-    for gift in gifts.copies { print_gift_copy(edit printer, gift, lines, slip.cut) }
+    if gifts.has_stray_key { warnings.push(:stray_key) }
+    print_gift_copies(edit printer, gifts.copies, lines, slip.cut)
     prove printer.printed[..receipt_rows.size] == receipt_rows
   }
 
   warnings
+}
+
+fn print_gift_copies(edit printer: Printer, copies: [GiftCopy], receipt: [Line], cut: List<u8>?) {
+  claim (old printer.printed).is_prefix_of(printer.printed)
+
+  if cut is none and not copies.is_empty() { printer.tear_line() }
+  for gift in copies { print_gift_copy(edit printer, gift, receipt, cut) }
 }
 
 // The gift copy ends as its receipt did, with the same blank lines to carry it past the cutter.
@@ -61,9 +70,8 @@ fn print_gift_copy(edit printer: Printer, gift: GiftCopy, receipt: [Line], cut: 
   // The only lines that it prints are the GiftCopy's, which have no prices.
   claim before print_lines(_, printed) { printed == gift.lines }
 
-  if cut is none { printer.tear_line() }
   print_lines(edit printer, gift.lines)
-  for line in receipt.reversed() {
+  for line in reverse receipt {
     if line.kind != :blank { break }
     printer.print(Row {})
   }

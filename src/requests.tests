@@ -50,3 +50,81 @@ test "a note above a key stays with its item" {
   lines = each("Blue/Gift slip all  0.00", "  Blue/  Gift slip all  0.00")
   expect copies("Mug  5.00/{lines}/TOTAL  5.00") == ["Mug/Blue"]
 }
+
+table Product | label: Str {
+  mug         | "Mug"
+  pen         | "Pen"
+  wrapping    | "Wrapping"
+  item_key    | "Gift slip"
+  sale_key    | "Gift slip all"
+}
+
+type Count = Int where 1 <= it <= 3
+type Step = ring_up(Product, Count) | void_one(Product) | discount | pay | subtotal
+
+// The note tells two lines of one product apart.
+data Bought { product: Product, count: Int, note: Text }
+data Till { printed: Text = "", bag: List<Bought> = [] }
+
+fn Product.is_key(self) -> Bool { self is :item_key | :sale_key }
+
+fn Bought.is_gift(self) -> Bool { @product is :mug | :pen }
+
+fn Bought.listing(self) -> Text { "{@product.label}/{@note}/Qty {@count}" }
+
+fn Till.perform(edit self, step: Step) {
+  match step {
+    :ring_up(product, count) => {
+      (price, note) = (@bag.size + 1, "Design {@bag.size}")
+      rest = if product.is_key() {
+        "0.00"
+      } else {
+        "{count * price}.00/  {note}/  {count} @ {price}.00"
+      }
+
+      @printed.add("{product.label}  {rest}/")
+      @bag.push(Bought { product, count: if product.is_key() { 1 } else { count }, note })
+    }
+    :void_one(product) => {
+      at = @bag.find_last_where(bought => bought.product == product and bought.count > 0)
+        else return
+      amount = if product.is_key() { "0.00" } else { "-{at + 1}.00" }
+      @printed.add("VOID {product.label}  {amount}/")
+      @bag[at].count -= 1
+    }
+    :discount => @printed.add("Member discount  -0.10/")
+    :pay => @printed.add("Gift card  5.00/  Balance  2.00/J SMITH/")
+    :subtotal => @printed.add("SUBTOTAL  1.00/")
+  }
+}
+
+// The ticket's rules, worked out from the bag.
+fn Till.expected(self) -> List<Text> {
+  var asked = Set<Int>(), has_stray_key = false
+  for at, key in @bag {
+    if key.product != :item_key or key.count == 0 { continue }
+    match @bag[..at].find_last_where(bought => bought.is_gift()) {
+      some(item) => if @bag[item].count > 0 { asked.add(item) }
+      none => has_stray_key = true
+    }
+  }
+
+  var all = asked.keys().map(at => @bag[at].listing())
+  gifts = @bag.filter(bought => bought.is_gift() and bought.count > 0)
+  if not gifts.is_empty() and @bag.any(key => key.product == :sale_key and key.count > 0) {
+    all.push(gifts.map(gift => gift.listing()).join("/"))
+  }
+
+  if has_stray_key { all.push("stray_key") }
+  all
+}
+
+test "the copies are those that the cashier asked for" (steps: List<Step>) {
+  var till = Till {}
+  for step in steps { till.perform(step) }
+  expect copies("{till.printed}TOTAL  1.00") == till.expected()
+}
+
+expect copies("Mug  5.00/Gift slip  0.00") == ["no_gift_copy"]
+expect copies("Gift slip  0.00/Gift slip  0.00/Mug  5.00") == ["stray_key"]
+expect copies("Mug  5.00/Gift slip  0.00/VOID  -1.00/TOTAL  4.00") == ["Mug", "unfit_void"]
