@@ -57,7 +57,9 @@ pub fn Gifts.of(receipt: [Line], has_keys: Bool = false) -> Gifts {
   sale = voids.apply(goods.entries_of(receipt))
   request = if has_keys { Request.of(sale.items) } else { Request { is_for_sale: true } }
   has_stray_key = request.has_stray_key
-  copies = copies_of(sale.items, request, heading(receipt))
+  has_whole = request.is_for_sale and sale.items.any(item => item.is_listed())
+  listings = sale.items.map(item => listing(item))
+  copies = copies_of(heading(receipt), listings, request.items, has_whole)
   if copies.is_empty() { return Gifts { has_stray_key } }
   if not receipt.any(line => line.section == :footer) {
     return Gifts { lacks_total: true, has_stray_key }
@@ -67,18 +69,33 @@ pub fn Gifts.of(receipt: [Line], has_keys: Bool = false) -> Gifts {
   Gifts { copies, has_unfit_void, has_stray_key }
 }
 
-fn copies_of(items: [Item], request: Request, top: GiftCopy) -> List<GiftCopy> {
-  listings = items.map(item => listing(item))
-  var copies = request.items.map(at => top.followed_by(listings[at..at + 1]))
-  if request.is_for_sale and items.any(item => item.is_listed()) {
-    copies.push(top.followed_by(listings))
+// `listings` has each item's lines, and those at the `chosen` positions get a copy of their own.
+fn copies_of(
+  top: GiftCopy,
+  listings: [GiftCopy],
+  chosen: [Size],
+  has_whole: Bool,
+) -> List<GiftCopy> {
+  proved require every at in chosen { at < listings.size }
+
+  // An item's copy has that item and no other, as the whole sale's copy has it.
+  claim result.size == chosen.size + if has_whole { 1 } else { 0 }
+  claim every place, at in chosen { result[place].lines == top.lines + listings[at].lines }
+  claim if has_whole {
+    result[chosen.size].lines == top.lines + listings.flat_map(part => part.lines)
   }
 
+  var copies = chosen.map(at => top.followed_by(listings[at..at + 1]))
+  if has_whole { copies.push(top.followed_by(listings)) }
   copies
 }
 
 fn GiftCopy.followed_by(self, parts: [GiftCopy]) -> GiftCopy {
-  GiftCopy { lines: @lines + parts.flat_map(part => part.lines) }
+  claim result.lines == @lines + parts.flat_map(part => part.lines)
+
+  var lines = copy @lines
+  for part in parts { lines.extend(part.lines) }
+  GiftCopy { lines }
 }
 
 fn heading(receipt: [Line]) -> GiftCopy {
@@ -93,6 +110,10 @@ fn heading(receipt: [Line]) -> GiftCopy {
 
 // An item's part of any copy.
 fn listing(item: Item) -> GiftCopy {
+  claim if item.is_voided or item.entry.shop_kind is some(:omit | :gift_sale | :gift_item) {
+    result.lines.is_empty()
+  }
+
   var gift = GiftCopy {}
   if not item.is_listed() { return gift }
   for at, text in item.entry.description { gift.add(:item, text, is_indented: at > 0) }

@@ -139,7 +139,7 @@ fn unpriced_payment_at(lines: [Placed], at: Size, shop: Shop) -> Fit? {
   if lines[at].amount is not none { return none }
 
   // Its amount may also stand outside the column of the others.
-  line = Placed { ..lines[at], amount: amounts.find(lines[at].spelled) }
+  line = Placed { ..lines[at], amount: amounts.find(spelling.of(lines[at].text)) }
   named = try (exact_name([line], shop, false) else voided_name([line], shop, false))
   if named.kind != :payment or carries_on_name(lines, at) { return none }
 
