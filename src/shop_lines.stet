@@ -6,8 +6,7 @@ part of receipt
 pub data Named {
   kind: shop.Kind,
   void: VoidSign? = none,
-  // it's omitted goods such as a gift card, which may have been spent
-  may_be_payment: Bool = false,
+  may_be_payment: Bool = false,  // an omitted gift card, say, may have been spent and not sold
 }
 
 // What says that the name is being voided.
@@ -81,7 +80,9 @@ fn fits_in(lines: [Placed], shop: Shop) -> List<Fit> {
 
 fn fit_from(lines: [Placed], start: Size, shop: Shop) -> Fit? {
   run = try run_to_amount(lines[start..])
-  if run[0].words().is_empty() { return none }
+
+  // Numbers are set aside, but a line of nothing else, such as a date, doesn't start a name.
+  if names.without_numbers(run[0].words()).is_empty() { return none }
   is_under_banner = follows_banner(lines, start)
   named = try (exact_name(run, shop, is_under_banner) else voided_name(run, shop, is_under_banner))
 

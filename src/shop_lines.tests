@@ -309,3 +309,8 @@ test "omitting a gift card doesn't show the details of one that was spent" {
   card = each(Form.all).write("Gift", "card")
   expect listed("omit: Gift card", "Mug  1.00/{card}/{under}/Pen  1.00") == "Mug/Pen"
 }
+
+test "a date above named goods doesn't start their name" {
+  sale = "Shop\n07/01/2027 14:32\nMug  5.00\nTOTAL  5.00\n"
+  expect run_gift(sale, "goods: Mug") == run_gift(sale)
+}
