@@ -43,14 +43,14 @@ pub fn names_on(source: [SourceLine], shop: Shop) -> List<Named?> {
 
 // What the lines so far say about where goods may stand.
 data Position {
-  has_item: Bool = false,
+  items_left: Int? = none,  // the column of the items, once there is one
   has_subtotal: Bool = false,
   has_total: Bool = false,
   payment_left: Int? = none,  // the column of the payment that the next line may be under
 }
 
 fn Position.is_under_payment(self, line: Placed) -> Bool {
-  @payment_left is some(left) and line.hangs_from(left)
+  @payment_left is some(left) and (line.hangs_from(left) or line.is_inset(@items_left else left))
 }
 
 fn Position.allows_goods(self, line: Placed) -> Bool {
@@ -60,10 +60,12 @@ fn Position.allows_goods(self, line: Placed) -> Bool {
 fn Position.pass(edit self, lines: [Placed], at: Size, margins: Margins) {
   line = lines[at]
   if @is_under_payment(line) { return }
-  @payment_left = payment_at(lines, at, margins.left, @has_subtotal)?.left
+  @payment_left = payment_at(lines, at, @items_left else margins.left, @has_subtotal)?.left
   if line.is_priced(label => labels.is_subtotal(label)) { @has_subtotal = true }
-  if @has_item and line.is_final_total() { @has_total = true }
-  @has_item = @has_item or line.is_priced(label => not labels.is_summary(label))
+  if @items_left is not none and line.is_final_total() { @has_total = true }
+  if @items_left is none and line.is_priced(label => not labels.is_summary(label)) {
+    @items_left = if line.quantity is none { line.left } else { margins.left }
+  }
 }
 
 // A name's first line is tried before its later ones, so the longest fit counts.

@@ -139,8 +139,8 @@ test "a name isn't goods with a minus, a card's number, or under a payment or th
 }
 
 test "a gift card's balance isn't the total that ends the goods" {
-  expect listed("goods: Visa poster", "Mug  1.00/Gift card  5.00/  Balance  2.00/Visa poster  9.00")
-    == "Mug/Visa poster"
+  payment = each("", "  ") + "Gift card  5.00/  Balance  2.00"
+  expect listed("goods: Visa poster", "Mug  1.00/{payment}/Visa poster  9.00") == "Mug/Visa poster"
 }
 
 test "named goods under a payment keep their whole name, and not the cardholder's" (
