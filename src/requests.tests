@@ -90,6 +90,15 @@ fn Till.perform(edit self, step: Step) {
         else return
       amount = if product.is_key() { "0.00" } else { "-{at + 1}.00" }
       @printed.add("VOID {product.label}  {amount}/")
+
+      // A void takes off a whole line of its amount before it lowers a count.
+      for other in reverse 0..=at {
+        if @bag[other].product == product and @bag[other].count * (other + 1) == at + 1 {
+          @bag[other].count = 0
+          return
+        }
+      }
+
       @bag[at].count -= 1
     }
     :discount => @printed.add("Member discount  -0.10/")
