@@ -1,6 +1,6 @@
 // These tests make up sales, print them as a register would, and read what comes off the new
 // printer. The reading is done here, with none of the program's code.
-import ./helpers { bold_off, bold_on, cut, slips_of, wide_off, wide_on }
+import ./helpers { bold_off, bold_on, cut, shop_of, slips_of, wide_off, wide_on }
 import ./paper { Mark, Paper, columns_of, papers_from }
 import ./rows { PaperWidth }
 
@@ -396,4 +396,64 @@ fn expect_to_fit(input: [u8], width: PaperWidth) {
 test "a receipt that's partly in a code page is measured in bytes throughout" {
   output = output_of(concat([[0x80], "u\r      0,01 €\nTOTAL      0,01 €\n"]), 14, Job {})
   expect output.split('\n').all(row => row.size <= 14)
+}
+
+const shop_names: List<Text> = [
+  "Mug",
+  "Mug Mug",
+  "VOID Mug",
+  "Total Eclipse",
+  "Café",
+  "Rosetta poster",
+  "of",
+  "pcs",
+  "Climate Change",
+  "Friends of the Museum",
+  "Museum shop",
+  "Thank you",
+  "T",
+  "VOID",
+]
+
+const tills_names: List<Text> = ["Gift card", "Total", "Subtotal", "Sales tax", "Cash", "Visa"]
+
+// Gives each name the kind in its place, if that's allowed.
+fn shop_with(kinds: [shop.Kind?; 20]) -> Shop {
+  var file = ""
+  for at, name in shop_names + tills_names {
+    kind = kinds[at] else continue
+    if kind != :goods or not tills_names.has(name) { file.add("{kind.keyword}: {name}\n") }
+  }
+
+  shop_of(file)
+}
+
+// Each row's words, on paper that's wide enough for any line.
+fn buyers_rows(input: Str, shop: Shop) -> List<Text> {
+  output = output_of(input, 1000, Job { is_plain: true, shop }).into_text() else panic("not UTF-8")
+  output.lines().map(row => row.words().list().join(" "))
+}
+
+test "no shop file changes a word on the buyer's receipt" (
+  sale: Sale,
+  picks: List<Scrap>,
+  kinds: [shop.Kind?; 20],
+) {
+  for input in [sale.printed(), picks.map(pick => scraps[pick]).join("")] {
+    (rows, usual) = (buyers_rows(input, shop_with(kinds)), buyers_rows(input, Shop()))
+    expect rows.sorted() == usual.sorted()
+
+    // A quantity only moves below an item, so its place depends on what the lines are.
+    expect rows.filter(row => not row.has('@')) == usual.filter(row => not row.has('@'))
+  }
+}
+
+test "no shop file puts a total or a payment on a gift copy" (sale: Sale, kinds: [shop.Kind?; 20]) {
+  job = Job { wants_gift_copy: true, shop: shop_with(kinds) }
+  for gift in papers_from(output_of(sale.printed(), 64, job))[1..] {
+    text = gift.flat_map(row => row.map(mark => "{mark.char}")).join("")
+    expect not ["TOTAL", "tax", "VISA", "4242", "Auth", "CASH", "CHANGE", ".", "$", "€"].any(
+      secret => text.contains(secret)
+    )
+  }
 }

@@ -3,7 +3,7 @@
 set -e
 
 refit() {
-  "$PROGRAM" --gift --plain > printed
+  "$PROGRAM" --gift --plain "$@" > printed
   test "$(awk 'length > 32' printed | wc -l)" -eq 0
 }
 
@@ -64,3 +64,21 @@ awk 'BEGIN {
 test "$(count '^  Qty 2$')" -eq 1000
 test "$(count 'SMITH')" -eq 3000
 test "$(count 'Running')" -eq 3000
+
+# A long shop file, and one receipt with a copy for each of very many items.
+awk 'BEGIN {
+  for (n = 0; n < 50000; n++) printf "goods: Print N%d and Taxes\n", n
+  print "omit: Wrapping\npayment: Points\ntotal: Sum\ngift item: Slip\ngift sale: Slip all"
+}' > shop
+awk 'BEGIN {
+  for (n = 0; n < 3000; n++) {
+    printf "Print N%d and\nTaxes   4.50\n  3 @ 1.50\n", n
+    print "Wrapping   1.00\nPoints   1.00\nJ SMITH\nSlip   0.00"
+  }
+  for (n = 0; n < 1000; n++) printf "VOID Print N%d and Taxes   -4.50\n", n
+  print "Slip all   0.00\nSum    5.00"
+}' | refit --shop shop
+test "$(count 'GIFT RECEIPT')" -eq 2001
+test "$(count '^  Qty 3$')" -eq 4000
+test "$(count 'Wrapping')" -eq 3000
+test "$(count 'SMITH')" -eq 3000
