@@ -123,11 +123,13 @@ The shop file
   is a word and not a number, and an x is only a count's if it's beside a number.
 - On a receipt in a code page, any letter outside ASCII stands for any other. If two names then look
   alike, the earlier counts.
-- A name may take up to four lines, and one more for its quantity and amount.
+- A name may take up to four lines, and one more for its amount. A line of only numbers doesn't
+  start one.
 - `goods: Card` is refused, as a payment's word. A fee such as `Service charge` isn't, nor is `Gift`.
 - The exceptions for `goods` hold for `omit` and the keys too, so a key after the total asks nothing.
-- A void of the shop's goods may have other words, as in "VOID ITEM Death and Taxes", unless they're
-  a till's. A key at 0.00 is also voided by repeating it under a VOID banner.
+- A void of the shop's goods may have other words, as in "VOID Death and Taxes, torn", unless they're
+  a till's. A payment's may only add ITEM or LINE. A key at 0.00 is also voided by repeating it under
+  a VOID banner.
 - Omitted goods that are named like a payment, as with `omit: Gift card`, may be one. So what's under
   them is left off as a payment's is.
 - A key is an item, so the notes, quantity and discounts under it are its own.
