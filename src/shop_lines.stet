@@ -144,7 +144,8 @@ fn unpriced_payment_at(lines: [Placed], at: Size, shop: Shop) -> Fit? {
   // Its amount may also stand outside the column of the others.
   line = Placed { ..lines[at], amount: amounts.find(spelling.of(lines[at].text)) }
   named = try (exact_name([line], shop, false) else voided_name([line], shop, false))
-  if named.kind != :payment or carries_on_name(lines, at) { return none }
+  if named.kind != :payment { return none }
+  if run_to_amount(lines[at..]) is not none and carries_on_name(lines, at) { return none }
 
   is_payment = line.amount is not none
     or line.spelled is [.., '0'..='9']

@@ -82,3 +82,11 @@ test "$(count 'GIFT RECEIPT')" -eq 2001
 test "$(count '^  Qty 3$')" -eq 4000
 test "$(count 'Wrapping')" -eq 3000
 test "$(count 'SMITH')" -eq 3000
+
+# One item with very many lines under it that have a payment's name.
+awk 'BEGIN {
+  print "Slip all   0.00\nMug   5.00"
+  for (n = 0; n < 50000; n++) print "  Points 8812"
+  print "Sum   5.00"
+}' | refit --shop shop
+test "$(count 'Points')" -eq 50000
