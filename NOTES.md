@@ -1,15 +1,7 @@
 # Notes
 
 ## Open questions
-- **Whose is an unindented line just above a name that fits alone,** as "Roof appeal" is above
-  "Donation 5.00"? We assume that it starts that item's name, as it does without a shop file, so it's
-  omitted too. Above a key, a payment or a total, it's a note on the item before.
-- **May a `payment` name fit a line with no amount?** We assume so, as "Gift card" does, for rule 5.
-  It doesn't if the line plainly starts a longer name, or is an indented note with no number last.
-- **May a `payment` or `total` name fit alone if it's set far to the right,** under a line with no
-  amount? We assume so, for rule 5, if it's indented by more than six columns.
-- **Does a sale of only omitted goods and a `gift item` key get a warning?** We assume so, since the
-  key has no item above it.
+None.
 
 ## Rules that must always hold
 1. No line is wider than the paper.
@@ -125,6 +117,13 @@ The shop file
   alike, the earlier counts.
 - A name may take up to four lines, and one more for its amount. A line of only numbers doesn't
   start one.
+- An unindented line just above a name that fits alone, as "Roof appeal" is above "Donation 5.00",
+  starts that item's name, so it's omitted too. Above a key, a payment or a total, it's a note on the
+  item before.
+- A `payment` name fits a line with no amount, as "Gift card" does, unless the line plainly starts a
+  longer name, or is an indented note with no number last.
+- A `payment` or `total` name fits alone under a line with no amount if it's indented by more than six
+  columns.
 - `goods: Card` is refused, as a payment's word. A fee such as `Service charge` isn't, nor is `Gift`.
 - The exceptions for `goods` hold for `omit` and the keys too, so a key after the total asks nothing.
 - A void of the shop's goods may have other words, as in "VOID Death and Taxes, torn", unless they're
@@ -135,4 +134,5 @@ The shop file
 - A key is an item, so the notes, quantity and discounts under it are its own.
 - A `gift item` key passes over a gift card, which is a payment. If its item has no name to list,
   there's no copy.
+- A sale of only omitted goods and a `gift item` key gets a warning, since the key has no item above it.
 - A missing total or an unfit void is only reported if a copy would have been printed, or was.
