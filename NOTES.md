@@ -1,7 +1,12 @@
 # Notes
 
 ## Open questions
-None.
+- **What becomes of a policy that shows a price or a payment detail,** as "Returns over $50 need ID"
+  and "Refunds go to VISA ****4242" do? It can't be printed word for word under rule 5. We assume that
+  the whole passage is left off, with no warning, since a part of it could mean something else.
+- **Is "No refunds" policy if it's indented directly under a payment?** We assume that it's the
+  payment's, as any such line is, and leave it off for rules 5 and 6. After a blank line, or if it's
+  centered or unindented, it's policy.
 
 ## Rules that must always hold
 1. No line is wider than the paper.
@@ -15,6 +20,8 @@ None.
    of one named item never changes another. Goods that the shop omits are never listed.
 8. A copy for one item lists that item and no other, just as the whole sale's copy would list it.
 9. A shop file never adds, drops or alters a word or an amount on the buyer's receipt.
+10. All the copies of one sale carry the same policy, from after the total of their own receipt. It's
+    word for word, and laid out as the buyer's is. Rules 5 and 6 outrank this.
 
 ## Other rules
 Reading
@@ -52,7 +59,7 @@ Layout
 
 Gift copies
 - One has the shop's name and centered address, the date, the receipt's number, and the items with
-  their quantities. It has no barcode, since a barcode can hold the total.
+  their quantities, and then the policy. It has no barcode, since a barcode can hold the total.
 - The date and number may be taken from under a payment, above or below the items. So an unindented
   "Order 5512" there counts, though it may be the card's.
 - The name and address stop at a line with a payment's word, even "The Card Shop".
@@ -108,6 +115,20 @@ Gift copies
 - A slip with no items, such as a refund or a card slip, gets no gift copy. Nor does a receipt whose
   total wasn't recognized, and that's a warning.
 - With no cut, a line to tear along comes before the first copy and after each one.
+
+The policy
+- A blank line ends a passage and starts none. Any other line may start one, even a rule of dashes.
+- Punctuation parts words, and digits don't. So "Need a refund?" counts, but "RETURN10" doesn't.
+- What would look like a price in a description is one here, even a time such as 17.30 or "3 for 2".
+  A date such as 31.01.2027, "50% off", "now 60 days" and an e-mail address aren't.
+- A payment detail is a card's number or brand, a number after a word such as "voucher" or "auth", or
+  a phrase such as "this card" or "you paid". "No cash refunds" and "Exchange or store credit" have none.
+- A payment's own lines are never policy, even if it's called "Exchange voucher". With no amount and no
+  number, that takes a `payment` name in the shop file.
+- A payment or a tax with an amount doesn't start a passage, so a line in lower case under it does.
+- A passage is left off if its first line may be a cardholder's or a payment's name. That's one with
+  no policy word and under three more words in lower case, which names a payment or is among the lines
+  directly under one. A blank line, a rule or a passage of the policy ends those.
 
 The shop file
 - A kind may be in any case. Spaces around a line or a kind, and a byte-order mark, are ignored.
