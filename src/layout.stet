@@ -59,6 +59,7 @@ fn runs_on(above: Line, line: Line, width: PaperWidth) -> Bool {
     and is_prose(line)
     and above.kind == line.kind
     and line.commands.is_empty()
+    and not line.starts_row
     and columns(above.text) > width
     and above.text.last()?.glyph is some(:byte('a'..='z' | ','))
     and line.starts_in_lower_case()

@@ -1018,3 +1018,327 @@ test "each copy ends with its receipt's blank lines and cut" with scenarios {
       == CommandResult { stdout: printed.replace(cut, "- - - - - -\n") }
   })
 }
+
+fn expect_output(command: Str, input: Str, stdout: Str) {
+  with_tool(() => {
+    expect run_command(command, input) == CommandResult { stdout }
+  })
+}
+
+test "a gift copy ends with its receipt's policy" with scenarios {
+  expect_output(
+    command: "--gift",
+    input: """
+                   CITY MUSEUM SHOP
+      07/01/2027 14:32              Receipt 1042
+      ------------------------------------------
+      Mug                                  12.00
+      Postcard                              4.50
+        3 @ 1.50
+      TOTAL                                16.50
+      CASH                                 20.00
+      CHANGE                                3.50
+
+      Exchanges within 30 days with receipt.
+      Thank you for your visit
+
+      """,
+    stdout: """
+              CITY MUSEUM SHOP
+      07/01/2027 14:32    Receipt 1042
+      --------------------------------
+      Mug                        12.00
+      Postcard                    4.50
+        3 @ 1.50
+      TOTAL                      16.50
+      CASH                       20.00
+      CHANGE                      3.50
+
+      Exchanges within 30 days with
+      receipt.
+      Thank you for your visit
+      - - - - - - - - - - - - - - - -
+              CITY MUSEUM SHOP
+
+                GIFT RECEIPT
+                 07/01/2027
+                Receipt 1042
+
+      Mug
+      Postcard
+        Qty 3
+
+      Exchanges within 30 days with
+      receipt.
+      - - - - - - - - - - - - - - - -
+
+      """,
+  )
+}
+
+test "a policy's passages are whole and in order, with nothing between them" with scenarios {
+  expect_output(
+    command: "--gift",
+    input: """
+                   CITY MUSEUM SHOP
+      07/01/2027 14:32              Receipt 1042
+      ------------------------------------------
+      Mug                                  12.00
+      TOTAL                                12.00
+      CASH                                 12.00
+
+      Unopened goods may be brought back for an
+      exchange within 30 days.
+      Open daily from ten
+
+      NO REFUNDS ON EARRINGS
+
+      """,
+    stdout: """
+              CITY MUSEUM SHOP
+      07/01/2027 14:32    Receipt 1042
+      --------------------------------
+      Mug                        12.00
+      TOTAL                      12.00
+      CASH                       12.00
+
+      Unopened goods may be brought
+      back for an exchange within 30
+      days.
+      Open daily from ten
+
+      NO REFUNDS ON EARRINGS
+      - - - - - - - - - - - - - - - -
+              CITY MUSEUM SHOP
+
+                GIFT RECEIPT
+                 07/01/2027
+                Receipt 1042
+
+      Mug
+
+      Unopened goods may be brought
+      back for an exchange within 30
+      days.
+      NO REFUNDS ON EARRINGS
+      - - - - - - - - - - - - - - - -
+
+      """,
+  )
+}
+
+test "a policy stays centered and bold, above the blank lines and the cut" with scenarios {
+  expect_output(
+    command: "--gift",
+    input: """
+                   CITY MUSEUM SHOP
+      07/01/2027 14:32              Receipt 1042
+      ------------------------------------------
+      Mug                                  12.00
+      TOTAL                                12.00
+      CASH                                 12.00
+
+      {bold_on}          Returns within 28 days{bold_off}
+                      Thank you
+
+
+      {full_cut}
+      """,
+    stdout: """
+              CITY MUSEUM SHOP
+      07/01/2027 14:32    Receipt 1042
+      --------------------------------
+      Mug                        12.00
+      TOTAL                      12.00
+      CASH                       12.00
+
+           {bold_on}Returns within 28 days{bold_off}
+                 Thank you
+
+
+      {full_cut}        CITY MUSEUM SHOP
+
+                {bold_on}GIFT RECEIPT{bold_off}
+                 07/01/2027
+                Receipt 1042
+
+      Mug
+
+           {bold_on}Returns within 28 days{bold_off}
+
+
+      {full_cut}
+      """,
+  )
+}
+
+test "each copy that was asked for has the policy" with scenarios {
+  expect_with_shop(
+    shop_file: """
+      gift item: Gift slip
+      gift sale: Gift slip all
+
+      """,
+    input: """
+                   CITY MUSEUM SHOP
+      07/01/2027 14:32              Receipt 1042
+      ------------------------------------------
+      Mug                                  12.00
+      Gift slip                             0.00
+      Pen                                   3.00
+      Gift slip all                         0.00
+      TOTAL                                15.00
+      CASH                                 15.00
+
+      Exchanges within 30 days.
+      {full_cut}             CITY MUSEUM SHOP
+      07/01/2027 14:32              Receipt 1043
+      ------------------------------------------
+      Mug                                  12.00
+      TOTAL                                12.00
+      CASH                                 12.00
+
+      Exchanges within 30 days.
+      {full_cut}
+      """,
+    stdout: """
+              CITY MUSEUM SHOP
+      07/01/2027 14:32    Receipt 1042
+      --------------------------------
+      Mug                        12.00
+      Gift slip                   0.00
+      Pen                         3.00
+      Gift slip all               0.00
+      TOTAL                      15.00
+      CASH                       15.00
+
+      Exchanges within 30 days.
+      {full_cut}        CITY MUSEUM SHOP
+
+                GIFT RECEIPT
+                 07/01/2027
+                Receipt 1042
+
+      Mug
+
+      Exchanges within 30 days.
+      {full_cut}        CITY MUSEUM SHOP
+
+                GIFT RECEIPT
+                 07/01/2027
+                Receipt 1042
+
+      Mug
+      Pen
+
+      Exchanges within 30 days.
+      {full_cut}        CITY MUSEUM SHOP
+      07/01/2027 14:32    Receipt 1043
+      --------------------------------
+      Mug                        12.00
+      TOTAL                      12.00
+      CASH                       12.00
+
+      Exchanges within 30 days.
+      {full_cut}
+      """,
+  )
+}
+
+test "a receipt with no policy takes none from the one before, or from its items" with scenarios {
+  expect_output(
+    command: "--gift",
+    input: """
+                   CITY MUSEUM SHOP
+      07/01/2027 14:32              Receipt 1042
+      ------------------------------------------
+      Mug                                  12.00
+      TOTAL                                12.00
+      CASH                                 12.00
+
+      Exchanges until 31 January.
+      {full_cut}             CITY MUSEUM SHOP
+      07/01/2027 14:32              Receipt 1043
+      ------------------------------------------
+      Point of No Return DVD                9.00
+      TOTAL                                 9.00
+      CASH                                  9.00
+
+      Returning soon? Join us!
+      {full_cut}
+      """,
+    stdout: """
+              CITY MUSEUM SHOP
+      07/01/2027 14:32    Receipt 1042
+      --------------------------------
+      Mug                        12.00
+      TOTAL                      12.00
+      CASH                       12.00
+
+      Exchanges until 31 January.
+      {full_cut}        CITY MUSEUM SHOP
+
+                GIFT RECEIPT
+                 07/01/2027
+                Receipt 1042
+
+      Mug
+
+      Exchanges until 31 January.
+      {full_cut}        CITY MUSEUM SHOP
+      07/01/2027 14:32    Receipt 1043
+      --------------------------------
+      Point of No Return DVD      9.00
+      TOTAL                       9.00
+      CASH                        9.00
+
+      Returning soon? Join us!
+      {full_cut}        CITY MUSEUM SHOP
+
+                GIFT RECEIPT
+                 07/01/2027
+                Receipt 1043
+
+      Point of No Return DVD
+      {full_cut}
+      """,
+  )
+}
+
+test "a policy is wrapped to the paper" with scenarios {
+  expect_output(
+    command: "--gift -w 20",
+    input: """
+                   CITY MUSEUM SHOP
+      07/01/2027 14:32              Receipt 1042
+      ------------------------------------------
+      Mug                                  12.00
+      TOTAL                                12.00
+      Exchanges within 30 days with receipt.
+
+      """,
+    stdout: """
+        CITY MUSEUM SHOP
+      07/01/2027 14:32
+      Receipt 1042
+      --------------------
+      Mug            12.00
+      TOTAL          12.00
+      Exchanges within 30
+      days with receipt.
+      - - - - - - - - - -
+        CITY MUSEUM SHOP
+
+          GIFT RECEIPT
+           07/01/2027
+          Receipt 1042
+
+      Mug
+
+      Exchanges within 30
+      days with receipt.
+      - - - - - - - - - -
+
+      """,
+  )
+}

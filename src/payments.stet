@@ -5,7 +5,9 @@ part of receipt
 // That comes first, since a gift card's "Balance" would pass for the total and end the items.
 pub fn recognize_for_gift(source: [SourceLine], shop: Shop = Shop()) -> List<Line> {
   (placed, margins) = arranged(source, shop)
-  joined = with_payments_joined(with_voids_marked(with_doubtful_quantities(placed), margins))
+  var numbered = with_doubtful_quantities(placed)
+  for at in 0..numbered.size { numbered[at].position = at }
+  joined = with_payments_joined(with_voids_marked(numbered, margins))
   var bare = with_bare_slips(with_bare_payments(joined, margins), margins)
   for edit line in bare {
     if line.known_kind is none and line.is_tally() { line.known_kind = :tally }

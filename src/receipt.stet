@@ -42,8 +42,10 @@ pub data Line {
   may_be_goods: Bool = false,  // the register didn't indent it, and its amount isn't negative
   is_indented: Bool = false,
   is_flush_right: Bool = false,
+  starts_row: Bool = false,  // it never runs on from the line above
   commands: List<Command> = [],
   named: Named? = none,
+  position: Size = 0,  // from recognize_for_gift, where the line starts among those from recognize
 } where suffix_size <= amount.size
 
 pub spec fn line_ink(line: Line) -> [(Glyph, Style)] { ink(line.text) + ink(line.amount) }
@@ -80,6 +82,7 @@ type Placed {
   commands: List<Command>,
   known_kind: Kind? = none,  // overrides what its words and position suggest
   named: Named? = none,
+  position: Size = 0,
 }
   claim if @amount is some(amount) {
     amount.digits_end <= @text.size
@@ -467,6 +470,7 @@ fn Context.classify(edit self, line: Placed, margins: Margins) -> Line {
     is_flush_right: line.amount is none and not line.is_framed() and line.is_flush_right(margins),
     commands: line.commands,
     named: line.named,
+    position: line.position,
   }
 }
 

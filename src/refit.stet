@@ -2,6 +2,7 @@
 import ./cells { ink }
 import ./gift { GiftCopy, Gifts }
 import ./layout { Page }
+import ./policy { Policy }
 import ./printer { Printer }
 import ./receipt { Line }
 import ./rows { Row }
@@ -44,33 +45,50 @@ pub fn print_slip(edit printer: Printer, slip: Slip, job: Job) -> List<Warning> 
   if slip.cut is some(command) { printer.cut(command) }
   prove printer.printed[..receipt_rows.size] == receipt_rows
   if job.wants_gift_copy {
-    gifts =
-      Gifts.of(job.printable(receipt.recognize_for_gift(slip.lines, job.shop)), job.shop.has_keys)
+    for_gift = job.printable(receipt.recognize_for_gift(slip.lines, job.shop))
+    gifts = Gifts.of(for_gift, job.shop.has_keys)
     if gifts.lacks_total { warnings.push(:no_gift_copy) }
     if gifts.has_unfit_void { warnings.push(:unfit_void) }
     if gifts.has_stray_key { warnings.push(:stray_key) }
-    print_gift_copies(edit printer, gifts.copies, lines, slip.cut)
+    print_gift_copies(edit printer, gifts.copies, Policy.of(lines, for_gift), lines, slip.cut)
     prove printer.printed[..receipt_rows.size] == receipt_rows
   }
 
   warnings
 }
 
-fn print_gift_copies(edit printer: Printer, copies: [GiftCopy], receipt: [Line], cut: List<u8>?) {
+fn print_gift_copies(
+  edit printer: Printer,
+  copies: [GiftCopy],
+  policy: Policy,
+  receipt: [Line],
+  cut: List<u8>?,
+) {
   claim (old printer.printed).is_prefix_of(printer.printed)
 
   if cut is none and not copies.is_empty() { printer.tear_line() }
-  for gift in copies { print_gift_copy(edit printer, gift, receipt, cut) }
+  for gift in copies { print_gift_copy(edit printer, gift, policy, receipt, cut) }
 }
 
 // The gift copy ends as its receipt did, with the same blank lines to carry it past the cutter.
-fn print_gift_copy(edit printer: Printer, gift: GiftCopy, receipt: [Line], cut: List<u8>?) {
+fn print_gift_copy(
+  edit printer: Printer,
+  gift: GiftCopy,
+  policy: Policy,
+  receipt: [Line],
+  cut: List<u8>?,
+) {
   claim (old printer.printed).is_prefix_of(printer.printed)
 
-  // The only lines that it prints are the GiftCopy's, which have no prices.
-  claim before print_lines(_, printed) { printed == gift.lines }
+  // The only lines that it prints are the GiftCopy's and the Policy's, which have no prices.
+  claim before print_lines(_, printed) { printed == gift.lines or printed == policy.lines }
 
   print_lines(edit printer, gift.lines)
+  if not policy.lines.is_empty() {
+    printer.print(Row {})
+    print_lines(edit printer, policy.lines)
+  }
+
   for line in reverse receipt {
     if line.kind != :blank { break }
     printer.print(Row {})

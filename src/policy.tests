@@ -1,0 +1,145 @@
+import ./helpers { bold_off, bold_on, cut, priced, run_gift, slips_of, wide_off, wide_on }
+import ./printer { Printer }
+import ./refit { Job }
+import ./rows { PaperWidth }
+
+fn mug_sale() -> Text { priced("Mug", 1200) + priced("TOTAL", 1200) }
+
+// The words that follow the mug on its gift copy. A slash parts the lines, here and in the footer.
+fn policy_in(footer: Str, shop_file: Str = "") -> Text {
+  run = run_gift(mug_sale() + footer.replace("/", "\n") + "\n", shop_file)
+  if not run.warnings.is_empty() or run.rows[2] != "Mug" { panic("not the mug's copy") }
+  run.rows[3..].filter(row => not row.is_empty()).map(row => row.trim()).join("/")
+}
+
+test "a passage is policy if it has one of the words, whole" {
+  word = each("exchange", "Exchanges", "RETURN", "returns", "reFund", "Refunds")
+  line = each("{word}", "No {word}.", "Need a {word}?", "“{word}”", "No-{word}", "*** {word} ***")
+  expect policy_in(line).contains(word)
+  expect policy_in(each("{word}ing", "Un{word}", "Code {word}10", "{word}é")) == ""
+}
+
+test "a passage takes in the lines below it that start in lower case" {
+  expect policy_in("Hello/Keep this/for any/returns/or swaps/Bye")
+    == "Keep this/for any/returns/or swaps"
+  expect policy_in("No refunds on/éclairs") == "No refunds on/éclairs"
+  expect policy_in("No refunds//see you soon") == "No refunds"
+  expect run_gift(mug_sale() + "Hello\n\nno refunds\n").rows[2..] == ["Mug", "", "no refunds"]
+  expect policy_in("no refunds") == "no refunds"
+}
+
+test "nothing above the total counts, even after a gift card's balance" {
+  sale = "No returns\n-----\nMug  5.00\nGift card  2.00\n  Balance  9.00\nPen  1.00\n  No refunds\n"
+  expect run_gift(sale + "TOTAL  4.00\n").rows.last_items(3) == ["Mug", "Pen", "  No refunds"]
+}
+
+test "the shop's total is a total" {
+  expect run_gift("Mug  5.00\nSumme  5.00\nNo refunds\n", "total: Summe").rows[2..]
+    == ["Mug", "", "No refunds"]
+}
+
+test "a policy causes no copy" {
+  sale = each("Mug  -5.00\nTOTAL  -5.00\n", "Mug  5.00\nVOID Mug  -5.00\nTOTAL  0.00\n")
+  expect run_gift(sale + "No refunds\n") == run_gift(sale)
+}
+
+test "a passage with a price is left off whole, and the others stay" {
+  passage = each(
+    "Returns over $50 need ID",
+    "A fee of 2.50 applies/to all returns",
+    "Returns are free/on goods over 20/dollars",
+    "Returns cost 50p",
+    "Refund value   12.00",
+    "Refund value/       12.00",
+    "Sale items under   5.00/have no refunds",
+    "Exchange rate 1.17",
+  )
+
+  expect policy_in("Returns in 30 days/{passage}/No refunds") == "Returns in 30 days/No refunds"
+}
+
+test "a passage with a payment's details is left off whole" {
+  passage = each(
+    "Refunds go to VISA ****4242",
+    "Refunds go to the account/ending 4242",
+    "Refunds to 4111 1111 1111 1111",
+    "Refunds go to your Mastercard",
+    "Refund to card 4242",
+    "Refund to gift card no. 6035 7101",
+    "Voucher #88, no refunds",
+    "Keep auth code A1B2C3 for refunds",
+    "Cardholder: J SMITH/signs for any refund",
+    "Refunds to this card only",
+    "Paid by gift card, exchange only",
+    "You paid cash, so refunds are too",
+  )
+
+  expect policy_in("/{passage}/No refunds") == "No refunds"
+}
+
+type Setting =
+  | left
+  | indented
+  | centered
+  | centered_by_printer
+  | right
+  | bold
+  | wide
+  | after_barcode
+
+fn Setting.write(self, text: Str) -> Text {
+  match self {
+    :left => "{text}\n"
+    :indented => "  {text}\n"
+    :centered => " ".repeat((42 - text.size) / 2) + "{text}\n"
+    :centered_by_printer => "\u{1b}a1{text}\n\u{1b}a0"
+    :right => text.pad_start(42) + "\n"
+    :bold => "{bold_on}{text}{bold_off}\n"
+    :wide => "{wide_on}{text}{wide_off}\n"
+    :after_barcode => "{barcode}{text}\n"
+  }
+}
+
+const barcode = "\u{1d}kE\u{4}1200"
+
+table Wording | lines: Str                                    | is_policy: Bool {
+  short       | "No refunds"                                  | true
+  long        | "Exchanges within 30 days with receipt"       | true
+  wrapped     | "Unopened goods may be brought back for an/exchange" | true
+  lower_case  | "returns are accepted at any of our/shops,/with thanks" | true
+  banner      | "--------------- RETURNS ----------------"    | true
+  thanks      | "Thank you for your visit, and do come/again" | false
+  returning   | "Returning soon?"                             | false
+}
+
+// A blank line comes before each passage, to show where it starts on the buyer's receipt.
+test "each passage is printed just as the buyer's is" (
+  passages: List<(Wording, Setting, Setting)>,
+  width: PaperWidth,
+  is_plain: Bool,
+) {
+  var input = mug_sale()
+  for (wording, first, rest) in passages {
+    input.add("\n")
+    for at, line in wording.lines.split('/').list() {
+      input.add(if at == 0 { first.write(line) } else { rest.write(line) })
+    }
+  }
+
+  var printer = Printer(12 + width % 40, is_plain)
+  _ = refit.print_slip(edit printer, slips_of(input + cut)[0], Job {
+    is_plain,
+    wants_gift_copy: true,
+  })
+
+  output = printer.take_output().into_text() else panic("not UTF-8")
+  end = if is_plain { "{try output.lines().last()}\n" } else { copy cut }
+  [buyers, gift, ""] = output.split_text(end) else panic("not two pieces of paper")
+
+  var expected = ""
+  for at, printed in buyers.replace(barcode, "").split_text("\n\n")[1..] {
+    if passages[at].0.is_policy { expected.add(printed.trim_suffix("\n") + "\n") }
+  }
+
+  expect gift.cut_text("Mug\n").1 == if expected.is_empty() { "" } else { "\n{expected}" }
+}
