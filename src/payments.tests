@@ -34,6 +34,7 @@ table Detail | line: Str {
   number     | "  No. 6035 7101\n"
   order      | "  Order 5512\n"
   expiry     | "  31/12/2028\n"
+  terms      | "  No refunds without this slip\n"
   quantity   | "Qty 2\n"
 }
 
@@ -236,4 +237,16 @@ test "a name that plainly wraps is whole under a payment" (means: Means, opening
   unpaid = run_gift(paid([mug, name, total], []))
   expect run_gift(paid([mug, opening.write(means), name, total], [])) == unpaid
   expect unpaid.rows.has("Silk scarf")
+}
+
+test "the policy is the same however the sale was paid for" (payments: List<Payment>) {
+  policy = each("Returns in 30 days", "returns in 30 days", "             Returns in 30 days")
+  sale = [priced("Mug", 1200), priced("SUBTOTAL", 1200), priced("TOTAL", 1200)]
+  run = payments_then(policy, sale, payments)
+  expect run == payments_then(policy, sale, [])
+  expect run.rows.last()?.trim() == policy.trim()
+}
+
+fn payments_then(footer: Str, sale: [Text], payments: [Payment]) -> GiftRun {
+  run_gift(paid(sale, payments).replace("07/01/2027", "{footer}\n07/01/2027"))
 }

@@ -16,18 +16,64 @@ pub type Policy { pub readonly lines: List<Line> = [] }
 pub fn Policy.of(buyers: [Line], for_gift: [Line]) -> Policy {
   var policy = Policy {}
   total = for_gift.first_where(line => line.section == :footer) else return policy
-  var start = total.position + 1
+  roles = roles_of(buyers.size, for_gift)
+  var start = total.position + 1, above = Above.other
   while start < buyers.size {
-    end = passage_end(buyers, start)
+    (first, role) = (buyers[start], roles[start])
+    if first.kind is :blank | :rule { above = :other }
+    if role is :payment | :slip { above = :payment }
+    end = passage_end(buyers, roles, start)
     passage = buyers[start..end]
-    if passage.any(line => has_policy_word(line)) and not shows_money(passage) {
+
+    // A line may hang from a policy about store credit, just as a payment's details do.
+    is_payments = roles[start..end].has(:payment)
+      or (role == :hanging and above != :policy)
+      or (above == :payment and is_field(first))
+    if passage.any(line => has_policy_word(line)) and not is_payments and not shows_money(passage) {
       policy.add(passage)
+      above = :policy
     }
 
     start = end
   }
 
   policy
+}
+
+// What one of the buyer's lines is to a gift copy.
+type Role =
+  | text
+  | payment  // with an amount, or by the shop's word. A void counts too.
+  | slip     // it has a payment's words and no amount, so it may only be a sentence
+  | hanging  // under one of those, so recognize_for_gift has left it out
+  | sum      // a tax or the like
+
+// The latest of these that has been printed, since a blank line or a rule.
+type Above = payment | policy | other
+
+fn roles_of(line_count: Size, for_gift: [Line]) -> List<Role> {
+  var roles = List.filled(line_count, Role.hanging)
+  for line in for_gift {
+    if line.section == :footer { roles[line.position] = role_of(line) }
+  }
+
+  roles
+}
+
+fn role_of(line: Line) -> Role {
+  if line.named is not none { return :payment }
+  if line.amount.is_empty() {
+    return if line.kind == :payment { :slip } else { :text }
+  }
+
+  if line.kind is :payment | :void { return :payment }
+  if labels.is_summary(spelling.of(line.text)) { :sum } else { :text }
+}
+
+// As in "Paid by card" or "J SMITH", which don't read as the start of a sentence.
+fn is_field(line: Line) -> Bool {
+  later_words = line.text.split_where(cell => cell.is_space()).split_off(1)
+  later_words.count(word => starts_in_lower_case(word)) < 3 and not has_policy_word(line)
 }
 
 // A barcode is left out, as it is from the rest of a gift copy. Lines that one came between stay
@@ -38,16 +84,25 @@ fn Policy.add(edit self, passage: [Line]) {
   }
 }
 
-fn passage_end(lines: [Line], start: Size) -> Size {
+// A payment is no part of a passage, or the policy would depend on where the sale was paid for.
+fn passage_end(lines: [Line], roles: [Role], start: Size) -> Size {
   var end = start + 1
   if lines[start].kind == :blank { return end }
-  while end < lines.size and starts_in_lower_case(lines[end]) { end += 1 }
+  if roles[start] is :payment | :hanging | :sum and is_field(lines[start]) { return end }
+  while end < lines.size and starts_in_lower_case(lines[end].text) {
+    if roles[end] == :payment and is_field(lines[end]) { break }
+    end += 1
+  }
+
   end
 }
 
-fn starts_in_lower_case(line: Line) -> Bool {
-  line.starts_in_lower_case()
-    or (line.text.first()?.glyph is some(:char(char)) and unicode.is_lower(char))
+fn starts_in_lower_case(text: [Cell]) -> Bool {
+  match text.first()?.glyph {
+    some(:byte(byte)) => byte is 'a'..='z'
+    some(:char(char)) => unicode.is_lower(char)
+    none => false
+  }
 }
 
 fn has_policy_word(line: Line) -> Bool {

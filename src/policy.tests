@@ -77,6 +77,43 @@ test "a passage with a payment's details is left off whole" {
   expect policy_in("/{passage}/No refunds") == "No refunds"
 }
 
+test "a payment's own lines aren't policy" {
+  payment = each(
+    "VISA  12.00/  No refunds without this slip",
+    "VISA  12.00/  no refunds",
+    "VISA  12.00/  Keep this slip for any/refunds",
+    "Apple Pay/  Refund ref 8812",
+    "Gift card/  no refunds",
+    "Exchange voucher/  Redeemed  12.00",
+    "Refund voucher/Applied  12.00",
+    "Exchange note/Redeemed  12.00",
+    "Exchange note",
+    "VOID Point of No Return/  1 @ 9.00  -9.00",
+  )
+
+  expect policy_in("{payment}/Returns in 30 days", "payment: Exchange note") == "Returns in 30 days"
+}
+
+test "a policy may come directly under a payment or a tax" {
+  above =
+    each("CASH  12.00", "Paid by card  12.00/  Chip read", "Gift card/  Used  12.00", "VAT  2.00")
+  policy = each("Returns in 30 days", "returns in 30 days", "Keep this receipt for/returns")
+  expect policy_in("{above}/{policy}") == policy
+  expect policy_in("{above}/            No refunds here") == "No refunds here"
+  expect policy_in("{above}//  No refunds") == "No refunds"
+}
+
+test "a payment in lower case doesn't carry the policy on" {
+  payment = each("cash  12.00", "store credit used  12.00", "points 8812")
+  expect policy_in("Returns in 30 days/{payment}", "payment: Points") == "Returns in 30 days"
+}
+
+test "a cardholder's name doesn't start a passage that's printed" {
+  name = each("J SMITH", "Mrs Jane Anne Smith", "Exp 12-29/Chip read")
+  expect policy_in("{each("VISA  12.00", "VISA")}/{name}/returns in 30 days") == ""
+  expect policy_in("VISA  12.00/{name}//Earrings:/no refunds") == "Earrings:/no refunds"
+}
+
 type Setting =
   | left
   | indented
