@@ -35,6 +35,13 @@ const voucher_phrases: List<Text> = [
   " GIFT CARD ", " GIFT CERTIFICATE ", " VOUCHER ", " STORE CREDIT ",
 ]
 
+// These say how one sale was paid for, though "the price you paid" doesn't.
+const paid_openings: List<Text> = [" PAID ", " YOU PAID "]
+
+const paid_phrases: List<Text> = [
+  " THIS CARD ", " THIS GIFT CARD ", " THIS VOUCHER ", " CARD ENDS ", " APPLE PAY ", " GOOGLE PAY ",
+]
+
 pub fn mentions(text: [u8], lists: [Str]) -> Bool {
   spelling.has_word(text, word => lists.any(list => is_listed(word, list)))
 }
@@ -181,6 +188,27 @@ pub fn hints_at_payment_detail(label: [u8]) -> Bool { mentions(label, [detail_wo
 pub fn is_card_slip(text: [u8]) -> Bool {
   first = spelling.words(text).first() else return false
   is_listed(first, slip_words) and (first.size > 3 or has_only(text, [slip_words]))
+}
+
+// Whether a sentence may say how this sale was paid for. "No cash refunds" only speaks of any sale.
+pub fn tells_of_payment(sentence: [u8]) -> Bool {
+  words = sentence
+    .split_where(byte => not (byte.is_letter() or byte.is_digit() or byte == '#'))
+    .filter(word => not word.is_empty() and not is_listed(word, "NO NUMBER CODE REF ID #"))
+  padded = concat([" ", words.join(" ".bytes), " "])
+  has_card_number(sentence)
+    or sentence.contains("CARDHOLDER:")
+    or paid_openings.any(opening => padded.starts_with(opening))
+    or paid_phrases.any(phrase => padded.contains(phrase))
+    or words.any(word => is_listed(word, card_words) and not is_listed(word, "DEBIT CONTACTLESS"))
+    or any at in 1..words.size { is_payment_number(words[at - 1], words[at]) }
+}
+
+// As in "Card 4242", "Voucher #88" or "Auth A1B2C3", but not "Store credit 30 days".
+fn is_payment_number(before: [u8], word: [u8]) -> Bool {
+  spelling.has_digit(word)
+    and (word.size >= 4 or word.starts_with("#"))
+    and mentions(before, [card_words, payment_words, slip_words, "CERTIFICATE VOUCHER ACCOUNT PAY"])
 }
 
 // A card's number, whole or masked, as in ****1234, XXXX XXXX 1234 or ENDING 1234.

@@ -122,9 +122,7 @@ fn is_in_word(cell: Cell) -> Bool {
 // A price or a card's number may run over the end of a line, so the passage is read whole.
 fn shows_money(passage: [Line]) -> Bool {
   text = passage.map(line => line.text).join([cells.space])
-  spelled = spelling.of(text)
   passage.any(line => not line.amount.is_empty())
     or prices.are_in(text)
-    or labels.hints_at_payment(spelled)
-    or labels.is_payment(spelled)
+    or labels.tells_of_payment(spelling.of(text))
 }

@@ -77,6 +77,25 @@ test "a passage with a payment's details is left off whole" {
   expect policy_in("/{passage}/No refunds") == "No refunds"
 }
 
+test "a policy may speak of payments in general" {
+  policy = each(
+    "No cash refunds",
+    "Exchange or store credit 30 days",
+    "Refunds go to the original card",
+    "No refunds on gift cards",
+    "Refunds at the price you paid",
+    "Credit or debit card refunds",
+    "Cardholder signs for refunds",
+    "Authorization needed to return",
+    "No cash refunds: 020 7323 8000",
+    "We give store credit for all/  returns",
+    "Exchange for a voucher/  No refunds",
+  )
+
+  expect policy_in("{each("", "CASH  12.00/", "VISA  12.00/J SMITH/")}{policy}")
+    == policy.replace("/  ", "/")
+}
+
 test "a payment's own lines aren't policy" {
   payment = each(
     "VISA  12.00/  No refunds without this slip",
