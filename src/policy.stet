@@ -1,5 +1,6 @@
 // Finds the exchange policy at the foot of a receipt, which each of its gift copies carries.
 import unicode
+import ./amounts
 import ./cells { Cell }
 import ./labels
 import ./prices
@@ -122,7 +123,9 @@ fn is_in_word(cell: Cell) -> Bool {
 // A price or a card's number may run over the end of a line, so the passage is read whole.
 fn shows_money(passage: [Line]) -> Bool {
   text = passage.map(line => line.text).join([cells.space])
-  passage.any(line => not line.amount.is_empty())
-    or prices.are_in(text)
+  passage.any(
+    line => not line.amount.is_empty() or amounts.has_price(spelling.of(prices.undotted(line.text)))
+  )
+    or prices.are_in_sentence(text)
     or labels.tells_of_payment(spelling.of(text))
 }

@@ -53,9 +53,28 @@ test "a passage with a price is left off whole, and the others stay" {
     "Refund value/       12.00",
     "Sale items under   5.00/have no refunds",
     "Exchange rate 1.17",
+    "The fee for returns is 4.50.",
+    "Returns by 31.01.2027 cost 4,50",
+    "Returns cost EUR 4",
+    "Returns cost 5%+$1",
+    "No refunds, price 12",
   )
 
   expect policy_in("Returns in 30 days/{passage}/No refunds") == "Returns in 30 days/No refunds"
+}
+
+test "a policy's other numbers are printed as they are" {
+  policy = each(
+    "Exchanges until 31.01.2027",
+    "Exchanges until 31.1.27.",
+    "Exchanges (until 2027-01-31)",
+    "No returns on goods at 50% off",
+    "Returns now 60 days",
+    "Now 60-day returns",
+    "Returns: shop@museum24.org 5512",
+  )
+
+  expect policy_in(policy) == policy
 }
 
 test "a passage with a payment's details is left off whole" {

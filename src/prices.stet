@@ -7,6 +7,7 @@ import ./spelling { Word, has_digit, is_listed }
 const money_words = "DOLLAR DOLLARS EURO EUROS POUNDS PENCE CENTS YEN"
 const lead_ins = "WAS NOW ONLY FOR AT X SAVE REG RRP PRICE -"
 const follow_ons = "EA EACH OFF"
+const periods = "HOUR HOURS DAY DAYS WEEK WEEKS MONTH MONTHS YEAR YEARS"
 
 fn names_money(word: [u8]) -> Bool {
   word.has('$')
@@ -50,6 +51,44 @@ fn marked(words: [Word]) -> List<Bool> {
 
 // Whether any of the text looks like a price. This errs toward yes.
 pub fn are_in(text: [Cell]) -> Bool { marked(spelling.split(text)).has(true) }
+
+// The same for a sentence that has to be kept or lost whole, so it errs less.
+pub fn are_in_sentence(text: [Cell]) -> Bool {
+  words = spelling.split(undotted(text))
+  var suspects = List<Word>()
+  for at, word in words {
+    if not is_harmless(word.spelled, words.get(at + 1)?.spelled else []) { suspects.push(word) }
+  }
+
+  marked(suspects).has(true)
+}
+
+// As in "50% off", "now 60 days", "now 60-day" or "shop@museum.org 5512".
+fn is_harmless(word: [u8], next: [u8]) -> Bool {
+  (number, unit) = word.cut('-')
+  (number.to_u64() is not none and mentions(unit else next, [periods]))
+    or word.has('%')
+    or (word.cut('@').1 is some([first, ..]) and first.is_letter() and not word.has('$'))
+}
+
+// Returns the text with slashes in each date such as 31.01.2027, which would look like a price.
+pub fn undotted(text: [Cell]) -> List<Cell> {
+  spelled = spelling.of(text)
+  List.filled_by(text.size, at => {
+    is_in_date =
+      [2, 3].any(gap => are_dates_dots(spelled, at, gap) or are_dates_dots(spelled, at - gap, gap))
+    if is_in_date { Cell { glyph: :byte('/') } } else { text[at] }
+  })
+}
+
+// Whether there's a dot at `first` and another `gap` further on, with digits between and around
+// them.
+fn are_dates_dots(spelled: [u8], first: Int, gap: Int) -> Bool {
+  part = spelled.slice(first - 1, first + gap + 2) else return false
+  every at, byte in part {
+    if at == 1 or at == gap + 1 { byte == '.' } else { byte.is_digit() }
+  }
+}
 
 // Returns the other words, with one space between them.
 pub fn removed_from(text: [Cell]) -> List<Cell> {
