@@ -1,11 +1,10 @@
 // Makes a receipt's gift copies. Each is built up from the parts that are known to be safe, so a
 // line that wasn't understood is left off.
-import unicode
 import ./amounts
 import ./cells { Cell, Style }
 import ./goods { is_about_money }
 import ./labels
-import ./prices
+import ./prices { marks_price }
 import ./receipt { Kind, Line, Section }
 import ./references
 import ./requests { Request }
@@ -25,23 +24,8 @@ pub type GiftCopy { pub readonly lines: List<Line> = [] }
   claim every line in @lines { line.amount.is_empty() and line.commands.is_empty() }
   claim every line in @lines { not shows_price(line.text) }
 
-// Whether there's a dollar sign, or a number that ends in two decimals.
 spec fn shows_price(text: [Cell]) -> Bool {
-  any at in 0..text.size {
-    text[at].glyph == :byte('$')
-      or (text[at].glyph is :byte('.') | :byte(',')
-        and has_digit_at(text, at - 1)
-        and has_digit_at(text, at + 1)
-        and has_digit_at(text, at + 2)
-        and not has_digit_at(text, at + 3))
-  }
-}
-
-spec fn has_digit_at(text: [Cell], at: Int) -> Bool {
-  0 <= at < text.size and match text[at].glyph {
-    :byte(byte) => byte is '0'..='9'
-    :char(char) => unicode.digit_value(char) is not none
-  }
+  any at in 0..text.size { marks_price(text, at) }
 }
 
 // Every line passes through here. Even a weight such as "0.35 kg" is left off, in case it's a

@@ -3,7 +3,7 @@ import unicode
 import ./amounts
 import ./cells { Cell }
 import ./labels
-import ./prices
+import ./prices { has_digit_at, is_dot_of_date, marks_price }
 import ./receipt { Line }
 import ./spelling
 
@@ -11,15 +11,38 @@ const policy_words = "EXCHANGE EXCHANGES RETURN RETURNS REFUND REFUNDS"
 
 // These are the buyer's own lines, so that they're laid out in the same way.
 pub type Policy { pub readonly lines: List<Line> = [] }
+  // It has no amount, and no barcode that could hold one.
+  claim every line in @lines { line.amount.is_empty() and line.commands.is_empty() }
+  claim every line in @lines { not shows_price(line.text) }
+
+// Unlike the rest of a gift copy, a policy keeps the dots in a date such as 31.01.2027.
+spec fn shows_price(text: [Cell]) -> Bool {
+  any at in 0..text.size { marks_price(text, at) and not is_dot_of_date(text, at) }
+}
+
+// Whether a line has the same text and styles as the buyer's, and is set out in the same way.
+spec fn repeats(line: Line, buyers: Line) -> Bool {
+  line == Line { ..buyers, commands: line.commands, starts_row: line.starts_row }
+}
 
 // `buyers` comes from recognize, and `for_gift` from recognize_for_gift. Only the second knows
 // where the total is, since the first may take a gift card's "Balance" for it.
 pub fn Policy.of(buyers: [Line], for_gift: [Line]) -> Policy {
+  // Each line is one of the buyer's, from below the total.
+  claim every line in result.lines {
+    for_gift.first_where(each => each.section == :footer) is some(total)
+      and any at in total.position + 1..buyers.size { repeats(line, buyers[at]) }
+  }
+
   var policy = Policy {}
   total = for_gift.first_where(line => line.section == :footer) else return policy
   roles = roles_of(buyers.size, for_gift)
   var start = total.position + 1, above = Above.other
   while start < buyers.size {
+    invariant start > total.position and every line in policy.lines {
+      any at in total.position + 1..buyers.size { repeats(line, buyers[at]) }
+    }
+
     (first, role) = (buyers[start], roles[start])
     if first.kind is :blank | :rule { above = :other }
     if role is :payment | :slip { above = :payment }
@@ -80,6 +103,10 @@ fn is_field(line: Line) -> Bool {
 // A barcode is left out, as it is from the rest of a gift copy. Lines that one came between stay
 // apart, and so do passages.
 fn Policy.add(edit self, passage: [Line]) {
+  proved require every line in passage { line.amount.is_empty() and not shows_price(line.text) }
+  claim @lines.size == (old @lines).size + passage.size and (old @lines).is_prefix_of(@lines)
+  claim every at, line in passage { repeats(@lines[(old @lines).size + at], line) }
+
   for at, line in passage {
     @lines.push(Line { ..line, commands: [], starts_row: at == 0 or not line.commands.is_empty() })
   }
@@ -87,6 +114,9 @@ fn Policy.add(edit self, passage: [Line]) {
 
 // A payment is no part of a passage, or the policy would depend on where the sale was paid for.
 fn passage_end(lines: [Line], roles: [Role], start: Size) -> Size {
+  proved require start < lines.size
+  claim start < result <= lines.size
+
   var end = start + 1
   if lines[start].kind == :blank { return end }
   if roles[start] is :payment | :hanging | :sum and is_field(lines[start]) { return end }
@@ -120,12 +150,22 @@ fn is_in_word(cell: Cell) -> Bool {
   }
 }
 
-// A price or a card's number may run over the end of a line, so the passage is read whole.
+// A price or a card's number may run over the end of a line, so the passage is also read whole.
 fn shows_money(passage: [Line]) -> Bool {
+  claim result or every line in passage { line.amount.is_empty() and not shows_price(line.text) }
+
   text = passage.map(line => line.text).join([cells.space])
-  passage.any(
-    line => not line.amount.is_empty() or amounts.has_price(spelling.of(prices.undotted(line.text)))
-  )
+  passage.any(line => not line.amount.is_empty() or has_price(line.text))
     or prices.are_in_sentence(text)
     or labels.tells_of_payment(spelling.of(text))
+}
+
+fn has_price(text: [Cell]) -> Bool {
+  claim result or not shows_price(text)
+
+  undotted = prices.undotted(text)
+  prove every at: Int { has_digit_at(undotted, at) == has_digit_at(text, at) }
+  is_found = amounts.has_price(spelling.of(undotted))
+  prove is_found or every at in 0..text.size { not marks_price(undotted, at) }
+  is_found
 }

@@ -1,4 +1,5 @@
 // Finds the prices inside a description, as in "Mug (was 9.00)", so that a gift copy can lose them.
+import unicode
 import ./amounts
 import ./cells { Cell }
 import ./labels { mentions }
@@ -8,6 +9,39 @@ const money_words = "DOLLAR DOLLARS EURO EUROS POUNDS PENCE CENTS YEN"
 const lead_ins = "WAS NOW ONLY FOR AT X SAVE REG RRP PRICE -"
 const follow_ons = "EA EACH OFF"
 const periods = "HOUR HOURS DAY DAYS WEEK WEEKS MONTH MONTHS YEAR YEARS"
+
+// Whether this is a dollar sign, or the point of a number that ends in two decimals.
+pub spec fn marks_price(text: [Cell], at: Size) -> Bool {
+  text[at].glyph == :byte('$')
+    or (text[at].glyph is :byte('.') | :byte(',')
+      and has_digit_at(text, at - 1)
+      and has_digit_at(text, at + 1)
+      and has_digit_at(text, at + 2)
+      and not has_digit_at(text, at + 3))
+}
+
+pub spec fn has_digit_at(text: [Cell], at: Int) -> Bool {
+  0 <= at < text.size and match text[at].glyph {
+    :byte(byte) => byte is '0'..='9'
+    :char(char) => unicode.digit_value(char) is not none
+  }
+}
+
+pub spec fn is_dot_of_date(text: [Cell], at: Int) -> Bool {
+  are_dots_of_date(text, at, at + 2)
+    or are_dots_of_date(text, at, at + 3)
+    or are_dots_of_date(text, at - 2, at)
+    or are_dots_of_date(text, at - 3, at)
+}
+
+spec fn are_dots_of_date(text: [Cell], first: Int, second: Int) -> Bool {
+  has_digit_at(text, first - 1)
+    and has_digit_at(text, first + 1)
+    and has_digit_at(text, second - 1)
+    and has_digit_at(text, second + 1)
+    and text[first].glyph == :byte('.')
+    and text[second].glyph == :byte('.')
+}
 
 fn names_money(word: [u8]) -> Bool {
   word.has('$')
@@ -73,17 +107,19 @@ fn is_harmless(word: [u8], next: [u8]) -> Bool {
 
 // Returns the text with slashes in each date such as 31.01.2027, which would look like a price.
 pub fn undotted(text: [Cell]) -> List<Cell> {
+  claim result.size == text.size and every at, cell in result {
+    cell == text[at] or (is_dot_of_date(text, at) and cell.glyph == :byte('/'))
+  }
+
   spelled = spelling.of(text)
   List.filled_by(text.size, at => {
-    is_in_date =
-      [2, 3].any(gap => are_dates_dots(spelled, at, gap) or are_dates_dots(spelled, at - gap, gap))
+    is_in_date = [2, 3].any(gap => fits_date(spelled, at, gap) or fits_date(spelled, at - gap, gap))
     if is_in_date { Cell { glyph: :byte('/') } } else { text[at] }
   })
 }
 
-// Whether there's a dot at `first` and another `gap` further on, with digits between and around
-// them.
-fn are_dates_dots(spelled: [u8], first: Int, gap: Int) -> Bool {
+// Whether there are dots at `first` and `gap` further on, with digits between and around them.
+fn fits_date(spelled: [u8], first: Int, gap: Int) -> Bool {
   part = spelled.slice(first - 1, first + gap + 2) else return false
   every at, byte in part {
     if at == 1 or at == gap + 1 { byte == '.' } else { byte.is_digit() }

@@ -66,6 +66,9 @@ fn print_gift_copies(
 ) {
   claim (old printer.printed).is_prefix_of(printer.printed)
 
+  // All the copies of one sale carry the same policy.
+  claim before print_gift_copy(policy: carried) { carried.lines == policy.lines }
+
   if cut is none and not copies.is_empty() { printer.tear_line() }
   for gift in copies { print_gift_copy(edit printer, gift, policy, receipt, cut) }
 }
@@ -82,6 +85,7 @@ fn print_gift_copy(
 
   // The only lines that it prints are the GiftCopy's and the Policy's, which have no prices.
   claim before print_lines(_, printed) { printed == gift.lines or printed == policy.lines }
+  claim policy.lines.is_empty() or print_lines(lines: policy.lines) called
 
   print_lines(edit printer, gift.lines)
   if not policy.lines.is_empty() {
