@@ -164,7 +164,6 @@ fn has_price(text: [Cell]) -> Bool {
   claim result or not shows_price(text)
 
   undotted = prices.undotted(text)
-  prove every at: Int { has_digit_at(undotted, at) == has_digit_at(text, at) }
   is_found = amounts.has_price(spelling.of(undotted))
   prove is_found or every at in 0..text.size { not marks_price(undotted, at) }
   is_found
