@@ -90,3 +90,23 @@ awk 'BEGIN {
   print "Sum   5.00"
 }' | refit --shop shop
 test "$(count 'Points')" -eq 50000
+
+# A policy on the copies of very many items, from among very many other lines.
+awk 'BEGIN {
+  for (n = 0; n < 3000; n++) printf "Print %d   4.50\nSlip   0.00\n", n
+  print "Sum   5.00"
+  for (n = 0; n < 5000; n++) print "VISA   1.00\n  No refunds\nJ SMITH\n\nReturns cost 2.50 each"
+  print "Exchanges until 31.01.2027"
+}' | refit --shop shop
+test "$(count '^Exchanges until 31\.01\.2027$')" -eq 3001
+test "$(count 'No refunds')" -eq 5000
+test "$(count 'Returns cost')" -eq 5000
+
+# A policy with one very long passage, and very many short ones.
+awk 'BEGIN {
+  print "Mug   5.00\nTOTAL   5.00\nKeep this receipt for"
+  for (n = 0; n < 20000; n++) print "returns to any one of our shops, and for"
+  for (n = 0; n < 20000; n++) print "No cash refunds"
+}' | refit
+test "$(tr ' ' '\n' < printed | grep -c '^returns$')" -eq 40000
+test "$(count '^No cash refunds$')" -eq 40000
