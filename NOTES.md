@@ -122,10 +122,11 @@ The policy
 - What would look like a price in a description is one here, even a time such as 17.30 or "3 for 2".
   A date such as 31.01.2027, "50% off", "now 60 days" and an e-mail address aren't.
 - A payment detail is a card's number or brand, a number after a word such as "voucher" or "auth", or
-  a phrase such as "this card" or "you paid". "No cash refunds" and "Exchange or store credit" have none.
+  a phrase such as "this card", or "Paid" at a passage's start. "Exchange or store credit" has none.
 - A payment's own lines are never policy, even if it's called "Exchange voucher". With no amount and no
   number, that takes a `payment` name in the shop file.
 - A payment or a tax with an amount doesn't start a passage, so a line in lower case under it does.
+  Nor does a payment in lower case carry one on.
 - A passage is left off if its first line may be a cardholder's or a payment's name. That's one with
   no policy word and under three more words in lower case, which names a payment or is among the lines
   directly under one. A blank line, a rule or a passage of the policy ends those.
