@@ -126,7 +126,7 @@ The policy
 - A payment's own lines are never policy, even if it's called "Exchange voucher". With no amount and no
   number, that takes a `payment` name in the shop file.
 - A payment or a tax with an amount doesn't start a passage, so a line in lower case under it does.
-  Nor does a payment in lower case carry one on.
+  Nor does a line that's indented under a payment. A payment in lower case doesn't carry one on.
 - A passage is left off if its first line may be a cardholder's or a payment's name. That's one with
   no policy word and under three more words in lower case, which names a payment or is among the lines
   directly under one. A blank line, a rule or a passage of the policy ends those.

@@ -46,14 +46,18 @@ pub fn Policy.of(buyers: [Line], for_gift: [Line]) -> Policy {
     (first, role) = (buyers[start], roles[start])
     if first.kind is :blank | :rule { above = :other }
     if role is :payment | :slip { above = :payment }
+
+    // A payment's lines are in no passage, or the policy would depend on how the sale was paid for.
+    // But a line may also hang from a policy about store credit.
+    if first.kind == :blank or role is :payment | :sum or (role == :hanging and above != :policy) {
+      start += 1
+      continue
+    }
+
     end = passage_end(buyers, roles, start)
     passage = buyers[start..end]
-
-    // A line may hang from a policy about store credit, just as a payment's details do.
-    is_payments = roles[start..end].has(:payment)
-      or (role == :hanging and above != :policy)
-      or (above == :payment and is_field(first))
-    if passage.any(line => has_policy_word(line)) and not is_payments and not shows_money(passage) {
+    may_be_name = above == :payment and is_field(first)
+    if passage.any(line => has_policy_word(line)) and not may_be_name and not shows_money(passage) {
       policy.add(passage)
       above = :policy
     }
@@ -68,7 +72,7 @@ pub fn Policy.of(buyers: [Line], for_gift: [Line]) -> Policy {
 type Role =
   | text
   | payment  // with an amount, or by the shop's word. A void counts too.
-  | slip     // it has a payment's words and no amount, so it may only be a sentence
+  | slip     // it has a payment's words, but may only be a sentence
   | hanging  // under one of those, so recognize_for_gift has left it out
   | sum      // a tax or the like
 
@@ -86,12 +90,14 @@ fn roles_of(line_count: Size, for_gift: [Line]) -> List<Role> {
 
 fn role_of(line: Line) -> Role {
   if line.named is not none { return :payment }
-  if line.amount.is_empty() {
-    return if line.kind == :payment { :slip } else { :text }
+  is_paid = line.kind is :payment | :void
+  if not line.amount.is_empty() {
+    // A sentence may end its line in a price too, but with no gap before it.
+    if is_paid and (line.has_gap or is_field(line)) { return :payment }
+    if labels.is_summary(spelling.of(line.text)) and is_field(line) { return :sum }
   }
 
-  if line.kind is :payment | :void { return :payment }
-  if labels.is_summary(spelling.of(line.text)) { :sum } else { :text }
+  if is_paid { :slip } else { :text }
 }
 
 // As in "Paid by card" or "J SMITH", which don't read as the start of a sentence.
@@ -112,16 +118,12 @@ fn Policy.add(edit self, passage: [Line]) {
   }
 }
 
-// A payment is no part of a passage, or the policy would depend on where the sale was paid for.
 fn passage_end(lines: [Line], roles: [Role], start: Size) -> Size {
   proved require start < lines.size
   claim start < result <= lines.size
 
   var end = start + 1
-  if lines[start].kind == :blank { return end }
-  if roles[start] is :payment | :hanging | :sum and is_field(lines[start]) { return end }
-  while end < lines.size and starts_in_lower_case(lines[end].text) {
-    if roles[end] == :payment and is_field(lines[end]) { break }
+  while end < lines.size and starts_in_lower_case(lines[end].text) and roles[end] != :payment {
     end += 1
   }
 

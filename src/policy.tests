@@ -53,6 +53,7 @@ test "a passage with a price is left off whole, and the others stay" {
     "Refund value/       12.00",
     "Sale items under   5.00/have no refunds",
     "Exchange rate 1.17",
+    "We only give store credit above just 10.00/for returns",
     "The fee for returns is 4.50.",
     "Returns by 31.01.2027 cost 4,50",
     "Returns cost EUR 4",
@@ -109,6 +110,7 @@ test "a policy may speak of payments in general" {
     "No cash refunds: 020 7323 8000",
     "We give store credit for all/  returns",
     "Exchange for a voucher/  No refunds",
+    "Exchange for a voucher/  Earrings:/  no refunds",
   )
 
   expect policy_in("{each("", "CASH  12.00/", "VISA  12.00/J SMITH/")}{policy}")
@@ -119,7 +121,7 @@ test "a payment's own lines aren't policy" {
   payment = each(
     "VISA  12.00/  No refunds without this slip",
     "VISA  12.00/  no refunds",
-    "VISA  12.00/  Keep this slip for any/refunds",
+    "VISA  12.00/  Keep this slip for any/  refunds",
     "Apple Pay/  Refund ref 8812",
     "Gift card/  no refunds",
     "Exchange voucher/  Redeemed  12.00",
@@ -133,8 +135,15 @@ test "a payment's own lines aren't policy" {
 }
 
 test "a policy may come directly under a payment or a tax" {
-  above =
-    each("CASH  12.00", "Paid by card  12.00/  Chip read", "Gift card/  Used  12.00", "VAT  2.00")
+  above = each(
+    "CASH  12.00",
+    "Voucher  12.00/  No refunds without this slip",
+    "VOID store credit used  -12.00",
+    "CASH 12.00",
+    "Paid by card  12.00/  Chip read",
+    "Gift card/  Used  12.00",
+    "VAT  2.00",
+  )
   policy = each("Returns in 30 days", "returns in 30 days", "Keep this receipt for/returns")
   expect policy_in("{above}/{policy}") == policy
   expect policy_in("{above}/            No refunds here") == "No refunds here"

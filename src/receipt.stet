@@ -38,6 +38,7 @@ pub data Line {
   text: List<Cell>,
   amount: List<Cell> = [],
   suffix_size: Size = 0,  // how many of the amount's cells come after its last digit
+  has_gap: Bool = false,  // one sets the amount apart from the text
   is_negative: Bool = false,
   may_be_goods: Bool = false,  // the register didn't indent it, and its amount isn't negative
   is_indented: Bool = false,
@@ -464,6 +465,7 @@ fn Context.classify(edit self, line: Placed, margins: Margins) -> Line {
     text: cells.tightened(line.text[..amount.label_end], 2),
     amount: cells.tightened(line.text[amount.start..], 1),
     suffix_size: cells.tightened(line.text[amount.digits_end..], 1).size,
+    has_gap: line.set_off_column() is not none,
     is_negative: amount.is_negative,
     may_be_goods: line.may_be_goods(),
     is_indented,
