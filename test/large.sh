@@ -94,7 +94,7 @@ test "$(count 'Points')" -eq 50000
 # A policy on the copies of very many items, from among very many other lines.
 awk 'BEGIN {
   for (n = 0; n < 3000; n++) printf "Print %d   4.50\nSlip   0.00\n", n
-  print "Sum   5.00"
+  printf "Sum%39s\n", "5.00"
   for (n = 0; n < 5000; n++) print "VISA   1.00\n  No refunds\nJ SMITH\n\nReturns cost 2.50 each"
   print "Exchanges until 31.01.2027"
 }' | refit --shop shop
