@@ -1,12 +1,7 @@
 # Notes
 
 ## Open questions
-- **What becomes of a policy that shows a price or a payment detail,** as "Returns over $50 need ID"
-  and "Refunds go to VISA ****4242" do? It can't be printed word for word under rule 5. We assume that
-  the whole passage is left off, with no warning, since a part of it could mean something else.
-- **Is "No refunds" policy if it's indented directly under a payment?** We assume that it's the
-  payment's, as any such line is, and leave it off for rules 5 and 6. After a blank line, or if it's
-  centered or unindented, it's policy.
+None.
 
 ## Rules that must always hold
 1. No line is wider than the paper.
@@ -119,12 +114,16 @@ Gift copies
 The policy
 - A blank line ends a passage and starts none. Any other line may start one, even a rule of dashes.
 - Punctuation parts words, and digits don't. So "Need a refund?" counts, but "RETURN10" doesn't.
+- A passage with a price or a payment detail is left off whole, with no warning, since a part of it
+  could mean something else.
 - What would look like a price in a description is one here, even a time such as 17.30 or "3 for 2".
   A date such as 31.01.2027, "50% off", "now 60 days" and an e-mail address aren't.
 - A payment detail is a card's number or brand, a number after a word such as "voucher" or "auth", or
   a phrase such as "this card", or "Paid" at a passage's start. "Exchange or store credit" has none.
 - A payment's own lines are never policy, even if it's called "Exchange voucher". With no amount and no
   number, that takes a `payment` name in the shop file.
+- "No refunds" is a payment's own line if it's indented directly under one. After a blank line, or if
+  it's centered or unindented, it's policy.
 - A payment or a tax with an amount doesn't start a passage, so a line in lower case under it does.
   Nor does a line that's indented under a payment. A payment in lower case doesn't carry one on.
 - A passage is left off if its first line may be a cardholder's or a payment's name. That's one with
