@@ -1342,3 +1342,47 @@ test "a policy is wrapped to the paper" with scenarios {
       """,
   )
 }
+
+test "Master Card, American Express and Discover stay off the gift copy" with scenarios {
+  expect_output(
+    command: "--gift",
+    input: """
+                   CITY MUSEUM SHOP
+      07/01/2027 14:32              Receipt 1042
+      ------------------------------------------
+      Mug                                  12.00
+      Discover Egypt                        9.00
+      Master Card 4242                      5.00
+        J SMITH
+        Exp 12/29
+      American Express                      6.00
+      Discover 1005                        10.00
+      TOTAL                                21.00
+
+      """,
+    stdout: """
+              CITY MUSEUM SHOP
+      07/01/2027 14:32    Receipt 1042
+      --------------------------------
+      Mug                        12.00
+      Discover Egypt              9.00
+      Master Card 4242            5.00
+        J SMITH
+        Exp 12/29
+      American Express            6.00
+      Discover 1005              10.00
+      TOTAL                      21.00
+      - - - - - - - - - - - - - - - -
+              CITY MUSEUM SHOP
+
+                GIFT RECEIPT
+                 07/01/2027
+                Receipt 1042
+
+      Mug
+      Discover Egypt
+      - - - - - - - - - - - - - - - -
+
+      """,
+  )
+}
