@@ -134,6 +134,76 @@ test "a card is left off whatever follows its brand" (brand: Brand, letters: Lis
   expect run_gift(paid([sale[0], card, sale[1]], [])) == run_gift(paid(sale, []))
 }
 
+table Card   | label: Str {
+  mastercard | "MasterCard"
+  spaced     | "Master Card"
+  hyphenated | "MASTER-CARD"
+  amex       | "Amex"
+  in_full    | "American Express"
+  with_gap   | "AMERICAN  EXPRESS"
+  discover   | "Discover"
+  capitals   | "DISCOVER"
+}
+
+// The ways that a register may name a card. A slash parts the lines.
+table Mention | lines: Str {
+  alone       | "VISA  12.00"
+  numbered    | "VISA 1005  12.00/  J SMITH/  Exp 12-29"
+  masked      | "VISA xx1005  12.00/J SMITH"
+  dotted      | "VISA ···· 1005  12.00"
+  marked      | "★ VISA® EUR  12.00"
+  negative    | "VISA  -12.00"
+  no_gap      | "VISA 12.00 T/  J SMITH"
+  no_amount   | "VISA 1005/  J SMITH"
+  wrapped     | "VISA/  Amount  12.00"
+  indented    | "  VISA/J SMITH"
+  voided      | "VISA 1005  12.00/VOID VISA  -12.00/J SMITH"
+  bannered    | "VISA  12.00/*** VOID ***/VISA  -12.00"
+  with_terms  | "VISA  12.00/  No refunds without this slip"
+}
+
+test "a gift copy is the same whichever card paid" (payments: List<(Card, Mention, Place)>) {
+  var parts = [
+    priced("Mug", 1200) + "  Blue\n",
+    priced("Discover Egypt", 1200),
+    priced("American Expressionism", 1200),
+    priced("SUBTOTAL", 3600),
+    priced("Discover Rome", 1200),
+    priced("TOTAL", 4800),
+    "\nReturns in 30 days\n",
+  ]
+
+  unpaid = run_gift(paid(parts, []))
+  for (card, mention, place) in payments {
+    parts[place].add(mention.lines.replace("VISA", card.label).replace("/", "\n") + "\n")
+  }
+
+  expect run_gift(paid(parts, [])) == unpaid
+  expect unpaid.rows[6..].join("/")
+    == "Mug/  Blue/Discover Egypt/American Expressionism/Discover Rome//Returns in 30 days"
+}
+
+test "a brand of two words counts wherever VISA does" {
+  brand = each("Master Card", "MASTER-CARD", "American Express")
+  line = each("VISA chip  12.00", "Paid by VISA  12.00", "Refunds go to your VISA", "We take VISA")
+  var parts: List<Text> = [priced("Mug", 1200), priced("SUBTOTAL", 1200), priced("TOTAL", 1200)]
+  parts.insert(each(0..4), "{line}\n")
+  expect run_gift(paid(parts, []).replace("VISA", brand)) == run_gift(paid(parts, []))
+}
+
+test "a brand of two words may wrap" {
+  (first, second) = each(("Master", "Card 4242"), ("American", "Express"))
+  sale = [priced("Mug", 1200), priced("TOTAL", 1200)]
+  card = "{first}\n" + priced(second, 1200)
+  expect run_gift(paid([sale[0], card, sale[1]], [])) == run_gift(paid(sale, []))
+}
+
+test "goods may have a part of a brand's name" {
+  name = each("Discover A-Z", "Discover A4", "Discover 日本", "Discovery", "Postmaster card")
+  expect run_gift(priced("Mug", 1200) + priced(name, 900) + priced("TOTAL", 2100)).rows[2..]
+    == ["Mug", name]
+}
+
 test "a card is left off however its number is masked" {
   mask = each("*", "X", "x", "#", "•", "●").repeat(each(4, 12)) + each("", " ", "-")
   sale = [priced("Mug", 1200), priced("TOTAL", 1200)]

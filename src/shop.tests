@@ -32,6 +32,9 @@ test "goods can't be named by only a till's words, though other kinds can" {
     "Total",
     "Cash",
     "Visa debit",
+    "Master Card",
+    "American Express",
+    "Discover",
     "Gift card",
     "2 x GIFT-CARD",
     "Card",
@@ -54,6 +57,7 @@ test "goods can't be named by only a till's words, though other kinds can" {
 test "any other name for goods is trusted" {
   name = each(
     "Visa poster",
+    "Discover Egypt",
     "Gift card holder",
     "Death and Taxes",
     "A5 card",
