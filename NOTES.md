@@ -1,7 +1,9 @@
 # Notes
 
 ## Open questions
-None.
+- **Are "Discover card 1005" and "Paid by Discover" payments?** "Discover" is only a card where it's
+  the line's one word, so we assume not, and above the total they may be listed as goods. A `payment`
+  name in the shop file avoids that.
 
 ## Rules that must always hold
 1. No line is wider than the paper.
@@ -62,6 +64,8 @@ Gift copies
   such as 0.35 kg. A date's dots become slashes.
 - "Card" is a greeting card if it has at most a size, a count or a unit price. With a longer number
   it's a payment, and so is any line with a card's whole or masked number.
+- "Discover" is still a line's one word beside VOID, a currency, a mark such as ® or a number's mask.
+  So it's a card even where it's one line of a wrapped name, and `goods: Discover` is refused.
 - A payment whose amount is on a line below its name is left off if that line is indented, ends the
   name, or says only such words as "Redeemed" or "Device 4242". Any other is listed as an item, without
   the payment's line, as a pen is that's rung up after "Gift card declined".

@@ -35,6 +35,9 @@ const voucher_phrases: List<Text> = [
   " GIFT CARD ", " GIFT CERTIFICATE ", " VOUCHER ", " STORE CREDIT ",
 ]
 
+const two_word_brands: List<(Text, Text)> = [("MASTER", "CARD"), ("AMERICAN", "EXPRESS")]
+const letters = ascii_set_where(byte => byte is 'A'..='Z')
+
 // These say how one sale was paid for, though "the price you paid" doesn't.
 const paid_openings: List<Text> = [" PAID ", " YOU PAID "]
 
@@ -59,6 +62,47 @@ fn ends_with_word(text: [u8], lists: [Str]) -> Bool {
   spelling.words(text).last() is some(word) and lists.any(list => is_listed(word, list))
 }
 
+// A list of words can't hold a brand such as American Express, so each of those is read as VISA.
+fn with_plain_brands(text: [u8]) -> List<u8> {
+  if is_discover_card(text) { return text.replace("DISCOVER", "VISA") }
+  var plain = List<u8>(), rest = text
+  while rest.find_in(letters) is some(start) {
+    brand_size = two_word_brand_size(rest[start..])
+    end = if brand_size is some(size) { start + size } else { rest.skip(start, letters) }
+    plain.extend(rest[..start])
+    plain.extend(if brand_size is none { rest[start..end] } else { "VISA".bytes })
+    rest = rest[end..]
+  }
+
+  plain.extend(rest)
+  plain
+}
+
+// If the text starts with such a brand, as "MASTER-CARD 4242" does, this returns where that ends.
+fn two_word_brand_size(text: [u8]) -> Size? {
+  for (first, second) in two_word_brands {
+    rest = text.strip_prefix(first) else continue
+    start = rest.skip(0, ascii_set(" -"))
+    end = rest.skip(start, letters)
+    if rest[start..end] == second.bytes { return first.size + end }
+  }
+
+  none
+}
+
+// "Discover Egypt" is a book, so the card has no other word but VOID.
+fn is_discover_card(text: [u8]) -> Bool {
+  if not text.contains("DISCOVER") { return false }
+  has_number = precedes_four_digits(text, "")
+  words = spelling.words(text).filter(word => {
+    // A mark such as ★, a count's x or a number's mask.
+    is_mark = word.all(byte => byte is 'X' | '?') and (word.size == 1 or has_number)
+    not (is_mark or amounts.is_currency(word) or is_void_word(word.trim_chars("?")))
+  })
+
+  words is [only] and only.trim_chars("?") == "DISCOVER".bytes
+}
+
 // The titles over the columns, as in "Qty  Item  Price".
 pub fn is_column_titles(text: [u8]) -> Bool {
   has_only(text, [column_words]) and not spelling.has_digit(text)
@@ -79,7 +123,8 @@ pub fn may_be_final_total(label: [u8]) -> Bool {
 }
 
 // A total, a subtotal, a tax or a payment, wherever it stands.
-pub fn is_summary(label: [u8]) -> Bool {
+pub fn is_summary(text: [u8]) -> Bool {
+  label = with_plain_brands(text)
   if is_greeting_card(label) { return false }
   is_tax = ends_with_word(label, [tax_words])
     or (mentions(label, [tax_words])
@@ -102,7 +147,8 @@ pub fn is_summary(label: [u8]) -> Bool {
 }
 
 // Whether a name has a word for a total, a tax or a payment, and only such others as go with one.
-pub fn is_only_summary_words(name: [u8]) -> Bool {
+pub fn is_only_summary_words(text: [u8]) -> Bool {
+  name = with_plain_brands(text)
   lists = [total_words, subtotal_words, tax_words, card_words, payment_words, "NET GROSS AMOUNT"]
   fillers = [
     total_qualifiers,
@@ -151,12 +197,14 @@ pub fn has_tills_word(text: [u8]) -> Bool {
 }
 
 pub fn hints_at_payment(text: [u8]) -> Bool {
-  has_card_number(text) or mentions(text, [card_words, payment_words, slip_words])
+  has_card_number(text)
+    or mentions(with_plain_brands(text), [card_words, payment_words, slip_words])
 }
 
 // A means of payment, wherever it stands, or the void of one. Words can't say whether a gift card
 // was sold or spent, so it always counts.
-pub fn is_payment(label: [u8]) -> Bool {
+pub fn is_payment(text: [u8]) -> Bool {
+  label = with_plain_brands(text)
   words = spelling.ascii_words(label).filter(word => not is_void_word(word))
   padded = concat([" ", words.join(" ".bytes), " "])
   voucher_phrases.any(phrase => padded.contains(phrase))
@@ -170,10 +218,14 @@ pub fn is_payment(label: [u8]) -> Bool {
 }
 
 // Whether a name such as "gift card" starts on one line and ends on the next.
-pub fn splits_voucher(above: [u8], below: [u8]) -> Bool {
-  first = spelling.ascii_words(above).last() else return false
+pub fn splits_payment(above: [u8], below: [u8]) -> Bool {
+  words = spelling.ascii_words(above)
+  first = words.last() else return false
   second = spelling.ascii_words(below).first() else return false
-  voucher_phrases.any(phrase => phrase.bytes == concat([" ", first, " ", second, " "]))
+  padded = concat([" ", first, " ", second, " "])
+  voucher_phrases.any(phrase => phrase.bytes == padded)
+    or (words.size == 1
+      and two_word_brands.any(brand => brand.0.bytes == first and brand.1.bytes == second))
 }
 
 // What may follow a payment's name, such as "Redeemed" or a number, and names no goods.
@@ -192,7 +244,7 @@ pub fn is_card_slip(text: [u8]) -> Bool {
 
 // Whether a sentence may say how this sale was paid for. "No cash refunds" only speaks of any sale.
 pub fn tells_of_payment(sentence: [u8]) -> Bool {
-  words = sentence
+  words = with_plain_brands(sentence)
     .split_where(byte => not (byte.is_letter() or byte.is_digit() or byte == '#'))
     .filter(word => not word.is_empty() and not is_listed(word, "NO NUMBER CODE REF ID #"))
   padded = concat([" ", words.join(" ".bytes), " "])

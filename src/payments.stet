@@ -37,7 +37,7 @@ fn payment_start(lines: [Placed]) -> Size? {
     above = lines[start]
     below = lines[start + 1]
     if above.amount is not none or above.text.is_empty() or below.quantity is not none { break }
-    if labels.splits_voucher(above.label(), below.label()) { return start }
+    if labels.splits_payment(above.label(), below.label()) { return start }
     if not labels.is_payment_detail(below.label()) { break }
     if labels.is_payment(above.label()) { return start }
   }
