@@ -1386,3 +1386,57 @@ test "Master Card, American Express and Discover stay off the gift copy" with sc
       """,
   )
 }
+
+test "a policy with a card's digits is left off" with scenarios {
+  expect_output(
+    command: "--gift",
+    input: """
+                   CITY MUSEUM SHOP
+      07/01/2027 14:32              Receipt 1042
+      ------------------------------------------
+      Mug                                  12.00
+      TOTAL                                12.00
+      VISA ****4242                        12.00
+
+      Refunds go to the card ending with 4242
+      Refunds go to acct 4242
+      Refund to Discover 4242
+      Card refunds take 5 days.
+      Returns: call 020 7946 0000
+      Card refunds until 31 January 2027
+
+      """,
+    stdout: """
+              CITY MUSEUM SHOP
+      07/01/2027 14:32    Receipt 1042
+      --------------------------------
+      Mug                        12.00
+      TOTAL                      12.00
+      VISA ****4242              12.00
+
+      Refunds go to the card ending
+      with 4242
+      Refunds go to acct 4242
+      Refund to Discover 4242
+      Card refunds take 5 days.
+      Returns: call 020 7946 0000
+      Card refunds until 31 January
+      2027
+      - - - - - - - - - - - - - - - -
+              CITY MUSEUM SHOP
+
+                GIFT RECEIPT
+                 07/01/2027
+                Receipt 1042
+
+      Mug
+
+      Card refunds take 5 days.
+      Returns: call 020 7946 0000
+      Card refunds until 31 January
+      2027
+      - - - - - - - - - - - - - - - -
+
+      """,
+  )
+}
