@@ -97,6 +97,49 @@ test "a passage with a payment's details is left off whole" {
   expect policy_in("/{passage}/No refunds") == "No refunds"
 }
 
+type Meaning = account | digits | other
+
+// The pieces of a sentence. None is a price, or a payment's detail by itself.
+table Phrase | text: Str             | meaning: Meaning {
+  card       | "the card"            | :account
+  capitals   | "your CARD,"          | :account
+  account    | "an Account"          | :account
+  acct       | "the (acct.)"         | :account
+  discover   | "your Discover"       | :account
+  four       | "with 4242"           | :digits
+  more       | "as #5512009."        | :digits
+  masked     | "as x1005"            | :digits
+  like_year  | "digits 2027"         | :digits
+  like_date  | "as 12-01-4242"       | :digits
+  after_day  | "on 31 January 4242"  | :digits
+  postcard   | "a postcard"          | :other
+  discovery  | "the Discovery shop"  | :other
+  short      | "in 365 days"         | :other
+  slashed    | "by 31/01/2027,"      | :other
+  dotted     | "by 31.01.2027."      | :other
+  year_first | "by (2027-01-31)"     | :other
+  written    | "by 31 January 2027." | :other
+  american   | "by Jan. 31, 2027"    | :other
+  ordinal    | "by 1st of May 2027"  | :other
+  hyphenated | "by 31-Jan-2027"      | :other
+}
+
+// The words that follow the mug on its gift copy, however they wrap.
+fn policy_words_in(footer: Str) -> Text {
+  run_gift("{mug_sale()}{footer}\n").rows[3..].join(" ").words().list().join(" ")
+}
+
+test "a passage is left off just if a long number follows a card" (phrases: List<(Phrase, Bool)>) {
+  var passage = "Refunds go to", has_account = false, has_digits = false
+  for (phrase, starts_line) in phrases.first_items(6) {
+    passage.add(if starts_line { "\n{phrase.text}" } else { " {phrase.text}" })
+    if phrase.meaning == :account { has_account = true }
+    if phrase.meaning == :digits and has_account { has_digits = true }
+  }
+
+  expect policy_words_in(passage) == if has_digits { "" } else { passage.replace("\n", " ") }
+}
+
 test "a policy may speak of payments in general" {
   policy = each(
     "No cash refunds",
