@@ -124,6 +124,8 @@ The policy
   A date such as 31.01.2027, "50% off", "now 60 days" and an e-mail address aren't.
 - A payment detail is a card's number or brand, a number after a word such as "voucher" or "auth", or
   a phrase such as "this card", or "Paid" at a passage's start. "Exchange or store credit" has none.
+- For a long number after it to count, "card" has to be a whole word, so not "cards" or "postcard".
+  A date's year is from 1900 to 2099, and needs its day, since "January 2027" may be a card's expiry.
 - A payment's own lines are never policy, even if it's called "Exchange voucher". With no amount and no
   number, that takes a `payment` name in the shop file.
 - "No refunds" is a payment's own line if it's indented directly under one. After a blank line, or if

@@ -5,9 +5,11 @@ import ./cells { Cell }
 import ./labels
 import ./prices { has_digit_at, is_dot_of_date, marks_price }
 import ./receipt { Line }
+import ./references
 import ./spelling
 
 const policy_words = "EXCHANGE EXCHANGES RETURN RETURNS REFUND REFUNDS"
+const account_words = "CARD ACCOUNT ACCT DISCOVER"
 
 // These are the buyer's own lines, so that they're laid out in the same way.
 pub type Policy { pub readonly lines: List<Line> = [] }
@@ -157,9 +159,26 @@ fn shows_money(passage: [Line]) -> Bool {
   claim result or every line in passage { line.amount.is_empty() and not shows_price(line.text) }
 
   text = passage.map(line => line.text).join([cells.space])
+  spelled = spelling.of(text)
   passage.any(line => not line.amount.is_empty() or has_price(line.text))
     or prices.are_in_sentence(text)
-    or labels.tells_of_payment(spelling.of(text))
+    or labels.tells_of_payment(spelled)
+    or has_account_number(spelled)
+}
+
+// As in "the card ending with 4242", whatever words come between the two.
+fn has_account_number(sentence: [u8]) -> Bool {
+  var end = 0
+  for word in sentence.split_where(byte => not byte.is_letter()) {
+    end += word.size
+    if spelling.is_listed(word, account_words) {
+      return references.has_long_number(sentence[end..])
+    }
+
+    end += 1
+  }
+
+  false
 }
 
 fn has_price(text: [Cell]) -> Bool {

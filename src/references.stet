@@ -4,6 +4,7 @@ import ./labels { mentions }
 import ./spelling { Word, has_digit }
 
 const months = "JAN FEB MAR APR MAY JUN JUL AUG SEP OCT NOV DEC"
+const date_marks = ascii_set("/-.")
 
 // Returns the date in a line, unless a word such as "until" says that it's some other date.
 pub fn date_in(text: [Cell]) -> List<Cell>? {
@@ -49,6 +50,37 @@ fn is_written_date(words: [Word]) -> Bool {
 
 fn is_day_and_month(day: [u8], month: [u8]) -> Bool {
   is_number(day.trim_chars(","), 2) and spelling.is_listed(month.first_items(3), months)
+}
+
+// Whether a spelling has a number of four digits or more, other than the year of a date.
+pub fn has_long_number(text: [u8]) -> Bool {
+  parts = text
+    .split_where(byte => not (byte.is_letter() or byte.is_digit() or date_marks.has(byte)))
+    .map(word => word.trim_chars(date_marks))
+    .filter(word => not (is_numeric_date(word) and long_numbers(word) is [year] and is_year(year)))
+    .flat_map(word => word.split_where(byte => date_marks.has(byte)))
+    .filter(part => not part.is_empty() and part != "OF".bytes)
+
+  for at, part in parts {
+    ends_date = at >= 2
+      and is_year(part)
+      and (is_day_and_month(cardinal(parts[at - 2]), parts[at - 1])
+        or is_day_and_month(cardinal(parts[at - 1]), parts[at - 2]))
+    if not ends_date and not long_numbers(part).is_empty() { return true }
+  }
+
+  false
+}
+
+fn long_numbers(word: [u8]) -> List<[u8]> {
+  word.split_where(byte => not byte.is_digit()).filter(number => number.size >= 4)
+}
+
+fn is_year(word: [u8]) -> Bool { word.size == 4 and word.to_u64() is some(1900..=2099) }
+
+// Leaves 31 of "31ST".
+fn cardinal(day: [u8]) -> [u8] {
+  if spelling.is_listed(day.last_items(2), "ST ND RD TH") { day[..day.size - 2] } else { day }
 }
 
 // With its dots, 07.01.2027 would look like a price.
