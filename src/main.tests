@@ -1440,3 +1440,32 @@ test "a policy with a card's digits is left off" with scenarios {
       """,
   )
 }
+
+test "a wrapped line's last amount comes after its earlier one" with scenarios {
+  expect_output(
+    command: "",
+    input: """
+                   CITY MUSEUM SHOP
+      07/01/2027 14:32              Receipt 1042
+      ------------------------------------------
+      Rosetta Stone bookends, resin        59.00
+      Exhibition catalogue, hb   35.00     35.00
+      TOTAL                                94.00
+      Amount tendered 100.00    Change due  6.00
+
+      """,
+    stdout: """
+              CITY MUSEUM SHOP
+      07/01/2027 14:32    Receipt 1042
+      --------------------------------
+      Rosetta Stone bookends,    59.00
+        resin
+      Exhibition catalogue, hb
+        35.00                    35.00
+      TOTAL                      94.00
+      Amount tendered 100.00
+        Change due                6.00
+
+      """,
+  )
+}
