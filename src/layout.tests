@@ -71,3 +71,58 @@ test "a double-width rate doesn't push a long amount out of line" {
   expect refitted("\u{1b}! Mug  0.01 5%\n\u{1b}!\u{0}CASH  100000.02 5%", 14)
     == "Mug    0.01 5%\nCASH\n  100000.02 5%"
 }
+
+table Label | text: Str {
+  short     | "Net"
+  tendered  | "Amount tendered"
+  long_word | "Tyrannosaurus"
+  rate      | "Standard rate 17.50%"
+  dated     | "Entry on 07.01.2027"
+  volume    | "Works Vol.12"
+  pieces    | "Puzzle, 1,000 pieces"
+}
+
+table Figure | text: Str {
+  plain      | "100.00"
+  cents      | ".99"
+  grouped    | "1.234,50"
+  negative   | "(2.00)"
+  flagged    | "24.00T"
+  led_up_to  | "x....3.00"
+  per_unit   | "12.00/kg"
+  pounds     | "£5"
+  euros      | "5 €"
+  coded      | "EUR 20"
+  free       | "FREE"
+}
+
+type NarrowWidth = Int where 8 <= it <= 48
+
+fn unspaced(text: Str) -> Text { text.words().list().join("") }
+
+test "a line's amounts are read in the register's order, at any width" (
+  first: (Label, Figure),
+  others: List<(Label?, Figure)>,
+  last: Label?,
+  width: NarrowWidth,
+) {
+  var line = "{first.0.text}  {first.1.text}"
+  for (label, figure) in others.first_items(2) {
+    line.add("  {label?.text else ""}  {figure.text}")
+  }
+
+  line.add("  {last?.text else ""}  {each("6.00", "-6.00 T", "12,345.50")}")
+  expect unspaced(refitted(line, width)) == unspaced(line)
+}
+
+test "a line's only amount is on its first row that has room" (
+  first: Label,
+  others: List<Label>,
+  width: NarrowWidth,
+) {
+  name = ([first] + others.first_items(2)).map(label => label.text).join(" ")
+  for row in refitted("{name}  6.00", width).lines() {
+    if row.ends_with(" 6.00") { break }
+    expect row.size + " 6.00".size > width
+  }
+}
