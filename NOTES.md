@@ -7,7 +7,8 @@
 
 ## Rules that must always hold
 1. No line is wider than the paper.
-2. Every amount keeps its exact digits, beside the item that it belongs to.
+2. Every amount keeps its exact digits, beside the item that it belongs to. The amounts of one line
+   are read in the register's order, at any width.
 3. A discount stays under the item that it follows.
 4. Wrapping loses no text, and what was bold is still bold.
 5. A gift copy shows no price, total or payment detail.
@@ -45,7 +46,9 @@ Reading
   out, since they were meant for the old printer. So is an unknown command, with a warning.
 
 Layout
-- An amount goes on the first row of its item that has room, or else on its own row just below.
+- An amount goes on the first row of its item that has room, or else on its own row just below. If
+  its line has an earlier amount, only the last row is tried. A size such as 8.50 or a weight such as
+  0.35 kg passes for one, but a date or a percentage doesn't.
 - An amount that's wider than the paper is split, with a warning.
 - Double-width text goes back to its normal width if it doesn't fit on one row, or if its tax flag or
   rate would leave no room to line the amounts up.

@@ -31,6 +31,27 @@ pub fn has_price(text: [u8]) -> Bool {
   false
 }
 
+// Whether there's an amount anywhere in a spelling. Unlike has_price, this passes over a date such
+// as 07.01.2027 and a rate such as 17.50%.
+pub fn are_in(text: [u8]) -> Bool {
+  words = text.words().list()
+  for at, word in words {
+    if not spelling.has_digit(word) { continue }
+    around = words[max(at - 1, 0)..min(at + 2, words.size)]
+    if has_cents_in(word) or around.any(near => has_currency_in(near)) { return true }
+  }
+
+  text.contains("  FREE  ") or text.ends_with("  FREE")
+}
+
+fn has_cents_in(word: [u8]) -> Bool {
+  any end in 1..=word.size {
+    ends_number(word, end - 1)
+      and word[end..] is not ['%', ..] | ['.' | ',', '0'..='9', ..]
+      and has_cents(word[number_start(word, end)..end])
+  }
+}
+
 // Reads an amount's digits as one number, for comparing it with another. It's never printed.
 pub fn cents(amount: [u8]) -> Int? { amount.filter(byte => byte.is_digit()).to_int() }
 

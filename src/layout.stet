@@ -1,7 +1,9 @@
 // Lays a receipt's lines out on the new paper.
+import ./amounts
 import ./cells { Cell, columns, ink }
 import ./receipt { Line, line_ink }
 import ./rows { PaperWidth, Row, fits, text_ink, wrap }
+import ./spelling
 
 const indent_step = 2
 
@@ -104,9 +106,19 @@ pub spec fn shows(rows: [Row], line: Line, width: Int) -> Bool {
   }
 }
 
+// As in "Tendered 100.00   Change 6.00".
+fn has_earlier_amount(line: Line) -> Bool { amounts.are_in(spelling.of(line.text)) }
+
+spec fn ends_with_amount(rows: [Row]) -> Bool {
+  every at in 0..rows.size - 1 { rows[at].amount.is_empty() }
+}
+
 pub fn lay_out(line: Line, page: Page) -> List<Row> {
   claim every row in result { fits(row, page.width) }
   claim shows(result, line, page.width)
+
+  // If an earlier amount is found in the text, nothing comes below the line's last.
+  claim if has_earlier_amount(line) { ends_with_amount(result) }
 
   indent = if line.is_indented { indent_step } else { 0 }
   if not line.amount.is_empty() { return priced(line, indent, page) }
@@ -120,6 +132,7 @@ fn priced(line: Line, indent: Int, page: Page) -> List<Row> {
   require 0 <= indent <= indent_step
   claim every row in result { fits(row, page.width) }
   claim keeps_text_and_amount(result, line, page.width)
+  claim if has_earlier_amount(line) { ends_with_amount(result) }
 
   hanging = indent + indent_step
   if not has_room_for_amount(line, page.width) {
@@ -137,7 +150,8 @@ fn priced(line: Line, indent: Int, page: Page) -> List<Row> {
   clear = end - columns(amount) - 1
   keeps_clear = clear - hanging >= max(widest_word(text), 2)
   wrapped = wrap(text, indent, hanging, if keeps_clear { clear } else { page.width })
-  with_amount(wrapped, amount, end)
+  highest = if wrapped.size > 1 and has_earlier_amount(line) { wrapped.size - 1 } else { 0 }
+  with_amount(wrapped, highest, amount, end)
 }
 
 // Returns the column where an amount ends, with its suffix.
@@ -150,11 +164,11 @@ fn widest_word(text: [Cell]) -> Int {
   text.split_where(cell => cell.is_space()).map(word => columns(word)).max() else 0
 }
 
-// Puts the amount on the first row that has room for it, or else on a row of its own.
-fn with_amount(take rows: List<Row>, amount: [Cell], end: Int) -> List<Row> {
+// Puts the amount on the first row from `highest` down that has room, or else on a row of its own.
+fn with_amount(take rows: List<Row>, highest: Size, amount: [Cell], end: Int) -> List<Row> {
   start = end - columns(amount)
-  if rows.find_where(row => row.width() < start) is some(at) {
-    edit row = rows[at]
+  if rows[highest..].find_where(row => row.width() < start) is some(at) {
+    edit row = rows[highest + at]
     row.gap = start - row.width()
     row.amount = amount
   } else {
