@@ -1469,3 +1469,94 @@ test "a wrapped line's last amount comes after its earlier one" with scenarios {
       """,
   )
 }
+
+test "a policy runs on after a word such as within, up to its full stop" with scenarios {
+  expect_output(
+    command: "--gift",
+    input: """
+                   CITY MUSEUM SHOP
+      07/01/2027 14:32              Receipt 1042
+      ------------------------------------------
+      Mug                                  12.00
+      TOTAL                                12.00
+      CASH                                 12.00
+
+      Returns accepted within
+      30 days of purchase.
+      For events, ask at the desk
+
+      """,
+    stdout: """
+              CITY MUSEUM SHOP
+      07/01/2027 14:32    Receipt 1042
+      --------------------------------
+      Mug                        12.00
+      TOTAL                      12.00
+      CASH                       12.00
+
+      Returns accepted within
+      30 days of purchase.
+      For events, ask at the desk
+      - - - - - - - - - - - - - - - -
+              CITY MUSEUM SHOP
+
+                GIFT RECEIPT
+                 07/01/2027
+                Receipt 1042
+
+      Mug
+
+      Returns accepted within
+      30 days of purchase.
+      - - - - - - - - - - - - - - - -
+
+      """,
+  )
+}
+
+test "a policy in capitals runs on to a line that starts with IF or WITH" with scenarios {
+  expect_output(
+    command: "--gift",
+    input: """
+                   CITY MUSEUM SHOP
+      07/01/2027 14:32              Receipt 1042
+      ------------------------------------------
+      Mug                                  12.00
+      TOTAL                                12.00
+      CASH                                 12.00
+
+      RETURNS ACCEPTED WITHIN 30 DAYS
+      IF UNOPENED AND
+      WITH RECEIPT
+      THANK YOU
+
+      """,
+    stdout: """
+              CITY MUSEUM SHOP
+      07/01/2027 14:32    Receipt 1042
+      --------------------------------
+      Mug                        12.00
+      TOTAL                      12.00
+      CASH                       12.00
+
+      RETURNS ACCEPTED WITHIN 30 DAYS
+      IF UNOPENED AND
+      WITH RECEIPT
+      THANK YOU
+      - - - - - - - - - - - - - - - -
+              CITY MUSEUM SHOP
+
+                GIFT RECEIPT
+                 07/01/2027
+                Receipt 1042
+
+      Mug
+
+      RETURNS ACCEPTED WITHIN 30 DAYS
+      IF UNOPENED AND
+      WITH RECEIPT
+      - - - - - - - - - - - - - - - -
+
+      """,
+  )
+}
