@@ -28,6 +28,61 @@ test "a passage takes in the lines below it that start in lower case" {
   expect policy_in("no refunds") == "no refunds"
 }
 
+table Edge | word: Str | is_link: Bool {
+  both     | "AND"     | true
+  either   | "Or"      | true
+  given    | "(If"     | true
+  unless   | "UNLESS"  | true
+  until    | "Until:"  | true
+  having   | "WITH"    | true
+  inside   | "Within"  | true
+  purpose  | "FOR"     | true
+  origin   | "Of"      | true
+  days     | "DAYS"    | false
+  number   | "30"      | false
+  longer   | "Without" | false
+  ending   | "PROOF"   | false
+  accented | "Oré"     | false
+}
+
+table Stop | mark: Str {
+  period   | "."
+  bang     | "!"
+  question | "?"
+}
+
+data Clause { first: Edge, has_policy_word: Bool, last: Edge, stop: Stop? }
+
+fn Clause.text(self) -> Text {
+  middle = if @has_policy_word { "returns" } else { "visits" }
+  "{@first.word} {middle} {@last.word}{@stop?.mark else ""}"
+}
+
+test "a policy runs on while a word such as AND links its lines" (clauses: List<Clause>) {
+  var expected = List<Text>(), unfinished: Clause? = none
+  for clause in clauses {
+    runs_on = unfinished is some(above) and (above.last.is_link or clause.first.is_link)
+    is_policy = runs_on or clause.has_policy_word
+    if is_policy { expected.push(clause.text()) }
+    unfinished = if is_policy and clause.stop is none { clause } else { none }
+  }
+
+  expect policy_in(clauses.map(clause => clause.text()).join("/")) == expected.join("/")
+}
+
+test "a linked line counts as one in lower case does" {
+  expect policy_in("Returns are/taken within/30 days/from today/Bye")
+    == "Returns are/taken within/30 days/from today"
+  expect policy_in("Returns within/{each("", "CASH  12.00")}/30 days") == "Returns within"
+  expect policy_in("Returns for/{each("$5", "VISA", "Discover", "Any card, as 4242")}") == ""
+  expect policy_in("Returns by post for  2.50/No refunds") == "No refunds"
+}
+
+test "a linked line starts its own row" {
+  expect policy_in("Returns are gladly accepted within/30 days.")
+    == "Returns are gladly accepted/within/30 days."
+}
+
 test "nothing above the total counts, even after a gift card's balance" {
   sale = "No returns\n-----\nMug  5.00\nGift card  2.00\n  Balance  9.00\nPen  1.00\n  No refunds\n"
   expect run_gift(sale + "TOTAL  4.00\n").rows.last_items(3) == ["Mug", "Pen", "  No refunds"]
@@ -234,6 +289,7 @@ table Wording | lines: Str                                    | is_policy: Bool 
   long        | "Exchanges within 30 days with receipt"       | true
   wrapped     | "Unopened goods may be brought back for an/exchange" | true
   lower_case  | "returns are accepted at any of our/shops,/with thanks" | true
+  linked      | "Unopened goods are fit for return within/30 DAYS/IF UNUSED" | true
   banner      | "--------------- RETURNS ----------------"    | true
   thanks      | "Thank you for your visit, and do come/again" | false
   returning   | "Returning soon?"                             | false
