@@ -121,6 +121,8 @@ Gift copies
 The policy
 - A blank line ends a passage and starts none. Any other line may start one, even a rule of dashes.
 - Punctuation parts words, and digits don't. So "Need a refund?" counts, but "RETURN10" doesn't.
+- A number counts as a first or last word, so "Returns within 30" doesn't run on to "Days". A word
+  such as "within" doesn't carry a passage on to a blank line or a payment with an amount.
 - A passage with a price or a payment detail is left off whole, with no warning, since a part of it
   could mean something else.
 - What would look like a price in a description is one here, even a time such as 17.30 or "3 for 2".

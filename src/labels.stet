@@ -91,7 +91,7 @@ fn two_word_brand_size(text: [u8]) -> Size? {
 }
 
 // "Discover Egypt" is a book, so the card has no other word but VOID.
-fn is_discover_card(text: [u8]) -> Bool {
+pub fn is_discover_card(text: [u8]) -> Bool {
   if not text.contains("DISCOVER") { return false }
   has_number = precedes_four_digits(text, "")
   words = spelling.words(text).filter(word => {

@@ -9,6 +9,7 @@ import ./references
 import ./spelling
 
 const policy_words = "EXCHANGE EXCHANGES RETURN RETURNS REFUND REFUNDS"
+const linking_words = "AND OR IF UNLESS UNTIL WITH WITHIN FOR OF"
 const account_words = "CARD ACCOUNT ACCT DISCOVER"
 
 // These are the buyer's own lines, so that they're laid out in the same way.
@@ -124,12 +125,24 @@ fn passage_end(lines: [Line], roles: [Role], start: Size) -> Size {
   proved require start < lines.size
   claim start < result <= lines.size
 
-  var end = start + 1
-  while end < lines.size and starts_in_lower_case(lines[end].text) and roles[end] != :payment {
-    end += 1
+  var is_policy = false
+  for end in start + 1..lines.size {
+    (above, line) = (lines[end - 1], lines[end])
+    is_policy = is_policy or has_policy_word(above)
+    carries_on = starts_in_lower_case(line.text) or (is_policy and are_linked(above, line))
+    if not carries_on or line.kind == :blank or roles[end] == :payment { return end }
   }
 
-  end
+  lines.size
+}
+
+// As "Returns accepted within" and "30 days" are, or "RETURNS ACCEPTED" and "IF UNOPENED".
+fn are_linked(above: Line, below: Line) -> Bool {
+  ending = if above.amount.is_empty() { above.text } else { above.amount }
+  if ending.last()?.glyph is some(:byte('.' | '!' | '?')) { return false }
+  (words_in(ending).last_items(1) + words_in(below.text).first_items(1)).any(
+    word => spelling.is_listed(word, linking_words)
+  )
 }
 
 fn starts_in_lower_case(text: [Cell]) -> Bool {
@@ -141,9 +154,15 @@ fn starts_in_lower_case(text: [Cell]) -> Bool {
 }
 
 fn has_policy_word(line: Line) -> Bool {
-  line.text
+  words_in(line.text).any(word => spelling.is_listed(word, policy_words))
+}
+
+// Returns the spelling of each word or number.
+fn words_in(text: [Cell]) -> List<List<u8>> {
+  text
     .split_where(cell => not is_in_word(cell))
-    .any(word => spelling.is_listed(spelling.of(word), policy_words))
+    .filter(word => not word.is_empty())
+    .map(word => spelling.of(word))
 }
 
 // Beside an English word, a code page's character is likelier to be a quotation mark than a letter.
@@ -164,6 +183,7 @@ fn shows_money(passage: [Line]) -> Bool {
     or prices.are_in_sentence(text)
     or labels.tells_of_payment(spelled)
     or has_account_number(spelled)
+    or passage.any(line => labels.is_discover_card(spelling.of(line.text)))
 }
 
 // As in "the card ending with 4242", whatever words come between the two.
