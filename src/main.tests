@@ -1560,3 +1560,83 @@ test "a policy in capitals runs on to a line that starts with IF or WITH" with s
       """,
   )
 }
+
+test "a weight above its item moves below it" with scenarios {
+  expect_output(
+    command: "--gift",
+    input: """
+                   CITY MUSEUM SHOP
+      07/01/2027 14:32              Receipt 1042
+      ------------------------------------------
+      Mug                                  12.00
+      0.5 kg @ 12.00/kg
+      Fudge                                 6.00
+      0.355 kg @ 9.99/kg
+      Toffee                                3.55
+      TOTAL                                21.55
+
+      """,
+    stdout: """
+              CITY MUSEUM SHOP
+      07/01/2027 14:32    Receipt 1042
+      --------------------------------
+      Mug                        12.00
+      Fudge                       6.00
+        0.5 kg @ 12.00/kg
+      Toffee                      3.55
+        0.355 kg @ 9.99/kg
+      TOTAL                      21.55
+      - - - - - - - - - - - - - - - -
+              CITY MUSEUM SHOP
+
+                GIFT RECEIPT
+                 07/01/2027
+                Receipt 1042
+
+      Mug
+      Fudge
+        Qty 0.5 kg
+      Toffee
+        Qty 0.355 kg
+      - - - - - - - - - - - - - - - -
+
+      """,
+  )
+}
+
+test "an offer above its item moves below it" with scenarios {
+  expect_output(
+    command: "--gift",
+    input: """
+                   CITY MUSEUM SHOP
+      07/01/2027 14:32              Receipt 1042
+      ------------------------------------------
+      Mug                                  12.00
+      3 for 4.50
+      Postcard                              4.50
+      TOTAL                                16.50
+
+      """,
+    stdout: """
+              CITY MUSEUM SHOP
+      07/01/2027 14:32    Receipt 1042
+      --------------------------------
+      Mug                        12.00
+      Postcard                    4.50
+        3 for 4.50
+      TOTAL                      16.50
+      - - - - - - - - - - - - - - - -
+              CITY MUSEUM SHOP
+
+                GIFT RECEIPT
+                 07/01/2027
+                Receipt 1042
+
+      Mug
+      Postcard
+        Qty 3
+      - - - - - - - - - - - - - - - -
+
+      """,
+  )
+}
