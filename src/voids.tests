@@ -303,6 +303,23 @@ test "a void's own quantity isn't given to another item" {
   expect after_voids("Pen  4.50/3 @ 1.50/Mug  5.00/VOID Pen  -3.00/2 @ 1.50") == "Pen/Qty 1/Mug"
 }
 
+test "a quantity of any form is known by its cost, past a discount or above a void" {
+  (quantity, count) = each(
+    ("0.5 kg @ 12.00", "0.5 kg"),
+    ("3 for 6.00", "3"),
+    ("2.000 @ 3.00", "2.000"),
+    ("3 @ $2", "3"),
+  )
+
+  expect after_voids("Tea  6.00/Offer  -1.00/{quantity}") == "Tea/Qty {count}"
+  expect after_voids("{quantity}/Tea  6.00/Mug  5.00/{quantity}/VOID Tea  -6.00") == "Mug"
+}
+
+test "an amount is the same with or without its decimals" {
+  (cost, price, void) = (each("$6", "$6.00"), each("$2", "$2.00"), each("-$2", "-$2.00"))
+  expect after_voids("Mug  $5/3 @ {price}/Pen  {cost}/VOID Pen  {void}") == "Mug/Pen/Qty 2"
+}
+
 test "a void applies under a payment, and after the total if it names an item" {
   expect after_voids("Mug  5.00/Pen  1.00/Voucher  2.00/  VOID Mug  -5.00") == "Pen"
   expect after_voids("Mug  5.00/Pen  1.00/TOTAL  6.00/VOID Mug  -5.00") == "Pen"
