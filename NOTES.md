@@ -29,6 +29,7 @@ Reading
   right margin.
 - After its tax flag, or in place of one, an amount may have a space and then one more letter or a
   rate such as 5.5%. Those are laid out as a flag is, and are never on the gift copy.
+- $2 and 2.00 are the same amount, to a quantity and to a void.
 - A space may part an amount's thousands if it has a decimal comma, or a gap, a sign or a currency
   before it. So "Set of 2 150.00" costs 150.00, but with two spaces before the 2 it costs 2 150.00.
 - Where a word has to be first or last, marks such as ★, a currency and the x of "2 x" are set aside
@@ -55,6 +56,11 @@ Layout
 - The dots that lead up to an amount become spaces.
 - A quantity that the register prints above its item is moved below it, if the arithmetic shows that.
   One that suits the item above as well, even past its notes and discounts, shows nothing.
+- That goes for a weight, "3 for 4.50", "2.000 @ 1.50" and "3 @ $2" too. A weight's cost may be off by
+  less than 0.01, and it may be priced by another unit, as in "500 g @ 12.00/kg".
+- The quantities of a receipt are judged together. They move if more of them, or more of its whole
+  counts, show that they're above their items than below. A plain "Qty 3" then moves with them. A
+  weight or an offer that suits neither item only does if the whole counts show it.
 - Outside the items, a long line and a next one that starts in lower case wrap as one sentence.
 
 Gift copies

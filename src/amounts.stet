@@ -52,8 +52,16 @@ fn has_cents_in(word: [u8]) -> Bool {
   }
 }
 
-// Reads an amount's digits as one number, for comparing it with another. It's never printed.
-pub fn cents(amount: [u8]) -> Int? { amount.filter(byte => byte.is_digit()).to_int() }
+// Reads an amount in hundredths, so that $2 compares equal to 2.00. It's never printed.
+pub fn cents(amount: [u8]) -> Int? {
+  number = try amount.filter(byte => byte.is_digit()).to_int()
+  last = try amount.find_last_where(byte => byte.is_digit())
+  number.checked_mul(match amount[..last + 1] {
+    [.., '.' | ',', '0'..='9', _] => 1
+    [.., '.' | ',', _] => 10
+    else => 100
+  })
+}
 
 // `line` is a spelling, with no spaces at either end.
 pub fn find(line: [u8]) -> Amount? {

@@ -11,6 +11,10 @@ import ./spelling
 // An amount without its sign. It's `other` if it's FREE, or too long for an Int.
 pub type Value = cents(Int) | other(List<u8>)
 
+fn Value.in_cents(self) -> Int? {
+  if self is :cents(cents) { cents } else { none }
+}
+
 pub type Role =
   | item
   | discount
@@ -25,7 +29,7 @@ pub data Entry {
   name_size: Size = 0,                 // the lines after these are notes, such as "Gift wrapped"
   count: List<Cell>? = none,           // with any unit, as in "3 pcs"
   value: Value? = none,
-  cost: Int? = none,  // the count times the unit price that's printed
+  cost: Int? = none,  // a whole count times the unit price that's printed
   is_negative: Bool = false,
   speaks_of_discount: Bool = false,  // as in "VOID 10% off"
   follows_total: Bool = false,
@@ -111,11 +115,11 @@ fn is_awaiting_amount(entries: [Entry]) -> Bool {
 
 // Discounts may come between an item and its quantity. The arithmetic says whose that is.
 fn item_past_discounts(entries: [Entry], quantity: Line) -> Size? {
-  cost = Value.cents(try quantities.parse_known(spelling.of(quantity.text))?.cost)
+  found = try quantities.parse_known(spelling.of(quantity.text))
   at = try entries.find_last_where(entry => entry.role != :discount)
   item = entries[at]
   may_count = quantity.amount.is_empty() and item.role == :item and item.count is none
-  if may_count and item.value == cost { at } else { none }
+  if may_count and found.comes_to(item.value?.in_cents()) { at } else { none }
 }
 
 fn other_than_item(line: Line) -> Entry {
@@ -141,16 +145,17 @@ fn other_than_item(line: Line) -> Entry {
 
 fn value_of(line: Line) -> Value? {
   if line.amount.is_empty() { return none }
-  digits = spelling.of(line.amount[..line.amount.size - line.suffix_size])
-    .filter(byte => byte.is_letter() or byte.is_digit())
-  if amounts.cents(digits) is some(cents) { Value.cents(cents) } else { Value.other(digits) }
+  spelled = spelling.of(line.amount[..line.amount.size - line.suffix_size])
+  if amounts.cents(spelled) is some(cents) { return Value.cents(cents) }
+  Value.other(spelled.filter(byte => byte.is_letter() or byte.is_digit()))
 }
 
 // A register that prints a quantity above its item prints one above a void or a discount too.
 fn Entry.leaves_count_to(self, quantity: Line, next: Line) -> Bool {
   if next.kind is not :void | :discount or not quantity.amount.is_empty() { return false }
-  cost = Value.cents(quantities.parse(spelling.of(quantity.text))?.cost else return false)
-  value_of(next) == cost and (@count is not none or @value != cost)
+  found = quantities.parse(spelling.of(quantity.text)) else return false
+  found.comes_to(value_of(next)?.in_cents())
+    and (@count is not none or not found.comes_to(@value?.in_cents()))
 }
 
 fn Entry.add(edit self, line: Line) {
@@ -165,7 +170,7 @@ fn Entry.add(edit self, line: Line) {
 
   if quantity is some(found) {
     @count = copy line.text[end + found.start..end + found.end]
-    @cost = found.cost
+    @cost = found.counted_cost()
   }
 
   description = prices.removed_from(line.text[..end])

@@ -176,6 +176,8 @@ fn Placed.cents(self) -> Int? {
 
 fn Placed.is_bare_quantity(self) -> Bool { @quantity is not none and @amount is none }
 
+fn Placed.is_offer(self) -> Bool { @quantity?.cost is some(:offered(_)) }
+
 fn Placed.may_start_name(self) -> Bool {
   @quantity is none and not @is_rule() and not spelling.words(@spelled).is_empty()
 }
@@ -285,17 +287,19 @@ fn find_priced(lines: [Placed], has_label: fn([u8]) -> Bool) -> Int? {
 
 // Whether the line at `at` is a quantity that multiplies out to the amount at `item`.
 fn multiplies_out(lines: [Placed], at: Size, item: Int) -> Bool {
-  cost = lines[at].quantity?.cost else return false
+  quantity = lines[at].quantity else return false
   other = lines.get(item) else return false
-  lines[at].amount is none and not other.is_negative() and other.cents() == cost
+  lines[at].amount is none and not other.is_negative() and quantity.comes_to(other.cents())
 }
 
-// The same for the item above it, whose notes and discounts may come between them.
+// The same for the item above it, whose notes and discounts may come between them. So may its
+// count, if this is an offer.
 fn suits_item_above(lines: [Placed], at: Size) -> Bool {
   for above in reverse 0..at {
     if multiplies_out(lines, at, above) { return true }
     line = lines[above]
-    if line.is_item_or_total() or line.quantity is not none { break }
+    may_pass = line.quantity is none or (lines[at].is_offer() and not line.is_offer())
+    if line.is_item_or_total() or not may_pass { break }
   }
 
   false
@@ -313,24 +317,35 @@ spec fn moves_only_quantities(before: [Placed], after: [Placed]) -> Bool {
 fn put_quantities_below_items(edit lines: [Placed]) {
   claim moves_only_quantities(old lines, lines)
 
-  var votes = 0
+  // Whole counts can show it by themselves, since weights and offers may still be printed below.
+  var votes = 0, counts_votes = 0
   for at in 0..lines.size {
     if not lines[at].is_bare_quantity() { continue }
-    if item_below(lines, at) is some(item)
-        and multiplies_out(lines, at, item)
-        and not labels.is_summary(lines[item].label()) {
-      votes += 1
-    }
-
-    if suits_item_above(lines, at) { votes -= 1 }
+    vote = vote_to_move(lines, at)
+    votes += vote
+    if lines[at].quantity?.cost is some(:counted(_)) { counts_votes += vote }
   }
 
-  if votes <= 0 { return }
+  if votes <= 0 and counts_votes <= 0 { return }
   for at in reverse 0..lines.size {
     item = item_below(lines, at) else continue
-    has_no_cost = lines[at].quantity is some(Quantity { cost: none, .. })
-    if has_no_cost or multiplies_out(lines, at, item) { move_down(edit lines, at, item) }
+    follows_others = match lines[at].quantity?.cost {
+      none => true
+      some(:counted(_)) => false
+      // An offer may have been taken twice, and a weight may have a tare.
+      some(:offered(_) | :measured(_, _)) => counts_votes > 0 and not suits_item_above(lines, at)
+    }
+
+    if follows_others or multiplies_out(lines, at, item) { move_down(edit lines, at, item) }
   }
+}
+
+// Returns 1 if the quantity at `at` suits only the item below it, and -1 if only the one above.
+fn vote_to_move(lines: [Placed], at: Size) -> Int {
+  suits_below = item_below(lines, at) is some(item)
+    and multiplies_out(lines, at, item)
+    and not labels.is_summary(lines[item].label())
+  (if suits_below { 1 } else { 0 }) - (if suits_item_above(lines, at) { 1 } else { 0 })
 }
 
 fn move_down(edit lines: [Placed], from: Size, to: Size) {
