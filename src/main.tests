@@ -1640,3 +1640,40 @@ test "an offer above its item moves below it" with scenarios {
       """,
   )
 }
+
+test "a size in a name isn't its count" with scenarios {
+  expect_output(
+    command: "--gift",
+    input: """
+                   CITY MUSEUM SHOP
+      07/01/2027 14:32              Receipt 1042
+      ------------------------------------------
+      Print 8x10  3 @ 12.00                36.00
+      Poster 50x70  1  15.00               15.00
+      VOID Print 8x10                     -12.00
+      TOTAL                                39.00
+
+      """,
+    stdout: """
+              CITY MUSEUM SHOP
+      07/01/2027 14:32    Receipt 1042
+      --------------------------------
+      Print 8x10  3 @ 12.00      36.00
+      Poster 50x70  1  15.00     15.00
+        VOID Print 8x10         -12.00
+      TOTAL                      39.00
+      - - - - - - - - - - - - - - - -
+              CITY MUSEUM SHOP
+
+                GIFT RECEIPT
+                 07/01/2027
+                Receipt 1042
+
+      Print 8x10
+        Qty 2
+      Poster 50x70 1
+      - - - - - - - - - - - - - - - -
+
+      """,
+  )
+}
