@@ -296,6 +296,52 @@ test "a size isn't a count, and such a quantity never moves or replaces one" {
   expect after_voids("Pen  9.00/Gift card  9.00/4.50 x 2") == "Pen"
 }
 
+table Sized   | name: Str {
+  last        | "Print A2"
+  first       | "A2 print"
+  inside      | "Print (A2), oak"
+  wrapped     | "Print/A2"
+  indented    | "Print/  A2"
+  card        | "A2 card"
+  tills_word  | "Vintage promo A2"
+  brands_word | "Discover A2"
+}
+
+// What follows the name of an item, or of a void.
+table Ending | item: Str             | void: Str {
+  amount     | "  36.00"             | "  -36.00"
+  dollars    | "  $36"               | "  $36"
+  at_price   | "  3 @ 12.00  36.00"  | "  1 @ 12.00  -12.00"
+  times      | " 3x12.00  36.00"     | " 2x12.00  -24.00"
+  in_columns | "  3  12.00  36.00"   | "  3  12.00  -36.00"
+  price_only | "  12.00  36.00"      | "  12.00  -12.00"
+  below      | "  36.00/  3 @ 12.00" | "  -12.00"
+  by_count   | "/  3 @ 12.00  36.00" | "/  1 @ 12.00  -12.00"
+}
+
+type Side = Int where 1 <= it <= 2000
+
+test "a line with a size is read as one with A2 is" (
+  sides: (Side, Side),
+  sized: Sized,
+  item: Ending,
+  void: Ending?,
+) {
+  size = "{sides.0}{each("x", "X")}{sides.1}"
+  voided = if void is some(ending) { "VOID {sized.name}{ending.void}/" } else { "" }
+  sale = "Mug  36.00/{sized.name}{item.item}/Pen  12.00/{voided}TOTAL  1.00/".replace("/", "\n")
+  shop_file = each("", "omit: Print", "omit: Print A2", "omit: Print 9999x1")
+  run = run_gift(sale, shop_file)
+  expect run_gift(sale.replace("A2", size), shop_file.replace("A2", size))
+    == helpers.GiftRun { ..run, rows: run.rows.map(row => row.replace("A2", size)) }
+}
+
+test "a count that's joined to its price is no size" {
+  quantity = each("3x2.00", "3x2,00", "3x$2", "3x2€", "3x2 €")
+  expect after_voids(each("Pen {quantity}  €6", "Pen  6 €/{quantity}", "Pen  $6/$2x3"))
+    == "Pen/Qty 3"
+}
+
 test "a void's own quantity isn't given to another item" {
   expect after_voids("3 @ 1.50/Pen  4.50/Mug  5.00/2 @ 1.50/VOID Pen  -3.00") == "Pen/Qty 1/Mug"
   expect after_voids("3 @ 1.50/Pen  4.50/Mug  5.00/2 @ 1.50/*** VOID ***/Pen  -3.00")
