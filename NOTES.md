@@ -4,6 +4,10 @@
 - **Are "Discover card 1005" and "Paid by Discover" payments?** "Discover" is only a card where it's
   the line's one word, so we assume not, and above the total they may be listed as goods. A `payment`
   name in the shop file avoids that.
+- **Should `omit: Bag` fit "Bag 30x40"?** A size is read as A2 is, so we assume not, and the shop file
+  needs `omit: Bag 30x40`.
+- **Are "8 x 10" and "8.5x11" sizes too?** We assume not, since a size is whole numbers with no spaces.
+  Before a unit price they're read as a count, so "Print 8 x 10  2 @ 12.00" is listed with Qty 8.
 
 ## Rules that must always hold
 1. No line is wider than the paper.
@@ -15,7 +19,8 @@
 6. A gift copy is the same however the sale was paid for, by any known means, before or after the
    total. Rule 5 outranks this, where a payment costs the wrapped name under it its first line.
 7. Where every void fits, a sale's copy lists the goods and counts that the buyer took home. A void
-   of one named item never changes another. Goods that the shop omits are never listed.
+   of one named item never changes another. Goods that the shop omits are never listed. A size in a
+   name never changes how many are listed.
 8. A copy for one item lists that item and no other, just as the whole sale's copy would list it.
 9. A shop file never adds, drops or alters a word or an amount on the buyer's receipt.
 10. All the copies of one sale carry the same policy, from after the total of their own receipt. It's
@@ -37,6 +42,8 @@ Reading
 - A line such as "4.50 x 2" or "(3 @ 3.00)" is the quantity of the item above, if that has none yet
   and a whole count comes to its amount. So "8.50 x 11" under "Print 12.00" is none. The amount may
   stand beside it, under the item's name. It's never the next item's, and isn't read inside a name.
+- Two whole numbers that an x joins with no spaces, as in 8x10, are a size. A line with one, or its
+  void, is read as if that were "A2". With a currency, as in "3x2€", they're a count and its price.
 - Without a cut or `--ends-with`, a receipt ends where its opening lines come again between two
   totals. Nothing is then printed until the input ends.
 - A receipt is read as UTF-8 if all of it is valid and no code page was chosen. Otherwise each byte
@@ -150,7 +157,7 @@ The policy
 The shop file
 - A kind may be in any case. Spaces around a line or a kind, and a byte-order mark, are ignored.
 - Punctuation parts words, but an apostrophe doesn't, so `Artist's print` fits "ARTISTS PRINT". "A4"
-  is a word and not a number, and an x is only a count's if it's beside a number.
+  and "8x10" are words and not numbers, and an x is only a count's if it's beside a number.
 - On a receipt in a code page, any letter outside ASCII stands for any other. If two names then look
   alike, the earlier counts.
 - A name may take up to four lines, and one more for its amount. A line of only numbers doesn't

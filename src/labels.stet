@@ -94,7 +94,8 @@ fn two_word_brand_size(text: [u8]) -> Size? {
 pub fn is_discover_card(text: [u8]) -> Bool {
   if not text.contains("DISCOVER") { return false }
   has_number = precedes_four_digits(text, "")
-  words = spelling.words(text).filter(word => {
+  sized = spelling.with_sizes_as_words(text)
+  words = spelling.words(sized).filter(word => {
     // A mark such as ★, a count's x or a number's mask.
     is_mark = word.all(byte => byte is 'X' | '?') and (word.size == 1 or has_number)
     not (is_mark or amounts.is_currency(word) or is_void_word(word.trim_chars("?")))
@@ -179,10 +180,14 @@ fn is_greeting_card(label: [u8]) -> Bool {
   (before, some(after)) = label.cut_bytes("CARD") else return false
   is_counted = amounts.has_price(after) or (after.starts_with(" X") and after.size <= 4)
   (after.is_empty() or is_counted)
-    and before.words()
-      .all(word => word.size <= 3 and (word == "X".bytes or spelling.has_digit(word)))
+    and before.words().all(word => is_size_or_count(word))
     and has_only(label, ["CARD"])
     and not has_card_number(label)
+}
+
+fn is_size_or_count(word: [u8]) -> Bool {
+  (word.size <= 3 and (word == "X".bytes or spelling.has_digit(word)))
+    or spelling.is_x_of_size(word, word.find_or_end('X'))
 }
 
 // Whether any word suggests a total, a tax or a payment. This errs toward yes.
@@ -338,8 +343,9 @@ pub fn is_plainly_void(label: [u8]) -> Bool {
 
 // The first and last words, apart from numbers such as "2 x 4.00 EUR". One that isn't ASCII is
 // empty, or just its ASCII end.
-fn outer_words(label: [u8]) -> ([u8], [u8]) {
-  words = spelling.words(label).filter(word => word != "X".bytes and not amounts.is_currency(word))
+fn outer_words(label: [u8]) -> (List<u8>, List<u8>) {
+  sized = spelling.with_sizes_as_words(label)
+  words = spelling.words(sized).filter(word => word != "X".bytes and not amounts.is_currency(word))
   first = words.first() else return ([], [])
   last = words[words.size - 1]
   (first.cut('?').0, last.cut_last('?').1 else last)

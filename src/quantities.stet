@@ -32,7 +32,9 @@ pub fn parse(line: [u8]) -> Quantity? {
   named = line.strip_prefix("QUANTITY") else line.strip_prefix("QTY")
   start = line.skip(line.size - (named else line).size, ascii_set(" :"))
   count = line[start..line.skip(start, ascii_set("0123456789.,"))]
-  if not spelling.has_digit(count) { return none }
+  if not spelling.has_digit(count) or spelling.is_x_of_size(line, start + count.size) {
+    return none
+  }
 
   unit_start = line.skip(start + count.size, " ")
   unit_end = line.skip(unit_start, ascii_set_where(byte => byte is 'A'..='Z'))

@@ -115,10 +115,11 @@ fn without_counts(words: Name) -> Name {
   kept
 }
 
-// As in "8812", "2x" or "x2".
+// As in "8812", "2x" or "x2", but not a size such as "8x10".
 fn is_number(word: Text) -> Bool {
   word.chars.any(char => unicode.is_digit(char))
     and word.chars.all(char => char == 'x' or unicode.is_digit(char))
+    and not word.trim_chars("x").has('x')
 }
 
 fn spelled(words: [Text]) -> Text { words.join(" ").upper_ascii() }

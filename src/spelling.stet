@@ -107,6 +107,25 @@ pub fn joined(parts: [Word]) -> List<Cell> { parts.map(word => word.cells).join(
 
 pub fn has_digit(spelled: [u8]) -> Bool { spelled.any(byte => byte.is_digit()) }
 
+// Whether the X at `at` joins two whole numbers, as in 8X10. In 3X2.00 or 3X2$ it's a count's.
+pub fn is_x_of_size(spelled: [u8], at: Size) -> Bool {
+  if spelled.slice(at - 1, at + 2) is not some(['0'..='9', 'X', '0'..='9']) { return false }
+  var start = at
+  while start > 0 and spelled[start - 1].is_digit() { start -= 1 }
+  if spelled[..start] is [.., '0'..='9', '.' | ','] | [.., '$'] { return false }
+  match spelled[spelled.skip(at + 1, ascii_set("0123456789"))..] {
+    ['.' | ',' | '\'', '0'..='9', ..] | ['$', ..] => false
+    [' ', '$', '0'..='9', ..] | [' ', '$', ' ', '0'..='9', ..] => true  // That's the next number's.
+    [' ', '$', ..] => false
+    else => true
+  }
+}
+
+// A size is a word of a name, as A2 is. So this gives it an A, where an X would be set aside.
+pub fn with_sizes_as_words(spelled: [u8]) -> List<u8> {
+  List.filled_by(spelled.size, at => if is_x_of_size(spelled, at) { 'A' } else { spelled[at] })
+}
+
 // `list` is words with spaces between them. Searching it is much faster than splitting it.
 pub fn is_listed(word: [u8], list: Str) -> Bool {
   var rest = list.bytes

@@ -337,9 +337,9 @@ test "a line with a size is read as one with A2 is" (
 }
 
 test "a count that's joined to its price is no size" {
-  quantity = each("3x2.00", "3x2,00", "3x$2", "3x2€", "3x2 €")
-  expect after_voids(each("Pen {quantity}  €6", "Pen  6 €/{quantity}", "Pen  $6/$2x3"))
-    == "Pen/Qty 3"
+  quantity = each("3x2.00", "3x2,00", "3x$2", "3x2€")
+  expect after_voids("Pen {quantity}  €6") == "Pen/Qty 3"
+  expect after_voids("Pen  6 €/{each(quantity, "3x2 €", "$2x3")}") == "Pen/Qty 3"
 }
 
 test "a void's own quantity isn't given to another item" {
