@@ -107,7 +107,14 @@ pub spec fn shows(rows: [Row], line: Line, width: Int) -> Bool {
 }
 
 // As in "Tendered 100.00   Change 6.00".
-fn has_earlier_amount(line: Line) -> Bool { amounts.are_in(spelling.of(line.text)) }
+fn has_earlier_amount(line: Line) -> Bool {
+  text = spelling.of(line.text)
+
+  // In "30 €   35 €", the first sign has been read with the last amount.
+  has_lost_sign =
+    text is [.., '0'..='9'] and not line.has_gap and spelling.of(line.amount).starts_with("$ ")
+  has_lost_sign or amounts.are_in(text)
+}
 
 spec fn ends_with_amount(rows: [Row]) -> Bool {
   every at in 0..rows.size - 1 { rows[at].amount.is_empty() }

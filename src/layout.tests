@@ -126,3 +126,8 @@ test "a line's only amount is on its first row that has room" (
     expect row.size + " 6.00".size > width
   }
 }
+
+test "an earlier amount counts even if only a gap parts its currency from the last" {
+  line = "Exhibition catalogue, hardback  30 €     35 €"
+  expect unspaced(refitted(line, 32)) == unspaced(line)
+}
