@@ -110,3 +110,16 @@ awk 'BEGIN {
 }' | refit
 test "$(tr ' ' '\n' < printed | grep -c '^returns$')" -eq 40000
 test "$(count '^No cash refunds$')" -eq 40000
+
+# Very many weights and offers above their items, and a policy of very many linked lines.
+awk 'BEGIN {
+  for (n = 0; n < 5000; n++) {
+    print "0.355 kg @ 9.99/kg\nToffee   3.55\n3 for 4.50\nPrint 8x10   4.50\nMaster Card 4242   8.05"
+  }
+  print "TOTAL   0.00\nRETURNS BY CARD"
+  for (n = 0; n < 20000; n++) print "OR UNTIL 31 JANUARY 2027"
+}' | refit
+test "$(count '^  Qty 0\.355 kg$')" -eq 5000
+test "$(count '^  Qty 3$')" -eq 5000
+test "$(count '4242')" -eq 5000
+test "$(count 'JANUARY')" -eq 40000
