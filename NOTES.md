@@ -1,14 +1,5 @@
 # Notes
 
-## Open questions
-- **Are "Discover card 1005" and "Paid by Discover" payments?** "Discover" is only a card where it's
-  the line's one word, so we assume not, and above the total they may be listed as goods. A `payment`
-  name in the shop file avoids that.
-- **Should `omit: Bag` fit "Bag 30x40"?** A size is read as A2 is, so we assume not, and the shop file
-  needs `omit: Bag 30x40`.
-- **Are "8 x 10" and "8.5x11" sizes too?** We assume not, since a size is whole numbers with no spaces.
-  Before a unit price they're read as a count, so "Print 8 x 10  2 @ 12.00" is listed with Qty 8.
-
 ## Rules that must always hold
 1. No line is wider than the paper.
 2. Every amount keeps its exact digits, beside the item that it belongs to. The amounts of one line
@@ -44,6 +35,7 @@ Reading
   stand beside it, under the item's name. It's never the next item's, and isn't read inside a name.
 - Two whole numbers that an x joins with no spaces, as in 8x10, are a size. A line with one, or its
   void, is read as if that were "A2". With a currency, as in "3x2€", they're a count and its price.
+  "8 x 10" and "8.5x11" aren't sizes, so "Print 8 x 10  2 @ 12.00" is listed with Qty 8.
 - Without a cut or `--ends-with`, a receipt ends where its opening lines come again between two
   totals. Nothing is then printed until the input ends.
 - A receipt is read as UTF-8 if all of it is valid and no code page was chosen. Otherwise each byte
@@ -82,6 +74,7 @@ Gift copies
   it's a payment, and so is any line with a card's whole or masked number.
 - "Discover" is still a line's one word beside VOID, a currency, a mark such as ® or a number's mask.
   So it's a card even where it's one line of a wrapped name, and `goods: Discover` is refused.
+  "Discover card 1005" and "Paid by Discover" aren't payments, unless the shop file says so.
 - A payment whose amount is on a line below its name is left off if that line is indented, ends the
   name, or says only such words as "Redeemed" or "Device 4242". Any other is listed as an item, without
   the payment's line, as a pen is that's rung up after "Gift card declined".
@@ -157,7 +150,8 @@ The policy
 The shop file
 - A kind may be in any case. Spaces around a line or a kind, and a byte-order mark, are ignored.
 - Punctuation parts words, but an apostrophe doesn't, so `Artist's print` fits "ARTISTS PRINT". "A4"
-  and "8x10" are words and not numbers, and an x is only a count's if it's beside a number.
+  and "8x10" are words and not numbers, and an x is only a count's if it's beside a number. So
+  `omit: Bag` doesn't fit "Bag 30x40".
 - On a receipt in a code page, any letter outside ASCII stands for any other. If two names then look
   alike, the earlier counts.
 - A name may take up to four lines, and one more for its amount. A line of only numbers doesn't
