@@ -83,6 +83,31 @@ test "a file or standard input is refitted" with scenarios {
   })
 }
 
+test "a file may have CR LF, dots before an amount and decimal commas" with scenarios {
+  sale = """
+    Café mug...........................12,00 €
+    Bronze bust
+                                    1.234,50 €
+    TOTAL                           1.246,50 €
+    """
+  refitted = """
+    Café mug                 12,00 €
+    Bronze bust           1.234,50 €
+    TOTAL                 1.246,50 €
+    """
+  file = from_register(sale).replace("07/01/2027", "07.01.2027").replace("\n", "\r\n")
+  buyers = for_buyer(refitted).replace("07/01/2027", "07.01.2027")
+  with_tool(() => {
+    scenarios.write_file("sale.txt", file)
+    expect run_command("--gift sale.txt")
+      == CommandResult { stdout: torn_apart([buyers, gift_copy("Café mug\nBronze bust")]) }
+  })
+}
+
+test "--single-byte counts each byte of UTF-8 as a column" with scenarios {
+  expect_run("-w 12 --single-byte", "Café crème 2\n", "Café crème\n2\n")
+}
+
 test "commands reach the printer, unless the output is plain" with scenarios {
   input = "\u{1b}@{bold_on}Thank you{bold_off}\n{cut}{open_drawer}"
   with_tool(() => {
@@ -100,6 +125,26 @@ test "an unknown command is reported, and printing goes on" with scenarios {
       stderr: "refit: receipt 2: an unknown or unfinished printer command was left out\n",
     }
   })
+}
+
+test "a receipt with an unknown command has its gift copy, with no barcode" with scenarios {
+  barcode = "\u{1d}kE\u{4}1200"
+  sale = """
+    \u{1b}~Mug                                  12.00
+    TOTAL                                12.00
+    {barcode}Exchanges until 31.01.2027
+    """
+  refitted = """
+    Mug                        12.00
+    TOTAL                      12.00
+    {barcode}Exchanges until 31.01.2027
+    """
+  expect_run(
+    "--gift",
+    cut_apart([from_register(sale) + open_drawer]),
+    cut_apart([for_buyer(refitted) + open_drawer, gift_copy("Mug\n\nExchanges until 31.01.2027")]),
+    warning: "receipt 1: an unknown or unfinished printer command was left out",
+  )
 }
 
 test "a wrong width, a missing file and lost output each have their exit code" with scenarios {
@@ -143,6 +188,23 @@ test "a missing gift copy is reported, unless nothing was bought" with scenarios
   })
 }
 
+test "a sale whose total isn't recognized is printed, with a warning and no copy" with scenarios {
+  sale = """
+    Mug                                  12.00
+    SUMME                                12.00
+    """
+  refitted = """
+    Mug                        12.00
+    SUMME                      12.00
+    """
+  expect_run(
+    "--gift",
+    from_register(sale),
+    for_buyer(refitted),
+    warning: "receipt 1: no total was recognized, so there is no gift copy",
+  )
+}
+
 test "receipts with no cut between them each get a gift copy" with scenarios {
   sale = "Mug     5.00\nTOTAL   5.00\nThank you\n"
   gift = "- - - - - -\nGIFT RECEIPT\n\nMug\n- - - - - -\n"
@@ -155,6 +217,44 @@ test "receipts with no cut between them each get a gift copy" with scenarios {
       == "No. 1\n{sale}- - - - - -\nNo. 1\n\nGIFT RECEIPT\n\nMug\n- - - - - -\n"
         + "No. 2\n{sale}- - - - - -\nNo. 2\n\nGIFT RECEIPT\n\nMug\n- - - - - -\n"
   })
+}
+
+test "--ends-with parts receipts that each start with their own number" with scenarios {
+  input = """
+    Receipt 1042
+    Mug                                  12.00
+    TOTAL                                12.00
+    Thank you
+    Receipt 1043
+    Pen                                   3.00
+    TOTAL                                 3.00
+    Thank you
+
+    """
+  stdout = """
+    Receipt 1042
+    Mug                        12.00
+    TOTAL                      12.00
+    Thank you
+    - - - - - - - - - - - - - - - -
+              GIFT RECEIPT
+              Receipt 1042
+
+    Mug
+    - - - - - - - - - - - - - - - -
+    Receipt 1043
+    Pen                         3.00
+    TOTAL                       3.00
+    Thank you
+    - - - - - - - - - - - - - - - -
+              GIFT RECEIPT
+              Receipt 1043
+
+    Pen
+    - - - - - - - - - - - - - - - -
+
+    """
+  expect_run("--gift --ends-with 'Thank you'", input, stdout)
 }
 
 test "an odd byte in a journal only touches its own receipt" with scenarios {

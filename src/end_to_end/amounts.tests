@@ -48,11 +48,10 @@ test "a wrapped line's last amount comes after its earlier one" with scenarios {
 }
 
 test "an amount that the paper can't hold is reported" with scenarios {
-  with_tool(() => {
-    expect run_command("-w 8", input: "Urn  12,345.50") == CommandResult {
-      exit_code: 1,
-      stdout: "Urn\n  12,345\n  .50\n",
-      stderr: "refit: receipt 1: an amount is wider than the paper, and was split\n",
-    }
-  })
+  expect_run(
+    "-w 8",
+    "Urn  12,345.50{each("", "\n")}",
+    "Urn\n  12,345\n  .50\n",
+    warning: "receipt 1: an amount is wider than the paper, and was split",
+  )
 }

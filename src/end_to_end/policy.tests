@@ -254,6 +254,40 @@ test "a policy with a card's digits is left off" with scenarios {
   expect_gift_copy(sale, refitted, copied)
 }
 
+test "a price leaves a name or takes its passage with it, and other numbers stay" with scenarios {
+  footer = """
+    Returns now 60 days
+    No returns at 50% off
+    Returns over $50 need ID
+    No refunds on
+    éclairs
+    """
+  sale = """
+    Blue mug (was 15.00)                 12.00
+    Puzzle, 1,000 pieces                 18.00
+    TOTAL                                30.00
+
+    {footer}
+    """
+  refitted = """
+    Blue mug (was 15.00)       12.00
+    Puzzle, 1,000 pieces       18.00
+    TOTAL                      30.00
+
+    {footer}
+    """
+  copied = """
+    Blue mug
+    Puzzle, 1,000 pieces
+
+    Returns now 60 days
+    No returns at 50% off
+    No refunds on
+    éclairs
+    """
+  expect_gift_copy(sale, refitted, copied)
+}
+
 test "a policy stays centered and bold, above the blank lines and the cut" with scenarios {
   sale = """
     Mug                                  12.00

@@ -144,6 +144,30 @@ test "omitted goods are on no gift copy" with scenarios {
   )
 }
 
+test "a size is a word of a name" with scenarios {
+  shop_file = "omit: Bag\nomit: Box 8x10\n"
+  sale = """
+    Bag                                   0.10
+    Bag 30x40                             8.00
+    Box 8x10                              1.00
+    10x15 card                            3.00
+    TOTAL                                12.10
+    """
+  refitted = """
+    Bag                         0.10
+    Bag 30x40                   8.00
+    Box 8x10                    1.00
+    10x15 card                  3.00
+    TOTAL                      12.10
+    """
+  expect_run(
+    "--gift --shop shop.txt",
+    from_register(sale),
+    torn_apart([for_buyer(refitted), gift_copy("Bag 30x40\n10x15 card")]),
+    shop_file,
+  )
+}
+
 fn expect_refusal(shop_file: [u8], message: Str) {
   input = from_register(priced("Mug", 1200) + priced("TOTAL", 1200).trim_end())
   with_tool(() => {
