@@ -1,4 +1,4 @@
-import ./helpers { drawn, slips_of, text_of }
+import ./helpers { drawn, listed, slips_of, text_of }
 import ./layout
 
 fn gifts_of(input: Str) -> Gifts {
@@ -15,10 +15,6 @@ fn copied_lines(input: Str) -> List<Line> {
 fn gift_of(input: Str) -> Text {
   lines = copied_lines(input)
   drawn(lines.flat_map(line => layout.lay_out(line, layout.page_for(lines, 24)))).join("\n")
-}
-
-fn items_on(sale: Str) -> Text {
-  copy gift_of("{sale}\nTOTAL  1.00").trim_prefix("      GIFT RECEIPT\n\n")
 }
 
 test "a gift copy has the shop and the items, and nothing about money" {
@@ -58,20 +54,20 @@ test "a gift copy has the shop and the items, and nothing about money" {
 }
 
 test "a unit price leaves only its quantity" {
-  expect items_on("Pen 2 @ 1.50   3.00") == "Pen\n  Qty 2"
-  expect items_on("Fudge\n  0.350 kg @ 12.00/kg   4.20") == "Fudge\n  Qty 0.350 kg"
-  expect items_on("Pen    2    1.50   3.00") == "Pen 2"
-  expect items_on("Pen   3.00\n1.50 x 2.00") == "Pen"
+  expect listed("Pen 2 @ 1.50   3.00") == "Pen/  Qty 2"
+  expect listed(`Fudge/  0.350 kg @ 12.00\/kg   4.20`) == "Fudge/  Qty 0.350 kg"
+  expect listed("Pen    2    1.50   3.00") == "Pen 2"
+  expect listed("Pen   3.00/1.50 x 2.00") == "Pen"
 }
 
 test "a description may come on the line before its amount" {
-  expect items_on("Mug  5.00\nOffer  -1.00\nRosetta Stone\nbookends  45.00")
-    == "Mug\nRosetta Stone\n  bookends"
+  expect listed("Mug  5.00/Offer  -1.00/Rosetta Stone/bookends  45.00")
+    == "Mug/Rosetta Stone/  bookends"
 }
 
 test "a voided item is left off" {
-  expect items_on("Mug  5.00\nPen  5.00\nPin  1.00\nVOID  -5.00") == "Mug\nPin"
-  expect items_on("Mug  5.00\nPen  5.00\nPin  1.00\nVOID Mug  -5.00") == "Pen\nPin"
+  expect listed("Mug  5.00/Pen  5.00/Pin  1.00/VOID  -5.00") == "Mug/Pin"
+  expect listed("Mug  5.00/Pen  5.00/Pin  1.00/VOID Mug  -5.00") == "Pen/Pin"
 }
 
 test "a receipt with no items, or no total, has no gift copy" {
@@ -98,28 +94,28 @@ test "a gift copy has the receipt's date and number, from above or below the ite
       """
 }
 
-expect items_on("Qty Item   Price   Total\n  2 Mug     4.50    9.00") == "2 Mug"
+expect listed("Qty Item   Price   Total/  2 Mug     4.50    9.00") == "2 Mug"
 
 test "a payment is left off however its amount is set out" {
   payment = each(
-    "Gift voucher\n  No. 6035      10.00",
-    "Gift card\n  6035 7101\n  Redeemed      10.00",
-    "Gift card\n  2 @ 5.00      10.00",
-    "2 @ 5.00\nGift card       10.00",
-    "Gift card\n                10.00",
-    "Voucher 10.00\n  No. 6035",
-    "  Gift card     10.00\n  Remaining     15.00",
+    "Gift voucher/  No. 6035      10.00",
+    "Gift card/  6035 7101/  Redeemed      10.00",
+    "Gift card/  2 @ 5.00      10.00",
+    "2 @ 5.00/Gift card       10.00",
+    "Gift card/                10.00",
+    "Voucher 10.00/  No. 6035",
+    "  Gift card     10.00/  Remaining     15.00",
   )
 
-  expect items_on("Mug              5.00\n{payment}\nPen              1.00") == "Mug\nPen"
+  expect listed("Mug              5.00/{payment}/Pen              1.00") == "Mug/Pen"
 }
 
 test "the lines around a payment are read as before" {
-  expect items_on("  Mug  5.00\n  Voucher  2.00\n  Pen  1.00") == "Mug\nPen"
-  expect items_on("Voucher  2.00\n  2 Pen  1.00") == "2 Pen"
-  expect items_on("Voucher  2.00\nMug with\na lid  5.00") == "Mug with\n  a lid"
-  expect items_on("Mug  5.00\nHand wash\nVoucher  2.00") == "Mug\n  Hand wash"
-  expect items_on("Mug  5.00\n  Voucher inside\nPen  1.00") == "Mug\n  Voucher inside\nPen"
+  expect listed("  Mug  5.00/  Voucher  2.00/  Pen  1.00") == "Mug/Pen"
+  expect listed("Voucher  2.00/  2 Pen  1.00") == "2 Pen"
+  expect listed("Voucher  2.00/Mug with/a lid  5.00") == "Mug with/  a lid"
+  expect listed("Mug  5.00/Hand wash/Voucher  2.00") == "Mug/  Hand wash"
+  expect listed("Mug  5.00/  Voucher inside/Pen  1.00") == "Mug/  Voucher inside/Pen"
 }
 
 test "the total is found even if it's indented under a payment, or ends in PAY" {
@@ -134,28 +130,28 @@ test "a number that's centered under a payment is still the receipt's" {
   ) == "      GIFT RECEIPT\n      Receipt 1042\n\nMug"
 }
 
-expect items_on("Pen  1.00\nMug  5.00\nVoucher  -5.00\nVOID  -5.00") == "Pen"
-expect items_on("Balance  0.00\nGreeting card  3.00") == "Greeting card"
+expect listed("Pen  1.00/Mug  5.00/Voucher  -5.00/VOID  -5.00") == "Pen"
+expect listed("Balance  0.00/Greeting card  3.00") == "Greeting card"
 expect gifts_of("TOTAL  5.00\nVISA  5.00\n  Balance  1.00\n  Left  1.00") == Gifts {}
 
 test "a wrapped name may start with a word such as Total, but not with a payment's" {
   name = each("Total Eclipse", "Climate Change")
-  expect items_on("Mug  5.00\n{name}\nposter  9.00") == "Mug\n{name}\n  poster"
+  expect listed("Mug  5.00/{name}/poster  9.00") == "Mug/{name}/  poster"
   other = each("Running total", "Change due", "Card declined", "Total so far 5.00 only")
-  expect items_on("Mug  5.00\n{other}\nPoster  9.00") == "Mug\nPoster"
+  expect listed("Mug  5.00/{other}/Poster  9.00") == "Mug/Poster"
 }
 
-expect items_on("3 @ 3.00\nPen  9.00\n1 @ 0.50\nCoupon  -0.50") == "Pen\n  Qty 3"
+expect listed("3 @ 3.00/Pen  9.00/1 @ 0.50/Coupon  -0.50") == "Pen/  Qty 3"
 
 test "a quantity under a discount is the item's, if it comes to the item's amount" {
-  expect items_on("Pen  4.50\nOffer  -0.45\n  3 @ 1.50") == "Pen\n  Qty 3"
-  expect items_on("Pen  4.50\nOffer  -0.45\n  3 @ 0.15") == "Pen"
+  expect listed("Pen  4.50/Offer  -0.45/  3 @ 1.50") == "Pen/  Qty 3"
+  expect listed("Pen  4.50/Offer  -0.45/  3 @ 0.15") == "Pen"
 }
 
 test "an item isn't taken for a card because of its code or its count" {
-  expect items_on("Pen  1.00\nMug  5012345678904  12.00  12.00") == "Pen\nMug 5012345678904"
-  expect items_on("Pen  1.00\nA5 card  3.00") == "Pen\nA5 card"
-  expect items_on("Pen  1.00\nCard 2 @ 1.50  3.00") == "Pen\nCard\n  Qty 2"
+  expect listed("Pen  1.00/Mug  5012345678904  12.00  12.00") == "Pen/Mug 5012345678904"
+  expect listed("Pen  1.00/A5 card  3.00") == "Pen/A5 card"
+  expect listed("Pen  1.00/Card 2 @ 1.50  3.00") == "Pen/Card/  Qty 2"
 }
 
 type ProductCode = Int where 1_000_000_000_000 <= it <= 9_999_999_999_999
@@ -179,7 +175,7 @@ test "an item is listed whatever numbers are beside its name" (
   counting: Counting,
 ) {
   name = each("Mug {code}", "{code} 2027 diary", "Card", "A5 card")
-  expect items_on("Pen  1.00\n{counting.label(name, count)}  {count * 12}.00")
+  expect listed("Pen  1.00/{counting.label(name, count)}  {count * 12}.00")
     .words()
     .list()
     .join(" ")
@@ -188,30 +184,30 @@ test "an item is listed whatever numbers are beside its name" (
 
 test "a payment is left off if its name wraps" {
   payment = each(
-    "Gift certificate 6035 7101\nRedeemed  10.00",
-    "Apple Pay\nDevice 4242  10.00",
-    "Museum gift\n  certificate 6035 7101  10.00",
+    "Gift certificate 6035 7101/Redeemed  10.00",
+    "Apple Pay/Device 4242  10.00",
+    "Museum gift/  certificate 6035 7101  10.00",
   )
 
-  expect items_on("Mug  5.00\n{payment}\nPen  1.00") == "Mug\nPen"
+  expect listed("Mug  5.00/{payment}/Pen  1.00") == "Mug/Pen"
 }
 
 test "a payment's lines with no amount aren't an item's notes or name" {
-  slip = each("VISA ****4242\n  J SMITH\n  Exp 12/29", "CARDHOLDER COPY\nJ SMITH", "  Voucher 6035")
-  expect items_on("Mug  5.00\n{slip}") == "Mug"
-  expect items_on("------\nVISA ****4242\nMug  5.00") == "Mug"
+  slip = each(`VISA ****4242/  J SMITH/  Exp 12\/29`, "CARDHOLDER COPY/J SMITH", "  Voucher 6035")
+  expect listed("Mug  5.00/{slip}") == "Mug"
+  expect listed("------/VISA ****4242/Mug  5.00") == "Mug"
 }
 
 expect gift_of("Voucher 6035 7101\n------\nMug  5.00\nTOTAL  5.00") == "      GIFT RECEIPT\n\nMug"
 
 test "a wrapped name is listed whole, and under no other item" {
-  name = "Rosetta Stone\nbookends, resin,\npair  45.00"
-  listed = "Rosetta Stone\n  bookends, resin,\n  pair"
-  expect items_on("------\n{name}") == listed
-  expect items_on("Mug  5.00\n{each("", "Offer  -1.00\n")}{name}") == "Mug\n{listed}"
-  expect items_on("Mug  5.00\nGreeting card\nwith envelope  3.00")
-    == "Mug\nGreeting card\n  with envelope"
-  expect items_on("Rosetta Stone  45.00\n  bookends\nMug  5.00") == "Rosetta Stone\n  bookends\nMug"
+  name = "Rosetta Stone/bookends, resin,/pair  45.00"
+  whole = "Rosetta Stone/  bookends, resin,/  pair"
+  expect listed("------/{name}") == whole
+  expect listed("Mug  5.00/{each("", "Offer  -1.00/")}{name}") == "Mug/{whole}"
+  expect listed("Mug  5.00/Greeting card/with envelope  3.00")
+    == "Mug/Greeting card/  with envelope"
+  expect listed("Rosetta Stone  45.00/  bookends/Mug  5.00") == "Rosetta Stone/  bookends/Mug"
 }
 
 test "the header's last line isn't the start of the first item's name" {
@@ -293,12 +289,12 @@ test "a card or a total isn't listed for having another word beside it" {
     "Total goods value",
   )
 
-  expect items_on("Mug  5.00\n{line}  5.00") == "Mug"
+  expect listed("Mug  5.00/{line}  5.00") == "Mug"
 }
 
 test "a payment costs a name its first line, but a notice in the header doesn't" {
-  name = "Rosetta Stone\nBookends  45.00"
-  expect items_on("Mug  5.00\nCASH  2.00\n{name}") == "Mug\nBookends"
-  expect items_on("CASH  2.00\n------\n{name}") == "Bookends"
-  expect items_on("VISA accepted\n------\n{name}") == "Rosetta Stone\n  Bookends"
+  name = "Rosetta Stone/Bookends  45.00"
+  expect listed("Mug  5.00/CASH  2.00/{name}") == "Mug/Bookends"
+  expect listed("CASH  2.00/------/{name}") == "Bookends"
+  expect listed("VISA accepted/------/{name}") == "Rosetta Stone/  Bookends"
 }

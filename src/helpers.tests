@@ -2,7 +2,7 @@
 import ./cells { Cell }
 import ./printer { Printer }
 import ./receipt { Line }
-import ./refit { Job }
+import ./refit { Job, Warning }
 import ./rows { Row }
 import ./shop { Shop }
 import ./stream { Reader, Slip }
@@ -20,7 +20,7 @@ pub fn slips_of(input: [u8]) -> List<Slip> {
   reader.read(input) + reader.finish()
 }
 
-pub fn cells_of(line: Str) -> List<Cell> { slips_of(line)[0].lines[0].cells }
+pub fn cells_of(line: [u8]) -> List<Cell> { slips_of(line)[0].lines[0].cells }
 
 pub fn shop_of(file: Str) -> Shop {
   Shop.parse(file) catch _ { panic("a wrong shop file") }
@@ -56,16 +56,45 @@ pub fn priced(label: Str, cents: Int) -> Text {
 
 pub fn money(cents: Int) -> Text { "{cents / 100}.{(cents % 100).zero_pad(2)}" }
 
-// What --gift adds to a receipt. There are no rows if there's no gift copy.
-pub data GiftRun { rows: List<Text>, warnings: List<Text> = [] }
+// What --gift adds to a receipt: the rows of each copy, and the warnings.
+pub data GiftRun { copies: List<List<Text>> = [], warnings: List<Warning> = [] }
 
-pub fn run_gift(receipt: Str, shop_file: Str = "") -> GiftRun {
+pub fn run_gift(receipt: Str, shop_file: Str = "", wants_gift_copy: Bool = true) -> GiftRun {
   var printer = Printer(32)
-  job = Job { wants_gift_copy: true, shop: shop_of(shop_file) }
+  job = Job { wants_gift_copy, shop: shop_of(shop_file) }
   warnings = refit.print_slip(edit printer, slips_of(receipt + cut)[0], job)
   output = printer.take_output().into_text() else panic("not UTF-8")
-  GiftRun {
-    rows: output.split_text(cut)[1].lines().map(row => copy row),
-    warnings: warnings.map(warning => "{warning.message}"),
+  papers = output.split_text(cut)
+  copies = papers[1..papers.size - 1].map(paper => paper.lines().map(row => copy row))
+  GiftRun { copies, warnings }
+}
+
+// The rows of the only copy, or no rows if there's no copy.
+pub fn GiftRun.rows(self) -> List<Text> {
+  match @copies {
+    [] => []
+    [only] => only
+    else => panic("several copies")
   }
+}
+
+pub fn GiftRun.map_rows(self, change: fn(Str) -> Text) -> GiftRun {
+  GiftRun { ..self, copies: @copies.map(rows => rows.map(row => change(row))) }
+}
+
+// Each copy on one line, with slashes between its rows, and then each warning, as "!unfit_void".
+// A heading of nothing but the title is left out.
+pub fn GiftRun.summary(self) -> List<Text> {
+  @copies.map(rows => copy rows.join("/").trim_prefix("          GIFT RECEIPT//"))
+    + @warnings.map(warning => "!{warning.name}")
+}
+
+// Lets a test write a receipt on one line, with slashes between its lines. `\/` is a real slash.
+pub fn unslashed(lines: Str) -> Text {
+  lines.split_text(`\/`).map(part => part.replace("/", "\n")).join("/")
+}
+
+// The summary for these items and a TOTAL. A slash parts the lines, here and in the result.
+pub fn listed(items: Str, shop_file: Str = "") -> Text {
+  run_gift(unslashed("{items}/TOTAL  1.00/"), shop_file).summary().join("/")
 }

@@ -1,13 +1,13 @@
 // These tests pay for one sale in many ways, and expect the same gift copy each time.
-import ./helpers { GiftRun, bold_off, bold_on, priced }
+import ./helpers { GiftRun, bold_off, bold_on, priced, run_gift }
 
 const shop_file = "payment: Loyalty points\npayment: Purchase order"
 
-// The shop file only matters to a sale that has one of its names.
-fn run_gift(receipt: Str) -> GiftRun {
-  run = helpers.run_gift(receipt, shop_file)
+// Runs a receipt with that shop file, which should only matter if the sale has one of its names.
+fn gift_for(receipt: Str) -> GiftRun {
+  run = run_gift(receipt, shop_file)
   if not receipt.contains("Loyalty") and not receipt.contains("PURCHASE") {
-    expect helpers.run_gift(receipt) == run
+    expect run_gift(receipt) == run
   }
 
   run
@@ -100,21 +100,23 @@ test "a gift copy is the same however the sale was paid for" (payments: List<Pay
     priced("BALANCE DUE", 1850),
   ]
 
-  expect run_gift(paid(sale, payments)) == GiftRun {
-    rows: [
-      "        CITY MUSEUM SHOP",
-      "",
-      "          GIFT RECEIPT",
-      "           07/01/2027",
-      "          Receipt 1042",
-      "",
-      "Card",
-      "  Qty 3",
-      "Mug",
-      "  Blue",
-      "Apple",
-      "Pear",
-      "  Qty 1",
+  expect gift_for(paid(sale, payments)) == GiftRun {
+    copies: [
+      [
+        "        CITY MUSEUM SHOP",
+        "",
+        "          GIFT RECEIPT",
+        "           07/01/2027",
+        "          Receipt 1042",
+        "",
+        "Card",
+        "  Qty 3",
+        "Mug",
+        "  Blue",
+        "Apple",
+        "Pear",
+        "  Qty 1",
+      ],
     ],
   }
 }
@@ -131,7 +133,7 @@ test "a card is left off whatever follows its brand" (brand: Brand, letters: Lis
   rest = letters.first_items(16).map(byte => "{Char("ABEINRST 0123.#".bytes[Int(byte) % 15])}")
   sale = [priced("Mug", 1200), priced("TOTAL", 1200)]
   card = priced("{brand.label} {rest.join("")}", 1200)
-  expect run_gift(paid([sale[0], card, sale[1]], [])) == run_gift(paid(sale, []))
+  expect gift_for(paid([sale[0], card, sale[1]], [])) == gift_for(paid(sale, []))
 }
 
 table Card   | label: Str {
@@ -173,13 +175,13 @@ test "a gift copy is the same whichever card paid" (payments: List<(Card, Mentio
     "\nReturns in 30 days\n",
   ]
 
-  unpaid = run_gift(paid(parts, []))
+  unpaid = gift_for(paid(parts, []))
   for (card, mention, place) in payments {
     parts[place].add(mention.lines.replace("VISA", card.label).replace("/", "\n") + "\n")
   }
 
-  expect run_gift(paid(parts, [])) == unpaid
-  expect unpaid.rows[6..].join("/")
+  expect gift_for(paid(parts, [])) == unpaid
+  expect unpaid.rows()[6..].join("/")
     == "Mug/  Blue/Discover Egypt/American Expressionism/Discover Rome//Returns in 30 days"
 }
 
@@ -188,19 +190,19 @@ test "a brand of two words counts wherever VISA does" {
   line = each("VISA chip  12.00", "Paid by VISA  12.00", "Refunds go to your VISA", "We take VISA")
   var parts: List<Text> = [priced("Mug", 1200), priced("SUBTOTAL", 1200), priced("TOTAL", 1200)]
   parts.insert(each(0..4), "{line}\n")
-  expect run_gift(paid(parts, []).replace("VISA", brand)) == run_gift(paid(parts, []))
+  expect gift_for(paid(parts, []).replace("VISA", brand)) == gift_for(paid(parts, []))
 }
 
 test "a brand of two words may wrap" {
   (first, second) = each(("Master", "Card 4242"), ("American", "Express"))
   sale = [priced("Mug", 1200), priced("TOTAL", 1200)]
   card = "{first}\n" + priced(second, 1200)
-  expect run_gift(paid([sale[0], card, sale[1]], [])) == run_gift(paid(sale, []))
+  expect gift_for(paid([sale[0], card, sale[1]], [])) == gift_for(paid(sale, []))
 }
 
 test "goods may have a part of a brand's name" {
   name = each("Discover A-Z", "Discover A4", "Discover 日本", "Discovery", "Postmaster card")
-  expect run_gift(priced("Mug", 1200) + priced(name, 900) + priced("TOTAL", 2100)).rows[2..]
+  expect gift_for(priced("Mug", 1200) + priced(name, 900) + priced("TOTAL", 2100)).rows()[2..]
     == ["Mug", name]
 }
 
@@ -208,7 +210,7 @@ test "a card is left off however its number is masked" {
   mask = each("*", "X", "x", "#", "•", "●").repeat(each(4, 12)) + each("", " ", "-")
   sale = [priced("Mug", 1200), priced("TOTAL", 1200)]
   card = priced("Chase {mask}4242", 1200)
-  expect run_gift(paid([sale[0], card, sale[1]], [])) == run_gift(paid(sale, []))
+  expect gift_for(paid([sale[0], card, sale[1]], [])) == gift_for(paid(sale, []))
 }
 
 // How a payment that isn't on one line is set out.
@@ -243,19 +245,19 @@ test "a payment on several lines changes nothing either" (payments: List<(Means,
     priced("BALANCE DUE", 1500),
   ]
 
-  unpaid = run_gift(paid(parts, []))
+  unpaid = gift_for(paid(parts, []))
   for (means, spread, place) in payments { parts[place % parts.size].add(spread.write(means)) }
-  expect run_gift(paid(parts, [])) == unpaid
-  expect unpaid.rows.last_items(5) == ["Mug", "  Blue", "Pear", "  Qty 2", "Apple"]
+  expect gift_for(paid(parts, [])) == unpaid
+  expect unpaid.rows().last_items(5) == ["Mug", "  Blue", "Pear", "  Qty 2", "Apple"]
 }
 
 test "a sale of nothing else has no gift copy and no warning" (payments: List<Payment>) {
-  expect run_gift(paid([priced("TOTAL", 1200)], payments)) == GiftRun { rows: [] }
+  expect gift_for(paid([priced("TOTAL", 1200)], payments)) == GiftRun {}
 }
 
 test "a payment's void in bold doesn't make the title bold" {
   sale = priced("Mug", 1200) + priced("Voucher", 500) + bold_on + priced("VOID Voucher", -500)
-  expect run_gift(sale + bold_off + priced("TOTAL", 1200)).rows[0].trim() == "GIFT RECEIPT"
+  expect gift_for(sale + bold_off + priced("TOTAL", 1200)).rows()[0].trim() == "GIFT RECEIPT"
 }
 
 // What a register may print under a payment, with no amount.
@@ -292,21 +294,22 @@ test "nothing under a payment is listed, whatever is rung up next" (
     priced("BALANCE DUE", 2000),
   ]
 
-  unpaid = run_gift(paid(parts, []))
+  unpaid = gift_for(paid(parts, []))
   for (means, opening, stubs, place) in payments {
     parts[place].add(opening.write(means) + stubs.map(stub => "{stub.line}\n").join(""))
   }
 
-  expect run_gift(paid(parts, [])) == unpaid
-  expect unpaid.rows.last_items(7) == ["Mug", "  Blue", "Pen", "  Qty 2", "2 Pins", "Pear", "Apple"]
+  expect gift_for(paid(parts, [])) == unpaid
+  expect unpaid.rows().last_items(7)
+    == ["Mug", "  Blue", "Pen", "  Qty 2", "2 Pins", "Pear", "Apple"]
 }
 
 test "a name that plainly wraps is whole under a payment" (means: Means, opening: Opening) {
   name = "Silk scarf\n" + priced(each("  Blue", "  1 @ 30.00", "1 @ 30.00", "with tassels"), 3000)
   (mug, total) = (priced("Mug", 1200), priced("TOTAL", 4200))
-  unpaid = run_gift(paid([mug, name, total], []))
-  expect run_gift(paid([mug, opening.write(means), name, total], [])) == unpaid
-  expect unpaid.rows.has("Silk scarf")
+  unpaid = gift_for(paid([mug, name, total], []))
+  expect gift_for(paid([mug, opening.write(means), name, total], [])) == unpaid
+  expect unpaid.rows().has("Silk scarf")
 }
 
 test "the policy is the same however the sale was paid for" (payments: List<Payment>) {
@@ -314,9 +317,9 @@ test "the policy is the same however the sale was paid for" (payments: List<Paym
   sale = [priced("Mug", 1200), priced("SUBTOTAL", 1200), priced("TOTAL", 1200)]
   run = payments_then(policy, sale, payments)
   expect run == payments_then(policy, sale, [])
-  expect run.rows.last()?.trim() == policy.trim()
+  expect run.rows().last()?.trim() == policy.trim()
 }
 
 fn payments_then(footer: Str, sale: [Text], payments: [Payment]) -> GiftRun {
-  run_gift(paid(sale, payments).replace("07/01/2027", "{footer}\n07/01/2027"))
+  gift_for(paid(sale, payments).replace("07/01/2027", "{footer}\n07/01/2027"))
 }

@@ -1,4 +1,6 @@
-import ./helpers { bold_off, bold_on, cut, priced, run_gift, slips_of, wide_off, wide_on }
+import ./helpers {
+  bold_off, bold_on, cut, priced, run_gift, slips_of, unslashed, wide_off, wide_on,
+}
 import ./printer { Printer }
 import ./refit { Job }
 import ./rows { PaperWidth }
@@ -7,9 +9,9 @@ fn mug_sale() -> Text { priced("Mug", 1200) + priced("TOTAL", 1200) }
 
 // The words that follow the mug on its gift copy. A slash parts the lines, here and in the footer.
 fn policy_in(footer: Str, shop_file: Str = "") -> Text {
-  run = run_gift(mug_sale() + footer.replace("/", "\n") + "\n", shop_file)
-  if not run.warnings.is_empty() or run.rows[2] != "Mug" { panic("not the mug's copy") }
-  run.rows[3..].filter(row => not row.is_empty()).map(row => row.trim()).join("/")
+  run = run_gift(mug_sale() + unslashed(footer) + "\n", shop_file)
+  if not run.warnings.is_empty() or run.rows()[2] != "Mug" { panic("not the mug's copy") }
+  run.rows()[3..].filter(row => not row.is_empty()).map(row => row.trim()).join("/")
 }
 
 test "a passage is policy if it has one of the words, whole" {
@@ -24,7 +26,7 @@ test "a passage takes in the lines below it that start in lower case" {
     == "Keep this/for any/returns/or swaps"
   expect policy_in("No refunds on/éclairs") == "No refunds on/éclairs"
   expect policy_in("No refunds//see you soon") == "No refunds"
-  expect run_gift(mug_sale() + "Hello\n\nno refunds\n").rows[2..] == ["Mug", "", "no refunds"]
+  expect run_gift(mug_sale() + "Hello\n\nno refunds\n").rows()[2..] == ["Mug", "", "no refunds"]
   expect policy_in("no refunds") == "no refunds"
 }
 
@@ -85,11 +87,11 @@ test "a linked line starts its own row" {
 
 test "nothing above the total counts, even after a gift card's balance" {
   sale = "No returns\n-----\nMug  5.00\nGift card  2.00\n  Balance  9.00\nPen  1.00\n  No refunds\n"
-  expect run_gift(sale + "TOTAL  4.00\n").rows.last_items(3) == ["Mug", "Pen", "  No refunds"]
+  expect run_gift(sale + "TOTAL  4.00\n").rows().last_items(3) == ["Mug", "Pen", "  No refunds"]
 }
 
 test "the shop's total is a total" {
-  expect run_gift("Mug  5.00\nSumme  5.00\nNo refunds\n", "total: Summe").rows[2..]
+  expect run_gift("Mug  5.00\nSumme  5.00\nNo refunds\n", "total: Summe").rows()[2..]
     == ["Mug", "", "No refunds"]
 }
 
@@ -181,7 +183,7 @@ table Phrase | text: Str             | meaning: Meaning {
 
 // The words that follow the mug on its gift copy, however they wrap.
 fn policy_words_in(footer: Str) -> Text {
-  run_gift("{mug_sale()}{footer}\n").rows[3..].join(" ").words().list().join(" ")
+  run_gift("{mug_sale()}{footer}\n").rows()[3..].join(" ").words().list().join(" ")
 }
 
 test "a passage is left off just if a long number follows a card" (phrases: List<(Phrase, Bool)>) {

@@ -1,27 +1,16 @@
-import ./helpers { cut, shop_of, slips_of }
-import ./printer { Printer }
-import ./refit { Job }
+import ./helpers { run_gift, unslashed }
 
 const keys = "gift item: Gift slip\ngift sale: Gift slip all\nomit: Wrapping"
 
-// Each copy's items on one line, and then each warning's name. A slash parts the lines.
-fn copies(sale: Str, wants_gift_copy: Bool = true) -> List<Text> {
-  var printer = Printer(32)
-  job = Job { wants_gift_copy, shop: shop_of(keys) }
-  warnings = refit.print_slip(edit printer, slips_of(sale.replace("/", "\n") + cut)[0], job)
-  output = printer.take_output().into_text() else panic("not UTF-8")
-  papers = output.split_text(cut)
-  papers[1..papers.size - 1].map(paper => {
-    paper.trim().trim_prefix("GIFT RECEIPT\n\n").replace("\n  ", "/").replace("\n", "/")
-  }) + warnings.map(warning => "{warning.name}")
-}
+// Each copy's items, and then the warnings. A slash parts the lines.
+fn with_keys(sale: Str) -> List<Text> { run_gift(unslashed(sale), keys).summary() }
 
 test "a key asks for the sale's copy from anywhere among the items" {
   var lines: List<Str> = ["Mug  5.00", "Pen  1.00", "SUBTOTAL  6.00", "CASH  1.00", "TOTAL  5.00"]
   at = each(0..=5)
   lines.insert(at, each("Gift slip all  0.00", "GIFT SLIP (ALL)  FREE", "Gift slip/  all  0.50"))
-  expect copies(lines.join("/")).join("|") == if at < 5 { "Mug/Pen" } else { "" }
-  expect copies(lines.join("/"), wants_gift_copy: false).is_empty()
+  expect with_keys(lines.join("/")).join("|") == if at < 5 { "Mug/Pen" } else { "" }
+  expect run_gift(lines.join("\n"), keys, wants_gift_copy: false).summary().is_empty()
 }
 
 test "a voided key asks for nothing" {
@@ -34,21 +23,21 @@ test "a voided key asks for nothing" {
   )
 
   sale = "Mug  5.00/Gift slip all  0.00/{void}/TOTAL  5.00"
-  expect copies(sale).is_empty()
-  expect copies("Gift slip all  0.00/{sale}") == ["Mug"]
+  expect with_keys(sale).is_empty()
+  expect with_keys("Gift slip all  0.00/{sale}") == ["Mug"]
 }
 
 test "only a sale that asks for a copy is warned about it" {
-  expect copies(each("Mug  5.00", "Mug  5.00/VOID Mug  -1.00/TOTAL  4.00")).is_empty()
-  expect copies("Gift slip all  0.00/Mug  5.00") == ["no_gift_copy"]
-  expect copies("Gift slip all  0.00/Mug  5.00/VOID Mug  -1.00/TOTAL  4.00")
-    == ["Mug", "unfit_void"]
-  expect copies("Gift slip all  0.00/Wrapping  2.00/TOTAL  2.00").is_empty()
+  expect with_keys(each("Mug  5.00", "Mug  5.00/VOID Mug  -1.00/TOTAL  4.00")).is_empty()
+  expect with_keys("Gift slip all  0.00/Mug  5.00") == ["!no_gift_copy"]
+  expect with_keys("Gift slip all  0.00/Mug  5.00/VOID Mug  -1.00/TOTAL  4.00")
+    == ["Mug", "!unfit_void"]
+  expect with_keys("Gift slip all  0.00/Wrapping  2.00/TOTAL  2.00").is_empty()
 }
 
 test "a note above a key stays with its item" {
   lines = each("Blue/Gift slip all  0.00", "  Blue/  Gift slip all  0.00")
-  expect copies("Mug  5.00/{lines}/TOTAL  5.00") == ["Mug/Blue"]
+  expect with_keys("Mug  5.00/{lines}/TOTAL  5.00") == ["Mug/  Blue"]
 }
 
 table Product | label: Str {
@@ -70,7 +59,7 @@ fn Product.is_key(self) -> Bool { self is :item_key | :sale_key }
 
 fn Bought.is_gift(self) -> Bool { @product is :mug | :pen }
 
-fn Bought.listing(self) -> Text { "{@product.label}/{@note}/Qty {@count}" }
+fn Bought.listing(self) -> Text { "{@product.label}/  {@note}/  Qty {@count}" }
 
 fn Till.perform(edit self, step: Step) {
   match step {
@@ -107,7 +96,7 @@ fn Till.perform(edit self, step: Step) {
   }
 }
 
-// The ticket's rules, worked out from the bag.
+// The copies that the keys ask for, worked out from the bag: each item's, and then the sale's.
 fn Till.expected(self) -> List<Text> {
   var asked = Set<Int>(), has_stray_key = false
   for at, key in @bag {
@@ -124,16 +113,16 @@ fn Till.expected(self) -> List<Text> {
     all.push(gifts.map(gift => gift.listing()).join("/"))
   }
 
-  if has_stray_key { all.push("stray_key") }
+  if has_stray_key { all.push("!stray_key") }
   all
 }
 
 test "the copies are those that the cashier asked for" (steps: List<Step>) {
   var till = Till {}
   for step in steps { till.perform(step) }
-  expect copies("{till.printed}TOTAL  1.00") == till.expected()
+  expect with_keys("{till.printed}TOTAL  1.00") == till.expected()
 }
 
-expect copies("Mug  5.00/Gift slip  0.00") == ["no_gift_copy"]
-expect copies("Gift slip  0.00/Gift slip  0.00/Mug  5.00") == ["stray_key"]
-expect copies("Mug  5.00/Gift slip  0.00/VOID  -1.00/TOTAL  4.00") == ["Mug", "unfit_void"]
+expect with_keys("Mug  5.00/Gift slip  0.00") == ["!no_gift_copy"]
+expect with_keys("Gift slip  0.00/Gift slip  0.00/Mug  5.00") == ["!stray_key"]
+expect with_keys("Mug  5.00/Gift slip  0.00/VOID  -1.00/TOTAL  4.00") == ["Mug", "!unfit_void"]

@@ -1,16 +1,9 @@
 // These tests read sales with a shop file. A slash parts their lines.
-import ./helpers { lines_of, run_gift }
-
-// The gift copy's items on one line, with a "!" for each warning.
-fn listed(shop_file: Str, sale: Str) -> Text {
-  run = run_gift(sale.replace("/", "\n") + "\nTOTAL  1.00\n", shop_file)
-  start = (run.rows.find_last_where(row => row.is_empty()) else -1) + 1
-  (run.rows[start..].map(row => copy row.trim()) + run.warnings.map(_ => copy "!")).join("/")
-}
+import ./helpers { lines_of, listed, run_gift, unslashed }
 
 // How the buyer's receipt has each line.
-fn outline(shop_file: Str, sale: Str) -> List<(Kind, Bool)> {
-  lines_of(sale.replace("/", "\n"), shop_file).map(line => (line.kind, line.is_indented))
+fn outline(sale: Str, shop_file: Str = "") -> List<(Kind, Bool)> {
+  lines_of(unslashed(sale), shop_file).map(line => (line.kind, line.is_indented))
 }
 
 // Without a shop file, each of these would pass for something other than goods.
@@ -69,11 +62,11 @@ test "named goods are read as any item is" (
   file = "goods: {title.name()}"
   sale = "Shop//" + around(before, form.write(title.start, title.end), after)
   usual = "Shop//" + around(before, form.write("Plain", "thing"), after)
-  expect outline(file, sale).map(line => line.1) == outline("", usual).map(line => line.1)
+  expect outline(sale, file).map(line => line.1) == outline(usual).map(line => line.1)
 
   // A name of the shop's is always whole, where another may need an indent to show that it wraps.
-  whole = listed("", usual.replace("/thing", "/  thing"))
-  expect listed(file, sale) == whole.replace("Plain", title.start).replace("thing", title.end)
+  whole = listed(usual.replace("/thing", "/  thing"))
+  expect listed(sale, file) == whole.replace("Plain", title.start).replace("thing", title.end)
 }
 
 test "a name fits by its words, in order" {
@@ -87,11 +80,11 @@ test "a name fits by its words, in order" {
   )
 
   differs = each("Greeting card set", "Card, greeting", "A5 Greeting card", "Greeting X card")
-  expect listed("goods: Greeting card", "Mug  1.00/SUBTOTAL  1.00/{fits}  6.00/{differs}  3.00")
+  expect listed("Mug  1.00/SUBTOTAL  1.00/{fits}  6.00/{differs}  3.00", "goods: Greeting card")
     == "Mug/{fits}"
 }
 
-expect listed("goods: X-ray tax", "1 X-ray tax  1.00") == "1 X-ray tax"
+expect listed("1 X-ray tax  1.00", "goods: X-ray tax") == "1 X-ray tax"
 
 test "a name fits in a code page, and in UTF-8 that's counted in bytes" {
   line = each(concat(["CAF", [0x90], " tax ", [0x9C], "5"]), concat(["CAFÉ tax £5"]))
@@ -102,24 +95,25 @@ test "a name fits in a code page, and in UTF-8 that's counted in bytes" {
 
 test "a name is matched whole, over up to four lines and a quantity" {
   file = "goods: Life, Death and Taxes"
-  expect listed(file, "Mug  1.00/Life/Death/And/Taxes/  2 @ 1.00  2.00/VOID Mug  -1.00")
-    == "Life/Death/And/Taxes/Qty 2"
-  expect listed(file, "Shop/Life, Death/and Taxes  2.00") == "Life, Death/and Taxes"
+  expect listed("Mug  1.00/Life/Death/And/Taxes/  2 @ 1.00  2.00/VOID Mug  -1.00", file)
+    == "Life/  Death/  And/  Taxes/  Qty 2"
+  expect listed("Shop/Life, Death/and Taxes  2.00", file)
+    == "Shop//          GIFT RECEIPT//Life, Death/  and Taxes"
 }
 
 test "the end of a name only fits alone if it could start one" {
   file = "goods: Window tax"
-  expect listed(file, "Mug  1.00/The/Window tax  2.00") == "Mug/The/Window tax"
+  expect listed("Mug  1.00/The/Window tax  2.00", file) == "Mug/The/  Window tax"
 
   end = each("  Window", "window", "  old/  Window", "old/window")
   sale = "{each("Mug  1.00", "Shop/---")}/The/{end} tax  2.00/Pen  1.00"
-  expect listed(file, sale) == listed("", sale)
+  expect listed(sale, file) == listed(sale)
 }
 
 test "a line that's indented or in lower case fits, if no name starts above it" {
   above = each("Mug  1.00", "Mug  1.00/  Blue", "Shop/07.01.2027", "Shop/Item   Price", "Shop/---")
   name = each("death and taxes", "  Death and Taxes")
-  expect listed("goods: Death and Taxes", "{above}/{name}  9.00").ends_with(name.trim())
+  expect listed("{above}/{name}  9.00", "goods: Death and Taxes").ends_with(name.trim())
 }
 
 test "a name isn't goods with a minus, a card's number, or under a payment or the total" {
@@ -134,13 +128,13 @@ test "a name isn't goods with a minus, a card's number, or under a payment or th
     "TOTAL  1.00/{name}  9.00",
   )
 
-  expect listed("goods: {name}", sale) == listed("", sale)
-  expect outline("goods: {name}", sale) == outline("", sale)
+  expect listed(sale, "goods: {name}") == listed(sale)
+  expect outline(sale, "goods: {name}") == outline(sale)
 }
 
 test "a gift card's balance isn't the total that ends the goods" {
   payment = each("", "  ") + "Gift card  5.00/  Balance  2.00"
-  expect listed("goods: Visa poster", "Mug  1.00/{payment}/Visa poster  9.00") == "Mug/Visa poster"
+  expect listed("Mug  1.00/{payment}/Visa poster  9.00", "goods: Visa poster") == "Mug/Visa poster"
 }
 
 test "named goods under a payment keep their whole name, and not the cardholder's" (
@@ -148,12 +142,12 @@ test "named goods under a payment keep their whole name, and not the cardholder'
   form: Form,
 ) {
   (file, item) = ("goods: {title.name()}", form.write(title.start, title.end))
-  expect listed(file, "Mug  1.00/VISA  1.00/J SMITH/{item}") == listed(file, "Mug  1.00/{item}")
+  expect listed("Mug  1.00/VISA  1.00/J SMITH/{item}", file) == listed("Mug  1.00/{item}", file)
 }
 
 test "a quantity above named goods moves below them" {
-  expect listed("goods: Death and Taxes", "Mug  1.00/2 @ 4.50/Death and Taxes  9.00")
-    == "Mug/Death and Taxes/Qty 2"
+  expect listed("Mug  1.00/2 @ 4.50/Death and Taxes  9.00", "goods: Death and Taxes")
+    == "Mug/Death and Taxes/  Qty 2"
 }
 
 table Voiding | before: Str     | after: Str {
@@ -182,20 +176,20 @@ test "named goods are voided as any item is" (
     "Mug  9.00/{form.write(start, end)}/" + around(between, void, [:discount, :item])
   }) else panic("not two sales")
 
-  expect listed(file, sale)
-    == listed("", usual).replace("Plain", title.start).replace("thing", title.end)
-  expect outline(file, sale).map(line => line.1) == outline("", usual).map(line => line.1)
+  expect listed(sale, file)
+    == listed(usual).replace("Plain", title.start).replace("thing", title.end)
+  expect outline(sale, file).map(line => line.1) == outline(usual).map(line => line.1)
 }
 
 test "the void of named goods needs no minus sign, and may follow the total" {
   name = each(Title.all).name()
   void = each("", "TOTAL  18.00/", "CASH  5.00/  ") + each("VOID", "VOID ITEM")
-  expect listed("goods: {name}", "{name}  9.00/Mug  9.00/{void} {name}  9.00") == "Mug"
+  expect listed("{name}  9.00/Mug  9.00/{void} {name}  9.00", "goods: {name}") == "Mug"
 }
 
 test "a wrapped void may end in its item's own word VOID" {
   sale = "Enter the Void  9.00/Mug  9.00/VOID ITEM Enter the/  Void  -9.00"
-  expect listed("goods: Enter the Void", sale) == "Mug"
+  expect listed(sale, "goods: Enter the Void") == "Mug"
 }
 
 test "a name among other words doesn't make a void of goods" {
@@ -208,7 +202,7 @@ test "a name among other words doesn't make a void of goods" {
     "Avoid apple  3.00",
   )
 
-  expect listed("goods: Apple", sale) == listed("", sale)
+  expect listed(sale, "goods: Apple") == listed(sale)
 }
 
 test "the shop's payment is read as a gift card is" (
@@ -223,16 +217,16 @@ test "the shop's payment is read as a gift card is" (
     "Mug  9.00/" + around(before, form.write(start, end) + void + under, after)
   }) else panic("not two sales")
 
-  expect listed("payment: Loyalty points", sale) == listed("", usual)
-  expect outline("payment: Loyalty points", sale) == outline("", usual)
+  expect listed(sale, "payment: Loyalty points") == listed(usual)
+  expect outline(sale, "payment: Loyalty points") == outline(usual)
 }
 
 test "a payment's amount needn't stand in the column of the others" {
   sale = "Mug                          12.00/Points 5.00{each("", " T")}/J SMITH/Pen  1.00"
-  expect listed("payment: Points", sale) == "Mug/Pen"
+  expect listed(sale, "payment: Points") == "Mug/Pen"
 }
 
-expect listed("payment: Points", "Mug  1.00/Blue/            Points  1.00") == "Mug/Blue"
+expect listed("Mug  1.00/Blue/            Points  1.00", "payment: Points") == "Mug/  Blue"
 
 test "a payment with no amount, or its void, is left off with the lines under it" {
   lines = each(
@@ -243,7 +237,7 @@ test "a payment with no amount, or its void, is left off with the lines under it
     "Points  5.00/VOID ITEM Points  -5.00/J SMITH",
   )
 
-  expect listed("payment: Points", "Mug  1.00/{lines}/Pen  1.00") == "Mug/Pen"
+  expect listed("Mug  1.00/{lines}/Pen  1.00", "payment: Points") == "Mug/Pen"
 }
 
 test "a payment's name doesn't hide a longer one, or a note" {
@@ -260,12 +254,12 @@ test "a payment's name doesn't hide a longer one, or a note" {
     "  Points/Pen  1.00",
   )
 
-  expect listed("payment: Points", "Mug  1.00/{lines}") == listed("", "Mug  1.00/{lines}")
+  expect listed("Mug  1.00/{lines}", "payment: Points") == listed("Mug  1.00/{lines}")
 }
 
 test "the longest fit counts" {
   file = "payment: Points\ngoods: Turning Points"
-  expect listed(file, "Mug  1.00/Turning/Points  9.00/Points  9.00") == "Mug/Turning/Points"
+  expect listed("Mug  1.00/Turning/Points  9.00/Points  9.00", file) == "Mug/Turning/  Points"
 }
 
 test "the shop's total is read as TOTAL is" (before: List<Neighbor>, after: List<Neighbor>) {
@@ -274,12 +268,12 @@ test "the shop's total is read as TOTAL is" (before: List<Neighbor>, after: List
   void = each("", "VOID TOTAL  9.00/")
   usual = "Mug                    9.00/{void}" + around(before, total, after)
   sale = usual.replace("/TOTAL", "/T O T A L").replace(" TOTAL", " T O T A L")
-  expect run_gift(sale.replace("/", "\n"), "total: T.O.T.A.L") == run_gift(usual.replace("/", "\n"))
-  expect outline("total: T.O.T.A.L", sale) == outline("", usual)
+  expect run_gift(unslashed(sale), "total: T.O.T.A.L") == run_gift(unslashed(usual))
+  expect outline(sale, "total: T.O.T.A.L") == outline(usual)
 }
 
-expect listed("total: Sum to settle", "Mug  1.00/Sum to/settle  1.00/Points  1.00") == "Mug"
-expect listed("total: Sum\ngoods: Visa poster", "Mug  1.00/Sum  1.00/Visa poster  1.00") == "Mug"
+expect listed("Mug  1.00/Sum to/settle  1.00/Points  1.00", "total: Sum to settle") == "Mug"
+expect listed("Mug  1.00/Sum  1.00/Visa poster  1.00", "total: Sum\ngoods: Visa poster") == "Mug"
 
 test "omitted goods are left off with their notes and quantity" (
   title: Title,
@@ -289,10 +283,10 @@ test "omitted goods are left off with their notes and quantity" (
 ) {
   file = "omit: {title.name()}"
   item = form.write(title.start, title.end) + "/  Roof appeal"
-  expect listed(file, "Mug  1.00/" + around(before, "{item}/Pin  1.00", after))
-    == listed("", "Mug  1.00/" + around(before, "Pin  1.00", after))
-  expect listed(file, "{item}/VOID Mug  -1.00") == ""
-  expect run_gift(item.replace("/", "\n"), file).warnings.is_empty()
+  expect listed("Mug  1.00/" + around(before, "{item}/Pin  1.00", after), file)
+    == listed("Mug  1.00/" + around(before, "Pin  1.00", after))
+  expect listed("{item}/VOID Mug  -1.00", file) == ""
+  expect run_gift(unslashed(item), file).warnings.is_empty()
 }
 
 test "omitted goods are still items to a void" (title: Title) {
@@ -300,14 +294,14 @@ test "omitted goods are still items to a void" (title: Title) {
   item = each(Form.by_quantity, Form.quantity_below).write(title.start, title.end)
   sale = "Mug  9.00/{item}/  Member discount  -0.90"
   void = each("VOID  -9.00", "VOID {name}  -9.00", "VOID {name}  -3.00", "VOID {name}  -8.10")
-  expect listed(file, "{sale}/{void}") == "Mug"
-  expect listed(file, "{sale}/VOID {name}  -7.00") == "Mug/!"
+  expect listed("{sale}/{void}", file) == "Mug"
+  expect listed("{sale}/VOID {name}  -7.00", file) == "Mug/!unfit_void"
 }
 
 test "omitting a gift card doesn't show the details of one that was spent" {
   under = each("  Balance  2.00", "  Left on it  2.00", "J SMITH", "  Exp 1229/J SMITH")
   card = each(Form.all).write("Gift", "card")
-  expect listed("omit: Gift card", "Mug  1.00/{card}/{under}/Pen  1.00") == "Mug/Pen"
+  expect listed("Mug  1.00/{card}/{under}/Pen  1.00", "omit: Gift card") == "Mug/Pen"
 }
 
 test "a date above named goods doesn't start their name" {

@@ -1,23 +1,21 @@
 import ./cells { columns, from_ascii }
-import ./helpers { bold_off, bold_on, cut, open_drawer, slips_of, text_of, to_left_edge }
+import ./helpers { bold_off, bold_on, cells_of, cut, open_drawer, slips_of, text_of, to_left_edge }
 
-fn lines_of(input: [u8]) -> List<Text> {
+fn texts_in(input: [u8]) -> List<Text> {
   slips_of(input).flat_map(slip => slip.lines.map(line => text_of(line.cells)))
 }
 
-fn first_line(input: [u8]) -> List<Cell> { slips_of(input)[0].lines[0].cells }
-
 test "any usual line ending ends one line" {
   end = each("\n", "\r", "\r\n", "\n\r")
-  expect lines_of("a{end}{end}b") == ["a", "", "b"]
+  expect texts_in("a{end}{end}b") == ["a", "", "b"]
 }
 
-expect lines_of("a\u{1b}d\u{3}b\u{1b}d\u{0}c") == ["a", "", "", "b", "c"]
-expect lines_of("Mug\t1.00\nPoster7\t2.00") == ["Mug     1.00", "Poster7  2.00"]
+expect texts_in("a\u{1b}d\u{3}b\u{1b}d\u{0}c") == ["a", "", "", "b", "c"]
+expect texts_in("Mug\t1.00\nPoster7\t2.00") == ["Mug     1.00", "Poster7  2.00"]
 
 test "each way of asking for bold gives bold" {
   (on, off) = each((bold_on, bold_off), ("\u{1b}G1", "\u{1b}G0"), ("\u{1b}!\u{8}", "\u{1b}!\u{0}"))
-  expect first_line("a{on}b{off}c")
+  expect cells_of("a{on}b{off}c")
     == from_ascii("a") + from_ascii("b", Style { is_bold: true }) + from_ascii("c")
 }
 
@@ -35,9 +33,9 @@ test "a slip is ready as soon as it's cut, and the drawer opens without one" {
 }
 
 test "UTF-8 is measured in columns, and a code page in bytes" {
-  expect columns(first_line("Café 北斎")) == 9
-  expect columns(first_line([0x9C, '5'])) == 2
-  expect columns(first_line("\u{1b}t\u{10}é")) == 2
+  expect columns(cells_of("Café 北斎")) == 9
+  expect columns(cells_of([0x9C, '5'])) == 2
+  expect columns(cells_of("\u{1b}t\u{10}é")) == 2
   var reader = Reader(is_single_byte: true)
   expect columns(reader.read("é{cut}")[0].lines[0].cells) == 2
 }
@@ -112,6 +110,6 @@ test "a move that leaves a line at the left edge changes nothing" (
 }
 
 test "any other move is a gap" {
-  expect lines_of("\u{1b}${each("\u{18}\u{0}", "\u{0}\u{1}")}Blue") == ["        Blue"]
-  expect lines_of("Mug{to_left_edge}5.00") == ["Mug     5.00"]
+  expect texts_in("\u{1b}${each("\u{18}\u{0}", "\u{0}\u{1}")}Blue") == ["        Blue"]
+  expect texts_in("Mug{to_left_edge}5.00") == ["Mug     5.00"]
 }

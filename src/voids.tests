@@ -1,7 +1,7 @@
 // These tests ring goods up and void them as a cashier would, keep track of what's in the bag, and
 // expect the gift copy to list just that.
 import unicode
-import ./helpers { money, priced, run_gift }
+import ./helpers { listed, money, priced, run_gift, unslashed }
 
 // The names overlap, and the prices are multiples of each other, so a void can easily go astray.
 table Product | label: Str               | price: Int {
@@ -187,8 +187,7 @@ test "VOIDED counts wherever VOID does" (first: Product, steps: List<Step>) {
   other = each("Apple Pay  3.00\nApple Pay VOID  -3.00", "Offer  -3.00\nVOID Offer  3.00")
   receipt = "{till.printed}Pin  3.00\n{other}\nThe Void DVD  3.00\nTOTAL  1.00\n"
   run = run_gift(receipt)
-  expect run_gift(in_past_tense(receipt))
-    == helpers.GiftRun { ..run, rows: run.rows.map(row => in_past_tense(row)) }
+  expect run_gift(in_past_tense(receipt)) == run.map_rows(row => in_past_tense(row))
 }
 
 test "a gift copy lists what the buyer took home" (
@@ -213,38 +212,32 @@ test "a gift copy lists what the buyer took home" (
 
   total = 2999 + till.bag.sum(bought => bought.cost()) + till.adjustments.sum(each => each.cents)
   run = run_gift(priced("Scarf", 2999) + till.printed + priced("TOTAL", total))
-  expect run.rows == expected
+  expect run.rows() == expected
   expect run.warnings.size == if till.has_wrong_void { 1 } else { 0 }
-  expect run.warnings.all(warning => warning.contains("void"))
-}
-
-// The gift copy's items on one line, with a "!" for each warning.
-fn after_voids(sale: Str) -> Text {
-  run = run_gift(sale.replace("/", "\n") + "\nTOTAL  1.00\n")
-  (run.rows[2..].map(row => copy row.trim()) + run.warnings.map(_ => copy "!")).join("/")
+  expect run.warnings.all(warning => warning == :unfit_void)
 }
 
 test "a name counts in whole words, and in part only if nothing has it in full" {
-  expect after_voids("Pen  1.00/Pin  1.00/VOID Pendant  -1.00") == "Pen"
-  expect after_voids("Mug  5.00/Pen  5.00/VOID Mug  -5.00/VOID Mug  -5.00") == "Pen/!"
-  expect after_voids("Mug  5.00/  Blue/Mug  5.00/  Red/VOID Mug, blue  -5.00") == "Mug/Red"
-  expect after_voids("Pen  5.00/Mug  5.00/  Blue/VOID Blue pen  -5.00") == "Mug/Blue"
-  expect after_voids("Pin  1.00/Mug with/a lid  5.00/Pen  5.00/VOID Mug with  -5.00") == "Pin/Pen"
-  expect after_voids("2 x Mug  5.00/Pen  5.00/VOID Mug  -5.00") == "Pen"
-  expect after_voids("Diary  5.00/Diary 2027  5.00/VOID Diary  -5.00") == "Diary 2027"
+  expect listed("Pen  1.00/Pin  1.00/VOID Pendant  -1.00") == "Pen"
+  expect listed("Mug  5.00/Pen  5.00/VOID Mug  -5.00/VOID Mug  -5.00") == "Pen/!unfit_void"
+  expect listed("Mug  5.00/  Blue/Mug  5.00/  Red/VOID Mug, blue  -5.00") == "Mug/  Red"
+  expect listed("Pen  5.00/Mug  5.00/  Blue/VOID Blue pen  -5.00") == "Mug/  Blue"
+  expect listed("Pin  1.00/Mug with/a lid  5.00/Pen  5.00/VOID Mug with  -5.00") == "Pin/Pen"
+  expect listed("2 x Mug  5.00/Pen  5.00/VOID Mug  -5.00") == "Pen"
+  expect listed("Diary  5.00/Diary 2027  5.00/VOID Diary  -5.00") == "Diary 2027"
 }
 
 test "a count is lowered by whole units, however its quantity is written" {
-  expect after_voids("Pen  4.50/Qty 3/VOID Pen  -1.50") == "Pen/Qty 2"
-  expect after_voids("Pen  4.50/3 for 4.50/VOID Pen  -3.00") == "Pen/Qty 1"
-  expect after_voids("Pen  4.00/3 @ 1.50/VOID Pen  -1.50") == "Pen/Qty 2"
-  expect after_voids("Pen/  3 pcs @ 1.50  4.50/VOID Pen  1.50-") == "Pen/Qty 2 pcs"
-  expect after_voids("Pen 3 @ 1.50  4.50/VOID Pen 2 @ 1.50  3.00") == "Pen/Qty 1"
-  expect after_voids("Pen  4.50/3 @ 1.50/VOID Pen  -{each("0.00", "2.00", "6.00")}")
-    == "Pen/Qty 3/!"
-  expect after_voids("Pen  4.50/3 @ 1.50/VOID  -1.50") == "Pen/Qty 3/!"
-  expect after_voids("Tea  5.00/2.5 kg @ 2.00/VOID Tea  -2.00") == "Tea/Qty 2.5 kg/!"
-  expect after_voids("Map  0.00/3 @ 0.00/VOID Map  -1.00") == "Map/Qty 3/!"
+  expect listed("Pen  4.50/Qty 3/VOID Pen  -1.50") == "Pen/  Qty 2"
+  expect listed("Pen  4.50/3 for 4.50/VOID Pen  -3.00") == "Pen/  Qty 1"
+  expect listed("Pen  4.00/3 @ 1.50/VOID Pen  -1.50") == "Pen/  Qty 2"
+  expect listed("Pen/  3 pcs @ 1.50  4.50/VOID Pen  1.50-") == "Pen/  Qty 2 pcs"
+  expect listed("Pen 3 @ 1.50  4.50/VOID Pen 2 @ 1.50  3.00") == "Pen/  Qty 1"
+  expect listed("Pen  4.50/3 @ 1.50/VOID Pen  -{each("0.00", "2.00", "6.00")}")
+    == "Pen/  Qty 3/!unfit_void"
+  expect listed("Pen  4.50/3 @ 1.50/VOID  -1.50") == "Pen/  Qty 3/!unfit_void"
+  expect listed("Tea  5.00/2.5 kg @ 2.00/VOID Tea  -2.00") == "Tea/  Qty 2.5 kg/!unfit_void"
+  expect listed("Map  0.00/3 @ 0.00/VOID Map  -1.00") == "Map/  Qty 3/!unfit_void"
 }
 
 type Units = Int where 2 <= it <= 99
@@ -273,27 +266,26 @@ test "a quantity in another form counts just if it comes to its item's amount" (
   between = each("", "/Offer  -0.01", "/Offer  -0.01/Coupon  0.02")
   indent = each("", "  ")
   sale = "{item}{between}/{indent}{writing.quantity(count, price)}/Mug  {cost}"
-  expect after_voids(sale) == "Pen/Qty {count}/Mug"
-  expect after_voids("{sale}/VOID Pen  -{money(price)}") == "Pen/Qty {count - 1}/Mug"
+  expect listed(sale) == "Pen/  Qty {count}/Mug"
+  expect listed("{sale}/VOID Pen  -{money(price)}") == "Pen/  Qty {count - 1}/Mug"
 
   wrong = "{indent}{writing.quantity(wrong_count, price)}"
   if wrong_count != count {
-    expect not after_voids("{item}{between}/{wrong}/Mug  {money(wrong_count * price)}")
-      .contains("Qty")
+    expect not listed("{item}{between}/{wrong}/Mug  {money(wrong_count * price)}").contains("Qty")
   }
 }
 
 test "such a quantity may have the item's amount beside it, or a note above it" {
   quantity = each(Writing.all).quantity(2, 450)
-  expect after_voids("Pen/  {quantity}  9.00/Mug  1.00") == "Pen/Qty 2/Mug"
-  expect after_voids("Pen  9.00/  Blue/  {each("4.50 x 2", "(2 @ 4.50)")}") == "Pen/Blue/Qty 2"
+  expect listed("Pen/  {quantity}  9.00/Mug  1.00") == "Pen/  Qty 2/Mug"
+  expect listed("Pen  9.00/  Blue/  {each("4.50 x 2", "(2 @ 4.50)")}") == "Pen/  Blue/  Qty 2"
 }
 
 test "a size isn't a count, and such a quantity never moves or replaces one" {
-  expect after_voids("Print  93.50/  2 @ 46.75/  8.50 x 11") == "Print/Qty 2"
-  expect after_voids("Print 2 @ 46.75  93.50/  8.50 x 11") == "Print/Qty 2"
-  expect after_voids("2 @ 1.00/Pin  2.00/Pen  9.00/4.50 x 2/Mug  9.00") == "Pin/Qty 2/Pen/Qty 2/Mug"
-  expect after_voids("Pen  9.00/Gift card  9.00/4.50 x 2") == "Pen"
+  expect listed("Print  93.50/  2 @ 46.75/  8.50 x 11") == "Print/  Qty 2"
+  expect listed("Print 2 @ 46.75  93.50/  8.50 x 11") == "Print/  Qty 2"
+  expect listed("2 @ 1.00/Pin  2.00/Pen  9.00/4.50 x 2/Mug  9.00") == "Pin/  Qty 2/Pen/  Qty 2/Mug"
+  expect listed("Pen  9.00/Gift card  9.00/4.50 x 2") == "Pen"
 }
 
 table Sized   | name: Str {
@@ -329,24 +321,24 @@ test "a line with a size is read as one with A2 is" (
 ) {
   size = "{sides.0}{each("x", "X")}{sides.1}"
   voided = if void is some(ending) { "VOID {sized.name}{ending.void}/" } else { "" }
-  sale = "Mug  36.00/{sized.name}{item.item}/Pen  12.00/{voided}TOTAL  1.00/".replace("/", "\n")
+  sale = unslashed("Mug  36.00/{sized.name}{item.item}/Pen  12.00/{voided}TOTAL  1.00/")
   shop_file = each("", "omit: Print", "omit: Print A2", "omit: Print 9999x1")
   run = run_gift(sale, shop_file)
   expect run_gift(sale.replace("A2", size), shop_file.replace("A2", size))
-    == helpers.GiftRun { ..run, rows: run.rows.map(row => row.replace("A2", size)) }
+    == run.map_rows(row => row.replace("A2", size))
 }
 
 test "a count that's joined to its price is no size" {
   quantity = each("3x2.00", "3x2,00", "3x$2", "3x2€")
-  expect after_voids("Pen {quantity}  €6") == "Pen/Qty 3"
-  expect after_voids("Pen  6 €/{each(quantity, "3x2 €", "$2x3")}") == "Pen/Qty 3"
+  expect listed("Pen {quantity}  €6") == "Pen/  Qty 3"
+  expect listed("Pen  6 €/{each(quantity, "3x2 €", "$2x3")}") == "Pen/  Qty 3"
 }
 
 test "a void's own quantity isn't given to another item" {
-  expect after_voids("3 @ 1.50/Pen  4.50/Mug  5.00/2 @ 1.50/VOID Pen  -3.00") == "Pen/Qty 1/Mug"
-  expect after_voids("3 @ 1.50/Pen  4.50/Mug  5.00/2 @ 1.50/*** VOID ***/Pen  -3.00")
-    == "Pen/Qty 1/Mug"
-  expect after_voids("Pen  4.50/3 @ 1.50/Mug  5.00/VOID Pen  -3.00/2 @ 1.50") == "Pen/Qty 1/Mug"
+  expect listed("3 @ 1.50/Pen  4.50/Mug  5.00/2 @ 1.50/VOID Pen  -3.00") == "Pen/  Qty 1/Mug"
+  expect listed("3 @ 1.50/Pen  4.50/Mug  5.00/2 @ 1.50/*** VOID ***/Pen  -3.00")
+    == "Pen/  Qty 1/Mug"
+  expect listed("Pen  4.50/3 @ 1.50/Mug  5.00/VOID Pen  -3.00/2 @ 1.50") == "Pen/  Qty 1/Mug"
 }
 
 test "a quantity of any form is known by its cost, past a discount or above a void" {
@@ -357,45 +349,45 @@ test "a quantity of any form is known by its cost, past a discount or above a vo
     ("3 @ $2", "3"),
   )
 
-  expect after_voids("Tea  6.00/Offer  -1.00/{quantity}") == "Tea/Qty {count}"
-  expect after_voids("{quantity}/Tea  6.00/Mug  5.00/{quantity}/VOID Tea  -6.00") == "Mug"
+  expect listed("Tea  6.00/Offer  -1.00/{quantity}") == "Tea/  Qty {count}"
+  expect listed("{quantity}/Tea  6.00/Mug  5.00/{quantity}/VOID Tea  -6.00") == "Mug"
 }
 
 test "an amount is the same with or without its decimals" {
   (cost, price, void) = (each("$6", "$6.00"), each("$2", "$2.00"), each("-$2", "-$2.00"))
-  expect after_voids("Mug  $5/3 @ {price}/Pen  {cost}/VOID Pen  {void}") == "Mug/Pen/Qty 2"
+  expect listed("Mug  $5/3 @ {price}/Pen  {cost}/VOID Pen  {void}") == "Mug/Pen/  Qty 2"
 }
 
 test "a void applies under a payment, and after the total if it names an item" {
-  expect after_voids("Mug  5.00/Pen  1.00/Voucher  2.00/  VOID Mug  -5.00") == "Pen"
-  expect after_voids("Mug  5.00/Pen  1.00/TOTAL  6.00/VOID Mug  -5.00") == "Pen"
-  expect after_voids("Mug  5.00/TOTAL  5.00/Chase  5.00/VOID Chase  -5.00") == "Mug"
+  expect listed("Mug  5.00/Pen  1.00/Voucher  2.00/  VOID Mug  -5.00") == "Pen"
+  expect listed("Mug  5.00/Pen  1.00/TOTAL  6.00/VOID Mug  -5.00") == "Pen"
+  expect listed("Mug  5.00/TOTAL  5.00/Chase  5.00/VOID Chase  -5.00") == "Mug"
 }
 
-expect after_voids("Mug  5.00/Apple Pay  9.00/VOID Apple Pay failed  -5.00") == "Mug"
-expect after_voids("Map  FREE/Pen  1.00/VOID Map  FREE") == "Pen"
+expect listed("Mug  5.00/Apple Pay  9.00/VOID Apple Pay failed  -5.00") == "Mug"
+expect listed("Map  FREE/Pen  1.00/VOID Map  FREE") == "Pen"
 
 test "VOIDED is a void too" {
-  expect after_voids("Mug  12.00/Pen  3.00/VOIDED Mug  -12.00") == "Pen"
+  expect listed("Mug  12.00/Pen  3.00/VOIDED Mug  -12.00") == "Pen"
 }
 
 test "a banner only makes a void of a negative amount directly under it" {
   banner = each(Banner.all).line
-  expect after_voids("Mug  5.00/{banner}/Pen  1.00/Offer  -1.00") == "Mug/Pen"
-  expect after_voids("Mug  5.00/Pen  1.00/{banner}//Offer  -1.00") == "Mug/Pen"
-  expect after_voids("Mug  5.00/Pen  1.00/Void if opened/Offer  -1.00") == "Mug/Pen"
+  expect listed("Mug  5.00/{banner}/Pen  1.00/Offer  -1.00") == "Mug/Pen"
+  expect listed("Mug  5.00/Pen  1.00/{banner}//Offer  -1.00") == "Mug/Pen"
+  expect listed("Mug  5.00/Pen  1.00/Void if opened/Offer  -1.00") == "Mug/Pen"
 }
 
-expect after_voids("{each("", "Receipt/---/")}{each(Banner.all).line}/Mug  5.00") == "Mug"
+expect listed("{each("", "Receipt/---/")}{each(Banner.all).line}/Mug  5.00") == "Mug"
 
 test "voiding a discount or a charge takes off no item" {
-  expect after_voids("Pen  3.00/Scarf  30.00/Member discount  -3.00/VOID Member discount  3.00")
+  expect listed("Pen  3.00/Scarf  30.00/Member discount  -3.00/VOID Member discount  3.00")
     == "Pen/Scarf"
-  expect after_voids("Scarf  30.00/Friends  -3.00/Pen  3.00/VOID Friends  3.00") == "Scarf/Pen"
-  expect after_voids("Coupon  -3.00/Pen  3.00/VOID Coupon  3.00") == "Pen"
-  expect after_voids("Pen  3.00/SUBTOTAL  3.00/Staff  -3.00/VOID Staff  3.00") == "Pen"
-  expect after_voids("Mug  5.00/10% off  3.00/Pen  3.00/VOID 10% off  -3.00") == "Mug/Pen"
-  expect after_voids("Pen  3.00/Service charge  3.00/VOID Service charge  -3.00") == "Pen"
+  expect listed("Scarf  30.00/Friends  -3.00/Pen  3.00/VOID Friends  3.00") == "Scarf/Pen"
+  expect listed("Coupon  -3.00/Pen  3.00/VOID Coupon  3.00") == "Pen"
+  expect listed("Pen  3.00/SUBTOTAL  3.00/Staff  -3.00/VOID Staff  3.00") == "Pen"
+  expect listed("Mug  5.00/10% off  3.00/Pen  3.00/VOID 10% off  -3.00") == "Mug/Pen"
+  expect listed("Pen  3.00/Service charge  3.00/VOID Service charge  -3.00") == "Pen"
 }
 
 table Cut  | line: Str                       | cents: Int {
@@ -417,37 +409,37 @@ test "only the discounts that still stand under an item lower its void" (cuts: L
   next = each("Pen  3.00", "SUBTOTAL  30.00")
   sale = "Pin  9.00/Offer  -0.25/Scarf  30.00{lines}/{next}/Offer  -0.25/Pen  3.00"
   charged = 3000 - under.sum(cut => cut.cents)
-  all = after_voids(sale)
-  expect after_voids("{sale}/VOID Scarf  -{money(charged)}") == all.replace("/Scarf", "")
-  expect after_voids("{sale}/VOID Scarf  -{money(charged - 25)}") == "{all}/!"
-  expect after_voids("{sale}/VOID Pin  -{money(charged)}") == "{all}/!"
+  all = listed(sale)
+  expect listed("{sale}/VOID Scarf  -{money(charged)}") == all.replace("/Scarf", "")
+  expect listed("{sale}/VOID Scarf  -{money(charged - 25)}") == "{all}/!unfit_void"
+  expect listed("{sale}/VOID Pin  -{money(charged)}") == "{all}/!unfit_void"
 }
 
 test "a discounted price is tried last, and only for a void with a name" {
-  expect after_voids("Pen  2.00/  Red/Pen  3.00/Offer  -1.00/VOID Pen  -2.00") == "Pen"
-  expect after_voids("Pen  3.00/3 @ 1.00/Offer  -1.00/VOID Pen  -2.00") == "Pen/Qty 1"
-  expect after_voids("Pen  3.00/Offer  -1.00/VOID  -2.00") == "Pen/!"
+  expect listed("Pen  2.00/  Red/Pen  3.00/Offer  -1.00/VOID Pen  -2.00") == "Pen"
+  expect listed("Pen  3.00/3 @ 1.00/Offer  -1.00/VOID Pen  -2.00") == "Pen/  Qty 1"
+  expect listed("Pen  3.00/Offer  -1.00/VOID  -2.00") == "Pen/!unfit_void"
 }
 
 test "a void that speaks of a discount needn't give its name" {
-  expect after_voids("Mug  5.00/Friends  -3.00/Pen  3.00/VOID discount  3.00") == "Mug/Pen"
-  expect after_voids("Pen  4.50/3 @ 1.50/Friends  -1.50/VOID Pen discount  1.50") == "Pen/Qty 3"
-  expect after_voids("Pen  3.00/VOID Member discount  {each("", "-")}3.00") == "Pen/!"
-  expect after_voids("Mug  5.00/Pen  3.00/VOID Pen promo  -3.00") == "Mug"
+  expect listed("Mug  5.00/Friends  -3.00/Pen  3.00/VOID discount  3.00") == "Mug/Pen"
+  expect listed("Pen  4.50/3 @ 1.50/Friends  -1.50/VOID Pen discount  1.50") == "Pen/  Qty 3"
+  expect listed("Pen  3.00/VOID Member discount  {each("", "-")}3.00") == "Pen/!unfit_void"
+  expect listed("Mug  5.00/Pen  3.00/VOID Pen promo  -3.00") == "Mug"
 }
 
 test "a void with no name only undoes a discount if it isn't negative" {
-  expect after_voids("Pen  3.00/Mug  5.00/Offer  -3.00/VOID  3.00") == "Pen/Mug"
-  expect after_voids("Pen  3.00/Mug  5.00/Offer  {each("", "-")}3.00/VOID  -3.00") == "Mug"
-  expect after_voids("Mug  5.00/Offer  -3.00/Pen  3.00/VOID  3.00") == "Mug"
-  expect after_voids("Mug  5.00/SUBTOTAL  5.00/VOID  {each("", "-")}5.00/Pen  1.00") == "Pen"
+  expect listed("Pen  3.00/Mug  5.00/Offer  -3.00/VOID  3.00") == "Pen/Mug"
+  expect listed("Pen  3.00/Mug  5.00/Offer  {each("", "-")}3.00/VOID  -3.00") == "Mug"
+  expect listed("Mug  5.00/Offer  -3.00/Pen  3.00/VOID  3.00") == "Mug"
+  expect listed("Mug  5.00/SUBTOTAL  5.00/VOID  {each("", "-")}5.00/Pen  1.00") == "Pen"
 }
 
-expect after_voids("2 x Mug  5.00/Mug 10% off  -0.50/Pen  5.00/VOID Mug  -5.00") == "Pen"
+expect listed("2 x Mug  5.00/Mug 10% off  -0.50/Pen  5.00/VOID Mug  -5.00") == "Pen"
 
 test "each of two discounts for the same amount can be voided" {
   discount = each("Pen promo", "10% off")
-  expect after_voids(
+  expect listed(
     "Pen  3.00/{discount}  -1.50/Friends  -1.50/VOID {discount}  1.50/VOID Friends  1.50"
   ) == "Pen"
 }
@@ -464,25 +456,25 @@ test "a void may take several lines, as an item does" {
     "*** VOID ***/1 @ 1.50/Postcard  -1.50",
   )
 
-  expect after_voids("{sale}/{void}") == "Mug/Postcard/Qty 2"
+  expect listed("{sale}/{void}") == "Mug/Postcard/  Qty 2"
 }
 
 test "a line that only has the word VOID in it doesn't start a void" {
-  expect after_voids("Pen  1.00/Mug  5.00/Void if opened/Pen  1.00") == "Pen/Mug/Pen"
-  expect after_voids("Pen  1.00/Mug  5.00/Void if opened/  Friends  -1.00") == "Pen/Mug/!"
-  expect after_voids("Poster  5.00/SUBTOTAL  5.00/The Void poster/  1 @ 5.00  5.00")
-    == "Poster/The Void poster/Qty 1"
+  expect listed("Pen  1.00/Mug  5.00/Void if opened/Pen  1.00") == "Pen/Mug/Pen"
+  expect listed("Pen  1.00/Mug  5.00/Void if opened/  Friends  -1.00") == "Pen/Mug/!unfit_void"
+  expect listed("Poster  5.00/SUBTOTAL  5.00/The Void poster/  1 @ 5.00  5.00")
+    == "Poster/The Void poster/  Qty 1"
 }
 
 test "a void leaves the notes above it to their item" {
-  expect after_voids("Pen  1.00/  Blue/Mug  5.00/Cup  2.00/  Blue/VOID Mug  -5.00")
-    == "Pen/Blue/Cup/Blue"
+  expect listed("Pen  1.00/  Blue/Mug  5.00/Cup  2.00/  Blue/VOID Mug  -5.00")
+    == "Pen/  Blue/Cup/  Blue"
 }
 
-expect after_voids("Pen  4.50/Friends/  3 @ 0.50  -1.50/Pin  1.50/VOID Friends  1.50") == "Pen/Pin"
-expect after_voids("扇子  4.50/茶碗  4.50/VOID 扇子/  1 @ 4.50  -4.50") == "茶碗"
+expect listed("Pen  4.50/Friends/  3 @ 0.50  -1.50/Pin  1.50/VOID Friends  1.50") == "Pen/Pin"
+expect listed("扇子  4.50/茶碗  4.50/VOID 扇子/  1 @ 4.50  -4.50") == "茶碗"
 
-expect after_voids("Pen  3.00/10% off  -3.00/10% off  -1.50/VOID/10%/off  3.00/VOID 10%/off  1.50")
+expect listed("Pen  3.00/10% off  -3.00/10% off  -1.50/VOID/10%/off  3.00/VOID 10%/off  1.50")
   == "Pen"
 
 // Which words of a name a register keeps, before and after it breaks the line.
@@ -501,8 +493,8 @@ test "a wrapped void takes its item off or is reported, however it's shortened" 
   start = each("VOID", "Voided:", "** VOID **") + kept_words("ITEM Rosetta Stone", name.first_line)
   end = each("", "  ") + kept_words("bookends resin", name.second_line).trim()
   between = each("", "/CASH  5.00", "/SUBTOTAL  57.00")
-  after = after_voids("Mug  12.00/Rosetta Stone bookends  45.00{between}/{start}/{end}  -45.00")
-  expect after is "Mug" | "Mug/Rosetta Stone bookends/!"
+  after = listed("Mug  12.00/Rosetta Stone bookends  45.00{between}/{start}/{end}  -45.00")
+  expect after is "Mug" | "Mug/Rosetta Stone bookends/!unfit_void"
 }
 
 test "a line with VOID isn't reported if it's a note, a payment's or above a discount" {
@@ -515,13 +507,13 @@ test "a line with VOID isn't reported if it's a note, a payment's or above a dis
     "VOID Gift/card  -1.00",
   )
 
-  expect not after_voids("Pen  1.00/Mug  5.00/{lines}").contains("!")
+  expect not listed("Pen  1.00/Mug  5.00/{lines}").contains("!")
 }
 
 test "a wrapped void may say more than its item's name" {
-  expect after_voids("Pen  3.00/Stone bookends  45.00/VOID ITEM Stone/  bookends  -45.00") == "Pen"
-  expect after_voids("Mug  5.00/  Blue/Mug  5.00/  Red/VOID Mug/  Blue  -5.00") == "Mug/Red"
-  expect after_voids("Ticket  1.00/Void if ticket is torn/Member discount  -1.00") == "Ticket"
+  expect listed("Pen  3.00/Stone bookends  45.00/VOID ITEM Stone/  bookends  -45.00") == "Pen"
+  expect listed("Mug  5.00/  Blue/Mug  5.00/  Red/VOID Mug/  Blue  -5.00") == "Mug/  Red"
+  expect listed("Ticket  1.00/Void if ticket is torn/Member discount  -1.00") == "Ticket"
 }
 
 table TillWord | text: Str {
@@ -541,7 +533,7 @@ table Noun | text: Str {
 }
 
 // The line under test comes after a mug of its price, so one that's taken for a void shows.
-fn after_mug(line: Str) -> Text { after_voids("Mug  8.00/{line}/Pen  1.00") }
+fn after_mug(line: Str) -> Text { listed("Mug  8.00/{line}/Pen  1.00") }
 
 fn is_indented_for_buyer(line: Str) -> Bool { helpers.lines_of("Mug  8.00\n{line}")[1].is_indented }
 
@@ -566,7 +558,7 @@ test "a till's word counts if it's last, indented or beside a minus" (word: Till
 
 expect after_mug("{each("VOID", "** VOID **", "★VOID☆", "• Void", "2 x VOID")} Mug  8.00") == "Pen"
 expect after_mug("Friends  -8.00/Discount VOID  8.00") == "Mug/Pen"
-expect after_voids("Mug                   8.00/Promo ends 17.30/Pen  1.00") == "Mug/Pen"
+expect listed("Mug                   8.00/Promo ends 17.30/Pen  1.00") == "Mug/Pen"
 
 table Tally | label: Str {
   running   | "Running balance"
@@ -597,8 +589,8 @@ test "a running tally changes nothing on a gift copy" (
 
 test "a tally doesn't part an item from its quantity or its note" {
   tally = "{each(Tally.all).label}  9.00"
-  expect after_voids("Pen  9.00/{tally}/  {each("3 @ 3.00", "(3 @ 3.00)")}") == "Pen/Qty 3"
-  expect after_voids("Pen  9.00/Blue/{tally}/Mug  5.00") == "Pen/Blue/Mug"
+  expect listed("Pen  9.00/{tally}/  {each("3 @ 3.00", "(3 @ 3.00)")}") == "Pen/  Qty 3"
+  expect listed("Pen  9.00/Blue/{tally}/Mug  5.00") == "Pen/  Blue/Mug"
 }
 
 test "goods with a tally's word are still listed" {
