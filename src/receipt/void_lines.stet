@@ -118,10 +118,6 @@ fn ends_with_counted_discount(lines: [Placed], margins: Margins) -> Bool {
     and above.left - margins.left < 2
 }
 
-fn join_from(edit lines: List<Placed>, start: Size) {
-  for line in lines.split_off(start + 1) { lines[start].join(line) }
-}
-
 fn Placed.says_void(self) -> Bool {
   labels.is_void(@label()) and (not @may_be_goods() or labels.is_plainly_void(@unmarked_label()))
 }

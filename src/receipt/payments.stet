@@ -1,20 +1,6 @@
-// Reads a receipt for its gift copy, which has to come out the same however the sale was paid for.
+// Finds a receipt's payments and what's printed under them, since a gift copy has to come out the
+// same however the sale was paid for.
 part of receipt
-
-// This is `recognize`, but it tells payments and voids apart, and drops what's under a payment.
-// That comes first, since a gift card's "Balance" would pass for the total and end the items.
-pub fn recognize_for_gift(source: [SourceLine], shop: Shop = Shop()) -> List<Line> {
-  (placed, margins) = arranged(source, shop)
-  var numbered = with_doubtful_quantities(placed)
-  for at in 0..numbered.size { numbered[at].position = at }
-  joined = with_payments_joined(with_voids_marked(numbered, margins))
-  var bare = with_bare_slips(with_bare_payments(joined, margins), margins)
-  for edit line in bare {
-    if line.known_kind is none and line.is_tally() { line.known_kind = :tally }
-  }
-
-  with_details_marked(classified(bare, margins))
-}
 
 // Puts each payment whose name wraps on one line, and marks it.
 fn with_payments_joined(take lines: List<Placed>) -> List<Placed> {
@@ -181,25 +167,7 @@ fn wrapped_amount(lines: [Placed], at: Size, items_left: Int) -> read Placed? {
   if below.hangs_from(left) and below.is_inset(items_left) and not is_other { below } else { none }
 }
 
-fn Placed.is_priced(self, has_label: fn([u8]) -> Bool) -> Bool {
-  @amount is not none and has_label(@label())
-}
-
-fn Placed.is_final_total(self) -> Bool { @is_priced(label => labels.is_final_total(label)) }
-
-// Whether this would belong to a line above it that starts at the column `left`.
-fn Placed.hangs_from(self, left: Int) -> Bool {
-  @quantity is not none or (@left - left >= 2 and not @is_priced(_ => @starts_with_count()))
-}
-
-fn Placed.is_far_from(self, left: Int) -> Bool { @left - left > deepest_indent }
-
 // A line such as the receipt's number isn't a payment's, though it's further right than one.
 fn Placed.stands_apart(self, left: Int, margins: Margins) -> Bool {
   @amount is none and (@is_far_from(left) or @is_centered(margins, :footer))
-}
-
-// Whether this has an amount, but doesn't stand where an item would.
-fn Placed.is_inset(self, items_left: Int) -> Bool {
-  @amount is not none and @hangs_from(items_left)
 }

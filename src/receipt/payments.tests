@@ -1,5 +1,5 @@
 // These tests pay for one sale in many ways, and expect the same gift copy each time.
-import ./helpers { GiftRun, bold_off, bold_on, priced, run_gift }
+import ../helpers { GiftRun, bold_off, bold_on, priced, run_gift }
 
 const shop_file = "payment: Loyalty points\npayment: Purchase order"
 

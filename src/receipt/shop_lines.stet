@@ -167,35 +167,6 @@ fn starts_longer_name(lines: [Placed], at: Size) -> Bool {
 
 fn follows_banner(lines: [Placed], at: Size) -> Bool { at > 0 and lines[at - 1].is_void_banner() }
 
-// Whether the line at `at` is plainly the rest of a name that starts above it.
-fn carries_on_name(lines: [Placed], at: Size) -> Bool {
-  line = lines[at]
-  if line.is_unindented and not starts_in_lower_case(line.text) { return false }
-  start = lines[..at].find_last_where(above => {
-    line.is_unindented or above.is_unindented or not above.may_be_in_name()
-  }) else return false
-
-  first = lines[start]
-  may_start = first.is_unindented and first.may_be_in_name() and first.may_start_name()
-  if not may_start or labels.is_card_slip(first.spelled) { return false }
-
-  // The first item's name has to be told from the header, as in description_start.
-  if lines[..start].any(above => above.amount is not none) { return true }
-  follows_break = lines.get(start - 1) is some(above)
-    and (above.text.is_empty() or above.is_rule() or labels.is_column_titles(above.spelled))
-  not is_of_header(first.text)
-    and not labels.is_column_titles(first.spelled)
-    and (follows_break or not line.is_unindented or starts_in_lower_case(first.text))
-}
-
-// Whether this may be one of the lines above an item's amount.
-fn Placed.may_be_in_name(self) -> Bool {
-  @amount is none
-    and @quantity is none
-    and @alignment == :left
-    and not (@text.is_empty() or @is_rule() or @is_framed() or @is_void_banner())
-}
-
 // The line's words and numbers, without its quantity or its amount.
 fn Placed.words(self) -> Name {
   if @quantity is not none { return [] }

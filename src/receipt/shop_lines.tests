@@ -1,5 +1,5 @@
 // These tests read sales with a shop file. A slash parts their lines.
-import ./helpers { lines_of, listed, run_gift, unslashed }
+import ../helpers { lines_of, listed, run_gift, unslashed }
 
 // How the buyer's receipt has each line.
 fn outline(sale: Str, shop_file: Str = "") -> List<(Kind, Bool)> {
