@@ -81,7 +81,7 @@ pub fn recognize_for_gift(source: [SourceLine], shop: Shop = Shop()) -> List<Lin
   (placed, margins) = arranged(source, shop)
   var numbered = with_doubtful_quantities(placed)
   for at in 0..numbered.size { numbered[at].position = at }
-  joined = with_payments_joined(with_voids_marked(numbered, margins))
+  joined = with_payments_joined(with_discounts_joined(with_voids_marked(numbered), margins))
   var bare = with_bare_slips(with_bare_payments(joined, margins), margins)
   for edit line in bare {
     if line.known_kind is none and line.is_tally() { line.known_kind = :tally }

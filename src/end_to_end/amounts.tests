@@ -1,6 +1,6 @@
 // Where the amounts go on the buyer's receipt.
 import server/scenarios { CommandResult, run_command }
-import /src/main { expect_gift_copy, expect_run, for_buyer, from_register, with_tool }
+import ../main { expect_gift_copy, expect_run, for_buyer, from_register, with_tool }
 
 test "plain output lines a double-width amount up with the rest" with scenarios {
   with_tool(() => {

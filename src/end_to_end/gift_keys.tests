@@ -1,9 +1,7 @@
 // Which copies are printed when the shop has gift keys.
 import server/scenarios { CommandResult, run_command }
-import /src/helpers { cut }
-import /src/main {
-  cut_apart, expect_run, for_buyer, from_register, gift_copy, torn_apart, with_tool,
-}
+import ../helpers { cut }
+import ../main { cut_apart, expect_run, for_buyer, from_register, gift_copy, torn_apart, with_tool }
 
 test "with a key for it, only a sale that asks is copied" with scenarios {
   shop_file = "gift sale: Gift slip all\n"

@@ -1,7 +1,7 @@
 // Which lines a gift copy lists as goods.
 import server/scenarios
-import /src/helpers { to_left_edge }
-import /src/main { expect_gift_copy }
+import ../helpers { to_left_edge }
+import ../main { expect_gift_copy }
 
 test "goods with a discount's or a void's word are goods" with scenarios {
   sale = """

@@ -1,6 +1,6 @@
 // Payments stay off the gift copy.
 import server/scenarios
-import /src/main { expect_gift_copy }
+import ../main { expect_gift_copy }
 
 test "payments before the total stay off the gift copy" with scenarios {
   sale = """

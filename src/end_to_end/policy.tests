@@ -1,7 +1,7 @@
 // The exchange policy at the foot of a gift copy.
 import server/scenarios
-import /src/helpers { bold_off, bold_on }
-import /src/main { cut_apart, expect_gift_copy, expect_run, for_buyer, from_register, gift_copy }
+import ../helpers { bold_off, bold_on }
+import ../main { cut_apart, expect_gift_copy, expect_run, for_buyer, from_register, gift_copy }
 
 test "a gift copy ends with its receipt's policy" with scenarios {
   sale = """

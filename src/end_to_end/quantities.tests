@@ -1,6 +1,6 @@
 // Which item a quantity belongs to, and the count on the gift copy.
 import server/scenarios
-import /src/main { expect_gift_copy }
+import ../main { expect_gift_copy }
 
 test "a quantity may have its price first, or be in brackets" with scenarios {
   sale = """

@@ -1,9 +1,7 @@
 // What each kind of name in a shop file does, and when the file is refused.
 import server/scenarios { CommandResult, run_command }
-import /src/helpers { priced }
-import /src/main {
-  cut_apart, expect_run, for_buyer, from_register, gift_copy, torn_apart, with_tool,
-}
+import ../helpers { priced }
+import ../main { cut_apart, expect_run, for_buyer, from_register, gift_copy, torn_apart, with_tool }
 
 test "the shop's goods are items on both copies" with scenarios {
   shop_file = """

@@ -1,6 +1,6 @@
 // What a void leaves on the gift copy.
 import server/scenarios
-import /src/main { expect_gift_copy }
+import ../main { expect_gift_copy }
 
 test "voiding one of several lowers the count" with scenarios {
   sale = """

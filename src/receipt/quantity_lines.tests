@@ -1,4 +1,4 @@
-import /src/helpers { lines_of, money, priced, text_of }
+import ../helpers { lines_of, money, priced, text_of }
 
 fn texts(receipt: Str) -> List<Text> { lines_of(receipt).map(line => text_of(line.text)) }
 

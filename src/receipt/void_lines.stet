@@ -3,22 +3,21 @@ part of receipt
 
 // Marks each void. A banner is marked too, as a void with no amount, so that it can't pass for a
 // description.
-fn with_voids_marked(take lines: List<Placed>, margins: Margins) -> List<Placed> {
+fn with_voids_marked(take lines: List<Placed>) -> List<Placed> {
   // Most sales have no voids, and so no need of names.
-  has_voids = lines.any(line => line.spelled.contains("VOID"))
+  if not lines.any(line => line.spelled.contains("VOID")) { return lines }
   var marked = List<Placed>(), earlier = Earlier {}
   for line in take lines {
     marked.push(line)
     last = marked.size - 1
     if marked[last].amount is none {
-      if has_voids and marked[last].is_void_banner() { marked[last].known_kind = :void }
-    } else if has_voids and void_start(marked, earlier) is some(start) {
+      if marked[last].is_void_banner() { marked[last].known_kind = :void }
+    } else if void_start(marked, earlier) is some(start) {
       join_from(edit marked, start)
       marked[start].known_kind = :void
     } else {
-      if has_voids { earlier.add(marked) }
-      if has_voids and ends_like_void(marked) { marked[last - 1].known_kind = :doubtful_void }
-      if ends_with_counted_discount(marked, margins) { join_from(edit marked, last - 1) }
+      earlier.add(marked)
+      if ends_like_void(marked) { marked[last - 1].known_kind = :doubtful_void }
     }
   }
 
@@ -86,36 +85,10 @@ fn ends_like_void(lines: [Placed]) -> Bool {
     and not priced.has_discount_words()
 }
 
-// Returns the first line that may be part of the last one's name.
-fn first_name_line(lines: [Placed]) -> Size {
-  var start = lines.size - 1
-  while start > 0 and lines.size - start < max_name_lines {
-    above = lines[start - 1]
-    if above.text.is_empty() or above.amount is not none { break }
-    if above.is_rule() or above.is_void_banner() { break }
-
-    // A quantity or a number may be the item's above, unless a banner has come between them.
-    is_under_banner = start > 1 and lines[start - 2].is_void_banner()
-    if not above.may_start_name() and not is_under_banner { break }
-    start -= 1
-  }
-
-  start
-}
-
 // The words on these lines, without their numbers, their quantity or the word VOID.
 fn name_in(lines: [Placed]) -> Name {
   words = lines.flat_map(line => names.of(line.text[..quantities.find(line.printed_label()).0]))
   names.without_numbers(words).filter(word => not labels.is_void_word(word.upper_ascii()))
-}
-
-// As in "Friends of the Museum" above "3 @ 0.15   -0.45", which isn't a note on the item before.
-fn ends_with_counted_discount(lines: [Placed], margins: Margins) -> Bool {
-  [.., above, priced] = lines else return false
-  priced.quantity is not none
-    and priced.is_negative()
-    and first_name_line(lines) < lines.size - 1
-    and above.left - margins.left < 2
 }
 
 fn Placed.says_void(self) -> Bool {

@@ -69,6 +69,44 @@ fn is_of_header(text: [Cell]) -> Bool {
     or labels.is_header_field(spelling.of(text))
 }
 
+// Returns the first line that may be part of the last one's name.
+fn first_name_line(lines: [Placed]) -> Size {
+  var start = lines.size - 1
+  while start > 0 and lines.size - start < max_name_lines {
+    above = lines[start - 1]
+    if above.text.is_empty() or above.amount is not none { break }
+    if above.is_rule() or above.is_void_banner() { break }
+
+    // A quantity or a number may be the item's above, unless a banner has come between them.
+    is_under_banner = start > 1 and lines[start - 2].is_void_banner()
+    if not above.may_start_name() and not is_under_banner { break }
+    start -= 1
+  }
+
+  start
+}
+
+// Puts a discount on one line, if its name is above its quantity and amount.
+fn with_discounts_joined(take lines: List<Placed>, margins: Margins) -> List<Placed> {
+  var joined = List<Placed>()
+  for line in take lines {
+    joined.push(line)
+    if ends_with_counted_discount(joined, margins) { join_from(edit joined, joined.size - 2) }
+  }
+
+  joined
+}
+
+// As in "Friends of the Museum" above "3 @ 0.15   -0.45", which isn't a note on the item before.
+fn ends_with_counted_discount(lines: [Placed], margins: Margins) -> Bool {
+  [.., above, priced] = lines else return false
+  priced.quantity is not none
+    and priced.is_negative()
+    and priced.known_kind != :void
+    and first_name_line(lines) < lines.size - 1
+    and above.left - margins.left < 2
+}
+
 fn Placed.may_start_name(self) -> Bool {
   @quantity is none and not @is_rule() and not spelling.words(@spelled).is_empty()
 }
