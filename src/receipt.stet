@@ -46,8 +46,8 @@ pub data Line {
   suffix_size: Size = 0,  // how many of the amount's cells come after its last digit
   has_gap: Bool = false,  // one sets the amount apart from the text
   is_negative: Bool = false,
-  may_be_goods: Bool = false,  // the register didn't indent it, and its amount isn't negative
-  is_indented: Bool = false,
+  may_be_goods: Bool = false,  // it was flush left, and its amount isn't negative
+  is_indented: Bool = false,   // on the new paper, as a quantity is even if it was flush left
   is_flush_right: Bool = false,
   starts_row: Bool = false,  // it never runs on from the line above
   commands: List<Command> = [],

@@ -69,7 +69,7 @@ fn Context.classify(edit self, line: Placed, margins: Margins) -> Line {
     :discount => @is_in_item
     :quantity => true
     :item if line.starts_with_count() => false
-    :item | :text => @section != :footer and line.left - margins.left >= 2
+    :item | :text => @section != :footer and line.is_indented_from(margins.left)
     :blank | :rule | :heading | :titles | :total | :tally | :payment | :void | :doubtful_void =>
       false
   }

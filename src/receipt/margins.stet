@@ -4,6 +4,9 @@ part of receipt
 // Registers center and align their text to within a few columns.
 const slack = 3
 
+// A line that starts only one column further right than another isn't indented from it.
+const least_indent = 2
+
 // A line that's indented no more than this, among the items, carries on the item above it.
 const deepest_indent = 6
 
@@ -51,6 +54,8 @@ fn Placed.is_flush_right(self, margins: Margins) -> Bool {
   @alignment == :right or (is_spaced_out and margins.right - @right() <= slack)
 }
 
+fn Placed.is_indented_from(self, left: Int) -> Bool { @left - left >= least_indent }
+
 // A column of counts is aligned to the right, so the spaces before one aren't an indent.
 fn Placed.starts_with_count(self) -> Bool {
   (first, _) = @spelled.cut(' ')
@@ -59,7 +64,7 @@ fn Placed.starts_with_count(self) -> Bool {
 
 // Whether this would belong to a line above it that starts at the column `left`.
 fn Placed.hangs_from(self, left: Int) -> Bool {
-  @quantity is not none or (@left - left >= 2 and not @is_priced(_ => @starts_with_count()))
+  @quantity is not none or (@is_indented_from(left) and not @is_priced(_ => @starts_with_count()))
 }
 
 // Whether this has an amount, but doesn't stand where an item would.

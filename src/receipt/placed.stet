@@ -5,7 +5,7 @@ type Placed {
   text: List<Cell>,
   spelled: List<u8>,
   left: Int,
-  is_unindented: Bool = true,
+  is_flush_left: Bool = true,  // it isn't indented from the margin, or only to align its count
   alignment: Alignment,
   amount: Amount?,
   quantity: Quantity?,
@@ -35,7 +35,7 @@ fn all_placed(source: [SourceLine], shop: Shop) -> List<Placed> {
   amount_column = found.filter_map(line => line.set_off_column()).max() else 0
   margin = left_margin(found)
   for edit line in found {
-    line.is_unindented = line.left - margin < 2 or line.starts_with_count()
+    line.is_flush_left = not line.is_indented_from(margin) or line.starts_with_count()
     if line.has_stray_number(amount_column) and shop.kind_of(line.words()) != :total {
       line.amount = none
     }
@@ -159,7 +159,7 @@ fn Placed.is_negative(self) -> Bool { @amount?.is_negative else false }
 fn Placed.is_named_goods(self) -> Bool { @named is some(named) and named.is_goods() }
 
 fn Placed.may_be_goods(self) -> Bool {
-  @is_unindented and @amount is not none and not @is_negative()
+  @is_flush_left and @amount is not none and not @is_negative()
 }
 
 fn Placed.has_discount_words(self) -> Bool {

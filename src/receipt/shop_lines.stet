@@ -97,7 +97,7 @@ fn fit_from(lines: [Placed], start: Size, shop: Shop) -> Fit? {
 // Returns the lines down to the first with an amount, if they may all be one name and its quantity.
 fn run_to_amount(lines: [Placed]) -> [Placed]? {
   last = try lines.first_items(max_name_lines + 1).find_where(line => not line.may_be_in_name())
-  starts_with_note = not lines[0].is_unindented and lines[0].left - lines[last].left >= 2
+  starts_with_note = not lines[0].is_flush_left and lines[0].is_indented_from(lines[last].left)
   if lines[last].amount is none or starts_with_note { none } else { lines[..last + 1] }
 }
 
@@ -150,7 +150,7 @@ fn unpriced_payment_at(lines: [Placed], at: Size, shop: Shop) -> Fit? {
   is_payment = line.amount is not none
     or line.spelled is [.., '0'..='9']
     or (lines.get(at + 1) is some(next) and labels.hints_at_payment_detail(next.label()))
-    or (line.is_unindented and not starts_longer_name(lines, at))
+    or (line.is_flush_left and not starts_longer_name(lines, at))
   if is_payment { Fit { start: at, end: at + 1, named } } else { none }
 }
 

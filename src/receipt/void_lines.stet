@@ -36,7 +36,7 @@ data Earlier {
 fn Earlier.add(edit self, lines: [Placed]) {
   priced = lines[lines.size - 1]
   for start in first_name_line(lines)..lines.size {
-    if lines[start].left - priced.left >= 2 { continue }  // It's a note on the item above.
+    if lines[start].is_indented_from(priced.left) { continue }  // It's a note on the item above.
     name = name_in(lines[start..])
     if priced.is_negative() { @discounts.add((name, priced.cents())) } else { @goods.add(name) }
     if not name.is_empty() { @names.add(name) }
@@ -78,7 +78,7 @@ fn void_start(lines: [Placed], earlier: Earlier) -> Size? {
 fn ends_like_void(lines: [Placed]) -> Bool {
   [.., above, priced] = lines else return false
   priced.is_negative()
-    and above.is_unindented
+    and above.is_flush_left
     and above.amount is none
     and labels.has_void_word(above.spelled)
     and not labels.is_payment(above.label())

@@ -45,13 +45,13 @@ fn start_after_break(lines: [Line], last: Size) -> Int? {
 // Whether the line at `at` is plainly the rest of a name that starts above it.
 fn carries_on_name(lines: [Placed], at: Size) -> Bool {
   line = lines[at]
-  if line.is_unindented and not starts_in_lower_case(line.text) { return false }
+  if line.is_flush_left and not starts_in_lower_case(line.text) { return false }
   start = lines[..at].find_last_where(above => {
-    line.is_unindented or above.is_unindented or not above.may_be_in_name()
+    line.is_flush_left or above.is_flush_left or not above.may_be_in_name()
   }) else return false
 
   first = lines[start]
-  may_start = first.is_unindented and first.may_be_in_name() and first.may_start_name()
+  may_start = first.is_flush_left and first.may_be_in_name() and first.may_start_name()
   if not may_start or labels.is_card_slip(first.spelled) { return false }
 
   // The first item's name has to be told from the header, as in description_start.
@@ -60,7 +60,7 @@ fn carries_on_name(lines: [Placed], at: Size) -> Bool {
     and (above.text.is_empty() or above.is_rule() or labels.is_column_titles(above.spelled))
   not is_of_header(first.text)
     and not labels.is_column_titles(first.spelled)
-    and (follows_break or not line.is_unindented or starts_in_lower_case(first.text))
+    and (follows_break or not line.is_flush_left or starts_in_lower_case(first.text))
 }
 
 fn is_of_header(text: [Cell]) -> Bool {
@@ -104,7 +104,7 @@ fn ends_with_counted_discount(lines: [Placed], margins: Margins) -> Bool {
     and priced.is_negative()
     and priced.known_kind != :void
     and first_name_line(lines) < lines.size - 1
-    and above.left - margins.left < 2
+    and not above.is_indented_from(margins.left)
 }
 
 fn Placed.may_start_name(self) -> Bool {
