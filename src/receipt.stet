@@ -14,7 +14,7 @@ import ./stream { Command, SourceLine }
 
 // Both readings use these parts.
 part receipt/placed, receipt/margins, receipt/shop_lines, receipt/quantity_lines
-part receipt/classify, receipt/wrapped_names
+part receipt/walk, receipt/classify, receipt/wrapped_names
 
 // These are mostly for the gift copy's.
 part receipt/void_lines, receipt/payments

@@ -36,13 +36,9 @@ fn classified(placed: [Placed], margins: Margins) -> List<Line> {
 // Returns the position of the total to pay. If no line plainly is one, it takes the first that
 // might be, since a gift copy had better lose an item than show a payment.
 fn find_final_total(lines: [Placed]) -> Int? {
-  start = 1 + try find_priced(lines, label => not labels.is_summary(label))
-  plain = find_priced(lines[start..], label => labels.is_final_total(label))
-  start + try (plain else find_priced(lines[start..], label => labels.may_be_final_total(label)))
-}
-
-fn find_priced(lines: [Placed], has_label: fn([u8]) -> Bool) -> Int? {
-  lines.find_where(line => line.is_priced(has_label))
+  start = 1 + try lines.find_where(line => line.may_be_first_item())
+  plain = lines[start..].find_where(line => line.is_final_total())
+  start + try (plain else lines[start..].find_where(line => line.may_be_final_total()))
 }
 
 // What the lines so far say about the next one.

@@ -33,40 +33,18 @@ fn payment_start(lines: [Placed]) -> Size? {
 
 // Marks each payment, and leaves out the quantity and the indented lines under it.
 fn with_bare_payments(lines: [Placed], margins: Margins) -> List<Placed> {
-  first_item = find_priced(lines, label => not labels.is_summary(label)) else lines.size
-  items_left = match lines.get(first_item) {
-    some(item) if item.quantity is none => item.left
-    else => margins.left
-  }
-
-  last_total = lines.find_last_where(line => line.is_final_total())
-    else lines.find_last_where(line => line.is_priced(label => labels.may_be_final_total(label)))
-
-  var kept = List<Placed>(), payment_left: Int? = none, is_past_items = false, has_total = false
-  var is_under_goods = false  // that may be a payment
+  var walk = Walk.for_gift(lines, margins), kept = List<Placed>()
   for at, line in lines {
-    payment = payment_at(lines, at, items_left, is_past_items)
-    is_subtotal = line.is_priced(label => labels.is_subtotal(label))
-    is_total = not has_total and (at == last_total or line.is_final_total())
-    if payment_left is some(left)
-        and (line.hangs_from(left) or (payment is none and line.is_inset(items_left))) {
-      // Totals are often set to the right.
-      edge = min(left, items_left)
-      if not is_subtotal and not (is_total and (at == last_total or line.is_far_from(edge))) {
-        is_of_goods = is_under_goods and line.may_follow_goods()
+    match take walk.pass(lines, at) {
+      :payment(marked) => kept.push(marked)
+      :under_payment(edge) => {
+        is_of_goods = walk.is_under_goods and line.may_follow_goods()
         if line.stands_apart(edge, margins) or line.known_kind == :void or is_of_goods {
           kept.push(line)
         }
-
-        continue
       }
+      :other => kept.push(line)
     }
-
-    is_under_goods = line.named?.may_be_payment == true
-    payment_left = if is_under_goods { line.left } else { payment?.left }
-    kept.push(payment else line)
-    if at > first_item and (is_subtotal or is_total) { is_past_items = true }
-    if is_total { has_total = true }
   }
 
   kept

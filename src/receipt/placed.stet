@@ -173,6 +173,12 @@ fn Placed.is_priced(self, has_label: fn([u8]) -> Bool) -> Bool {
 
 fn Placed.is_final_total(self) -> Bool { @is_priced(label => labels.is_final_total(label)) }
 
+fn Placed.may_be_final_total(self) -> Bool { @is_priced(label => labels.may_be_final_total(label)) }
+
+fn Placed.is_subtotal(self) -> Bool { @is_priced(label => labels.is_subtotal(label)) }
+
+fn Placed.may_be_first_item(self) -> Bool { @is_priced(label => not labels.is_summary(label)) }
+
 fn Placed.is_item_or_total(self) -> Bool {
   @amount is not none and not @is_negative() and not @has_discount_words() and not @is_tally()
 }

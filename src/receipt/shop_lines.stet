@@ -23,11 +23,11 @@ fn with_names_marked(take lines: List<Placed>, shop: Shop, margins: Margins) -> 
     and every at, line in result { line == Placed { ..(old lines)[at], named: line.named } }
 
   if shop.is_empty() { return lines }
-  var position = Position {}, done = 0
+  var walk = Walk.for_names(margins), done = 0
   for fit in fits_in(lines, shop) {
-    for at in done..fit.start { position.pass(lines, at, margins) }
+    for at in done..fit.start { _ = walk.pass(lines, at) }
     done = fit.start
-    if fit.named.is_goods() and not position.allows_goods(lines[fit.start]) { continue }
+    if fit.named.is_goods() and not walk.allows_goods(lines, fit.start) { continue }
     for at in fit.start..fit.end { lines[at].named = fit.named }
   }
 
@@ -39,33 +39,6 @@ pub fn names_on(source: [SourceLine], shop: Shop) -> List<Named?> {
   var found: List<Named?> = List.filled(source.size, none)
   for fit in fits_in(all_placed(source, shop), shop) { found[fit.start..fit.end].fill(fit.named) }
   found
-}
-
-// What the lines so far say about where goods may stand.
-data Position {
-  items_left: Int? = none,  // the column of the items, once there is one
-  has_subtotal: Bool = false,
-  has_total: Bool = false,
-  payment_left: Int? = none,  // the column of the payment that the next line may be under
-}
-
-fn Position.is_under_payment(self, line: Placed) -> Bool {
-  @payment_left is some(left) and (line.hangs_from(left) or line.is_inset(@items_left else left))
-}
-
-fn Position.allows_goods(self, line: Placed) -> Bool {
-  not @has_total and not @is_under_payment(line)
-}
-
-fn Position.pass(edit self, lines: [Placed], at: Size, margins: Margins) {
-  line = lines[at]
-  if @is_under_payment(line) { return }
-  @payment_left = payment_at(lines, at, @items_left else margins.left, @has_subtotal)?.left
-  if line.is_priced(label => labels.is_subtotal(label)) { @has_subtotal = true }
-  if @items_left is not none and line.is_final_total() { @has_total = true }
-  if @items_left is none and line.is_priced(label => not labels.is_summary(label)) {
-    @items_left = if line.quantity is none { line.left } else { margins.left }
-  }
 }
 
 // A name's first line is tried before its later ones, so the longest fit counts.
