@@ -4,29 +4,49 @@ part of receipt
 // A name is taken to wrap onto no more lines than this. It keeps a long text quick to read.
 pub const max_name_lines = 4
 
+// Only the first item's name has to be told from the header. It mustn't read like a line of the
+// header, and either something sets it off from that or the rest of it is indented. The two
+// callers have different evidence for those, and each says what it takes.
+fn is_first_name(reads_as_header: Bool, is_set_off: Bool, is_rest_indented: Bool) -> Bool {
+  not reads_as_header and (is_set_off or is_rest_indented)
+}
+
 // An item's description may come on the lines before its amount. If the amount at `at` is such an
 // item's, this returns where the description starts.
 fn description_start(lines: [Line], at: Size) -> Int? {
   priced = lines[at]
   if priced.amount.is_empty() or priced.kind is not :item | :quantity { return none }
   if at == 0 or lines[at - 1].kind != :text { return none }
+  if lines[at - 1].section == :header { return first_description_start(lines, at) }
+  if priced.is_indented { start_above_indent(lines, at) } else { none }
+}
 
-  is_first = lines[at - 1].section == :header
-  may_follow_header = is_first and priced.kind == :item and not priced.starts_in_lower_case()
-  if may_follow_header and is_of_header(lines[at - 1].text) { return none }
+// Here it's the line just above the amount that mustn't read like the header's, unless it plainly
+// runs on. Only a break sets a name off.
+fn first_description_start(lines: [Line], at: Size) -> Int? {
+  above = lines[at - 1]
+  priced = lines[at]
+  runs_on = priced.kind == :quantity or priced.starts_in_lower_case()
+  after_break = if above.is_flush_right { none } else { start_after_break(lines, at - 1) }
+  is_name = is_first_name(
+    reads_as_header: not runs_on and is_of_header(above.text),
+    is_set_off: after_break is not none,
+    is_rest_indented: priced.is_indented,
+  )
 
-  // Only the first item needs to be told from the header, and it takes a break to do that.
-  if not priced.is_indented {
-    if not is_first or lines[at - 1].is_flush_right { return none }
-    return start_after_break(lines, at - 1)
-  }
+  if not is_name { return none }
+  if not priced.is_indented { return after_break }
+  start_above_indent(lines, at) else if priced.kind == :quantity { at - 1 } else { none }
+}
 
+// Returns where a name starts, if the line at `at` is the indented rest of one.
+fn start_above_indent(lines: [Line], at: Size) -> Int? {
   for start in reverse 0..at {
     if lines[start].kind != :text { break }
     if not lines[start].is_indented { return start_after_break(lines, start) else start }
   }
 
-  if priced.kind == :quantity and is_first { at - 1 } else { none }
+  none
 }
 
 // Follows a name up from its line at `last`, and returns where it starts if that's below a break.
@@ -42,7 +62,8 @@ fn start_after_break(lines: [Line], last: Size) -> Int? {
   none
 }
 
-// Whether the line at `at` is plainly the rest of a name that starts above it.
+// Whether the line at `at` is plainly the rest of a name that starts above it. This is for
+// matching the shop's names, which comes before the lines have their kinds.
 fn carries_on_name(lines: [Placed], at: Size) -> Bool {
   line = lines[at]
   if line.is_flush_left and not starts_in_lower_case(line.text) { return false }
@@ -53,14 +74,20 @@ fn carries_on_name(lines: [Placed], at: Size) -> Bool {
   first = lines[start]
   may_start = first.is_flush_left and first.may_be_in_name() and first.may_start_name()
   if not may_start or labels.is_card_slip(first.spelled) { return false }
+  lines[..start].any(above => above.amount is not none) or carries_on_first_name(lines, start, at)
+}
 
-  // The first item's name has to be told from the header, as in description_start.
-  if lines[..start].any(above => above.amount is not none) { return true }
+// Here it's the name's first line that mustn't read like the header's, whatever follows it. Lower
+// case sets a name off, as well as a break.
+fn carries_on_first_name(lines: [Placed], start: Size, at: Size) -> Bool {
+  first = lines[start]
   follows_break = lines.get(start - 1) is some(above)
     and (above.text.is_empty() or above.is_rule() or labels.is_column_titles(above.spelled))
-  not is_of_header(first.text)
-    and not labels.is_column_titles(first.spelled)
-    and (follows_break or not line.is_flush_left or starts_in_lower_case(first.text))
+  is_first_name(
+    reads_as_header: is_of_header(first.text) or labels.is_column_titles(first.spelled),
+    is_set_off: follows_break or starts_in_lower_case(first.text),
+    is_rest_indented: not lines[at].is_flush_left,
+  )
 }
 
 fn is_of_header(text: [Cell]) -> Bool {
