@@ -50,6 +50,17 @@ pub spec fn ink(cells: [Cell]) -> [(Glyph, Style)] {
   cells.flat_map(cell => if cell.glyph == :byte(' ') { [] } else { [(cell.glyph, cell.style)] })
 }
 
+// A line that starts in lower case is likely to carry on the one above. The policy goes by this.
+pub fn starts_in_lower_case(text: [Cell]) -> Bool {
+  starts_in_ascii_lower_case(text)
+    or (text.first()?.glyph is some(:char(char)) and unicode.is_lower(char))
+}
+
+// Wrapped names and the layout go by this, so to them "éclair" doesn't carry a line on.
+pub fn starts_in_ascii_lower_case(text: [Cell]) -> Bool {
+  text.first()?.glyph is some(:byte('a'..='z'))
+}
+
 // Returns the same text at its normal width.
 pub fn condensed(cells: [Cell]) -> List<Cell> {
   claim ink(result) == ink(cells)

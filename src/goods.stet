@@ -38,6 +38,8 @@ pub data Entry {
 
 pub fn Entry.is_omitted(self) -> Bool { @shop_kind is some(:omit | :gift_sale | :gift_item) }
 
+pub fn Entry.cents(self) -> Int? { @value?.in_cents() }
+
 // The lines come from recognize_for_gift.
 pub fn entries_of(receipt: [Line]) -> List<Entry> {
   var entries = List<Entry>(), is_in_item = false
@@ -92,7 +94,7 @@ fn starts_name(lines: [Line]) -> Bool {
   for next in lines[1..].first_items(max_name_lines - 1) {
     if next.named is some(named) and named.kind.is_key() { break }  // Its name is always whole.
     if next.kind == :item { return true }
-    if next.kind != :text or next.is_indented or not next.starts_in_lower_case() { break }
+    if next.kind != :text or next.is_indented or not next.starts_in_ascii_lower_case() { break }
   }
 
   false
@@ -102,7 +104,7 @@ fn starts_name(lines: [Line]) -> Bool {
 // any other payment is left off, in case it's "Card declined", unless it plainly runs on.
 fn is_only_a_name(text: [Cell], next: Line) -> Bool {
   spelled = spelling.of(text)
-  runs_on = next.starts_in_lower_case() and not spelling.has_digit(spelled)
+  runs_on = next.starts_in_ascii_lower_case() and not spelling.has_digit(spelled)
   not prices.are_in(text)
     and not labels.is_summary(spelled)
     and not labels.is_discount(spelled)
@@ -119,7 +121,7 @@ fn item_past_discounts(entries: [Entry], quantity: Line) -> Size? {
   at = try entries.find_last_where(entry => entry.role != :discount)
   item = entries[at]
   may_count = quantity.amount.is_empty() and item.role == :item and item.count is none
-  if may_count and found.comes_to(item.value?.in_cents()) { at } else { none }
+  if may_count and found.comes_to(item.cents()) { at } else { none }
 }
 
 fn other_than_item(line: Line) -> Entry {
@@ -155,7 +157,7 @@ fn Entry.leaves_count_to(self, quantity: Line, next: Line) -> Bool {
   if next.kind is not :void | :discount or not quantity.amount.is_empty() { return false }
   found = quantities.parse(spelling.of(quantity.text)) else return false
   found.comes_to(value_of(next)?.in_cents())
-    and (@count is not none or not found.comes_to(@value?.in_cents()))
+    and (@count is not none or not found.comes_to(@cents()))
 }
 
 fn Entry.add(edit self, line: Line) {

@@ -64,7 +64,7 @@ fn runs_on(above: Line, line: Line, width: PaperWidth) -> Bool {
     and not line.starts_row
     and columns(above.text) > width
     and above.text.last()?.glyph is some(:byte('a'..='z' | ','))
-    and line.starts_in_lower_case()
+    and line.starts_in_ascii_lower_case()
 }
 
 fn is_prose(line: Line) -> Bool {

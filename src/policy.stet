@@ -1,7 +1,7 @@
 // Finds the exchange policy at the foot of a receipt, which each of its gift copies carries.
 import unicode
 import ./amounts
-import ./cells { Cell }
+import ./cells { Cell, starts_in_lower_case }
 import ./labels
 import ./prices { has_digit_at, is_dot_of_date, marks_price }
 import ./receipt { Line }
@@ -143,14 +143,6 @@ fn are_linked(above: Line, below: Line) -> Bool {
   (words_in(ending).last_items(1) + words_in(below.text).first_items(1)).any(
     word => spelling.is_listed(word, linking_words)
   )
-}
-
-fn starts_in_lower_case(text: [Cell]) -> Bool {
-  match text.first()?.glyph {
-    some(:byte(byte)) => byte is 'a'..='z'
-    some(:char(char)) => unicode.is_lower(char)
-    none => false
-  }
 }
 
 fn has_policy_word(line: Line) -> Bool {

@@ -2,7 +2,7 @@
 // once for the buyer, by recognize, and again for its gift copy, by recognize_for_gift.
 import unicode
 import ./amounts { Amount }
-import ./cells { Cell, Glyph, Style, columns, ink }
+import ./cells { Cell, Glyph, Style, columns, ink, starts_in_ascii_lower_case }
 import ./escpos { Alignment }
 import ./labels
 import ./names { Name }
@@ -57,10 +57,7 @@ pub data Line {
 
 pub spec fn line_ink(line: Line) -> [(Glyph, Style)] { ink(line.text) + ink(line.amount) }
 
-// A line that starts in lower case is likely to carry on the one above.
-fn starts_in_lower_case(text: [Cell]) -> Bool { text.first()?.glyph is some(:byte('a'..='z')) }
-
-pub fn Line.starts_in_lower_case(self) -> Bool { starts_in_lower_case(@text) }
+pub fn Line.starts_in_ascii_lower_case(self) -> Bool { starts_in_ascii_lower_case(@text) }
 
 pub fn Line.is_named_goods(self) -> Bool { @named is some(named) and named.is_goods() }
 

@@ -115,11 +115,11 @@ fn without_counts(words: Name) -> Name {
   kept
 }
 
-// As in "8812", "2x" or "x2", but not a size such as "8x10".
+// Digits, with any count's x at their ends, as in "8812", "2x" or "x2". All else is a word. That
+// takes in each size, but also "3x2" from "3x2€", which spelling.is_x_of_size knows for a count.
 fn is_number(word: Text) -> Bool {
-  word.chars.any(char => unicode.is_digit(char))
-    and word.chars.all(char => char == 'x' or unicode.is_digit(char))
-    and not word.trim_chars("x").has('x')
+  digits = word.trim_chars("x")
+  not digits.is_empty() and digits.chars.all(char => unicode.is_digit(char))
 }
 
 fn spelled(words: [Text]) -> Text { words.join(" ").upper_ascii() }

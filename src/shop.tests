@@ -27,6 +27,11 @@ test "a size, or an x that isn't a count's, tells names apart" {
   expect Shop.parse("goods: A4 print\nomit: A5 print\ngoods: X-ray\nomit: Ray").kinds.size == 4
 }
 
+test "digits on both sides of an x are a word, even if they aren't a size" {
+  word = each("30x40", "3x2€", "8.5x11", "8xx10")
+  expect Shop.parse("goods: Bag\nomit: Bag {word}").kinds.size == 2
+}
+
 test "goods can't be named by only a till's words, though other kinds can" {
   name = each(
     "Total",

@@ -162,7 +162,7 @@ fn take_off(edit all: [Rung], void: Entry, is_meant: fn(Rung) -> Bool) -> Bool {
 
 // Lowers the count of the latest one that can spare the void's amount, if there is one.
 fn lower_count(edit all: [Rung], void: Entry, is_meant: fn(Rung) -> Bool) -> Bool {
-  some(:cents(cents)) = void.value else return false
+  cents = void.cents() else return false
   for at in reverse 0..all.size {
     if not all[at].is_voided
         and all[at].unit_price is not none
@@ -177,10 +177,10 @@ fn lower_count(edit all: [Rung], void: Entry, is_meant: fn(Rung) -> Bool) -> Boo
 
 // Takes off the latest item whose remaining amount, less the discounts under it, is the void's.
 fn take_off_discounted(edit all: [Rung], void: Entry, is_meant: fn(Rung) -> Bool) -> Bool {
-  some(:cents(cents)) = void.value else return false
+  cents = void.cents() else return false
   var full_amount = i128(cents)  // what the next item up would have to cost
   for at in reverse 0..all.size {
-    amount = if all[at].is_voided { none } else { all[at].cents() }
+    amount = if all[at].is_voided { none } else { all[at].entry.cents() }
     match all[at].entry.role {
       :discount => if amount is some(off) { full_amount += off }
       :item if amount is some(left) and left == full_amount and is_meant(all[at]) => {
@@ -195,16 +195,12 @@ fn take_off_discounted(edit all: [Rung], void: Entry, is_meant: fn(Rung) -> Bool
   false
 }
 
-fn Rung.cents(self) -> Int? {
-  if @entry.value is some(:cents(cents)) { cents } else { none }
-}
-
 // Returns false, and changes nothing, unless that's a whole number of units and fewer than remain.
 fn Rung.lose_units(edit self, cents: Int) -> Bool {
   price = @unit_price else return false
   count = @entry.count else return false
   (number, end) = whole_number(count) else return false
-  amount = @cents() else return false
+  amount = @entry.cents() else return false
   units = cents / price
   if cents % price != 0 or not (0 < units < number) { return false }
 
@@ -223,7 +219,7 @@ fn whole_number(count: [Cell]) -> (Int, Size)? {
 // The price that's printed, or else an equal share of the amount, as for "Qty 3" or "3 for 4.50".
 fn unit_price(item: Entry) -> Int? {
   (number, _) = try whole_number(try item.count)
-  some(:cents(amount)) = item.value else return none
+  amount = item.cents() else return none
   if number < 2 or amount == 0 { return none }
   if item.cost is some(cost) and 0 < cost / number < amount { return cost / number }
   if amount % number == 0 { amount / number } else { none }

@@ -96,7 +96,7 @@ fn with_details_marked(take lines: List<Line>) -> List<Line> {
 
 fn Line.may_start_item(self) -> Bool {
   if @is_named_goods() { return true }
-  @kind == :item and not @is_indented and not @starts_in_lower_case()
+  @kind == :item and not @is_indented and not @starts_in_ascii_lower_case()
 }
 
 // A header's line such as "VISA accepted" pays for nothing.

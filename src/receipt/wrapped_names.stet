@@ -26,7 +26,7 @@ fn description_start(lines: [Line], at: Size) -> Int? {
 fn first_description_start(lines: [Line], at: Size) -> Int? {
   above = lines[at - 1]
   priced = lines[at]
-  runs_on = priced.kind == :quantity or priced.starts_in_lower_case()
+  runs_on = priced.kind == :quantity or priced.starts_in_ascii_lower_case()
   after_break = if above.is_flush_right { none } else { start_after_break(lines, at - 1) }
   is_name = is_first_name(
     reads_as_header: not runs_on and is_of_header(above.text),
@@ -54,7 +54,9 @@ fn start_after_break(lines: [Line], last: Size) -> Int? {
   for start in reverse max(last + 1 - max_name_lines, 1)..last + 1 {
     above = lines[start - 1]
     if above.kind is :blank | :rule | :titles { return start }
-    if above.kind != :text or above.is_flush_right or not lines[start].starts_in_lower_case() {
+    if above.kind != :text
+        or above.is_flush_right
+        or not lines[start].starts_in_ascii_lower_case() {
       break
     }
   }
@@ -66,7 +68,7 @@ fn start_after_break(lines: [Line], last: Size) -> Int? {
 // matching the shop's names, which comes before the lines have their kinds.
 fn carries_on_name(lines: [Placed], at: Size) -> Bool {
   line = lines[at]
-  if line.is_flush_left and not starts_in_lower_case(line.text) { return false }
+  if line.is_flush_left and not starts_in_ascii_lower_case(line.text) { return false }
   start = lines[..at].find_last_where(above => {
     line.is_flush_left or above.is_flush_left or not above.may_be_in_name()
   }) else return false
@@ -85,7 +87,7 @@ fn carries_on_first_name(lines: [Placed], start: Size, at: Size) -> Bool {
     and (above.text.is_empty() or above.is_rule() or labels.is_column_titles(above.spelled))
   is_first_name(
     reads_as_header: is_of_header(first.text) or labels.is_column_titles(first.spelled),
-    is_set_off: follows_break or starts_in_lower_case(first.text),
+    is_set_off: follows_break or starts_in_ascii_lower_case(first.text),
     is_rest_indented: not lines[at].is_flush_left,
   )
 }
