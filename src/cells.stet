@@ -50,6 +50,13 @@ pub spec fn ink(cells: [Cell]) -> [(Glyph, Style)] {
   cells.flat_map(cell => if cell.glyph == :byte(' ') { [] } else { [(cell.glyph, cell.style)] })
 }
 
+pub spec fn has_digit_at(text: [Cell], at: Int) -> Bool {
+  0 <= at < text.size and match text[at].glyph {
+    :byte(byte) => byte is '0'..='9'
+    :char(char) => unicode.digit_value(char) is not none
+  }
+}
+
 // A line that starts in lower case is likely to carry on the one above. The policy goes by this.
 pub fn starts_in_lower_case(text: [Cell]) -> Bool {
   starts_in_ascii_lower_case(text)

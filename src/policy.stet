@@ -2,10 +2,10 @@
 import unicode
 import ./amounts
 import ./cells { Cell, starts_in_lower_case }
+import ./dates { is_dot_of_date }
 import ./labels
-import ./prices { has_digit_at, is_dot_of_date, marks_price }
+import ./prices { marks_price }
 import ./receipt { Line }
-import ./references
 import ./spelling
 
 const policy_words = "EXCHANGE EXCHANGES RETURN RETURNS REFUND REFUNDS"
@@ -184,7 +184,7 @@ fn has_account_number(sentence: [u8]) -> Bool {
   for word in sentence.split_where(byte => not byte.is_letter()) {
     end += word.size
     if spelling.is_listed(word, account_words) {
-      return references.has_long_number(sentence[end..])
+      return dates.has_long_number_besides_years(sentence[end..])
     }
 
     end += 1
@@ -196,8 +196,8 @@ fn has_account_number(sentence: [u8]) -> Bool {
 fn has_price(text: [Cell]) -> Bool {
   claim result or not shows_price(text)
 
-  undotted = prices.undotted(text)
-  is_found = amounts.has_price(spelling.of(undotted))
-  prove is_found or every at in 0..text.size { not marks_price(undotted, at) }
+  slashed = dates.with_slashes(text)
+  is_found = amounts.has_price(spelling.of(slashed))
+  prove is_found or every at in 0..text.size { not marks_price(slashed, at) }
   is_found
 }

@@ -1,7 +1,7 @@
 // Finds the prices inside a description, as in "Mug (was 9.00)", so that a gift copy can lose them.
-import unicode
 import ./amounts
-import ./cells { Cell }
+import ./cells { Cell, has_digit_at }
+import ./dates
 import ./labels { mentions }
 import ./spelling { Word, has_digit, is_listed }
 
@@ -18,29 +18,6 @@ pub spec fn marks_price(text: [Cell], at: Size) -> Bool {
       and has_digit_at(text, at + 1)
       and has_digit_at(text, at + 2)
       and not has_digit_at(text, at + 3))
-}
-
-pub spec fn has_digit_at(text: [Cell], at: Int) -> Bool {
-  0 <= at < text.size and match text[at].glyph {
-    :byte(byte) => byte is '0'..='9'
-    :char(char) => unicode.digit_value(char) is not none
-  }
-}
-
-pub spec fn is_dot_of_date(text: [Cell], at: Int) -> Bool {
-  are_dots_of_date(text, at, at + 2)
-    or are_dots_of_date(text, at, at + 3)
-    or are_dots_of_date(text, at - 2, at)
-    or are_dots_of_date(text, at - 3, at)
-}
-
-spec fn are_dots_of_date(text: [Cell], first: Int, second: Int) -> Bool {
-  has_digit_at(text, first - 1)
-    and has_digit_at(text, first + 1)
-    and has_digit_at(text, second - 1)
-    and has_digit_at(text, second + 1)
-    and text[first].glyph == :byte('.')
-    and text[second].glyph == :byte('.')
 }
 
 fn names_money(word: [u8]) -> Bool {
@@ -88,7 +65,7 @@ pub fn are_in(text: [Cell]) -> Bool { marked(spelling.split(text)).has(true) }
 
 // The same for a sentence that has to be kept or lost whole, so it errs less.
 pub fn are_in_sentence(text: [Cell]) -> Bool {
-  words = spelling.split(undotted(text))
+  words = spelling.split(dates.with_slashes(text))
   var suspects = List<Word>()
   for at, word in words {
     if not is_harmless(word.spelled, words.get(at + 1)?.spelled else []) { suspects.push(word) }
@@ -103,27 +80,6 @@ fn is_harmless(word: [u8], next: [u8]) -> Bool {
   (number.to_u64() is not none and mentions(unit else next, [periods]))
     or word.has('%')
     or (word.cut('@').1 is some([first, ..]) and first.is_letter() and not word.has('$'))
-}
-
-// Returns the text with slashes in each date such as 31.01.2027, which would look like a price.
-pub fn undotted(text: [Cell]) -> List<Cell> {
-  claim result.size == text.size and every at, cell in result {
-    cell == text[at] or (is_dot_of_date(text, at) and cell.glyph == :byte('/'))
-  }
-
-  spelled = spelling.of(text)
-  List.filled_by(text.size, at => {
-    is_in_date = [2, 3].any(gap => fits_date(spelled, at, gap) or fits_date(spelled, at - gap, gap))
-    if is_in_date { Cell { glyph: :byte('/') } } else { text[at] }
-  })
-}
-
-// Whether there are dots at `first` and `gap` further on, with digits between and around them.
-fn fits_date(spelled: [u8], first: Int, gap: Int) -> Bool {
-  part = spelled.slice(first - 1, first + gap + 2) else return false
-  every at, byte in part {
-    if at == 1 or at == gap + 1 { byte == '.' } else { byte.is_digit() }
-  }
 }
 
 // Returns the other words, with one space between them.

@@ -1,8 +1,12 @@
-import ./helpers { cells_of, text_of }
+import ./helpers { bold_on, cells_of, text_of }
 
 fn date(line: Str) -> Text? { date_in(cells_of(line)).map(found => text_of(found)) }
 
 fn number(line: Str) -> Text? { number_in(cells_of(line)).map(found => text_of(found)) }
+
+test "a date's slashes have the style of its dots" {
+  expect date_in(cells_of("{bold_on}7.1.27")) == cells_of("{bold_on}7/1/27")
+}
 
 expect date(each("07/01/2027 14:32", "Date: 07.01.2027", "Ann  07/01/2027")) == "07/01/2027"
 expect date("14:32 2027-01-07") == "2027-01-07"
