@@ -2,15 +2,14 @@
 //
 // A museum sells a Total Eclipse Poster and a book on Climate Change, so one word is seldom enough.
 import ./amounts
-import ./spelling { is_listed }
+import ./cards { Word, Wording, has_card_number }
+import ./spelling { is_in_any, is_listed }
 
 const total_words = "TOTAL TTL DUE BALANCE PAY PAYABLE"
 const total_qualifiers = "GRAND AMOUNT TO YOUR SALE SALES PURCHASE ORDER REFUND ITEMS INC INCL"
 const subtotal_words = "SUBTOTAL SUBTTL SUBTOT SUB"
 const tax_words = "TAX TAXES TAXABLE VAT GST HST PST QST"
 const charge_words = "NET GROSS ROUNDING TIP GRATUITY SERVICE CHARGE SURCHARGE FEE"
-const brand_words = "VISA MASTERCARD AMEX UNIONPAY PAYPAL EFTPOS CONTACTLESS DEBIT"
-const card_words = "{brand_words} MAESTRO JCB"  // these two may also start an item's name
 const payment_words = "CASH CARD CREDIT CHEQUE CHECK CHANGE TENDER TENDERED TEND PAID PAYMENT"
 const voucher_words = "GIFT CERTIFICATE VOUCHER STORE"
 const slip_words = "AUTH AUTHORIZATION AUTHORISATION APPROVED APPROVAL CARDHOLDER AID MID TID PAN"
@@ -35,9 +34,6 @@ const voucher_phrases: List<Text> = [
   " GIFT CARD ", " GIFT CERTIFICATE ", " VOUCHER ", " STORE CREDIT ",
 ]
 
-const two_word_brands: List<(Text, Text)> = [("MASTER", "CARD"), ("AMERICAN", "EXPRESS")]
-const letters = ascii_set_where(byte => byte is 'A'..='Z')
-
 // These say how one sale was paid for, though "the price you paid" doesn't.
 const paid_openings: List<Text> = [" PAID ", " YOU PAID "]
 
@@ -46,62 +42,25 @@ const paid_phrases: List<Text> = [
 ]
 
 pub fn mentions(text: [u8], lists: [Str]) -> Bool {
-  spelling.has_word(text, word => lists.any(list => is_listed(word, list)))
+  spelling.has_word(text, word => is_in_any(word, lists))
 }
 
 fn has_only(text: [u8], lists: [Str]) -> Bool {
+  has_only_such(text, word => is_in_any(word, lists))
+}
+
+// Single letters and currencies are set aside, and there has to be some other word.
+pub fn has_only_such(text: [u8], is_wanted: fn([u8]) -> Bool) -> Bool {
   words = spelling.words(text).filter(word => word.size > 1 and not amounts.is_currency(word))
-  not words.is_empty() and words.all(word => lists.any(list => is_listed(word, list)))
+  not words.is_empty() and words.all(word => is_wanted(word))
 }
 
 fn starts_with_word(text: [u8], lists: [Str]) -> Bool {
-  spelling.words(text).first() is some(word) and lists.any(list => is_listed(word, list))
+  spelling.words(text).first() is some(word) and is_in_any(word, lists)
 }
 
 fn ends_with_word(text: [u8], lists: [Str]) -> Bool {
-  spelling.words(text).last() is some(word) and lists.any(list => is_listed(word, list))
-}
-
-// A list of words can't hold a brand such as American Express, so each of those is read as VISA.
-fn with_plain_brands(text: [u8]) -> List<u8> {
-  if is_discover_card(text) { return text.replace("DISCOVER", "VISA") }
-  var plain = List<u8>(), rest = text
-  while rest.find_in(letters) is some(start) {
-    brand_size = two_word_brand_size(rest[start..])
-    end = if brand_size is some(size) { start + size } else { rest.skip(start, letters) }
-    plain.extend(rest[..start])
-    plain.extend(if brand_size is none { rest[start..end] } else { "VISA".bytes })
-    rest = rest[end..]
-  }
-
-  plain.extend(rest)
-  plain
-}
-
-// If the text starts with such a brand, as "MASTER-CARD 4242" does, this returns where that ends.
-fn two_word_brand_size(text: [u8]) -> Size? {
-  for (first, second) in two_word_brands {
-    rest = text.strip_prefix(first) else continue
-    start = rest.skip(0, ascii_set(" -"))
-    end = rest.skip(start, letters)
-    if rest[start..end] == second.bytes { return first.size + end }
-  }
-
-  none
-}
-
-// "Discover Egypt" is a book, so the card has no other word but VOID.
-pub fn is_discover_card(text: [u8]) -> Bool {
-  if not text.contains("DISCOVER") { return false }
-  has_number = precedes_four_digits(text, "")
-  sized = spelling.with_sizes_as_words(text)
-  words = spelling.words(sized).filter(word => {
-    // A mark such as ★, a count's x or a number's mask.
-    is_mark = word.all(byte => byte is 'X' | '?') and (word.size == 1 or has_number)
-    not (is_mark or amounts.is_currency(word) or is_void_word(word.trim_chars("?")))
-  })
-
-  words is [only] and only.trim_chars("?") == "DISCOVER".bytes
+  spelling.words(text).last() is some(word) and is_in_any(word, lists)
 }
 
 // The titles over the columns, as in "Qty  Item  Price".
@@ -124,9 +83,9 @@ pub fn may_be_final_total(label: [u8]) -> Bool {
 }
 
 // A total, a subtotal, a tax or a payment, wherever it stands.
-pub fn is_summary(text: [u8]) -> Bool {
-  label = with_plain_brands(text)
+pub fn is_summary(label: [u8]) -> Bool {
   if is_greeting_card(label) { return false }
+  wording = Wording(label)
   is_tax = ends_with_word(label, [tax_words])
     or (mentions(label, [tax_words])
       and (label.has('%') or has_only(label, [tax_words, tax_fillers])))
@@ -135,22 +94,21 @@ pub fn is_summary(text: [u8]) -> Bool {
     or label.starts_with("SUBTOTAL")
     or has_card_number(label)
     or (mentions(label, ["TOTAL PAID PAYMENT"])
-      and has_only(label, [summary_fillers, "TOTAL", card_words, payment_words]))
-    or has_only(label, [
+      and wording.has_only_brands_or([summary_fillers, "TOTAL", payment_words]))
+    or wording.has_only_brands_or([
       total_words,
       total_qualifiers,
       subtotal_words,
       tax_words,
       charge_words,
-      card_words,
       payment_words,
     ])
 }
 
 // Whether a name has a word for a total, a tax or a payment, and only such others as go with one.
-pub fn is_only_summary_words(text: [u8]) -> Bool {
-  name = with_plain_brands(text)
-  lists = [total_words, subtotal_words, tax_words, card_words, payment_words, "NET GROSS AMOUNT"]
+pub fn is_only_summary_words(name: [u8]) -> Bool {
+  wording = Wording(name)
+  lists = [total_words, subtotal_words, tax_words, payment_words, "NET GROSS AMOUNT"]
   fillers = [
     total_qualifiers,
     charge_words,
@@ -160,11 +118,13 @@ pub fn is_only_summary_words(text: [u8]) -> Bool {
     voucher_words,
   ]
 
-  (mentions(name, lists) or is_payment(name)) and name.words().all(word => {
-    lists.any(list => is_listed(word, list))
-      or fillers.any(list => is_listed(word, list))
-      or amounts.is_currency(word)
-  })
+  (wording.has_brand_or(lists) or is_payment(name))
+    and wording.words(byte => byte != ' ').all(word => {
+      word.brand() is not none
+        or is_in_any(word.text, lists)
+        or is_in_any(word.text, fillers)
+        or amounts.is_currency(word.text)
+    })
 }
 
 // A sum so far, such as "Running balance" or "You saved today", which doesn't end the items.
@@ -202,22 +162,21 @@ pub fn has_tills_word(text: [u8]) -> Bool {
 }
 
 pub fn hints_at_payment(text: [u8]) -> Bool {
-  has_card_number(text)
-    or mentions(with_plain_brands(text), [card_words, payment_words, slip_words])
+  has_card_number(text) or Wording(text).has_brand_or([payment_words, slip_words])
 }
 
 // A means of payment, wherever it stands, or the void of one. Words can't say whether a gift card
 // was sold or spent, so it always counts.
-pub fn is_payment(text: [u8]) -> Bool {
-  label = with_plain_brands(text)
-  words = spelling.ascii_words(label).filter(word => not is_void_word(word))
-  padded = concat([" ", words.join(" ".bytes), " "])
+pub fn is_payment(label: [u8]) -> Bool {
+  wording = Wording(label)
+  words = wording.words(byte => byte.is_letter()).filter(word => not is_void_word(word.text))
+  padded = cards.padded(words)
   voucher_phrases.any(phrase => padded.contains(phrase))
     or padded.ends_with(" PAY ")
     or has_card_number(label)
-    or starts_with_word(padded, [brand_words])
-    or (mentions(label, [card_words, payment_words])
-      and (is_summary(words.filter(word => word.size > 1).join(" ".bytes))
+    or (words.first()?.brand() is some(brand) and brand.place is :first | :alone)
+    or (wording.has_brand_or([payment_words])
+      and (is_summary(cards.padded(words.filter(word => word.text.size > 1)).trim())
         or (mentions(label, [payment_fillers])
           and has_only(padded, [payment_words, payment_fillers]))))
 }
@@ -229,8 +188,7 @@ pub fn splits_payment(above: [u8], below: [u8]) -> Bool {
   second = spelling.ascii_words(below).first() else return false
   padded = concat([" ", first, " ", second, " "])
   voucher_phrases.any(phrase => phrase.bytes == padded)
-    or (words.size == 1
-      and two_word_brands.any(brand => brand.0.bytes == first and brand.1.bytes == second))
+    or (words.size == 1 and cards.Brand.all.any(brand => brand.printed.bytes == padded.trim()))
 }
 
 // What may follow a payment's name, such as "Redeemed" or a number, and names no goods.
@@ -249,76 +207,24 @@ pub fn is_card_slip(text: [u8]) -> Bool {
 
 // Whether a sentence may say how this sale was paid for. "No cash refunds" only speaks of any sale.
 pub fn tells_of_payment(sentence: [u8]) -> Bool {
-  words = with_plain_brands(sentence)
-    .split_where(byte => not (byte.is_letter() or byte.is_digit() or byte == '#'))
-    .filter(word => not word.is_empty() and not is_listed(word, "NO NUMBER CODE REF ID #"))
-  padded = concat([" ", words.join(" ".bytes), " "])
+  wording = Wording(sentence)
+  words = wording
+    .words(byte => byte.is_letter() or byte.is_digit() or byte == '#')
+    .filter(word => not is_listed(word.text, "NO NUMBER CODE REF ID #"))
+  padded = cards.padded(words)
   has_card_number(sentence)
     or sentence.contains("CARDHOLDER:")
     or paid_openings.any(opening => padded.starts_with(opening))
     or paid_phrases.any(phrase => padded.contains(phrase))
-    or words.any(word => is_listed(word, card_words) and not is_listed(word, "DEBIT CONTACTLESS"))
-    or any at in 1..words.size { is_payment_number(words[at - 1], words[at]) }
+    or words.any(word => word.brand()?.is_detail == true)
+    or any at in 1..words.size { is_payment_number(words[at - 1], words[at].text) }
 }
 
 // As in "Card 4242", "Voucher #88" or "Auth A1B2C3", but not "Store credit 30 days".
-fn is_payment_number(before: [u8], word: [u8]) -> Bool {
+fn is_payment_number(before: Word, word: [u8]) -> Bool {
   spelling.has_digit(word)
     and (word.size >= 4 or word.starts_with("#"))
-    and mentions(before, [card_words, payment_words, slip_words, "CERTIFICATE VOUCHER ACCOUNT PAY"])
-}
-
-// A card's number, whole or masked, as in ****1234, XXXX XXXX 1234 or ENDING 1234.
-pub fn has_card_number(text: [u8]) -> Bool {
-  if text.count(byte => byte.is_digit()) < 4 { return false }
-  packed = text.filter(byte => byte != ' ' and byte != '-')
-  ["**", "XXX", "##", "ENDING", "ENDINGIN"].any(mask => precedes_four_digits(packed, mask))
-    or digit_runs(text).any(digits => is_card_number(digits))
-}
-
-// A card's number is unbroken, or in groups that start with four digits. A product's code isn't
-// joined to the count or the price beside it.
-fn digit_runs(text: [u8]) -> List<List<u8>> {
-  var runs = List<List<u8>>()
-  for part in text.split_where(byte => not byte.is_digit() and byte is not ' ' | '-') {
-    groups = part.split_where(byte => not byte.is_digit()).filter(group => not group.is_empty())
-    for at, group in groups {
-      runs.push(group)
-      if group.size != 4 { continue }
-      var run = copy group
-      for next in groups[at + 1..].first_items(4) {
-        if not (3 <= next.size <= 6) { break }
-        run.extend(next)
-        runs.push(run)
-      }
-    }
-  }
-
-  runs
-}
-
-fn precedes_four_digits(text: [u8], mask: Str) -> Bool {
-  for at in 0..text.size {
-    if text[at..].strip_prefix(mask) is some(rest)
-        and rest.slice(0, 4) is some(four)
-        and four.all(byte => byte.is_digit()) {
-      return true
-    }
-  }
-
-  false
-}
-
-// A product's code can be as long, so this looks at the Luhn check digit too.
-fn is_card_number(digits: [u8]) -> Bool {
-  if not (15 <= digits.size <= 19 and digits[0] is '2'..='6') { return false }
-  var sum = 0
-  for place, digit in digits.reversed() {
-    weighted = Int(digit - '0') * (1 + place % 2)
-    sum += weighted / 10 + weighted % 10
-  }
-
-  sum % 10 == 0
+    and before.has_brand_or([payment_words, slip_words, "CERTIFICATE VOUCHER ACCOUNT PAY"])
 }
 
 // A discount that's known by its words, whatever its sign.

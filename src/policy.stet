@@ -1,6 +1,7 @@
 // Finds the exchange policy at the foot of a receipt, which each of its gift copies carries.
 import unicode
 import ./amounts
+import ./cards
 import ./cells { Cell, starts_in_lower_case }
 import ./dates { is_dot_of_date }
 import ./labels
@@ -175,7 +176,7 @@ fn shows_money(passage: [Line]) -> Bool {
     or prices.are_in_sentence(text)
     or labels.tells_of_payment(spelled)
     or has_account_number(spelled)
-    or passage.any(line => labels.is_discover_card(spelling.of(line.text)))
+    or passage.any(line => cards.lone_brand(spelling.of(line.text)) is not none)
 }
 
 // As in "the card ending with 4242", whatever words come between the two.

@@ -2,6 +2,7 @@
 // once for the buyer, by recognize, and again for its gift copy, by recognize_for_gift.
 import unicode
 import ./amounts { Amount }
+import ./cards
 import ./cells { Cell, Glyph, Style, columns, ink, starts_in_ascii_lower_case }
 import ./escpos { Alignment }
 import ./labels

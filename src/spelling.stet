@@ -138,6 +138,8 @@ pub fn is_listed(word: [u8], list: Str) -> Bool {
   false
 }
 
+pub fn is_in_any(word: [u8], lists: [Str]) -> Bool { lists.any(list => is_listed(word, list)) }
+
 test "a word is only listed if it's there whole" {
   list = "SUBTOTAL TOTALS TOTAL SUB"
   word = each("SUBTOTAL", "TOTALS", "TOTAL", "SUB", "TOT", "UB", "TOTAL SUB", " ", "")

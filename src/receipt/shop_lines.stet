@@ -76,7 +76,7 @@ fn run_to_amount(lines: [Placed]) -> [Placed]? {
 
 fn exact_name(run: [Placed], shop: Shop, is_under_banner: Bool) -> Named? {
   kind = try shop.kind_of(run.flat_map(line => line.words()))
-  is_money = run.any(line => line.is_negative() or labels.has_card_number(line.printed_label()))
+  is_money = run.any(line => line.is_negative() or cards.has_card_number(line.printed_label()))
   if kind.is_goods and is_money { return none }
 
   // The void of a key at 0.00 has no minus sign.
@@ -92,7 +92,7 @@ fn voided_name(run: [Placed], shop: Shop, is_under_banner: Bool) -> Named? {
   priced = run[run.size - 1]
   is_announced = is_under_banner and priced.is_negative()
   if not is_announced and not run.any(line => line.spelled.contains("VOID")) { return none }
-  if run.any(line => labels.has_card_number(line.printed_label())) { return none }
+  if run.any(line => cards.has_card_number(line.printed_label())) { return none }
   (kind, others) = try shop.find_in(run.flat_map(line => line.words()))
   void: VoidSign = if labels.has_void_word(others) { :word } else { :banner }
   if void == :banner and not is_announced { return none }
