@@ -4,7 +4,6 @@ import ./cells { Cell, has_digit_at }
 import ./spelling { Word }
 
 const months = "JAN FEB MAR APR MAY JUN JUL AUG SEP OCT NOV DEC"
-const date_marks = ascii_set("/-.")
 
 fn is_number(word: [u8], longest: Int) -> Bool {
   word.size <= longest and word.to_u64() is not none
@@ -29,39 +28,8 @@ pub fn is_written_date(words: [Word]) -> Bool {
       or is_day_and_month(second.spelled, first.spelled))
 }
 
-fn is_day_and_month(day: [u8], month: [u8]) -> Bool {
+pub fn is_day_and_month(day: [u8], month: [u8]) -> Bool {
   is_number(day.trim_chars(","), 2) and spelling.is_listed(month.first_items(3), months)
-}
-
-// Whether a spelling has a number of four digits or more, other than the year of a date.
-pub fn has_long_number_besides_years(text: [u8]) -> Bool {
-  parts = text
-    .split_where(byte => not (byte.is_letter() or byte.is_digit() or date_marks.has(byte)))
-    .map(word => word.trim_chars(date_marks))
-    .filter(word => not (is_numeric_date(word) and long_numbers(word) is [year] and is_year(year)))
-    .flat_map(word => word.split_where(byte => date_marks.has(byte)))
-    .filter(part => not part.is_empty() and part != "OF".bytes)
-
-  for at, part in parts {
-    ends_date = at >= 2
-      and is_year(part)
-      and (is_day_and_month(cardinal(parts[at - 2]), parts[at - 1])
-        or is_day_and_month(cardinal(parts[at - 1]), parts[at - 2]))
-    if not ends_date and not long_numbers(part).is_empty() { return true }
-  }
-
-  false
-}
-
-fn long_numbers(word: [u8]) -> List<[u8]> {
-  word.split_where(byte => not byte.is_digit()).filter(number => number.size >= 4)
-}
-
-fn is_year(word: [u8]) -> Bool { word.size == 4 and word.to_u64() is some(1900..=2099) }
-
-// Leaves 31 of "31ST".
-fn cardinal(day: [u8]) -> [u8] {
-  if spelling.is_listed(day.last_items(2), "ST ND RD TH") { day[..day.size - 2] } else { day }
 }
 
 pub spec fn is_dot_of_date(text: [Cell], at: Int) -> Bool {

@@ -2,7 +2,7 @@
 //
 // A museum sells a Total Eclipse Poster and a book on Climate Change, so one word is seldom enough.
 import ./amounts
-import ./cards { Word, Wording, has_card_number }
+import ./cards { Wording, has_card_number }
 import ./spelling { is_in_any, is_listed }
 
 const total_words = "TOTAL TTL DUE BALANCE PAY PAYABLE"
@@ -10,9 +10,12 @@ const total_qualifiers = "GRAND AMOUNT TO YOUR SALE SALES PURCHASE ORDER REFUND 
 const subtotal_words = "SUBTOTAL SUBTTL SUBTOT SUB"
 const tax_words = "TAX TAXES TAXABLE VAT GST HST PST QST"
 const charge_words = "NET GROSS ROUNDING TIP GRATUITY SERVICE CHARGE SURCHARGE FEE"
-const payment_words = "CASH CARD CREDIT CHEQUE CHECK CHANGE TENDER TENDERED TEND PAID PAYMENT"
+pub const payment_words = "CASH CARD CREDIT CHEQUE CHECK CHANGE TENDER TENDERED TEND PAID PAYMENT"
 const voucher_words = "GIFT CERTIFICATE VOUCHER STORE"
-const slip_words = "AUTH AUTHORIZATION AUTHORISATION APPROVED APPROVAL CARDHOLDER AID MID TID PAN"
+
+pub const slip_words =
+  "AUTH AUTHORIZATION AUTHORISATION APPROVED APPROVAL CARDHOLDER AID MID TID PAN"
+
 const detail_words = "REDEEMED APPLIED USED SPENT AMOUNT VALUE NO NUMBER DEVICE ACCOUNT REF"
 const void_words = "VOID VOIDED"
 const void_fillers = "ITEM LINE"
@@ -32,13 +35,6 @@ const column_words = "QTY QUANTITY ITEM ITEMS DESCRIPTION UNIT PRICE EACH AMOUNT
 
 const voucher_phrases: List<Text> = [
   " GIFT CARD ", " GIFT CERTIFICATE ", " VOUCHER ", " STORE CREDIT ",
-]
-
-// These say how one sale was paid for, though "the price you paid" doesn't.
-const paid_openings: List<Text> = [" PAID ", " YOU PAID "]
-
-const paid_phrases: List<Text> = [
-  " THIS CARD ", " THIS GIFT CARD ", " THIS VOUCHER ", " CARD ENDS ", " APPLE PAY ", " GOOGLE PAY ",
 ]
 
 pub fn mentions(text: [u8], lists: [Str]) -> Bool {
@@ -203,28 +199,6 @@ pub fn hints_at_payment_detail(label: [u8]) -> Bool { mentions(label, [detail_wo
 pub fn is_card_slip(text: [u8]) -> Bool {
   first = spelling.words(text).first() else return false
   is_listed(first, slip_words) and (first.size > 3 or has_only(text, [slip_words]))
-}
-
-// Whether a sentence may say how this sale was paid for. "No cash refunds" only speaks of any sale.
-pub fn tells_of_payment(sentence: [u8]) -> Bool {
-  wording = Wording(sentence)
-  words = wording
-    .words(byte => byte.is_letter() or byte.is_digit() or byte == '#')
-    .filter(word => not is_listed(word.text, "NO NUMBER CODE REF ID #"))
-  padded = cards.padded(words)
-  has_card_number(sentence)
-    or sentence.contains("CARDHOLDER:")
-    or paid_openings.any(opening => padded.starts_with(opening))
-    or paid_phrases.any(phrase => padded.contains(phrase))
-    or words.any(word => word.brand()?.is_detail == true)
-    or any at in 1..words.size { is_payment_number(words[at - 1], words[at].text) }
-}
-
-// As in "Card 4242", "Voucher #88" or "Auth A1B2C3", but not "Store credit 30 days".
-fn is_payment_number(before: Word, word: [u8]) -> Bool {
-  spelling.has_digit(word)
-    and (word.size >= 4 or word.starts_with("#"))
-    and before.has_brand_or([payment_words, slip_words, "CERTIFICATE VOUCHER ACCOUNT PAY"])
 }
 
 // A discount that's known by its words, whatever its sign.

@@ -1,17 +1,16 @@
 // Finds the exchange policy at the foot of a receipt, which each of its gift copies carries.
 import unicode
 import ./amounts
-import ./cards
 import ./cells { Cell, starts_in_lower_case }
 import ./dates { is_dot_of_date }
 import ./labels
+import ./payment_details { gives_payment_detail }
 import ./prices { marks_price }
 import ./receipt { Line }
 import ./spelling
 
 const policy_words = "EXCHANGE EXCHANGES RETURN RETURNS REFUND REFUNDS"
 const linking_words = "AND OR IF UNLESS UNTIL WITH WITHIN FOR OF"
-const account_words = "CARD ACCOUNT ACCT DISCOVER"
 
 // These are the buyer's own lines, so that they're laid out in the same way.
 pub type Policy { pub readonly lines: List<Line> = [] }
@@ -171,27 +170,9 @@ fn shows_money(passage: [Line]) -> Bool {
   claim result or every line in passage { line.amount.is_empty() and not shows_price(line.text) }
 
   text = passage.map(line => line.text).join([cells.space])
-  spelled = spelling.of(text)
   passage.any(line => not line.amount.is_empty() or has_price(line.text))
     or prices.are_in_sentence(text)
-    or labels.tells_of_payment(spelled)
-    or has_account_number(spelled)
-    or passage.any(line => cards.lone_brand(spelling.of(line.text)) is not none)
-}
-
-// As in "the card ending with 4242", whatever words come between the two.
-fn has_account_number(sentence: [u8]) -> Bool {
-  var end = 0
-  for word in sentence.split_where(byte => not byte.is_letter()) {
-    end += word.size
-    if spelling.is_listed(word, account_words) {
-      return dates.has_long_number_besides_years(sentence[end..])
-    }
-
-    end += 1
-  }
-
-  false
+    or gives_payment_detail(passage.map(line => spelling.of(line.text)))
 }
 
 fn has_price(text: [Cell]) -> Bool {
