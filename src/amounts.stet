@@ -19,8 +19,8 @@ const units = "AM PM CM MM IN FT KG LB OZ ML EA"
 pub fn is_currency(word: [u8]) -> Bool { word == "$".bytes or is_listed(word, currency_codes) }
 
 // Whether there's a currency sign, or a decimal mark and two digits, anywhere in a spelling.
-// "Vol.12" and "1,000" aren't prices.
-pub fn has_price(text: [u8]) -> Bool {
+// "Vol.12" and "1,000" have neither. The claims that a gift copy has no price rest on this.
+pub fn has_price_mark(text: [u8]) -> Bool {
   for at, byte in text {
     if byte == '$' { return true }
     if byte is '.' | ',' and text.skip(at + 1, digits) == at + 3 {
@@ -31,9 +31,9 @@ pub fn has_price(text: [u8]) -> Bool {
   false
 }
 
-// Whether there's an amount anywhere in a spelling. Unlike has_price, this passes over a date such
-// as 07.01.2027 and a rate such as 17.50%.
-pub fn are_in(text: [u8]) -> Bool {
+// Whether there's an amount anywhere in a spelling. Unlike has_price_mark, this passes over a date
+// such as 07.01.2027 and a rate such as 17.50%. It errs toward no, so it isn't for a gift copy.
+pub fn has_definite_amount(text: [u8]) -> Bool {
   words = text.words().list()
   for at, word in words {
     if not spelling.has_digit(word) { continue }

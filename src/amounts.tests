@@ -68,8 +68,8 @@ test "an amount never starts inside a number, and only filler is left out" (piec
   expect text[amount.label_end..amount.start].all(byte => byte is ' ' | '.')
 }
 
-expect has_price(each("WAS 15.00", "(.99)", "1,50EUR", "$5 OFF"))
-expect not has_price(each("VOL.12", "1,000 PIECES", "8.5 X 11", "2027"))
+expect has_price_mark(each("WAS 15.00", "(.99)", "1,50EUR", "$5 OFF"))
+expect not has_price_mark(each("VOL.12", "1,000 PIECES", "8.5 X 11", "2027"))
 
 test "an amount keeps its thousands, its point and its sign" {
   expect parts("Urn   1 234.50") == "Urn|1 234.50|"

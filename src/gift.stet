@@ -2,7 +2,7 @@
 // line that wasn't understood is left off.
 import ./amounts
 import ./cells { Cell, Style }
-import ./goods { is_about_money }
+import ./goods { hints_at_price_summary_or_discount }
 import ./labels
 import ./prices { marks_price }
 import ./receipt { Kind, Line, Section }
@@ -31,7 +31,7 @@ spec fn shows_price(text: [Cell]) -> Bool {
 // Every line passes through here. Even a weight such as "0.35 kg" is left off, in case it's a
 // price.
 fn GiftCopy.add(edit self, kind: Kind, text: [Cell] = [], is_indented: Bool = false) {
-  if amounts.has_price(spelling.of(text)) { return }
+  if amounts.has_price_mark(spelling.of(text)) { return }
   section: Section = if kind is :item | :quantity { :sale } else { :header }
   @lines.push(Line { kind, section, text, is_indented })
 }
@@ -132,7 +132,9 @@ fn letterhead(receipt: [Line]) -> List<Line> {
     is_said_below = labels.mentions(spelled, ["RECEIPT INVOICE"])
       or references.date_in(line.text) is not none
       or references.number_in(line.text) is not none
-    if (is_first or line.kind == :heading) and not is_said_below and not is_about_money(line.text) {
+    if (is_first or line.kind == :heading)
+        and not is_said_below
+        and not hints_at_price_summary_or_discount(line.text) {
       kept.push(line)
     }
 
@@ -153,5 +155,5 @@ fn date_and_number(receipt: [Line]) -> List<List<Cell>> {
     if number is none { number = references.number_in(line.text) }
   }
 
-  [date, number].filter_map(found => found).filter(text => not prices.are_in(text))
+  [date, number].filter_map(found => found).filter(text => not prices.may_be_in(text))
 }

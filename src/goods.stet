@@ -67,7 +67,7 @@ pub fn entries_of(receipt: [Line]) -> List<Entry> {
         }
 
         is_safe = line.is_named_goods()
-          or not is_about_money(line.text)
+          or not hints_at_price_summary_or_discount(line.text)
           or (starts_next_item and is_only_a_name(line.text, receipt[at + 1]))
         if is_in_item and is_safe and edit entries.last() is some(item) { item.add(line) }
       }
@@ -83,9 +83,10 @@ pub fn entries_of(receipt: [Line]) -> List<Entry> {
   entries
 }
 
-pub fn is_about_money(text: [Cell]) -> Bool {
+// A note or a line of the header is left off a gift copy for any of these. This errs toward yes.
+pub fn hints_at_price_summary_or_discount(text: [Cell]) -> Bool {
   spelled = spelling.of(text)
-  prices.are_in(text) or labels.hints_at_summary(spelled) or labels.is_discount(spelled)
+  prices.may_be_in(text) or labels.hints_at_summary(spelled) or labels.is_discount(spelled)
 }
 
 // Whether the first of these lines starts the next item's name.
@@ -105,7 +106,7 @@ fn starts_name(lines: [Line]) -> Bool {
 fn is_only_a_name(text: [Cell], next: Line) -> Bool {
   spelled = spelling.of(text)
   runs_on = next.starts_in_ascii_lower_case() and not spelling.has_digit(spelled)
-  not prices.are_in(text)
+  not prices.may_be_in(text)
     and not labels.is_summary(spelled)
     and not labels.is_discount(spelled)
     and (runs_on or not labels.hints_at_payment(spelled.replace("CHANGE", "")))

@@ -134,7 +134,7 @@ pub fn is_tally(label: [u8]) -> Bool {
 // CARD by itself, or with only a size, a count or a unit price, as in "2 x A5 card".
 fn is_greeting_card(label: [u8]) -> Bool {
   (before, some(after)) = label.cut_bytes("CARD") else return false
-  is_counted = amounts.has_price(after) or (after.starts_with(" X") and after.size <= 4)
+  is_counted = amounts.has_price_mark(after) or (after.starts_with(" X") and after.size <= 4)
   (after.is_empty() or is_counted)
     and before.words().all(word => is_size_or_count(word))
     and has_only(label, ["CARD"])

@@ -113,7 +113,7 @@ fn has_earlier_amount(line: Line) -> Bool {
   // In "30 €   35 €", the first sign has been read with the last amount.
   has_lost_sign =
     text is [.., '0'..='9'] and not line.has_gap and spelling.of(line.amount).starts_with("$ ")
-  has_lost_sign or amounts.are_in(text)
+  has_lost_sign or amounts.has_definite_amount(text)
 }
 
 spec fn ends_with_amount(rows: [Row]) -> Bool {

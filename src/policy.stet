@@ -60,7 +60,9 @@ pub fn Policy.of(buyers: [Line], for_gift: [Line]) -> Policy {
     end = passage_end(buyers, roles, start)
     passage = buyers[start..end]
     may_be_name = above == :payment and is_field(first)
-    if passage.any(line => has_policy_word(line)) and not may_be_name and not shows_money(passage) {
+    if passage.any(line => has_policy_word(line))
+        and not may_be_name
+        and not has_price_or_payment_detail(passage) {
       policy.add(passage)
       above = :policy
     }
@@ -166,20 +168,21 @@ fn is_in_word(cell: Cell) -> Bool {
 }
 
 // A price or a card's number may run over the end of a line, so the passage is also read whole.
-fn shows_money(passage: [Line]) -> Bool {
+fn has_price_or_payment_detail(passage: [Line]) -> Bool {
   claim result or every line in passage { line.amount.is_empty() and not shows_price(line.text) }
 
   text = passage.map(line => line.text).join([cells.space])
-  passage.any(line => not line.amount.is_empty() or has_price(line.text))
-    or prices.are_in_sentence(text)
+  passage.any(line => not line.amount.is_empty() or has_price_mark_outside_dates(line.text))
+    or prices.may_be_in_policy(text)
     or gives_payment_detail(passage.map(line => spelling.of(line.text)))
 }
 
-fn has_price(text: [Cell]) -> Bool {
+// The claim that a policy has no price rests on this.
+fn has_price_mark_outside_dates(text: [Cell]) -> Bool {
   claim result or not shows_price(text)
 
   slashed = dates.with_slashes(text)
-  is_found = amounts.has_price(spelling.of(slashed))
+  is_found = amounts.has_price_mark(spelling.of(slashed))
   prove is_found or every at in 0..text.size { not marks_price(slashed, at) }
   is_found
 }

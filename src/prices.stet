@@ -1,4 +1,9 @@
 // Finds the prices inside a description, as in "Mug (was 9.00)", so that a gift copy can lose them.
+//
+// To keep a price off a gift copy, use may_be_in or removed_from, or may_be_in_policy for a passage
+// of the policy. amounts.has_price_mark is only the last check on each line, and misses "50p" and
+// "EUR 4". amounts.has_definite_amount is for the layout, and misses "50p" and "was 9".
+// prices.tests compares them all.
 import ./amounts
 import ./cells { Cell, has_digit_at }
 import ./dates
@@ -31,7 +36,7 @@ fn is_price(word: [u8]) -> Bool {
   is_pence = word.trim_chars(ascii_set("(),")).strip_suffix("P") is some(pence)
     and pence.size <= 2
     and pence.to_u64() is not none
-  amounts.has_price(word) or is_pence or (has_digit(word) and names_money(word))
+  amounts.has_price_mark(word) or is_pence or (has_digit(word) and names_money(word))
 }
 
 // As in "EUR 4", "4 dollars", "was 4" or "10% off".
@@ -61,10 +66,11 @@ fn marked(words: [Word]) -> List<Bool> {
 }
 
 // Whether any of the text looks like a price. This errs toward yes.
-pub fn are_in(text: [Cell]) -> Bool { marked(spelling.split(text)).has(true) }
+pub fn may_be_in(text: [Cell]) -> Bool { marked(spelling.split(text)).has(true) }
 
-// The same for a sentence that has to be kept or lost whole, so it errs less.
-pub fn are_in_sentence(text: [Cell]) -> Bool {
+// The same for a passage that has to be kept or lost whole. So it allows a date such as 31.01.2027,
+// and what is_harmless does.
+pub fn may_be_in_policy(text: [Cell]) -> Bool {
   words = spelling.split(dates.with_slashes(text))
   var suspects = List<Word>()
   for at, word in words {

@@ -97,7 +97,7 @@ fn after_times_sign(text: [u8]) -> [u8]? {
 }
 
 fn is_unit_price(text: [u8]) -> Bool {
-  amounts.has_price(text) and spelling.words(text).all(word => {
+  amounts.has_price_mark(text) and spelling.words(text).all(word => {
     is_listed(word, price_words) or is_listed(word, units) or amounts.is_currency(word)
   })
 }

@@ -82,13 +82,13 @@ fn amount_and_quantity(spelled: [u8]) -> (Amount?, Quantity?) {
 // stands where the others do, or its line is plainly about money.
 fn Placed.has_stray_number(self, amount_column: Int) -> Bool {
   amount = @amount else return false
-  is_about_money = amount.is_negative and amount.start > amount.label_end
+  is_plainly_amount = amount.is_negative and amount.start > amount.label_end
     or labels.is_summary(@label())
     or @has_discount_words()
   @set_off_column() is none
     and amount.label_end > 0
     and @quantity is none
-    and not is_about_money
+    and not is_plainly_amount
     and @right() < amount_column - slack
 }
 
