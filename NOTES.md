@@ -133,7 +133,8 @@ These are the rules that neither SPEC.md nor README.md gives.
 ### The policy
 - A blank line ends a passage and starts none. Nor does a payment or a tax with an amount, or a line
   that's indented under a payment, so a line in lower case under those starts its own. Any other line
-  may start one, even a rule of dashes. A passage never runs on to a payment with an amount.
+  may start one, even a rule of dashes. A passage never runs on to a payment that has an amount or
+  one of the shop's names, even if that's in lower case.
 - Punctuation parts words, and digits don't. So "Need a refund?" counts, but "RETURN10" doesn't. A
   number counts as a first or last word, so "Returns within 30" doesn't run on to "Days".
 - What would look like a price in a description is one here, even "3 for 2". A date such as 31.01.2027,
