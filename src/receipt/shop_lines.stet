@@ -27,7 +27,7 @@ fn with_names_marked(take lines: List<Placed>, shop: Shop, margins: Margins) -> 
   for fit in fits_in(lines, shop) {
     for at in done..fit.start { _ = walk.pass(lines, at) }
     done = fit.start
-    if fit.named.is_goods() and not walk.allows_goods(lines, fit.start) { continue }
+    if fit.named.is_goods() and not walk.allows_goods(lines[fit.start]) { continue }
     for at in fit.start..fit.end { lines[at].named = fit.named }
   }
 

@@ -48,37 +48,38 @@ fn Walk.start_items(edit self, item: Placed, at: Size) {
 
 // Steps over the line at `at`, and returns where it stands.
 fn Walk.pass(edit self, lines: [Placed], at: Size) -> Standing {
-  if @edge_above(lines, at) is some(edge) { return :under_payment(edge) }
   line = lines[at]
+  above = @payment_above(line)
+  if above is some(left) and @purpose == :names { return :under_payment(@edge(left)) }
   payment = payment_at(lines, at, @items_left, @is_past_items)
+  if above is some(left) and not @gift_spares(line, at, left, is_payment: payment is not none) {
+    return :under_payment(@edge(left))
+  }
+
   @note_payment(line, payment)
   @note_sum(line, at)
   if @first_item is none and line.may_be_first_item() { @start_items(line, at) }
   if take payment is some(marked) { :payment(marked) } else { :other }
 }
 
-// Whether the shop's goods may start on the next line, which is at `at`.
-fn Walk.allows_goods(self, lines: [Placed], at: Size) -> Bool {
-  not @has_total and @edge_above(lines, at) is none
+// Whether the shop's goods may start on the next line.
+fn Walk.allows_goods(self, line: Placed) -> Bool { not @has_total and @payment_above(line) is none }
+
+// If the next line is placed as one under a payment would be, this returns the payment's column.
+fn Walk.payment_above(self, line: Placed) -> Int? {
+  left = try @payment_left
+  is_under = line.hangs_from(left) or (@first_item is not none and line.is_inset(@items_left))
+  if is_under { left } else { none }
 }
 
-// If the next line is under a payment, this returns the edge that Standing describes.
-fn Walk.edge_above(self, lines: [Placed], at: Size) -> Int? {
-  left = try @payment_left
-  edge = min(left, @items_left)
-  line = lines[at]
-  is_inset = line.is_inset(@items_left)
-  is_under = match @purpose {
-    :names => line.hangs_from(left) or (is_inset and @first_item is not none)
-    // The gift copy drops these lines, so it spares the payments and totals that are only set to
-    // the right.
-    :gift => (line.hangs_from(left)
-        or (is_inset and payment_at(lines, at, @items_left, @is_past_items) is none))
-      and not line.is_subtotal()
-      and not (@is_total(line, at) and (at == @last_total or line.is_far_from(edge)))
-  }
+fn Walk.edge(self, payment_left: Int) -> Int { min(payment_left, @items_left) }
 
-  if is_under { edge } else { none }
+// The gift copy drops what's under a payment, so it spares the payments and totals that are only
+// set to the right.
+fn Walk.gift_spares(self, line: Placed, at: Size, payment_left: Int, is_payment: Bool) -> Bool {
+  (is_payment and not line.hangs_from(payment_left))
+    or line.is_subtotal()
+    or (@is_total(line, at) and (at == @last_total or line.is_far_from(@edge(payment_left))))
 }
 
 // An omitted gift card may have been spent, so a gift copy takes it for a payment. The shop's other
